@@ -1,0 +1,48 @@
+// Points and directions on the ground. Lengths are in meters. As on the screen, x runs east and y
+// runs south, so a positive angle is a turn to the right.
+import vectors
+
+pub type Point = vectors.Vec2<F64>
+
+pub fn point(x: F64, y: F64) -> Point { vectors.vec2(x, y) }
+
+pub fn distance(a: Point, b: Point) -> F64 { (b - a).length() }
+
+pub fn distance_to_segment(from: Point, start: Point, end: Point) -> F64 {
+  along = end - start
+  if along.length_squared() == 0.0 { return distance(from, start) }
+  share = ((from - start).dot(along) / along.length_squared()).clamp(0.0, 1.0)
+  distance(from, start + along * share)
+}
+
+// The turn from one vector to another, from -180 to 180.
+pub fn degrees_between(from: Point, to: Point) -> F64 {
+  from.cross(to).atan2(from.dot(to)).to_degrees()
+}
+
+// A vector whose length is 1. Rounding can't build up in one, however often it's turned.
+pub type Direction { pub readonly x: F64, pub readonly y: F64 }
+  claim @x.abs() <= 1.001 and @y.abs() <= 1.001
+  claim (@x * @x + @y * @y - 1.0).abs() <= 1e-14
+
+pub const east = Direction { x: 1.0, y: 0.0 }
+
+// Returns none for a vector that's too short to have a direction, or absurdly long.
+pub fn Direction.along(vector: Point) -> Direction? {
+  (x, y) = (vector.x, vector.y)
+  if not (x.abs() <= 1e6 and y.abs() <= 1e6) { return none }
+  length = (x * x + y * y).sqrt()
+  if length < 1e-9 { return none }
+  Direction { x: x / length, y: y / length }
+}
+
+// A bearing is in degrees clockwise from north, as on a compass.
+pub fn Direction.from_bearing(bearing: F64) -> Direction {
+  angle = bearing.to_radians()
+  Direction.along(point(angle.sin(), -angle.cos())) else panic("a bearing has to be finite")
+}
+
+pub fn Direction.bearing(self) -> F64 { @x.atan2(-@y).to_degrees().floor_mod(360.0) }
+
+pub fn Direction.ahead(self) -> Point { point(@x, @y) }
+pub fn Direction.right(self) -> Point { point(-@y, @x) }
