@@ -4,6 +4,14 @@ import vectors
 
 pub type Point = vectors.Vec2<F64>
 
+// A site reaches this far each way from its origin.
+pub const site_reach = 1000.0
+
+pub type Place = Point where it.x.abs() <= site_reach and it.y.abs() <= site_reach
+
+// Degrees clockwise from north, as on a compass.
+pub type Bearing = F64 where 0.0 <= it <= 360.0
+
 pub fn point(x: F64, y: F64) -> Point { vectors.vec2(x, y) }
 
 pub fn distance(a: Point, b: Point) -> F64 { (b - a).length() }
@@ -36,7 +44,6 @@ pub fn Direction.along(vector: Point) -> Direction? {
   Direction { x: x / length, y: y / length }
 }
 
-// A bearing is in degrees clockwise from north, as on a compass.
 pub fn Direction.from_bearing(bearing: F64) -> Direction {
   angle = bearing.to_radians()
   Direction.along(point(angle.sin(), -angle.cos())) else panic("a bearing has to be finite")
@@ -46,3 +53,7 @@ pub fn Direction.bearing(self) -> F64 { @x.atan2(-@y).to_degrees().floor_mod(360
 
 pub fn Direction.ahead(self) -> Point { point(@x, @y) }
 pub fn Direction.right(self) -> Point { point(-@y, @x) }
+
+pub fn Direction.mirrored_about(self, axis: Direction) -> Point {
+  axis.ahead() * (2.0 * @ahead().dot(axis.ahead())) - @ahead()
+}

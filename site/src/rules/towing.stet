@@ -22,15 +22,15 @@ pub fn Link.towed_to(self, lead: Point) -> Link {
   claim identical(result.lead, lead) and result.length == @length
 
   halfway = Direction.along(@pull_toward(lead)) else @heading
-  Link { lead, heading: Direction.along(mirror(@heading, halfway)) else @heading, length: @length }
+  Link {
+    lead,
+    heading: Direction.along(@heading.mirrored_about(halfway)) else @heading,
+    length: @length,
+  }
 }
 
 fn Link.pull_toward(self, lead: Point) -> Point {
   @heading.ahead() * (2.0 * @length) + (lead - @lead)
-}
-
-fn mirror(heading: Direction, about: Direction) -> Point {
-  about.ahead() * (2.0 * heading.ahead().dot(about.ahead())) - heading.ahead()
 }
 
 // The axle is a wheelbase from the lead, even after rounding.
@@ -56,7 +56,7 @@ pub proof fn never_slips(before: Link, lead: Point) {
   halfway = Direction.along(pull) else before.heading
   stays_parallel(pull, before.heading)
   mirror_keeps_length(before.heading, halfway)
-  stays_put(mirror(before.heading, halfway))
+  stays_put(before.heading.mirrored_about(halfway))
   scale = 2.0 * before.heading.ahead().dot(halfway.ahead())
   rolls_along(before, before.towed_to(lead), halfway, scale)
 }
@@ -72,7 +72,7 @@ proof fn stays_parallel(vector: Point, fallback: Direction) {
 }
 
 proof fn mirror_keeps_length(heading: Direction, about: Direction) {
-  claim (mirror(heading, about).length_squared() - 1.0).abs() <= 1e-12
+  claim (heading.mirrored_about(about).length_squared() - 1.0).abs() <= 1e-12
 }
 
 proof fn stays_put(unit: Point) {

@@ -1,0 +1,34 @@
+import ./geometry { point }
+import ./helpers { Stop, route_through, wild_route }
+
+test "two points make a straight line" {
+  curve = Curve(route_through([(0.0, 0.0), (30.0, 40.0)]))
+  expect curve.length().is_near(50.0, 1e-9)
+  expect distance(curve.stations[curve.step_at(25.0)].place, point(15.0, 20.0)) <= 0.11
+  expect curve.step_at(99.0) == curve.stations.size - 1
+}
+
+test "unevenly spaced points on a circle make that circle" {
+  curve = Curve(route_through([(0.0, -13.0), (5.0, -12.0), (13.0, 0.0), (0.0, 13.0)]))
+  expect curve.start_heading.bearing().is_near(90.0, 1e-9)
+  expect curve.stations.all(station => station.place.length().is_near(13.0, 0.005))
+}
+
+test "a heading that has been set is followed" {
+  var route = route_through([(0.0, 0.0), (20.0, 0.0)])
+  route.change(points => points[0].bearing = 0.0)
+  expect Curve(route).stations[1].place.y < -0.04
+  expect heading_at(route, 1).bearing().is_near(180.0, 1e-9)
+}
+
+test "any curve visits each waypoint, in steps of at most 10 cm" (stops: List<Stop>) {
+  route = wild_route(stops)
+  stations = Curve(route).stations
+  for i in 1..stations.size {
+    expect distance(stations[i - 1].place, stations[i].place) <= 0.1 + 1e-9
+  }
+
+  for waypoint in route.waypoints {
+    expect stations.any(station => distance(station.place, waypoint.place) < 1e-9)
+  }
+}

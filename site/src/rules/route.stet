@@ -1,0 +1,47 @@
+// The points that a planner pulls the front axle's curve through.
+import ./geometry { Bearing, Place, distance }
+
+pub const least_spacing = 1.0
+
+// Each vehicle is checked along the whole route at every move of the pointer, so it has a limit.
+pub const longest_route = 500.0
+
+// Without a bearing, the curve chooses its own heading here.
+pub data Waypoint { place: Place, bearing: Bearing? = none }
+
+pub type Route { pub readonly waypoints: List<Waypoint> } where waypoints.size >= 2
+
+pub table Refusal | reason: Str {
+  too_few         | "A route needs a start and an end."
+  crowded         | "Each route point has to be at least 1 m from the next."
+  too_long        | "A route can be up to 500 m long, from point to point."
+}
+
+pub fn Route.new(take waypoints: List<Waypoint>) -> Route {
+  if waypoints.size < 2 { fail Refusal.too_few }
+  var length = 0.0
+  for i in 1..waypoints.size {
+    spacing = distance(waypoints[i - 1].place, waypoints[i].place)
+    if spacing < least_spacing { fail Refusal.crowded }
+    length += spacing
+  }
+
+  if length > longest_route { fail Refusal.too_long }
+  Route { waypoints }
+}
+
+// A change that's refused leaves the route as it was.
+pub fn Route.change(edit self, make_change: fn(edit List<Waypoint>)) {
+  var waypoints = copy @waypoints
+  make_change(edit waypoints)
+  self = Route(waypoints)
+}
+
+// A route is saved as its waypoints, and has to pass the same checks when it's loaded.
+pub Route is StandIn {
+  fn stand_in(self) -> List<Waypoint> { @waypoints }
+
+  fn from_stand_in(take waypoints: List<Waypoint>) -> Route? {
+    Route(waypoints) catch _ { return none }
+  }
+}
