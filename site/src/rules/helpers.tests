@@ -1,4 +1,4 @@
-import ./geometry { point }
+import ./geometry { Direction, point }
 import ./route { Route, Waypoint }
 
 pub fn route_through(places: [(F64, F64)]) -> Route {
@@ -23,4 +23,11 @@ pub fn wild_route(stops: [Stop]) -> Route {
   }
 
   route
+}
+
+// Goes clockwise round the origin, from the north.
+pub fn circle(radius: F64, laps: Int = 1) -> Route {
+  Route(List.filled_by(laps * 12 + 1, i => {
+    Waypoint { place: Direction.from_bearing(F64(i) * 30.0).ahead() * radius }
+  }))
 }

@@ -2,7 +2,7 @@
 // axle, and a trailer is a link from its hitch to its axle.
 import ./geometry { Direction, Point }
 
-pub type Wheelbase = F64 where 1.0 <= it <= 20.0
+pub type Wheelbase = F64 where 1.0 <= it <= 20.0, "must be from 1 to 20 m"
 
 // The axle's place is worked out and never stored, so a link has no way to stretch.
 pub data Link { lead: Point, heading: Direction, length: Wheelbase }

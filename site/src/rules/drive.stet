@@ -1,0 +1,105 @@
+// Drives a vehicle along a curve, and records where it stands at each step.
+import ./curve { Curve }
+import ./geometry { Direction, Point, degrees_between, point }
+import ./towing { Link }
+import ./vehicle { Trailer, Unit, Vehicle }
+
+// A unit in its place on the ground.
+pub data Body { link: Link, unit: Unit }
+
+// A body's own coordinates run forward and to the right from its axle.
+pub fn Body.on_ground(self, own: Point) -> Point {
+  @link.axle() + @link.heading.ahead() * own.x + @link.heading.right() * own.y
+}
+
+// In its own coordinates, clockwise from the front left. They include the overhangs.
+pub fn corners_of(unit: Unit) -> [Point; 4] {
+  (front, rear, side) =
+    (unit.wheelbase + unit.front_overhang, -unit.rear_overhang, unit.width / 2.0)
+  [point(front, -side), point(front, side), point(rear, side), point(rear, -side)]
+}
+
+pub fn Body.corners(self) -> List<Point> { corners_of(@unit).map(corner => @on_ground(corner)) }
+
+// `steering` is the angle in degrees of a wheel at the middle of the front axle.
+pub data Pose { tractor: Body, trailer: Body?, steering: F64 }
+
+pub fn Pose.bodies(self) -> List<Body> {
+  if @trailer is some(trailer) { [@tractor, trailer] } else { [@tractor] }
+}
+
+pub fn Pose.last_body(self) -> Body { @trailer else @tractor }
+
+pub fn Pose.hitch_angle(self) -> F64 {
+  trailer = @trailer else return 0.0
+  degrees_between(trailer.link.heading.ahead(), @tractor.link.heading.ahead())
+}
+
+// A vehicle starts out straight, facing along the curve.
+pub fn drive(vehicle: Vehicle, curve: Curve) -> List<Pose> {
+  claim result.size == curve.stations.size
+  claim every step, pose in result { stands_at(pose, vehicle, curve.stations[step].place) }
+  claim every step in 1..result.size { is_towed_from(result[step], result[step - 1]) }
+
+  var poses: List<Pose> = [standing(vehicle, curve.stations[0].place, curve.start_heading)]
+  for step in 1..curve.stations.size {
+    poses.push(poses[step - 1].moved_to(curve.stations[step].place, vehicle))
+  }
+
+  poses
+}
+
+// The front axle is at `place`, each unit has its own dimensions, and the trailer is on its hitch.
+spec fn stands_at(pose: Pose, vehicle: Vehicle, place: Point) -> Bool {
+  is_led_from(pose.tractor, vehicle.tractor, place) and match (pose.trailer, vehicle.trailer) {
+    (some(body), some(trailer)) => is_led_from(body, trailer.unit, hitch(pose.tractor, trailer))
+    (none, none) => true
+    else => false
+  }
+}
+
+spec fn is_led_from(body: Body, unit: Unit, lead: Point) -> Bool {
+  identical(body.unit, unit)
+    and identical(body.link.length, unit.wheelbase)
+    and identical(body.link.lead, lead)
+}
+
+// Each unit only ever moves by `Link.towed_to`, which is proved not to slip.
+spec fn is_towed_from(after: Pose, before: Pose) -> Bool {
+  identical(after.tractor.link, before.tractor.link.towed_to(after.tractor.link.lead))
+    and if after.trailer is some(now) and before.trailer is some(earlier) {
+      identical(now.link, earlier.link.towed_to(now.link.lead))
+    } else {
+      true
+    }
+}
+
+pub fn standing(vehicle: Vehicle, place: Point, heading: Direction) -> Pose {
+  tractor = body_at(vehicle.tractor, place, heading)
+  trailer = vehicle.trailer.map(it => body_at(it.unit, hitch(tractor, it), heading))
+  Pose { tractor, trailer, steering: 0.0 }
+}
+
+fn body_at(unit: Unit, lead: Point, heading: Direction) -> Body {
+  Body { link: Link { lead, heading, length: unit.wheelbase }, unit }
+}
+
+fn hitch(tractor: Body, trailer: Trailer) -> Point {
+  tractor.link.axle() + tractor.link.heading.ahead() * trailer.hitch_offset
+}
+
+fn Body.towed_to(self, lead: Point) -> Body { Body { link: @link.towed_to(lead), unit: @unit } }
+
+fn Pose.moved_to(self, place: Point, vehicle: Vehicle) -> Pose {
+  tractor = @tractor.towed_to(place)
+  steering = steering_between(@tractor.link, tractor.link)
+  if @trailer is some(body) and vehicle.trailer is some(trailer) {
+    return Pose { tractor, trailer: body.towed_to(hitch(tractor, trailer)), steering }
+  }
+
+  Pose { tractor, trailer: none, steering }
+}
+
+fn steering_between(before: Link, after: Link) -> F64 {
+  degrees_between(before.heading.ahead() + after.heading.ahead(), after.lead - before.lead)
+}
