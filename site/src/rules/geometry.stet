@@ -16,11 +16,24 @@ pub fn point(x: F64, y: F64) -> Point { vectors.vec2(x, y) }
 
 pub fn distance(a: Point, b: Point) -> F64 { (b - a).length() }
 
-pub fn distance_to_segment(from: Point, start: Point, end: Point) -> F64 {
+pub fn nearest_on_segment(from: Point, start: Point, end: Point) -> Point {
   along = end - start
-  if along.length_squared() == 0.0 { return distance(from, start) }
-  share = ((from - start).dot(along) / along.length_squared()).clamp(0.0, 1.0)
-  distance(from, start + along * share)
+  if along.length_squared() == 0.0 { return start }
+  start + along * ((from - start).dot(along) / along.length_squared()).clamp(0.0, 1.0)
+}
+
+pub fn distance_to_segment(from: Point, start: Point, end: Point) -> F64 {
+  distance(from, nearest_on_segment(from, start, end))
+}
+
+// An upright box round some points.
+pub data Bounds { low: Point, high: Point }
+
+pub fn Bounds.around(points: [Point]) -> Bounds {
+  first = points.first() else point(0.0, 0.0)
+  var low = first, high = first
+  for next in points { (low, high) = (low.min(next), high.max(next)) }
+  Bounds { low, high }
 }
 
 // The turn from one vector to another, from -180 to 180.

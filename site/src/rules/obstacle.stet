@@ -1,0 +1,86 @@
+// The curbs and booths that a planner marks, and the outlines that vehicles have to clear.
+import ./geometry { Bearing, Bounds, Direction, Place, Point, degrees_between, distance, point }
+
+pub type Side = F64 where 0.2 <= it <= 100.0, "must be from 0.2 to 100 m"
+pub type CornerRadius = F64 where 0.0 <= it <= 50.0, "must be from 0 to 50 m"
+
+// Its length runs along its bearing.
+pub data Booth { center: Place, length: Side, width: Side, bearing: Bearing = 90.0 }
+
+// The line of a curb's face. An island's goes back to its start, and all that's inside is solid.
+pub data Curb { corners: List<Place>, radius: CornerRadius = 0.0, is_island: Bool = false }
+  where corners.size >= 2
+
+pub type Shape = booth(Booth) | curb(Curb)
+pub data Obstacle { name: Text, shape: Shape }
+
+// A chain of straight lines. A solid one ends where it begins.
+pub data Outline { points: List<Point>, is_solid: Bool, bounds: Bounds }
+
+pub fn Obstacle.outline(self) -> Outline {
+  match @shape {
+    :booth(booth) => Outline(booth.corners(), true)
+    :curb(curb) => Outline(curb.face(), curb.is_island)
+  }
+}
+
+pub fn Outline.new(take points: List<Point>, is_solid: Bool) -> Outline {
+  if is_solid and points.first() is some(first) { points.push(first) }
+  Outline { bounds: Bounds.around(points), points, is_solid }
+}
+
+// A ray from a point inside crosses the outline an odd number of times.
+pub fn Outline.encloses(self, place: Point) -> Bool {
+  if not @is_solid { return false }
+  var is_inside = false
+  for i in 1..@points.size {
+    (a, b) = (@points[i - 1], @points[i])
+    if (a.y > place.y) == (b.y > place.y) { continue }
+    if place.x < a.x + (b.x - a.x) * (place.y - a.y) / (b.y - a.y) { is_inside = not is_inside }
+  }
+
+  is_inside
+}
+
+pub fn Booth.corners(self) -> List<Point> {
+  heading = Direction.from_bearing(@bearing)
+  (along, across) = (heading.ahead() * (@length / 2.0), heading.right() * (@width / 2.0))
+  [along - across, along + across, across - along, -along - across].map(it => @center + it)
+}
+
+fn Curb.face(self) -> List<Point> {
+  count = @corners.size
+  var face = List<Point>()
+  for i, corner in @corners {
+    if @is_island or 0 < i < count - 1 {
+      (before, after) = (@corners[(i + count - 1) % count], @corners[(i + 1) % count])
+      face.append(rounded(before, corner, after, @radius))
+    } else {
+      face.push(corner)
+    }
+  }
+
+  face
+}
+
+// How far the straight pieces of a rounded corner may stray from its arc.
+const arc_tolerance = 0.004
+
+// An arc takes at most half of each side, so a radius that doesn't fit is made smaller.
+fn rounded(before: Point, corner: Point, after: Point, wanted_radius: F64) -> List<Point> {
+  arriving = Direction.along(corner - before) else return [corner]
+  turn = degrees_between(corner - before, after - corner).to_radians()
+  room = min(distance(before, corner), distance(corner, after)) / 2.0
+  slope = (turn.abs() / 2.0).tan()
+  setback = min(wanted_radius * slope, room)
+  if setback < arc_tolerance or setback / slope < arc_tolerance { return [corner] }
+
+  radius = setback / slope
+  spoke = arriving.right() * -radius.copysign(turn)
+  center = corner - arriving.ahead() * setback - spoke
+  pieces = (turn.abs() / (8.0 * arc_tolerance / radius).sqrt()).ceil().to_int_clamped()
+  List.filled_by(pieces + 1, i => {
+    angle = turn * F64(i) / F64(pieces)
+    center + spoke.rotate(point(angle.cos(), angle.sin()))
+  })
+}
