@@ -1,0 +1,61 @@
+import ./drive { standing }
+import ./fleet
+import ./geometry { Direction, east }
+import ./helpers { Coordinate, Degrees }
+
+// It covers x from -8.4 to 1.4, and y from -1.25 to 1.25.
+const truck = standing(fleet.rigid_truck, point(0.0, 0.0), east).tractor
+
+fn outline_of(places: [(F64, F64)], is_solid: Bool = false) -> Outline {
+  Outline(places.map(((x, y)) => point(x, y)), is_solid)
+}
+
+test "a gap is measured from the sides, the overhangs and their corners" {
+  expect gap_between(truck, outline_of([(-20.0, 2.0), (20.0, 2.0)])) == 750
+  expect gap_between(truck, outline_of([(2.0, -9.0), (2.0, 9.0)])) == 600
+  expect gap_between(truck, outline_of([(-8.5, 0.0), (-12.0, 0.0)])) == 100
+  expect gap_between(truck, outline_of([(1.7, 1.65), (9.0, 9.0)])) == 500
+  expect gap_between(truck, outline_of([(0.0, 7.0), (1.0, 7.0)])) == wide_gap
+}
+
+test "touching, straddling, covering and standing inside are all collisions" {
+  expect gap_between(truck, outline_of([(-20.0, 1.25), (20.0, 1.25)])) == 0
+  expect gap_between(truck, outline_of([(-3.0, -30.0), (-3.0, 30.0)])) == 0
+  expect gap_between(truck, outline_of([(-3.0, 0.0), (-3.0, 0.0)])) == 0
+  triangle = [(-90.0, -50.0), (90.0, -50.0), (0.0, 90.0)]
+  expect gap_between(truck, outline_of(triangle, is_solid: true)) == 0
+}
+
+// Tries a point at every centimeter of the outline.
+fn sampled_meters(body: Body, outline: Outline) -> F64 {
+  own = Outline(body.corners(), true)
+  if outline.encloses(own.points[0]) { return 0.0 }
+  var least = 5.0
+  for i in 1..outline.points.size {
+    (start, end) = (outline.points[i - 1], outline.points[i])
+    count = (distance(start, end) * 100.0).to_int_clamped() + 1
+    for sample in 0..=count {
+      place = start.mix(end, F64(sample) / F64(count))
+      if distance(place, body.link.axle()) > 13.0 { continue }
+      if own.encloses(place) { return 0.0 }
+      for side in 1..5 {
+        least = min(least, distance_to_segment(place, own.points[side - 1], own.points[side]))
+      }
+    }
+  }
+
+  least
+}
+
+test "a gap agrees with a slow measurement, and with the span that's drawn" (
+  corners: [(Coordinate, Coordinate); 3],
+  bearing: Degrees,
+  is_solid: Bool,
+) {
+  body = standing(fleet.rigid_truck, point(0.3, 0.1), Direction.from_bearing(F64(bearing))).tractor
+  outline = outline_of(corners.map(((x, y)) => (F64(x), F64(y))), is_solid: is_solid)
+  meters = F64(gap_between(body, outline)) / 1000.0
+  span = shortest_span(body, outline)
+  expect meters.is_near(sampled_meters(body, outline), 0.006)
+  expect meters.is_near(min(distance(span.on_body, span.on_obstacle), 5.0), 0.00051)
+}
