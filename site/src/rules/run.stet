@@ -1,0 +1,104 @@
+// One vehicle's trip along the route, with its gap to every obstacle at every step.
+import ./clearance { Gap, gap_between }
+import ./curve { Curve }
+import ./drive { Pose, drive }
+import ./obstacle { Outline }
+import ./vehicle { Vehicle }
+
+// `gaps` has a list for each obstacle, which has a gap for each step.
+pub data Run { vehicle: Vehicle, poses: List<Pose>, gaps: List<List<Gap>> }
+
+pub fn Run.new(vehicle: Vehicle, curve: Curve, outlines: [Outline]) -> Run {
+  claim is_run_of(result, vehicle, curve, outlines)
+
+  poses = drive(vehicle, curve)
+  gaps = outlines.map(outline => poses.map(pose => gap_at(pose, outline)))
+  Run { vehicle, poses, gaps }
+}
+
+pub spec fn is_run_of(run: Run, vehicle: Vehicle, curve: Curve, outlines: [Outline]) -> Bool {
+  identical(run.vehicle, vehicle)
+    and identical(run.poses, drive(vehicle, curve))
+    and run.gaps.size == outlines.size
+    and every i, outline in outlines {
+      run.gaps[i].size == run.poses.size
+        and every step, pose in run.poses { run.gaps[i][step] == gap_at(pose, outline) }
+    }
+}
+
+pub fn gap_at(pose: Pose, outline: Outline) -> Gap {
+  claim every body in pose.bodies() { result <= gap_between(body, outline) }
+  claim any body in pose.bodies() { result == gap_between(body, outline) }
+
+  gap = gap_between(pose.tractor, outline)
+  if pose.trailer is some(trailer) { min(gap, gap_between(trailer, outline)) } else { gap }
+}
+
+// A step at which a run comes near an obstacle. The run and the obstacle are positions in lists.
+pub data Encounter { step: Size, run: Size, obstacle: Size, gap: Gap }
+
+spec fn is_real(encounter: Encounter, runs: [Run]) -> Bool {
+  encounter.run < runs.size
+    and encounter.obstacle < runs[encounter.run].gaps.size
+    and runs[encounter.run].gaps[encounter.obstacle].get(encounter.step) == encounter.gap
+}
+
+// Collisions at the same step are in the order of their vehicles, and then of their obstacles.
+pub fn collisions_in(runs: [Run]) -> List<Encounter> {
+  // They're in travel order, once for each vehicle and obstacle.
+  claim every i in 1..result.size { result[i - 1].step <= result[i].step }
+  claim has_each_pair_once(result)
+
+  // Each one happens, and no contact is left out or listed later than it begins.
+  claim every hit in result { hit.gap == 0 and is_real(hit, runs) }
+  claim every run in 0..runs.size { lists_all(result, run, runs[run].gaps) }
+
+  var hits = List<Encounter>()
+  for run in 0..runs.size {
+    invariant has_each_pair_once(hits) and every hit in hits { hit.run < run }
+    invariant every done in 0..run { lists_all(hits, done, runs[done].gaps) }
+
+    for obstacle, gaps in runs[run].gaps {
+      invariant has_each_pair_once(hits)
+      invariant every hit in hits { (hit.run, hit.obstacle) < (run, obstacle) }
+      invariant every done in 0..run { lists_all(hits, done, runs[done].gaps) }
+      invariant lists_all(hits, run, runs[run].gaps[..obstacle])
+
+      if gaps.find(0) is some(step) { hits.push(Encounter { step, run, obstacle, gap: 0 }) }
+    }
+  }
+
+  hits.sort_by(hit => hit.step)
+  hits
+}
+
+spec fn has_each_pair_once(hits: [Encounter]) -> Bool {
+  every i, a in hits {
+    every j, b in hits { i == j or a.run != b.run or a.obstacle != b.obstacle }
+  }
+}
+
+spec fn lists_all(hits: [Encounter], run: Size, gaps_by_obstacle: [List<Gap>]) -> Bool {
+  every obstacle, gaps in gaps_by_obstacle {
+    if gaps.find(0) is some(step) { hits.has(Encounter { step, run, obstacle, gap: 0 }) }
+  }
+}
+
+// Where one of the runs is nearest to any obstacle. Of equal gaps, it's the earliest.
+pub fn tightest_in(runs: [Run], run: Size) -> Encounter? {
+  require run < runs.size
+  claim if result is some(found) { found.run == run and is_real(found, runs) }
+  claim every gaps in runs[run].gaps {
+    every gap in gaps { result is some(found) and found.gap <= gap }
+  }
+
+  var best: Encounter? = none
+  for obstacle, gaps in runs[run].gaps {
+    for step, gap in gaps {
+      if best is some(found) and (found.gap, found.step) <= (gap, step) { continue }
+      best = Encounter { step, run, obstacle, gap }
+    }
+  }
+
+  best
+}
