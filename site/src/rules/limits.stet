@@ -1,0 +1,98 @@
+// Finds the places where the steering or the hitch would have to turn past its limit.
+import ./drive { Pose }
+import ./run { Run }
+import ./vehicle { Vehicle }
+
+pub type Joint = steering | hitch
+
+pub fn angle_of(pose: Pose, joint: Joint) -> F64 {
+  match joint {
+    :steering => pose.steering.abs()
+    :hitch => pose.hitch_angle().abs()
+  }
+}
+
+pub fn limit_of(vehicle: Vehicle, joint: Joint) -> F64? {
+  match joint {
+    :steering => vehicle.steering_limit
+    :hitch => vehicle.trailer?.hitch_limit
+  }
+}
+
+// Some steps in a row, from `first` to `last` inclusive.
+pub data Stretch { first: Size, last: Size }
+
+fn stretches_over(angles: [F64], limit: F64) -> List<Stretch> {
+  // They cover every step that isn't within the limit, and no other.
+  claim every step, angle in angles { angle <= limit or covers(result, step) }
+  claim every stretch in result { is_over(stretch, angles, limit) }
+
+  var found = List<Stretch>()
+  var step = 0
+  while step < angles.size {
+    invariant every done in 0..min(step, angles.size) {
+      angles[done] <= limit or covers(found, done)
+    }
+
+    invariant every stretch in found { is_over(stretch, angles, limit) }
+
+    count = angles[step..].find_where(angle => angle <= limit) else (angles.size - step)
+    if count > 0 { found.push(Stretch { first: step, last: step + count - 1 }) }
+    step += count + 1
+  }
+
+  found
+}
+
+spec fn covers(stretches: [Stretch], step: Int) -> Bool {
+  any stretch in stretches { stretch.first <= step <= stretch.last }
+}
+
+spec fn is_over(stretch: Stretch, angles: [F64], limit: F64) -> Bool {
+  stretch.first <= stretch.last < angles.size
+    and every step in stretch.first..=stretch.last { not (angles[step] <= limit) }
+}
+
+// A stretch in which a joint is past its limit. It's furthest past at the step `worst`.
+pub data Excess { run: Size, joint: Joint, stretch: Stretch, worst: Size, angle: F64, limit: F64 }
+
+pub spec fn keeps_limit(run: Run, joint: Joint) -> Bool {
+  limit = limit_of(run.vehicle, joint) else return true
+  every pose in run.poses { angle_of(pose, joint) <= limit }
+}
+
+// They're in the order in which they begin.
+pub fn excesses_in(runs: [Run]) -> List<Excess> {
+  claim result.is_empty()
+    == every run in runs { keeps_limit(run, :steering) and keeps_limit(run, :hitch) }
+  claim every i in 1..result.size { result[i - 1].stretch.first <= result[i].stretch.first }
+
+  var found = List<Excess>()
+  for index, run in runs {
+    found.append(excesses_of(run, index, :steering))
+    found.append(excesses_of(run, index, :hitch))
+  }
+
+  found.sort_by(excess => excess.stretch.first)
+  found
+}
+
+fn excesses_of(run: Run, index: Size, joint: Joint) -> List<Excess> {
+  claim result.is_empty() == keeps_limit(run, joint)
+
+  limit = limit_of(run.vehicle, joint) else return []
+  angles = run.poses.map(pose => angle_of(pose, joint))
+  stretches_over(angles, limit).map(stretch => {
+    worst = peak(angles, stretch)
+    Excess { run: index, joint, stretch, worst, angle: angles[worst], limit }
+  })
+}
+
+fn peak(angles: [F64], stretch: Stretch) -> Size {
+  var worst = stretch.first
+  for step in stretch.first..=stretch.last {
+    if angles[step] > angles[worst] { worst = step }
+  }
+
+  worst
+}
