@@ -26,6 +26,12 @@ pub spec fn is_run_of(run: Run, vehicle: Vehicle, curve: Curve, outlines: [Outli
     }
 }
 
+pub spec fn Run.touches_nothing(self) -> Bool {
+  every gaps in @gaps {
+    every gap in gaps { gap > 0 }
+  }
+}
+
 pub fn gap_at(pose: Pose, outline: Outline) -> Gap {
   claim every body in pose.bodies() { result <= gap_between(body, outline) }
   claim any body in pose.bodies() { result == gap_between(body, outline) }
@@ -52,6 +58,7 @@ pub fn collisions_in(runs: [Run]) -> List<Encounter> {
   // Each one happens, and no contact is left out or listed later than it begins.
   claim every hit in result { hit.gap == 0 and is_real(hit, runs) }
   claim every run in 0..runs.size { lists_all(result, run, runs[run].gaps) }
+  claim result.is_empty() == every run in runs { run.touches_nothing() }
 
   var hits = List<Encounter>()
   for run in 0..runs.size {

@@ -1,0 +1,83 @@
+// Checks a plan, and says whether its route passes.
+import ./clearance { gap_between }
+import ./curve { Curve }
+import ./drive { drive }
+import ./limits { Excess, excesses_in }
+import ./obstacle { Obstacle, Outline }
+import ./plan { Plan }
+import ./run { Encounter, Run, collisions_in, is_run_of, tightest_in }
+import ./vehicle { Vehicle }
+
+// Only this file can make a report, so no other code can say that a route passes.
+pub type Report {
+  pub readonly curve: Curve,
+  pub readonly outlines: List<Outline>,
+  pub readonly runs: List<Run>,
+  pub readonly collisions: List<Encounter>,
+  pub readonly excesses: List<Excess>,
+}
+
+pub fn Report.new(plan: Plan) -> Report {
+  claim identical(result.curve, Curve(plan.route))
+  claim if result.passes() { deserves_to_pass(plan, result.curve) }
+  claim if deserves_to_pass(plan, result.curve) { result.passes() }
+
+  curve = Curve(plan.route)
+  outlines = plan.obstacles.map(obstacle => obstacle.outline())
+  selected = plan.vehicles.filter(vehicle => vehicle.is_selected)
+  runs = selected.map(vehicle => Run(vehicle, curve, outlines))
+  prove every i, run in runs {
+    run.touches_nothing() == clears(selected[i], curve, plan.obstacles)
+  } by {
+    gaps_cover_both_bodies(run, selected[i], curve, plan.obstacles, outlines)
+  }
+
+  Report { collisions: collisions_in(runs), excesses: excesses_in(runs), curve, outlines, runs }
+}
+
+// With no vehicle selected, nothing has been checked, so that isn't a pass.
+pub fn Report.passes(self) -> Bool {
+  not @runs.is_empty() and @collisions.is_empty() and @excesses.is_empty()
+}
+
+spec fn deserves_to_pass(plan: Plan, curve: Curve) -> Bool {
+  (any vehicle in plan.vehicles { vehicle.is_selected }) and every vehicle in plan.vehicles {
+    if vehicle.is_selected {
+      clears(vehicle, curve, plan.obstacles) and can_follow(vehicle, curve)
+    }
+  }
+}
+
+spec fn clears(vehicle: Vehicle, curve: Curve, obstacles: [Obstacle]) -> Bool {
+  every obstacle in obstacles {
+    every pose in drive(vehicle, curve) {
+      gap_between(pose.tractor, obstacle.outline()) > 0
+        and if pose.trailer is some(trailer) { gap_between(trailer, obstacle.outline()) > 0 }
+    }
+  }
+}
+
+proof fn gaps_cover_both_bodies(
+  run: Run,
+  vehicle: Vehicle,
+  curve: Curve,
+  obstacles: [Obstacle],
+  outlines: [Outline],
+) {
+  require is_run_of(run, vehicle, curve, outlines), outlines.size == obstacles.size
+  require every i, obstacle in obstacles { identical(outlines[i], obstacle.outline()) }
+  claim run.touches_nothing() == clears(vehicle, curve, obstacles)
+}
+
+spec fn can_follow(vehicle: Vehicle, curve: Curve) -> Bool {
+  every pose in drive(vehicle, curve) {
+    pose.steering.abs() <= vehicle.steering_limit
+      and if vehicle.trailer is some(trailer) { pose.hitch_angle().abs() <= trailer.hitch_limit }
+  }
+}
+
+// The smallest gap of any vehicle, or the first collision.
+pub fn Report.tightest(self) -> Encounter? {
+  found = List.filled_by(@runs.size, run => run).filter_map(run => tightest_in(@runs, run))
+  found.min_by(it => (it.gap, it.step))
+}

@@ -1,0 +1,50 @@
+import ./examples { booth, curb }
+import ./fleet
+import ./helpers { circle }
+
+fn hits(plan: Plan) -> List<Text> {
+  report = Report(plan)
+  report.collisions.map(
+    it => "{report.runs[it.run].vehicle.name}: {plan.obstacles[it.obstacle].name}"
+  )
+}
+
+test "at Tema, the long trailer clips the booth, and the route passes without it" {
+  var plan = copy examples.tema_gate
+  expect hits(plan) == ["40 ft container: Inspection booth"]
+  expect not Report(plan).passes()
+  plan.vehicles[0].is_selected = false
+  expect Report(plan).passes()
+  plan.vehicles[1].is_selected = false
+  expect not Report(plan).passes()
+}
+
+test "the turnaround fails on its limits alone, and the chicane passes" {
+  report = Report(examples.turnaround)
+  expect report.collisions.is_empty() and not report.passes()
+  expect report.excesses.map(it => it.joint) == [:steering, :hitch]
+  expect Report(examples.chicane).passes()
+}
+
+test "the tightest gap belongs to the widest vehicle" {
+  plan = Plan {
+    ..examples.empty_site,
+    vehicles: [fleet.forty_foot, fleet.low_loader],
+    obstacles: [curb("Far", [(0.0, 4.0), (50.0, 4.0)]), booth("Near", 30.0, -3.0, 4.0, 2.0)],
+  }
+
+  expect Report(plan).tightest() is some(Encounter { run: 1, obstacle: 1, gap: 500, .. })
+}
+
+// On a 12 m circle, the outer front wheel reaches 13.12 m, and the corner ahead of it 13.78 m.
+test "an overhanging corner hits what the wheels would clear" {
+  (reach, is_hit) = each((13.76, true), (13.79, false))
+  plan = Plan {
+    name: "",
+    route: circle(12.0),
+    vehicles: [fleet.rigid_truck],
+    obstacles: [curb("Wall", [(-reach, -1.0), (-reach, 1.0)])],
+  }
+
+  expect Report(plan).passes() == not is_hit
+}
