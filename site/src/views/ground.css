@@ -1,0 +1,33 @@
+.grid-line { fill: none; stroke: var(--chalk); opacity: 0.06 }
+
+.obstacle path { vector-effect: non-scaling-stroke }
+.booth { fill: var(--roof); stroke: var(--chalk); stroke-width: 1px }
+.curb { fill: none; stroke: #e8ebee; stroke-width: 3.5px }
+.curb.island { fill: var(--verge) }
+.curb-paint { fill: none; stroke: #14171b; stroke-width: 2px; stroke-dasharray: 9 9 }
+.hit .booth { fill: #b8433f; stroke: #ffb3ad }
+.hit .curb-paint { stroke: var(--alarm); stroke-width: 3.5px }
+
+.name {
+  fill: var(--chalk);
+  stroke: var(--asphalt);
+  stroke-width: 3px;
+  stroke-opacity: 0.55;
+  paint-order: stroke;
+  font-size: 12px;
+  text-anchor: middle;
+  dominant-baseline: central;
+}
+
+.name.beside { text-anchor: end }
+
+.scale-bar {
+  position: absolute;
+  bottom: 1rem;
+  left: 1rem;
+  border-bottom: 2px solid;
+  color: var(--chalk);
+  font-size: 0.75rem;
+  white-space: nowrap;
+  pointer-events: none;
+}

@@ -1,0 +1,24 @@
+.map-frame {
+  position: relative;
+  min-height: 0;
+  overflow: hidden;
+  background: var(--asphalt);
+}
+
+#map {
+  position: absolute;
+  inset: 0;
+  width: 100%;
+  height: 100%;
+  outline-offset: -2px;
+  touch-action: none;
+  user-select: none;
+  stroke-linejoin: round;
+}
+
+.route {
+  fill: none;
+  stroke: var(--chalk);
+  stroke-width: 2.5px;
+  vector-effect: non-scaling-stroke;
+}

@@ -1,0 +1,51 @@
+// The map. Its coordinates are meters on the ground.
+import browser
+import extra/gestures
+import extra/zoomable/buttons
+import ../state/camera
+import ../state/work
+import ./ground
+import ./paths
+
+pub view SiteMap() {
+  var pointers = gestures.Pointers.new()
+  live extent = camera.visible.high - camera.visible.low
+
+  <div class="map-frame" on.mount={watch_size(element)}>
+    <svg
+      id="map"
+      role="application"
+      aria-label="Site map"
+      tabindex="0"
+      viewBox="{camera.visible.low.x} {camera.visible.low.y} {@extent.x} {@extent.y}"
+      on.pointerdown={@pointers.press(event)}
+      on.pointermove={if @pointers.move(event) is some(motion) { camera.follow(motion) }}
+      on.pointerup={@pointers.lift(event)}
+      on.pointercancel={@pointers.cancel(event)}
+      on.wheel.prevent={camera.follow(gestures.wheel(event, always_zooms: true))}
+    >
+      <ground.Grid/>
+      <ground.Obstacles are_booths={false}/>
+      <ground.Obstacles are_booths={true}/>
+      <RouteLine/>
+      <ground.Names/>
+    </svg>
+    <ground.ScaleBar/>
+    <buttons.Buttons
+      can_zoom_in={camera.can_zoom_in}
+      can_zoom_out={true}
+      on.zoom={if value == 0.0 { camera.show_all() } else { camera.zoom(value) }}
+    />
+  </div>
+}
+
+fn watch_size(frame: HTMLElement) {
+  ResizeObserver(_ => {
+    box = frame.get_bounding_client_rect()
+    camera.resize(box.width, box.height)
+  }).observe(frame)
+}
+
+view RouteLine() {
+  <path class="route" d={paths.line(work.report.curve.stations.map(it => it.place))}/>
+}
