@@ -1,5 +1,5 @@
 // The smooth curve through a route's waypoints, cut into the steps at which vehicles are checked.
-import ./geometry { Direction, Point, distance, east }
+import ./geometry { Direction, Point, distance, point }
 import ./route { Route }
 
 pub const longest_step = 0.1
@@ -10,10 +10,11 @@ pub data Station { place: Point, traveled: F64, leg: Size }
 pub data Curve { start_heading: Direction, stations: List<Station> } where stations.size >= 1
 
 pub fn Curve.new(route: Route, step: F64 = longest_step) -> Curve {
+  headings = headings_of(route)
   var last = Station { place: route.waypoints[0].place, traveled: 0.0, leg: 0 }
   var stations: List<Station> = [last]
   for leg in 0..route.waypoints.size - 1 {
-    bezier = leg_of(route, leg)
+    bezier = leg_of(route, headings, leg)
     count = (bezier.top_speed() / step).ceil().to_int_clamped()
     for i in 1..=count {
       place = bezier.at(F64(i) / F64(count))
@@ -22,7 +23,7 @@ pub fn Curve.new(route: Route, step: F64 = longest_step) -> Curve {
     }
   }
 
-  Curve { start_heading: heading_at(route, 0), stations }
+  Curve { start_heading: headings[0], stations }
 }
 
 pub fn Curve.length(self) -> F64 { @stations[@stations.size - 1].traveled }
@@ -32,21 +33,45 @@ pub fn Curve.step_at(self, traveled: F64) -> Size {
   min(@stations.partition_point(station => station.traveled < traveled), @stations.size - 1)
 }
 
-// Unless it's been set, a heading follows the circle through the waypoint and its two neighbors. At
-// an end, it makes the last leg an arc.
-pub fn heading_at(route: Route, index: Size) -> Direction {
+// Each round about halves what's left to settle.
+const settling_rounds = 50
+
+// The curve's heading at each waypoint. Those that haven't been set are eased toward their
+// neighbors, as a bent strip of wood would be, so that the steering changes smoothly.
+pub fn headings_of(route: Route) -> List<Direction> {
   points = route.waypoints
-  if points[index].bearing is some(bearing) { return Direction.from_bearing(bearing) }
-  if 0 < index < points.size - 1 {
-    (before, after) = (chord(route, index - 1), chord(route, index))
-    tangent = before / before.length_squared() + after / after.length_squared()
-    return Direction.along(tangent) else Direction.along(before.perpendicular()) else east
+  var headings = List.filled_by(points.size, i => {
+    if points[i].bearing is some(bearing) { return Direction.from_bearing(bearing) }
+    straight_along(route, min(i, points.size - 2))
+  })
+
+  for _ in 0..settling_rounds {
+    for i, waypoint in points {
+      if waypoint.bearing is none { headings[i] = eased(route, headings, i) else headings[i] }
+    }
   }
 
-  neighbor = if index == 0 { 1 } else { index - 1 }
-  straight = Direction.along(chord(route, min(index, neighbor))) else east
-  if points.size == 2 and points[neighbor].bearing is none { return straight }
-  Direction.along(heading_at(route, neighbor).mirrored_about(straight)) else straight
+  headings
+}
+
+// Mirroring a neighbor's heading about the leg between them would make that leg an arc. An end does
+// just that. Any other waypoint weighs its two legs, and the shorter one counts for more.
+fn eased(route: Route, headings: [Direction], index: Size) -> Direction? {
+  var sum = point(0.0, 0.0)
+  for neighbor in [index - 1, index + 1] {
+    other = headings.get(neighbor) else continue
+    leg = min(index, neighbor)
+    straight = straight_along(route, leg)
+    on_arc = other.mirrored_about(straight)
+    if index == 0 or index == headings.size - 1 { return Direction.along(on_arc) }
+    sum += (straight.ahead() + on_arc) / chord(route, leg).length()
+  }
+
+  Direction.along(sum)
+}
+
+fn straight_along(route: Route, leg: Size) -> Direction {
+  Direction.along(chord(route, leg)) else panic("a route's waypoints are apart")
 }
 
 fn chord(route: Route, leg: Size) -> Point {
@@ -55,12 +80,12 @@ fn chord(route: Route, leg: Size) -> Point {
 
 type Bezier { start: Point, leaving: Point, arriving: Point, end: Point }
 
-fn leg_of(route: Route, leg: Size) -> Bezier {
+fn leg_of(route: Route, headings: [Direction], leg: Size) -> Bezier {
   (start, end) = (route.waypoints[leg].place, route.waypoints[leg + 1].place)
   Bezier {
     start,
-    leaving: start + handle(heading_at(route, leg), end - start),
-    arriving: end - handle(heading_at(route, leg + 1), end - start),
+    leaving: start + handle(headings[leg], end - start),
+    arriving: end - handle(headings[leg + 1], end - start),
     end,
   }
 }

@@ -18,7 +18,7 @@ test "a heading that has been set is followed" {
   var route = route_through([(0.0, 0.0), (20.0, 0.0)])
   route.change(points => points[0].bearing = 0.0)
   expect Curve(route).stations[1].place.y < -0.04
-  expect heading_at(route, 1).bearing().is_near(180.0, 1e-9)
+  expect headings_of(route)[1].bearing().is_near(180.0, 1e-9)
 }
 
 test "any curve visits each waypoint, in steps of at most 10 cm" (stops: List<Stop>) {
@@ -31,4 +31,10 @@ test "any curve visits each waypoint, in steps of at most 10 cm" (stops: List<St
   for waypoint in route.waypoints {
     expect stations.any(station => distance(station.place, waypoint.place) < 1e-9)
   }
+}
+
+test "a free waypoint takes account of the headings that are set on either side" {
+  var route = route_through([(0.0, 0.0), (10.0, -10.0), (20.0, -20.0)])
+  route.change(points => for i in [0, 2] { points[i].bearing = 90.0 })
+  expect headings_of(route)[1].bearing().is_near(22.5, 1e-9)
 }
