@@ -6,6 +6,7 @@ import ../state/camera
 import ../state/work
 import ./ground
 import ./paths
+import ./sweep { Sweep }
 
 pub view SiteMap() {
   var pointers = gestures.Pointers.new()
@@ -27,6 +28,7 @@ pub view SiteMap() {
       <ground.Grid/>
       <ground.Obstacles are_booths={false}/>
       <ground.Obstacles are_booths={true}/>
+      for index, run in work.report.runs key index { <Sweep run={run}/> }
       <RouteLine/>
       <ground.Names/>
     </svg>

@@ -28,3 +28,13 @@ test "the map zooms and pans, and goes back to the whole site" {
   tab.click("Show all")
   expect numbers_in(tab, "#map", "viewBox") == whole
 }
+
+test "each selected vehicle's sweep runs from its tail at the start to its nose at the end" {
+  tab = open_tab("/")
+  expect tab.count(css(".sweep")) == 2
+  for (paint, axle, tail) in [("blue", -13.9, -16.8), ("teal", -10.7, -11.9)] {
+    swept = Bounds.around(points_of(tab, ".paint-{paint} .swept-ground"))
+    expect swept.low.x == tail and swept.high.x.is_near(61.4, 0.01)
+    expect points_of(tab, ".paint-{paint} .track.left").first() == point(axle, 19.95)
+  }
+}
