@@ -3,7 +3,10 @@ import ./drive { Pose }
 import ./run { Run }
 import ./vehicle { Vehicle }
 
-pub type Joint = steering | hitch
+pub table Joint | label: Str {
+  steering      | "Steering"
+  hitch         | "Hitch"
+}
 
 pub fn angle_of(pose: Pose, joint: Joint) -> F64 {
   match joint {

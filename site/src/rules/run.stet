@@ -1,5 +1,5 @@
 // One vehicle's trip along the route, with its gap to every obstacle at every step.
-import ./clearance { Gap, gap_between }
+import ./clearance { Gap, gap_between, wide_gap }
 import ./curve { Curve }
 import ./drive { Pose, drive }
 import ./obstacle { Outline }
@@ -32,7 +32,11 @@ pub spec fn Run.touches_nothing(self) -> Bool {
   }
 }
 
-pub fn gap_at(pose: Pose, outline: Outline) -> Gap {
+pub fn Run.least_gap_at(self, step: Size) -> Gap {
+  @gaps.map(gaps => gaps[step]).min() else wide_gap
+}
+
+fn gap_at(pose: Pose, outline: Outline) -> Gap {
   claim every body in pose.bodies() { result <= gap_between(body, outline) }
   claim any body in pose.bodies() { result == gap_between(body, outline) }
 

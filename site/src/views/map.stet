@@ -3,10 +3,12 @@ import browser
 import extra/gestures
 import extra/zoomable/buttons
 import ../state/camera
+import ../state/playback
 import ../state/work
 import ./ground
 import ./paths
 import ./sweep { Sweep }
+import ./truck { Truck }
 
 pub view SiteMap() {
   var pointers = gestures.Pointers.new()
@@ -29,6 +31,7 @@ pub view SiteMap() {
       <ground.Obstacles are_booths={false}/>
       <ground.Obstacles are_booths={true}/>
       for index, run in work.report.runs key index { <Sweep run={run}/> }
+      <ShownTruck/>
       <RouteLine/>
       <ground.Names/>
     </svg>
@@ -46,6 +49,12 @@ fn watch_size(frame: HTMLElement) {
     box = frame.get_bounding_client_rect()
     camera.resize(box.width, box.height)
   }).observe(frame)
+}
+
+view ShownTruck() {
+  run = work.report.runs.get(playback.run) else return
+
+  <Truck pose={run.poses[playback.step]} paint={run.vehicle.paint}/>
 }
 
 view RouteLine() {

@@ -1,0 +1,65 @@
+// Which vehicle stands on the map, and how far along the route it is.
+import ./work
+
+// A crawl through a gate would be dull to watch, so this is about twice as fast.
+const meters_a_second = 8.0
+
+// Until these are chosen, the map shows the worst moment: the first collision, or else the first
+// limit that's passed, or else the tightest gap.
+var chosen_run: Size? = none
+var chosen_distance: F64? = none
+
+pub var is_playing = false
+
+live worst: (Size, Size) = {
+  if work.report.collisions.is_empty() and work.report.excesses.first() is some(excess) {
+    (excess.run, excess.worst)
+  } else {
+    work.tightest.map(it => (it.run, it.step)) else (0, 0)
+  }
+}
+
+pub live run: Size = if @chosen_run is some(index) and index < work.report.runs.size {
+  index
+} else {
+  @worst.0
+}
+
+pub live step: Size = @chosen_distance.map(it => work.report.curve.step_at(it)) else @worst.1
+pub live traveled = work.traveled_at(@step)
+pub live slider = @chosen_distance else @traveled
+
+pub fn show_worst() {
+  (@chosen_run, @chosen_distance, @is_playing) = (none, none, false)
+}
+
+pub fn show(shown_run: Size, shown_step: Size) {
+  (@chosen_run, @chosen_distance, @is_playing) = (shown_run, work.traveled_at(shown_step), false)
+}
+
+pub fn slide_to(meters: F64) {
+  (@chosen_run, @chosen_distance, @is_playing) = (@run, meters, false)
+}
+
+pub fn toggle() {
+  if @is_playing { return show(@run, @step) }
+  has_finished = @step == work.report.curve.stations.size - 1
+  if @chosen_distance is none or has_finished { show(@run, 0) }
+  @is_playing = true
+}
+
+task play {
+  run while @is_playing
+
+  var last_frame = await Window.next_frame()
+  while @step < work.report.curve.stations.size - 1 {
+    now = await Window.next_frame()
+
+    // A hidden tab gets no frames, so a long gap isn't made up.
+    seconds = min(now - last_frame, 250.0) / 1000.0
+    @chosen_distance = (@chosen_distance else 0.0) + meters_a_second * seconds
+    last_frame = now
+  }
+
+  @is_playing = false
+}

@@ -1,0 +1,35 @@
+import test_tabs { css, open_tab, wait }
+import ./steps { numbers_in }
+
+with test_tabs
+
+const slider = "Distance along the route"
+
+test "the page opens with the truck at its first collision, and the slider moves it" {
+  tab = open_tab("/")
+  expect tab.texts(css(".readings dd"))[1] == "Contact"
+  tab.type(slider, "0")
+  expect tab.texts(css(".readings dd")) == ["0.0 m", "3.75 m", "0.0°", "0.0°"]
+  expect numbers_in(tab, ".tractor", "transform") == [-5.8, 21.0, 0.0]
+  expect numbers_in(tab, ".trailer", "transform") == [-13.9, 21.0, 0.0]
+  tab.type("Vehicle shown", "20 ft container")
+  expect numbers_in(tab, ".trailer", "transform") == [-10.7, 21.0, 0.0]
+}
+
+test "Drive goes from the start, pauses, stops at the end and can go again" {
+  tab = open_tab("/")
+  tab.set_frame_rate(5)
+  tab.click("Drive")
+  wait(1s)
+  tab.click("Pause")
+  paused = numbers_in(tab, ".tractor", "transform")
+  expect -2.0 < paused[0] < 3.0
+  wait(1s)
+  expect numbers_in(tab, ".tractor", "transform") == paused
+
+  tab.click("Drive")
+  wait(12s)
+  expect numbers_in(tab, ".tractor", "transform")[0].is_near(56.2, 0.01)
+  tab.click("Drive")
+  expect numbers_in(tab, ".tractor", "transform")[0] < 0.0
+}
