@@ -42,6 +42,14 @@ pub fn Outline.encloses(self, place: Point) -> Bool {
   is_inside
 }
 
+pub fn Outline.is_near(self, place: Point, reach: F64) -> Bool {
+  for i in 1..@points.size {
+    if geometry.distance_to_segment(place, @points[i - 1], @points[i]) <= reach { return true }
+  }
+
+  @encloses(place)
+}
+
 pub fn Booth.corners(self) -> List<Point> {
   heading = Direction.from_bearing(@bearing)
   (along, across) = (heading.ahead() * (@length / 2.0), heading.right() * (@width / 2.0))

@@ -1,5 +1,6 @@
 // The points that a planner pulls the front axle's curve through.
 import ./geometry { Bearing, Place, distance }
+import ./refusal { Refusal }
 
 pub const least_spacing = 1.0
 
@@ -10,12 +11,6 @@ pub const longest_route = 500.0
 pub data Waypoint { place: Place, bearing: Bearing? = none }
 
 pub type Route { pub readonly waypoints: List<Waypoint> } where waypoints.size >= 2
-
-pub table Refusal | reason: Str {
-  too_few         | "A route needs a start and an end."
-  crowded         | "Each route point has to be at least 1 m from the next."
-  too_long        | "A route can be up to 500 m long, from point to point."
-}
 
 pub fn Route.new(take waypoints: List<Waypoint>) -> Route {
   if waypoints.size < 2 { fail Refusal.too_few }

@@ -1,0 +1,84 @@
+// The changes that can be made to a plan on the map. Each may fail with a Refusal.
+import ./geometry { Bearing, Direction, Place, Point, point }
+import ./handles { Handle, Part }
+import ./obstacle { Booth, Obstacle, Side }
+import ./plan { Plan }
+import ./refusal { Refusal }
+import ./route { Waypoint }
+
+// Places are kept to the centimeter, so that they read well in a field.
+pub fn on_site(place: Point) -> Place {
+  Place.of(point(place.x.round_to(2), place.y.round_to(2))) else fail Refusal.off_site
+}
+
+pub fn drag(edit plan: Plan, handle: Handle, offset: Point) {
+  place = on_site(handle.place + offset)
+  match handle.grip {
+    :waypoint(i) => plan.route.change(points => points[i].place = place)
+    :heading(i) => plan.route.change(points => points[i].bearing = aim(points[i].place, place))
+    :leg(i) => plan.route.change(points => points.insert(i + 1, Waypoint { place }))
+    :obstacle(i) => shift(edit plan.obstacles[i], offset)
+    :corner(i, corner) => match edit plan.obstacles[i].shape {
+      :booth(booth) =>
+        booth = booth_between(booth.corners()[(corner + 2) % 4], place, booth.bearing)
+      :curb(curb) => curb.corners[corner] = place
+    }
+    :side(i, after) => if edit plan.obstacles[i].shape is :curb(curb) {
+      curb.corners.insert(after + 1, place)
+    }
+    :turn(i) => if edit plan.obstacles[i].shape is :booth(booth) {
+      booth.bearing = aim(booth.center, place) else booth.bearing
+    }
+  }
+}
+
+fn aim(from: Point, to: Point) -> Bearing? {
+  Bearing.of((try Direction.along(to - from)).bearing().round().floor_mod(360.0))
+}
+
+fn shift(edit obstacle: Obstacle, offset: Point) {
+  match edit obstacle.shape {
+    :booth(booth) => booth.center = on_site(booth.center + offset)
+    :curb(curb) => curb.corners = curb.corners.map(it => on_site(it + offset))
+  }
+}
+
+// The booth that has these two as opposite corners.
+pub fn booth_between(from: Point, to: Point, bearing: Bearing) -> Booth {
+  heading = Direction.from_bearing(bearing)
+  length = side_of((to - from).dot(heading.ahead()))
+  width = side_of((to - from).dot(heading.right()))
+  Booth { center: on_site(from.mix(to, 0.5)), length, width, bearing }
+}
+
+fn side_of(meters: F64) -> Side { Side.of(meters.abs().round_to(2)) else fail Refusal.bad_size }
+
+pub fn nudge(edit plan: Plan, part: Part, offset: Point) {
+  match part {
+    :waypoint(i) => {
+      place = on_site(plan.route.waypoints[i].place + offset)
+      plan.route.change(points => points[i].place = place)
+    }
+    :obstacle(i, corner) => if corner is some(at) and edit plan.obstacles[i].shape is :curb(curb) {
+      curb.corners[at] = on_site(curb.corners[at] + offset)
+    } else {
+      shift(edit plan.obstacles[i], offset)
+    }
+  }
+}
+
+// A curb that would be left with one corner goes altogether.
+pub fn remove(edit plan: Plan, part: Part) {
+  match part {
+    :waypoint(i) => plan.route.change(points => _ = points.remove(i))
+    :obstacle(i, corner) => {
+      if corner is some(at)
+          and edit plan.obstacles[i].shape is :curb(curb)
+          and curb.corners.size > 2 {
+        _ = curb.corners.remove(at)
+      } else {
+        _ = plan.obstacles.remove(i)
+      }
+    }
+  }
+}
