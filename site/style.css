@@ -21,8 +21,6 @@
 
 .workspace { display: grid; grid-template: minmax(0, 1fr) / minmax(0, 1fr) }
 
-.app > header { grid-column: 1 / -1 }
-
 .paint-blue { --paint: #4a9df8 }
 .paint-teal { --paint: #1fbfa8 }
 .paint-violet { --paint: #a583fa }

@@ -1,13 +1,19 @@
 // Drag a truck's route through a gate, and see the ground that its trailer sweeps.
+import widgets/toasts
+import widgets/tooltips
+import ./state/commands
 import ./views/map { SiteMap }
 import ./views/timeline { Timeline }
+import ./views/top_bar { TopBar }
 
 view Page() {
-  <div class="app">
-    <header><h1>"Truck Gate Turning Paths"</h1></header>
+  <div class="app" on.keydown={commands.press(event)}>
+    <TopBar/>
     <main class="workspace">
       <SiteMap/>
       <Timeline/>
     </main>
+    <toasts.ToastList/>
+    <tooltips.Tooltips/>
   </div>
 }

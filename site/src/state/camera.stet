@@ -44,6 +44,8 @@ pub fn follow(motion: Motion) {
   @moved = next
 }
 
+pub fn motion_for(event: KeyEvent) -> Motion? { gestures.key(event, @size.x, @size.y) }
+
 pub fn zoom(factor: F64) {
   follow(Motion { x: @size.x / 2.0, y: @size.y / 2.0, scale: factor })
 }

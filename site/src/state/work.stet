@@ -1,9 +1,64 @@
-// The plan that's open, and its report.
+// The plan that's open, with its report and its history. It's saved in the browser.
+import storage
+import extra/undo
 import ../rules/examples
+import ../rules/plan { Plan }
+import ../rules/refusal { Refusal }
 import ../rules/report { Report }
 
-pub var plan = examples.tema_gate
+live store = storage.slot("plan", examples.tema_gate, on.outside_change: forget_history())
+var history = undo.History<Plan>.new(max_steps: 200)
+
+// What a drag has made of the plan so far. It's shown, but isn't saved until it's kept.
+var draft: Plan? = none
+
+// Counts the times that the whole plan has been swapped, after which a position in one of its lists
+// may mean something else.
+pub var swaps = 0
+
+pub live plan = @draft else @store.value
 pub live report = Report(@plan)
 pub live tightest = @report.tightest()
+pub live can_undo = @history.can_undo()
+pub live can_redo = @history.can_redo()
 
 pub fn traveled_at(step: Size) -> F64 { @report.curve.stations[step].traveled }
+
+// Shows a change to the saved plan, in place of any earlier draft. If it fails, that one stays.
+pub fn preview(make_change: fn(edit Plan) fails Refusal) {
+  var next = copy @store.value
+  make_change(edit next)
+  @draft = next
+}
+
+pub fn discard() { @draft = none }
+
+pub fn keep() {
+  next = @draft.take() else return
+  if next == @store.value { return }
+  @history.record(@store.value)
+  @store.set(next)
+}
+
+pub fn go_back() {
+  var restored = copy @store.value
+  if @history.undo(edit restored) { swap_in(restored) }
+}
+
+pub fn go_forward() {
+  var restored = copy @store.value
+  if @history.redo(edit restored) { swap_in(restored) }
+}
+
+fn swap_in(next: Plan) {
+  @draft = none
+  @store.set(next)
+  @swaps += 1
+}
+
+// Undo would otherwise erase what another tab has done.
+fn forget_history() {
+  @draft = none
+  @history.clear()
+  @swaps += 1
+}

@@ -1,5 +1,6 @@
 .grid-line { fill: none; stroke: var(--chalk); opacity: 0.06 }
 
+.obstacle { cursor: move }
 .obstacle path { vector-effect: non-scaling-stroke }
 .booth { fill: var(--roof); stroke: var(--chalk); stroke-width: 1px }
 .curb { fill: none; stroke: #e8ebee; stroke-width: 3.5px }
@@ -7,8 +8,10 @@
 .curb-paint { fill: none; stroke: #14171b; stroke-width: 2px; stroke-dasharray: 9 9 }
 .hit .booth { fill: #b8433f; stroke: #ffb3ad }
 .hit .curb-paint { stroke: var(--alarm); stroke-width: 3.5px }
+.selected :is(.booth, .curb) { stroke: var(--signal) }
 
 .name {
+  pointer-events: none;
   fill: var(--chalk);
   stroke: var(--asphalt);
   stroke-width: 3px;

@@ -2,6 +2,7 @@
 import ../rules/geometry { Point, point }
 import ../rules/obstacle { Obstacle, Outline }
 import ../state/camera
+import ../state/editor
 import ../state/work
 import ./paths
 
@@ -31,15 +32,16 @@ pub view Obstacles(are_booths: Bool) {
     <Shape
       obstacle={obstacle}
       outline={work.report.outlines[index]}
+      is_selected={editor.selection is some(:obstacle(chosen, _)) and chosen == index}
       is_hit={work.report.collisions.any(hit => hit.obstacle == index)}
     />
   }
 }
 
-view Shape(obstacle: Obstacle, outline: Outline, is_hit: Bool) {
+view Shape(obstacle: Obstacle, outline: Outline, is_selected: Bool, is_hit: Bool) {
   live path = paths.line(outline.points)
 
-  <g class="obstacle" class.hit={is_hit}>
+  <g class="obstacle" class.selected={is_selected} class.hit={is_hit}>
     if obstacle.shape is :booth(_) {
       <path class="booth" d={@path}/>
     } else {

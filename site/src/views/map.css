@@ -17,6 +17,7 @@
 }
 
 .route {
+  cursor: copy;
   fill: none;
   stroke: var(--chalk);
   stroke-width: 2.5px;

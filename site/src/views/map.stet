@@ -3,15 +3,17 @@ import browser
 import extra/gestures
 import extra/zoomable/buttons
 import ../state/camera
+import ../state/commands
+import ../state/editor
 import ../state/playback
 import ../state/work
+import ./grips { Grips }
 import ./ground
 import ./paths
 import ./sweep { Sweep }
 import ./truck { Truck }
 
 pub view SiteMap() {
-  var pointers = gestures.Pointers.new()
   live extent = camera.visible.high - camera.visible.low
 
   <div class="map-frame" on.mount={watch_size(element)}>
@@ -21,10 +23,11 @@ pub view SiteMap() {
       aria-label="Site map"
       tabindex="0"
       viewBox="{camera.visible.low.x} {camera.visible.low.y} {@extent.x} {@extent.y}"
-      on.pointerdown={@pointers.press(event)}
-      on.pointermove={if @pointers.move(event) is some(motion) { camera.follow(motion) }}
-      on.pointerup={@pointers.lift(event)}
-      on.pointercancel={@pointers.cancel(event)}
+      on.pointerdown={editor.press(event)}
+      on.pointermove={editor.move(event)}
+      on.pointerup={editor.lift(event)}
+      on.pointercancel={editor.cancel(event)}
+      on.keydown={commands.press_on_map(event)}
       on.wheel.prevent={camera.follow(gestures.wheel(event, always_zooms: true))}
     >
       <ground.Grid/>
@@ -34,6 +37,7 @@ pub view SiteMap() {
       <ShownTruck/>
       <RouteLine/>
       <ground.Names/>
+      <Grips/>
     </svg>
     <ground.ScaleBar/>
     <buttons.Buttons

@@ -1,8 +1,23 @@
 // Steps and questions that the page tests share. Places on the map are in meters.
-import test_tabs { BrowserTab, css }
+import json
+import test_tabs { BrowserTab, css, open_blank_tab }
 import ../rules/geometry { Point, point }
+import ../rules/plan { Plan }
 
 pub const map = "Site map"
+
+pub fn open_plan(plan: Plan) -> BrowserTab {
+  tab = open_blank_tab()
+  tab.store(:local, "plan", json.encode(plan))
+  tab.visit("/")
+  tab
+}
+
+pub fn click_at(tab: BrowserTab, x: F64, y: F64) {
+  tab.point_at(map, x, y)
+  tab.pointer_down()
+  tab.pointer_up()
+}
 
 pub fn drag(tab: BrowserTab, from: (F64, F64), to: (F64, F64)) {
   start_drag(tab, from, to)
