@@ -10,6 +10,7 @@
   --roof: #66707f;
   --chalk: #f4f6f8;
   --alarm: #f0413a;
+  --caution: #ff8f2e;
   --signal: #ffc933;
 }
 
@@ -20,6 +21,40 @@
 }
 
 .workspace { display: grid; grid-template: minmax(0, 1fr) / minmax(0, 1fr) }
+
+.panel {
+  display: flex;
+  flex-direction: column;
+  border-left: 1px solid var(--border);
+  overflow-wrap: anywhere;
+}
+
+.panel-body {
+  display: grid;
+  flex: 1;
+  grid-template-columns: minmax(0, 1fr);
+  align-content: start;
+  gap: 1.1rem;
+  margin: 0;
+  padding: 1rem;
+  overflow-y: auto;
+}
+
+.panel h3 { margin: 0 0 0.3rem; color: var(--muted-foreground); font-size: 0.8rem }
+.footnote { margin: 0.5rem 0 0; color: var(--muted-foreground); font-size: 0.78rem }
+
+.comparison { max-height: 30rem; margin-inline: -0.4rem; padding-inline: 0 }
+.comparison :is(th, td) { padding-inline: 0.4rem; font-size: 0.82rem }
+
+.swatch {
+  display: inline-block;
+  flex: none;
+  width: 0.65rem;
+  height: 0.65rem;
+  margin-right: 0.4rem;
+  border-radius: 2px;
+  background: var(--paint);
+}
 
 .paint-blue { --paint: #4a9df8 }
 .paint-teal { --paint: #1fbfa8 }

@@ -3,6 +3,7 @@ import widgets/toasts
 import widgets/tooltips
 import ./state/commands
 import ./views/map { SiteMap }
+import ./views/panel { Panel }
 import ./views/timeline { Timeline }
 import ./views/top_bar { TopBar }
 
@@ -13,6 +14,7 @@ view Page() {
       <SiteMap/>
       <Timeline/>
     </main>
+    <Panel/>
     <toasts.ToastList/>
     <tooltips.Tooltips/>
   </div>

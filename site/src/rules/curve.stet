@@ -15,7 +15,9 @@ pub fn Curve.new(route: Route, step: F64 = longest_step) -> Curve {
   var stations: List<Station> = [last]
   for leg in 0..route.waypoints.size - 1 {
     bezier = leg_of(route, headings, leg)
-    count = (bezier.top_speed() / step).ceil().to_int_clamped()
+
+    // Rounding alone would often give a leg of a whole number of steps one more.
+    count = (bezier.top_speed() / step - 1e-9).ceil().to_int_clamped()
     for i in 1..=count {
       place = bezier.at(F64(i) / F64(count))
       last = Station { place, traveled: last.traveled + distance(last.place, place), leg }

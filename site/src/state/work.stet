@@ -5,6 +5,7 @@ import ../rules/examples
 import ../rules/plan { Plan }
 import ../rules/refusal { Refusal }
 import ../rules/report { Report }
+import ../rules/vehicle { Vehicle }
 
 live store = storage.slot("plan", examples.tema_gate, on.outside_change: forget_history())
 var history = undo.History<Plan>.new(max_steps: 200)
@@ -21,6 +22,8 @@ pub live report = Report(@plan)
 pub live tightest = @report.tightest()
 pub live can_undo = @history.can_undo()
 pub live can_redo = @history.can_redo()
+
+pub fn vehicle_of(run: Size) -> Vehicle { @report.runs[run].vehicle }
 
 pub fn traveled_at(step: Size) -> F64 { @report.curve.stations[step].traveled }
 

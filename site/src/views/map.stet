@@ -9,6 +9,7 @@ import ../state/playback
 import ../state/work
 import ./grips { Grips }
 import ./ground
+import ./marks
 import ./paths
 import ./sweep { Sweep }
 import ./truck { Truck }
@@ -35,8 +36,10 @@ pub view SiteMap() {
       <ground.Obstacles are_booths={true}/>
       for index, run in work.report.runs key index { <Sweep run={run}/> }
       <ShownTruck/>
+      <marks.Excesses/>
       <RouteLine/>
       <ground.Names/>
+      <marks.Contacts/>
       <Grips/>
     </svg>
     <ground.ScaleBar/>

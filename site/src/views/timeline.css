@@ -4,7 +4,6 @@
   align-content: center;
   min-height: 10rem;
   padding: 0.5rem 1rem 0.25rem;
-  background: var(--card);
 }
 
 .controls { display: flex; flex-wrap: wrap; align-items: center; gap: 0.5rem }

@@ -1,0 +1,63 @@
+// Says whether the route passes, and the main reason why.
+import icons { Icon }
+import ../rules/clearance { wide_gap }
+import ../rules/run { Encounter }
+import ../state/work
+import ./words
+
+table Outcome | title: Str                     | tone: Literal {
+  unchecked   | "Nothing to check"             | "neutral"
+  failed      | "Route fails"                  | "bad"
+  tight       | "Route passes, but it's tight" | "tight"
+  passed      | "Route passes"                 | "good"
+}
+
+live outcome: Outcome = {
+  if work.report.passes() {
+    is_tight = work.tightest is some(it) and it.gap < work.plan.margin_in_millimeters()
+    if is_tight { :tight } else { :passed }
+  } else if work.report.runs.is_empty() {
+    :unchecked
+  } else {
+    :failed
+  }
+}
+
+pub view Verdict() {
+  <section class="verdict {@outcome.tone}" role="status">
+    <h2>
+      match @outcome {
+        :unchecked => <Icon name={icons.info}/>
+        :failed => <Icon name={icons.octagon_x}/>
+        :tight => <Icon name={icons.triangle_alert}/>
+        :passed => <Icon name={icons.circle_check}/>
+      }
+      {@outcome.title}
+    </h2>
+    <p>{reason()}</p>
+  </section>
+}
+
+fn reason() -> Text {
+  if work.report.runs.is_empty() { return "Select at least one vehicle under Vehicles." }
+  if work.report.collisions.first() is some(hit) {
+    return "First collision: {work.vehicle_of(hit.run).name} hits {obstacle_name(hit)}, {along(hit.step)}."
+  }
+
+  if work.report.excesses.first() is some(excess) {
+    name = work.vehicle_of(excess.run).name
+    return "{name} goes past its {excess.joint.name} limit, {along(excess.stretch.first)}."
+  }
+
+  nearest =
+    work.tightest else return "No limit is exceeded. There are no curbs or booths to hit yet."
+  if nearest.gap == wide_gap {
+    return "Every selected vehicle clears everything by 5 m or more."
+  }
+
+  "{work.vehicle_of(nearest.run).name} comes closest, {words.gap(nearest.gap)} from {obstacle_name(nearest)}."
+}
+
+pub fn obstacle_name(encounter: Encounter) -> Text { work.plan.obstacles[encounter.obstacle].name }
+
+pub fn along(step: Size) -> Text { "{words.meters(work.traveled_at(step))} along" }
