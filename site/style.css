@@ -20,7 +20,7 @@
   height: 100dvh;
 }
 
-.workspace { display: grid; grid-template: minmax(0, 1fr) / minmax(0, 1fr) }
+.workspace { display: grid; grid-template: auto minmax(0, 1fr) auto / minmax(0, 1fr) }
 
 .panel {
   display: flex;

@@ -5,12 +5,14 @@ import ./state/commands
 import ./views/map { SiteMap }
 import ./views/panel { Panel }
 import ./views/timeline { Timeline }
+import ./views/tools { Toolbar }
 import ./views/top_bar { TopBar }
 
 view Page() {
   <div class="app" on.keydown={commands.press(event)}>
     <TopBar/>
     <main class="workspace">
+      <Toolbar/>
       <SiteMap/>
       <Timeline/>
     </main>

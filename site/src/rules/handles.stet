@@ -29,6 +29,15 @@ pub fn Grip.part(self) -> Part {
   }
 }
 
+// A click adds no point, so it can't select the one that a drag would have added.
+pub fn Grip.clicked_part(self) -> Part? {
+  match self {
+    :leg(_) => none
+    :side(index, _) => :obstacle(index, none)
+    else => @part()
+  }
+}
+
 // How many pixels a handle that turns something stands off from it.
 const arm_pixels = 46.0
 

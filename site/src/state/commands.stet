@@ -2,13 +2,18 @@
 import widgets/shortcuts { Command }
 import ../rules/geometry { point }
 import ./camera
+import ./drawing { Tool }
 import ./editor
 import ./playback
 import ./work
 
-pub type Action = undo | redo | remove | escape | drive | show_all
+pub type Action = tool(Tool) | undo | redo | remove | escape | drive | show_all
 
 pub const all: List<Command<Action>> = [
+  Command { id: :tool(:select), label: "Select and drag", keys: "v" },
+  Command { id: :tool(:route), label: "Draw a new route", keys: "r" },
+  Command { id: :tool(:curb), label: "Mark a curb", keys: "c" },
+  Command { id: :tool(:booth), label: "Mark a booth", keys: "b" },
   Command { id: :drive, label: "Drive or pause", keys: "d" },
   Command { id: :show_all, label: "Show the whole site", keys: "0" },
   Command { id: :remove, label: "Remove what's selected", keys: "delete" },
@@ -22,6 +27,8 @@ var listener = shortcuts.Listener()
 
 pub fn press(event: KeyEvent) {
   match @listener.press(event, all) else return {
+    :tool(tool) => editor.choose_tool(tool)
+    :undo | :remove if not drawing.line.is_empty() => drawing.take_back_point()
     :undo => if editor.is_idle { work.go_back() } else { editor.escape() }
     :redo => work.go_forward()
     :remove => if editor.is_idle { editor.remove_selection() }
@@ -33,6 +40,7 @@ pub fn press(event: KeyEvent) {
 
 // On the map, the arrows move what's selected, or else the map itself.
 pub fn press_on_map(event: KeyEvent) {
+  if event.key == "Enter" { return editor.finish_line() }
   if event.key == "0" or not editor.is_idle { return }
   motion = camera.motion_for(event) else return
   event.prevent_default()

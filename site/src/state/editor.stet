@@ -2,20 +2,28 @@
 import extra/gestures
 import widgets/toasts
 import ../rules/editing
-import ../rules/geometry { Point }
+import ../rules/geometry { Point, point }
 import ../rules/handles { Handle, Part, handle_at, handles_of }
 import ../rules/plan { Plan }
 import ../rules/refusal { Refusal }
+import ../rules/sketch
 import ./camera
+import ./drawing
 import ./work
 
 // A gesture that's `abandoned` does nothing more until the pointer is lifted.
-type Gesture = idle | panning | holding(handle: Handle, from: Point) | abandoned
+type Gesture =
+  | idle
+  | panning
+  | holding(handle: Handle, from: Point)
+  | boxing(from: Point)
+  | abandoned
 
 var gesture = Gesture.idle
 var pointers = gestures.Pointers.new()
 
 pub var selection: Part? = none
+pub var pointer = point(0.0, 0.0)
 
 // Why what's being dragged has stopped following the pointer.
 pub var obstruction: Refusal? = none
@@ -26,8 +34,26 @@ pub live is_idle = @gesture is :idle
 task let_go_of_old_plan {
   restart on work.swaps
 
+  choose_tool(:select)
+}
+
+pub fn choose_tool(tool: drawing.Tool) {
   abandon()
+  drawing.take_up(tool)
   @selection = none
+}
+
+pub fn select(part: Part) {
+  choose_tool(:select)
+  @selection = part
+}
+
+fn select_newest_obstacle() { select(:obstacle(work.plan.obstacles.size - 1, none)) }
+
+pub fn finish_line(is_closed: Bool = false) {
+  if not drawing.can_finish { return }
+  if not change(plan => drawing.add_line_to(edit plan, is_closed)) { return }
+  if drawing.tool == :curb { select_newest_obstacle() } else { choose_tool(:select) }
 }
 
 // Makes a change as one step that can be undone, or says why it can't be made.
@@ -53,7 +79,7 @@ pub fn remove_selection() {
 }
 
 pub fn escape() {
-  if @is_idle { @selection = none } else { abandon() }
+  if @is_idle { choose_tool(:select) } else { abandon() }
 }
 
 fn abandon() {
@@ -79,27 +105,33 @@ pub fn press(event: PointerEvent) {
   if @pointers.count() > 1 { return }
 
   place = camera.ground_at(event.x, event.y)
-  handle = handle_at(work.plan, @handles, place, reach(event)) else return
-  @gesture = :holding(handle, place)
+  match drawing.tool {
+    :select => if handle_at(work.plan, @handles, place, reach(event)) is some(handle) {
+      @gesture = :holding(handle, place)
+    }
+    :booth => @gesture = :boxing(place)
+    :route | :curb => {}
+  }
 }
 
 pub fn move(event: PointerEvent) {
   place = camera.ground_at(event.x, event.y)
+  @pointer = place
   motion = @pointers.move(event) else return
   match copy @gesture {
     :panning => camera.follow(motion)
-    :holding(handle, from) => pull(handle, place - from)
+    :holding(handle, from) => {
+      try_out(plan => editing.drag(edit plan, handle, place - from))
+      if @obstruction is none { @selection = handle.grip.part() }
+    }
+    :boxing(from) => try_out(plan => sketch.add_booth(edit plan, from, place))
     :idle | :abandoned => {}
   }
 }
 
-fn pull(handle: Handle, offset: Point) {
-  work.preview(plan => editing.drag(edit plan, handle, offset)) catch refusal {
-    @obstruction = refusal
-    return
-  }
-
-  (@selection, @obstruction) = (handle.grip.part(), none)
+fn try_out(make_change: fn(edit Plan) fails Refusal) {
+  @obstruction = none
+  work.preview(make_change) catch refusal { @obstruction = refusal }
 }
 
 pub fn lift(event: PointerEvent) {
@@ -107,9 +139,29 @@ pub fn lift(event: PointerEvent) {
   if @pointers.count() > 0 { return }
   @obstruction = none
   match replace(edit @gesture, :idle) {
-    :panning => if is_tap { @selection = none }
-    :holding(handle, _) => if is_tap { @selection = handle.grip.part() } else { work.keep() }
-    :idle | :abandoned => {}
+    :panning | :boxing(_) if is_tap => tap(camera.ground_at(event.x, event.y), reach(event))
+    :holding(handle, _) => if is_tap {
+      @selection = handle.grip.clicked_part()
+    } else {
+      work.keep()
+    }
+    :boxing(_) => if work.keep() { select_newest_obstacle() }
+    :idle | :panning | :abandoned => {}
+  }
+}
+
+const small_booth = point(4.0, 2.4)
+
+fn tap(place: Point, within: F64) {
+  match (drawing.tool, sketch.click_on(drawing.line, place, within)) {
+    (:select, _) => @selection = none
+    (:booth, _) => {
+      (corner, opposite) = (place - small_booth / 2.0, place + small_booth / 2.0)
+      if change(plan => sketch.add_booth(edit plan, corner, opposite)) { select_newest_obstacle() }
+    }
+    (_, :finishes) => finish_line()
+    (:curb, :closes) => finish_line(is_closed: true)
+    else => drawing.extend(place) catch refusal { toasts.show(refusal.reason, kind: :warning) }
   }
 }
 

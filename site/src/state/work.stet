@@ -36,11 +36,13 @@ pub fn preview(make_change: fn(edit Plan) fails Refusal) {
 
 pub fn discard() { @draft = none }
 
-pub fn keep() {
-  next = @draft.take() else return
-  if next == @store.value { return }
+// Saves the draft as one step. Returns whether it changed anything.
+pub fn keep() -> ignorable Bool {
+  next = @draft.take() else return false
+  if next == @store.value { return false }
   @history.record(@store.value)
   @store.set(next)
+  true
 }
 
 pub fn go_back() {

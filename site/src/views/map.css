@@ -16,6 +16,8 @@
   stroke-linejoin: round;
 }
 
+.drawing, #map.drawing :global(*) { cursor: crosshair }
+
 .route {
   cursor: copy;
   fill: none;

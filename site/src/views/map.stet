@@ -4,6 +4,7 @@ import extra/gestures
 import extra/zoomable/buttons
 import ../state/camera
 import ../state/commands
+import ../state/drawing
 import ../state/editor
 import ../state/playback
 import ../state/work
@@ -12,6 +13,7 @@ import ./ground
 import ./marks
 import ./paths
 import ./sweep { Sweep }
+import ./tools { Sketch }
 import ./truck { Truck }
 
 pub view SiteMap() {
@@ -22,6 +24,7 @@ pub view SiteMap() {
       id="map"
       role="application"
       aria-label="Site map"
+      class.drawing={drawing.tool != :select}
       tabindex="0"
       viewBox="{camera.visible.low.x} {camera.visible.low.y} {@extent.x} {@extent.y}"
       on.pointerdown={editor.press(event)}
@@ -40,7 +43,7 @@ pub view SiteMap() {
       <RouteLine/>
       <ground.Names/>
       <marks.Contacts/>
-      <Grips/>
+      if drawing.tool == :select { <Grips/> } else { <Sketch/> }
     </svg>
     <ground.ScaleBar/>
     <buttons.Buttons

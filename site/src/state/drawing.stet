@@ -1,0 +1,36 @@
+// The tool that's in hand, and the line that it's drawing.
+import ../rules/editing { on_site }
+import ../rules/geometry { Place, Point }
+import ../rules/plan { Plan }
+import ../rules/sketch
+
+pub table Tool | label: Str | hint: Str {
+  select       | "Select"   | "Drag the white line or its points to steer. Drag the ground to pan."
+  route        | "Route"    | "Click along the front axle's way. This replaces the route."
+  curb         | "Curb"     | "Click each corner. Click the first again to make an island."
+  booth        | "Booth"    | "Drag out a booth from corner to corner, or click to place a small one."
+}
+
+pub var tool = Tool.select
+pub var line: List<Place> = []
+
+pub live can_finish = @line.size >= 2
+
+pub fn take_up(next: Tool) { (@tool, @line) = (next, []) }
+
+// A point that the route would refuse is refused now, and not when the line is finished.
+pub fn extend(place: Point) {
+  longer = @line + [on_site(place)]
+  if @tool == :route and longer.size >= 2 { _ = sketch.route_along(longer) }
+  @line = longer
+}
+
+pub fn take_back_point() { @line.pop() }
+
+pub fn add_line_to(edit plan: Plan, is_closed: Bool) {
+  if @tool == :route {
+    plan.route = sketch.route_along(@line)
+  } else {
+    sketch.add_curb(edit plan, @line, is_closed)
+  }
+}
