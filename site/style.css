@@ -40,8 +40,17 @@
   overflow-y: auto;
 }
 
+.panel [role="tablist"] { flex: none; padding-inline: 1rem }
 .panel h3 { margin: 0 0 0.3rem; color: var(--muted-foreground); font-size: 0.8rem }
 .footnote { margin: 0.5rem 0 0; color: var(--muted-foreground); font-size: 0.78rem }
+
+.fields { display: grid; grid-template-columns: repeat(3, minmax(0, 1fr)); align-items: end; gap: 0.5rem }
+.fields.pair { grid-template-columns: 3fr 2fr }
+.field { gap: 0.15rem; margin: 0; font-size: 0.8rem }
+.field input { width: 100% }
+.field input:invalid { border-color: var(--alarm); outline-color: var(--alarm) }
+
+.toasts { --toasts-inset: auto 26rem 14rem auto }
 
 .comparison { max-height: 30rem; margin-inline: -0.4rem; padding-inline: 0 }
 .comparison :is(th, td) { padding-inline: 0.4rem; font-size: 0.82rem }

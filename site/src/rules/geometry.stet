@@ -10,7 +10,7 @@ pub const site_reach = 1000.0
 pub type Place = Point where it.x.abs() <= site_reach and it.y.abs() <= site_reach
 
 // Degrees clockwise from north, as on a compass.
-pub type Bearing = F64 where 0.0 <= it <= 360.0
+pub type Bearing = F64 where 0.0 <= it <= 360.0, "must be from 0° to 360°"
 
 pub fn point(x: F64, y: F64) -> Point { vectors.vec2(x, y) }
 

@@ -29,6 +29,13 @@ pub var pointer = point(0.0, 0.0)
 pub var obstruction: Refusal? = none
 
 pub live handles = handles_of(work.plan, @selection, camera.pixel)
+
+pub live selected_obstacle: Size? = if @selection is some(:obstacle(index, _)) {
+  index
+} else {
+  none
+}
+
 pub live is_idle = @gesture is :idle
 
 task let_go_of_old_plan {

@@ -32,7 +32,7 @@ pub view Obstacles(are_booths: Bool) {
     <Shape
       obstacle={obstacle}
       outline={work.report.outlines[index]}
-      is_selected={editor.selection is some(:obstacle(chosen, _)) and chosen == index}
+      is_selected={editor.selected_obstacle == index}
       is_hit={work.report.collisions.any(hit => hit.obstacle == index)}
     />
   }

@@ -1,10 +1,35 @@
-// The panel beside the map.
+// The panel beside the map. The verdict stays in sight whichever tab is open.
+import widgets/tabs
+import ./inspector { Inspector }
 import ./results { Results }
+import ./site_list { SiteList }
 import ./verdict { Verdict }
 
+table Section | label: Str {
+  results     | "Results"
+  site        | "Site"
+}
+
 pub view Panel() {
+  var section = Section.results
+
   <aside class="panel">
     <Verdict/>
-    <div class="panel-body"><Results/></div>
+    <tabs.Tabs
+      id="sections"
+      aria-label="Sections"
+      items={Section.all}
+      selected={@section}
+      on.select={@section = value}
+    >
+      view label(tab) { {tab.label} }
+    </tabs.Tabs>
+    <tabs.Panel id="sections" class="panel-body">
+      match @section {
+        :results => <Results/>
+        :site => <SiteList/>
+      }
+    </tabs.Panel>
+    <Inspector/>
   </aside>
 }

@@ -1,0 +1,150 @@
+// The exact measurements of what's selected on the map.
+import icons { Icon }
+import ../rules/editing { on_site }
+import ../rules/geometry { Point, point }
+import ../rules/obstacle { Booth, Curb, Obstacle }
+import ../rules/refusal { Refusal }
+import ../rules/route { Waypoint }
+import ../state/editor
+import ../state/work
+import ./field { Field }
+
+pub view Inspector() {
+  match editor.selection {
+    some(:waypoint(index)) => if work.plan.route.waypoints.get(index) is some(waypoint) {
+      <WaypointFields key={index} index={index} waypoint={waypoint}/>
+    }
+    some(:obstacle(index, corner)) => if work.plan.obstacles.get(index) is some(obstacle) {
+      <ObstacleFields key={index} index={index} obstacle={obstacle} corner={corner}/>
+    }
+    none => {}
+  }
+}
+
+view Card(title: Str, removal: Str, children: view()) {
+  <section class="inspector" aria-label="Selection">
+    <header>
+      <strong>{title}</strong>
+      <button class="ghost small" on.click={editor.remove_selection()}>
+        <Icon name={icons.trash_2}/>{removal}
+      </button>
+      <button class="ghost small icon" aria-label="Select nothing" on.click={editor.escape()}>
+        <Icon name={icons.x}/>
+      </button>
+    </header>
+    <div class="fields">children()</div>
+  </section>
+}
+
+view WaypointFields(index: Size, waypoint: Waypoint) {
+  fn move_to(wanted: Point) {
+    editor.change(plan => {
+      place = on_site(wanted)
+      plan.route.change(points => points[index].place = place)
+    })
+  }
+
+  <Card title="Route point {index + 1}" removal="Remove point">
+    <PlaceFields place={waypoint.place} on.move={move_to(value)}/>
+    <Field label="Heading" unit="°">
+      <input
+        inputmode="decimal"
+        placeholder="Auto"
+        data-tip="Clockwise from north. Leave it blank to let the curve choose."
+        value={waypoint.bearing}
+        on.change={editor.change(
+          plan => plan.route.change(points => points[index].bearing = value)
+        )}
+      />
+    </Field>
+  </Card>
+}
+
+view PlaceFields(place: Point, on.move: Point) {
+  <Field label="East"><input value={place.x} on.change={on.move(point(value, place.y))}/></Field>
+  <Field label="South"><input value={place.y} on.change={on.move(point(place.x, value))}/></Field>
+}
+
+view ObstacleFields(index: Size, obstacle: Obstacle, corner: Size?) {
+  fn rename(name: Str) {
+    if not name.is_blank() {
+      editor.change(plan => plan.obstacles[index].name = name.trim())
+    }
+  }
+
+  is_corner = corner is not none and obstacle.shape is :curb(it) and it.corners.size > 2
+
+  <Card title={obstacle.name} removal={if is_corner { "Remove corner" } else { "Remove" }}>
+    <label class="field">"Name" <input value={obstacle.name} on.change={rename(value)}/></label>
+    match obstacle.shape {
+      :booth(booth) => <BoothFields index={index} booth={booth}/>
+      :curb(curb) => <CurbFields index={index} curb={curb} corner={corner}/>
+    }
+  </Card>
+}
+
+fn change_booth(index: Size, make_change: fn(edit Booth) fails Refusal) {
+  editor.change(plan => if edit plan.obstacles[index].shape is :booth(booth) {
+    make_change(edit booth)
+  })
+}
+
+view BoothFields(index: Size, booth: Booth) {
+  <PlaceFields
+    place={booth.center}
+    on.move={change_booth(index, it => it.center = on_site(value))}
+  />
+  <Field label="Length">
+    <input
+      inputmode="decimal"
+      value={booth.length}
+      on.change={change_booth(index, it => it.length = value)}
+    />
+  </Field>
+  <Field label="Width">
+    <input
+      inputmode="decimal"
+      value={booth.width}
+      on.change={change_booth(index, it => it.width = value)}
+    />
+  </Field>
+  <Field label="Bearing" unit="°">
+    <input
+      inputmode="decimal"
+      value={booth.bearing}
+      on.change={change_booth(index, it => it.bearing = value)}
+    />
+  </Field>
+}
+
+fn change_curb(index: Size, make_change: fn(edit Curb) fails Refusal) {
+  editor.change(plan => if edit plan.obstacles[index].shape is :curb(curb) {
+    make_change(edit curb)
+  })
+}
+
+view CurbFields(index: Size, curb: Curb, corner: Size?) {
+  <Field label="Corner radius">
+    <input
+      inputmode="decimal"
+      data-tip="A corner's arc takes at most half of each side."
+      value={curb.radius}
+      on.change={change_curb(index, it => it.radius = value)}
+    />
+  </Field>
+  <label class="tick-box">
+    <input
+      type="checkbox"
+      checked={curb.is_island}
+      on.change={change_curb(index, it => it.is_island = checked)}
+    />
+    "Solid island"
+  </label>
+  if corner is some(at) and curb.corners.get(at) is some(place) {
+    <PlaceFields
+      key={at}
+      place={place}
+      on.move={change_curb(index, it => it.corners[at] = on_site(value))}
+    />
+  }
+}

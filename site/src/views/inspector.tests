@@ -1,0 +1,78 @@
+import test_tabs { BrowserTab, css }
+import ../rules/examples { booth, curb, empty_site }
+import ../rules/plan { Plan }
+import ./steps { click_at, open_plan, points_of }
+
+with test_tabs
+
+fn open_selecting(name: Str) -> BrowserTab {
+  obstacles = [
+    booth("Booth", 20.0, 3.0, 4.0, 2.0),
+    curb("Wall", [(0.0, -5.0), (30.0, -5.0), (30.0, -12.0)]),
+  ]
+  tab = open_plan(Plan { ..empty_site, obstacles })
+  tab.click("Site")
+  tab.click(css(".entry", showing: name))
+  tab
+}
+
+fn enter(tab: BrowserTab, field: Str, text: Str) {
+  tab.type(field, text)
+  tab.press("enter")
+}
+
+test "a booth's measurements change the clearance" {
+  tab = open_selecting("Booth")
+  enter(tab, "Name", "Bravo cabin")
+  for (field, text, gap) in [
+    ("South (m)", "4", "1.75"), ("Width (m)", "3", "1.25"), ("Bearing (°)", "0", "0.75"),
+    ("Length (m)", "5", "0.25"),
+  ] {
+    enter(tab, field, text)
+    expect tab.texts(css(".verdict p"))
+      == ["40 ft container comes closest, {gap} m from Bravo cabin."]
+  }
+
+  expect tab.texts(css("#obstacles .entry")) == ["Bravo cabin 5 × 3 m", "Wall Curb, 3 points"]
+  enter(tab, "Wanted clearance (m)", "0.2")
+  expect tab.texts(css(".verdict h2")) == ["Route passes"]
+}
+
+test "an entry that makes no sense changes nothing" {
+  tab = open_selecting("Booth")
+  for (field, text) in [
+    ("Width (m)", "0"), ("Length (m)", "wide"), ("South (m)", ""), ("Name", " "),
+    ("East (m)", "5000"),
+  ] {
+    enter(tab, field, text)
+  }
+
+  expect tab.is_visible("The site ends 1,000 m from its middle.")
+  expect tab.is_disabled("Undo") and tab.value("East (m)") == "20" and tab.value("Width (m)") == "2"
+}
+
+test "an entry that's left by a click on the map goes to what it was typed for" {
+  tab = open_selecting("Booth")
+  tab.type("Name", "Kiosk")
+  click_at(tab, 10.0, -5.0)
+  expect tab.texts(css(".name")) == ["Kiosk", "Wall"] and tab.value("Name") == "Wall"
+}
+
+test "a curb's corner is placed, rounded and removed" {
+  tab = open_selecting("Wall")
+  click_at(tab, 30.0, -5.0)
+  enter(tab, "Corner radius (m)", "2")
+  expect points_of(tab, ".curb")[1] == point(28.0, -5.0)
+  enter(tab, "South (m)", "3")
+  expect tab.count(css(".hit .curb")) == 1
+  tab.click("Remove corner")
+  expect points_of(tab, ".curb") == [point(0.0, -5.0), point(30.0, -12.0)]
+}
+
+test "a route point's heading is set, and freed again" {
+  tab = open_selecting("Point 2")
+  enter(tab, "Heading (°)", "100")
+  expect points_of(tab, ".route").any(it => it.y < -1.0)
+  enter(tab, "Heading (°)", "")
+  expect points_of(tab, ".route").all(it => it.y == 0.0)
+}

@@ -1,0 +1,69 @@
+// Lists all that's on the map, so that it can be selected without a pointer.
+import ../rules/obstacle { Shape }
+import ../state/editor
+import ../state/work
+import ./field { Field }
+
+pub view SiteList() {
+  fn rename(name: Str) {
+    if not name.is_blank() { editor.change(plan => plan.name = name.trim()) }
+  }
+
+  <div class="fields pair">
+    <label class="field">
+      "Plan name" <input value={work.plan.name} on.change={rename(value)}/>
+    </label>
+    <Field label="Wanted clearance">
+      <input
+        inputmode="decimal"
+        data-tip="A route with less still passes, but is called tight."
+        value={work.plan.margin}
+        on.change={editor.change(plan => plan.margin = value)}
+      />
+    </Field>
+  </div>
+  <Obstacles/>
+  <Waypoints/>
+}
+
+view Obstacles() {
+  <section id="obstacles">
+    <h3>"Curbs and booths"</h3>
+    if work.plan.obstacles.is_empty() {
+      <p>"There are none yet. Mark one with the tools above the map."</p>
+    }
+    for index, obstacle in work.plan.obstacles key index {
+      <button
+        class="plain entry"
+        aria-pressed={editor.selected_obstacle == index}
+        on.click={editor.select(:obstacle(index, none))}
+      >
+        <div>{obstacle.name}</div><div class="muted">{describe(obstacle.shape)}</div>
+      </button>
+    }
+  </section>
+}
+
+fn describe(shape: Shape) -> Text {
+  match shape {
+    :booth(booth) => "{booth.length} × {booth.width} m"
+    :curb(curb) if curb.is_island => "Island, {curb.corners.size} corners"
+    :curb(curb) => "Curb, {curb.corners.size} points"
+  }
+}
+
+view Waypoints() {
+  <section id="waypoints">
+    <h3>"Route points"</h3>
+    for index, waypoint in work.plan.route.waypoints key index {
+      <button
+        class="plain entry"
+        aria-pressed={editor.selection == :waypoint(index)}
+        on.click={editor.select(:waypoint(index))}
+      >
+        <div>"Point {index + 1}"</div>
+        <div class="muted">"{waypoint.place.x} east, {waypoint.place.y} south"</div>
+      </button>
+    }
+  </section>
+}
