@@ -1,17 +1,20 @@
 // Vehicles to start from. Their dimensions are typical, and aren't those of any one make.
-import ./vehicle { Trailer, Unit, Vehicle }
+import ./names { unused_name }
+import ./vehicle { Paint, Trailer, Unit, Vehicle }
 
 const road_tractor = Unit { wheelbase: 3.8, front_overhang: 1.4, rear_overhang: 0.9, width: 2.5 }
+
+pub const container_trailer = Trailer {
+  unit: Unit { wheelbase: 8.6, front_overhang: 0.9, rear_overhang: 2.9, width: 2.5 },
+  hitch_offset: 0.5,
+  hitch_limit: 70.0,
+}
 
 pub const forty_foot = Vehicle {
   name: "40 ft container",
   tractor: road_tractor,
   steering_limit: 38.0,
-  trailer: Trailer {
-    unit: Unit { wheelbase: 8.6, front_overhang: 0.9, rear_overhang: 2.9, width: 2.5 },
-    hitch_offset: 0.5,
-    hitch_limit: 70.0,
-  },
+  trailer: container_trailer,
 }
 
 pub const twenty_foot = Vehicle {
@@ -46,3 +49,10 @@ pub const low_loader = Vehicle {
 }
 
 pub const all: List<Vehicle> = [forty_foot, twenty_foot, rigid_truck, low_loader]
+
+// The newcomer gets a name of its own, and the color that's least used.
+pub fn add(edit vehicles: List<Vehicle>, model: Vehicle) {
+  name = unused_name(model.name, vehicles.map(it => it.name))
+  paint = Paint.all.min_by(choice => vehicles.count(it => it.paint == choice)) else model.paint
+  vehicles.push(Vehicle { ..model, name, paint })
+}

@@ -1,6 +1,7 @@
 // Turns what's been drawn on the map into a route, a curb or a booth.
 import ./editing { booth_between }
 import ./geometry { Place, Point, distance }
+import ./names { unused_name }
 import ./obstacle { Curb, Obstacle, Shape }
 import ./plan { Plan }
 import ./route { Route, Waypoint }
@@ -32,17 +33,3 @@ fn add(edit plan: Plan, kind: Str, take shape: Shape) {
     shape,
   })
 }
-
-pub fn unused_name(stem: Str, taken: [Text]) -> Text {
-  claim not taken.has(result)
-
-  var name: Text = stem, number = 1
-  while taken.has(name) {
-    number += 1
-    name = "{stem} {number}"
-  }
-
-  name
-}
-
-expect unused_name("Curb", ["Curb", "Curb 2", "Curb 4"]) == "Curb 3"

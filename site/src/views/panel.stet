@@ -1,12 +1,15 @@
 // The panel beside the map. The verdict stays in sight whichever tab is open.
 import widgets/tabs
+import ../state/work
 import ./inspector { Inspector }
 import ./results { Results }
 import ./site_list { SiteList }
+import ./vehicles { Vehicles }
 import ./verdict { Verdict }
 
 table Section | label: Str {
   results     | "Results"
+  vehicles    | "Vehicles"
   site        | "Site"
 }
 
@@ -27,6 +30,8 @@ pub view Panel() {
     <tabs.Panel id="sections" class="panel-body">
       match @section {
         :results => <Results/>
+        // A form that's open for one plan mustn't be saved into another.
+        :vehicles => <Vehicles key={work.swaps}/>
         :site => <SiteList/>
       }
     </tabs.Panel>

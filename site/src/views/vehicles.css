@@ -1,0 +1,3 @@
+.vehicle { gap: 0.5rem }
+.vehicle > div { flex: 1 }
+.vehicle label { display: block }

@@ -1,0 +1,75 @@
+// The plan's vehicles, to select, add, edit and remove.
+import icons { Icon }
+import widgets/menus
+import ../rules/fleet
+import ../rules/vehicle { Vehicle }
+import ../state/editor
+import ../state/playback
+import ../state/work
+import ./vehicle_form { VehicleForm }
+import ./words
+
+pub view Vehicles() {
+  var editing: Size? = none
+
+  <section>
+    <h3>"The route is checked for each one that's selected"</h3>
+    <ul class="list" tabindex="-1">
+      for index, vehicle in work.plan.vehicles key index {
+        <Row index={index} vehicle={vehicle} on.open={@editing = index}/>
+      }
+    </ul>
+    if work.plan.vehicles.is_empty() { <p>"There are no vehicles yet."</p> }
+  </section>
+  <menus.Menu>
+    view label() { <Icon name={icons.plus}/>"Add a vehicle" }
+    for model in fleet.all key model.name {
+      <menus.MenuItem on.click={change_fleet(vehicles => fleet.add(edit vehicles, model))}>
+        {model.name}
+      </menus.MenuItem>
+    }
+  </menus.Menu>
+  <p class="footnote">
+    "These start with typical dimensions. Edit them to match the trucks that use your gate."
+  </p>
+  if @editing is some(index) and work.plan.vehicles.get(index) is some(vehicle) {
+    <VehicleForm
+      original={vehicle}
+      on.save={change_fleet(vehicles => vehicles[index] = value)}
+      on.close={@editing = none}
+    />
+  }
+}
+
+// The truck on the map may be another vehicle afterward, so it goes back to the worst moment.
+fn change_fleet(make_change: fn(edit List<Vehicle>)) {
+  editor.change(plan => make_change(edit plan.vehicles))
+  playback.show_worst()
+}
+
+view Row(index: Size, vehicle: Vehicle, on.open) {
+  <li class="vehicle">
+    <input
+      type="checkbox"
+      id="vehicle-{index}"
+      checked={vehicle.is_selected}
+      on.change={change_fleet(vehicles => vehicles[index].is_selected = checked)}
+    />
+    <div>
+      <label for="vehicle-{index}">
+        <i class="swatch paint-{vehicle.paint.name}"></i>{vehicle.name}
+      </label>
+      <small>
+        "{words.meters(vehicle.length())} long, {if vehicle.trailer is none { "rigid" } else { "with a trailer" }}"
+      </small>
+    </div>
+    <button class="small" aria-label="Edit {vehicle.name}" on.click={on.open()}>"Edit"</button>
+    <button
+      class="ghost small icon"
+      aria-label="Remove {vehicle.name}"
+      on.click={change_fleet(vehicles => _ = vehicles.remove(index))}
+    >
+      <Icon name={icons.trash_2}/>
+    </button>
+  </li>
+}

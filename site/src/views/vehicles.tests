@@ -1,0 +1,77 @@
+import json
+import test_tabs { BrowserTab, css, role }
+import ../rules/examples { booth, empty_site }
+import ../rules/plan { Plan }
+import ./steps { open_plan }
+
+with test_tabs
+
+// The booth's face is 1.4 m from the route.
+fn open_vehicles() -> BrowserTab {
+  tab = open_plan(Plan { ..empty_site, obstacles: [booth("Booth", 20.0, 2.4, 4.0, 2.0)] })
+  tab.click("Vehicles")
+  tab
+}
+
+fn outcome(tab: BrowserTab) -> Text { tab.texts(css(".verdict h2")).join("") }
+
+test "only the selected vehicles count" {
+  tab = open_vehicles()
+  tab.click("Add a vehicle")
+  tab.click(role(:menuitem, "Low loader"))
+  expect outcome(tab) == "Route fails"
+  tab.click(role(:checkbox, "Low loader"))
+  expect outcome(tab) == "Route passes, but it's tight"
+  tab.click("Remove 40 ft container")
+  expect outcome(tab) == "Nothing to check"
+  expect tab.texts(css(".vehicle div")) == ["Low loader 18.8 m long, with a trailer"]
+}
+
+test "each dimension goes where its label says" {
+  tab = open_vehicles()
+  tab.click("Edit 40 ft container")
+  for (field, text) in [
+    ("Vehicle name", "Wide"),
+    ("Wheelbase (m)", "4"),
+    ("Front overhang (m)", "1.5"),
+    ("Steering limit (°)", "30"),
+    ("Hitch to axle (m)", "9"),
+    ("Ahead of hitch (m)", "1.1"),
+    ("Hitch ahead of rear axle (m)", "-1"),
+  ] {
+    tab.type(field, text)
+  }
+
+  tab.type(css("#trailer label:nth-child(4) input"), "2.7")
+
+  expect tab.texts(css("figure text")) == ["0.9", "4", "1.5", "2.9", "9", "1.1"]
+  expect tab.texts(css("figcaption"))
+    == ["18.4 m long. At full lock, the middle of the front axle turns on a radius of 8.0 m."]
+  tab.click("Save")
+  expect tab.texts(css(".verdict p")) == ["Wide comes closest, 0.05 m from Booth."]
+}
+
+test "a form with a bad or missing number isn't saved, and Cancel drops it" {
+  tab = open_vehicles()
+  tab.click("Edit 40 ft container")
+  tab.click("Trailer")
+  for text in ["0", "", "long"] {
+    tab.type("Wheelbase (m)", text)
+    tab.click("Save")
+    expect tab.is_visible(role(:dialog))
+  }
+
+  tab.click("Cancel")
+  expect tab.is_disabled("Undo")
+  tab.click("Edit 40 ft container")
+  tab.click("Trailer")
+  tab.click("Save")
+  expect tab.texts(css(".vehicle small")) == ["6.1 m long, rigid"]
+}
+
+test "the form closes if another tab replaces the plan" {
+  tab = open_vehicles()
+  tab.click("Edit 40 ft container")
+  tab.store(:local, "plan", json.encode(examples.turnaround))
+  expect not tab.is_visible(role(:dialog))
+}
