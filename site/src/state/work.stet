@@ -20,6 +20,7 @@ pub var swaps = 0
 pub live plan = @draft else @store.value
 pub live report = Report(@plan)
 pub live tightest = @report.tightest()
+pub live is_unreadable = @store.is_unreadable
 pub live can_undo = @history.can_undo()
 pub live can_redo = @history.can_redo()
 
@@ -43,6 +44,11 @@ pub fn keep() -> ignorable Bool {
   @history.record(@store.value)
   @store.set(next)
   true
+}
+
+pub fn open(next: Plan) {
+  @history.record(@store.value)
+  swap_in(next)
 }
 
 pub fn go_back() {

@@ -1,8 +1,15 @@
 // The page's title, and the buttons that act on the whole plan.
 import icons { Icon }
+import uploads
+import widgets/menus
+import ../rules/examples
+import ../state/files
 import ../state/work
+import ./help { Help }
 
 pub view TopBar() {
+  var shows_help = false
+
   <header class="top-bar dark">
     <span class="logo"><Icon name={icons.truck}/></span>
     <h1>"Truck Gate Turning Paths"</h1>
@@ -25,5 +32,34 @@ pub view TopBar() {
     >
       <Icon name={icons.redo_2}/>
     </button>
+    <menus.Menu class="ghost" aria-label="Examples">
+      view label() {
+        <Icon name={icons.map}/><span class="wide-only">"Examples"</span>
+      }
+      for example in examples.all key example.name {
+        <menus.MenuItem on.click={files.open(example)}>{example.name}</menus.MenuItem>
+      }
+    </menus.Menu>
+    <uploads.FileButton
+      class="ghost"
+      aria-label="Open"
+      accept=".json"
+      multiple={false}
+      on.files={for file in value { files.open_file(file) }}
+    >
+      <Icon name={icons.folder_open}/><span class="wide-only">"Open"</span>
+    </uploads.FileButton>
+    <button class="ghost" aria-label="Download" on.click={files.download()}>
+      <Icon name={icons.download}/><span class="wide-only">"Download"</span>
+    </button>
+    <button
+      class="ghost icon"
+      aria-label="Help"
+      data-tip="How it works"
+      on.click={@shows_help = true}
+    >
+      <Icon name={icons.info}/>
+    </button>
   </header>
+  if @shows_help { <Help on.close={@shows_help = false}/> }
 }

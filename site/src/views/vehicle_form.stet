@@ -40,7 +40,7 @@ pub view VehicleForm(original: Vehicle, on.save: Vehicle, on.close) {
         </Field>
       </div>
       <label>
-        <input type="checkbox" role="switch" checked={edit @has_trailer}/><strong>"Trailer"</strong>
+        <input type="checkbox" role="switch" checked={edit @has_trailer}/><span><strong>"Trailer"</strong></span>
       </label>
       if @has_trailer { <TrailerFields trailer={edit @trailer}/> }
       <footer>

@@ -1,0 +1,58 @@
+import json
+import test_tabs { BrowserTab, css, open_blank_tab, open_tab, role, wait }
+import ../rules/plan
+import ./steps { points_of }
+
+with test_tabs
+
+fn choose_file(tab: BrowserTab, text: Str) {
+  tab.add_file("plan.json", "application/json", text.bytes)
+  tab.type(css("input[type=file]"), "plan.json")
+  wait(100ms)
+}
+
+test "an example opens as a step that can be undone" {
+  tab = open_tab("/")
+  tab.click("Examples")
+  tab.click("Security chicane")
+  expect tab.texts(css(".plan-name, .verdict h2")) == ["Security chicane", "Route passes"]
+  tab.click("Undo")
+  expect tab.texts(css(".plan-name, .verdict h2")) == ["Tema port gate", "Route fails"]
+}
+
+test "a plan that's downloaded opens in another browser" {
+  tab = steps.open_plan(examples.turnaround)
+  tab.click("Download")
+  other = open_tab("/", browser: "other")
+  choose_file(other, tab.downloads()[0].text())
+  expect json.try_decode<plan.Plan>(other.stored(:local, "plan") else "") == examples.turnaround
+  expect points_of(other, ".route") == points_of(tab, ".route")
+}
+
+test "a file that's damaged, or out of range, changes nothing" {
+  tab = steps.open_plan(examples.empty_site)
+  good = json.encode(examples.empty_site)
+  for text in [
+    "", good.replace("3.8", "0"), good.replace(":50", ":0"), good.replace(":50", ":1e300"),
+  ] {
+    choose_file(tab, text)
+    expect tab.is_disabled("Undo")
+  }
+
+  expect tab.is_visible("That file isn't a plan that this page can read.")
+}
+
+test "a saved plan that can't be read is reported" {
+  tab = open_blank_tab()
+  tab.store(:local, "plan", "nonsense")
+  tab.visit("/")
+  expect tab.has_text(css(".toast"), "couldn't be read")
+}
+
+test "the help opens and closes" {
+  tab = open_tab("/")
+  tab.click("Help")
+  expect tab.has_text(role(:dialog), "Mark a booth")
+  tab.press("escape")
+  expect not tab.is_visible(role(:dialog))
+}
