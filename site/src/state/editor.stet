@@ -6,6 +6,7 @@ import ../rules/geometry { Point, point }
 import ../rules/handles { Handle, Part, handle_at, handles_of }
 import ../rules/plan { Plan }
 import ../rules/refusal { Refusal }
+import ../rules/route { Route }
 import ../rules/sketch
 import ./camera
 import ./drawing
@@ -73,6 +74,11 @@ pub fn change(make_change: fn(edit Plan) fails Refusal) -> ignorable Bool {
 
   work.keep()
   true
+}
+
+pub fn replace_route(route: Route) {
+  change(plan => plan.route = route)
+  @selection = none
 }
 
 pub fn nudge(offset: Point) {

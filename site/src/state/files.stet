@@ -24,10 +24,16 @@ pub action open_file(file: File) {
   }
 }
 
-pub fn download() { Files.download(File([json.encode(work.plan)], "{work.plan.name}.json")) }
+pub fn download() {
+  Files.download(File([json.encode(work.plan)], "{work.plan.name}.json"))
+}
 
 task warn_of_lost_plan {
   run while work.is_unreadable
 
-  toasts.show("The plan saved in this browser couldn't be read, so this is an example.", kind: :error, duration: 0s)
+  toasts.show(
+    "The plan saved in this browser couldn't be read, so this is an example.",
+    kind: :error,
+    duration: 0s,
+  )
 }

@@ -5,7 +5,9 @@ import ../state/commands
 
 pub view Help(on.close) {
   <dialog.Dialog class="help" aria-label="How it works" on.close={on.close()}>
-    <header class="row"><h2>"How it works"</h2><button class="end" on.click={on.close()}>"Close"</button></header>
+    <header class="row">
+      <h2>"How it works"</h2><button class="end" on.click={on.close()}>"Close"</button>
+    </header>
     <div class="columns">
       <div>
         <p>
@@ -20,7 +22,9 @@ pub view Help(on.close) {
       </div>
       <div>
         <shortcuts.Sheet commands={commands.all.filter(it => it.keys != "backspace")}/>
-        <p class="footnote">"On the map, the arrows move what's selected by 10 cm, or by 1 m with Shift. Scroll or pinch to zoom."</p>
+        <p class="footnote">
+          "On the map, the arrows move what's selected by 10 cm, or by 1 m with Shift. Scroll or pinch to zoom."
+        </p>
       </div>
     </div>
   </dialog.Dialog>

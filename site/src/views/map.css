@@ -25,3 +25,11 @@
   stroke-width: 2.5px;
   vector-effect: non-scaling-stroke;
 }
+
+.trial {
+  fill: none;
+  stroke: var(--signal);
+  stroke-width: 2.5px;
+  stroke-dasharray: 6 4;
+  vector-effect: non-scaling-stroke;
+}

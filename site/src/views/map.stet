@@ -2,10 +2,12 @@
 import browser
 import extra/gestures
 import extra/zoomable/buttons
+import ../rules/curve { Curve }
 import ../state/camera
 import ../state/commands
 import ../state/drawing
 import ../state/editor
+import ../state/finder
 import ../state/playback
 import ../state/work
 import ./grips { Grips }
@@ -41,6 +43,7 @@ pub view SiteMap() {
       <ShownTruck/>
       <marks.Excesses/>
       <RouteLine/>
+      <TrialLine/>
       <ground.Names/>
       <marks.Contacts/>
       if drawing.tool == :select { <Grips/> } else { <Sketch/> }
@@ -69,4 +72,10 @@ view ShownTruck() {
 
 view RouteLine() {
   <path class="route" d={paths.line(work.report.curve.stations.map(it => it.place))}/>
+}
+
+view TrialLine() {
+  trial = finder.trial else return
+
+  <path class="trial" d={paths.line(Curve(trial, step: 0.5).stations.map(it => it.place))}/>
 }

@@ -40,7 +40,8 @@ pub view VehicleForm(original: Vehicle, on.save: Vehicle, on.close) {
         </Field>
       </div>
       <label>
-        <input type="checkbox" role="switch" checked={edit @has_trailer}/><span><strong>"Trailer"</strong></span>
+        <input type="checkbox" role="switch" checked={edit @has_trailer}/>
+        <span><strong>"Trailer"</strong></span>
       </label>
       if @has_trailer { <TrailerFields trailer={edit @trailer}/> }
       <footer>

@@ -1,5 +1,9 @@
 .verdict {
   --tone: var(--muted-foreground);
+  display: grid;
+  flex: none;
+  grid-template-rows: auto 1fr;
+  justify-items: start;
   min-height: 6.5rem;
   padding: 0.9rem 1rem;
   border-top: 4px solid var(--tone);
@@ -12,3 +16,4 @@
 
 h2 { display: flex; align-items: center; gap: 0.5rem; margin: 0; color: var(--tone); font-size: 1.3rem }
 p { margin: 0.3rem 0 0; text-wrap: balance }
+button { margin-top: 0.6rem }

@@ -2,6 +2,7 @@
 import icons { Icon }
 import ../rules/clearance { wide_gap }
 import ../rules/run { Encounter }
+import ../state/finder
 import ../state/work
 import ./words
 
@@ -35,6 +36,20 @@ pub view Verdict() {
       {@outcome.title}
     </h2>
     <p>{reason()}</p>
+    if finder.trial is not none {
+      <button on.click={finder.find_route.stop()}>
+        <span class="spinner"></span>"Stop searching"
+      </button>
+    } else if @outcome is :failed | :tight {
+      <button
+        class="primary"
+        data-tip="Moves the points between the start and the end"
+        on.click={finder.find_route()}
+      >
+        <Icon name={icons.route}/>
+        if @outcome == :failed { "Find a way through" } else { "Find more room" }
+      </button>
+    }
   </section>
 }
 

@@ -1,0 +1,101 @@
+// Looks for a better route near the one that's drawn, by moving one waypoint at a time. It judges
+// by a quick, coarse score, so what it finds has to pass the real check before it's offered.
+import ./curve { Curve }
+import ./editing { nudge, on_site }
+import ./geometry { point }
+import ./limits { Joint, angle_of, limit_of }
+import ./plan { Plan }
+import ./report { Report }
+import ./route { Route, Waypoint }
+import ./run { Run }
+
+// A waypoint is moved by a stride, in meters, which halves whenever a round gains nothing.
+const first_stride = 5.12
+const last_stride = 0.04
+const most_rounds = 40
+const longest_leg = 12.0
+
+pub type Search {
+  pub readonly original: Plan,
+  pub readonly best: Plan,
+  penalty: F64,
+  stride: F64 = first_stride,
+  waypoint: Size = 1,
+  rounds: Int = 0,
+  has_gained: Bool = false,
+  has_split: Bool = false,
+}
+
+pub fn Search.new(plan: Plan) -> Search {
+  Search { original: plan, best: plan, penalty: penalty_of(plan) }
+}
+
+pub fn Search.is_done(self) -> Bool { @penalty == 0.0 or (@is_stuck() and @has_split) }
+
+fn Search.is_stuck(self) -> Bool { @stride < last_stride or @rounds >= most_rounds }
+
+// Does a little of the work, so that the page can draw in between.
+pub fn Search.advance(edit self) {
+  if @is_stuck() {
+    // Waypoints are only added once the planner's own have turned out not to be enough.
+    best = Plan { ..@best, route: with_long_legs_split(@best.route) }
+    self = Search { original: @original, penalty: penalty_of(best), best, has_split: true }
+  } else if @waypoint < @best.route.waypoints.size - 1 {
+    @try_moves()
+    @waypoint += 1
+  } else {
+    if not @has_gained { @stride /= 2.0 }
+    (@waypoint, @has_gained, @rounds) = (1, false, @rounds + 1)
+  }
+}
+
+fn Search.try_moves(edit self) {
+  for direction in [point(1.0, 0.0), point(-1.0, 0.0), point(0.0, 1.0), point(0.0, -1.0)] {
+    var trial = copy @best
+    nudge(edit trial, :waypoint(@waypoint), direction * @stride) catch _ { continue }
+    penalty = penalty_of(trial)
+    if penalty < 0.995 * @penalty { (@best, @penalty, @has_gained) = (trial, penalty, true) }
+  }
+}
+
+fn with_long_legs_split(route: Route) -> Route {
+  stations = Curve(route).stations
+  var split = route
+  for leg in reverse 0..route.waypoints.size - 1 {
+    along = stations.filter(it => it.leg == leg)
+    if along[along.size - 1].traveled - along[0].traveled <= longest_leg { continue }
+
+    // A leg that can't take another point stays whole.
+    place = on_site(along[along.size / 2].place) catch _ { continue }
+    split.change(points => points.insert(leg + 1, Waypoint { place })) catch _ { continue }
+  }
+
+  split
+}
+
+// It's 0 once there's a little to spare everywhere, which makes up for the coarse steps.
+fn penalty_of(plan: Plan) -> F64 {
+  curve = Curve(plan.route, step: 0.4)
+  outlines = plan.obstacles.map(it => it.outline())
+  wanted = F64(plan.margin_in_millimeters() + 100)
+  plan.vehicles.filter(it => it.is_selected).sum(vehicle => {
+    run = Run(vehicle, curve, outlines)
+    crowding = run.gaps.sum(gaps => gaps.sum(gap => max(1.0 - F64(gap) / wanted, 0.0).powi(2)))
+    crowding + Joint.all.sum(joint => strain(run, joint))
+  })
+}
+
+fn strain(run: Run, joint: Joint) -> F64 {
+  limit = limit_of(run.vehicle, joint) else return 0.0
+  run.poses.sum(pose => max(angle_of(pose, joint) - (limit - 1.0), 0.0)) / 4.0
+}
+
+// The route to offer, if the search has found one.
+pub fn Search.proposal(self) -> Route? {
+  claim if result is some(route) { Report(Plan { ..@original, route }).passes() }
+
+  route = @best.route
+  (before, after) = (Report(@original), Report(Plan { ..@original, route }))
+  is_roomier = (after.tightest()?.gap else 0) > (before.tightest()?.gap else 0)
+  if after.passes() and (is_roomier or not before.passes()) { route } else { none }
+}

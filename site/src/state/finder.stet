@@ -1,0 +1,34 @@
+// Runs the search for a better route, a little in each frame.
+import widgets/toasts
+import ../rules/route { Route }
+import ../rules/search { Search }
+import ./editor
+import ./playback
+import ./work
+
+var latest: Route? = none
+
+// The best route so far, while the search is running.
+pub live trial: Route? = if find_route.running { @latest } else { none }
+
+pub action find_route() {
+  skip if running
+
+  var search = Search(work.plan)
+  while not search.is_done() {
+    search.advance()
+    @latest = search.best.route
+    _ = await Window.next_frame()
+
+    // Its answer would overwrite whatever has been changed since it began.
+    if work.plan != search.original { return }
+  }
+
+  route = search.proposal() else return toasts.show(
+    "No better route was found near this one. Try drawing another, or moving an obstacle.",
+    kind: :warning,
+  )
+
+  editor.replace_route(route)
+  playback.show_worst()
+}
