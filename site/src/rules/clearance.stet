@@ -13,15 +13,18 @@ const wide_meters = F64(wide_gap) / 1000.0
 // This runs for every step of every vehicle, so it skips whatever is plainly too far to matter.
 pub fn gap_between(body: Body, outline: Outline) -> Gap {
   box = Footprint(body)
-  if box.is_far_from(outline.bounds) { return wide_gap }
+  if box.is_beyond(wide_meters, outline.bounds) { return wide_gap }
   if outline.encloses(box.center) { return 0 }
 
   var least = wide_meters
-  var start = box.own(outline.points[0])
-  for i in 1..outline.points.size {
-    end = box.own(outline.points[i])
-    if box.separation(start, end) < least { least = min(least, box.distance_to(start, end)) }
-    start = end
+  for section in outline.sections {
+    if box.is_beyond(least, section.bounds) { continue }
+    var start = box.own(outline.points[section.first])
+    for i in section.first + 1..=section.last {
+      end = box.own(outline.points[i])
+      if box.separation(start, end) < least { least = min(least, box.distance_to(start, end)) }
+      start = end
+    }
   }
 
   (least * 1000.0).round().to_int(0, wide_gap) else panic("a gap has to be a number")
@@ -41,9 +44,9 @@ fn Footprint.own(self, place: Point) -> Point {
   point(x * @ahead.x + y * @ahead.y, y * @ahead.x - x * @ahead.y)
 }
 
-fn Footprint.is_far_from(self, bounds: Bounds) -> Bool {
-  across = @half.x * @ahead.x.abs() + @half.y * @ahead.y.abs() + wide_meters
-  down = @half.x * @ahead.y.abs() + @half.y * @ahead.x.abs() + wide_meters
+fn Footprint.is_beyond(self, meters: F64, bounds: Bounds) -> Bool {
+  across = @half.x * @ahead.x.abs() + @half.y * @ahead.y.abs() + meters
+  down = @half.x * @ahead.y.abs() + @half.y * @ahead.x.abs() + meters
   max(bounds.low.x - @center.x, @center.x - bounds.high.x) > across
     or max(bounds.low.y - @center.y, @center.y - bounds.high.y) > down
 }

@@ -59,3 +59,11 @@ test "a gap agrees with a slow measurement, and with the span that's drawn" (
   expect meters.is_near(sampled_meters(body, outline), 0.006)
   expect meters.is_near(min(distance(span.on_body, span.on_obstacle), 5.0), 0.00051)
 }
+
+test "no line is missed in an outline of many sections" {
+  near = each(0..20)
+  places = List.filled_by(20, i => (F64(i - near) * 12.0 - 3.0, if i == near { 2.0 } else { 30.0 }))
+  expect gap_between(truck, outline_of(places)) == 750
+  crossing = List.filled_by(21, i => (-3.0, F64(i - near) * 20.0 - 10.0))
+  expect gap_between(truck, outline_of(crossing)) == 0
+}

@@ -36,6 +36,10 @@ pub fn Bounds.around(points: [Point]) -> Bounds {
   Bounds { low, high }
 }
 
+pub fn Bounds.has(self, place: Point) -> Bool {
+  @low.x <= place.x <= @high.x and @low.y <= place.y <= @high.y
+}
+
 // The turn from one vector to another, from -180 to 180.
 pub fn degrees_between(from: Point, to: Point) -> F64 {
   from.cross(to).atan2(from.dot(to)).to_degrees()

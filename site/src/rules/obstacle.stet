@@ -15,7 +15,12 @@ pub type Shape = booth(Booth) | curb(Curb)
 pub data Obstacle { name: Text, shape: Shape }
 
 // A chain of straight lines. A solid one ends where it begins.
-pub data Outline { points: List<Point>, is_solid: Bool, bounds: Bounds }
+pub data Outline { points: List<Point>, is_solid: Bool, bounds: Bounds, sections: List<Section> }
+
+// A few of an outline's lines, from the point `first` to `last`, to be passed over if they're far.
+pub data Section { first: Size, last: Size, bounds: Bounds }
+
+const lines_in_section = 8
 
 pub fn Obstacle.outline(self) -> Outline {
   match @shape {
@@ -26,12 +31,18 @@ pub fn Obstacle.outline(self) -> Outline {
 
 pub fn Outline.new(take points: List<Point>, is_solid: Bool) -> Outline {
   if is_solid and points.first() is some(first) { points.push(first) }
-  Outline { bounds: Bounds.around(points), points, is_solid }
+  var sections = List<Section>()
+  for first in 0..points.size - 1 by lines_in_section {
+    last = min(first + lines_in_section, points.size - 1)
+    sections.push(Section { first, last, bounds: Bounds.around(points[first..last + 1]) })
+  }
+
+  Outline { bounds: Bounds.around(points), points, is_solid, sections }
 }
 
 // A ray from a point inside crosses the outline an odd number of times.
 pub fn Outline.encloses(self, place: Point) -> Bool {
-  if not @is_solid { return false }
+  if not @is_solid or not @bounds.has(place) { return false }
   var is_inside = false
   for i in 1..@points.size {
     (a, b) = (@points[i - 1], @points[i])

@@ -5,6 +5,7 @@ import ../rules/examples
 import ../rules/plan { Plan }
 import ../rules/refusal { Refusal }
 import ../rules/report { Report }
+import ../rules/swept { swept_polygons, thinned }
 import ../rules/vehicle { Vehicle }
 
 live store = storage.slot("plan", examples.tema_gate, on.outside_change: forget_history())
@@ -23,6 +24,11 @@ pub live tightest = @report.tightest()
 pub live is_unreadable = @store.is_unreadable
 pub live can_undo = @history.can_undo()
 pub live can_redo = @history.can_redo()
+
+// The polygons that each run sweeps. They're coarser during a drag, to keep up with the pointer.
+pub live swept_ground = @report.runs.map(run => {
+  if @draft is none { swept_polygons(run.poses) } else { swept_polygons(thinned(run.poses, 0.4)) }
+})
 
 pub fn vehicle_of(run: Size) -> Vehicle { @report.runs[run].vehicle }
 

@@ -3,7 +3,7 @@ import fields
 import extra/data_table { column }
 import ../rules/clearance { Gap, wide_gap }
 import ../rules/run { Run, tightest_in }
-import ../rules/swept { area_of, greatest_cut_in, swept_polygons, thinned }
+import ../rules/swept { area_of, greatest_cut_in, thinned }
 import ../rules/vehicle { Paint }
 import ../state/work
 import ./words
@@ -19,7 +19,7 @@ fn figures_of(runs: [Run], index: Size) -> Figures {
     paint: vehicle.paint,
     gap: tightest_in(runs, index)?.gap else wide_gap,
     cut_in: greatest_cut_in(thinned(poses, 0.3), 1.5 * vehicle.length()),
-    area: area_of(swept_polygons(poses)),
+    area: area_of(work.swept_ground[index]),
   }
 }
 

@@ -39,7 +39,9 @@ pub view SiteMap() {
       <ground.Grid/>
       <ground.Obstacles are_booths={false}/>
       <ground.Obstacles are_booths={true}/>
-      for index, run in work.report.runs key index { <Sweep run={run}/> }
+      for index, run in work.report.runs key index {
+        <Sweep run={run} polygons={work.swept_ground[index]}/>
+      }
       <ShownTruck/>
       <marks.Excesses/>
       <RouteLine/>

@@ -1,11 +1,11 @@
 // Draws the ground that one vehicle sweeps, and the tracks of its rearmost wheels.
-import ../rules/geometry { point }
+import ../rules/geometry { Point, point }
 import ../rules/run { Run }
-import ../rules/swept { swept_polygons, thinned }
+import ../rules/swept { thinned }
 import ./paths
 
-pub view Sweep(run: Run) {
-  live ground = swept_polygons(run.poses).map(it => paths.polygon(it)).join("")
+pub view Sweep(run: Run, polygons: [List<Point>]) {
+  live ground = polygons.map(it => paths.polygon(it)).join("")
 
   // The fill hides every part of the stroke but the outline of the whole.
   <g class="sweep paint-{run.vehicle.paint.name}">
