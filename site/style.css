@@ -52,7 +52,7 @@
 
 .toasts { --toasts-inset: auto 26rem 14rem auto }
 
-.comparison { max-height: 30rem; margin-inline: -0.4rem; padding-inline: 0 }
+.comparison { max-width: 28rem; max-height: 30rem; margin-inline: -0.4rem; padding-inline: 0 }
 .comparison :is(th, td) { padding-inline: 0.4rem; font-size: 0.82rem }
 
 .swatch {
@@ -71,3 +71,17 @@
 .paint-ochre { --paint: #d9954a }
 .paint-pink { --paint: #ee7ac0 }
 .paint-olive { --paint: #9cba3a }
+
+/* On a phone or on paper, the panel goes under the map and the whole page scrolls. */
+@media print, (max-width: 60rem) {
+  .app { display: block; height: auto }
+  .workspace { display: block }
+  .panel { border-left: none }
+  .toasts { --toasts-inset: auto 1rem 1rem auto }
+}
+
+@media print {
+  :root { --asphalt: white; --verge: #e1ece3; --roof: #d3d8de; --chalk: #15181d }
+  .app { print-color-adjust: exact }
+  .panel [role="tablist"], .toasts { display: none }
+}

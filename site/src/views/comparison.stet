@@ -44,6 +44,6 @@ pub view Comparison() {
     }
   </data_table.Table>
   <p class="footnote">
-    "Cut-in is the furthest that the rear axle strays from the front axle's white line. Swept is the shaded ground, on which dashes trace the rear wheels."
+    "Cut-in is the furthest that the rear axle strays from the front axle's line. Swept is the shaded ground, on which dashes trace the rear wheels."
   </p>
 }

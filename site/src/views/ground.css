@@ -10,6 +10,10 @@
 .hit .curb-paint { stroke: var(--alarm); stroke-width: 3.5px }
 .selected :is(.booth, .curb) { stroke: var(--signal) }
 
+@media print {
+  .curb { stroke: #8a929c }
+}
+
 .name {
   pointer-events: none;
   fill: var(--chalk);

@@ -7,3 +7,11 @@
 header { display: flex; align-items: center; margin: 0 -0.5rem 0.4rem 0 }
 strong { flex: 1 }
 .tick-box { margin: 0 0 0.4rem }
+
+@media (max-width: 60rem) {
+  .inspector { position: sticky; bottom: 0; z-index: 5 }
+}
+
+@media print {
+  .inspector { display: none }
+}

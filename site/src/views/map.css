@@ -16,6 +16,7 @@
   stroke-linejoin: round;
 }
 
+#map:focus:not(:focus-visible) { outline: none }
 .drawing, #map.drawing :global(*) { cursor: crosshair }
 
 .route {
@@ -32,4 +33,13 @@
   stroke-width: 2.5px;
   stroke-dasharray: 6 4;
   vector-effect: non-scaling-stroke;
+}
+
+@media (max-width: 60rem) {
+  .map-frame { height: min(55dvh, 85vw) }
+}
+
+@media print {
+  .map-frame { height: 11cm }
+  .map-frame > :global(:not(svg)) { display: none }
 }

@@ -16,6 +16,13 @@ table Section | label: Str {
 pub view Panel() {
   var section = Section.results
 
+  task print_the_results {
+    loop {
+      await Window.wait_for(["beforeprint"])
+      @section = :results
+    }
+  }
+
   <aside class="panel">
     <Verdict/>
     <tabs.Tabs

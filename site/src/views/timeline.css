@@ -1,4 +1,4 @@
-/* Its height is fixed, so that the map doesn't move when the readings change. */
+/* It keeps its height with no vehicle, so that the map doesn't move. */
 .timeline {
   display: grid;
   align-content: center;
@@ -10,7 +10,8 @@
 .controls select { width: 11rem }
 .play { width: 6rem }
 
-.readings { display: flex; margin: 0 0 0 auto }
+/* They always have room for four, so that the row wraps the same way for every vehicle. */
+.readings { display: flex; width: 22rem; margin: 0 0 0 auto }
 .readings div { width: 5.5rem }
 .readings dt { color: var(--muted-foreground); font-size: 0.75rem; font-weight: 400 }
 .readings dd { margin: 0; font-weight: 600; font-variant-numeric: tabular-nums; white-space: nowrap }
@@ -32,3 +33,7 @@
 .tick, .axis { color: var(--muted-foreground); font-size: 0.72rem }
 .tick { position: absolute; left: -2rem; translate: 0 -50% }
 .axis { display: flex; justify-content: space-between; max-width: none; margin: 0.2rem 0 0 2rem }
+
+@media print {
+  .play { display: none }
+}

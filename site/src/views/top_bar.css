@@ -28,3 +28,15 @@ h1 { margin: 0 0.5rem; font-size: 1.05rem; white-space: nowrap }
   text-overflow: ellipsis;
   white-space: nowrap;
 }
+
+@media screen and (max-width: 42rem) {
+  .top-bar { gap: 0 }
+  h1 { flex: 1; margin-left: 0; font-size: 0.9rem; line-height: 1.1; white-space: normal }
+  .logo, .plan-name { display: none }
+}
+
+@media print {
+  .top-bar { background: none; color: black }
+  .plan-name { color: black }
+  .top-bar :global(button) { display: none }
+}

@@ -17,3 +17,7 @@
 h2 { display: flex; align-items: center; gap: 0.5rem; margin: 0; color: var(--tone); font-size: 1.3rem }
 p { margin: 0.3rem 0 0; text-wrap: balance }
 button { margin-top: 0.6rem }
+
+@media print {
+  button { display: none }
+}

@@ -1,0 +1,29 @@
+import test_tabs { css, open_tab }
+import ./views/steps { drag }
+
+with test_tabs
+
+test "swinging wider through the gate takes the trailer clear of the booth" {
+  tab = open_tab("/")
+  expect tab.texts(css("#collisions strong")) == ["Inspection booth"]
+  drag(tab, (27.5, 7.0), (30.0, 7.5))
+  expect tab.is_visible("Route passes") and tab.is_visible("Nothing is hit.")
+}
+
+test "the page fits a phone and a tablet" {
+  tab = open_tab("/")
+  tab.resize(each(390, 800, 1000), 800)
+  expect not tab.overflows_horizontally(css("html, .top-bar, .timeline"))
+}
+
+test "a printout has the results, whichever tab was open" {
+  tab = open_tab("/")
+  tab.click("Site")
+  tab.set_printing(true)
+  expect tab.is_visible(css("#collisions li")) and not tab.is_visible(css(".tools"))
+}
+
+test "clicking and typing at random breaks nothing" {
+  set_time_limit(180s)
+  open_tab("/").run_random_steps(80)
+}
