@@ -49,7 +49,7 @@ pub const turnaround = Plan {
   obstacles: [
     curb("Outer curb", [(-40.0, 15.0), (23.0, 15.0), (23.0, -15.0), (-40.0, -15.0)], radius: 13.0),
     island("Median", [(-40.0, 2.5), (-1.0, 2.5), (-1.0, -1.5), (-40.0, -1.5)], 2.0),
-    booth("Weighbridge office", -22.0, 0.5, 6.0, 2.6),
+    booth("Gate office", -32.0, 0.5, 6.0, 2.6),
   ],
 }
 

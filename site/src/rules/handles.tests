@@ -9,7 +9,7 @@ fn grip_at(x: F64, y: F64, selection: Part? = none) -> Grip? {
 test "the pointer picks a waypoint before the route, and a booth before the island under it" {
   expect grip_at(7.3, 7.5) == :waypoint(1)
   expect grip_at(0.0, 7.9) == :leg(0)
-  expect grip_at(-22.0, 0.5) == :obstacle(2)
+  expect grip_at(-32.0, 0.5) == :obstacle(2)
   expect grip_at(-10.0, 0.5) == :obstacle(1)
   expect grip_at(0.0, 14.5) == :obstacle(0)
   expect grip_at(0.0, 11.0) is none

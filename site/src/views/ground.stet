@@ -1,5 +1,4 @@
 // Draws the site itself: its grid, its curbs and its booths.
-import ../rules/geometry { Point, point }
 import ../rules/obstacle { Obstacle, Outline }
 import ../state/camera
 import ../state/editor
@@ -51,23 +50,3 @@ view Shape(obstacle: Obstacle, outline: Outline, is_selected: Bool, is_hit: Bool
   </g>
 }
 
-pub view Names() {
-  for index, obstacle in work.plan.obstacles key index {
-    (place, is_beside) = name_place(obstacle, work.report.outlines[index], camera.pixel)
-    <text class="name" class.beside={is_beside} transform={paths.pinned(place, camera.pixel)}>
-      {obstacle.name}
-    </text>
-  }
-}
-
-// A name goes inside its obstacle if there's room, or else to the left of it, or under a line.
-fn name_place(obstacle: Obstacle, outline: Outline, pixel: F64) -> (Point, Bool) {
-  if not outline.is_solid {
-    return (outline.points[0].mix(outline.points[1], 0.5) + point(0.0, 13.0 * pixel), false)
-  }
-
-  (low, high) = (outline.bounds.low, outline.bounds.high)
-  middle = low.mix(high, 0.5)
-  if high.x - low.x > F64(obstacle.name.char_count()) * 6.0 * pixel { return (middle, false) }
-  (point(low.x - 10.0 * pixel, middle.y), true)
-}

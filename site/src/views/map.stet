@@ -13,6 +13,7 @@ import ../state/work
 import ./grips { Grips }
 import ./ground
 import ./marks
+import ./names { Names }
 import ./paths
 import ./sweep { Sweep }
 import ./tools { Sketch }
@@ -46,7 +47,7 @@ pub view SiteMap() {
       <marks.Excesses/>
       <RouteLine/>
       <TrialLine/>
-      <ground.Names/>
+      <Names/>
       <marks.Contacts/>
       if drawing.tool == :select { <Grips/> } else { <Sketch/> }
     </svg>

@@ -38,3 +38,10 @@ test "each selected vehicle's sweep runs from its tail at the start to its nose 
     expect points_of(tab, ".paint-{paint} .track.left").first() == point(axle, 19.95)
   }
 }
+
+test "names that would overlap wait for the map to be zoomed in" {
+  tab = open_tab("/")
+  expect tab.texts(css(".name")).has("West island")
+  tab.click("Zoom out")
+  expect tab.texts(css(".name"))[..2] == ["Inspection booth", "East island"]
+}
