@@ -10,7 +10,9 @@ import ./route { Route, Waypoint }
 import ./run { Run }
 
 // A waypoint is moved by a stride, in meters, which halves whenever a round gains nothing.
-const first_stride = 5.12
+// The first try is gentle, to keep the route much as it was drawn, and the second is bold.
+const gentle_stride = 1.28
+const bold_stride = 5.12
 const last_stride = 0.04
 const most_rounds = 40
 const longest_leg = 12.0
@@ -19,7 +21,7 @@ pub type Search {
   pub readonly original: Plan,
   pub readonly best: Plan,
   penalty: F64,
-  stride: F64 = first_stride,
+  stride: F64 = gentle_stride,
   waypoint: Size = 1,
   rounds: Int = 0,
   has_gained: Bool = false,
@@ -39,7 +41,13 @@ pub fn Search.advance(edit self) {
   if @is_stuck() {
     // Waypoints are only added once the planner's own have turned out not to be enough.
     best = Plan { ..@best, route: with_long_legs_split(@best.route) }
-    self = Search { original: @original, penalty: penalty_of(best), best, has_split: true }
+    self = Search {
+      original: @original,
+      penalty: penalty_of(best),
+      best,
+      stride: bold_stride,
+      has_split: true,
+    }
   } else if @waypoint < @best.route.waypoints.size - 1 {
     @try_moves()
     @waypoint += 1
