@@ -64,10 +64,26 @@ pub spec fn keeps_limit(run: Run, joint: Joint) -> Bool {
   every pose in run.poses { angle_of(pose, joint) <= limit }
 }
 
+// Every step at which this joint is past its limit is in one of the excesses.
+spec fn lists_all(excesses: [Excess], run: Run, index: Size, joint: Joint) -> Bool {
+  limit = limit_of(run.vehicle, joint) else return true
+  every step, pose in run.poses {
+    angle_of(pose, joint) <= limit or any excess in excesses {
+      excess.run == index
+        and excess.joint == joint
+        and excess.stretch.first <= step <= excess.stretch.last
+    }
+  }
+}
+
 // They're in the order in which they begin.
 pub fn excesses_in(runs: [Run]) -> List<Excess> {
   claim result.is_empty()
     == every run in runs { keeps_limit(run, :steering) and keeps_limit(run, :hitch) }
+  claim every index, run in runs {
+    lists_all(result, run, index, :steering) and lists_all(result, run, index, :hitch)
+  }
+
   claim every i in 1..result.size { result[i - 1].stretch.first <= result[i].stretch.first }
 
   var found = List<Excess>()
@@ -82,6 +98,7 @@ pub fn excesses_in(runs: [Run]) -> List<Excess> {
 
 fn excesses_of(run: Run, index: Size, joint: Joint) -> List<Excess> {
   claim result.is_empty() == keeps_limit(run, joint)
+  claim lists_all(result, run, index, joint)
 
   limit = limit_of(run.vehicle, joint) else return []
   angles = run.poses.map(pose => angle_of(pose, joint))

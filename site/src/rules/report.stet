@@ -5,7 +5,7 @@ import ./drive { drive }
 import ./limits { Excess, excesses_in }
 import ./obstacle { Obstacle, Outline }
 import ./plan { Plan }
-import ./run { Encounter, Run, collisions_in, is_run_of, tightest_in }
+import ./run { Encounter, Run, collisions_in, is_real, is_run_of, tightest_in }
 import ./vehicle { Vehicle }
 
 // Only this file can make a report, so no other code can say that a route passes.
@@ -21,6 +21,13 @@ pub fn Report.new(plan: Plan) -> Report {
   claim identical(result.curve, Curve(plan.route))
   claim if result.passes() { deserves_to_pass(plan, result.curve) }
   claim if deserves_to_pass(plan, result.curve) { result.passes() }
+
+  // What's listed comes from one run of each selected vehicle, past every obstacle.
+  claim identical(result.runs.map(it => it.vehicle), plan.vehicles.filter(it => it.is_selected))
+  claim identical(result.outlines, plan.obstacles.map(it => it.outline()))
+  claim every run in result.runs { is_run_of(run, run.vehicle, result.curve, result.outlines) }
+  claim identical(result.collisions, collisions_in(result.runs))
+  claim identical(result.excesses, excesses_in(result.runs))
 
   curve = Curve(plan.route)
   outlines = plan.obstacles.map(obstacle => obstacle.outline())
@@ -78,6 +85,15 @@ spec fn can_follow(vehicle: Vehicle, curve: Curve) -> Bool {
 
 // The smallest gap of any vehicle, or the first collision.
 pub fn Report.tightest(self) -> Encounter? {
-  found = List.filled_by(@runs.size, run => run).filter_map(run => tightest_in(@runs, run))
-  found.min_by(it => (it.gap, it.step))
+  claim if result is some(found) { is_real(found, @runs) }
+  claim every run in @runs { run.has_no_gap_under(result) }
+
+  var best: Encounter? = none
+  for run in 0..@runs.size {
+    found = tightest_in(@runs, run) else continue
+    if best is some(other) and (other.gap, other.step) <= (found.gap, found.step) { continue }
+    best = found
+  }
+
+  best
 }

@@ -47,7 +47,7 @@ fn gap_at(pose: Pose, outline: Outline) -> Gap {
 // A step at which a run comes near an obstacle. The run and the obstacle are positions in lists.
 pub data Encounter { step: Size, run: Size, obstacle: Size, gap: Gap }
 
-spec fn is_real(encounter: Encounter, runs: [Run]) -> Bool {
+pub spec fn is_real(encounter: Encounter, runs: [Run]) -> Bool {
   encounter.run < runs.size
     and encounter.obstacle < runs[encounter.run].gaps.size
     and runs[encounter.run].gaps[encounter.obstacle].get(encounter.step) == encounter.gap
@@ -99,9 +99,7 @@ spec fn lists_all(hits: [Encounter], run: Size, gaps_by_obstacle: [List<Gap>]) -
 pub fn tightest_in(runs: [Run], run: Size) -> Encounter? {
   require run < runs.size
   claim if result is some(found) { found.run == run and is_real(found, runs) }
-  claim every gaps in runs[run].gaps {
-    every gap in gaps { result is some(found) and found.gap <= gap }
-  }
+  claim runs[run].has_no_gap_under(result)
 
   var best: Encounter? = none
   for obstacle, gaps in runs[run].gaps {
@@ -112,4 +110,10 @@ pub fn tightest_in(runs: [Run], run: Size) -> Encounter? {
   }
 
   best
+}
+
+pub spec fn Run.has_no_gap_under(self, tightest: Encounter?) -> Bool {
+  every gaps in @gaps {
+    every gap in gaps { tightest is some(found) and found.gap <= gap }
+  }
 }

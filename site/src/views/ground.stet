@@ -49,4 +49,3 @@ view Shape(obstacle: Obstacle, outline: Outline, is_selected: Bool, is_hit: Bool
     }
   </g>
 }
-

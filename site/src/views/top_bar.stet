@@ -52,8 +52,12 @@ pub view TopBar() {
     <button class="ghost" aria-label="Download" on.click={files.download()}>
       <Icon name={icons.download}/><span class="wide-only">"Download"</span>
     </button>
-    <button class="ghost wide-only" on.click={Window.print()}><Icon name={icons.printer}/>"Print"</button>
-    <button class="ghost icon" aria-label="Help"
+    <button class="ghost wide-only" on.click={Window.print()}>
+      <Icon name={icons.printer}/>"Print"
+    </button>
+    <button
+      class="ghost icon"
+      aria-label="Help"
       data-tip="How it works"
       on.click={@shows_help = true}
     >
