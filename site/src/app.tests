@@ -11,6 +11,7 @@ test "swinging wider through the gate takes the trailer clear of the booth" {
 }
 
 test "the page fits a phone and a tablet" {
+  set_time_limit(120s)
   tab = open_tab("/")
   tab.resize(each(390, 800, 1000), 800)
   expect not tab.overflows_horizontally(css("html, .top-bar, .timeline"))

@@ -1,6 +1,6 @@
 import ./examples { booth, curb }
 import ./fleet
-import ./helpers { circle }
+import ./helpers { Coordinate, Stop, circle, wild_route }
 
 fn hits(plan: Plan) -> List<Text> {
   report = Report(plan)
@@ -47,4 +47,31 @@ test "an overhanging corner hits what the wheels would clear" {
   }
 
   expect Report(plan).passes() == not is_hit
+}
+
+// This asks about the harm itself, and shares no geometry with the check.
+test "no part of a vehicle's edge is ever in a booth before the report says so" (
+  stops: List<Stop>,
+  east: Coordinate,
+  south: Coordinate,
+) {
+  set_time_limit(120s)
+  (x, y) = (F64(east), F64(south))
+  plan = Plan {
+    ..examples.empty_site,
+    route: wild_route(stops),
+    obstacles: [booth("", x, y, 8.0, 4.0)],
+  }
+
+  report = Report(plan)
+  poses = report.runs[0].poses
+  for body in poses[..(report.collisions.first()?.step else poses.size)].flat_map(
+    it => it.bodies()
+  ) {
+    corners = body.corners()
+    for i in 0..32 {
+      place = corners[i / 8].mix(corners[(i / 8 + 1) % 4], F64(i % 8) / 8.0)
+      expect (place.x - x).abs() > 4.0 or (place.y - y).abs() > 2.0
+    }
+  }
 }

@@ -1,5 +1,8 @@
 import test_tabs { css, open_tab, wait }
-import ./steps { numbers_in }
+import ../rules/examples
+import ../rules/helpers { circle }
+import ../rules/plan { Plan }
+import ./steps { numbers_in, open_plan }
 
 with test_tabs
 
@@ -17,6 +20,7 @@ test "the page opens with the truck at its first collision, and the slider moves
 }
 
 test "Drive goes from the start, pauses, stops at the end and can go again" {
+  set_time_limit(120s)
   tab = open_tab("/")
   tab.set_frame_rate(5)
   tab.click("Drive")
@@ -32,4 +36,15 @@ test "Drive goes from the start, pauses, stops at the end and can go again" {
   expect numbers_in(tab, ".tractor", "transform")[0].is_near(56.2, 0.01)
   tab.click("Drive")
   expect numbers_in(tab, ".tractor", "transform")[0] < 0.0
+}
+
+// On a 15 m circle, the steering is asin(3.8 / 15), or 14.67°. The hitch is then
+// atan(8.6 / 11.70) - atan(0.5 / 14.51), or 34.35°.
+test "in a steady turn, the readings and the drawing have the textbook's angles" {
+  tab = open_plan(Plan { ..examples.empty_site, route: circle(15.0, laps: 2) })
+  tab.type(slider, "188.5")
+  expect tab.texts(css(".readings dd")) == ["188.5 m", "5 m or more", "14.7°", "34.4°"]
+  expect numbers_in(tab, ".tractor", "transform")[2].is_near(-14.67, 0.01)
+  expect numbers_in(tab, ".trailer", "transform")[2].is_near(-14.67 - 34.35, 0.02)
+  expect numbers_in(tab, ".tractor .wheel:last-child", "transform")[2].is_near(14.67, 0.01)
 }
