@@ -32,6 +32,7 @@ test "collisions are listed in travel order, once each, and lead to their places
     "3 Barrier Low loader, 38.6 m along",
   ]
   expect numbers_in(tab, ".contact + .contact + .contact", "transform")[..2] == [19.98, 1.4]
+  expect tab.texts(css(".contact text")) == ["3", "2", "1"]
 
   tab.click(css(".finding", showing: "40 ft container"))
   expect numbers_in(tab, ".paint-blue .tractor", "transform")[0].is_near(38.6 - 3.8, 0.05)
@@ -70,6 +71,10 @@ test "a turn that's too sharp is listed, and marked on the map to its end" {
     == ["! Steering needs 44.5°, limit 36° Rigid truck, 11.4 to 100.5 m along"]
   expect tab.has_text(css("tbody"), "2.29 m")
   expect points_of(tab, ".past-limit").last() == point(0.0, -8.0)
+
+  tab.type("Distance along the route", "0")
+  tab.click(css("#limits button"))
+  expect tab.texts(css(".readings .danger")) == ["44.5°"]
 }
 
 test "with no vehicle, the page doesn't say that the route passes" {

@@ -44,6 +44,7 @@ test "in a steady turn, the readings and the drawing have the textbook's angles"
   tab = open_plan(Plan { ..examples.empty_site, route: circle(15.0, laps: 2) })
   tab.type(slider, "188.5")
   expect tab.texts(css(".readings dd")) == ["188.5 m", "5 m or more", "14.7°", "34.4°"]
+  expect numbers_in(tab, ".cursor", "d")[0].is_near(100.0, 1e-9)
   expect numbers_in(tab, ".tractor", "transform")[2].is_near(-14.67, 0.01)
   expect numbers_in(tab, ".trailer", "transform")[2].is_near(-14.67 - 34.35, 0.02)
   expect numbers_in(tab, ".tractor .wheel:last-child", "transform")[2].is_near(14.67, 0.01)
