@@ -51,3 +51,10 @@ pub fn zoom(factor: F64) {
 }
 
 pub fn show_all() { (@subject, @moved) = (work.plan.bounds(), none) }
+
+// Centers the map on a place, unless that's already in sight.
+pub fn bring_into_view(place: Point) {
+  if @visible.has(place) { return }
+  origin = @size / 2.0 - place * @placement.scale
+  @moved = Placement { x: origin.x, y: origin.y, scale: @placement.scale }
+}

@@ -45,3 +45,11 @@ test "names that would overlap wait for the map to be zoomed in" {
   tab.click("Zoom out")
   expect tab.texts(css(".name"))[..2] == ["Inspection booth", "East island"]
 }
+
+test "choosing a collision that's off the map brings it into view" {
+  tab = open_tab("/")
+  steps.drag(tab, (-15.0, -20.0), (68.0, -20.0))
+  expect not tab.bounding_box(css(".truck")).overlaps(tab.bounding_box(map))
+  tab.click(css("#collisions button"))
+  expect tab.bounding_box(css(".truck")).overlaps(tab.bounding_box(map))
+}

@@ -1,5 +1,6 @@
 // Lists what the check found. Choosing a line takes the truck there.
 import ../rules/clearance { wide_gap }
+import ../state/camera
 import ../state/playback
 import ../state/work
 import ./comparison { Comparison }
@@ -81,10 +82,15 @@ view Finding(mark: Str, kind: Literal, title: Str, detail: Str, run: Size, step:
     <button
       class="plain finding"
       class.shown={playback.run == run and playback.step == step}
-      on.click={playback.show(run, step)}
+      on.click={go_to(run, step)}
     >
       <span class="mark {kind}">{mark}</span>
       <div><strong>{title}</strong><small>"{work.vehicle_of(run).name}, {detail}"</small></div>
     </button>
   </li>
+}
+
+fn go_to(run: Size, step: Size) {
+  playback.show(run, step)
+  camera.bring_into_view(work.report.curve.stations[step].place)
 }
