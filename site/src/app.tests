@@ -1,5 +1,9 @@
 import test_tabs { css, open_tab }
-import ./views/steps { drag }
+import ./rules/examples { booth, empty_site }
+import ./rules/fleet
+import ./rules/helpers { route_through }
+import ./rules/plan { Plan }
+import ./views/steps { drag, open_plan }
 
 with test_tabs
 
@@ -27,4 +31,12 @@ test "a printout has the results, whichever tab was open" {
 test "clicking and typing at random breaks nothing" {
   set_time_limit(180s)
   open_tab("/").run_random_steps(80)
+}
+
+test "the longest route is checked for four vehicles and fifty booths" {
+  set_time_limit(120s)
+  route = route_through([(0.0, 0.0), (500.0, 0.0)])
+  obstacles = List.filled_by(50, i => booth("Booth {i}", F64(i) * 10.0, 2.4, 4.0, 2.0))
+  tab = open_plan(Plan { ..empty_site, route, vehicles: fleet.all, obstacles })
+  expect tab.texts(css("#collisions strong")) == obstacles.map(it => it.name)
 }
