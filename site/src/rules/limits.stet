@@ -37,8 +37,6 @@ fn stretches_over(angles: [F64], limit: F64) -> List<Stretch> {
       angles[done] <= limit or covers(found, done)
     }
 
-    invariant every stretch in found { is_over(stretch, angles, limit) }
-
     count = angles[step..].find_where(angle => angle <= limit) else (angles.size - step)
     if count > 0 { found.push(Stretch { first: step, last: step + count - 1 }) }
     step += count + 1

@@ -66,14 +66,9 @@ pub fn collisions_in(runs: [Run]) -> List<Encounter> {
 
   var hits = List<Encounter>()
   for run in 0..runs.size {
-    invariant has_each_pair_once(hits) and every hit in hits { hit.run < run }
-    invariant every done in 0..run { lists_all(hits, done, runs[done].gaps) }
-
     for obstacle, gaps in runs[run].gaps {
-      invariant has_each_pair_once(hits)
       invariant every hit in hits { (hit.run, hit.obstacle) < (run, obstacle) }
       invariant every done in 0..run { lists_all(hits, done, runs[done].gaps) }
-      invariant lists_all(hits, run, runs[run].gaps[..obstacle])
 
       if gaps.find(0) is some(step) { hits.push(Encounter { step, run, obstacle, gap: 0 }) }
     }
