@@ -1,5 +1,5 @@
 // Writes the obstacles' names on the map.
-import ../rules/geometry { Point, point }
+import ../rules/geometry { Point, distance, point }
 import ../rules/obstacle { Outline }
 import ../state/camera
 import ../state/work
@@ -27,12 +27,14 @@ fn readable_labels() -> List<Label> {
   labels
 }
 
-// A name goes under a line. Otherwise it goes inside if there's room, or else to the left.
+// A line's name goes on the side away from the route. Any other goes inside if there's room, or
+// else to the left.
 fn Label.new(text: Str, outline: Outline, pixel: F64) -> Label {
   size = point(F64(text.char_count()) * letter.x, letter.y) * pixel
   (low, high) = (outline.bounds.low, outline.bounds.high)
   center = if not outline.is_solid {
-    outline.points[0].mix(outline.points[1], 0.5) + point(0.0, size.y)
+    middle = outline.points[0].mix(outline.points[1], 0.5)
+    middle + point(0.0, if is_north_of_route(middle) { -size.y } else { size.y })
   } else if high.x - low.x > size.x {
     low.mix(high, 0.5)
   } else {
@@ -40,6 +42,11 @@ fn Label.new(text: Str, outline: Outline, pixel: F64) -> Label {
   }
 
   Label { text, center, size }
+}
+
+fn is_north_of_route(place: Point) -> Bool {
+  nearest = work.report.curve.stations.min_by(it => distance(it.place, place))
+  nearest is some(station) and place.y < station.place.y
 }
 
 fn Label.overlaps(self, other: Label) -> Bool {
