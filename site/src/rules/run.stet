@@ -53,11 +53,13 @@ pub spec fn is_real(encounter: Encounter, runs: [Run]) -> Bool {
     and runs[encounter.run].gaps[encounter.obstacle].get(encounter.step) == encounter.gap
 }
 
-// Collisions at the same step are in the order of their vehicles, and then of their obstacles.
 pub fn collisions_in(runs: [Run]) -> List<Encounter> {
   // They're in travel order, once for each vehicle and obstacle.
   claim every i in 1..result.size { result[i - 1].step <= result[i].step }
   claim has_each_pair_once(result)
+
+  // Those at the same step are in the order of their vehicles, and then of their obstacles.
+  claim every i in 1..result.size { comes_before(result[i - 1], result[i]) }
 
   // Each one happens, and no contact is left out or listed later than it begins.
   claim every hit in result { hit.gap == 0 and is_real(hit, runs) }
@@ -68,6 +70,7 @@ pub fn collisions_in(runs: [Run]) -> List<Encounter> {
   for run in 0..runs.size {
     for obstacle, gaps in runs[run].gaps {
       invariant every hit in hits { (hit.run, hit.obstacle) < (run, obstacle) }
+      invariant is_by_vehicle_and_obstacle(hits)
       invariant every done in 0..run { lists_all(hits, done, runs[done].gaps) }
 
       if gaps.find(0) is some(step) { hits.push(Encounter { step, run, obstacle, gap: 0 }) }
@@ -76,6 +79,16 @@ pub fn collisions_in(runs: [Run]) -> List<Encounter> {
 
   hits.sort_by(hit => hit.step)
   hits
+}
+
+spec fn comes_before(a: Encounter, b: Encounter) -> Bool {
+  (a.step, a.run, a.obstacle) < (b.step, b.run, b.obstacle)
+}
+
+spec fn is_by_vehicle_and_obstacle(hits: [Encounter]) -> Bool {
+  every j, b in hits {
+    every i in 0..j { (hits[i].run, hits[i].obstacle) < (b.run, b.obstacle) }
+  }
 }
 
 spec fn has_each_pair_once(hits: [Encounter]) -> Bool {
