@@ -10,6 +10,10 @@ pub data Station { place: Point, traveled: F64, leg: Size }
 pub data Curve { start_heading: Direction, stations: List<Station> } where stations.size >= 1
 
 pub fn Curve.new(route: Route, step: F64 = longest_step) -> Curve {
+  // It starts at the first waypoint, on the heading that it has there.
+  claim identical(result.stations[0].place, route.waypoints[0].place)
+  claim identical(result.start_heading, headings_of(route)[0])
+
   headings = headings_of(route)
   var last = Station { place: route.waypoints[0].place, traveled: 0.0, leg: 0 }
   var stations: List<Station> = [last]
@@ -41,6 +45,11 @@ const settling_rounds = 50
 // The curve's heading at each waypoint. Those that haven't been set are eased toward their
 // neighbors, as a bent strip of wood would be, so that the steering changes smoothly.
 pub fn headings_of(route: Route) -> List<Direction> {
+  claim result.size == route.waypoints.size
+  claim every i, waypoint in route.waypoints {
+    if waypoint.bearing is some(bearing) { identical(result[i], Direction.from_bearing(bearing)) }
+  }
+
   points = route.waypoints
   var headings = List.filled_by(points.size, i => {
     if points[i].bearing is some(bearing) { return Direction.from_bearing(bearing) }

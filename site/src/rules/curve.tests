@@ -1,5 +1,5 @@
-import ./geometry { point }
-import ./helpers { Stop, route_through, wild_route }
+import ./geometry { degrees_between, point }
+import ./helpers { Degrees, Stop, route_through, wild_route }
 
 test "two points make a straight line" {
   curve = Curve(route_through([(0.0, 0.0), (30.0, 40.0)]))
@@ -31,6 +31,19 @@ test "any curve visits each waypoint, in steps of at most 10 cm" (stops: List<St
   for waypoint in route.waypoints {
     expect stations.any(station => distance(station.place, waypoint.place) < 1e-9)
   }
+}
+
+// A tight bend turns a little even in the first step, so this takes shorter ones.
+test "any curve sets off on its start heading" (second: Stop, bearing: Degrees?, rest: List<Stop>) {
+  var route = wild_route([second] + rest)
+  route.change(points => {
+    _ = points.remove(0)
+    points[0].bearing = bearing.map(it => F64(it))
+  })
+
+  curve = Curve(route, step: 0.01)
+  first_move = curve.stations[1].place - curve.stations[0].place
+  expect degrees_between(curve.start_heading.ahead(), first_move).abs() < 1.5
 }
 
 test "a free waypoint takes account of the headings that are set on either side" {

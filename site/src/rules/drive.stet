@@ -35,11 +35,14 @@ pub fn Pose.hitch_angle(self) -> F64 {
   degrees_between(trailer.link.heading.ahead(), @tractor.link.heading.ahead())
 }
 
-// A vehicle starts out straight, facing along the curve.
 pub fn drive(vehicle: Vehicle, curve: Curve) -> List<Pose> {
   claim result.size == curve.stations.size
   claim every step, pose in result { stands_at(pose, vehicle, curve.stations[step].place) }
   claim every step in 1..result.size { is_towed_from(result[step], result[step - 1]) }
+
+  // A vehicle starts out straight, facing along the curve, and steers the way that it moves.
+  claim stands_straight(result[0], curve.start_heading)
+  claim every step in 1..result.size { is_steered_from(result[step], result[step - 1]) }
 
   var poses: List<Pose> = [standing(vehicle, curve.stations[0].place, curve.start_heading)]
   for step in 1..curve.stations.size {
@@ -52,10 +55,15 @@ pub fn drive(vehicle: Vehicle, curve: Curve) -> List<Pose> {
 // The front axle is at `place`, each unit has its own dimensions, and the trailer is on its hitch.
 spec fn stands_at(pose: Pose, vehicle: Vehicle, place: Point) -> Bool {
   is_led_from(pose.tractor, vehicle.tractor, place) and match (pose.trailer, vehicle.trailer) {
-    (some(body), some(trailer)) => is_led_from(body, trailer.unit, hitch(pose.tractor, trailer))
+    (some(body), some(trailer)) =>
+      is_led_from(body, trailer.unit, ahead_of_axle(pose.tractor.link, trailer.hitch_offset))
     (none, none) => true
     else => false
   }
+}
+
+spec fn ahead_of_axle(link: Link, meters: F64) -> Point {
+  link.axle() + link.heading.ahead() * meters
 }
 
 spec fn is_led_from(body: Body, unit: Unit, lead: Point) -> Bool {
@@ -72,6 +80,21 @@ spec fn is_towed_from(after: Pose, before: Pose) -> Bool {
     } else {
       true
     }
+}
+
+spec fn stands_straight(pose: Pose, heading: Direction) -> Bool {
+  pose.steering == 0.0 and every body in pose.bodies() { identical(body.link.heading, heading) }
+}
+
+// The steering is the turn to the right from the truck's mean heading in a step to its front axle's
+// move.
+spec fn is_steered_from(after: Pose, before: Pose) -> Bool {
+  (from, to) = (before.tractor.link, after.tractor.link)
+  (facing_x, facing_y) = (from.heading.x + to.heading.x, from.heading.y + to.heading.y)
+  (moved_x, moved_y) = (to.lead.x - from.lead.x, to.lead.y - from.lead.y)
+  forward = facing_x * moved_x + facing_y * moved_y
+  rightward = facing_x * moved_y - facing_y * moved_x
+  identical(after.steering, rightward.atan2(forward).to_degrees())
 }
 
 pub fn standing(vehicle: Vehicle, place: Point, heading: Direction) -> Pose {
