@@ -1,6 +1,6 @@
 import ./fleet
 import ./geometry { distance, east }
-import ./helpers { Stop, circle, wild_route }
+import ./helpers { Stop, VehicleDraw, circle, rig, wild_route }
 
 test "a standing vehicle's corners include its overhangs" {
   pose = standing(fleet.forty_foot, point(0.0, 0.0), east)
@@ -40,4 +40,102 @@ test "on any route, the trailer neither stretches nor slips" (stops: List<Stop>)
     sideways = before.heading.right() + after.heading.right()
     expect (after.axle() - before.axle()).dot(sideways).abs() < 1e-9
   }
+}
+
+test "a steady turn matches the textbook at the ends of the form's ranges" {
+  (wheelbase, offset, towed) = (each(1.0, 20.0), each(-5.0, 2.0), each(1.0, 20.0))
+  poses = drive(rig(wheelbase, offset, towed), Curve(circle(39.0, laps: 2)))
+  pose = poses[poses.size - 1]
+
+  rear_radius = (39.0 * 39.0 - wheelbase * wheelbase).sqrt()
+  trailer_radius = (rear_radius * rear_radius + offset * offset - towed * towed).sqrt()
+  fold = (towed / trailer_radius).atan() - (offset / rear_radius).atan()
+  expect pose.steering.is_near((wheelbase / 39.0).asin().to_degrees(), 0.01)
+  expect pose.last_body().link.axle().length().is_near(trailer_radius, 0.001)
+  expect pose.hitch_angle().is_near(fold.to_degrees(), 0.01)
+}
+
+fn expect_rolls(vehicle: Vehicle, stops: [Stop]) {
+  poses = drive(vehicle, Curve(wild_route(stops)))
+  for step in 1..poses.size {
+    (earlier, now) = (poses[step - 1], poses[step])
+    expect_step_rolls(earlier.tractor.link, now.tractor.link, vehicle.tractor.wheelbase)
+    trailer = vehicle.trailer else continue
+    link = now.last_body().link
+    to_hitch = (vehicle.tractor.wheelbase - trailer.hitch_offset).abs()
+    expect distance(now.tractor.link.lead, link.lead).is_near(to_hitch, 1e-9)
+    expect_step_rolls(earlier.last_body().link, link, trailer.unit.wheelbase)
+  }
+}
+
+fn expect_step_rolls(before: Link, after: Link, wheelbase: F64) {
+  expect distance(after.lead, after.axle()).is_near(wheelbase, 1e-9)
+  sideways = before.heading.right() + after.heading.right()
+  expect (after.axle() - before.axle()).dot(sideways).abs() < 1e-9
+
+  // A hitch that's five wheelbases behind the axle swings five times as far as the front moves.
+  expect distance(before.lead, after.lead) <= 0.51
+}
+
+test "no vehicle stretches or slips, on any route" (draw: VehicleDraw, stops: List<Stop>) {
+  expect_rolls(draw.vehicle(), stops)
+}
+
+test "the shortest truck doesn't slip with its hitch furthest behind it" (stops: List<Stop>) {
+  for towed in [1.0, 20.0] { expect_rolls(rig(1.0, -5.0, towed), stops) }
+}
+
+// The textbook's equation, in angles: a unit turns by its lead's sideways move over its wheelbase.
+fn turned(angle: F64, move: Point, wheelbase: F64) -> F64 {
+  halfway = angle + (move.y * angle.cos() - move.x * angle.sin()) / (2.0 * wheelbase)
+  angle + (move.y * halfway.cos() - move.x * halfway.sin()) / wheelbase
+}
+
+// Where the last axle is at each step, by that equation, with each step cut into ten.
+fn modeled_axles(vehicle: Vehicle, curve: Curve) -> List<Point> {
+  to_hitch = vehicle.tractor.wheelbase - (vehicle.trailer?.hitch_offset else 0.0)
+  towed = vehicle.trailer?.unit.wheelbase else 0.0
+  var truck = curve.start_heading.y.atan2(curve.start_heading.x), trailer = truck
+  var front = curve.stations[0].place, pin = front - toward(truck) * to_hitch
+  var axles = List<Point>()
+  for station in curve.stations {
+    move = (station.place - front) / 10.0
+    for _ in 0..10 {
+      (front, truck) = (front + move, turned(truck, move, vehicle.tractor.wheelbase))
+      next_pin = front - toward(truck) * to_hitch
+      if towed > 0.0 { trailer = turned(trailer, next_pin - pin, towed) }
+      pin = next_pin
+    }
+
+    axles.push(pin - toward(trailer) * towed)
+  }
+
+  axles
+}
+
+fn toward(angle: F64) -> Point { point(angle.cos(), angle.sin()) }
+
+// Past a limit the route has failed, and a trailer that's being pushed could fold either way.
+fn drift_within_limits(vehicle: Vehicle, stops: [Stop]) -> F64 {
+  curve = Curve(wild_route(stops))
+  axles = modeled_axles(vehicle, curve)
+  var drift = 0.0
+  for step, pose in drive(vehicle, curve) {
+    if pose.steering.abs() > vehicle.steering_limit { break }
+    if pose.hitch_angle().abs() > (vehicle.trailer?.hitch_limit else 0.0) { break }
+    drift = max(drift, distance(pose.last_body().link.axle(), axles[step]))
+  }
+
+  drift
+}
+
+test "the fleet's last axles follow a slow model to half a millimeter" (stops: List<Stop>) {
+  for vehicle in fleet.all { expect drift_within_limits(vehicle, stops) < 0.0005 }
+}
+
+// The drift comes from the step's length, and goes by its square. The most that has been seen is
+// 2.6 mm, for the second of these.
+test "any vehicle's last axle follows it to 5 mm" (draw: VehicleDraw, stops: List<Stop>) {
+  expect drift_within_limits(draw.vehicle(), stops) < 0.005
+  expect drift_within_limits(rig(1.0, -5.0, 1.0), stops) < 0.005
 }

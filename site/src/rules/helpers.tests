@@ -1,5 +1,6 @@
 import ./geometry { Direction, point }
 import ./route { Route, Waypoint }
+import ./vehicle { Trailer, Unit, Vehicle }
 
 pub fn route_through(places: [(F64, F64)]) -> Route {
   Route(places.map(((x, y)) => Waypoint { place: point(x, y) }))
@@ -30,4 +31,39 @@ pub fn circle(radius: F64, laps: Int = 1) -> Route {
   Route(List.filled_by(laps * 12 + 1, i => {
     Waypoint { place: Direction.from_bearing(F64(i) * 30.0).ahead() * radius }
   }))
+}
+
+// How far a generated dimension is through the range that the form allows, so that it's often at
+// an end. vehicle.tests checks that these are the form's ranges.
+pub type Tenths = Int where 0 <= it <= 10
+pub data UnitDraw { wheelbase: Tenths, front: Tenths, rear: Tenths, width: Tenths }
+pub data TrailerDraw { size: UnitDraw, hitch_offset: Tenths, hitch_limit: Tenths }
+pub data VehicleDraw { size: UnitDraw, steering_limit: Tenths, trailer: TrailerDraw? }
+
+fn between(low: F64, high: F64, tenths: Tenths) -> F64 { low + (high - low) * F64(tenths) / 10.0 }
+
+pub fn UnitDraw.unit(self) -> Unit {
+  Unit {
+    wheelbase: between(1.0, 20.0, @wheelbase),
+    front_overhang: between(0.0, 8.0, @front),
+    rear_overhang: between(0.0, 8.0, @rear),
+    width: between(1.0, 8.0, @width),
+  }
+}
+
+pub fn VehicleDraw.vehicle(self) -> Vehicle {
+  trailer = @trailer.map(it => Trailer {
+    unit: it.size.unit(),
+    hitch_offset: between(-5.0, 2.0, it.hitch_offset),
+    hitch_limit: between(5.0, 120.0, it.hitch_limit),
+  })
+
+  Vehicle { name: "Drawn", tractor: @size.unit(), steering_limit: between(5.0, 80.0, @steering_limit), trailer }
+}
+
+// A truck and a trailer with no overhangs, and the most generous limits.
+pub fn rig(wheelbase: F64, hitch_offset: F64, trailer_wheelbase: F64) -> Vehicle {
+  tractor = Unit { wheelbase, front_overhang: 0.0, rear_overhang: 0.0, width: 1.0 }
+  trailer = Trailer { unit: Unit { ..tractor, wheelbase: trailer_wheelbase }, hitch_offset, hitch_limit: 120.0 }
+  Vehicle { name: "Rig", tractor, steering_limit: 80.0, trailer }
 }
