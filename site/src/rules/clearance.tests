@@ -67,3 +67,32 @@ test "no line is missed in an outline of many sections" {
   crossing = List.filled_by(21, i => (-3.0, F64(i - near) * 20.0 - 10.0))
   expect gap_between(truck, outline_of(crossing)) == 0
 }
+
+test "a vehicle in an island's notch is clear of it, whichever way the island is drawn" {
+  corners: List<(F64, F64)> = [
+    (-30.0, -30.0), (30.0, -30.0), (30.0, 30.0), (-30.0, 30.0),
+    (-30.0, 2.0), (3.0, 2.0), (3.0, -4.0), (-30.0, -4.0),
+  ]
+  island = outline_of(each(corners, corners.reversed()), is_solid: true)
+  expect gap_between(truck, island) == 750
+  expect gap_between(standing(fleet.rigid_truck, point(1.5, 0.0), east).tractor, island) == 100
+  expect gap_between(standing(fleet.rigid_truck, point(1.7, 0.0), east).tractor, island) == 0
+
+  // These stand in its arms and behind the notch, more than 5 m from any edge.
+  for place in [point(0.0, 15.0), point(0.0, -15.0), point(20.0, 2.0)] {
+    expect gap_between(standing(fleet.rigid_truck, place, east).tractor, island) == 0
+  }
+}
+
+test "a corner that's level with a vehicle's middle doesn't turn an island inside out" {
+  diamond = [(-90.0, 0.0), (0.0, -90.0), (90.0, 0.0), (0.0, 90.0)]
+  arrowhead = [(40.0, 0.0), (-90.0, -90.0), (90.0, 0.0), (-90.0, 90.0)]
+  expect gap_between(truck, outline_of(diamond, is_solid: true)) == 0
+  expect gap_between(truck, outline_of(arrowhead, is_solid: true)) == wide_gap
+}
+
+// The map fills the middle of a star, which its edge goes round twice.
+test "an island is solid where it overlaps itself" {
+  star = [(0.0, -90.0), (53.0, 73.0), (-86.0, -28.0), (86.0, -28.0), (-53.0, 73.0)]
+  expect gap_between(truck, outline_of(star, is_solid: true)) == 0
+}

@@ -40,17 +40,19 @@ pub fn Outline.new(take points: List<Point>, is_solid: Bool) -> Outline {
   Outline { bounds: Bounds.around(points), points, is_solid, sections }
 }
 
-// A ray from a point inside crosses the outline an odd number of times.
+// A place is inside if the outline goes round it, even twice. That's the ground that the map fills.
 pub fn Outline.encloses(self, place: Point) -> Bool {
   if not @is_solid or not @bounds.has(place) { return false }
-  var is_inside = false
+  var windings = 0
   for i in 1..@points.size {
     (a, b) = (@points[i - 1], @points[i])
     if (a.y > place.y) == (b.y > place.y) { continue }
-    if place.x < a.x + (b.x - a.x) * (place.y - a.y) / (b.y - a.y) { is_inside = not is_inside }
+    if place.x < a.x + (b.x - a.x) * (place.y - a.y) / (b.y - a.y) {
+      windings += if b.y > a.y { 1 } else { -1 }
+    }
   }
 
-  is_inside
+  windings != 0
 }
 
 pub fn Outline.is_near(self, place: Point, reach: F64) -> Bool {
