@@ -1,7 +1,10 @@
+import random { Rng }
 import ./drive { standing }
+import ./examples { booth, curb }
 import ./fleet
 import ./geometry { Direction, east }
-import ./helpers { Coordinate, Degrees }
+import ./helpers { Coordinate, Degrees, UnitDraw, meters_from }
+import ./towing { Link }
 
 // It covers x from -8.4 to 1.4, and y from -1.25 to 1.25.
 const truck = standing(fleet.rigid_truck, point(0.0, 0.0), east).tractor
@@ -95,4 +98,104 @@ test "a corner that's level with a vehicle's middle doesn't turn an island insid
 test "an island is solid where it overlaps itself" {
   star = [(0.0, -90.0), (53.0, 73.0), (-86.0, -28.0), (86.0, -28.0), (-53.0, 73.0)]
   expect gap_between(truck, outline_of(star, is_solid: true)) == 0
+}
+
+// Along a line, the distance from a body falls and then rises, so its least can be closed in on.
+fn meters_to_line(body: Body, start: Point, end: Point) -> F64 {
+  var low = start, high = end
+  for _ in 0..40 {
+    (early, late) = (low.mix(high, 1.0 / 3.0), low.mix(high, 2.0 / 3.0))
+    if meters_from(body, early) < meters_from(body, late) { high = late } else { low = early }
+  }
+
+  meters_from(body, low)
+}
+
+// Seen from inside a shape, its edge goes all the way round.
+fn modeled_meters(body: Body, edge: [Point], is_solid: Bool) -> F64 {
+  var least = 5.0, radians = 0.0
+  for i in 0..(if is_solid { edge.size } else { edge.size - 1 }) {
+    (start, end) = (edge[i], edge[(i + 1) % edge.size])
+    least = min(least, meters_to_line(body, start, end))
+    (from, to) = (start - body.link.lead, end - body.link.lead)
+    radians += from.cross(to).atan2(from.dot(to))
+  }
+
+  if is_solid and radians.abs() > 3.0 { 0.0 } else { least }
+}
+
+fn somewhere(edit rng: Rng, middle: Point, reach: F64) -> Point {
+  middle + point(rng.float() - 0.5, rng.float() - 0.5) * (2.0 * reach)
+}
+
+// It may be anywhere on the site, facing any way.
+fn any_body(edit rng: Rng, size: UnitDraw) -> Body {
+  (lead, unit) = (somewhere(edit rng, point(0.0, 0.0), 900.0), size.unit())
+  heading = Direction.from_bearing(rng.float() * 360.0)
+  Body { link: Link { lead, heading, length: unit.wheelbase }, unit }
+}
+
+fn expect_gap(body: Body, outline: Outline, meters: F64, tolerance: F64) {
+  span = shortest_span(body, outline)
+  expect (F64(gap_between(body, outline)) / 1000.0).is_near(meters, tolerance)
+  expect min(distance(span.on_body, span.on_obstacle), 5.0).is_near(meters, tolerance)
+  expect meters_from(body, span.on_body) < 1e-9
+}
+
+const rounding = 0.00052
+
+test "any body's gap to a turned booth agrees with a slow model" (size: UnitDraw, seed: u64) {
+  var rng = random.new(seed)
+  body = any_body(edit rng, size)
+  center = somewhere(edit rng, body.link.axle(), 14.0)
+  (length, width) = (0.2 + 99.8 * rng.float().powi(6), 0.2 + 99.8 * rng.float().powi(6))
+  bearing = rng.float() * 360.0
+  (sine, cosine) = (bearing.to_radians().sin(), bearing.to_radians().cos())
+  corners = [(0.5, 0.5), (0.5, -0.5), (-0.5, -0.5), (-0.5, 0.5)].map(((along, across)) => {
+    center + point(sine, -cosine) * (along * length) + point(cosine, sine) * (across * width)
+  })
+
+  outline = booth("", center.x, center.y, length, width, bearing: bearing).outline()
+  expect_gap(body, outline, modeled_meters(body, corners, true), rounding)
+}
+
+// The arc that touches both sides of a corner, within half of each, in pieces that stray 0.3 mm.
+fn fillet(before: Point, corner: Point, after: Point, wanted_radius: F64) -> List<Point> {
+  (back, on) = ((before - corner).normalize_or_zero(), (after - corner).normalize_or_zero())
+  half_angle = back.dot(on).acos() / 2.0
+  room = min((before - corner).length(), (after - corner).length()) / 2.0
+  radius = min(wanted_radius, room * half_angle.tan())
+  if radius < 0.004 { return [corner] }
+
+  inward = (back + on).normalize_or_zero()
+  center = corner + inward * (radius / half_angle.sin())
+  turn = (-back).cross(on).atan2((-back).dot(on))
+  pieces = (turn.abs() * radius.sqrt() * 21.0).to_int_clamped() + 1
+  List.filled_by(pieces + 1, i => {
+    angle = inward.y.atan2(inward.x) + turn * (F64(i) / F64(pieces) - 0.5)
+    center - point(angle.cos(), angle.sin()) * radius
+  })
+}
+
+// With up to twelve corners in any order, an island often has notches and crosses itself.
+test "any body's gap to a curb or an island agrees with it, sharp or rounded" (
+  size: UnitDraw,
+  seed: u64,
+) {
+  var rng = random.new(seed)
+  body = any_body(edit rng, size)
+  (count, reach, is_island) = (rng.between(3, 12), 5.0 + 55.0 * rng.float(), rng.chance(0.5))
+  corners = List.filled_by(count, _ => somewhere(edit rng, body.link.axle(), reach))
+  for (radius, stray) in [(0.0, 0.0), (50.0 * rng.float().powi(2), 0.004)] {
+    edge = List
+      .filled_by(count, i => {
+        if not is_island and (i == 0 or i == count - 1) { return List.filled(1, corners[i]) }
+        fillet(corners[(i + count - 1) % count], corners[i], corners[(i + 1) % count], radius)
+      })
+      .flat_map(it => it)
+
+    outline =
+      curb("", corners.map(it => (it.x, it.y)), radius: radius, is_island: is_island).outline()
+    expect_gap(body, outline, modeled_meters(body, edge, is_island), rounding + stray)
+  }
 }

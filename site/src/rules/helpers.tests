@@ -1,4 +1,5 @@
-import ./geometry { Direction, point }
+import ./drive { Body }
+import ./geometry { Direction, Point, point }
 import ./route { Route, Waypoint }
 import ./vehicle { Trailer, Unit, Vehicle }
 
@@ -66,4 +67,13 @@ pub fn rig(wheelbase: F64, hitch_offset: F64, trailer_wheelbase: F64) -> Vehicle
   tractor = Unit { wheelbase, front_overhang: 0.0, rear_overhang: 0.0, width: 1.0 }
   trailer = Trailer { unit: Unit { ..tractor, wheelbase: trailer_wheelbase }, hitch_offset, hitch_limit: 120.0 }
   Vehicle { name: "Rig", tractor, steering_limit: 80.0, trailer }
+}
+
+// How far a place is outside a body. It shares no geometry with the code that it checks.
+pub fn meters_from(body: Body, place: Point) -> F64 {
+  (unit, heading) = (body.unit, body.link.heading)
+  (x, y) = (place.x - body.link.lead.x, place.y - body.link.lead.y)
+  (ahead, aside) = (x * heading.x + y * heading.y, x * heading.y - y * heading.x)
+  past_end = max(ahead - unit.front_overhang, -ahead - unit.wheelbase - unit.rear_overhang)
+  point(max(past_end, 0.0), max(aside.abs() - unit.width / 2.0, 0.0)).length()
 }
