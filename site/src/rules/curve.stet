@@ -1,6 +1,8 @@
 // The smooth curve through a route's waypoints, cut into the steps at which vehicles are checked.
-import ./geometry { Direction, Point, distance, point }
+import ./geometry { Direction, Point, distance, is_within, point }
 import ./route { Route }
+
+part proofs/curve
 
 pub const longest_step = 0.1
 
@@ -13,23 +15,31 @@ pub fn Curve.new(route: Route, step: F64 = longest_step) -> Curve {
   // It starts at the first waypoint, on the heading that it has there.
   claim identical(result.stations[0].place, route.waypoints[0].place)
   claim identical(result.start_heading, headings_of(route)[0])
+  claim result.is_near_site()
 
   headings = headings_of(route)
   var last = Station { place: route.waypoints[0].place, traveled: 0.0, leg: 0 }
   var stations: List<Station> = [last]
   for leg in 0..route.waypoints.size - 1 {
     bezier = leg_of(route, headings, leg)
+    proof legs_are_near_site(route, headings, leg)
 
     // Rounding alone would often give a leg of a whole number of steps one more.
     count = (bezier.top_speed() / step - 1e-9).ceil().to_int_clamped()
     for i in 1..=count {
       place = bezier.at(F64(i) / F64(count))
+      proof stays_near_site(bezier, i, count)
       last = Station { place, traveled: last.traveled + distance(last.place, place), leg }
       stations.push(last)
     }
   }
 
   Curve { start_heading: headings[0], stations }
+}
+
+// A curve can swing out past the edge of the site, but not far enough for rounding to matter.
+pub spec fn Curve.is_near_site(self) -> Bool {
+  every station in @stations { is_within(station.place, 3000.0) }
 }
 
 pub fn Curve.length(self) -> F64 { @stations[@stations.size - 1].traveled }

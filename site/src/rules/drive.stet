@@ -1,8 +1,10 @@
 // Drives a vehicle along a curve, and records where it stands at each step.
 import ./curve { Curve }
-import ./geometry { Direction, Point, degrees_between, point }
-import ./towing { Link }
+import ./geometry { Direction, Point, degrees_between, distance, is_within, point }
+import ./towing { Link, never_slips, never_stretches, sideways_slip }
 import ./vehicle { Trailer, Unit, Vehicle }
+
+part proofs/drive
 
 // A unit in its place on the ground.
 pub data Body { link: Link, unit: Unit }
@@ -39,6 +41,9 @@ pub fn drive(vehicle: Vehicle, curve: Curve) -> List<Pose> {
   claim result.size == curve.stations.size
   claim every step, pose in result { stands_at(pose, vehicle, curve.stations[step].place) }
   claim every step in 1..result.size { is_towed_from(result[step], result[step - 1]) }
+  claim if curve.is_near_site() { only_rolls(result, vehicle) } by {
+    towing_rolls(result, vehicle, curve)
+  }
 
   // A vehicle starts out straight, facing along the curve, and steers the way that it moves.
   claim stands_straight(result[0], curve.start_heading)
@@ -80,6 +85,29 @@ spec fn is_towed_from(after: Pose, before: Pose) -> Bool {
     } else {
       true
     }
+}
+
+// With rounding taken into account, no unit stretches or slips by a thousandth of a millimeter.
+pub spec fn only_rolls(poses: [Pose], vehicle: Vehicle) -> Bool {
+  opaque
+  (every pose in poses { keeps_lengths(pose, vehicle) })
+    and every step in 1..poses.size { rolls_from(poses[step], poses[step - 1]) }
+}
+
+spec fn keeps_lengths(pose: Pose, vehicle: Vehicle) -> Bool {
+  spans(pose.tractor.link, vehicle.tractor.wheelbase)
+    and if vehicle.trailer is some(trailer) {
+      pose.trailer is some(body) and spans(body.link, trailer.unit.wheelbase)
+    }
+}
+
+spec fn spans(link: Link, wheelbase: F64) -> Bool {
+  (distance(link.axle(), link.lead) - wheelbase).abs() <= 1e-6
+}
+
+spec fn rolls_from(after: Pose, before: Pose) -> Bool {
+  sideways_slip(before.tractor.link, after.tractor.link).abs() <= 1e-6
+    and sideways_slip(before.last_body().link, after.last_body().link).abs() <= 1e-6
 }
 
 spec fn stands_straight(pose: Pose, heading: Direction) -> Bool {

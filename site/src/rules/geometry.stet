@@ -16,6 +16,10 @@ pub fn point(x: F64, y: F64) -> Point { vectors.vec2(x, y) }
 
 pub fn distance(a: Point, b: Point) -> F64 { (b - a).length() }
 
+pub spec fn is_within(vector: Point, most: F64) -> Bool {
+  vector.x.abs() <= most and vector.y.abs() <= most
+}
+
 pub fn nearest_on_segment(from: Point, start: Point, end: Point) -> Point {
   along = end - start
   if along.length_squared() == 0.0 { return start }

@@ -59,13 +59,23 @@ pub fn VehicleDraw.vehicle(self) -> Vehicle {
     hitch_limit: between(5.0, 120.0, it.hitch_limit),
   })
 
-  Vehicle { name: "Drawn", tractor: @size.unit(), steering_limit: between(5.0, 80.0, @steering_limit), trailer }
+  Vehicle {
+    name: "Drawn",
+    tractor: @size.unit(),
+    steering_limit: between(5.0, 80.0, @steering_limit),
+    trailer,
+  }
 }
 
 // A truck and a trailer with no overhangs, and the most generous limits.
 pub fn rig(wheelbase: F64, hitch_offset: F64, trailer_wheelbase: F64) -> Vehicle {
   tractor = Unit { wheelbase, front_overhang: 0.0, rear_overhang: 0.0, width: 1.0 }
-  trailer = Trailer { unit: Unit { ..tractor, wheelbase: trailer_wheelbase }, hitch_offset, hitch_limit: 120.0 }
+  trailer = Trailer {
+    unit: Unit { ..tractor, wheelbase: trailer_wheelbase },
+    hitch_offset,
+    hitch_limit: 120.0,
+  }
+
   Vehicle { name: "Rig", tractor, steering_limit: 80.0, trailer }
 }
 

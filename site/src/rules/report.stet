@@ -1,7 +1,7 @@
 // Checks a plan, and says whether its route passes.
 import ./clearance { gap_between }
 import ./curve { Curve }
-import ./drive { drive }
+import ./drive { drive, only_rolls }
 import ./limits { Excess, excesses_in }
 import ./obstacle { Obstacle, Outline }
 import ./plan { Plan }
@@ -28,6 +28,9 @@ pub fn Report.new(plan: Plan) -> Report {
   claim every run in result.runs { is_run_of(run, run.vehicle, result.curve, result.outlines) }
   claim identical(result.collisions, collisions_in(result.runs))
   claim identical(result.excesses, excesses_in(result.runs))
+
+  // Whatever route and vehicles the page accepts, nothing stretches or slips.
+  claim every run in result.runs { only_rolls(run.poses, run.vehicle) }
 
   curve = Curve(plan.route)
   outlines = plan.obstacles.map(obstacle => obstacle.outline())

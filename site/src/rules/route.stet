@@ -11,6 +11,9 @@ pub const longest_route = 500.0
 pub data Waypoint { place: Place, bearing: Bearing? = none }
 
 pub type Route { pub readonly waypoints: List<Waypoint> } where waypoints.size >= 2
+  claim every i in 1..@waypoints.size {
+    distance(@waypoints[i - 1].place, @waypoints[i].place) >= least_spacing
+  }
 
 pub fn Route.new(take waypoints: List<Waypoint>) -> Route {
   if waypoints.size < 2 { fail Refusal.too_few }

@@ -1,6 +1,6 @@
 // How one axle follows the point that pulls it. A tractor is a link from its front axle to its rear
 // axle, and a trailer is a link from its hitch to its axle.
-import ./geometry { Direction, Point }
+import ./geometry { Direction, Point, is_within }
 
 pub type Wheelbase = F64 where 1.0 <= it <= 20.0, "must be from 1 to 20 m"
 
@@ -9,10 +9,6 @@ pub data Link { lead: Point, heading: Direction, length: Wheelbase }
 
 // The claims about rounding cover this many meters each way, which is far more than a site.
 const range = 10_000.0
-
-spec fn is_within(vector: Point, most: F64) -> Bool {
-  vector.x.abs() <= most and vector.y.abs() <= most
-}
 
 pub fn Link.axle(self) -> Point { @lead - @heading.ahead() * @length }
 
@@ -47,9 +43,9 @@ pub proof fn never_stretches(link: Link) {
   prove (span.length_squared() - square - from_heading - from_place).abs() <= 1e-7
 }
 
-// In a step of up to a meter, the axle moves less than a thousandth of a millimeter sideways.
+// In a step of any length, the axle moves less than a thousandth of a millimeter sideways.
 pub proof fn never_slips(before: Link, lead: Point) {
-  require is_within(before.lead, range), is_within(lead, range), is_within(lead - before.lead, 1.0)
+  require is_within(before.lead, range), is_within(lead, range)
   claim sideways_slip(before, before.towed_to(lead)).abs() <= 1e-6
 
   pull = before.pull_toward(lead)
@@ -62,12 +58,12 @@ pub proof fn never_slips(before: Link, lead: Point) {
 }
 
 // How far the axle has moved across its mean heading.
-spec fn sideways_slip(before: Link, after: Link) -> F64 {
+pub spec fn sideways_slip(before: Link, after: Link) -> F64 {
   (after.axle() - before.axle()).cross((before.heading.ahead() + after.heading.ahead()) * 0.5)
 }
 
 proof fn stays_parallel(vector: Point, fallback: Direction) {
-  require is_within(vector, 50.0)
+  require is_within(vector, 3.0 * range)
   claim vector.cross((Direction.along(vector) else fallback).ahead()).abs() <= 1e-8
 }
 
@@ -77,7 +73,7 @@ proof fn mirror_keeps_length(heading: Direction, about: Direction) {
 
 proof fn stays_put(unit: Point) {
   require is_within(unit, 6.0), (unit.length_squared() - 1.0).abs() <= 1e-12
-  claim Direction.along(unit) is some(direction) and is_within(direction.ahead() - unit, 1e-10)
+  claim Direction.along(unit) is some(direction) and is_within(direction.ahead() - unit, 1e-12)
 }
 
 // The axle's move is the pull, less a multiple of the sum of the headings. Both lie along
@@ -87,8 +83,8 @@ proof fn rolls_along(before: Link, after: Link, halfway: Direction, scale: F64) 
   spec error = after.heading.ahead() - (halfway.ahead() * scale - before.heading.ahead())
 
   require is_within(before.lead, range), is_within(after.lead, range), scale.abs() <= 5.0
-  require is_within(after.lead - before.lead, 1.0), identical(after.length, before.length)
-  require pull.cross(halfway.ahead()).abs() <= 1e-8, is_within(error, 1e-10)
+  require identical(after.length, before.length)
+  require pull.cross(halfway.ahead()).abs() <= 1e-8, is_within(error, 2e-12)
 
   claim sideways_slip(before, after).abs() <= 1e-6
 
