@@ -17,21 +17,43 @@ pub fn Curve.new(route: Route, step: F64 = longest_step) -> Curve {
   claim identical(result.start_heading, headings_of(route)[0])
   claim result.is_near_site()
 
+  // The curve that vehicles are checked on goes all the way to the last waypoint, in short steps.
+  claim if step == longest_step { has_short_steps(result.stations) }
+  claim if step == longest_step {
+    is_at(
+      result.stations[result.stations.size - 1].place,
+      route.waypoints[route.waypoints.size - 1].place,
+    )
+  }
+
   headings = headings_of(route)
   var last = Station { place: route.waypoints[0].place, traveled: 0.0, leg: 0 }
   var stations: List<Station> = [last]
   for leg in 0..route.waypoints.size - 1 {
+    invariant identical(stations.last(), some(last))
+    invariant if step == longest_step {
+      has_short_steps(stations) and is_at(last.place, route.waypoints[leg].place)
+    }
+
     bezier = leg_of(route, headings, leg)
     proof legs_are_near_site(route, headings, leg)
 
-    // Rounding alone would often give a leg of a whole number of steps one more.
-    count = (bezier.top_speed() / step - 1e-9).ceil().to_int_clamped()
+    count = bezier.count_steps(step)
+    proof if step == longest_step { starts_at_its_start(bezier, count, last.place) }
     for i in 1..=count {
+      invariant identical(stations.last(), some(last))
+      invariant if step == longest_step {
+        has_short_steps(stations) and has_reached(last.place, bezier, i - 1, count)
+      }
+
       place = bezier.at(F64(i) / F64(count))
+      proof if step == longest_step { step_is_short(bezier, i, count, last.place) }
       proof stays_near_site(bezier, i, count)
       last = Station { place, traveled: last.traveled + distance(last.place, place), leg }
       stations.push(last)
     }
+
+    proof if step == longest_step { ends_at_its_end(bezier, count, last.place) }
   }
 
   Curve { start_heading: headings[0], stations }
@@ -40,6 +62,21 @@ pub fn Curve.new(route: Route, step: F64 = longest_step) -> Curve {
 // A curve can swing out past the edge of the site, but not far enough for rounding to matter.
 pub spec fn Curve.is_near_site(self) -> Bool {
   every station in @stations { is_within(station.place, 3000.0) }
+}
+
+// Vehicles are checked at least every 10 cm, give or take a tenth of a millimeter.
+spec fn has_short_steps(stations: [Station]) -> Bool {
+  every i in 1..stations.size { is_short_step(stations[i - 1].place, stations[i].place) }
+}
+
+spec fn is_short_step(from: Point, to: Point) -> Bool {
+  opaque
+  distance(from, to) <= 0.1001
+}
+
+spec fn is_at(place: Point, waypoint: Point) -> Bool {
+  opaque
+  is_within(place, 3000.0) and is_within(place - waypoint, 1e-8)
 }
 
 pub fn Curve.length(self) -> F64 { @stations[@stations.size - 1].traveled }
@@ -122,6 +159,11 @@ fn Bezier.at(self, share: F64) -> Point {
   early = @start.mix(@leaving, share).mix(middle, share)
   late = middle.mix(@arriving.mix(@end, share), share)
   early.mix(late, share)
+}
+
+// Rounding alone would often give a leg of a whole number of steps one more.
+fn Bezier.count_steps(self, step: F64) -> Int {
+  (@top_speed() / step - 1e-9).ceil().to_int_clamped()
 }
 
 // No part of the curve is longer than this times its share.
