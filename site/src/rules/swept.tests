@@ -2,7 +2,10 @@ import math { pi }
 import ./curve { Curve }
 import ./drive { drive }
 import ./fleet
-import ./helpers { Stop, circle, route_through, wild_route }
+import ./geometry { Direction }
+import ./towing { Link }
+import ./vehicle { Unit, Vehicle }
+import ./helpers { Stop, VehicleDraw, circle, meters_from, rig, route_through, wild_route }
 
 test "a straight run sweeps a rectangle, and doesn't cut in" {
   end = each((50.0, 0.0), (30.0, 40.0), (0.0, -50.0))
@@ -54,4 +57,133 @@ test "a kink in the route is swept too" {
     Stop { x: 3, y: 6, bearing: none },
     Stop { x: 4, y: 10, bearing: 0 },
   ])
+}
+
+// The tests below compare what's painted with the bodies themselves, at every step, all along some
+// lines that run from west to east.
+const row_spacing = 0.4373
+const rows_each_way = 400
+
+// Where a row goes into or out of a painted polygon, or a body.
+data Border { x: F64, paint: Int = 0, bodies: Int = 0 }
+
+// A part of a row that's the same all along.
+data Piece { start: Point, end: Point, is_painted: Bool, is_covered: Bool }
+
+fn row_of(place: Point) -> Int {
+  (place.y / row_spacing).round().to_int_clamped() + rows_each_way
+}
+
+fn y_of(row: Int) -> F64 { (F64(row - rows_each_way) + 0.5) * row_spacing }
+
+fn add_borders(edit rows: List<List<Border>>, polygon: [Point], is_body: Bool) {
+  for i, a in polygon {
+    b = polygon[(i + 1) % polygon.size]
+    change = if b.y < a.y { 1 } else { -1 }
+    for row in min(row_of(a), row_of(b))..max(row_of(a), row_of(b)) {
+      x = a.x + (b.x - a.x) * (y_of(row) - a.y) / (b.y - a.y)
+      rows[row].push(
+        if is_body { Border { x, bodies: change } } else { Border { x, paint: change } }
+      )
+    }
+  }
+}
+
+fn pieces_of(polygons: [List<Point>], bodies: [Body]) -> List<Piece> {
+  var rows = List.filled(2 * rows_each_way, List<Border>()), pieces = List<Piece>()
+  for polygon in polygons { add_borders(edit rows, polygon, false) }
+  for body in bodies { add_borders(edit rows, body.corners(), true) }
+  for row, borders in rows {
+    var start = point(0.0, 0.0), paint = 0, under = 0
+    for border in borders.sorted_by(it => it.x) {
+      piece = Piece {
+        start,
+        end: point(border.x, y_of(row)),
+        is_painted: paint != 0,
+        is_covered: under != 0,
+      }
+
+      (paint, under) = (paint + border.paint, under + border.bodies)
+      if (paint != 0, under != 0) == (piece.is_painted, piece.is_covered) { continue }
+      if piece.is_painted or piece.is_covered { pieces.push(piece) }
+      start = piece.end
+    }
+  }
+
+  pieces
+}
+
+// Whether a body comes within `reach` of a place, at a step or on its way to the next.
+fn is_passed_over(poses: [Pose], place: Point, reach: F64) -> Bool {
+  for i in 1..poses.size {
+    (from, to) = (poses[i - 1], poses[i])
+    if passes(from.tractor, to.tractor, place, reach) { return true }
+    if passes(from.last_body(), to.last_body(), place, reach) { return true }
+  }
+
+  false
+}
+
+fn passes(from: Body, to: Body, place: Point, reach: F64) -> Bool {
+  if meters_from(to, place) > 3.0 { return false }
+  for part in 0..=40 {
+    share = F64(part) / 40.0
+    ahead = from.link.heading.ahead().mix(to.link.heading.ahead(), share)
+    heading = Direction.along(ahead) else panic("no body turns right round in a step")
+    link = Link { ..to.link, lead: from.link.lead.mix(to.link.lead, share), heading }
+    if meters_from(Body { ..to, link }, place) < reach { return true }
+  }
+
+  false
+}
+
+fn meters_to_paint(polygons: [List<Point>], place: Point) -> F64 {
+  var least = F64.infinity()
+  for polygon in polygons {
+    for i, a in polygon {
+      least = min(least, distance_to_segment(place, a, polygon[(i + 1) % polygon.size]))
+    }
+  }
+
+  least
+}
+
+fn expect_true_outline(vehicle: Vehicle, stops: [Stop], tolerance: F64) {
+  poses = drive(vehicle, Curve(wild_route(stops)))
+  polygons = swept_polygons(poses)
+  pieces = pieces_of(polygons, poses.flat_map(pose => pose.bodies()))
+  expect pieces.any(piece => piece.is_painted and piece.is_covered)
+  for piece in pieces.filter(it => it.end.x - it.start.x > tolerance) {
+    middle = piece.start.mix(piece.end, 0.5)
+    expect piece.is_painted or meters_to_paint(polygons, middle) < tolerance
+    expect piece.is_covered or is_passed_over(poses, middle, tolerance)
+  }
+}
+
+test "what's painted is what the fleet's bodies cover and no more, to 2 mm" (
+  stops: List<Stop>,
+  choice: u8,
+) {
+  set_time_limit(120s)
+  expect_true_outline(fleet.all[Int(choice) % fleet.all.size], stops, 0.002)
+}
+
+// A ribbon is straight from step to step, and a long overhang on a short wheelbase can swing a
+// meter in one. The most that it's been seen to stray is 4 mm.
+test "for any vehicle, that holds to a centimeter" (draw: VehicleDraw, stops: List<Stop>) {
+  set_time_limit(120s)
+  expect_true_outline(draw.vehicle(), stops, 0.01)
+}
+
+test "it holds for the shortest wheelbases, with no overhang or the most, as they fold up" {
+  (overhang, width) = (each(0.0, 8.0), each(1.0, 8.0))
+  var stubby = rig(1.0, -5.0, 1.0)
+  stubby.tractor = Unit { wheelbase: 1.0, front_overhang: overhang, rear_overhang: overhang, width }
+  if edit stubby.trailer is some(trailer) { trailer.unit = stubby.tractor }
+  stops = [
+    Stop { x: -7, y: -15, bearing: none },
+    Stop { x: 12, y: -9, bearing: 242 },
+    Stop { x: 14, y: -10, bearing: none },
+  ]
+  expect_true_outline(stubby, stops, 0.01)
 }
