@@ -1,3 +1,4 @@
+import ./curve { longest_step }
 import ./fleet
 import ./geometry { distance, east }
 import ./helpers { Stop, VehicleDraw, circle, rig, wild_route }
@@ -116,8 +117,8 @@ fn modeled_axles(vehicle: Vehicle, curve: Curve) -> List<Point> {
 fn toward(angle: F64) -> Point { point(angle.cos(), angle.sin()) }
 
 // Past a limit the route has failed, and a trailer that's being pushed could fold either way.
-fn drift_within_limits(vehicle: Vehicle, stops: [Stop]) -> F64 {
-  curve = Curve(wild_route(stops))
+fn drift_within_limits(vehicle: Vehicle, stops: [Stop], step_length: F64 = longest_step) -> F64 {
+  curve = Curve(wild_route(stops), step: step_length)
   axles = modeled_axles(vehicle, curve)
   var drift = 0.0
   for step, pose in drive(vehicle, curve) {
@@ -134,8 +135,20 @@ test "the fleet's last axles follow a slow model to half a millimeter" (stops: L
 }
 
 // The drift comes from the step's length, and goes by its square. The most that has been seen is
-// 2.6 mm, for the second of these.
-test "any vehicle's last axle follows it to 5 mm" (draw: VehicleDraw, stops: List<Stop>) {
-  expect drift_within_limits(draw.vehicle(), stops) < 0.005
-  expect drift_within_limits(rig(1.0, -5.0, 1.0), stops) < 0.005
+// 15 mm, for the second of these, whose hitch can swing half a meter in a step.
+test "any vehicle follows it to 25 mm, or to 1 mm in steps of 2 cm" (
+  draw: VehicleDraw,
+  stops: List<Stop>,
+) {
+  for vehicle in [draw.vehicle(), rig(1.0, -5.0, 1.0)] {
+    expect drift_within_limits(vehicle, stops) < 0.025
+    expect drift_within_limits(vehicle, stops, step_length: 0.02) < 0.001
+  }
+}
+
+test "in a bend that's a meter long, half the step gives a quarter of the drift" {
+  (stubby, bend) = (rig(1.0, -5.0, 1.0), [Stop { x: -20, y: 0, bearing: 5 }])
+  drift = drift_within_limits(stubby, bend)
+  expect drift < 0.0053
+  expect drift_within_limits(stubby, bend, step_length: 0.05).is_near(drift / 4.0, 0.0002)
 }
