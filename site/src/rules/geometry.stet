@@ -34,10 +34,21 @@ pub fn distance_to_segment(from: Point, start: Point, end: Point) -> F64 {
 pub data Bounds { low: Point, high: Point }
 
 pub fn Bounds.around(points: [Point]) -> Bounds {
+  claim if are_near_site(points) { result.holds(points) }
+
   first = points.first() else point(0.0, 0.0)
   var low = first, high = first
   for next in points { (low, high) = (low.min(next), high.max(next)) }
   Bounds { low, high }
+}
+
+// A booth or a rounded corner can reach past the edge of the site.
+pub spec fn are_near_site(points: [Point]) -> Bool {
+  every place in points { is_within(place, 3000.0) }
+}
+
+pub spec fn Bounds.holds(self, points: [Point]) -> Bool {
+  is_within(@low, 3000.0) and is_within(@high, 3000.0) and every place in points { @has(place) }
 }
 
 pub fn Bounds.has(self, place: Point) -> Bool {

@@ -1,5 +1,7 @@
 // The curbs and booths that a planner marks, and the outlines that vehicles have to clear.
-import ./geometry { Bearing, Bounds, Direction, Place, Point, degrees_between, distance, point }
+import ./geometry {
+  Bearing, Bounds, Direction, Place, Point, are_near_site, degrees_between, distance, point,
+}
 
 pub type Side = F64 where 0.2 <= it <= 100.0, "must be from 0.2 to 100 m"
 pub type CornerRadius = F64 where 0.0 <= it <= 50.0, "must be from 0 to 50 m"
@@ -22,7 +24,24 @@ pub data Section { first: Size, last: Size, bounds: Bounds }
 
 const lines_in_section = 8
 
+// Every line is in a section, and inside the boxes by which it may be passed over.
+pub spec fn Outline.is_well_boxed(self) -> Bool {
+  opaque
+  are_near_site(@points)
+    and @bounds.holds(@points)
+    and (every section in @sections {
+      section.first < section.last < @points.size
+        and section.bounds.holds(@points[section.first..section.last + 1])
+    })
+    and every i in 1..@points.size {
+      any section in @sections { section.first < i <= section.last }
+    }
+}
+
 pub fn Obstacle.outline(self) -> Outline {
+  // That the points are near the site is only tested, since a rounded corner's come from sines.
+  claim if are_near_site(result.points) { result.is_well_boxed() }
+
   match @shape {
     :booth(booth) => Outline(booth.corners(), true)
     :curb(curb) => Outline(curb.face(), curb.is_island)
@@ -30,6 +49,14 @@ pub fn Obstacle.outline(self) -> Outline {
 }
 
 pub fn Outline.new(take points: List<Point>, is_solid: Bool) -> Outline {
+  claim if are_near_site(result.points) { result.is_well_boxed() }
+  claim result.is_solid == is_solid
+  claim if is_solid and points.size > 0 {
+    identical(result.points, points + [points[0]])
+  } else {
+    identical(result.points, points)
+  }
+
   if is_solid and points.first() is some(first) { points.push(first) }
   var sections = List<Section>()
   for first in 0..points.size - 1 by lines_in_section {

@@ -28,3 +28,16 @@ test "only an island has an inside" {
   expect outline.encloses(point(15.0, 5.0)) == is_island
   expect not outline.encloses(point(5.0, 15.0))
 }
+
+test "any obstacle that a file can hold has an outline, within 71 m of the site" (shape: Shape) {
+  outline = Obstacle { name: "", shape }.outline()
+  expect outline.points.all(it => it.x.abs() <= 1071.0 and it.y.abs() <= 1071.0)
+}
+
+test "a corner that's all but straight, or all but doubled back, stays by its sides" {
+  (end, aside) = (each(-1000.0, 1000.0), each(0.0, 1e-300, 1e-12, 1e-6, 0.01, 0.2))
+  corners: List<Place> = [point(-1000.0, 0.0), point(0.0, 0.0), point(end, aside)]
+  for place in (Curb { corners, radius: each(1e-300, 0.01, 50.0) }).face() {
+    expect place.x.abs() <= 1000.0 and -1e-9 <= place.y <= aside + 1e-9
+  }
+}

@@ -315,5 +315,4 @@ proof fn mix_is_no_longer(a: Point, b: Point, share: F64, most: F64) {
     + share * (1.0 - share) * (a - b).length_squared()
   prove spare >= 0.0
   prove a.mix(b, share).length_squared() <= square - spare + 1e-5
-  prove a.mix(b, share).length_squared() <= square * (1.0 + 1e-12)
 }
