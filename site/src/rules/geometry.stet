@@ -2,6 +2,8 @@
 // runs south, so a positive angle is a turn to the right.
 import vectors
 
+part proofs/geometry
+
 pub type Point = vectors.Vec2<F64>
 
 // A site reaches this far each way from its origin.
@@ -22,12 +24,35 @@ pub spec fn is_within(vector: Point, most: F64) -> Bool {
 
 pub fn nearest_on_segment(from: Point, start: Point, end: Point) -> Point {
   along = end - start
-  if along.length_squared() == 0.0 { return start }
+  if along.length_squared() < 1e-18 { return start }
   start + along * ((from - start).dot(along) / along.length_squared()).clamp(0.0, 1.0)
 }
 
 pub fn distance_to_segment(from: Point, start: Point, end: Point) -> F64 {
   distance(from, nearest_on_segment(from, start, end))
+}
+
+// No point of a segment is nearer than the one that's found, by more than 0.2 mm.
+pub proof fn no_point_is_nearer(from: Point, start: Point, end: Point, share: F64) {
+  spec meters = distance(from, start.mix(end, share))
+
+  require is_within(from, 20.0), is_within(start, 15e3), is_within(end, 15e3)
+  require 0.0 <= share <= 1.0, meters <= 7.0
+
+  claim distance_to_segment(from, start, end) <= meters + 2e-4
+
+  (along, other) = (end - start, start.mix(end, share) - from)
+  found = nearest_on_segment(from, start, end) - from
+  bounds_its_parts(other)
+  if along.length_squared() < 1e-18 {
+    prove is_within(along, 1e-8)
+    prove is_within(found - other, 1e-7)
+    is_hardly_longer(found, other)
+  } else {
+    best = ((from - start).dot(along) / along.length_squared()).clamp(0.0, 1.0)
+    leans_away(from - start, along, share)
+    is_nearest(from, start, end, share, best)
+  }
 }
 
 // An upright box round some points.
