@@ -1,7 +1,11 @@
 // How far a body is from an obstacle.
 import ./drive { Body }
-import ./geometry { Bounds, Point, distance, distance_to_segment, nearest_on_segment, point }
+import ./geometry {
+  Bounds, Point, distance, distance_to_segment, nearest_on_segment, point, is_within,
+}
 import ./obstacle { Outline }
+
+part proofs/footprint
 
 // Clearances are whole millimeters, so that no verdict hangs on a comparison of floats. A gap of 0
 // is a collision, and one of `wide_gap` stands for that much or more.
