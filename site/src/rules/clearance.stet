@@ -3,8 +3,9 @@ import ./drive { Body }
 import ./geometry {
   Bounds, Point, distance, distance_to_segment, nearest_on_segment, point, is_within,
 }
-import ./obstacle { Outline }
+import ./obstacle { Outline, Section }
 
+part proofs/clearance
 part proofs/footprint
 
 // Clearances are whole millimeters, so that no verdict hangs on a comparison of floats. A gap of 0
@@ -16,22 +17,71 @@ const wide_meters = F64(wide_gap) / 1000.0
 
 // This runs for every step of every vehicle, so it skips whatever is plainly too far to matter.
 pub fn gap_between(body: Body, outline: Outline) -> Gap {
+  claim if can_measure(body, outline) { has_room(body, outline, result) }
+
   box = Footprint(body)
+  proof if can_measure(body, outline) { far_outline_has_room(body, outline) }
   if box.is_beyond(wide_meters, outline.bounds) { return wide_gap }
   if outline.encloses(box.center) { return 0 }
 
   var least = wide_meters
-  for section in outline.sections {
-    if box.is_beyond(least, section.bounds) { continue }
-    var start = box.own(outline.points[section.first])
-    for i in section.first + 1..=section.last {
-      end = box.own(outline.points[i])
-      if box.separation(start, end) < least { least = min(least, box.distance_to(start, end)) }
-      start = end
+  for done, section in outline.sections {
+    invariant if can_measure(body, outline) {
+      is_a_gap(least) and every earlier in 0..done {
+        clears_lines(
+          body,
+          outline,
+          outline.sections[earlier].first,
+          outline.sections[earlier].last,
+          least,
+        )
+      }
     }
+
+    spec before = least
+    least = box.least_with(least, outline, section)
+    proof if can_measure(body, outline) { clears_section(body, outline, section, before, least) }
   }
 
-  (least * 1000.0).round().to_int(0, wide_gap) else panic("a gap has to be a number")
+  gap = (least * 1000.0).round().to_int(0, wide_gap) else panic("a gap has to be a number")
+  proof if can_measure(body, outline) { cleared_outline_has_room(body, outline, least, gap) }
+  gap
+}
+
+pub spec fn can_measure(body: Body, outline: Outline) -> Bool {
+  body.is_well_placed() and outline.is_well_boxed()
+}
+
+// No point of the body is a millimeter nearer than `gap` to any point on the outline's lines. So if
+// they share a point, the gap is 0.
+pub spec fn has_room(body: Body, outline: Outline, gap: Gap) -> Bool {
+  opaque
+  gap == 0 or every i in 1..outline.points.size {
+    keeps_away(body, outline.points[i - 1], outline.points[i], (F64(gap) - 0.95) / 1000.0)
+  }
+}
+
+// A body's points go from its rear overhang to its front one, and across its whole width.
+spec fn keeps_away(body: Body, start: Point, end: Point, meters: F64) -> Bool {
+  opaque
+  every share: F64 {
+    every own: Point {
+      if 0.0 <= share <= 1.0 and is_part_of(own, body) {
+        meters <= meters_apart(body, own, start, end, share)
+      }
+    }
+  }
+}
+
+spec fn is_part_of(own: Point, body: Body) -> Bool {
+  opaque
+  -body.unit.rear_overhang <= own.x <= body.unit.wheelbase + body.unit.front_overhang
+    and own.y.abs() <= body.unit.width / 2.0
+}
+
+spec fn meters_apart(body: Body, own: Point, start: Point, end: Point, share: F64) -> F64 {
+  opaque
+  distance(body.on_ground(own), start.mix(end, share))
 }
 
 // A body's rectangle. In its own coordinates, it runs from `-half` to `half`.
@@ -46,6 +96,35 @@ fn Footprint.new(body: Body) -> Footprint {
 fn Footprint.own(self, place: Point) -> Point {
   (x, y) = (place.x - @center.x, place.y - @center.y)
   point(x * @ahead.x + y * @ahead.y, y * @ahead.x - x * @ahead.y)
+}
+
+// The lesser of `so_far` and the distance to a section's lines.
+fn Footprint.least_with(self, so_far: F64, outline: Outline, section: Section) -> F64 {
+  claim if can_scan(self, so_far, outline, section) {
+    has_scanned(self, so_far, outline, section, result)
+  }
+
+  if @is_beyond(so_far, section.bounds) { return so_far }
+  var least = so_far, start = @own(outline.points[section.first])
+  for i in section.first + 1..=section.last {
+    invariant if can_scan(self, so_far, outline, section) {
+      0.0 <= least <= so_far
+        and identical(start, @own(outline.points[i - 1]))
+        and every done in section.first + 1..i {
+          allows(self, outline.points[done - 1], outline.points[done], least)
+        }
+    }
+
+    end = @own(outline.points[i])
+    proof if can_scan(self, so_far, outline, section) {
+      is_measurable(self, outline.points[i - 1], outline.points[i])
+    }
+
+    if @separation(start, end) < least { least = min(least, @distance_to(start, end)) }
+    start = end
+  }
+
+  least
 }
 
 fn Footprint.is_beyond(self, meters: F64, bounds: Bounds) -> Bool {

@@ -9,6 +9,11 @@ part proofs/drive
 // A unit in its place on the ground.
 pub data Body { link: Link, unit: Unit }
 
+// The claims about gaps need this of a body.
+pub spec fn Body.is_well_placed(self) -> Bool {
+  is_within(@link.lead, 4000.0) and identical(@link.length, @unit.wheelbase)
+}
+
 // A body's own coordinates run forward and to the right from its axle.
 pub fn Body.on_ground(self, own: Point) -> Point {
   @link.axle() + @link.heading.ahead() * own.x + @link.heading.right() * own.y

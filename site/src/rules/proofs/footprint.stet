@@ -456,7 +456,7 @@ proof fn flips_with_its_line(start: Point, end: Point, share: F64) {
   )
 }
 
-pub proof fn misses_no_point(box: Footprint, start: Point, end: Point, share: F64) {
+proof fn misses_no_point(box: Footprint, start: Point, end: Point, share: F64) {
   spec place = place_at(start, end, share)
 
   require is_footprint_size(box.half), is_line_in_range(start, end), 0.0 <= share <= 1.0
