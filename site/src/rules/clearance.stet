@@ -18,6 +18,11 @@ const wide_meters = F64(wide_gap) / 1000.0
 // This runs for every step of every vehicle, so it skips whatever is plainly too far to matter.
 pub fn gap_between(body: Body, outline: Outline) -> Gap {
   claim if can_measure(body, outline) { has_room(body, outline, result) }
+  claim if can_measure(body, outline) and outline.encloses(Footprint(body).center) {
+    result == 0
+  } by {
+    is_not_beyond_its_own_middle(body, outline.bounds)
+  }
 
   box = Footprint(body)
   proof if can_measure(body, outline) { far_outline_has_room(body, outline) }
@@ -58,6 +63,15 @@ pub spec fn has_room(body: Body, outline: Outline, gap: Gap) -> Bool {
   opaque
   gap == 0 or every i in 1..outline.points.size {
     keeps_away(body, outline.points[i - 1], outline.points[i], (F64(gap) - 0.95) / 1000.0)
+  }
+}
+
+pub proof fn has_room_for_less(body: Body, outline: Outline, gap: Gap, less: Gap) {
+  require less <= gap, has_room(body, outline, gap)
+  claim has_room(body, outline, less)
+
+  if less < gap {
+    prove (F64(less) - 0.95) / 1000.0 <= (F64(gap) - 0.95) / 1000.0
   }
 }
 

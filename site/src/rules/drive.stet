@@ -46,7 +46,7 @@ pub fn drive(vehicle: Vehicle, curve: Curve) -> List<Pose> {
   claim result.size == curve.stations.size
   claim every step, pose in result { stands_at(pose, vehicle, curve.stations[step].place) }
   claim every step in 1..result.size { is_towed_from(result[step], result[step - 1]) }
-  claim if curve.is_near_site() { only_rolls(result, vehicle) } by {
+  claim if curve.is_near_site() { only_rolls(result, vehicle) and are_well_placed(result) } by {
     towing_rolls(result, vehicle, curve)
   }
 
@@ -97,6 +97,12 @@ pub spec fn only_rolls(poses: [Pose], vehicle: Vehicle) -> Bool {
   opaque
   (every pose in poses { keeps_lengths(pose, vehicle) })
     and every step in 1..poses.size { rolls_from(poses[step], poses[step - 1]) }
+}
+
+pub spec fn are_well_placed(poses: [Pose]) -> Bool {
+  every pose in poses {
+    pose.tractor.is_well_placed() and pose.last_body().is_well_placed()
+  }
 }
 
 spec fn keeps_lengths(pose: Pose, vehicle: Vehicle) -> Bool {

@@ -2,6 +2,7 @@
 import ./clearance { gap_between }
 import ./curve { Curve }
 import ./drive { drive, only_rolls }
+import ./geometry { are_near_site }
 import ./limits { Excess, excesses_in }
 import ./obstacle { Obstacle, Outline }
 import ./plan { Plan }
@@ -31,6 +32,12 @@ pub fn Report.new(plan: Plan) -> Report {
 
   // Whatever route and vehicles the page accepts, nothing stretches or slips.
   claim every run in result.runs { only_rolls(run.poses, run.vehicle) }
+
+  // The gaps that the verdict rests on are really there.
+  claim every run in result.runs { run.overstates_no_gap(result.outlines) }
+  claim every outline in result.outlines {
+    if are_near_site(outline.points) { outline.is_well_boxed() }
+  }
 
   curve = Curve(plan.route)
   outlines = plan.obstacles.map(obstacle => obstacle.outline())

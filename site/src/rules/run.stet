@@ -1,5 +1,5 @@
 // One vehicle's trip along the route, with its gap to every obstacle at every step.
-import ./clearance { Gap, gap_between, wide_gap }
+import ./clearance { Gap, can_measure, gap_between, has_room, has_room_for_less, wide_gap }
 import ./curve { Curve }
 import ./drive { Pose, drive }
 import ./obstacle { Outline }
@@ -10,6 +10,7 @@ pub data Run { vehicle: Vehicle, poses: List<Pose>, gaps: List<List<Gap>> }
 
 pub fn Run.new(vehicle: Vehicle, curve: Curve, outlines: [Outline]) -> Run {
   claim is_run_of(result, vehicle, curve, outlines)
+  claim if curve.is_near_site() { result.overstates_no_gap(outlines) }
 
   poses = drive(vehicle, curve)
   gaps = outlines.map(outline => poses.map(pose => gap_at(pose, outline)))
@@ -26,6 +27,21 @@ pub spec fn is_run_of(run: Run, vehicle: Vehicle, curve: Curve, outlines: [Outli
     }
 }
 
+// Both bodies really have the room that's recorded, to a millimeter.
+pub spec fn Run.overstates_no_gap(self, outlines: [Outline]) -> Bool {
+  opaque
+  @gaps.size == outlines.size and every i, outline in outlines {
+    @gaps[i].size == @poses.size and every step, pose in @poses {
+      if outline.is_well_boxed() { both_have_room(pose, outline, @gaps[i][step]) }
+    }
+  }
+}
+
+spec fn both_have_room(pose: Pose, outline: Outline, gap: Gap) -> Bool {
+  has_room(pose.tractor, outline, gap)
+    and if pose.trailer is some(trailer) { has_room(trailer, outline, gap) }
+}
+
 pub spec fn Run.touches_nothing(self) -> Bool {
   every gaps in @gaps {
     every gap in gaps { gap > 0 }
@@ -39,6 +55,14 @@ pub fn Run.least_gap_at(self, step: Size) -> Gap {
 fn gap_at(pose: Pose, outline: Outline) -> Gap {
   claim every body in pose.bodies() { result <= gap_between(body, outline) }
   claim any body in pose.bodies() { result == gap_between(body, outline) }
+  claim if can_measure(pose.tractor, outline) and can_measure(pose.last_body(), outline) {
+    both_have_room(pose, outline, result)
+  } by {
+    has_room_for_less(pose.tractor, outline, gap_between(pose.tractor, outline), result)
+    if pose.trailer is some(body) {
+      has_room_for_less(body, outline, gap_between(body, outline), result)
+    }
+  }
 
   gap = gap_between(pose.tractor, outline)
   if pose.trailer is some(trailer) { min(gap, gap_between(trailer, outline)) } else { gap }

@@ -540,3 +540,13 @@ proof fn separation_is_no_more(box: Footprint, start: Point, end: Point, place: 
   prove max(min(start.y, end.y), -max(start.y, end.y)) <= place.y.abs() + 1e-8
   prove box.separation(start, end) <= box.overshoot(place).length() + 2.6e-4
 }
+
+proof fn is_not_beyond_its_own_middle(body: Body, bounds: Bounds) {
+  require body.is_well_placed(),
+    is_within(bounds.low, 3000.0),
+    is_within(bounds.high, 3000.0),
+    bounds.has(Footprint(body).center)
+  claim not Footprint(body).is_beyond(wide_meters, bounds)
+
+  has_a_footprint(body)
+}

@@ -5,7 +5,7 @@ proof fn towing_rolls(poses: [Pose], vehicle: Vehicle, curve: Curve) {
   require curve.is_near_site(), poses.size == curve.stations.size
   require every step, pose in poses { stands_at(pose, vehicle, curve.stations[step].place) }
   require every step in 1..poses.size { is_towed_from(poses[step], poses[step - 1]) }
-  claim only_rolls(poses, vehicle)
+  claim only_rolls(poses, vehicle) and are_well_placed(poses)
 
   prove every step, pose in poses { keeps_lengths(pose, vehicle) and is_in_range(pose) } by {
     stands_whole(pose, vehicle, curve.stations[step].place)
