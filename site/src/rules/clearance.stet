@@ -7,6 +7,7 @@ import ./obstacle { Outline, Section }
 
 part proofs/clearance
 part proofs/footprint
+part proofs/nearest
 
 // Clearances are whole millimeters, so that no verdict hangs on a comparison of floats. A gap of 0
 // is a collision, and one of `wide_gap` stands for that much or more.
