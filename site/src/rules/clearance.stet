@@ -1,7 +1,7 @@
 // How far a body is from an obstacle.
 import ./drive { Body }
 import ./geometry {
-  Bounds, Point, distance, distance_to_segment, nearest_on_segment, point, is_within,
+  Bounds, Point, distance, distance_to_segment, is_within, nearest_on_segment, point,
 }
 import ./obstacle { Outline, Section }
 
@@ -18,7 +18,13 @@ const wide_meters = F64(wide_gap) / 1000.0
 
 // This runs for every step of every vehicle, so it skips whatever is plainly too far to matter.
 pub fn gap_between(body: Body, outline: Outline) -> Gap {
+  // It's the true distance to the outline's lines, to within a millimeter.
   claim if can_measure(body, outline) { has_room(body, outline, result) }
+  claim if can_measure(body, outline) and not outline.encloses(Footprint(body).center) {
+    result == wide_gap or comes_within(body, outline, result)
+  }
+
+  // Standing inside is a collision too. What counts as inside is only tested.
   claim if can_measure(body, outline) and outline.encloses(Footprint(body).center) {
     result == 0
   } by {
@@ -32,17 +38,7 @@ pub fn gap_between(body: Body, outline: Outline) -> Gap {
 
   var least = wide_meters
   for done, section in outline.sections {
-    invariant if can_measure(body, outline) {
-      is_a_gap(least) and every earlier in 0..done {
-        clears_lines(
-          body,
-          outline,
-          outline.sections[earlier].first,
-          outline.sections[earlier].last,
-          least,
-        )
-      }
-    }
+    invariant if can_measure(body, outline) { clears_sections(body, outline, done, least) }
 
     spec before = least
     least = box.least_with(least, outline, section)
@@ -50,7 +46,11 @@ pub fn gap_between(body: Body, outline: Outline) -> Gap {
   }
 
   gap = (least * 1000.0).round().to_int(0, wide_gap) else panic("a gap has to be a number")
-  proof if can_measure(body, outline) { cleared_outline_has_room(body, outline, least, gap) }
+  proof if can_measure(body, outline) {
+    cleared_outline_has_room(body, outline, least, gap)
+    measured_gap_is_real(body, outline, least, gap)
+  }
+
   gap
 }
 
@@ -73,6 +73,14 @@ pub proof fn has_room_for_less(body: Body, outline: Outline, gap: Gap, less: Gap
 
   if less < gap {
     prove (F64(less) - 0.95) / 1000.0 <= (F64(gap) - 0.95) / 1000.0
+  }
+}
+
+// Some point of the body is less than a millimeter further than `gap` from one of the lines.
+spec fn comes_within(body: Body, outline: Outline, gap: Gap) -> Bool {
+  opaque
+  any i in 1..outline.points.size {
+    not keeps_away(body, outline.points[i - 1], outline.points[i], (F64(gap) + 0.95) / 1000.0)
   }
 }
 
@@ -124,6 +132,7 @@ fn Footprint.least_with(self, so_far: F64, outline: Outline, section: Section) -
   for i in section.first + 1..=section.last {
     invariant if can_scan(self, so_far, outline, section) {
       0.0 <= least <= so_far
+        and (identical(least, so_far) or is_measured(self, outline, least))
         and identical(start, @own(outline.points[i - 1]))
         and every done in section.first + 1..i {
           allows(self, outline.points[done - 1], outline.points[done], least)

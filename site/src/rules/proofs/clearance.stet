@@ -23,9 +23,16 @@ spec fn has_scanned(
   least: F64,
 ) -> Bool {
   0.0 <= least <= so_far
+    and (identical(least, so_far) or is_measured(box, outline, least))
     and (box.is_beyond(so_far, section.bounds) or every i in section.first + 1..=section.last {
       allows(box, outline.points[i - 1], outline.points[i], least)
     })
+}
+
+spec fn is_measured(box: Footprint, outline: Outline, least: F64) -> Bool {
+  identical(least, wide_meters) or any i in 1..outline.points.size {
+    identical(least, box.line_gap(box.own(outline.points[i - 1]), box.own(outline.points[i])))
+  }
 }
 
 // A line has been measured at `least` or more, or passed over for lying that far beyond a side.
@@ -49,6 +56,16 @@ spec fn clears_lines(body: Body, outline: Outline, first: Size, last: Size, leas
   last < outline.points.size and every i in first + 1..=last {
     clears(body, outline.points[i - 1], outline.points[i], least)
   }
+}
+
+spec fn clears_sections(body: Body, outline: Outline, count: Size, least: F64) -> Bool {
+  is_a_gap(least)
+    and is_measured(Footprint(body), outline, least)
+    and every i, section in outline.sections {
+      if i < count {
+        clears_lines(body, outline, section.first, section.last, least)
+      }
+    }
 }
 
 spec fn are_in_range(body: Body, start: Point, end: Point) -> Bool {
@@ -109,6 +126,7 @@ proof fn clears_section(body: Body, outline: Outline, section: Section, before: 
   }
 
   claim 0.0 <= least <= before and clears_lines(body, outline, section.first, section.last, least)
+  claim can_scan(box, before, outline, section)
 
   has_a_footprint(body)
   prove can_scan(box, before, outline, section)
@@ -455,7 +473,7 @@ proof fn is_no_nearer_in_own(
   turned = box.turn(place - on_body)
   turning_keeps_length(box, place - on_body)
   turns_back(box, inner, on_body)
-  prove is_within(own - inner - turned, 1e-6)
+  turns_a_difference(box, inner, on_body, place, own)
   overshoots_no_more(box, inner, own, turned)
   allowances_add(box.point_gap(own), 2e-5, turned.length(), 1e-5, distance(on_body, place), 5e-5)
 }
@@ -472,6 +490,24 @@ proof fn turns_back(box: Footprint, inner: Point, place: Point) {
   prove is_within(inner, 21.0)
   prove is_within(box.turn(error), 3e-9)
   prove is_within(inner * (box.ahead.length_squared() - 1.0), 1e-12)
+}
+
+proof fn turns_a_difference(
+  box: Footprint,
+  inner: Point,
+  on_body: Point,
+  place: Point,
+  own: Point,
+) {
+  require box.is_in_range(),
+    box.has_at(inner, on_body),
+    is_within(place, 3001.0),
+    is_within(own, 16e3)
+  require is_within(box.own(on_body) - inner, 1e-8), is_within(own - box.own(place), 1e-8)
+  claim is_within(own - inner - box.turn(place - on_body), 1e-6)
+
+  prove is_within(inner, 21.0)
+  prove is_within(box.own(place) - box.own(on_body) - box.turn(place - on_body), 1e-8)
 }
 
 proof fn turning_keeps_length(box: Footprint, vector: Point) {

@@ -11,7 +11,7 @@ spec fn is_near_at(box: Footprint, start: Point, end: Point, share: F64, meters:
   0.0 <= share <= 1.0 and box.point_gap(place_at(start, end, share)) <= meters + 2e-5
 }
 
-pub proof fn measures_a_real_point(box: Footprint, start: Point, end: Point) {
+proof fn measures_a_real_point(box: Footprint, start: Point, end: Point) {
   spec meters = box.line_gap(start, end)
 
   require is_footprint_size(box.half), is_line_in_range(start, end), meters <= 5.0
@@ -313,4 +313,190 @@ proof fn stays_inside_when_clamped(half: F64, start: F64, span: F64, far: F64) {
   claim (start + span * far.clamp(0.0, 1.0)).abs() <= half + 4e-6
 
   if far < 0.0 { prove span * far <= 0.0 } else if far > 1.0 { prove span * far >= span - 1e-9 }
+}
+
+// The rest takes that onto the ground.
+proof fn measured_gap_is_real(body: Body, outline: Outline, least: F64, gap: Gap) {
+  spec box = Footprint(body)
+
+  require can_measure(body, outline), is_a_gap(least), is_measured(box, outline, least)
+  require (least * 1000.0).round().to_int(0, wide_gap) == gap
+
+  claim gap == wide_gap or comes_within(body, outline, gap)
+
+  rounds_down_by_a_half(least, gap)
+  reach = (F64(gap) + 0.95) / 1000.0
+  prove every i in 1..outline.points.size {
+    if identical(least, box.line_gap(box.own(outline.points[i - 1]), box.own(outline.points[i]))) {
+      not keeps_away(body, outline.points[i - 1], outline.points[i], reach)
+    }
+  } by {
+    measured_line_is_real(body, outline.points[i - 1], outline.points[i], least, reach)
+  }
+}
+
+proof fn rounds_down_by_a_half(least: F64, gap: Gap) {
+  require is_a_gap(least), (least * 1000.0).round().to_int(0, wide_gap) == gap
+  claim least + 1e-4 < (F64(gap) + 0.95) / 1000.0
+  claim if identical(least, wide_meters) { gap == wide_gap }
+
+  prove F64(gap) >= least * 1000.0 - 0.51
+}
+
+proof fn measured_line_is_real(body: Body, start: Point, end: Point, least: F64, reach: F64) {
+  spec box = Footprint(body)
+
+  require are_in_range(body, start, end), is_a_gap(least), least + 1e-4 < reach
+  require identical(least, box.line_gap(box.own(start), box.own(end)))
+
+  claim not keeps_away(body, start, end, reach)
+
+  has_a_footprint(body)
+  is_measurable(box, start, end)
+  measures_a_real_point(box, box.own(start), box.own(end))
+  prove every share: F64 {
+    if is_near_at(box, box.own(start), box.own(end), share, least) {
+      not keeps_away(body, start, end, reach)
+    }
+  } by {
+    has_a_near_part(body, start, end, share, least)
+  }
+}
+
+// The point of a body that's nearest to one in its footprint's coordinates.
+spec fn nearest_part(body: Body, place: Point) -> Point {
+  opaque
+  unit = body.unit
+  ahead = place.x + Footprint(body).half.x - unit.rear_overhang
+  point(
+    min(max(ahead, -unit.rear_overhang), unit.wheelbase + unit.front_overhang),
+    min(max(place.y, -(unit.width / 2.0)), unit.width / 2.0),
+  )
+}
+
+spec fn is_nearest_to(box: Footprint, inner: Point, place: Point) -> Bool {
+  (place.x - inner.x).abs() <= box.overshoot(place).x + 1e-8
+    and (place.y - inner.y).abs() <= box.overshoot(place).y + 1e-8
+}
+
+proof fn nearest_part_is_nearest(body: Body, place: Point) {
+  spec own = nearest_part(body, place)
+
+  require body.is_well_placed(), is_within(place, 16e3)
+
+  claim is_part_of(own, body) and is_nearest_to(Footprint(body), from_middle(body, own), place)
+
+  (unit, half) = (body.unit, Footprint(body).half)
+  clamps_on_one_axis(
+    place.x,
+    half.x,
+    place.x + half.x - unit.rear_overhang,
+    -unit.rear_overhang,
+    unit.wheelbase + unit.front_overhang,
+    from_middle(body, own).x,
+  )
+  clamps_on_one_axis(place.y, half.y, place.y, -(unit.width / 2.0), unit.width / 2.0, own.y)
+}
+
+proof fn clamps_on_one_axis(place: F64, half: F64, shifted: F64, low: F64, high: F64, inner: F64) {
+  spec own = min(max(shifted, low), high)
+
+  require place.abs() <= 16e3,
+    shifted.abs() <= 17e3,
+    0.4 <= half <= 20.0,
+    low.abs() <= 30.0,
+    high.abs() <= 30.0,
+    inner.abs() <= 99.0
+  require (high - low - 2.0 * half).abs() <= 1e-10,
+    (shifted - low - half - place).abs() <= 1e-10,
+    (own - low - half - inner).abs() <= 1e-10
+
+  claim low <= own <= high and (place - inner).abs() <= max(place.abs() - half, 0.0) + 1e-8
+
+  prove low < high
+  if shifted < low {
+    prove own == low
+  } else if shifted > high {
+    prove own == high
+  } else {
+    prove own == shifted
+  }
+}
+
+proof fn has_a_near_part(body: Body, start: Point, end: Point, share: F64, least: F64) {
+  spec box = Footprint(body)
+  spec place = place_at(box.own(start), box.own(end), share)
+  spec own = nearest_part(body, place)
+
+  require are_in_range(body, start, end),
+    is_a_gap(least),
+    is_near_at(box, box.own(start), box.own(end), share, least)
+
+  claim 0.0 <= share <= 1.0
+    and is_part_of(own, body)
+    and meters_apart(body, own, start, end, share) <= least + 1e-4
+
+  has_a_footprint(body)
+  is_measurable(box, start, end)
+  is_in_range(box.own(start), box.own(end), share)
+  nearest_part_is_nearest(body, place)
+  are_some_way_apart(body, own, start, end, share)
+  is_in_its_footprint(body, own)
+  keeps_lines_straight(box, start, end, share)
+  is_no_further_on_the_ground(
+    box,
+    from_middle(body, own),
+    body.on_ground(own),
+    start.mix(end, share),
+    place,
+    least,
+  )
+}
+
+proof fn is_no_further_on_the_ground(
+  box: Footprint,
+  inner: Point,
+  on_body: Point,
+  place: Point,
+  own: Point,
+  least: F64,
+) {
+  require box.is_in_range(),
+    box.is_true_to_scale(),
+    box.has_at(inner, on_body),
+    is_within(place, 3001.0),
+    is_a_gap(least)
+  require is_within(own, 16e3), is_within(own - box.own(place), 1e-8)
+  require is_nearest_to(box, inner, own), box.point_gap(own) <= least + 2e-5
+  claim distance(on_body, place) <= least + 1e-4
+
+  (turned, over) = (box.turn(place - on_body), box.overshoot(own))
+  geometry.bounds_its_parts(over)
+  prove is_within(over, 5.1)
+  turns_back(box, inner, on_body)
+  turns_a_difference(box, inner, on_body, place, own)
+  geometry.is_hardly_longer(turned, over)
+  turning_loses_no_length(box, place - on_body)
+  allowances_add(turned.length(), 2e-5, over.length(), 2e-5, least, 5e-5)
+  allowances_add(distance(on_body, place), 1e-5, turned.length(), 5e-5, least, 1e-4)
+}
+
+proof fn turning_loses_no_length(box: Footprint, vector: Point) {
+  spec turned = box.turn(vector)
+
+  require box.is_in_range(),
+    box.is_true_to_scale(),
+    is_within(vector, 8000.0),
+    is_within(turned, 5.2)
+
+  claim 0.0 <= turned.length() and vector.length() <= turned.length() + 1e-5
+
+  prove (vector.length_squared() * (box.ahead.length_squared() - 1.0)).abs() <= 1e-3
+  prove turned.length_squared() <= 54.1
+  prove vector.length_squared() <= turned.length_squared() + 0.1
+  prove vector.length_squared() <= 55.0
+  prove is_within(vector, 7.5)
+  prove (vector.length_squared() * (box.ahead.length_squared() - 1.0)).abs() <= 1e-12
+  prove vector.length_squared() <= turned.length_squared() + 1e-11
+  prove vector.length_squared() <= (turned.length() + 1e-5) * (turned.length() + 1e-5) - 1e-11
 }
