@@ -51,6 +51,29 @@ test "each dimension goes where its label says" {
   expect tab.texts(css(".verdict p")) == ["Wide comes closest, 0.05 m from Booth."]
 }
 
+test "the form takes the ends of its ranges, and nothing past them" {
+  tab = open_vehicles()
+  tab.click("Edit 40 ft container")
+  for (field, past, end) in [
+    ("Wheelbase (m)", "0.99", "1"),
+    ("Front overhang (m)", "-0.01", "0"),
+    ("Steering limit (°)", "80.1", "80"),
+    ("Hitch to axle (m)", "20.01", "20"),
+    ("Ahead of hitch (m)", "8.01", "8"),
+    ("Hitch ahead of rear axle (m)", "-5.01", "-5"),
+  ] {
+    tab.type(field, past)
+    tab.click("Save")
+    expect tab.is_visible(role(:dialog))
+    tab.type(field, end)
+  }
+
+  // The hitch is 6 m behind the front axle, so the trailer reaches past both ends of its truck.
+  tab.click("Save")
+  expect tab.texts(css(".vehicle small")) == ["30.9 m long, with a trailer"]
+  expect tab.texts(css(".verdict p")) == ["40 ft container comes closest, 0.15 m from Booth."]
+}
+
 test "a form with a bad or missing number isn't saved, and Cancel drops it" {
   tab = open_vehicles()
   tab.click("Edit 40 ft container")
