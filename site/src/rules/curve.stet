@@ -41,7 +41,6 @@ pub fn Curve.new(route: Route, step: F64 = longest_step) -> Curve {
     count = bezier.count_steps(step)
     proof if step == longest_step { starts_at_its_start(bezier, count, last.place) }
     for i in 1..=count {
-      invariant identical(stations.last(), some(last))
       invariant if step == longest_step {
         has_short_steps(stations) and has_reached(last.place, bezier, i - 1, count)
       }

@@ -59,6 +59,8 @@ fn gap_at(pose: Pose, outline: Outline) -> Gap {
     both_have_room(pose, outline, result)
   } by {
     has_room_for_less(pose.tractor, outline, gap_between(pose.tractor, outline), result)
+
+    // Either body may have more room than the other leaves.
     if pose.trailer is some(body) {
       has_room_for_less(body, outline, gap_between(body, outline), result)
     }
@@ -95,7 +97,6 @@ pub fn collisions_in(runs: [Run]) -> List<Encounter> {
     for obstacle, gaps in runs[run].gaps {
       invariant every hit in hits { (hit.run, hit.obstacle) < (run, obstacle) }
       invariant is_by_vehicle_and_obstacle(hits)
-      invariant every done in 0..run { lists_all(hits, done, runs[done].gaps) }
 
       if gaps.find(0) is some(step) { hits.push(Encounter { step, run, obstacle, gap: 0 }) }
     }

@@ -169,7 +169,6 @@ proof fn rounds_to_room(body: Body, outline: Outline, least: F64, gap: Gap) {
   claim has_room(body, outline, gap)
 
   room = (F64(gap) - 0.95) / 1000.0
-  prove -1.0 <= room <= least - 4.2e-4
   prove every i in 1..outline.points.size {
     keeps_away(body, outline.points[i - 1], outline.points[i], room)
   } by {
@@ -257,7 +256,6 @@ proof fn clears_what_is_beyond(body: Body, start: Point, end: Point, bounds: Bou
   } by {
     are_some_way_apart(body, own, start, end, share)
     is_in_its_footprint(body, own)
-    stays_in_bounds(start, end, share, bounds)
     is_beyond_each_point(
       Footprint(body),
       from_middle(body, own),
@@ -272,17 +270,6 @@ proof fn clears_what_is_beyond(body: Body, start: Point, end: Point, bounds: Bou
 spec fn is_about_in(place: Point, bounds: Bounds) -> Bool {
   bounds.low.x - 1e-8 <= place.x <= bounds.high.x + 1e-8
     and bounds.low.y - 1e-8 <= place.y <= bounds.high.y + 1e-8
-}
-
-proof fn stays_in_bounds(start: Point, end: Point, share: F64, bounds: Bounds) {
-  require is_within(bounds.low, 3000.0),
-    is_within(bounds.high, 3000.0),
-    bounds.has(start),
-    bounds.has(end),
-    0.0 <= share <= 1.0
-  claim is_about_in(start.mix(end, share), bounds)
-
-  mix_is_between(start, end, share)
 }
 
 proof fn is_beyond_each_point(
@@ -309,7 +296,6 @@ proof fn is_beyond_each_point(
   )
   reaches_no_further(box, inner, on_body)
   geometry.bounds_its_parts(place - on_body)
-  prove is_within(reach, 50.0)
   is_beyond_on_one_axis(
     box.center.x,
     reach.x,
@@ -350,9 +336,7 @@ proof fn is_beyond_on_one_axis(
     reach.abs() <= 50.0
   require is_a_gap(least), 0.0 <= apart <= 1e6, (place - on_body).abs() <= apart + 1e-9
   require (on_body - center).abs() <= reach + 1e-7, low - 1e-8 <= place <= high + 1e-8
-  claim if max(low - center, center - high) > reach + least { least <= apart + 4e-4 } by {
-    cases low - center >= center - high
-  }
+  claim if max(low - center, center - high) > reach + least { least <= apart + 4e-4 }
 }
 
 proof fn reaches_no_further(box: Footprint, inner: Point, place: Point) {
@@ -432,14 +416,7 @@ proof fn allows_each_point(
     is_in_range(box.own(start), box.own(end), share)
     is_no_nearer_in_own(box, inner, on_body, place, place_at(box.own(start), box.own(end), share))
     allows_each_share(box, box.own(start), box.own(end), share, least, apart)
-  } else {
-    is_wide(least, apart)
   }
-}
-
-proof fn is_wide(least: F64, apart: F64) {
-  require is_a_gap(least), 5.5 < apart <= 1e6
-  claim least <= apart + 4e-4
 }
 
 proof fn keeps_lines_straight(box: Footprint, start: Point, end: Point, share: F64) {
@@ -448,8 +425,6 @@ proof fn keeps_lines_straight(box: Footprint, start: Point, end: Point, share: F
     place_at(box.own(start), box.own(end), share) - box.own(start.mix(end, share)),
     1e-8,
   )
-
-  prove is_within(box.own(start).mix(box.own(end), share) - box.own(start.mix(end, share)), 1e-8)
 }
 
 proof fn is_no_nearer_in_own(
@@ -468,8 +443,6 @@ proof fn is_no_nearer_in_own(
     is_within(own - box.own(place), 1e-8)
   claim box.point_gap(own) <= distance(on_body, place) + 5e-5
 
-  geometry.bounds_its_parts(place - on_body)
-  prove is_within(place - on_body, 5.6)
   turned = box.turn(place - on_body)
   turning_keeps_length(box, place - on_body)
   turns_back(box, inner, on_body)
@@ -518,12 +491,7 @@ proof fn turning_keeps_length(box: Footprint, vector: Point) {
   claim 0.0 <= box.turn(vector).length() <= vector.length() + 1e-5
     and is_within(box.turn(vector), 8.0)
 
-  prove (vector.length_squared() * (box.ahead.length_squared() - 1.0)).abs() <= 1e-12
   prove box.turn(vector).length_squared() <= vector.length_squared() + 1e-11
-  prove box.turn(vector).length_squared()
-    <= (vector.length() + 1e-5) * (vector.length() + 1e-5) - 1e-11
-
-  geometry.bounds_its_parts(box.turn(vector))
 }
 
 proof fn overshoots_no_more(box: Footprint, inner: Point, own: Point, between: Point) {
@@ -559,7 +527,6 @@ proof fn allows_each_share(
   misses_no_point(box, start, end, share)
   mix_is_between(start, end, share)
   separation_is_no_more(box, start, end, start.mix(end, share))
-  prove identical(place_at(start, end, share), start.mix(end, share))
   allowances_add(least, 2.6e-4, gap, 5e-5, apart, 4e-4)
 }
 

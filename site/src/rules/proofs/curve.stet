@@ -26,8 +26,6 @@ proof fn legs_are_near_site(route: Route, headings: [Direction], leg: Size) {
 proof fn has_some_speed(bezier: Bezier) {
   require bezier.is_near_site(), distance(bezier.start, bezier.leaving) >= 0.2
   claim bezier.top_speed() >= 0.5
-
-  speed_covers_handles(bezier)
 }
 
 proof fn handle_is_short(heading: Direction, span: Point) {
@@ -39,13 +37,7 @@ proof fn stays_near_site(bezier: Bezier, i: Int, count: Int) {
   require bezier.is_near_site(), 1 <= i <= count <= Int.max_value()
   claim is_within(bezier.at(F64(i) / F64(count)), 3000.0)
 
-  is_a_share(i, count)
   stays_by_its_handles(bezier, F64(i) / F64(count))
-}
-
-proof fn is_a_share(i: Int, count: Int) {
-  require 0 <= i <= count, 1 <= count <= Int.max_value()
-  claim 0.0 <= F64(i) / F64(count) <= 1.000001
 }
 
 proof fn stays_by_its_handles(bezier: Bezier, share: F64) {
@@ -58,24 +50,8 @@ proof fn handle_has_length(heading: Direction, span: Point, start: Point) {
   claim distance(start, start + handle(heading, span)) >= 0.2
 
   length = span.length()
-  prove span.x.abs() <= length * 1.001 and span.y.abs() <= length * 1.001
   cosine = heading.ahead().dot(span) / length
-  prove heading.ahead().dot(span) <= length * 2.01
   prove cosine <= 2.1
-  reach = length * 2.0 / (3.0 * (1.0 + max(cosine, 0.0)))
-  prove 0.21 <= reach <= 1900.0
-  goes_its_reach(start, heading, reach)
-}
-
-proof fn goes_its_reach(start: Point, heading: Direction, reach: F64) {
-  require is_within(start, 1000.0), 0.21 <= reach <= 1900.0
-  claim distance(start, start + heading.ahead() * reach) >= 0.2
-
-  square = (start + heading.ahead() * reach - start).length_squared()
-  from_heading = (heading.ahead().length_squared() - 1.0) * reach * reach
-  prove from_heading.abs() <= 1e-6
-  prove (square - reach * reach - from_heading).abs() <= 1e-6
-  prove square >= 0.044
 }
 
 proof fn speed_covers_handles(bezier: Bezier) {
@@ -88,19 +64,11 @@ proof fn speed_covers_handles(bezier: Bezier) {
   claim distance(bezier.leaving, bezier.arriving) <= most
   claim distance(bezier.arriving, bezier.end) <= most
 
-  has_a_length(bezier.start, bezier.leaving)
-  has_a_length(bezier.leaving, bezier.arriving)
-  has_a_length(bezier.arriving, bezier.end)
   longest_of_three(
     distance(bezier.start, bezier.leaving),
     distance(bezier.arriving, bezier.end),
     distance(bezier.leaving, bezier.arriving),
   )
-}
-
-proof fn has_a_length(a: Point, b: Point) {
-  require is_within(a, 3000.0), is_within(b, 3000.0)
-  claim 0.0 <= distance(a, b) <= 8500.0
 }
 
 proof fn longest_of_three(a: F64, b: F64, c: F64) {
@@ -109,8 +77,6 @@ proof fn longest_of_three(a: F64, b: F64, c: F64) {
   require 0.0 <= a <= 8500.0, 0.0 <= b <= 8500.0, 0.0 <= c <= 8500.0
 
   claim a <= most and b <= most and c <= most
-
-  prove a <= max(a, b) <= max(max(a, b), c) and b <= max(a, b)
 }
 
 // Whether this is where a leg has got to, after `done` of its steps.
@@ -137,15 +103,12 @@ proof fn starts_at_its_start(bezier: Bezier, count: Int, place: Point) {
   require is_at(place, bezier.start)
   claim count >= 1 and has_reached(place, bezier, 0, count)
 
-  speed_covers_handles(bezier)
   has_enough_steps(bezier, count)
 }
 
 proof fn ends_at_its_end(bezier: Bezier, count: Int, place: Point) {
   require bezier.is_near_site(), has_reached(place, bezier, count, count)
   claim is_at(place, bezier.end)
-
-  prove (F64(count) / F64(count) - 1.0).abs() <= 1e-15
 
   is_at_its_end(bezier, F64(count) / F64(count))
 }
@@ -163,13 +126,10 @@ proof fn step_is_short(bezier: Bezier, i: Int, count: Int, last: Point) {
   claim is_short_step(last, bezier.at(F64(i) / F64(count)))
   claim has_reached(bezier.at(F64(i) / F64(count)), bezier, i, count)
 
-  speed_covers_handles(bezier)
-  has_enough_steps(bezier, count)
   (from, to) = (F64(i - 1) / F64(count), F64(i) / F64(count))
   shares_are_close(i, count, bezier.top_speed())
   keeps_to_top_speed(bezier, from, to)
   stays_by_its_handles(bezier, from)
-  stays_by_its_handles(bezier, to)
   has_nearly_reached(last, bezier, i - 1, count)
   nearly_as_short(last, bezier.at(from), bezier.at(to))
 }
@@ -179,7 +139,6 @@ proof fn has_nearly_reached(place: Point, bezier: Bezier, done: Int, count: Int)
   claim is_within(place, 3000.0) and is_within(place - bezier.at(F64(done) / F64(count)), 1e-7)
 
   if done == 0 {
-    prove (F64(done) / F64(count)).abs() <= 1e-15
     is_at_its_start(bezier, F64(done) / F64(count), place)
   } else {
     stays_near_site(bezier, done, count)
@@ -193,8 +152,6 @@ proof fn is_at_its_start(bezier: Bezier, share: F64, place: Point) {
     is_within(place, 3000.0),
     is_within(place - bezier.start, 1e-8)
   claim is_within(place - bezier.at(share), 1e-7)
-
-  prove is_within(bezier.at(share) - bezier.start, 1e-8)
 }
 
 proof fn nearly_as_short(last: Point, from: Point, to: Point) {
@@ -212,12 +169,6 @@ proof fn nearly_as_long(a: Point, b: Point, most: F64) {
     0.1 <= most <= 0.11,
     a.length() <= most
   claim b.length() <= most + 1e-6
-
-  prove a.length_squared() <= most * most + 1e-12
-  prove is_within(a, 0.111)
-  prove is_within(b, 0.112)
-  prove (a - b).dot(a + b).abs() <= 1e-7
-  prove b.length_squared() <= most * most + 1.1e-7
 }
 
 proof fn shares_are_close(i: Int, count: Int, speed: F64) {
@@ -278,9 +229,6 @@ proof fn scales(a: Point, factor: F64, most: F64) {
     a.length() <= most <= 1e4,
     factor * most <= 0.10003
   claim (a * factor).length() <= 0.10004
-
-  prove 0.0 <= factor * a.length() <= 0.100031
-  prove (a * factor).length_squared() <= (factor * a.length()) * (factor * a.length()) + 1e-6
 }
 
 spec fn blend(a: Point, b: Point, c: Point, first: F64, second: F64) -> Point {

@@ -13,6 +13,8 @@ proof fn towing_rolls(poses: [Pose], vehicle: Vehicle, curve: Curve) {
 
   prove every step in 1..poses.size { rolls_from(poses[step], poses[step - 1]) } by {
     never_slips(poses[step - 1].tractor.link, poses[step].tractor.link.lead)
+
+    // The last body is the trailer, if there is one.
     never_slips(poses[step - 1].last_body().link, poses[step].last_body().link.lead)
   }
 }
@@ -28,6 +30,7 @@ proof fn stands_whole(pose: Pose, vehicle: Vehicle, place: Point) {
 
   prove is_in_range(pose)
 
+  // The truck and the trailer are each a link.
   spans_its_length(pose.tractor.link)
   spans_its_length(pose.last_body().link)
 }

@@ -55,12 +55,9 @@ proof fn crosses(start: Point, end: Point, from: F64, to: F64, level: F64) {
   claim is_between(found.y, first.y, last.y)
 
   is_in_range(start, end, from)
-  is_in_range(start, end, to)
   part = ((level - first.x) / (last.x - first.x)).clamp(0.0, 1.0)
   reaches_level(first.x, last.x, level)
   mixes_twice(start, end, from, to, part)
-  prove identical(share, (from + (to - from) * part).clamp(0.0, 1.0))
-  is_in_range(start, end, share)
   lands_on_level(first, last, level, part, found)
 }
 
@@ -76,8 +73,6 @@ proof fn lands_on_level(first: Point, last: Point, level: F64, part: F64, found:
 proof fn is_in_range(start: Point, end: Point, share: F64) {
   require is_line_in_range(start, end), 0.0 <= share <= 1.0
   claim is_within(place_at(start, end, share), 16e3)
-
-  mix_is_between(start, end, share)
 }
 
 proof fn reaches_level(first: F64, last: F64, level: F64) {
@@ -88,16 +83,7 @@ proof fn reaches_level(first: F64, last: F64, level: F64) {
 
   claim 0.0 <= part <= 1.0 and (first + (last - first) * part - level).abs() <= 1e-8
 
-  ratio = (level - first) / (last - first)
-  if first <= level < last - 1e-8 {
-    prove last - first >= 9e-9
-  } else {
-    prove last - first <= -9e-9
-  }
-
-  prove -1e-14 <= ratio <= 1.0 + 1e-14
-  prove (part - ratio).abs() <= 2e-14
-  prove ((last - first) * (part - ratio)).abs() <= 1e-9
+  if not (first <= level < last - 1e-8) { prove last - first <= -9e-9 }
 }
 
 proof fn mixes_twice(start: Point, end: Point, from: F64, to: F64, part: F64) {
@@ -121,14 +107,6 @@ proof fn mix_is_between(a: Point, b: Point, share: F64) {
   require is_within(a, 16e3), is_within(b, 16e3), 0.0 <= share <= 1.0
   claim min(a.x, b.x) - 1e-9 <= a.mix(b, share).x <= max(a.x, b.x) + 1e-9
   claim min(a.y, b.y) - 1e-9 <= a.mix(b, share).y <= max(a.y, b.y) + 1e-9
-
-  stays_between(a.x, b.x, share)
-  stays_between(a.y, b.y, share)
-}
-
-proof fn stays_between(a: F64, b: F64, share: F64) {
-  require a.abs() <= 16e3, b.abs() <= 16e3, 0.0 <= share <= 1.0
-  claim min(a, b) - 1e-10 <= a + (b - a) * share <= max(a, b) + 1e-10 by { cases a <= b }
 }
 
 // Going from one share toward another, the last at which x is within `reach` of the middle.
@@ -251,8 +229,6 @@ proof fn is_nearer_end(start: Point, end: Point, from: F64, is_ahead: Bool) {
   } else {
     last >= place_at(start, end, from).x - 1e-8
   }
-
-  mix_is_between(start, end, from)
 }
 
 proof fn inside_is_contact(box: Footprint, start: Point, end: Point, share: F64) {
@@ -395,12 +371,11 @@ proof fn measures_what_it_looks_at(box: Footprint, start: Point, end: Point, sha
     is_as_near_as(box, start, place)
   } else if share == 1.0 {
     is_by_an_end(start, end, share)
-    is_as_near_as(box, end, place)
+    is_as_near_as(box, end, place)  // This is the case above, at the other end.
   } else if is_off_a_corner(box.half, place) {
     is_as_near_as_its_corner(box, start, end, share, place)
   } else {
     inside_is_contact(box, start, end, share)
-    allows_more(0.0, 0.0, box.point_gap(place), 2.3e-4)
   }
 }
 
@@ -425,7 +400,6 @@ proof fn is_as_near_as_its_corner(
   require is_off_a_corner(box.half, place), 0.0 <= box.point_gap(place) <= 6.5
   claim distance_to_segment(box.corner_by(place), start, end) <= box.point_gap(place) + 2.3e-4
 
-  has_a_nearest(box.corner_by(place), start, end)
   is_nearest_its_corner(box, place)
   geometry.no_point_is_nearer(box.corner_by(place), start, end, share)
   allowances_add(
@@ -519,13 +493,9 @@ proof fn allowances_add(a: F64, first: F64, b: F64, second: F64, c: F64, both: F
     first + second + 1e-8 <= both <= 1.0
   require a <= b + first, b <= c + second
   claim a <= c + both
-
-  prove b + first <= c + both
 }
 
 proof fn allows_more(a: F64, less: F64, b: F64, more: F64) {
   require 0.0 <= b <= 1e6, 0.0 <= less <= 1.0, less + 1e-8 <= more <= 1.0, a <= b + less
   claim a <= b + more
-
-  prove b + less <= b + more
 }

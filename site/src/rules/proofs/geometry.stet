@@ -11,9 +11,6 @@ pub proof fn is_hardly_longer(a: Point, b: Point) {
   claim a.length() <= b.length() + 2e-5
 
   bounds_its_parts(b)
-  prove a.x * a.x <= b.x * b.x + 2e-5 * b.x.abs() + 1.1e-10
-  prove a.y * a.y <= b.y * b.y + 2e-5 * b.y.abs() + 1.1e-10
-  prove a.length_squared() <= (b.length() + 2e-5) * (b.length() + 2e-5) - 1e-10
 }
 
 // How much nearer it would get to change the share from `best`, at the rate that it starts.
@@ -94,16 +91,4 @@ proof fn is_obtuse(found: Point, between: Point, other: Point) {
   require is_within(found, 12.0), is_within(between, 12.0), is_within(other, 8.0)
   require is_within(other - found - between, 5e-11), found.dot(between) >= -1.5e-8
   claim found.length() <= other.length() + 2e-4
-
-  prove (other - found - between).dot(other + found + between).abs() <= 4e-9
-  prove between.length_squared() >= 0.0
-
-  has_a_close_root(found.length_squared(), other.length_squared())
-}
-
-proof fn has_a_close_root(a: F64, b: F64) {
-  require 0.0 <= a <= b + 3.8e-8, 0.0 <= b <= 200.0
-  claim a.sqrt() <= b.sqrt() + 2e-4
-
-  prove a <= (b.sqrt() + 2e-4) * (b.sqrt() + 2e-4) - 1e-9
 }

@@ -53,10 +53,7 @@ proof fn ends_are_real(box: Footprint, start: Point, end: Point) {
   claim if box.point_gap(start) <= 5.0 { is_near_at(box, start, end, 0.0, box.point_gap(start)) }
   claim if box.point_gap(end) <= 5.0 { is_near_at(box, start, end, 1.0, box.point_gap(end)) }
 
-  is_by_an_end(start, end, 0.0)
   is_by_an_end(start, end, 1.0)
-  is_in_range(start, end, 0.0)
-  is_in_range(start, end, 1.0)
   is_as_near_as_its_end(box, place_at(start, end, 0.0), start)
   is_as_near_as_its_end(box, place_at(start, end, 1.0), end)
 }
@@ -109,7 +106,6 @@ proof fn corner_is_real(box: Footprint, start: Point, end: Point, corner: Point)
   claim if meters <= 5.0 { is_near_at(box, start, end, share, meters) }
 
   nearest_is_on_its_line(corner, start, end)
-  is_in_range(start, end, share)
   if meters <= 5.0 {
     is_no_further_than_a_corner(
       box,
@@ -128,7 +124,6 @@ proof fn is_no_further_than_a_corner(box: Footprint, corner: Point, found: Point
     distance(corner, found) <= 5.0
   claim box.point_gap(place) <= distance(corner, found) + 2e-5
 
-  geometry.bounds_its_parts(found - corner)
   overshoots_no_more(box, corner, place, found - corner)
 }
 
@@ -166,7 +161,6 @@ proof fn contact_is_real(box: Footprint, start: Point, end: Point) {
   has_a_shared_point(box.half, from, span)
   mirrors_back(box.half, start, end, share)
   is_about_no_gap(box, place_at(start, end, share))
-  prove is_near_at(box, start, end, share, 0.0)
 }
 
 spec fn is_rising_contact(half: Point, start: Point, span: Point) -> Bool {
@@ -262,13 +256,9 @@ proof fn has_a_shared_point(half: Point, start: Point, span: Point) {
 
   claim 0.0 <= share <= 1.0 and is_about_inside(half, start + span * share)
 
-  if is_within(span, 1e-6) {
-    prove identical(share, 0.0)
-    prove is_about_inside(half, start + span * 0.0)
-  } else {
+  if not is_within(span, 1e-6) {
     far = on_diagonal(half, start, span)
     diagonal_is_inside(half, start, span)
-    prove identical(share, far.clamp(0.0, 1.0))
     stays_inside_when_clamped(half.x, start.x, span.x, far)
     stays_inside_when_clamped(half.y, start.y, span.y, far)
   }
@@ -300,9 +290,6 @@ proof fn is_a_share_of_half(value: F64, half: F64, offset: F64) {
   require 0.4 <= half <= 20.0, offset.abs() <= 1.0 + 2e-8, value.abs() <= 1e20
   require (value - half * offset).abs() <= 1e-6 or (value + half * offset).abs() <= 1e-6
   claim value.abs() <= half + 3e-6
-
-  prove (half * offset).abs() <= half + 1e-6
-  prove value.abs() <= 22.0
 }
 
 proof fn stays_inside_when_clamped(half: F64, start: F64, span: F64, far: F64) {
@@ -339,8 +326,6 @@ proof fn rounds_down_by_a_half(least: F64, gap: Gap) {
   require is_a_gap(least), (least * 1000.0).round().to_int(0, wide_gap) == gap
   claim least + 1e-4 < (F64(gap) + 0.95) / 1000.0
   claim if identical(least, wide_meters) { gap == wide_gap }
-
-  prove F64(gap) >= least * 1000.0 - 0.51
 }
 
 proof fn measured_line_is_real(body: Body, start: Point, end: Point, least: F64, reach: F64) {
@@ -491,12 +476,5 @@ proof fn turning_loses_no_length(box: Footprint, vector: Point) {
 
   claim 0.0 <= turned.length() and vector.length() <= turned.length() + 1e-5
 
-  prove (vector.length_squared() * (box.ahead.length_squared() - 1.0)).abs() <= 1e-3
   prove turned.length_squared() <= 54.1
-  prove vector.length_squared() <= turned.length_squared() + 0.1
-  prove vector.length_squared() <= 55.0
-  prove is_within(vector, 7.5)
-  prove (vector.length_squared() * (box.ahead.length_squared() - 1.0)).abs() <= 1e-12
-  prove vector.length_squared() <= turned.length_squared() + 1e-11
-  prove vector.length_squared() <= (turned.length() + 1e-5) * (turned.length() + 1e-5) - 1e-11
 }
