@@ -21,36 +21,46 @@ It opens on a gate at Tema, where a 40 ft container clips the inspection booth. 
 
 - *May an overhang swing over a low curb?* Not here. Any touch of any obstacle is a collision.
 - *Does a route pass if it clears everything but exceeds a limit?* No. Nor does one with no vehicle selected.
-- *Is a near miss a failure?* No. Under the wanted clearance, which starts at 0.3 m, it passes and is called tight.
+- *Is a near miss a failure?* No. Under the wanted clearance, which starts at 0.3 m, it passes and is called tight. Under half a millimeter, it counts as a touch.
+- *Is an island solid where it overlaps itself?* Yes, just as the map fills it.
 - *What's travel order across vehicles?* How far the front axle has gone at the first contact. Ties go by the order of the vehicles, and then of the obstacles.
 
 ## The rules, and what's proved
 
-These are proved in site/src/rules, for every call that returns. They rest on the measured gap between a body and an obstacle, and on the measured steering and hitch angles. **Those measurements are only tested.**
+These are proved in site/src/rules, with rounding taken into account, for every call that returns.
 
-- **A route passes just when** at least one vehicle is selected, and at each checked step, every selected vehicle's truck and trailer have a gap to every obstacle and are within their limits (report.stet).
-- **Collisions are listed in travel order, once for each vehicle and obstacle,** at the first contact. None is left out or made up (run.stet).
-- **The trailer never stretches or slips sideways.** It stays on its hitch, with its own dimensions, and moves only by being towed (drive.stet). With rounding taken into account, its axle is within a thousandth of a millimeter of its distance from the hitch, and moves no more than that sideways in a step (towing.stet). That covers steps of up to 1 m, within 10 km of the origin. It isn't proved that every route keeps to those, but a site ends at 1 km, and it's tested that the front axle's steps are at most 10 cm.
+- **A route passes just when** at least one vehicle is selected, and at each checked step, every selected vehicle's truck and trailer have a gap to every obstacle and are within their limits (report.stet). Measuring the hitch's angle is only tested.
+- **The checked steps are at most 10 cm apart,** give or take 0.1 mm, from the route's first point to its last (curve.stet). The curve's shape in between is only tested.
+- **A gap is the true distance, to within a millimeter,** from any part of a body, overhangs included, to any part of an obstacle's outline, up to 5 m. So any touch is a collision, and so is a body whose middle is inside a booth or an island. Nothing else is, unless it's under a millimeter away (clearance.stet). Three things are only tested: the outline that's made from a booth or a curb, that it stays near the site, as the proof needs, and what counts as inside it.
+- **Collisions are listed in travel order, once for each vehicle and obstacle,** at the first contact. Ties go by vehicle and then by obstacle. None is left out or made up (run.stet).
+- **The trailer never stretches or slips sideways,** and nor does the truck, for any vehicle and route that the page accepts. The trailer stays on its hitch, with its own dimensions. Its axle is within a thousandth of a millimeter of its distance from the hitch, and in a step moves no more than that across its mean heading (report.stet, drive.stet).
+- **A vehicle starts out straight,** on the heading of the route's first point. That the curve sets off that way too is only tested.
+- **The steering angle** is the turn from the truck's mean heading in a step to the way that its front axle moves (drive.stet). That this matches a real truck's geometry is only tested.
 - **The tightest clearance** is one that occurs, and no checked step has a smaller one (report.stet).
-- **Every step that's past a steering or hitch limit is listed** (limits.stet).
-- **Find a way through only offers a route that passes.** That holds because its answer is checked on every call (search.stet).
+- **Every step that's past a steering or hitch limit is listed, once, and no other.** Each line is a whole stretch, with that vehicle's limit and the worst angle in the stretch, and they're in the order in which they begin (limits.stet).
 
-These are only tested:
+**Find a way through only offers a route that passes.** That holds because its answer is checked on every call (search.stet).
 
-- The gap, including the overhanging corners, against a slow measurement and worked examples.
-- The angles and the cut-in, against the formulas for a steady turn and for a tractrix.
-- The shape of the curve and of rounded curbs, and the swept outline and its area.
+These are only tested. The first four use generated sites or routes as well as worked examples, and the generated vehicles reach the ends of every range in the form.
+
+- The outlines of turned booths, rounded curbs, and islands with notches or overlaps, by comparing their gaps with a slow model's.
+- The angles and the path of the last axle, against a slow model and the formulas for a steady turn and for a tractrix.
+- That the curve visits each point, and sets off on its first heading.
+- That the swept outline has the ground that a body covers at any step, and no ground that none passes over. That's compared along lines 44 cm apart, to 2 mm for the built-in vehicles and 1 cm for any. The rougher outline that's shown during a drag isn't compared.
+- The cut-in and the swept area, on straight runs and circles.
 - All that the page draws and does, including interrupted drags, bad entries, damaged files and a second tab.
 
 ## What it takes for granted
 
 Vehicles drive slowly forward on flat ground, and start out straight. Each body is a rectangle, without mirrors, and a group of axles counts as one. The steering angle is that of the middle of the front axle, and may change at any rate. Only the hitch limit keeps a trailer off its own cab.
 
-Nothing is checked between steps. Gaps are measured to the millimeter, up to 5 m, and are shown rounded down. A route can be up to 500 m long from point to point. It's all checked again at each move of a drag, which gets slow on a long route with many vehicles.
+Nothing is checked between steps. Gaps are measured to the millimeter, up to 5 m, and are shown rounded down. A rounded corner is made of straight pieces, which cut up to 4 mm inside its arc. Taking 10 cm steps has put the last axle about 0.1 mm off its true path for the built-in vehicles, and up to 15 mm for a 1 m wheelbase with its hitch 5 m behind.
+
+A route can be up to 500 m long from point to point. It's all checked again at each move of a drag, which gets slow on a long route with many vehicles.
 
 ## The code
 
-In site/src, rules/ has plain functions and the claims, state/ has the vars and what changes them, and views/ has the markup, with its styles and its page tests.
+In site/src, rules/ has plain functions and the claims, rules/proofs/ has the longer proofs, state/ has the vars and what changes them, and views/ has the markup, with its styles and its page tests.
 
 The page uses Stet's look, icons, data_table, gestures, undo, uploads, dialog, menus, shortcuts, tabs, toasts and tooltips. It leaves these:
 
