@@ -46,7 +46,7 @@ These are only tested. The first four use generated sites or routes as well as w
 - The outlines of turned booths, rounded curbs, and islands with notches or overlaps, by comparing their gaps with a slow model's.
 - The angles and the path of the last axle, against a slow model and the formulas for a steady turn and for a tractrix.
 - That the curve visits each point, and sets off on its first heading.
-- That the swept outline has the ground that a body covers at any step, and no ground that none passes over. That's compared along lines 44 cm apart, to 2 mm for the built-in vehicles and 1 cm for any. The rougher outline that's shown during a drag isn't compared.
+- That the swept outline has the ground that a body covers at any step, and no ground that none passes over. That's compared along lines 44 cm apart, to 0.01 mm for the first and 2 mm for the second. The rougher outline that's shown during a drag isn't compared.
 - The cut-in and the swept area, on straight runs and circles.
 - All that the page draws and does, including interrupted drags, bad entries, damaged files and a second tab.
 

@@ -31,21 +31,42 @@ pub fn swept_polygons(poses: [Pose]) -> List<List<Point>> {
   polygons
 }
 
-// A side of a body, or part of one, in the body's own coordinates.
+// A side of a body, or part of one.
 type Edge { start: Point, end: Point }
 
+fn Edge.on_ground(self, body: Body) -> Edge {
+  Edge { start: body.on_ground(@start), end: body.on_ground(@end) }
+}
+
+fn Edge.crossing(self, other: Edge) -> Point? {
+  (along, across) = (@end - @start, other.end - other.start)
+  (at_start, at_end) = (across.cross(@start - other.start), across.cross(@end - other.start))
+  if at_start * at_end >= 0.0 { return none }
+  if along.cross(other.start - @start) * along.cross(other.end - @start) >= 0.0 { return none }
+  @start.mix(@end, at_start / (at_start - at_end))
+}
+
+// `edge` is in the bodies' own coordinates.
 fn ribbons(bodies: [Body], edge: Edge) -> List<List<Point>> {
   var finished = List<List<Point>>(), starts = List<Point>(), ends = List<Point>()
-  for i in 1..bodies.size {
-    leading = leading_part(edge, bodies[i - 1], bodies[i])
-    if leading is some(part) {
-      for body in bodies[(if starts.is_empty() { i - 1 } else { i })..i + 1] {
-        starts.push(body.on_ground(part.start))
-        ends.push(body.on_ground(part.end))
-      }
+  edges = bodies.map(body => edge.on_ground(body))
+  for i in 1..edges.size {
+    slide = Slide { from: edges[i - 1], to: edges[i] }
+    waist = slide.waist()
+
+    // A ribbon can't go on through a waist, so the half that moves outward stands alone.
+    if waist is some(tip)
+        and outward_of(Slide { ..slide, to: tip }, Slide { ..slide, from: tip }) is some(half) {
+      finished.push([half.from.start, half.to.start, half.to.end, half.from.end])
     }
 
-    if not starts.is_empty() and (leading is none or i == bodies.size - 1) {
+    leading = if waist is none { slide.outward_part() } else { none }
+    if leading is some(part) {
+      extend_line(edit starts, part.from.start, part.to.start)
+      extend_line(edit ends, part.from.end, part.to.end)
+    }
+
+    if not starts.is_empty() and (leading is none or i == edges.size - 1) {
       finished.push(starts + ends.reversed())
       (starts, ends) = ([], [])
     }
@@ -54,18 +75,34 @@ fn ribbons(bodies: [Body], edge: Edge) -> List<List<Point>> {
   finished
 }
 
+fn extend_line(edit line: List<Point>, from: Point, to: Point) {
+  if line.last() != from { line.push(from) }
+  if from != to { line.push(to) }
+}
+
+// The ground that an edge goes over in one step.
+type Slide { from: Edge, to: Edge }
+
+fn Slide.is_outward(self) -> Bool { (@to.start - @from.end).cross(@to.end - @from.start) > 1e-9 }
+
 // In a turn, a side moves outward ahead of its axle and inward behind it, or the other way round.
-fn leading_part(edge: Edge, before: Body, after: Body) -> Edge? {
-  along = after.on_ground(edge.end)
-    - after.on_ground(edge.start)
-    + before.on_ground(edge.end)
-    - before.on_ground(edge.start)
-  at_start = (after.on_ground(edge.start) - before.on_ground(edge.start)).cross(along)
-  at_end = (after.on_ground(edge.end) - before.on_ground(edge.end)).cross(along)
-  if max(at_start, at_end) < 1e-9 { return none }
-  if min(at_start, at_end) >= 0.0 { return edge }
-  still = edge.start.mix(edge.end, at_start / (at_start - at_end))
-  if at_start > 0.0 { Edge { ..edge, end: still } } else { Edge { ..edge, start: still } }
+fn Slide.outward_part(self) -> Slide? {
+  still = @from.crossing(@to) else return if @is_outward() { self } else { none }
+  outward_of(
+    Slide { from: Edge { ..@from, end: still }, to: Edge { ..@to, end: still } },
+    Slide { from: Edge { ..@from, start: still }, to: Edge { ..@to, start: still } },
+  )
+}
+
+// Where the tracks of its ends cross, as they can if an edge swings further than its own length.
+fn Slide.waist(self) -> Edge? {
+  track = Edge { start: @from.start, end: @to.start }
+  place = try track.crossing(Edge { start: @from.end, end: @to.end })
+  Edge { start: place, end: place }
+}
+
+fn outward_of(first: Slide, second: Slide) -> Slide? {
+  if first.is_outward() { first } else if second.is_outward() { second } else { none }
 }
 
 const strip_width = 0.1

@@ -15,10 +15,16 @@ test "a straight run sweeps a rectangle, and doesn't cut in" {
 }
 
 test "laps of a circle sweep one ring, from the inner rear wheel to the outer front corner" {
-  all = thinned(drive(fleet.rigid_truck, Curve(circle(12.0, laps: 3))), 0.2)
+  steps = drive(fleet.rigid_truck, Curve(circle(12.0, laps: 3)))
+  all = thinned(steps, 0.2)
   rear = (12.0 * 12.0 - 5.6 * 5.6).sqrt()
   ring = pi * ((rear + 1.25).powi(2) + 7.0 * 7.0 - (rear - 1.25).powi(2))
-  expect area_of(swept_polygons(all[all.size / 3..])).is_near(ring, 0.1)
+  expect area_of(swept_polygons(steps[steps.size / 3..])).is_near(ring, 0.05)
+
+  // With fewer poses, the ring's outer edge is a polygon that's noticeably smaller than its circle.
+  turn = 6.0 * pi / F64(all.size - 1)
+  cut_off = pi * ((rear + 1.25).powi(2) + 7.0 * 7.0) * (1.0 - turn.sin() / turn)
+  expect area_of(swept_polygons(all[all.size / 3..])).is_near(ring - cut_off, 0.1)
   expect greatest_cut_in(all, 20.0).is_near(12.0 - rear, 0.002)
 }
 
@@ -125,9 +131,15 @@ fn is_passed_over(poses: [Pose], place: Point, reach: F64) -> Bool {
 }
 
 fn passes(from: Body, to: Body, place: Point, reach: F64) -> Bool {
-  if meters_from(to, place) > 3.0 { return false }
-  for part in 0..=40 {
-    share = F64(part) / 40.0
+  // No part of a body is 30 m from its lead.
+  swing = 30.0 * distance(from.link.heading.ahead(), to.link.heading.ahead())
+  if meters_from(to, place) > distance(from.link.lead, to.link.lead) + swing + reach {
+    return false
+  }
+
+  parts = 40 + (swing * 200.0).to_int_clamped()
+  for part in 0..=parts {
+    share = F64(part) / F64(parts)
     ahead = from.link.heading.ahead().mix(to.link.heading.ahead(), share)
     heading = Direction.along(ahead) else panic("no body turns right round in a step")
     link = Link { ..to.link, lead: from.link.lead.mix(to.link.lead, share), heading }
@@ -148,31 +160,28 @@ fn meters_to_paint(polygons: [List<Point>], place: Point) -> F64 {
   least
 }
 
-fn expect_true_outline(vehicle: Vehicle, stops: [Stop], tolerance: F64) {
+// No covered ground may be missed by a hundredth of a millimeter. A ribbon is straight from step to
+// step, so it may take in 2 mm that nothing passes over.
+fn expect_true_outline(vehicle: Vehicle, stops: [Stop]) {
   poses = drive(vehicle, Curve(wild_route(stops)))
   polygons = swept_polygons(poses)
   pieces = pieces_of(polygons, poses.flat_map(pose => pose.bodies()))
   expect pieces.any(piece => piece.is_painted and piece.is_covered)
-  for piece in pieces.filter(it => it.end.x - it.start.x > tolerance) {
+  for piece in pieces.filter(it => it.end.x - it.start.x > 1e-5) {
     middle = piece.start.mix(piece.end, 0.5)
-    expect piece.is_painted or meters_to_paint(polygons, middle) < tolerance
-    expect piece.is_covered or is_passed_over(poses, middle, tolerance)
+    expect piece.is_painted or meters_to_paint(polygons, middle) < 1e-5
+    expect piece.is_covered or is_passed_over(poses, middle, 0.002)
   }
 }
 
-test "what's painted is what the fleet's bodies cover and no more, to 2 mm" (
-  stops: List<Stop>,
-  choice: u8,
-) {
+test "what's painted is what the fleet's bodies cover and no more" (stops: List<Stop>, choice: u8) {
   set_time_limit(120s)
-  expect_true_outline(fleet.all[Int(choice) % fleet.all.size], stops, 0.002)
+  expect_true_outline(fleet.all[Int(choice) % fleet.all.size], stops)
 }
 
-// A ribbon is straight from step to step, and a long overhang on a short wheelbase can swing a
-// meter in one. The most that it's been seen to stray is 4 mm.
-test "for any vehicle, that holds to a centimeter" (draw: VehicleDraw, stops: List<Stop>) {
+test "that holds for any vehicle" (draw: VehicleDraw, stops: List<Stop>) {
   set_time_limit(120s)
-  expect_true_outline(draw.vehicle(), stops, 0.01)
+  expect_true_outline(draw.vehicle(), stops)
 }
 
 test "it holds for the shortest wheelbases, with no overhang or the most, as they fold up" {
@@ -185,5 +194,26 @@ test "it holds for the shortest wheelbases, with no overhang or the most, as the
     Stop { x: 12, y: -9, bearing: 242 },
     Stop { x: 14, y: -10, bearing: none },
   ]
-  expect_true_outline(stubby, stops, 0.01)
+  expect_true_outline(stubby, stops)
+}
+
+// A ribbon used to slant across from one part of a side to the other, and miss a sliver.
+test "the outline is true where a sharp turn one way becomes a sharp turn the other" {
+  stops = [
+    Stop { x: -6, y: -8, bearing: none },
+    Stop { x: 7, y: -20, bearing: 49 },
+    Stop { x: 8, y: -20, bearing: 17 },
+  ]
+
+  expect_true_outline(fleet.forty_foot, stops)
+}
+
+test "it's true where a body's end swings further than its width in a step" {
+  var whip = rig(1.0, -5.0, 1.0)
+  if edit whip.trailer is some(trailer) {
+    trailer.unit = Unit { wheelbase: 1.0, front_overhang: 8.0, rear_overhang: 8.0, width: 1.0 }
+  }
+
+  bearing = each(5, 170, 250, 300)
+  expect_true_outline(whip, [Stop { x: -20, y: 0, bearing }, Stop { x: -19, y: 1, bearing }])
 }
