@@ -75,3 +75,9 @@ test "no part of a vehicle's edge is ever in a booth before the report says so" 
     }
   }
 }
+
+// The nose's tip is 3.35 × (√2 - 1) m from its corner, which is 2.4 mm inside the truck's side.
+test "a truck that scrapes an island's rounded nose fails" {
+  nose = curb("Nose", [(25.0, -0.14), (45.0, 19.86), (5.0, 19.86)], radius: 3.35, is_island: true)
+  expect hits(Plan { ..examples.empty_site, obstacles: [nose] }) == ["40 ft container: Nose"]
+}
