@@ -199,3 +199,24 @@ test "any body's gap to a curb or an island agrees with it, sharp or rounded" (
     expect_gap(body, outline, modeled_meters(body, edge, is_island), rounding + stray)
   }
 }
+
+// The arc is a true circle here, so the test can't share the outline's corner cutting.
+test "a body that touches a rounded corner anywhere on its arc hits it, and 2 mm off doesn't" (
+  size: UnitDraw,
+  seed: u64,
+) {
+  var rng = random.new(seed)
+  body = any_body(edit rng, size)
+  (radius, turn) = (0.01 + 49.99 * rng.float().powi(3), 1.0 + 59.0 * rng.float())
+  first = body.link.heading.bearing() - turn * rng.float()
+  (arriving, leaving) = (Direction.from_bearing(first), Direction.from_bearing(first + turn))
+  setback = radius * (turn / 2.0).to_radians().tan()
+  for millimeters in [0, 2] {
+    center = body.on_ground(point(0.5, body.unit.width / 2.0 + F64(millimeters) / 1000.0 + radius))
+    corner = center - arriving.right() * radius + arriving.ahead() * setback
+    side = 2.0 * setback + 1.0
+    corners = [corner - arriving.ahead() * side, corner, corner + leaving.ahead() * side]
+    outline = curb("", corners.map(it => (it.x, it.y)), radius: radius).outline()
+    expect gap_between(body, outline) == millimeters
+  }
+}
