@@ -54,7 +54,7 @@ These are only tested. The first four use generated sites or routes as well as w
 
 Vehicles drive slowly forward on flat ground, and start out straight. Each body is a rectangle, without mirrors, and a group of axles counts as one. The steering angle is that of the middle of the front axle, and may change at any rate. Only the hitch limit keeps a trailer off its own cab.
 
-Nothing is checked between steps. Gaps are measured to the millimeter, up to 5 m, and are shown rounded down. A rounded corner is made of straight pieces, which cut up to 4 mm inside its arc. Taking 10 cm steps has put the last axle about 0.1 mm off its true path for the built-in vehicles, and up to 15 mm for a 1 m wheelbase with its hitch 5 m behind.
+Nothing is checked between steps. Gaps are measured to the millimeter, up to 5 m, and are shown rounded down. A rounded corner is made of straight pieces, which cut up to 0.4 mm inside its arc, too little to hide a touch. Taking 10 cm steps has put the last axle about 0.1 mm off its true path for the built-in vehicles, and up to 15 mm for a 1 m wheelbase with its hitch 5 m behind.
 
 A route can be up to 500 m long from point to point. It's all checked again at each move of a drag, which gets slow on a long route with many vehicles.
 

@@ -186,7 +186,7 @@ test "any body's gap to a curb or an island agrees with it, sharp or rounded" (
   body = any_body(edit rng, size)
   (count, reach, is_island) = (rng.between(3, 12), 5.0 + 55.0 * rng.float(), rng.chance(0.5))
   corners = List.filled_by(count, _ => somewhere(edit rng, body.link.axle(), reach))
-  for (radius, stray) in [(0.0, 0.0), (50.0 * rng.float().powi(2), 0.004)] {
+  for (radius, stray) in [(0.0, 0.0), (50.0 * rng.float().powi(2), 0.0004)] {
     edge = List
       .filled_by(count, i => {
         if not is_island and (i == 0 or i == count - 1) { return List.filled(1, corners[i]) }

@@ -111,8 +111,12 @@ fn Curb.face(self) -> List<Point> {
   face
 }
 
-// How far the straight pieces of a rounded corner may stray from its arc.
-const arc_tolerance = 0.004
+// How far the straight pieces of a rounded corner may stray from its arc. A gap of under half a
+// millimeter is a collision, so whatever touches the arc hits them.
+const arc_tolerance = 0.0004
+
+// A corner with less than this is left sharp.
+const least_radius = 0.004
 
 // An arc takes at most half of each side, so a radius that doesn't fit is made smaller.
 fn rounded(before: Point, corner: Point, after: Point, wanted_radius: F64) -> List<Point> {
@@ -121,7 +125,7 @@ fn rounded(before: Point, corner: Point, after: Point, wanted_radius: F64) -> Li
   room = min(distance(before, corner), distance(corner, after)) / 2.0
   slope = (turn.abs() / 2.0).tan()
   setback = min(wanted_radius * slope, room)
-  if setback < arc_tolerance or setback / slope < arc_tolerance { return [corner] }
+  if setback < arc_tolerance or setback / slope < least_radius { return [corner] }
 
   radius = setback / slope
   spoke = arriving.right() * -radius.copysign(turn)
