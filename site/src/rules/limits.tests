@@ -28,3 +28,17 @@ test "a route that doubles straight back can't be steered" {
   found = excesses_in([Run(fleet.rigid_truck, Curve(route), [])])
   expect found[0].angle > 179.0
 }
+
+// On a circle, the steering follows da/ds = 1/radius - sin(a)/wheelbase. This bend is an eighth of
+// one, 1.11 m long, and takes it to 39.2°. It eases off as soon as the route goes straight.
+test "steering that's past its limit just at the end of a short bend is listed" {
+  var route = route_through([(0.0, 0.0), (1.0, 0.4142), (21.0, 20.4142)])
+  route.change(
+    points => for i in 0..3 {
+      points[i].bearing = if i == 0 { 90.0 } else { 135.0 }
+    }
+  )
+  found =
+    excesses_in([Run(Vehicle { ..fleet.twenty_foot, steering_limit: 39.0 }, Curve(route), [])])
+  expect found.map(it => (it.joint, it.angle.to_fixed(1))) == [(:steering, "39.2")]
+}
