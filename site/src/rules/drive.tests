@@ -1,7 +1,9 @@
+import random
 import ./curve { longest_step }
 import ./fleet
 import ./geometry { distance, east }
-import ./helpers { Stop, VehicleDraw, circle, rig, wild_route }
+import ./helpers { Stop, UnitDraw, VehicleDraw, circle, rig, wild_route }
+import ./route { Route, Waypoint }
 
 test "a standing vehicle's corners include its overhangs" {
   pose = standing(fleet.forty_foot, point(0.0, 0.0), east)
@@ -151,4 +153,36 @@ test "in a bend that's a meter long, half the step gives a quarter of the drift"
   drift = drift_within_limits(stubby, bend)
   expect drift < 0.0053
   expect drift_within_limits(stubby, bend, step_length: 0.05).is_near(drift / 4.0, 0.0002)
+}
+
+// The most steering that the textbook's equation needs anywhere, in steps of 2 mm.
+fn modeled_steering(route: Route, wheelbase: F64) -> F64 {
+  curve = Curve(route, step: 0.002)
+  var truck = curve.start_heading.y.atan2(curve.start_heading.x), most = 0.0
+  for i in 1..curve.stations.size {
+    move = curve.stations[i].place - curve.stations[i - 1].place
+    next = turned(truck, move, wheelbase)
+    facing = toward((truck + next) / 2.0)
+    (truck, most) = (next, max(most, facing.cross(move).atan2(facing.dot(move)).abs()))
+  }
+
+  most.to_degrees()
+}
+
+// No vehicle's limit is over 80°, so anything more just has to be seen to be more.
+test "the most steering that's found is the most that's needed, however short the bends" (
+  size: UnitDraw,
+  seed: u64,
+) {
+  var rng = random.new(seed)
+  spacing = 1.0 + 9.0 * rng.float().powi(3)
+  route = Route(List.filled_by(4, i => Waypoint {
+    place: point(F64(i), 0.6 * rng.float()) * spacing,
+    bearing: if rng.chance(0.5) { 50.0 + 80.0 * rng.float() } else { none },
+  }))
+
+  vehicle = Vehicle { ..fleet.rigid_truck, tractor: size.unit() }
+  found = drive(vehicle, Curve(route)).map(pose => pose.steering.abs()).max() else 0.0
+  needed = modeled_steering(route, vehicle.tractor.wheelbase)
+  expect min(found, 81.0).is_near(min(needed, 81.0), 0.2)
 }
