@@ -35,7 +35,7 @@ These are proved in site/src/rules, with rounding taken into account, for every 
 - **Collisions are listed in travel order, once for each vehicle and obstacle,** at the first contact. Ties go by vehicle and then by obstacle. None is left out or made up (run.stet).
 - **The trailer never stretches or slips sideways,** and nor does the truck, for any vehicle and route that the page accepts. The trailer stays on its hitch, with its own dimensions. Its axle is within a thousandth of a millimeter of its distance from the hitch, and in a step moves no more than that across its mean heading (report.stet, drive.stet).
 - **A vehicle starts out straight,** on the heading of the route's first point. That the curve sets off that way too is only tested.
-- **The steering angle** is the turn from the truck's mean heading in a step to the way that its front axle moves (drive.stet). That this matches a real truck's geometry is only tested.
+- **The steering angle** is the turn from the truck's heading to the way that its front axle goes, over a step or at its end, whichever is sharper (drive.stet). The curve's direction there is only tested, as is that this finds the most that a truck needs, to 0.2°.
 - **The tightest clearance** is one that occurs, and no checked step has a smaller one (report.stet).
 - **Every step that's past a steering or hitch limit is listed, once, and no other.** Each line is a whole stretch, with that vehicle's limit and the worst angle in the stretch, and they're in the order in which they begin (limits.stet).
 

@@ -6,8 +6,9 @@ part proofs/curve
 
 pub const longest_step = 0.1
 
-// Where the front axle is at one step. It's between the waypoints `leg` and `leg + 1`.
-pub data Station { place: Point, traveled: F64, leg: Size }
+// Where the front axle is at one step, and the way that it's going, as a vector of any length. It's
+// between the waypoints `leg` and `leg + 1`.
+pub data Station { place: Point, tangent: Point, traveled: F64, leg: Size }
 
 pub data Curve { start_heading: Direction, stations: List<Station> } where stations.size >= 1
 
@@ -27,7 +28,13 @@ pub fn Curve.new(route: Route, step: F64 = longest_step) -> Curve {
   }
 
   headings = headings_of(route)
-  var last = Station { place: route.waypoints[0].place, traveled: 0.0, leg: 0 }
+  var last = Station {
+    place: route.waypoints[0].place,
+    tangent: headings[0].ahead(),
+    traveled: 0.0,
+    leg: 0,
+  }
+
   var stations: List<Station> = [last]
   for leg in 0..route.waypoints.size - 1 {
     invariant identical(stations.last(), some(last))
@@ -48,7 +55,8 @@ pub fn Curve.new(route: Route, step: F64 = longest_step) -> Curve {
       place = bezier.at(F64(i) / F64(count))
       proof if step == longest_step { step_is_short(bezier, i, count, last.place) }
       proof stays_near_site(bezier, i, count)
-      last = Station { place, traveled: last.traveled + distance(last.place, place), leg }
+      tangent = bezier.tangent_at(F64(i) / F64(count))
+      last = Station { place, tangent, traveled: last.traveled + distance(last.place, place), leg }
       stations.push(last)
     }
 
@@ -158,6 +166,11 @@ fn Bezier.at(self, share: F64) -> Point {
   early = @start.mix(@leaving, share).mix(middle, share)
   late = middle.mix(@arriving.mix(@end, share), share)
   early.mix(late, share)
+}
+
+fn Bezier.tangent_at(self, share: F64) -> Point {
+  middle = @arriving - @leaving
+  (@leaving - @start).mix(middle, share).mix(middle.mix(@end - @arriving, share), share)
 }
 
 // Rounding alone would often give a leg of a whole number of steps one more.

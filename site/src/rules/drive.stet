@@ -1,5 +1,5 @@
 // Drives a vehicle along a curve, and records where it stands at each step.
-import ./curve { Curve }
+import ./curve { Curve, Station }
 import ./geometry { Direction, Point, degrees_between, distance, is_within, point }
 import ./towing { Link, never_slips, never_stretches, sideways_slip }
 import ./vehicle { Trailer, Unit, Vehicle }
@@ -52,11 +52,13 @@ pub fn drive(vehicle: Vehicle, curve: Curve) -> List<Pose> {
 
   // A vehicle starts out straight, facing along the curve, and steers the way that it moves.
   claim stands_straight(result[0], curve.start_heading)
-  claim every step in 1..result.size { is_steered_from(result[step], result[step - 1]) }
+  claim every step in 1..result.size {
+    is_steered_from(result[step], result[step - 1], curve.stations[step].tangent)
+  }
 
   var poses: List<Pose> = [standing(vehicle, curve.stations[0].place, curve.start_heading)]
   for step in 1..curve.stations.size {
-    poses.push(poses[step - 1].moved_to(curve.stations[step].place, vehicle))
+    poses.push(poses[step - 1].moved_to(curve.stations[step], vehicle))
   }
 
   poses
@@ -125,15 +127,20 @@ spec fn stands_straight(pose: Pose, heading: Direction) -> Bool {
   pose.steering == 0.0 and every body in pose.bodies() { identical(body.link.heading, heading) }
 }
 
-// The steering is the turn to the right from the truck's mean heading in a step to its front axle's
-// move.
-spec fn is_steered_from(after: Pose, before: Pose) -> Bool {
+// The steering is the sharper of two turns to the right. One is from the truck's mean heading in a
+// step to its front axle's move, and the other from its heading at the step's end to the curve's.
+spec fn is_steered_from(after: Pose, before: Pose, tangent: Point) -> Bool {
   (from, to) = (before.tractor.link, after.tractor.link)
-  (facing_x, facing_y) = (from.heading.x + to.heading.x, from.heading.y + to.heading.y)
-  (moved_x, moved_y) = (to.lead.x - from.lead.x, to.lead.y - from.lead.y)
-  forward = facing_x * moved_x + facing_y * moved_y
-  rightward = facing_x * moved_y - facing_y * moved_x
-  identical(after.steering, rightward.atan2(forward).to_degrees())
+  facing = point(from.heading.x + to.heading.x, from.heading.y + to.heading.y)
+  in_step = turn_to(point(to.lead.x - from.lead.x, to.lead.y - from.lead.y), facing)
+  at_end = turn_to(tangent, point(to.heading.x, to.heading.y))
+  identical(after.steering, if at_end.abs() > in_step.abs() { at_end } else { in_step })
+}
+
+spec fn turn_to(going: Point, facing: Point) -> F64 {
+  forward = facing.x * going.x + facing.y * going.y
+  rightward = facing.x * going.y - facing.y * going.x
+  rightward.atan2(forward).to_degrees()
 }
 
 pub fn standing(vehicle: Vehicle, place: Point, heading: Direction) -> Pose {
@@ -152,9 +159,9 @@ fn hitch(tractor: Body, trailer: Trailer) -> Point {
 
 fn Body.towed_to(self, lead: Point) -> Body { Body { link: @link.towed_to(lead), unit: @unit } }
 
-fn Pose.moved_to(self, place: Point, vehicle: Vehicle) -> Pose {
-  tractor = @tractor.towed_to(place)
-  steering = steering_between(@tractor.link, tractor.link)
+fn Pose.moved_to(self, station: Station, vehicle: Vehicle) -> Pose {
+  tractor = @tractor.towed_to(station.place)
+  steering = steering_between(@tractor.link, tractor.link, station.tangent)
   if @trailer is some(body) and vehicle.trailer is some(trailer) {
     return Pose { tractor, trailer: body.towed_to(hitch(tractor, trailer)), steering }
   }
@@ -162,6 +169,9 @@ fn Pose.moved_to(self, place: Point, vehicle: Vehicle) -> Pose {
   Pose { tractor, trailer: none, steering }
 }
 
-fn steering_between(before: Link, after: Link) -> F64 {
-  degrees_between(before.heading.ahead() + after.heading.ahead(), after.lead - before.lead)
+// The steering often peaks just at a waypoint, where the mean over either step would miss it.
+fn steering_between(before: Link, after: Link, tangent: Point) -> F64 {
+  mean = degrees_between(before.heading.ahead() + after.heading.ahead(), after.lead - before.lead)
+  at_end = degrees_between(after.heading.ahead(), tangent)
+  if at_end.abs() > mean.abs() { at_end } else { mean }
 }
