@@ -17,15 +17,7 @@ pub fn Curve.new(route: Route, step: F64 = longest_step) -> Curve {
   claim identical(result.stations[0].place, route.waypoints[0].place)
   claim identical(result.start_heading, headings_of(route)[0])
   claim result.is_near_site()
-
-  // The curve that vehicles are checked on goes all the way to the last waypoint, in short steps.
-  claim if step == longest_step { has_short_steps(result.stations) }
-  claim if step == longest_step {
-    is_at(
-      result.stations[result.stations.size - 1].place,
-      route.waypoints[route.waypoints.size - 1].place,
-    )
-  }
+  claim if step == longest_step { result.goes_end_to_end(route) }
 
   headings = headings_of(route)
   var last = Station {
@@ -69,6 +61,14 @@ pub fn Curve.new(route: Route, step: F64 = longest_step) -> Curve {
 // A curve can swing out past the edge of the site, but not far enough for rounding to matter.
 pub spec fn Curve.is_near_site(self) -> Bool {
   every station in @stations { is_within(station.place, 3000.0) }
+}
+
+// It goes all the way from the first waypoint to the last, in short steps.
+pub spec fn Curve.goes_end_to_end(self, route: Route) -> Bool {
+  opaque
+  identical(@stations[0].place, route.waypoints[0].place)
+    and has_short_steps(@stations)
+    and is_at(@stations[@stations.size - 1].place, route.waypoints[route.waypoints.size - 1].place)
 }
 
 // Vehicles are checked at least every 10 cm, give or take a tenth of a millimeter.

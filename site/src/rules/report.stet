@@ -20,6 +20,7 @@ pub type Report {
 
 pub fn Report.new(plan: Plan) -> Report {
   claim identical(result.curve, Curve(plan.route))
+  claim result.curve.goes_end_to_end(plan.route)
   claim if result.passes() { deserves_to_pass(plan, result.curve) }
   claim if deserves_to_pass(plan, result.curve) { result.passes() }
 
