@@ -76,6 +76,9 @@ fn expect_step_rolls(before: Link, after: Link, wheelbase: F64) {
   sideways = before.heading.right() + after.heading.right()
   expect (after.axle() - before.axle()).dot(sideways).abs() < 1e-9
 
+  // A unit that flipped end for end would have no mean heading to slip across.
+  expect distance(before.axle(), after.axle()) <= distance(before.lead, after.lead) + 1e-9
+
   // A hitch that's five wheelbases behind the axle swings five times as far as the front moves.
   expect distance(before.lead, after.lead) <= 0.51
 }
