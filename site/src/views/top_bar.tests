@@ -56,3 +56,13 @@ test "the help opens and closes" {
   tab.press("escape")
   expect not tab.is_visible(role(:dialog))
 }
+
+test "a plan that an example has replaced can be brought back after a reload" {
+  tab = steps.open_plan(plan.Plan { ..examples.turnaround, name: "My survey" })
+  tab.click("Examples")
+  tab.click("Security chicane")
+  tab.reload()
+  tab.click("Examples")
+  tab.click("Bring back “My survey”")
+  expect tab.texts(css(".plan-name")) == ["My survey"] and tab.count(css(".obstacle")) == 3
+}
