@@ -66,3 +66,34 @@ test "a plan that an example has replaced can be brought back after a reload" {
   tab.click("Bring back “My survey”")
   expect tab.texts(css(".plan-name")) == ["My survey"] and tab.count(css(".obstacle")) == 3
 }
+
+fn saved_plan(tab: BrowserTab) -> plan.Plan? {
+  json.try_decode<plan.Plan>(tab.stored(:local, "plan") else "")
+}
+
+fn choose_from_examples(tab: BrowserTab, label: Str) {
+  tab.click("Examples")
+  tab.click(role(:menuitem, label))
+}
+
+test "a plan can be brought back whole, whatever replaced it and however Undo was lost" {
+  set_time_limit(120s)
+  mine = plan.Plan { ..examples.turnaround, margin: 0.75 }
+  (tab, other) = (steps.open_plan(mine), open_tab("/"))
+  for is_file in each([true, false], [false, true]) {
+    if is_file {
+      choose_file(tab, json.encode(plan.Plan { ..examples.chicane, name: "Theirs" }))
+    } else {
+      choose_from_examples(tab, "Empty site")
+    }
+  }
+
+  match each(0..3) {
+    0 => tab.reload()
+    1 => tab.close()
+    else => choose_from_examples(other, "Tema port gate")
+  }
+
+  choose_from_examples(other, "Bring back “{mine.name}”")
+  expect saved_plan(other) == mine
+}
