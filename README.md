@@ -15,7 +15,7 @@ It opens on a gate at Tema, where a 40 ft container clips the inspection booth. 
 - **Mark** curbs, islands and booths with the tools above the map. Select one to type its measurements.
 - **Enter dimensions** under Vehicles, and select those that the route has to suit.
 - **Read** the collisions, the steering and hitch limits, the tightest clearance, the cut-in and the swept area under Results. Choose a line to put the truck there, or press Drive.
-- **Keep** your work. It's saved in the browser, with Undo, and can be downloaded, opened and printed.
+- **Keep** your work. It's saved in the browser, with Undo, and can be downloaded, opened and printed. The last 20 plans that you've opened something over are under Examples, newest first.
 
 ## Questions that the brief leaves open
 

@@ -1,17 +1,28 @@
 // Opens examples and files, and saves the plan as a file.
 import browser
 import json
+import storage
 import widgets/toasts
 import ../rules/plan { Plan }
+import ../rules/shelf { Shelf, is_worth_keeping }
 import ./camera
 import ./playback
 import ./work
 
-pub fn open(plan: Plan) {
+live store = storage.slot("shelf", Shelf {})
+
+pub live replaced_plans = @store.value.plans
+
+pub fn open(take plan: Plan) {
+  replaced = copy work.plan
+  is_kept = is_worth_keeping(replaced)
+  if is_kept { @store.change(it => it.add(replaced)) }
+
   work.open(plan)
   camera.show_all()
   playback.show_worst()
-  toasts.show("Opened “{plan.name}”. Undo brings back what you had.")
+  way_back = if is_kept { "What you had is kept under Examples." } else { "Undo brings back what you had." }
+  toasts.show("Opened “{plan.name}”. {way_back}")
 }
 
 pub action open_file(file: File) {

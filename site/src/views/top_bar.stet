@@ -39,6 +39,10 @@ pub view TopBar() {
       for example in examples.all key example.name {
         <menus.MenuItem on.click={files.open(example)}>{example.name}</menus.MenuItem>
       }
+      if not files.replaced_plans.is_empty() { <hr/> }
+      for index, plan in files.replaced_plans key index {
+        <menus.MenuItem on.click={files.open(plan)}>"Bring back “{plan.name}”"</menus.MenuItem>
+      }
     </menus.Menu>
     <uploads.FileButton
       class="ghost"

@@ -18,6 +18,7 @@ test "an example opens as a step that can be undone" {
   expect tab.texts(css(".plan-name, .verdict h2")) == ["Security chicane", "Route passes"]
   tab.click("Undo")
   expect tab.texts(css(".plan-name, .verdict h2")) == ["Tema port gate", "Route fails"]
+  expect tab.stored(:local, "shelf") is none
 }
 
 test "a plan that's downloaded opens in another browser" {
@@ -25,7 +26,7 @@ test "a plan that's downloaded opens in another browser" {
   tab.click("Download")
   other = open_tab("/", browser: "other")
   choose_file(other, tab.downloads()[0].text())
-  expect json.try_decode<plan.Plan>(other.stored(:local, "plan") else "") == examples.turnaround
+  expect saved_plan(other) == examples.turnaround
   expect points_of(other, ".route") == points_of(tab, ".route")
 }
 
