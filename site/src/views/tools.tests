@@ -68,3 +68,13 @@ test "a new route replaces the old one" {
   expect tab.count(css(".waypoint")) == 3
   expect distance(points_of(tab, ".route")[0], point(40.0, 10.0)) < 0.1
 }
+
+const corners = [(10.0, 4.0), (30.0, 4.0), (30.0, 9.0)]
+
+test "Undo takes back one point of a half-drawn line, by its button as by its key" {
+  tab = draw("Booth", [(30.0, -8.0)])
+  tab.click("Curb")
+  for (x, y) in corners { click_at(tab, x, y) }
+  if each(true, false) { tab.click("Undo") } else { tab.press("ctrl+z") }
+  expect tab.count(css(".sketch-point")) == 2 and tab.count(css(".booth")) == 1
+}
