@@ -1,3 +1,4 @@
+import json
 import test_tabs { BrowserTab, css }
 import ../rules/examples { empty_site }
 import ../rules/geometry { Bounds, distance, point }
@@ -77,4 +78,37 @@ test "Undo takes back one point of a half-drawn line, by its button as by its ke
   for (x, y) in corners { click_at(tab, x, y) }
   if each(true, false) { tab.click("Undo") } else { tab.press("ctrl+z") }
   expect tab.count(css(".sketch-point")) == 2 and tab.count(css(".booth")) == 1
+}
+
+test "a half-drawn line is finished, and not lost, on turning to something else" {
+  set_time_limit(120s)
+  tool = each("Curb", "Route")
+  tab = draw(tool, corners)
+  tab.click("Site")
+  tab.click(each("Select", "Route", "Curb", "Booth", css(".entry", showing: "Point 2")))
+  expect tab.texts(css("#obstacles .entry"))
+    == if tool == "Curb" { ["Curb Curb, 3 points"] } else { [] }
+  expect tab.count(css("#waypoints .entry")) == if tool == "Curb" { 2 } else { 3 }
+}
+
+test "a half-drawn line outlasts any swap of the plan" {
+  set_time_limit(120s)
+  tab = draw("Booth", [(30.0, -8.0)])
+  tab.click("Undo")
+  tab.click("Curb")
+  for (x, y) in corners { click_at(tab, x, y) }
+  match each(0..3) {
+    0 => tab.click("Redo")
+    1 => tab.store(:local, "plan", json.encode(examples.chicane))
+    else => for label in ["Examples", "Security chicane"] { tab.click(label) }
+  }
+
+  expect tab.count(css(".booth")) > 0 and tab.count(css(".sketch-point")) == 3
+}
+
+test "the browser asks before a half-drawn line is left" {
+  (tab, is_finished) = (draw("Curb", corners), each(false, true))
+  if is_finished { tab.click("Finish") }
+  tab.reload()
+  expect tab.browser_messages().has("Leave site?") == not is_finished
 }
