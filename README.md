@@ -12,7 +12,7 @@ Drag a truck's route through a gate, and see the ground that its trailer sweeps,
 It opens on a gate at Tema, where a 40 ft container clips the inspection booth. The example sites are made up, and the vehicles' dimensions are only typical.
 
 - **Steer** by dragging the white line or its points. That's where the middle of the front axle goes. **Find a way through** moves the points for you, though it may miss a route that exists.
-- **Mark** curbs, islands and booths with the tools above the map. Select one to type its measurements.
+- **Mark** curbs, islands and booths with the tools above the map. Select one to type its measurements. Taking up another tool finishes a half-drawn line, and Escape drops it.
 - **Enter dimensions** under Vehicles, and select those that the route has to suit.
 - **Read** the collisions, the steering and hitch limits, the tightest clearance, the cut-in and the swept area under Results. Choose a line to put the truck there, or press Drive.
 - **Keep** your work. It's saved in the browser, with Undo, and can be downloaded, opened and printed. The last 20 plans that you've opened something over are under Examples, newest first.

@@ -28,9 +28,9 @@ var listener = shortcuts.Listener()
 pub fn press(event: KeyEvent) {
   match @listener.press(event, all) else return {
     :tool(tool) => editor.choose_tool(tool)
-    :undo | :remove if not drawing.line.is_empty() => drawing.take_back_point()
-    :undo => if editor.is_idle { work.go_back() } else { editor.escape() }
+    :undo => editor.undo()
     :redo => work.go_forward()
+    :remove if not drawing.line.is_empty() => drawing.take_back_point()
     :remove => if editor.is_idle { editor.remove_selection() }
     :escape => editor.escape()
     :drive => playback.toggle()

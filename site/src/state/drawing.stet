@@ -1,4 +1,5 @@
 // The tool that's in hand, and the line that it's drawing.
+import router
 import ../rules/editing { on_site }
 import ../rules/geometry { Place, Point }
 import ../rules/plan { Plan }
@@ -15,6 +16,12 @@ pub var tool = Tool.select
 pub var line: List<Place> = []
 
 pub live can_finish = @line.size >= 2
+
+task guard_line {
+  run while @can_finish
+
+  await router.ask_before_leaving("Leave without finishing this line?")
+}
 
 pub fn take_up(next: Tool) { (@tool, @line) = (next, []) }
 

@@ -38,30 +38,42 @@ pub live selected_obstacle: Size? = if @selection is some(:obstacle(index, _)) {
 }
 
 pub live is_idle = @gesture is :idle
+pub live can_undo = work.can_undo or not drawing.line.is_empty()
 
+// A half-drawn line refers to nothing in the plan, so it stays.
 task let_go_of_old_plan {
   restart on work.swaps
 
-  choose_tool(:select)
-}
-
-pub fn choose_tool(tool: drawing.Tool) {
   abandon()
-  drawing.take_up(tool)
   @selection = none
 }
 
-pub fn select(part: Part) {
-  choose_tool(:select)
+// This drops any half-drawn line.
+fn start_over(tool: drawing.Tool, part: Part? = none) {
+  abandon()
+  drawing.take_up(tool)
   @selection = part
 }
 
-fn select_newest_obstacle() { select(:obstacle(work.plan.obstacles.size - 1, none)) }
+pub fn choose_tool(tool: drawing.Tool) {
+  finish_line()
+  start_over(tool)
+}
+
+pub fn select(part: Part) {
+  is_replaced = part is :waypoint(_) and drawing.tool == :route and drawing.can_finish
+  choose_tool(:select)
+  if not is_replaced { @selection = part }
+}
+
+fn select_newest_obstacle() {
+  start_over(:select, part: :obstacle(work.plan.obstacles.size - 1, none))
+}
 
 pub fn finish_line(is_closed: Bool = false) {
   if not drawing.can_finish { return }
   if not change(plan => drawing.add_line_to(edit plan, is_closed)) { return }
-  if drawing.tool == :curb { select_newest_obstacle() } else { choose_tool(:select) }
+  if drawing.tool == :curb { select_newest_obstacle() } else { start_over(:select) }
 }
 
 // Makes a change as one step that can be undone, or says why it can't be made.
@@ -92,7 +104,12 @@ pub fn remove_selection() {
 }
 
 pub fn escape() {
-  if @is_idle { choose_tool(:select) } else { abandon() }
+  if @is_idle { start_over(:select) } else { abandon() }
+}
+
+pub fn undo() {
+  if not drawing.line.is_empty() { return drawing.take_back_point() }
+  if @is_idle { work.go_back() } else { abandon() }
 }
 
 fn abandon() {

@@ -3,6 +3,7 @@ import icons { Icon }
 import uploads
 import widgets/menus
 import ../rules/examples
+import ../state/editor
 import ../state/files
 import ../state/work
 import ./help { Help }
@@ -18,8 +19,8 @@ pub view TopBar() {
       class="ghost icon"
       aria-label="Undo"
       data-tip="Undo"
-      disabled={not work.can_undo}
-      on.click={work.go_back()}
+      disabled={not editor.can_undo}
+      on.click={editor.undo()}
     >
       <Icon name={icons.undo_2}/>
     </button>
