@@ -1,7 +1,7 @@
 import test_tabs { BrowserTab, css }
 import ../rules/examples { booth, curb, empty_site }
 import ../rules/plan { Plan }
-import ./steps { click_at, open_plan, points_of }
+import ./steps { click_at, map, open_plan, points_of }
 
 with test_tabs
 
@@ -75,4 +75,12 @@ test "a route point's heading is set, and freed again" {
   expect points_of(tab, ".route").any(it => it.y < -1.0)
   enter(tab, "Heading (°)", "")
   expect points_of(tab, ".route").all(it => it.y == 0.0)
+}
+
+test "a width that's left by a tap on the ground counts in the verdict" {
+  tab = open_selecting("Booth")
+  tab.type("Width (m)", "6")
+  tab.finger_down(map, 10.0, 8.0)
+  tab.finger_up()
+  expect tab.texts(css(".verdict h2")) == ["Route fails"]
 }
