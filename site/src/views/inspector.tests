@@ -1,4 +1,4 @@
-import test_tabs { BrowserTab, css }
+import test_tabs { BrowserTab, becomes_true, css }
 import ../rules/examples { booth, curb, empty_site }
 import ../rules/plan { Plan }
 import ./steps { click_at, map, open_plan, points_of }
@@ -83,4 +83,37 @@ test "a width that's left by a tap on the ground counts in the verdict" {
   tab.finger_down(map, 10.0, 8.0)
   tab.finger_up()
   expect tab.texts(css(".verdict h2")) == ["Route fails"]
+}
+
+test "an entry is kept whatever a finger does next on the map, and the finger has its way" {
+  set_time_limit(120s)
+  tab = open_selecting("Booth")
+  tab.type("Width (m)", "6")
+  (x, y, dragged, selected) = each(
+    (10.0, -5.0, 0.0, "Wall"),
+    (10.0, -5.0, 2.0, "Wall"),
+    (50.0, 0.0, 0.0, "Route point 2"),
+    (35.0, 0.0, 2.0, "Route point 2"),
+    (20.0, 3.0, 2.0, "Booth"),
+    (10.0, 8.0, 2.0, "Booth"),
+  )
+
+  tab.finger_down(map, x, y)
+  tab.finger_move(map, x, y + dragged)
+  tab.finger_up()
+  expect tab.texts(css("#obstacles .entry"))[0] == "Booth 4 × 6 m"
+  expect tab.texts(css(".inspector strong")) == [selected]
+}
+
+test "an entry is kept if a search ends while it's being typed" {
+  set_time_limit(120s)
+  tab = open_plan(Plan { ..empty_site, obstacles: [booth("Booth", 25.0, 2.0, 4.0, 2.0)] })
+  tab.set_frame_rate(1)
+  click_at(tab, 25.0, 2.0)
+  tab.click("Find a way through")
+  tab.type("Name", "Kiosk")
+  expect tab.is_visible("Route fails")
+  expect becomes_true(200s, () => tab.is_visible("Route passes"))
+  tab.press("enter")
+  expect tab.texts(css(".name")) == ["Kiosk"]
 }
