@@ -90,7 +90,7 @@ pub fn change(make_change: fn(edit Plan) fails Refusal) -> ignorable Bool {
 
 pub fn replace_route(route: Route) {
   change(plan => plan.route = route)
-  @selection = none
+  if @selection is some(:waypoint(_)) { @selection = none }
 }
 
 pub fn nudge(offset: Point) {

@@ -30,6 +30,7 @@ pub view SiteMap() {
       class.drawing={drawing.tool != :select}
       tabindex="0"
       viewBox="{camera.visible.low.x} {camera.visible.low.y} {@extent.x} {@extent.y}"
+      on.pointerenter={if event.touch or event.pen { leave_field() }}
       on.pointerdown={editor.press(event)}
       on.pointermove={editor.move(event)}
       on.pointerup={editor.lift(event)}
@@ -58,6 +59,12 @@ pub view SiteMap() {
       on.zoom={if value == 0.0 { camera.show_all() } else { camera.zoom(value) }}
     />
   </div>
+}
+
+// A finger doesn't move the focus, and a field that's removed while it has that loses its entry.
+// This has to come before the press, since taking an entry ends any gesture.
+fn leave_field() {
+  if browser.document.query_selector("input:focus") is some(field) { field.blur() }
 }
 
 fn watch_size(frame: HTMLElement) {
