@@ -98,3 +98,14 @@ test "the form closes if another tab replaces the plan" {
   tab.store(:local, "plan", json.encode(examples.turnaround))
   expect not tab.is_visible(role(:dialog))
 }
+
+test "a click beside the form doesn't drop what has been typed" {
+  tab = open_vehicles()
+  tab.click("Edit 40 ft container")
+  tab.type("Hitch to axle (m)", "9.6")
+  tab.point_at(css(".vehicle-form"), -20.0, 20.0)
+  tab.pointer_down()
+  tab.pointer_up()
+  tab.click("Save")
+  expect tab.texts(css(".vehicle small")) == ["17.2 m long, with a trailer"]
+}
