@@ -109,3 +109,29 @@ test "a click beside the form doesn't drop what has been typed" {
   tab.click("Save")
   expect tab.texts(css(".vehicle small")) == ["17.2 m long, with a trailer"]
 }
+
+test "nor does printing, or another tab's change to the site, and a reload asks first" {
+  set_time_limit(120s)
+  tab = open_vehicles()
+  tab.click("Edit 40 ft container")
+  tab.type("Hitch to axle (m)", "9.6")
+  match each(0..3) {
+    0 => {
+      tab.set_printing(true)
+      expect tab.is_visible(css("#collisions")) and not tab.is_visible(css(".vehicle-form"))
+      tab.set_printing(false)
+    }
+    1 => tab.store(:local, "plan", json.encode(empty_site))
+    else => {
+      tab.reload()
+      expect tab.browser_messages() == ["Leave site?"]
+      return
+    }
+  }
+
+  tab.click("Save")
+  tab.reload()
+  tab.click("Vehicles")
+  expect tab.texts(css(".vehicle small")) == ["17.2 m long, with a trailer"]
+  expect tab.browser_messages().is_empty()
+}
