@@ -1,10 +1,9 @@
 // The panel beside the map. The verdict stays in sight whichever tab is open.
 import widgets/tabs
-import ../state/work
 import ./inspector { Inspector }
 import ./results { Results }
 import ./site_list { SiteList }
-import ./vehicles { Vehicles }
+import ./vehicles { VehicleEditor, Vehicles }
 import ./verdict { Verdict }
 
 table Section | label: Str {
@@ -37,11 +36,11 @@ pub view Panel() {
     <tabs.Panel id="sections" class="panel-body">
       match @section {
         :results => <Results/>
-        // A form that's open for one plan mustn't be saved into another.
-        :vehicles => <Vehicles key={work.swaps}/>
+        :vehicles => <Vehicles/>
         :site => <SiteList/>
       }
     </tabs.Panel>
     <Inspector/>
+    <VehicleEditor/>
   </aside>
 }

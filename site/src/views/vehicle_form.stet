@@ -1,4 +1,5 @@
 // A dialog for a vehicle's dimensions, with a drawing that follows them.
+import router
 import widgets/dialog
 import ../rules/drive { standing }
 import ../rules/fleet
@@ -23,7 +24,14 @@ pub view VehicleForm(original: Vehicle, on.save: Vehicle, on.close) {
     trailer: if @has_trailer { @trailer } else { none },
   }
 
-  <dialog.Dialog class="vehicle-form" aria-label="Vehicle dimensions" on.close={on.close()}>
+  task guard_entries {
+    run while @entered != original
+
+    await router.ask_before_leaving("Leave without saving this vehicle?")
+  }
+
+  // Unlike a Dialog, this isn't closed by a stray click outside it.
+  <dialog.AlertDialog role="dialog" class="vehicle-form" aria-label="Vehicle dimensions" on.close={on.close()}>
     <form
       on.submit={
         on.save(@entered)
@@ -49,7 +57,7 @@ pub view VehicleForm(original: Vehicle, on.save: Vehicle, on.close) {
         <button class="primary" disabled={@name.is_blank()}>"Save"</button>
       </footer>
     </form>
-  </dialog.Dialog>
+  </dialog.AlertDialog>
 }
 
 view UnitFields(edit unit: Unit, wheelbase: Str, ahead: Str) {

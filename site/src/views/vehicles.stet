@@ -9,9 +9,16 @@ import ../state/work
 import ./vehicle_form { VehicleForm }
 import ./words
 
-pub view Vehicles() {
-  var editing: Size? = none
+var editing: Size? = none
 
+// A form that's open for one vehicle or plan mustn't be saved into another.
+task close_stale_form {
+  restart on work.plan.name, work.plan.vehicles
+
+  @editing = none
+}
+
+pub view Vehicles() {
   <section>
     <h3>"The route is checked for each one that's selected"</h3>
     <ul class="list" tabindex="-1">
@@ -32,6 +39,10 @@ pub view Vehicles() {
   <p class="footnote">
     "These start with typical dimensions. Edit them to match the trucks that use your gate."
   </p>
+}
+
+// It's drawn outside the tabs, since printing changes the tab.
+pub view VehicleEditor() {
   if @editing is some(index) and work.plan.vehicles.get(index) is some(vehicle) {
     <VehicleForm
       original={vehicle}
