@@ -81,6 +81,21 @@ fn obstacle_handles(obstacle: Obstacle, index: Size, arm: F64) -> List<Handle> {
   handles
 }
 
+// The handle that would add a point halfway to the next one, or from the last to the one before.
+pub fn handle_beside(plan: Plan, part: Part) -> Handle? {
+  match part {
+    :waypoint(index) => {
+      leg = min(index, plan.route.waypoints.size - 2)
+      along = Curve(plan.route).stations.filter(it => it.leg == leg)
+      Handle { grip: :leg(leg), place: along[along.size / 2].place }
+    }
+    :obstacle(index, corner) => {
+      handles = obstacle_handles(plan.obstacles[index], index, 0.0)
+      handles.last_where(it => it.grip is :side(_, after) and after <= (corner else 0))
+    }
+  }
+}
+
 // A handle comes first, then the route, and then the smallest obstacle that's there.
 pub fn handle_at(plan: Plan, handles: [Handle], place: Point, reach: F64) -> Handle? {
   on_route = Curve(plan.route).stations.map(it => Handle { grip: :leg(it.leg), place: it.place })

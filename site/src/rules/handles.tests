@@ -21,3 +21,14 @@ test "only what's selected has corners and a heading to pull" {
   expect grip_at(23.0, 0.0, selection: :obstacle(0, none)) == :side(0, 1)
   expect grip_at(-17.4, 7.5, selection: :waypoint(0)) == :heading(0)
 }
+
+test "a point is added halfway to the next, or before the last, or round an island's last side" {
+  plan = examples.turnaround
+  expect handle_beside(plan, :waypoint(0)) == Handle { grip: :leg(0), place: point(-7.0, 7.5) }
+  expect handle_beside(plan, :waypoint(4))?.grip == :leg(3)
+  expect handle_beside(plan, :obstacle(0, 1))
+    == Handle { grip: :side(0, 1), place: point(23.0, 0.0) }
+  expect handle_beside(plan, :obstacle(0, 3))?.grip == :side(0, 2)
+  expect handle_beside(plan, :obstacle(1, 3))?.grip == :side(1, 3)
+  expect handle_beside(plan, :obstacle(2, none)) is none
+}

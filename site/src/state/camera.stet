@@ -19,6 +19,7 @@ live placement = @moved else fitted(@subject, @size)
 // How many meters one pixel covers.
 pub live pixel = 1.0 / @placement.scale
 pub live visible = Bounds { low: ground_at(0.0, 0.0), high: ground_at(@size.x, @size.y) }
+pub live middle = ground_at(@size.x / 2.0, @size.y / 2.0)
 pub live can_zoom_in = @placement.scale < most_scale
 
 fn fitted(bounds: Bounds, frame: Point) -> Placement {

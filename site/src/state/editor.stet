@@ -3,7 +3,7 @@ import extra/gestures
 import widgets/toasts
 import ../rules/editing
 import ../rules/geometry { Point, point }
-import ../rules/handles { Handle, Part, handle_at, handles_of }
+import ../rules/handles { Handle, Part, handle_at, handle_beside, handles_of }
 import ../rules/plan { Plan }
 import ../rules/refusal { Refusal }
 import ../rules/route { Route }
@@ -98,6 +98,13 @@ pub fn nudge(offset: Point) {
   change(plan => editing.nudge(edit plan, part, offset))
 }
 
+pub fn add_point() {
+  abandon()
+  part = @selection else return
+  handle = handle_beside(work.plan, part) else return
+  if change(plan => editing.drag(edit plan, handle, point(0.0, 0.0))) { @selection = handle.grip.part() }
+}
+
 pub fn remove_selection() {
   part = @selection else return
   if change(plan => editing.remove(edit plan, part)) { @selection = none }
@@ -181,14 +188,27 @@ pub fn lift(event: PointerEvent) {
 }
 
 const small_booth = point(4.0, 2.4)
+const short_curb = point(10.0, 0.0)
+
+pub fn place_booth(center: Point) {
+  (corner, opposite) = (center - small_booth / 2.0, center + small_booth / 2.0)
+  add_obstacle(plan => sketch.add_booth(edit plan, corner, opposite))
+}
+
+pub fn place_curb(center: Point) {
+  ends = [center - short_curb / 2.0, center + short_curb / 2.0]
+  add_obstacle(plan => sketch.add_curb(edit plan, ends.map(it => editing.on_site(it)), false))
+}
+
+fn add_obstacle(add: fn(edit Plan) fails Refusal) {
+  finish_line()
+  if change(add) { select_newest_obstacle() }
+}
 
 fn tap(place: Point, within: F64) {
   match (drawing.tool, sketch.click_on(drawing.line, place, within)) {
     (:select, _) => @selection = none
-    (:booth, _) => {
-      (corner, opposite) = (place - small_booth / 2.0, place + small_booth / 2.0)
-      if change(plan => sketch.add_booth(edit plan, corner, opposite)) { select_newest_obstacle() }
-    }
+    (:booth, _) => place_booth(place)
     (_, :finishes) => finish_line()
     (:curb, :closes) => finish_line(is_closed: true)
     else => drawing.extend(place) catch refusal { toasts.show(refusal.reason, kind: :warning) }

@@ -23,7 +23,7 @@ pub view Help(on.close) {
       <div>
         <shortcuts.Sheet commands={commands.all.filter(it => it.keys != "backspace")}/>
         <p class="footnote">
-          "On the map, the arrows move what's selected by 10 cm, or by 1 m with Shift. Scroll or pinch to zoom."
+          "On the map, the arrows move what's selected by 10 cm, or by 1 m with Shift. Scroll or pinch to zoom. To select or add things without a pointer, use the Site tab."
         </p>
       </div>
     </div>

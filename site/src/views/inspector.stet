@@ -57,6 +57,7 @@ view WaypointFields(index: Size, waypoint: Waypoint) {
         )}
       />
     </Field>
+    <button class="small" on.click={editor.add_point()}>"Add a point"</button>
   </Card>
 }
 
@@ -140,6 +141,15 @@ view CurbFields(index: Size, curb: Curb, corner: Size?) {
     />
     "Solid island"
   </label>
+  <label class="field">
+    "Corner"
+    <select value={corner} on.change={editor.select(:obstacle(index, value))}>
+      <option value="">"All"</option>
+      for at in 0..curb.corners.size {
+        <option value="{at}">"Corner {at + 1}"</option>
+      }
+    </select>
+  </label>
   if corner is some(at) and curb.corners.get(at) is some(place) {
     <PlaceFields
       key={at}
@@ -147,4 +157,5 @@ view CurbFields(index: Size, curb: Curb, corner: Size?) {
       on.move={change_curb(index, it => it.corners[at] = on_site(value))}
     />
   }
+  <button class="small" on.click={editor.add_point()}>"Add a corner"</button>
 }

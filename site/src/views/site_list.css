@@ -12,3 +12,4 @@
 
 .entry:hover { background: var(--muted) }
 .entry[aria-pressed="true"] { background: color-mix(in srgb, var(--signal) 25%, transparent) }
+.additions { margin-top: 0.4rem }

@@ -1,5 +1,7 @@
-// Lists all that's on the map, so that it can be selected without a pointer.
+// Lists all that's on the map, so that it can be selected and added to without a pointer.
+import icons { Icon }
 import ../rules/obstacle { Shape }
+import ../state/camera
 import ../state/editor
 import ../state/work
 import ./field { Field }
@@ -41,6 +43,14 @@ view Obstacles() {
         <div>{obstacle.name}</div><div class="muted">{describe(obstacle.shape)}</div>
       </button>
     }
+    <div class="row additions">
+      <button class="small" on.click={editor.place_curb(camera.middle)}>
+        <Icon name={icons.plus}/>"Add a curb"
+      </button>
+      <button class="small" on.click={editor.place_booth(camera.middle)}>
+        <Icon name={icons.plus}/>"Add a booth"
+      </button>
+    </div>
   </section>
 }
 

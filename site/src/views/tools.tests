@@ -85,8 +85,10 @@ test "a half-drawn line is finished, and not lost, on turning to something else"
   tool = each("Curb", "Route")
   tab = draw(tool, corners)
   tab.click("Site")
-  tab.click(each("Select", "Route", "Curb", "Booth", css(".entry", showing: "Point 2")))
-  expect tab.texts(css("#obstacles .entry"))
+  tab.click(
+    each("Select", "Route", "Curb", "Booth", "Add a booth", css(".entry", showing: "Point 2"))
+  )
+  expect tab.texts(css("#obstacles .entry", showing: "Curb"))
     == if tool == "Curb" { ["Curb Curb, 3 points"] } else { [] }
   expect tab.count(css("#waypoints .entry")) == if tool == "Curb" { 2 } else { 3 }
 }
