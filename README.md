@@ -20,6 +20,9 @@ It opens on a gate at Tema, where a 40 ft container clips the inspection booth. 
 
 ## Questions that the brief leaves open
 
+- *Should a touch between two checked steps fail?* Not here, since the brief says "at each checked step". Near full lock, a built-in vehicle's corner passes 4 cm outside where it's checked, so a route can pass with a few centimeters to spare and still clip a booth's corner. A wanted clearance of 5 cm or more calls that tight.
+- *Should a route fail if it ends before the trailer is through?* Not here. The check stops when the front axle reaches the last point, so the Tema example passes if it's cut off at its third.
+- *Should a trailer that touches its own cab fail?* Only if it's past its hitch limit, since a cab's length isn't entered.
 - *May an overhang swing over a low curb?* Not here. Any touch of any obstacle is a collision.
 - *Does a route pass if it clears everything but exceeds a limit?* No. Nor does one with no vehicle selected.
 - *Is a near miss a failure?* No. Under the wanted clearance, which starts at 0.3 m, it passes and is called tight. Under half a millimeter, it counts as a touch.
@@ -49,15 +52,17 @@ These are only tested. The first four use generated sites or routes as well as w
 - That the curve visits each point, and sets off on its first heading.
 - That the swept outline has the ground that a body covers at any step, and no ground that none passes over. That's compared along lines 44 cm apart, to 0.01 mm for the first and 2 mm for the second. The rougher outline that's shown during a drag isn't compared.
 - The cut-in and the swept area, on straight runs and circles.
-- All that the page draws and does, including interrupted drags, bad entries, damaged files and a second tab.
+- All that the page draws and does, including interrupted drags and entries, using the keyboard alone, bad entries, damaged files and a second tab.
 
 ## What it takes for granted
 
-Vehicles drive slowly forward on flat ground, and start out straight. Each body is a rectangle, without mirrors, and a group of axles counts as one. The steering angle is that of the middle of the front axle, and may change at any rate. Only the hitch limit keeps a trailer off its own cab.
+Vehicles drive slowly forward on flat ground, and start out straight. Each body is a rectangle, without mirrors, and a group of axles counts as one. The steering angle is that of the middle of the front axle, and may change at any rate.
 
-Nothing is checked between steps. Gaps are measured to the millimeter, up to 5 m, and are shown rounded down. A rounded corner is made of straight pieces, which cut up to 0.4 mm inside its arc, too little to hide a touch. Taking 10 cm steps has put the last axle about 0.1 mm off its true path for the built-in vehicles, and up to 15 mm for a 1 m wheelbase with its hitch 5 m behind.
+Gaps are measured to the millimeter, up to 5 m, and are shown rounded down. A rounded corner is made of straight pieces, which cut up to 0.4 mm inside its arc, too little to hide a touch. Taking 10 cm steps has put the last axle about 0.1 mm off its true path for the built-in vehicles, and up to 15 mm for a 1 m wheelbase with its hitch 5 m behind.
 
-A route can be up to 500 m long from point to point. It's all checked again at each move of a drag, which gets slow on a long route with many vehicles.
+A route can be up to 500 m long from point to point. It's all checked again at each move of a drag, which takes about 50 ms at Tema, and 300 ms for 500 m with four vehicles and fifty booths.
+
+A browser that crashes can lose its last minute of changes.
 
 ## The code
 

@@ -102,7 +102,9 @@ pub fn add_point() {
   abandon()
   part = @selection else return
   handle = handle_beside(work.plan, part) else return
-  if change(plan => editing.drag(edit plan, handle, point(0.0, 0.0))) { @selection = handle.grip.part() }
+  if change(plan => editing.drag(edit plan, handle, point(0.0, 0.0))) {
+    @selection = handle.grip.part()
+  }
 }
 
 pub fn remove_selection() {

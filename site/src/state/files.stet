@@ -21,7 +21,12 @@ pub fn open(take plan: Plan) {
   work.open(plan)
   camera.show_all()
   playback.show_worst()
-  way_back = if is_kept { "What you had is kept under Examples." } else { "Undo brings back what you had." }
+  way_back = if is_kept {
+    "What you had is kept under Examples."
+  } else {
+    "Undo brings back what you had."
+  }
+
   toasts.show("Opened “{plan.name}”. {way_back}")
 }
 

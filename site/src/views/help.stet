@@ -14,7 +14,7 @@ pub view Help(on.close) {
           "The white line is where the middle of the front axle goes. Drag a point, or pull the line to add one. A selected point has a yellow diamond that sets its heading."
         </p>
         <p>
-          "Each selected vehicle starts out straight, and is checked at least every 10 cm. The route passes if no body touches a curb or a booth, and no steering or hitch goes past its limit. An overhang that swings over a curb counts as a collision."
+          "Each selected vehicle starts out straight, and is checked at least every 10 cm. The route passes if no body touches a curb or a booth, and no steering or hitch goes past its limit. An overhang that swings over a curb counts as a collision. Between checks, a corner can swing a few centimeters further, so leave some room."
         </p>
         <p>
           "This is slow, forward driving on flat ground. A group of axles counts as one at its middle, and steering is the angle at the middle of the front axle. Add mirrors to the width if they matter."

@@ -31,7 +31,12 @@ pub view VehicleForm(original: Vehicle, on.save: Vehicle, on.close) {
   }
 
   // Unlike a Dialog, this isn't closed by a stray click outside it.
-  <dialog.AlertDialog role="dialog" class="vehicle-form" aria-label="Vehicle dimensions" on.close={on.close()}>
+  <dialog.AlertDialog
+    role="dialog"
+    class="vehicle-form"
+    aria-label="Vehicle dimensions"
+    on.close={on.close()}
+  >
     <form
       on.submit={
         on.save(@entered)
