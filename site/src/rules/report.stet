@@ -3,7 +3,7 @@ import ./clearance { gap_between }
 import ./curve { Curve }
 import ./drive { drive, only_rolls }
 import ./geometry { are_near_site }
-import ./limits { Excess, excesses_in }
+import ./limits { Excess, excesses_in, keeps_limit }
 import ./obstacle { Obstacle, Outline }
 import ./plan { Plan }
 import ./run { Encounter, Run, collisions_in, is_real, is_run_of, tightest_in }
@@ -48,6 +48,10 @@ pub fn Report.new(plan: Plan) -> Report {
     run.touches_nothing() == clears(selected[i], curve, plan.obstacles)
   } by {
     gaps_cover_both_bodies(run, selected[i], curve, plan.obstacles, outlines)
+  }
+
+  prove every i, run in runs {
+    (keeps_limit(run, :steering) and keeps_limit(run, :hitch)) == can_follow(selected[i], curve)
   }
 
   Report { collisions: collisions_in(runs), excesses: excesses_in(runs), curve, outlines, runs }
