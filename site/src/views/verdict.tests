@@ -1,4 +1,4 @@
-import test_tabs { becomes_true, css, open_tab, wait }
+import test_tabs { BrowserTab, becomes_true, css, open_tab, wait }
 import ../rules/examples { booth, empty_site }
 import ../rules/plan { Plan }
 import ./steps { click_at, open_plan, points_of }
@@ -33,4 +33,18 @@ test "a search that finds nothing says so, and changes nothing" {
   tab.click("Find a way through")
   expect becomes_true(60s, () => tab.has_text(css(".toast"), "No better route was found"))
   expect tab.is_disabled("Undo")
+}
+
+fn verdict_of(tab: BrowserTab) -> List<Text> { tab.texts(css(".verdict h2, .verdict p")) }
+
+// Empty site, with a booth of 4 by 2 m at each of these places.
+fn with_booths(places: [(F64, F64)]) -> Plan {
+  Plan { ..empty_site, obstacles: places.map(((x, y)) => booth("Booth", x, y, 4.0, 2.0)) }
+}
+
+test "a pass with under 5 cm is tight, even if no clearance is wanted" {
+  (south, title, gap) =
+    each((2.29, "Route passes, but it's tight", "0.04"), (2.3, "Route passes", "0.05"))
+  tab = open_plan(Plan { ..with_booths([(25.0, south)]), margin: 0.0 })
+  expect verdict_of(tab) == [title, "40 ft container comes closest, {gap} m from Booth."]
 }
