@@ -1,31 +1,26 @@
 // Says whether the route passes, and the main reason why.
 import icons { Icon }
 import ../rules/clearance { wide_gap }
+import ../rules/outcome { Outcome, outcome_of }
 import ../rules/run { Encounter }
 import ../state/finder
 import ../state/work
 import ./words
 
-table Outcome | title: Str                     | tone: Literal {
-  unchecked   | "Nothing to check"             | "neutral"
-  failed      | "Route fails"                  | "bad"
-  tight       | "Route passes, but it's tight" | "tight"
-  passed      | "Route passes"                 | "good"
+// A heading, and the class that colors it.
+table look_of(outcome: Outcome) -> (Literal, Literal) {
+  :unchecked => ("Nothing to check", "neutral")
+  :failed    => ("Route fails", "bad")
+  :tight     => ("Route passes, but it's tight", "tight")
+  :passed    => ("Route passes", "good")
 }
 
-live outcome: Outcome = {
-  if work.report.passes() {
-    is_tight = work.tightest is some(it) and it.gap < work.plan.margin_in_millimeters()
-    if is_tight { :tight } else { :passed }
-  } else if work.report.runs.is_empty() {
-    :unchecked
-  } else {
-    :failed
-  }
-}
+live outcome = outcome_of(work.plan, work.report)
 
 pub view Verdict() {
-  <section class="verdict {@outcome.tone}" role="status">
+  (title, tone) = look_of(@outcome)
+
+  <section class="verdict {tone}" role="status">
     <h2>
       match @outcome {
         :unchecked => <Icon name={icons.info}/>
@@ -33,7 +28,7 @@ pub view Verdict() {
         :tight => <Icon name={icons.triangle_alert}/>
         :passed => <Icon name={icons.circle_check}/>
       }
-      {@outcome.title}
+      {title}
     </h2>
     <p>{reason()}</p>
     if finder.trial is not none {
