@@ -20,12 +20,12 @@ It opens on a gate at Tema, where a 40 ft container clips the inspection booth. 
 
 ## Questions that the brief leaves open
 
-- *Should a touch between two checked steps fail?* Not here, since the brief says "at each checked step". Near full lock, a built-in vehicle's corner passes 4 cm outside where it's checked, so a route can pass with a few centimeters to spare and still clip a booth's corner. A wanted clearance of 5 cm or more calls that tight.
+- *Should a touch between two checked steps fail?* Not here, since the brief says "at each checked step". Near full lock, a built-in vehicle's corner passes 4 cm outside where it's checked, so a route can pass with a few centimeters to spare and still clip a booth's corner. So any pass with under 5 cm is called tight.
 - *Should a route fail if it ends before the trailer is through?* Not here. The check stops when the front axle reaches the last point, so the Tema example passes if it's cut off at its third.
 - *Should a trailer that touches its own cab fail?* Only if it's past its hitch limit, since a cab's length isn't entered.
 - *May an overhang swing over a low curb?* Not here. Any touch of any obstacle is a collision.
 - *Does a route pass if it clears everything but exceeds a limit?* No. Nor does one with no vehicle selected.
-- *Is a near miss a failure?* No. Under the wanted clearance, which starts at 0.3 m, it passes and is called tight. Under half a millimeter, it counts as a touch.
+- *Is a near miss a failure?* No. Under the wanted clearance, which starts at 0.3 m, or under 5 cm whatever is wanted, it passes and is called tight. Under half a millimeter, it counts as a touch.
 - *Is an island solid where it overlaps itself?* Yes, just as the map fills it.
 - *What's travel order across vehicles?* How far the front axle has gone at the first contact. Ties go by the order of the vehicles, and then of the obstacles.
 
@@ -34,6 +34,7 @@ It opens on a gate at Tema, where a 40 ft container clips the inspection booth. 
 These are proved in site/src/rules, with rounding taken into account, for every call that returns.
 
 - **A route passes just when** at least one vehicle is selected, and at each checked step, every selected vehicle's truck and trailer have a gap to every obstacle and are within their limits (report.stet). Measuring the hitch's angle is only tested.
+- **A pass is tight just when** a gap at a checked step is under the wanted clearance or under 5 cm, measured to the millimeter. So it's never green with less (outcome.stet).
 - **The checked steps are at most 10 cm apart,** give or take 0.1 mm, from the route's first point to its last (curve.stet). The curve's shape in between is only tested.
 - **A gap is the true distance, to within a millimeter,** from any part of a body, overhangs included, to any part of an obstacle's outline, up to 5 m. So any touch is a collision, and so is a body whose middle is inside a booth or an island. Nothing else is, unless it's under a millimeter away (clearance.stet). Three things are only tested: the outline that's made from a booth or a curb, that it stays near the site, as the proof needs, and what counts as inside it.
 - **Collisions are listed in travel order, once for each vehicle and obstacle,** at the first contact. Ties go by vehicle and then by obstacle. None is left out or made up (run.stet). The distance along the route that's given for each is only tested.

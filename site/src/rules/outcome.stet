@@ -2,6 +2,9 @@
 import ./plan { Plan }
 import ./report { Report }
 
+// A corner can swing almost this many millimeters further between two checked steps.
+const least_room = 50
+
 pub type Outcome = unchecked | failed | tight | passed
 
 pub fn outcome_of(plan: Plan, report: Report) -> Outcome {
@@ -17,7 +20,8 @@ pub fn outcome_of(plan: Plan, report: Report) -> Outcome {
 
   if report.runs.is_empty() { return :unchecked }
   if not report.passes() { return :failed }
-  is_tight = report.tightest() is some(it) and it.gap < plan.margin_in_millimeters()
+  wanted = max(plan.margin_in_millimeters(), least_room)
+  is_tight = report.tightest() is some(it) and it.gap < wanted
   if is_tight { :tight } else { :passed }
 }
 

@@ -18,7 +18,7 @@ pub view SiteList() {
     <Field label="Wanted clearance">
       <input
         inputmode="decimal"
-        data-tip="A route with less still passes, but is called tight."
+        data-tip="A route with less, or with under 5 cm, still passes, but is called tight."
         value={work.plan.margin}
         on.change={editor.change(plan => plan.margin = value)}
       />
