@@ -1,6 +1,8 @@
-import test_tabs { BrowserTab, becomes_true, css, open_tab, wait }
-import ../rules/examples { booth, empty_site }
+import test_tabs { BrowserTab, becomes_true, css, open_tab, role, wait }
+import ../rules/examples { booth, empty_site, tema_gate }
+import ../rules/fleet
 import ../rules/plan { Plan }
+import ../rules/vehicle { Vehicle }
 import ./steps { click_at, open_plan, points_of }
 
 with test_tabs
@@ -47,4 +49,58 @@ test "a pass with under 5 cm is tight, even if no clearance is wanted" {
     each((2.29, "Route passes, but it's tight", "0.04"), (2.3, "Route passes", "0.05"))
   tab = open_plan(Plan { ..with_booths([(25.0, south)]), margin: 0.0 })
   expect verdict_of(tab) == [title, "40 ft container comes closest, {gap} m from Booth."]
+}
+
+const stops_short = "Route passes, but it stops short"
+
+test "Tema stops short if it's cut off at its third point, and its figures end there" {
+  var plan = copy tema_gate
+  plan.route.change(points => points.truncate(3))
+  tab = open_plan(plan)
+  expect verdict_of(tab) == [
+    stops_short,
+    "40 ft container comes closest, 1.04 m from Inspection booth. "
+      + "Driving straight on, 40 ft container would hit Inspection booth, 4.4 m past the end.",
+  ]
+  expect tab.count(css(".verdict.tight")) == 1 and tab.count(css(".verdict button")) == 0
+  expect tab.is_visible("Nothing is hit.") and tab.count(css(".hit, .contact")) == 0
+  expect tab.texts(css(".axis span")) == ["Start", "37.3 m"]
+  expect tab.texts(css("tbody tr", showing: "40 ft"))[0].ends_with(" 176 m²")
+
+  tab.click("Vehicles")
+  tab.click(role(:checkbox, "40 ft container"))
+  expect verdict_of(tab)[0] == "Route passes" and tab.count(css(".verdict.good")) == 1
+}
+
+test "a route that fails has no word of driving on" {
+  expect verdict_of(open_plan(tema_gate))
+    == ["Route fails", "First collision: 40 ft container hits Inspection booth, 41.3 m along."]
+  expect verdict_of(open_plan(with_booths([(25.0, 0.0), (60.0, 0.0)])))
+    == ["Route fails", "First collision: 40 ft container hits Booth, 21.6 m along."]
+}
+
+test "each vehicle drives on for its own length, and a tie goes to the one that's listed first" {
+  (long, rigid) = (fleet.forty_foot, fleet.rigid_truck)
+  (east, vehicles, warning): (F64, List<Vehicle>, Text?) = each(
+    (69.45, [long], "40 ft container would hit Booth, 16.1 m"),
+    (69.7, [long], none),
+    (69.45, [Vehicle { ..long, is_selected: false }, rigid], none),
+    (58.45, [rigid, long], "Rigid truck would hit Booth, 5.1 m"),
+  )
+
+  usual = "Every selected vehicle clears everything by 5 m or more."
+  expect verdict_of(open_plan(Plan { ..with_booths([(east, 0.0)]), vehicles })) == match warning {
+    some(touch) => [stops_short, "{usual} Driving straight on, {touch} past the end."]
+    none => ["Route passes", usual]
+  }
+}
+
+test "stopping short wins over tight, and more room is still offered" {
+  tab = open_plan(Plan { ..with_booths([(25.0, 2.29), (69.45, 0.0)]), margin: 0.0 })
+  expect verdict_of(tab) == [
+    stops_short,
+    "40 ft container comes closest, 0.04 m from Booth. "
+      + "Driving straight on, 40 ft container would hit Booth, 16.1 m past the end.",
+  ]
+  expect tab.texts(css(".verdict button")) == ["Find more room"]
 }
