@@ -21,7 +21,7 @@ It opens on a gate at Tema, where a 40 ft container clips the inspection booth. 
 ## Questions that the brief leaves open
 
 - *Should a touch between two checked steps fail?* Not here, since the brief says "at each checked step". Near full lock, a built-in vehicle's corner passes 4 cm outside where it's checked, so a route can pass with a few centimeters to spare and still clip a booth's corner. So any pass with under 5 cm is called tight.
-- *Should a route fail if it ends before the trailer is through?* Not here. The check stops when the front axle reaches the last point, so the Tema example passes if it's cut off at its third.
+- *Should a route fail if it ends before the trailer is through?* No, since it may rightly end at a barrier. But if it passes, each selected vehicle is driven on from its end, in 10 cm steps, and the first touch makes the verdict an amber "stops short", which wins over "tight". The page looks only straight ahead, on the curve's last heading, and only for that vehicle's own length. All else covers just the drawn route.
 - *Should a trailer that touches its own cab fail?* Only if it's past its hitch limit, since a cab's length isn't entered.
 - *May an overhang swing over a low curb?* Not here. Any touch of any obstacle is a collision.
 - *Does a route pass if it clears everything but exceeds a limit?* No. Nor does one with no vehicle selected.
@@ -35,6 +35,7 @@ These are proved in site/src/rules, with rounding taken into account, for every 
 
 - **A route passes just when** at least one vehicle is selected, and at each checked step, every selected vehicle's truck and trailer have a gap to every obstacle and are within their limits (report.stet). Measuring the hitch's angle is only tested.
 - **A pass is tight just when** a gap at a checked step is under the wanted clearance or under 5 cm, measured to the millimeter. So it's never green with less (outcome.stet).
+- **A pass stops short just when** a selected vehicle would touch an obstacle at a step of driving straight on, so it's never green then (outcome.stet). The touch that's given is the first, and ties go by vehicle and then by obstacle (ahead.stet). The steps are 10 cm long, apart from the last, which ends at the vehicle's length (drive.stet). That length, and that the heading is the curve's last, are only tested.
 - **The checked steps are at most 10 cm apart,** give or take 0.1 mm, from the route's first point to its last (curve.stet). The curve's shape in between is only tested.
 - **A gap is the true distance, to within a millimeter,** from any part of a body, overhangs included, to any part of an obstacle's outline, up to 5 m. So any touch is a collision, and so is a body whose middle is inside a booth or an island. Nothing else is, unless it's under a millimeter away (clearance.stet). Three things are only tested: the outline that's made from a booth or a curb, that it stays near the site, as the proof needs, and what counts as inside it.
 - **Collisions are listed in travel order, once for each vehicle and obstacle,** at the first contact. Ties go by vehicle and then by obstacle. None is left out or made up (run.stet). The distance along the route that's given for each is only tested.
@@ -50,7 +51,7 @@ These are only tested. The first four use generated sites or routes as well as w
 
 - The outlines of turned booths, rounded curbs, and islands with notches or overlaps, by comparing their gaps with a slow model's.
 - The angles and the path of the last axle, against a slow model and the formulas for a steady turn and for a tractrix.
-- That the curve visits each point, and sets off on its first heading.
+- That the curve visits each point, sets off on its first heading and arrives on its last.
 - That the swept outline has the ground that a body covers at any step, and no ground that none passes over. That's compared along lines 44 cm apart, to 0.01 mm for the first and 2 mm for the second. The rougher outline that's shown during a drag isn't compared.
 - The cut-in and the swept area, on straight runs and circles.
 - All that the page draws and does, including interrupted drags and entries, using the keyboard alone, bad entries, damaged files and a second tab.

@@ -10,7 +10,8 @@ pub const longest_step = 0.1
 // between the waypoints `leg` and `leg + 1`.
 pub data Station { place: Point, tangent: Point, traveled: F64, leg: Size }
 
-pub data Curve { start_heading: Direction, stations: List<Station> } where stations.size >= 1
+pub data Curve { start_heading: Direction, end_heading: Direction, stations: List<Station> }
+  where stations.size >= 1
 
 pub fn Curve.new(route: Route, step: F64 = longest_step) -> Curve {
   // It starts at the first waypoint, on the heading that it has there.
@@ -55,7 +56,7 @@ pub fn Curve.new(route: Route, step: F64 = longest_step) -> Curve {
     proof if step == longest_step { ends_at_its_end(bezier, count, last.place) }
   }
 
-  Curve { start_heading: headings[0], stations }
+  Curve { start_heading: headings[0], end_heading: headings[headings.size - 1], stations }
 }
 
 // A curve can swing out past the edge of the site, but not far enough for rounding to matter.

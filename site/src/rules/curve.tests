@@ -51,3 +51,10 @@ test "a free waypoint takes account of the headings that are set on either side"
   route.change(points => for i in [0, 2] { points[i].bearing = 90.0 })
   expect headings_of(route)[1].bearing().is_near(22.5, 1e-9)
 }
+
+test "any curve arrives on its end heading" (stops: List<Stop>) {
+  curve = Curve(wild_route(stops), step: 0.01)
+  last = curve.stations.size - 1
+  last_move = curve.stations[last].place - curve.stations[last - 1].place
+  expect degrees_between(curve.end_heading.ahead(), last_move).abs() < 1.5
+}

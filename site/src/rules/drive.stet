@@ -1,5 +1,5 @@
 // Drives a vehicle along a curve, and records where it stands at each step.
-import ./curve { Curve, Station }
+import ./curve { Curve }
 import ./geometry { Direction, Point, degrees_between, distance, is_within, point }
 import ./towing { Link, never_slips, never_stretches, sideways_slip }
 import ./vehicle { Trailer, Unit, Vehicle }
@@ -58,10 +58,49 @@ pub fn drive(vehicle: Vehicle, curve: Curve) -> List<Pose> {
 
   var poses: List<Pose> = [standing(vehicle, curve.stations[0].place, curve.start_heading)]
   for step in 1..curve.stations.size {
-    poses.push(poses[step - 1].moved_to(curve.stations[step], vehicle))
+    station = curve.stations[step]
+    poses.push(poses[step - 1].moved_to(station.place, station.tangent, vehicle))
   }
 
   poses
+}
+
+// Goes straight on from `start`, which is step 0, for the vehicle's own length.
+pub fn drive_on(vehicle: Vehicle, start: Pose, heading: Direction) -> List<Pose> {
+  spec is_its_own = stands_at(start, vehicle, start.tractor.link.lead)
+
+  claim identical(result.first(), some(start))
+  claim millimeters_on(vehicle, result.size - 1) == vehicle.length_in_millimeters()
+  claim if is_its_own {
+    every step in 1..result.size {
+      stands_at(result[step], vehicle, place_on(vehicle, start, heading, step))
+        and is_towed_from(result[step], result[step - 1])
+    }
+  }
+
+  // So the gaps that are measured on the way are true ones.
+  claim if is_its_own and is_within(start.tractor.link.lead, 3000.0) {
+    are_well_placed(result)
+  } by {
+    driving_on_stays_near_site(result, vehicle, start, heading)
+  }
+
+  var poses: List<Pose> = [start]
+  for step in 1..=vehicle.length_in_millimeters().ceil_div(100) {
+    place = place_on(vehicle, start, heading, step)
+    poses.push(poses[step - 1].moved_to(place, heading.ahead(), vehicle))
+  }
+
+  poses
+}
+
+// The steps of driving on are 10 cm long, but the last goes no further than the vehicle's length.
+pub fn millimeters_on(vehicle: Vehicle, step: Int) -> Int {
+  min(100 * step, vehicle.length_in_millimeters())
+}
+
+fn place_on(vehicle: Vehicle, start: Pose, heading: Direction, step: Int) -> Point {
+  start.tractor.link.lead + heading.ahead() * (F64(millimeters_on(vehicle, step)) / 1000.0)
 }
 
 // The front axle is at `place`, each unit has its own dimensions, and the trailer is on its hitch.
@@ -159,9 +198,9 @@ fn hitch(tractor: Body, trailer: Trailer) -> Point {
 
 fn Body.towed_to(self, lead: Point) -> Body { Body { link: @link.towed_to(lead), unit: @unit } }
 
-fn Pose.moved_to(self, station: Station, vehicle: Vehicle) -> Pose {
-  tractor = @tractor.towed_to(station.place)
-  steering = steering_between(@tractor.link, tractor.link, station.tangent)
+fn Pose.moved_to(self, place: Point, tangent: Point, vehicle: Vehicle) -> Pose {
+  tractor = @tractor.towed_to(place)
+  steering = steering_between(@tractor.link, tractor.link, tangent)
   if @trailer is some(body) and vehicle.trailer is some(trailer) {
     return Pose { tractor, trailer: body.towed_to(hitch(tractor, trailer)), steering }
   }

@@ -1,9 +1,10 @@
 import random
 import ./drive { Body, Pose }
 import ./examples { curb, empty_site }
+import ./fleet
 import ./geometry { Direction, Point, point }
 import ./helpers { VehicleDraw, route_through }
-import ./vehicle { Vehicle }
+import ./vehicle { Unit, Vehicle }
 
 // A slow model of driving straight on, which gives a pose every 10 cm and at the vehicle's length.
 // It has each axle chase its lead a millimeter at a time, and shares no towing with the code.
@@ -68,10 +69,34 @@ test "a pass with room is green just when a slow model drives on past a post unt
     report = Report(plan)
     if not report.passes() or (report.tightest()?.gap else 0) < 50 { continue }
 
-    if outcome_of(plan, report) is :passed {
-      expect model.all(pose => depth_in(pose, post) < doubt)
+    if outcome_of(plan, report) is :stops_short(touch, _) {
+      step = touch.millimeters.ceil_div(100) - 1
+      expect depth_in(model[step], post) > -doubt
+      expect model[..step].all(pose => depth_in(pose, post) < doubt)
     } else {
-      expect model.any(pose => depth_in(pose, post) > -doubt)
+      expect outcome_of(plan, report) is :passed
+      expect model.all(pose => depth_in(pose, post) < doubt)
     }
   }
+}
+
+fn touch_of(vehicles: List<Vehicle>, walls: [F64]) -> (Size, Size, Int)? {
+  obstacles = walls.map(east => curb("Wall", [(east, -9.0), (east, 9.0)]))
+  plan = Plan { ..empty_site, vehicles, obstacles }
+  :stops_short(touch, _) = outcome_of(plan, Report(plan)) else return none
+  (touch.run, touch.obstacle, touch.millimeters)
+}
+
+// Every nose is at 51.4 when the route ends.
+test "driving on ends just at a vehicle's length, even if that's between two steps" {
+  rigid = fleet.rigid_truck
+  longer = Vehicle { ..rigid, tractor: Unit { ..rigid.tractor, rear_overhang: 2.83 } }
+  expect touch_of([rigid], [61.2]) == (0, 0, 9800) and touch_of([rigid], [61.201]) is none
+  expect touch_of([longer], [61.23]) == (0, 0, 9830) and touch_of([longer], [61.231]) is none
+  expect touch_of([fleet.forty_foot, longer], [61.22]) == (1, 0, 9830)
+}
+
+test "the first touch is the nearest, and then goes by vehicle and by obstacle" {
+  expect touch_of([fleet.rigid_truck, fleet.forty_foot], [66.0, 62.0]) == (1, 1, 10_600)
+  expect touch_of([fleet.forty_foot, fleet.rigid_truck], [61.2, 61.15]) == (0, 0, 9800)
 }

@@ -52,7 +52,7 @@ pub fn Run.least_gap_at(self, step: Size) -> Gap {
   @gaps.map(gaps => gaps[step]).min() else wide_gap
 }
 
-fn gap_at(pose: Pose, outline: Outline) -> Gap {
+pub fn gap_at(pose: Pose, outline: Outline) -> Gap {
   claim every body in pose.bodies() { result <= gap_between(body, outline) }
   claim any body in pose.bodies() { result == gap_between(body, outline) }
   claim if can_measure(pose.tractor, outline) and can_measure(pose.last_body(), outline) {

@@ -39,6 +39,12 @@ pub fn Vehicle.length(self) -> F64 {
     + max(behind, to_hitch + trailer.unit.wheelbase + trailer.unit.rear_overhang)
 }
 
+pub fn Vehicle.length_in_millimeters(self) -> Int {
+  claim 1000 <= result <= 100_000
+
+  (@length() * 1000.0).round().to_int_clamped()
+}
+
 // The radius of the circle that the middle of the front axle follows at full lock.
 pub fn Vehicle.turning_radius(self) -> F64 {
   @tractor.wheelbase / @steering_limit.to_radians().sin()

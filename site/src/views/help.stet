@@ -14,7 +14,10 @@ pub view Help(on.close) {
           "The white line is where the middle of the front axle goes. Drag a point, or pull the line to add one. A selected point has a yellow diamond that sets its heading."
         </p>
         <p>
-          "Each selected vehicle starts out straight, and is checked at least every 10 cm. The route passes if no body touches a curb or a booth, and no steering or hitch goes past its limit. An overhang that swings over a curb counts as a collision. Between checks, a corner can swing a few centimeters further, so leave some room."
+          "Each selected vehicle starts out straight, and is checked at least every 10 cm. The route passes if no body touches a curb or a booth, and no steering or hitch goes past its limit. An overhang that swings over a curb counts as a collision. Between checks, a corner can swing a few centimeters further, so a pass with under 5 cm is called tight."
+        </p>
+        <p>
+          "A route that passes stops short if a vehicle would hit something on driving on from its end. The page looks only straight ahead, and only for that vehicle's own length. It's just a warning, since a route may rightly end at a barrier."
         </p>
         <p>
           "This is slow, forward driving on flat ground. A group of axles counts as one at its middle, and steering is the angle at the middle of the front axle. Add mirrors to the width if they matter."

@@ -1,5 +1,6 @@
 // Says whether the route passes, and the main reason why.
 import icons { Icon }
+import ../rules/ahead { Touch }
 import ../rules/clearance { wide_gap }
 import ../rules/outcome { Outcome, outcome_of }
 import ../rules/run { Encounter }
@@ -9,10 +10,11 @@ import ./words
 
 // A heading, and the class that colors it.
 table look_of(outcome: Outcome) -> (Literal, Literal) {
-  :unchecked => ("Nothing to check", "neutral")
-  :failed    => ("Route fails", "bad")
-  :tight     => ("Route passes, but it's tight", "tight")
-  :passed    => ("Route passes", "good")
+  :unchecked         => ("Nothing to check", "neutral")
+  :failed            => ("Route fails", "bad")
+  :stops_short(_, _) => ("Route passes, but it stops short", "tight")
+  :tight             => ("Route passes, but it's tight", "tight")
+  :passed            => ("Route passes", "good")
 }
 
 live outcome = outcome_of(work.plan, work.report)
@@ -25,17 +27,20 @@ pub view Verdict() {
       match @outcome {
         :unchecked => <Icon name={icons.info}/>
         :failed => <Icon name={icons.octagon_x}/>
-        :tight => <Icon name={icons.triangle_alert}/>
+        :stops_short(_, _) | :tight => <Icon name={icons.triangle_alert}/>
         :passed => <Icon name={icons.circle_check}/>
       }
       {title}
     </h2>
-    <p>{reason()}</p>
+    <p>
+      {reason()}
+      if @outcome is :stops_short(touch, _) { " {warning(touch)}" }
+    </p>
     if finder.trial is not none {
       <button on.click={finder.find_route.stop()}>
         <span class="spinner"></span>"Stop searching"
       </button>
-    } else if @outcome is :failed | :tight {
+    } else if @outcome is :failed | :tight | :stops_short(_, true) {
       <button
         class="primary"
         data-tip="Moves the points between the start and the end"
@@ -66,6 +71,12 @@ fn reason() -> Text {
   }
 
   "{work.vehicle_of(nearest.run).name} comes closest, {words.gap(nearest.gap)} from {obstacle_name(nearest)}."
+}
+
+fn warning(touch: Touch) -> Text {
+  (vehicle, obstacle) = (work.vehicle_of(touch.run), work.plan.obstacles[touch.obstacle])
+  past = words.meters(F64(touch.millimeters) / 1000.0)
+  "Driving straight on, {vehicle.name} would hit {obstacle.name}, {past} past the end."
 }
 
 pub fn obstacle_name(encounter: Encounter) -> Text { work.plan.obstacles[encounter.obstacle].name }

@@ -19,12 +19,34 @@ proof fn towing_rolls(poses: [Pose], vehicle: Vehicle, curve: Curve) {
   }
 }
 
+proof fn driving_on_stays_near_site(
+  poses: [Pose],
+  vehicle: Vehicle,
+  start: Pose,
+  heading: Direction,
+) {
+  spec end = start.tractor.link.lead
+
+  require identical(poses.first(), some(start))
+  require stands_at(start, vehicle, end), is_within(end, 3000.0)
+  require every step in 1..poses.size {
+    stands_at(poses[step], vehicle, place_on(vehicle, start, heading, step))
+  }
+
+  claim are_well_placed(poses)
+
+  stands_whole(start, vehicle, end)
+  prove every step in 1..poses.size { is_in_range(poses[step]) } by {
+    stands_whole(poses[step], vehicle, place_on(vehicle, start, heading, step))
+  }
+}
+
 spec fn is_in_range(pose: Pose) -> Bool {
   is_within(pose.tractor.link.lead, 4000.0) and is_within(pose.last_body().link.lead, 4000.0)
 }
 
 proof fn stands_whole(pose: Pose, vehicle: Vehicle, place: Point) {
-  require stands_at(pose, vehicle, place), is_within(place, 3000.0)
+  require stands_at(pose, vehicle, place), is_within(place, 3200.0)
   claim is_in_range(pose)
   claim keeps_lengths(pose, vehicle)
 
