@@ -1,4 +1,4 @@
-import test_tabs { BrowserTab, becomes_true, css }
+import test_tabs { BrowserTab, becomes_true, css, wait }
 import ../rules/examples { booth, curb, empty_site }
 import ../rules/plan { Plan }
 import ./steps { click_at, map, open_plan, points_of }
@@ -107,8 +107,7 @@ test "an entry is kept whatever a finger does next on the map, and the finger ha
 
 test "an entry is kept if a search ends while it's being typed" {
   set_time_limit(120s)
-  tab = open_plan(Plan { ..empty_site, obstacles: [booth("Booth", 25.0, 2.0, 4.0, 2.0)] })
-  tab.set_frame_rate(1)
+  tab = open_blocked_route()
   click_at(tab, 25.0, 2.0)
   tab.click("Find a way through")
   tab.type("Name", "Kiosk")
@@ -116,4 +115,24 @@ test "an entry is kept if a search ends while it's being typed" {
   expect becomes_true(200s, () => tab.is_visible("Route passes"))
   tab.press("enter")
   expect tab.texts(css(".name")) == ["Kiosk"]
+}
+
+// A frame takes a second, so that a search is slow enough to type in.
+fn open_blocked_route() -> BrowserTab {
+  tab = open_plan(Plan { ..empty_site, obstacles: [booth("Booth", 25.0, 2.0, 4.0, 2.0)] })
+  tab.set_frame_rate(1)
+  tab
+}
+
+test "typing a route point's East stops a search, and the entry counts" {
+  set_time_limit(120s)
+  tab = open_blocked_route()
+  click_at(tab, 50.0, 0.0)
+  tab.click("Find a way through")
+  expect tab.is_visible("Stop searching")
+  tab.type("East (m)", "60")
+  expect not tab.is_visible("Stop searching")
+  wait(200s)
+  tab.press("enter")
+  expect tab.count(css(".waypoint")) == 2 and points_of(tab, ".route").last() == point(60.0, 0.0)
 }
