@@ -136,3 +136,34 @@ test "typing a route point's East stops a search, and the entry counts" {
   tab.press("enter")
   expect tab.count(css(".waypoint")) == 2 and points_of(tab, ".route").last() == point(60.0, 0.0)
 }
+
+test "every field keeps what's being typed, however long a search goes on" {
+  set_time_limit(120s)
+  (selected, field, text) = each(
+    ("Point 2", "East (m)", "-"),
+    ("Point 2", "South (m)", "0.5"),
+    ("Point 1", "Heading (°)", "91"),
+    ("Point 2", "Plan name", "Gate"),
+    ("Point 2", "Wanted clearance (m)", "0."),
+    ("Booth", "South (m)", "-"),
+  )
+
+  tab = open_blocked_route()
+  tab.click("Site")
+  tab.click(css(".entry", showing: selected))
+  tab.click("Find a way through")
+  tab.type(field, text)
+  expect becomes_true(200s, () => not tab.is_visible("Stop searching"))
+  expect tab.value(field) == text and tab.is_focused(field)
+}
+
+// On some touch screens, a button that's tapped leaves the focus where it was.
+test "an entry that was typed before a search began counts in it" {
+  set_time_limit(120s)
+  tab = open_blocked_route()
+  click_at(tab, 50.0, 0.0)
+  tab.type("East (m)", "60")
+  tab.fire_event("Find a way through", "click")
+  expect becomes_true(200s, () => tab.is_visible("Route passes"))
+  expect points_of(tab, ".route").last() == point(60.0, 0.0)
+}
