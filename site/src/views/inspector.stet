@@ -6,6 +6,7 @@ import ../rules/obstacle { Booth, Curb, Obstacle }
 import ../rules/refusal { Refusal }
 import ../rules/route { Waypoint }
 import ../state/editor
+import ../state/finder
 import ../state/work
 import ./field { Field }
 
@@ -21,8 +22,8 @@ pub view Inspector() {
   }
 }
 
-view Card(title: Str, removal: Str, children: view()) {
-  <section class="inspector" aria-label="Selection">
+view Card(title: Str, removal: Str, children: view(), ...section) {
+  <section class="inspector" aria-label="Selection" ...>
     <header>
       <strong>{title}</strong>
       <button class="ghost small" on.click={editor.remove_selection()}>
@@ -44,7 +45,8 @@ view WaypointFields(index: Size, waypoint: Waypoint) {
     })
   }
 
-  <Card title="Route point {index + 1}" removal="Remove point">
+  // A search's answer would replace this point, and take its fields away.
+  <Card title="Route point {index + 1}" removal="Remove point" on.input={finder.find_route.stop()}>
     <PlaceFields place={waypoint.place} on.move={move_to(value)}/>
     <Field label="Heading" unit="°">
       <input

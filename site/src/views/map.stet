@@ -10,6 +10,7 @@ import ../state/editor
 import ../state/finder
 import ../state/playback
 import ../state/work
+import ./field { leave_field }
 import ./grips { Grips }
 import ./ground
 import ./marks
@@ -23,6 +24,7 @@ pub view SiteMap() {
   live extent = camera.visible.high - camera.visible.low
 
   <div class="map-frame" on.mount={watch_size(element)}>
+    // A field is left before the press, since taking its entry ends any gesture.
     <svg
       id="map"
       role="application"
@@ -59,12 +61,6 @@ pub view SiteMap() {
       on.zoom={if value == 0.0 { camera.show_all() } else { camera.zoom(value) }}
     />
   </div>
-}
-
-// A finger doesn't move the focus, and a field that's removed while it has that loses its entry.
-// This has to come before the press, since taking an entry ends any gesture.
-fn leave_field() {
-  if browser.document.query_selector("input:focus") is some(field) { field.blur() }
 }
 
 fn watch_size(frame: HTMLElement) {

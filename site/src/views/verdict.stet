@@ -6,6 +6,7 @@ import ../rules/outcome { Outcome, outcome_of }
 import ../rules/run { Encounter }
 import ../state/finder
 import ../state/work
+import ./field { leave_field }
 import ./words
 
 // A heading, and the class that colors it.
@@ -44,13 +45,20 @@ pub view Verdict() {
       <button
         class="primary"
         data-tip="Moves the points between the start and the end"
-        on.click={finder.find_route()}
+        on.click={await start_search()}
       >
         <Icon name={icons.route}/>
         if @outcome == :failed { "Find a way through" } else { "Find more room" }
       </button>
     }
   </section>
+}
+
+// An entry that's under way has to be in the plan first. Its handler runs after this one yields.
+fn start_search() {
+  leave_field()
+  await sleep(0s)
+  finder.find_route()
 }
 
 fn reason() -> Text {
