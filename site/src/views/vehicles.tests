@@ -1,5 +1,5 @@
 import json
-import test_tabs { BrowserTab, css, role }
+import test_tabs { BrowserTab, css, open_tab, role }
 import ../rules/examples { booth, empty_site }
 import ../rules/plan { Plan }
 import ./steps { open_plan }
@@ -134,4 +134,38 @@ test "nor does printing, or another tab's change to the site, and a reload asks 
   tab.click("Vehicles")
   expect tab.texts(css(".vehicle small")) == ["17.2 m long, with a trailer"]
   expect tab.browser_messages().is_empty()
+}
+
+// Makes the 40 ft container a meter longer in one tab, without saving it, and opens another.
+fn open_form_and_other_tab() -> (BrowserTab, BrowserTab) {
+  (tab, other) = (open_vehicles(), open_tab("/"))
+  tab.click("Edit 40 ft container")
+  tab.type("Hitch to axle (m)", "9.6")
+  other.click("Vehicles")
+  (tab, other)
+}
+
+test "the form stays if another tab adds a vehicle, and Save replaces the one that was opened" {
+  (tab, other) = open_form_and_other_tab()
+  other.click("Add a vehicle")
+  other.click(role(:menuitem, "Rigid truck"))
+  tab.click("Save")
+  expect tab.texts(css(".vehicle div"))
+    == ["40 ft container 17.2 m long, with a trailer", "Rigid truck 9.8 m long, rigid"]
+  expect tab.count(css(".toast")) == 0
+}
+
+test "if another tab changes the vehicle that was opened, Save adds a new one and says so" {
+  (tab, other) = open_form_and_other_tab()
+  other.click("Edit 40 ft container")
+  other.type(css("#trailer label:nth-child(4) input"), "2.7")
+  other.click("Save")
+  tab.click("Save")
+  expect tab.has_text(css(".toast"), "added as a new vehicle, “40 ft container 2”.")
+  expect other.texts(css(".vehicle div")) == [
+    "40 ft container 16.2 m long, with a trailer",
+    "40 ft container 2 17.2 m long, with a trailer",
+  ]
+  other.click("Edit 40 ft container")
+  expect other.value(css("#trailer label:nth-child(4) input")) == "2.7"
 }
