@@ -1,12 +1,11 @@
 // These use the keyboard alone.
-import json
 import test_tabs { BrowserTab, css }
 import ../rules/editing
 import ../rules/examples { booth, curb, empty_site }
 import ../rules/geometry { Point, point }
 import ../rules/handles { Grip, Handle, handles_of }
 import ../rules/plan { Plan }
-import ./steps { open_plan }
+import ./steps { open_plan, saved_plan }
 
 with test_tabs
 
@@ -25,10 +24,6 @@ test "a booth can be marked without a pointer" {
 fn enter_place(tab: BrowserTab, place: Point) {
   enter(tab, "East (m)", place.x)
   enter(tab, "South (m)", place.y)
-}
-
-fn saved_plan(tab: BrowserTab) -> Plan? {
-  json.try_decode<Plan>(tab.stored(:local, "plan") else "")
 }
 
 test "an island can be marked without a pointer" {

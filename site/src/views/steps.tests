@@ -13,6 +13,10 @@ pub fn open_plan(plan: Plan) -> BrowserTab {
   tab
 }
 
+pub fn saved_plan(tab: BrowserTab) -> Plan? {
+  json.try_decode<Plan>(tab.stored(:local, "plan") else "")
+}
+
 pub fn click_at(tab: BrowserTab, x: F64, y: F64) {
   tab.point_at(map, x, y)
   tab.pointer_down()

@@ -1,8 +1,10 @@
 import json
 import test_tabs { BrowserTab, css, open_tab, role }
 import ../rules/examples { booth, empty_site }
+import ../rules/fleet
 import ../rules/plan { Plan }
-import ./steps { open_plan }
+import ../rules/vehicle { Vehicle }
+import ./steps { open_plan, saved_plan }
 
 with test_tabs
 
@@ -92,11 +94,27 @@ test "a form with a bad or missing number isn't saved, and Cancel drops it" {
   expect tab.texts(css(".vehicle small")) == ["6.1 m long, rigid"]
 }
 
-test "the form closes if another tab replaces the plan" {
+test "whatever another tab makes of the plan, Save keeps both its vehicles and what was typed" {
+  set_time_limit(120s)
+  (opened, rigid) = (fleet.forty_foot, fleet.rigid_truck)
+  (typed, unselected) =
+    (Vehicle { ..opened, name: "Mine" }, Vehicle { ..opened, is_selected: false })
+  (theirs, saved): (List<Vehicle>, List<Vehicle>) = each(
+    ([opened], [typed]),
+    ([rigid, opened], [rigid, typed]),
+    ([], [typed]),
+    ([rigid], [rigid, typed]),
+    ([unselected], [unselected, Vehicle { ..typed, paint: :teal }]),
+    ([typed], [typed, Vehicle { ..typed, name: "Mine 2", paint: :teal }]),
+  )
+
   tab = open_vehicles()
   tab.click("Edit 40 ft container")
-  tab.store(:local, "plan", json.encode(examples.turnaround))
-  expect not tab.is_visible(role(:dialog))
+  tab.type("Vehicle name", "Mine")
+  tab.store(:local, "plan", json.encode(Plan { ..examples.turnaround, vehicles: theirs }))
+  tab.click("Save")
+  expect saved_plan(tab) == Plan { ..examples.turnaround, vehicles: saved }
+  expect tab.count(css(".toast")) == saved.size - theirs.size
 }
 
 test "a click beside the form doesn't drop what has been typed" {
