@@ -56,3 +56,13 @@ pub fn add(edit vehicles: List<Vehicle>, model: Vehicle) {
   paint = Paint.all.min_by(choice => vehicles.count(it => it.paint == choice)) else model.paint
   vehicles.push(Vehicle { ..model, name, paint })
 }
+
+// Where a vehicle is now, if it's unchanged. Of two that are alike, it's the one that hasn't moved.
+pub fn position_of(vehicles: [Vehicle], wanted: Vehicle, was_at: Size) -> Size? {
+  claim if result is some(index) { vehicles.get(index) == wanted }
+  claim (result is none) == not vehicles.has(wanted)
+
+  if vehicles.get(was_at) == wanted { was_at } else { vehicles.find(wanted) }
+}
+
+expect position_of([rigid_truck, rigid_truck], rigid_truck, 1) == 1

@@ -1,6 +1,7 @@
 // The plan's vehicles, to select, add, edit and remove.
 import icons { Icon }
 import widgets/menus
+import widgets/toasts
 import ../rules/fleet
 import ../rules/vehicle { Vehicle }
 import ../state/editor
@@ -9,21 +10,17 @@ import ../state/work
 import ./vehicle_form { VehicleForm }
 import ./words
 
-var editing: Size? = none
+// A vehicle as it was when its form was opened. Another tab may change the plan in the meantime.
+data Opened { index: Size, vehicle: Vehicle }
 
-// A form that's open for one vehicle or plan mustn't be saved into another.
-task close_stale_form {
-  restart on work.plan.name, work.plan.vehicles
-
-  @editing = none
-}
+var editing: Opened? = none
 
 pub view Vehicles() {
   <section>
     <h3>"The route is checked for each one that's selected"</h3>
     <ul class="list" tabindex="-1">
       for index, vehicle in work.plan.vehicles key index {
-        <Row index={index} vehicle={vehicle} on.open={@editing = index}/>
+        <Row index={index} vehicle={vehicle} on.open={@editing = Opened { index, vehicle }}/>
       }
     </ul>
     if work.plan.vehicles.is_empty() { <p>"There are no vehicles yet."</p> }
@@ -43,13 +40,26 @@ pub view Vehicles() {
 
 // It's drawn outside the tabs, since printing changes the tab.
 pub view VehicleEditor() {
-  if @editing is some(index) and work.plan.vehicles.get(index) is some(vehicle) {
+  if @editing is some(opened) {
     <VehicleForm
-      original={vehicle}
-      on.save={change_fleet(vehicles => vehicles[index] = value)}
+      original={opened.vehicle}
+      on.save={save(opened, value)}
       on.close={@editing = none}
     />
   }
+}
+
+fn save(opened: Opened, entered: Vehicle) {
+  if fleet.position_of(work.plan.vehicles, opened.vehicle, opened.index) is some(index) {
+    return change_fleet(vehicles => vehicles[index] = entered)
+  }
+
+  change_fleet(vehicles => fleet.add(edit vehicles, entered))
+  added = work.plan.vehicles.last() else panic("a vehicle has just been added")
+  toasts.show(
+    "“{opened.vehicle.name}” was changed or removed while you were editing it, so yours has been added as a new vehicle, “{added.name}”.",
+    duration: 10s,
+  )
 }
 
 // The truck on the map may be another vehicle afterward, so it goes back to the worst moment.
