@@ -167,3 +167,11 @@ test "an entry that was typed before a search began counts in it" {
   expect becomes_true(200s, () => tab.is_visible("Route passes"))
   expect points_of(tab, ".route").last() == point(60.0, 0.0)
 }
+
+test "a booth's width or bearing that's out of range is told its range" {
+  (field, text, range) =
+    each(("Width (m)", "-1", "0.2 to 100 m"), ("Bearing (°)", "400", "0° to 360°"))
+  tab = open_selecting("Booth")
+  enter(tab, field, text)
+  expect tab.has_text(css("body"), range) and tab.is_disabled("Undo")
+}
