@@ -1,0 +1,83 @@
+import test_tabs { BrowserTab, css }
+import ../rules/examples { booth, curb, empty_site }
+import ../rules/plan { Plan }
+import ./steps { open_plan }
+
+with test_tabs
+
+const yard = Plan {
+  ..empty_site,
+  obstacles: [booth("Kiosk", 20.0, 5.0, 4.0, 2.0), curb("Wall", [(0.0, -5.0), (30.0, -5.0)])],
+}
+
+// A new field for a number fails these tests until it has a row here.
+table range_of(label: Str, place: Str) -> Str? {
+  "East (m)" or "South (m)"              | _       => "1,000 m from its middle"
+  "Heading (°)" or "Bearing (°)"         | _       => "from 0° to 360°"
+  "Length (m)" or "Width (m)"            | "Kiosk" => "from 0.2 to 100 m"
+  "Corner radius (m)"                    | _       => "from 0 to 50 m"
+  "Wanted clearance (m)"                 | _       => "from 0 to 3 m"
+  "Wheelbase (m)" or "Hitch to axle (m)" | _       => "from 1 to 20 m"
+  "Front overhang (m)" or "Rear overhang (m)" | _  => "from 0 to 8 m"
+  "Ahead of hitch (m)"                   | _       => "from 0 to 8 m"
+  "Width (m)"                            | _       => "from 1 to 8 m"
+  "Steering limit (°)"                   | _       => "from 5° to 80°"
+  "Hitch limit (°)"                      | _       => "from 5° to 120°"
+  "Hitch ahead of rear axle (m)"         | _       => "from -5 to 2 m"
+  _                                      | _       => none
+}
+
+// Every field in a part of the page whose label has a unit, with that label.
+fn number_fields(tab: BrowserTab, within: Str) -> List<(Text, Text)> {
+  var found = List<(Text, Text)>()
+  for i in 1..=tab.count(css("{within} > *")) {
+    field = css("{within} > label:nth-child({i}) input")
+    if tab.count(field) == 1 and tab.name_of(field).ends_with(")") {
+      found.push((field, tab.name_of(field)))
+    }
+  }
+
+  expect not found.is_empty()
+  found
+}
+
+test "every number on the site that's refused is told its range, and changes nothing" {
+  set_time_limit(120s)
+  place = each("Kiosk", "Wall", "Point 2")
+  tab = open_plan(yard)
+  tab.click("Site")
+  tab.click(css(".entry", showing: place))
+  if place == "Wall" { tab.type("Corner", "Corner 1") }
+  fields = number_fields(tab, ".fields.pair") + number_fields(tab, ".inspector .fields")
+  for (field, label) in fields {
+    for text in ["-2000", "2000"] {
+      tab.type(field, text)
+      tab.press("enter")
+      expect tab.has_text(css("body"), range_of(label, place) else panic("{label} has no range"))
+      tab.click("Dismiss")
+    }
+  }
+
+  expect tab.is_disabled("Undo")
+}
+
+test "so is every number in the vehicle form" {
+  set_time_limit(120s)
+  tab = open_plan(yard)
+  tab.click("Vehicles")
+  tab.click("Edit 40 ft container")
+  for (field, label) in number_fields(tab, each("#tractor", "#trailer")) {
+    before = tab.value(field)
+    for text in ["-2000", "2000"] {
+      tab.type(field, text)
+      tab.click("Save")
+      range = range_of(label, "form") else panic("{label} has no range")
+      expect tab.texts(css(".field-error")) == ["must be {range}"]
+    }
+
+    tab.type(field, before)
+  }
+
+  tab.click("Save")
+  expect tab.count(css(".vehicle-form")) == 0 and tab.is_disabled("Undo")
+}
