@@ -1,8 +1,8 @@
 // The changes that can be made to a plan on the map. Each may fail with a Refusal.
 import ./geometry { Bearing, Direction, Place, Point, point }
 import ./handles { Handle, Part }
-import ./obstacle { Booth, Obstacle, Side }
-import ./plan { Plan }
+import ./obstacle { Booth, CornerRadius, Obstacle, Side }
+import ./plan { Margin, Plan }
 import ./refusal { Refusal }
 import ./route { Waypoint }
 
@@ -10,6 +10,13 @@ import ./route { Waypoint }
 pub fn on_site(place: Point) -> Place {
   Place.of(point(place.x.round_to(2), place.y.round_to(2))) else fail Refusal.off_site
 }
+
+// These take a number that has been typed. A field that had the narrower type itself would refuse
+// one without giving its range.
+pub fn as_side(meters: F64) -> Side { Side.of(meters) else fail Refusal.bad_size }
+pub fn as_bearing(degrees: F64) -> Bearing { Bearing.of(degrees) else fail Refusal.bad_bearing }
+pub fn as_radius(meters: F64) -> CornerRadius { CornerRadius.of(meters) else fail Refusal.bad_radius }
+pub fn as_margin(meters: F64) -> Margin { Margin.of(meters) else fail Refusal.bad_margin }
 
 pub fn drag(edit plan: Plan, handle: Handle, offset: Point) {
   place = on_site(handle.place + offset)
@@ -51,7 +58,7 @@ pub fn booth_between(from: Point, to: Point, bearing: Bearing) -> Booth {
   Booth { center: on_site(from.mix(to, 0.5)), length, width, bearing }
 }
 
-fn side_of(meters: F64) -> Side { Side.of(meters.abs().round_to(2)) else fail Refusal.bad_size }
+fn side_of(meters: F64) -> Side { as_side(meters.abs().round_to(2)) }
 
 pub fn nudge(edit plan: Plan, part: Part, offset: Point) {
   match part {

@@ -1,8 +1,9 @@
 import browser
 
-// A labeled field for a measurement. Its child is the input.
+// A labeled field for a measurement. Its child is the input. A form puts any message after the
+// label, and the div keeps the two in one cell.
 pub view Field(label: Str, unit: Str = "m", children: view()) {
-  <label class="field">"{label} ({unit})" children()</label>
+  <div><label class="field">"{label} ({unit})" children()</label></div>
 }
 
 // A finger may not move the focus, and a field that's removed while it has that loses its entry.

@@ -12,7 +12,7 @@ const yard = Plan {
 
 // A new field for a number fails these tests until it has a row here.
 table range_of(label: Str, place: Str) -> Str? {
-  "East (m)" or "South (m)"              | _       => "1,000 m from its middle"
+  "East (m)" or "South (m)"              | _       => "from -1,000 to 1,000 m"
   "Heading (°)" or "Bearing (°)"         | _       => "from 0° to 360°"
   "Length (m)" or "Width (m)"            | "Kiosk" => "from 0.2 to 100 m"
   "Corner radius (m)"                    | _       => "from 0 to 50 m"
@@ -31,7 +31,7 @@ table range_of(label: Str, place: Str) -> Str? {
 fn number_fields(tab: BrowserTab, within: Str) -> List<(Text, Text)> {
   var found = List<(Text, Text)>()
   for i in 1..=tab.count(css("{within} > *")) {
-    field = css("{within} > label:nth-child({i}) input")
+    field = css("{within} > :nth-child({i}) input")
     if tab.count(field) == 1 and tab.name_of(field).ends_with(")") {
       found.push((field, tab.name_of(field)))
     }

@@ -1,6 +1,6 @@
 // The exact measurements of what's selected on the map.
 import icons { Icon }
-import ../rules/editing { on_site }
+import ../rules/editing { as_bearing, as_radius, as_side, on_site }
 import ../rules/geometry { Point, point }
 import ../rules/obstacle { Booth, Curb, Obstacle }
 import ../rules/refusal { Refusal }
@@ -45,6 +45,13 @@ view WaypointFields(index: Size, waypoint: Waypoint) {
     })
   }
 
+  fn turn_to(wanted: F64?) {
+    editor.change(plan => {
+      bearing = wanted.map(it => as_bearing(it))
+      plan.route.change(points => points[index].bearing = bearing)
+    })
+  }
+
   // A search's answer would replace this point, and take its fields away.
   <Card title="Route point {index + 1}" removal="Remove point" on.input={finder.find_route.stop()}>
     <PlaceFields place={waypoint.place} on.move={move_to(value)}/>
@@ -53,10 +60,8 @@ view WaypointFields(index: Size, waypoint: Waypoint) {
         inputmode="decimal"
         placeholder="Auto"
         data-tip="Clockwise from north. Leave it blank to let the curve choose."
-        value={waypoint.bearing}
-        on.change={editor.change(
-          plan => plan.route.change(points => points[index].bearing = value)
-        )}
+        value={waypoint.bearing.map(it => F64(it))}
+        on.change={turn_to(value)}
       />
     </Field>
     <button class="small" on.click={editor.add_point()}>"Add a point"</button>
@@ -100,22 +105,22 @@ view BoothFields(index: Size, booth: Booth) {
   <Field label="Length">
     <input
       inputmode="decimal"
-      value={booth.length}
-      on.change={change_booth(index, it => it.length = value)}
+      value={F64(booth.length)}
+      on.change={change_booth(index, it => it.length = as_side(value))}
     />
   </Field>
   <Field label="Width">
     <input
       inputmode="decimal"
-      value={booth.width}
-      on.change={change_booth(index, it => it.width = value)}
+      value={F64(booth.width)}
+      on.change={change_booth(index, it => it.width = as_side(value))}
     />
   </Field>
   <Field label="Bearing" unit="°">
     <input
       inputmode="decimal"
-      value={booth.bearing}
-      on.change={change_booth(index, it => it.bearing = value)}
+      value={F64(booth.bearing)}
+      on.change={change_booth(index, it => it.bearing = as_bearing(value))}
     />
   </Field>
 }
@@ -131,8 +136,8 @@ view CurbFields(index: Size, curb: Curb, corner: Size?) {
     <input
       inputmode="decimal"
       data-tip="A corner's arc takes at most half of each side."
-      value={curb.radius}
-      on.change={change_curb(index, it => it.radius = value)}
+      value={F64(curb.radius)}
+      on.change={change_curb(index, it => it.radius = as_radius(value))}
     />
   </Field>
   <label class="tick-box">

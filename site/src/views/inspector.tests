@@ -47,7 +47,9 @@ test "an entry that makes no sense changes nothing" {
     enter(tab, field, text)
   }
 
-  expect tab.is_visible("The site ends 1,000 m from its middle.")
+  expect tab.is_visible(
+    "The site ends 1,000 m from its middle. East and South have to be from -1,000 to 1,000 m."
+  )
   expect tab.is_disabled("Undo") and tab.value("East (m)") == "20" and tab.value("Width (m)") == "2"
 }
 

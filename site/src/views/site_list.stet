@@ -1,5 +1,6 @@
 // Lists all that's on the map, so that it can be selected and added to without a pointer.
 import icons { Icon }
+import ../rules/editing { as_margin }
 import ../rules/obstacle { Shape }
 import ../state/camera
 import ../state/editor
@@ -19,8 +20,8 @@ pub view SiteList() {
       <input
         inputmode="decimal"
         data-tip="A route with less, or with under 5 cm, still passes, but is called tight."
-        value={work.plan.margin}
-        on.change={editor.change(plan => plan.margin = value)}
+        value={F64(work.plan.margin)}
+        on.change={editor.change(plan => plan.margin = as_margin(value))}
       />
     </Field>
   </div>

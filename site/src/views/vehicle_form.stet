@@ -30,6 +30,12 @@ pub view VehicleForm(original: Vehicle, on.save: Vehicle, on.close) {
     await router.ask_before_leaving("Leave without saving this vehicle?")
   }
 
+  // Reading the fields by name is what puts its range under one that's refused.
+  fn save(tractor: Unit, steering_limit: vehicle.SteeringLimit, trailer: Trailer?) {
+    on.save(Vehicle { ..@entered, tractor, steering_limit, trailer })
+    on.close()
+  }
+
   // Unlike a Dialog, this isn't closed by a stray click outside it.
   <dialog.AlertDialog
     role="dialog"
@@ -37,19 +43,14 @@ pub view VehicleForm(original: Vehicle, on.save: Vehicle, on.close) {
     aria-label="Vehicle dimensions"
     on.close={on.close()}
   >
-    <form
-      on.submit={
-        on.save(@entered)
-        on.close()
-      }
-    >
+    <form on.submit={save(form)}>
       <label class="field">"Vehicle name" <input value={edit @name}/></label>
       <Diagram shown={@entered}/>
       <strong>"Truck"</strong>
       <div class="fields" role="group" aria-label="Truck" id="tractor">
-        <UnitFields unit={edit @tractor} wheelbase="Wheelbase" ahead="Front overhang"/>
+        <UnitFields name="tractor" unit={edit @tractor} wheelbase="Wheelbase" ahead="Front overhang"/>
         <Field label="Steering limit" unit="°">
-          <input required inputmode="decimal" value={edit @steering_limit}/>
+          <input required inputmode="decimal" name="steering_limit" value={edit @steering_limit}/>
         </Field>
       </div>
       <label>
@@ -65,29 +66,30 @@ pub view VehicleForm(original: Vehicle, on.save: Vehicle, on.close) {
   </dialog.AlertDialog>
 }
 
-view UnitFields(edit unit: Unit, wheelbase: Str, ahead: Str) {
+view UnitFields(name: Literal, edit unit: Unit, wheelbase: Str, ahead: Str) {
   <Field label={wheelbase}>
-    <input required inputmode="decimal" value={edit @unit.wheelbase}/>
+    <input required inputmode="decimal" name="{name}.wheelbase" value={edit @unit.wheelbase}/>
   </Field>
   <Field label={ahead}>
-    <input required inputmode="decimal" value={edit @unit.front_overhang}/>
+    <input required inputmode="decimal" name="{name}.front_overhang" value={edit @unit.front_overhang}/>
   </Field>
   <Field label="Rear overhang">
-    <input required inputmode="decimal" value={edit @unit.rear_overhang}/>
+    <input required inputmode="decimal" name="{name}.rear_overhang" value={edit @unit.rear_overhang}/>
   </Field>
-  <Field label="Width"><input required inputmode="decimal" value={edit @unit.width}/></Field>
+  <Field label="Width"><input required inputmode="decimal" name="{name}.width" value={edit @unit.width}/></Field>
 }
 
 view TrailerFields(edit trailer: Trailer) {
   <div class="fields" role="group" aria-label="Trailer's dimensions" id="trailer">
-    <UnitFields unit={edit @trailer.unit} wheelbase="Hitch to axle" ahead="Ahead of hitch"/>
+    <UnitFields name="trailer.unit" unit={edit @trailer.unit} wheelbase="Hitch to axle" ahead="Ahead of hitch"/>
     <Field label="Hitch limit" unit="°">
-      <input required inputmode="decimal" value={edit @trailer.hitch_limit}/>
+      <input required inputmode="decimal" name="trailer.hitch_limit" value={edit @trailer.hitch_limit}/>
     </Field>
     <Field label="Hitch ahead of rear axle">
       <input
         required
         data-tip="Make it negative for a hitch behind the truck's rear axle."
+        name="trailer.hitch_offset"
         value={edit @trailer.hitch_offset}
       />
     </Field>

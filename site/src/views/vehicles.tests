@@ -44,7 +44,7 @@ test "each dimension goes where its label says" {
     tab.type(field, text)
   }
 
-  tab.type(css("#trailer label:nth-child(4) input"), "2.7")
+  tab.type(css("#trailer > :nth-child(4) input"), "2.7")
 
   expect tab.texts(css("figure text")) == ["0.9", "4", "1.5", "2.9", "9", "1.1"]
   expect tab.texts(css("figcaption"))
@@ -176,7 +176,7 @@ test "the form stays if another tab adds a vehicle, and Save replaces the one th
 test "if another tab changes the vehicle that was opened, Save adds a new one and says so" {
   (tab, other) = open_form_and_other_tab()
   other.click("Edit 40 ft container")
-  other.type(css("#trailer label:nth-child(4) input"), "2.7")
+  other.type(css("#trailer > :nth-child(4) input"), "2.7")
   other.click("Save")
   tab.click("Save")
   expect tab.has_text(css(".toast"), "added as a new vehicle, “40 ft container 2”.")
@@ -185,5 +185,5 @@ test "if another tab changes the vehicle that was opened, Save adds a new one an
     "40 ft container 2 17.2 m long, with a trailer",
   ]
   other.click("Edit 40 ft container")
-  expect other.value(css("#trailer label:nth-child(4) input")) == "2.7"
+  expect other.value(css("#trailer > :nth-child(4) input")) == "2.7"
 }
