@@ -16,7 +16,7 @@ It opens on a gate at Tema, where a 40 ft container clips the inspection booth. 
 - **Without a pointer,** use the Site tab to select anything, or to add a curb or a booth in the middle of the map. A selected point or corner has a button to add another.
 - **Enter dimensions** under Vehicles, and select those that the route has to suit. The form stays open whatever another tab does. If that has changed, ticked, unticked or removed the vehicle, Save adds yours as a new one, and says so.
 - **Read** the collisions, the steering and hitch limits, the tightest clearance, the cut-in and the swept area under Results. Choose a line to put the truck there, or press Drive.
-- **Keep** your work. It's saved in the browser, with Undo, and can be downloaded, opened and printed. The last 20 plans that you've opened something over are under Examples, newest first.
+- **Keep** your work. It's saved in the browser, with Undo, and can be downloaded, opened and printed. A printout has a scale bar, the wanted clearance, and each selected vehicle's dimensions and limits. The last 20 plans that you've opened something over are under Examples, newest first.
 
 ## Questions that the brief leaves open
 

@@ -14,13 +14,4 @@
   .curb { stroke: #8a929c }
 }
 
-.scale-bar {
-  position: absolute;
-  bottom: 1rem;
-  left: 1rem;
-  border-bottom: 2px solid;
-  color: var(--chalk);
-  font-size: 0.75rem;
-  white-space: nowrap;
-  pointer-events: none;
-}
+.scale-bar { fill: var(--chalk); font-size: 12px; pointer-events: none }

@@ -1,4 +1,5 @@
 // Draws the site itself: its grid, its curbs and its booths.
+import ../rules/geometry { point }
 import ../rules/obstacle { Obstacle, Outline }
 import ../state/camera
 import ../state/editor
@@ -18,10 +19,14 @@ pub view Grid() {
   <rect x={low.x} y={low.y} width={high.x - low.x} height={high.y - low.y} fill="url(#grid)"/>
 }
 
+// It's part of the map's own drawing, so it stays true when a printer scales that to its paper.
 pub view ScaleBar() {
-  <div class="scale-bar" style.width="{@grid_spacing / camera.pixel}px">
-    "{@grid_spacing.to_fixed(if @grid_spacing < 1.0 { 1 } else { 0 })} m"
-  </div>
+  corner = point(camera.visible.low.x, camera.visible.high.y) + point(16.0, -18.0) * camera.pixel
+
+  <g class="scale-bar" transform={paths.pinned(corner, camera.pixel)}>
+    <rect width={@grid_spacing / camera.pixel} height="2"/>
+    <text y="-5">"{@grid_spacing.to_fixed(if @grid_spacing < 1.0 { 1 } else { 0 })} m"</text>
+  </g>
 }
 
 // Curbs and booths are separate layers, so that a booth shows on top of an island.

@@ -53,8 +53,8 @@ pub view SiteMap() {
       <Names/>
       <marks.Contacts/>
       if drawing.tool == :select { <Grips/> } else { <Sketch/> }
+      <ground.ScaleBar/>
     </svg>
-    <ground.ScaleBar/>
     <buttons.Buttons
       can_zoom_in={camera.can_zoom_in}
       can_zoom_out={true}

@@ -1,6 +1,7 @@
 // The panel beside the map. The verdict stays in sight whichever tab is open.
 import widgets/tabs
 import ./inspector { Inspector }
+import ./printout { Printout }
 import ./results { Results }
 import ./site_list { SiteList }
 import ./vehicles { VehicleEditor, Vehicles }
@@ -40,6 +41,7 @@ pub view Panel() {
         :site => <SiteList/>
       }
     </tabs.Panel>
+    <Printout/>
     <Inspector/>
     <VehicleEditor/>
   </aside>
