@@ -12,7 +12,7 @@ Drag a truck's route through a gate, and see the ground that its trailer sweeps,
 It opens on a gate at Tema, where a 40 ft container clips the inspection booth. The example sites are made up, and the vehicles' dimensions are only typical.
 
 - **Steer** by dragging the white line or its points. That's where the middle of the front axle goes. **Find a way through** moves the points for you, though it may miss a route that exists. It stops if you change the plan, or type in a route point's field.
-- **Mark** curbs, islands and booths with the tools above the map. Select one to type its measurements. A number that's out of range is refused, and told its range. Taking up another tool finishes a half-drawn line, and Escape drops it.
+- **Mark** curbs, islands and booths with the tools above the map. Select one to type its measurements. A number that's out of range is refused, and told its range. Taking up another tool finishes a half-drawn line, and Escape drops it. A name that's outside its obstacle is tied to it by a line.
 - **Without a pointer,** use the Site tab to select anything, or to add a curb or a booth in the middle of the map. A selected point or corner has a button to add another.
 - **Enter dimensions** under Vehicles, and select those that the route has to suit. The form stays open whatever another tab does. If that has changed, ticked, unticked or removed the vehicle, Save adds yours as a new one, and says so.
 - **Read** the collisions, the steering and hitch limits, the tightest clearance, the cut-in and the swept area under Results. Choose a line to put the truck there, or press Drive.

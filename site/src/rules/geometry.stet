@@ -80,6 +80,12 @@ pub fn Bounds.has(self, place: Point) -> Bool {
   @low.x <= place.x <= @high.x and @low.y <= place.y <= @high.y
 }
 
+pub fn Bounds.middle(self) -> Point { @low.mix(@high, 0.5) }
+
+pub fn Bounds.overlaps(self, other: Bounds) -> Bool {
+  @low.x < other.high.x and other.low.x < @high.x and @low.y < other.high.y and other.low.y < @high.y
+}
+
 // The turn from one vector to another, from -180 to 180.
 pub fn degrees_between(from: Point, to: Point) -> F64 {
   from.cross(to).atan2(from.dot(to)).to_degrees()

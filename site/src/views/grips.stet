@@ -1,9 +1,12 @@
 // Draws the handles that can be dragged.
-import ../rules/geometry { Point }
+import ../rules/geometry { Bounds, Direction, Point, point }
 import ../rules/handles { Grip }
+import ../rules/obstacle { Outline }
+import ../rules/run { gap_at }
 import ../state/camera
 import ../state/editor
 import ../state/work
+import ./lettering { beside, size_of }
 import ./paths
 
 pub view Grips() {
@@ -30,10 +33,41 @@ pub view Grips() {
 view Waypoint(index: Size) {
   <circle class="waypoint" r="6.5"/>
   if index == 0 {
-    <text y="-19">"Start"</text>
+    <EndName text="Start" index={index} heading={work.report.curve.start_heading}/>
   } else if index == work.plan.route.waypoints.size - 1 {
-    <text y="-19">"End"</text>
+    <EndName text="End" index={index} heading={work.report.curve.end_heading}/>
   }
+}
+
+view EndName(text: Str, index: Size, heading: Direction) {
+  place = work.plan.route.waypoints[index].place
+  offset = (room_for(text, place, heading).middle() - place) / camera.pixel
+
+  <text x={offset.x} y={offset.y}>{text}</text>
+}
+
+// The nearest spot to either side of the route that's clear, or else the nearest of all. The upper
+// side comes first.
+fn room_for(text: Str, place: Point, heading: Direction) -> Bounds {
+  side = if heading.right().y > 0.0 { -heading.right() } else { heading.right() }
+  widest = work.report.runs.map(it => it.vehicle.tractor.width).max() else 0.0
+  gap = max(widest / 2.0 + 5.0 * camera.pixel, 12.0 * camera.pixel)
+
+  // These words are bold, and need some air.
+  size = size_of(text, camera.pixel) + point(10.0, 2.0) * camera.pixel
+  spots = [1.0, 1.5, 2.0, 3.0, 5.0].flat_map(times => {
+    [side, -side].map(away => beside(place, away, times * gap, size))
+  })
+
+  spots.first_where(it => is_clear(it)) else spots[0]
+}
+
+// Neither the line nor any vehicle passes over it.
+fn is_clear(box: Bounds) -> Bool {
+  Bounds { low, high } = box
+  outline = Outline([low, point(high.x, low.y), high, point(low.x, high.y)], true)
+  not work.report.curve.stations.any(it => box.has(it.place))
+    and work.report.runs.all(run => run.poses.all(pose => gap_at(pose, outline) > 0))
 }
 
 fn pivot_of(grip: Grip) -> Point? {

@@ -41,9 +41,9 @@ test "each selected vehicle's sweep runs from its tail at the start to its nose 
 
 test "names that would overlap wait for the map to be zoomed in" {
   tab = open_tab("/")
-  expect tab.texts(css(".name")).has("West island")
-  tab.click("Zoom out")
-  expect tab.texts(css(".name"))[..2] == ["Inspection booth", "East island"]
+  expect tab.texts(css(".name")).has("East island")
+  for _ in 0..2 { tab.click("Zoom out") }
+  expect tab.texts(css(".name"))[..3] == ["Inspection booth", "West island", "Harbour Road curb"]
 }
 
 test "choosing a collision that's off the map brings it into view" {

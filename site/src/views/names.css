@@ -1,11 +1,13 @@
+.names { pointer-events: none }
+.tie { stroke: var(--chalk); stroke-width: 1.5px; vector-effect: non-scaling-stroke }
+circle { fill: var(--chalk); stroke: var(--asphalt); stroke-width: 1px }
+
 .name {
-  pointer-events: none;
   fill: var(--chalk);
   stroke: var(--asphalt);
   stroke-width: 3px;
   stroke-opacity: 0.55;
   paint-order: stroke;
   font-size: 12px;
-  text-anchor: middle;
   dominant-baseline: central;
 }

@@ -1,55 +1,94 @@
 // Writes the obstacles' names on the map.
-import ../rules/geometry { Point, distance, point }
+import ../rules/geometry { Bounds, Direction, Point, distance, east, point }
 import ../rules/obstacle { Outline }
 import ../state/camera
 import ../state/work
+import ./lettering { beside, centered, size_of }
 import ./paths
 
-// About how many pixels one letter takes.
-const letter = point(6.0, 14.0)
-
-data Label { text: Text, center: Point, size: Point }
+// A name that's outside its obstacle has a `tie`, which is the place there that it points to.
+data Label { text: Text, box: Bounds, tie: Point? = none }
 
 pub view Names() {
-  for index, label in readable_labels() key index {
-    <text class="name" transform={paths.pinned(label.center, camera.pixel)}>{label.text}</text>
+  <g class="names">
+    for index, label in readable_labels() key index { <Name label={label}/> }
+  </g>
+}
+
+view Name(label: Label) {
+  (box, middle) = (label.box, label.box.middle())
+
+  // The box's width is a guess, so the text is set against the side that a tie leaves from.
+  (x, anchor): (F64, Literal) = match label.tie {
+    some(tie) if tie.x > box.high.x => (box.high.x - 3.0 * camera.pixel, "end")
+    some(tie) if tie.x < box.low.x => (box.low.x + 3.0 * camera.pixel, "start")
+    else => (middle.x, "middle")
   }
+
+  <g>
+    if label.tie is some(tie) {
+      <path class="tie" d={paths.line([tie.max(box.low).min(box.high), tie])}/>
+      <circle r="3" transform={paths.pinned(tie, camera.pixel)}/>
+    }
+    <text
+      class="name"
+      text-anchor={anchor}
+      transform={paths.pinned(point(x, middle.y), camera.pixel)}
+    >
+      {label.text}
+    </text>
+  </g>
 }
 
 // A name that would run into an earlier one is left out until the map is zoomed in.
 fn readable_labels() -> List<Label> {
   var labels = List<Label>()
   for index, obstacle in work.plan.obstacles {
-    label = Label(obstacle.name, work.report.outlines[index], camera.pixel)
-    if not labels.any(other => other.overlaps(label)) { labels.push(label) }
+    choices = labels_for(obstacle.name, work.report.outlines[index], camera.pixel)
+    label = choices.first_where(it => not labels.any(other => other.box.overlaps(it.box)))
+    labels.push(label else continue)
   }
 
   labels
 }
 
-// A line's name goes on the side away from the route. Any other goes inside if there's room, or
-// else to the left.
-fn Label.new(text: Str, outline: Outline, pixel: F64) -> Label {
-  size = point(F64(text.char_count()) * letter.x, letter.y) * pixel
-  (low, high) = (outline.bounds.low, outline.bounds.high)
-  center = if not outline.is_solid {
-    middle = outline.points[0].mix(outline.points[1], 0.5)
-    middle + point(0.0, if is_north_of_route(middle) { -size.y } else { size.y })
-  } else if high.x - low.x > size.x {
-    low.mix(high, 0.5)
-  } else {
-    point(low.x - size.x / 2.0 - 9.0 * pixel, low.mix(high, 0.5).y)
+// A name goes inside if there's room, in the middle or a little above or below it. Otherwise it
+// goes to the left, or beside the first side if the middle isn't the obstacle's own.
+fn labels_for(text: Str, outline: Outline, pixel: F64) -> List<Label> {
+  (size, middle, gap) = (size_of(text, pixel), outline.bounds.middle(), 14.0 * pixel)
+  rows = [0.0, -1.5, 1.5].map(lines => centered(middle + point(0.0, lines * size.y), size))
+  inside = rows.filter(box => is_own_ground(box, outline))
+  if not inside.is_empty() { return inside.map(box => Label { text, box }) }
+
+  if is_own_ground(Bounds { low: middle, high: middle }, outline) {
+    left = point(outline.bounds.low.x, middle.y)
+    return [Label { text, box: beside(left, point(-1.0, 0.0), gap, size), tie: middle }]
   }
 
-  Label { text, center, size }
+  (start, end) = (outline.points[0], outline.points[1])
+  tie = start.mix(end, 0.5)
+  across = (Direction.along(end - start) else east).right()
+  [Label { text, box: beside(tie, away_from_route(tie, across), gap, size), tie }]
 }
 
-fn is_north_of_route(place: Point) -> Bool {
+// The box lies along the inside of the outline, and on nothing smaller that stands there.
+fn is_own_ground(box: Bounds, outline: Outline) -> Bool {
+  is_inside = [0.0, 0.25, 0.5, 0.75, 1.0].all(share => {
+    outline.encloses(point(box.low.mix(box.high, share).x, box.middle().y))
+  })
+
+  is_inside and not work.report.outlines.any(other => {
+    other.is_solid and other.bounds.overlaps(box) and span_of(other) < span_of(outline)
+  })
+}
+
+fn span_of(outline: Outline) -> F64 { distance(outline.bounds.low, outline.bounds.high) }
+
+fn away_from_route(place: Point, across: Point) -> Point {
   nearest = work.report.curve.stations.min_by(it => distance(it.place, place))
-  nearest is some(station) and place.y < station.place.y
-}
-
-fn Label.overlaps(self, other: Label) -> Bool {
-  apart = (@center - other.center).abs() - (@size + other.size) / 2.0
-  apart.x < 0.0 and apart.y < 0.0
+  if nearest is some(station) and across.dot(place - station.place) < 0.0 {
+    -across
+  } else {
+    across
+  }
 }

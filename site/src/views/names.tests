@@ -55,7 +55,7 @@ const awkward_site = Plan {
   ],
 }
 
-test "every name is on its own obstacle alone, or is tied to it" {
+test "every name is on its own obstacle and no smaller one, or is tied to it" {
   set_time_limit(120s)
   plan = each(examples.tema_gate, examples.turnaround, examples.chicane, awkward_site)
   outlines = plan.obstacles.map(it => it.outline())
@@ -67,12 +67,12 @@ test "every name is on its own obstacle alone, or is tied to it" {
     expect width == 390 or names.size == plan.obstacles.size
     for i, box in ground_under(tab, ".name") {
       own = plan.obstacles.find_where(it => it.name == names[i]) else panic("a stray name")
-      middle = box.low.mix(box.high, 0.5)
       tie = ".names > :nth-child({i + 1}) .tie"
       if tab.count(css(tie)) == 0 {
         for share in [0.1, 0.5, 0.9] {
-          place = point(box.low.mix(box.high, share).x, middle.y)
-          expect outlines[own].encloses(place) and outlines.count(it => it.encloses(place)) == 1
+          place = point(box.low.mix(box.high, share).x, box.middle().y)
+          under = outlines.filter(it => it.encloses(place))
+          expect under.min_by(it => distance(it.bounds.low, it.bounds.high)) == outlines[own]
         }
       } else {
         [from, to] = points_of(tab, tie) else panic("a tie has two ends")
