@@ -18,16 +18,20 @@ It opens on a gate at Tema, where a 40 ft container clips the inspection booth. 
 - **Read** the collisions, the steering and hitch limits, the tightest clearance, the cut-in and the swept area under Results. Choose a line to put the truck there, or press Drive.
 - **Keep** your work. It's saved in the browser, with Undo, and can be downloaded, opened and printed. A printout has a scale bar, the wanted clearance, and each selected vehicle's dimensions and limits. The last 20 plans that you've opened something over are under Examples, newest first.
 
-## Questions that the brief leaves open
+## Settled questions
 
-- *Should a touch between two checked steps fail?* Not here, since the brief says "at each checked step". Near full lock, a built-in vehicle's corner passes 4 cm outside where it's checked, so a route can pass with a few centimeters to spare and still clip a booth's corner. So any pass with under 5 cm is called tight.
+The brief leaves these open, and the owner has settled them.
+
+- *Should a touch between two checked steps fail?* No. The verdict rests on the checked steps, as the brief says. Near full lock, a built-in vehicle's corner passes 4 cm outside where it's checked, so a route can pass with a few centimeters to spare and still clip a booth's corner. So any pass with under 5 cm is called tight.
 - *Should a route fail if it ends before the trailer is through?* No, since it may rightly end at a barrier. But if it passes, each selected vehicle is driven on from its end, in 10 cm steps, and the first touch makes the verdict an amber "stops short", which wins over "tight". The page looks only straight ahead, on the curve's last heading, and only for that vehicle's own length. All else covers just the drawn route.
-- *Should a trailer that touches its own cab fail?* Only if it's past its hitch limit, since a cab's length isn't entered.
-- *May an overhang swing over a low curb?* Not here. Any touch of any obstacle is a collision.
+- *Should a trailer that touches its own cab fail?* Only if it's past its hitch limit. That limit is all that keeps a trailer off its cab.
+- *May an overhang swing over a low curb?* No. Any touch of any obstacle is a collision.
 - *Does a route pass if it clears everything but exceeds a limit?* No. Nor does one with no vehicle selected.
 - *Is a near miss a failure?* No. Under the wanted clearance, which starts at 0.3 m, or under 5 cm whatever is wanted, it passes and is called tight. Under half a millimeter, it counts as a touch.
 - *Is an island solid where it overlaps itself?* Yes, just as the map fills it.
 - *What's travel order across vehicles?* How far the front axle has gone at the first contact. Ties go by the order of the vehicles, and then of the obstacles.
+- *What's the cut-in measured to?* The last one and a half vehicle lengths of the front axle's line.
+- *Do the limits stand?* Yes: a route of 500 m, gaps of up to 5 m, a drag's speed, the 15 mm drift and the minute that a crash can lose. They're under "What it takes for granted".
 
 ## The rules, and what's proved
 
@@ -47,14 +51,15 @@ These are proved in site/src/rules, with rounding taken into account, for every 
 
 **Find a way through only offers a route that passes.** That holds because its answer is checked on every call (search.stet).
 
-These are only tested. The first four use generated sites or routes as well as worked examples, and the generated vehicles reach the ends of every range in the form.
+These are only tested. The first five use generated sites or routes as well as worked examples, and the generated vehicles reach the ends of every range in the form.
 
 - The outlines of turned booths, rounded curbs, and islands with notches or overlaps, by comparing their gaps with a slow model's.
 - The angles and the path of the last axle, against a slow model and the formulas for a steady turn and for a tractrix.
+- That a vehicle which drives on goes where a slow model's does, by the posts that each would touch.
 - That the curve visits each point, sets off on its first heading and arrives on its last.
 - That the swept outline has the ground that a body covers at any step, and no ground that none passes over. That's compared along lines 44 cm apart, to 0.01 mm for the first and 2 mm for the second. The rougher outline that's shown during a drag isn't compared.
 - The cut-in and the swept area, on straight runs and circles.
-- All that the page draws and does, including interrupted drags and entries, using the keyboard alone, bad entries, damaged files and a second tab.
+- All that the page draws and does, including interrupted drags and entries, using the keyboard alone, bad entries, damaged files, a second tab, the printout and where names go. That includes which heading and color the verdict gets for each outcome.
 
 ## What it takes for granted
 
@@ -73,5 +78,6 @@ In site/src, rules/ has plain functions and the claims, rules/proofs/ has the lo
 The page uses Stet's look, icons, data_table, gestures, undo, uploads, dialog, menus, shortcuts, tabs, toasts and tooltips. It leaves these:
 
 - **zoomable,** apart from its buttons. It's for a picture with edges, and the map shares its drags with what's on it, so it uses gestures, as that guide suggests.
+- **data_table,** for the printout's dimensions. A truck and a trailer have different figures, and paper can't be sorted, so they're labeled lists.
 - **panes.** The panel's contents have one good width, and it has to go under the map on a phone and on paper.
 - **combobox's MultiSelect.** There are few vehicles, and each needs its own Edit and Remove, so they're a list with checkboxes.
