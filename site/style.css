@@ -84,6 +84,8 @@
   :root { --asphalt: white; --verge: #e1ece3; --roof: #d3d8de; --chalk: #15181d }
   .app { print-color-adjust: exact }
   .panel [role="tablist"], .toasts { display: none }
+  .panel-body { overflow: visible }
+  .panel-body section { break-inside: avoid }
 
   /* A heading's arrow for sorting would push it out of line with its figures. */
   .comparison th svg { display: none }
