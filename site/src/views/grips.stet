@@ -46,8 +46,8 @@ view EndName(text: Str, index: Size, heading: Direction) {
   <text x={offset.x} y={offset.y}>{text}</text>
 }
 
-// The nearest spot to either side of the route that's clear, or else the nearest of all. The upper
-// side comes first.
+// The nearest spot that's clear, on the route's upper side, ahead or on its lower side. One that's on
+// a booth comes last, since it would read as the booth's name.
 fn room_for(text: Str, place: Point, heading: Direction) -> Bounds {
   side = if heading.right().y > 0.0 { -heading.right() } else { heading.right() }
   widest = work.report.runs.map(it => it.vehicle.tractor.width).max() else 0.0
@@ -56,10 +56,18 @@ fn room_for(text: Str, place: Point, heading: Direction) -> Bounds {
   // These words are bold, and need some air.
   size = size_of(text, camera.pixel) + point(10.0, 2.0) * camera.pixel
   spots = [1.0, 1.5, 2.0, 3.0, 5.0].flat_map(times => {
-    [side, -side].map(away => beside(place, away, times * gap, size))
+    [side, heading.ahead(), -side].map(away => beside(place, away, times * gap, size))
   })
 
-  spots.first_where(it => is_clear(it)) else spots[0]
+  spots.sorted_by(it => is_on_booth(it)).first_where(it => is_clear(it)) else spots[0]
+}
+
+fn is_on_booth(box: Bounds) -> Bool {
+  for index, obstacle in work.plan.obstacles {
+    if obstacle.shape is :booth(_) and work.report.outlines[index].bounds.overlaps(box) { return true }
+  }
+
+  false
 }
 
 // Neither the line nor any vehicle passes over it.

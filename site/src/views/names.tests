@@ -105,3 +105,11 @@ test "Start and End are off the line and every vehicle, whichever way the route 
     tab.click("Zoom out")
   }
 }
+
+test "End isn't written on a booth that's beside it" {
+  var plan = copy examples.tema_gate
+  plan.route.change(points => points.truncate(3))
+  tab = open_plan(plan)
+  end = tab.bounding_box(css(".grip text", text: "End"))
+  expect not tab.bounding_boxes(css(".booth")).any(it => it.overlaps(end))
+}
