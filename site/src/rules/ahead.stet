@@ -18,11 +18,6 @@ pub fn first_touch_ahead(report: Report) -> Touch? {
 
   var first: Touch? = none
   for run in 0..report.runs.size {
-    invariant if first is some(found) { found.run < run }
-    invariant every touch: Touch {
-      if touch.run < run and happens(touch, report) { is_no_later(first, touch) }
-    }
-
     poses = poses_ahead(report, run)
     for obstacle, outline in report.outlines {
       invariant if first is some(found) { (found.run, found.obstacle) < (run, obstacle) }

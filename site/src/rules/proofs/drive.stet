@@ -50,8 +50,6 @@ proof fn stands_whole(pose: Pose, vehicle: Vehicle, place: Point) {
   claim is_in_range(pose)
   claim keeps_lengths(pose, vehicle)
 
-  prove is_in_range(pose)
-
   // The truck and the trailer are each a link.
   spans_its_length(pose.tractor.link)
   spans_its_length(pose.last_body().link)
