@@ -15,7 +15,11 @@ pub fn on_site(place: Point) -> Place {
 // one without giving its range.
 pub fn as_side(meters: F64) -> Side { Side.of(meters) else fail Refusal.bad_size }
 pub fn as_bearing(degrees: F64) -> Bearing { Bearing.of(degrees) else fail Refusal.bad_bearing }
-pub fn as_radius(meters: F64) -> CornerRadius { CornerRadius.of(meters) else fail Refusal.bad_radius }
+
+pub fn as_radius(meters: F64) -> CornerRadius {
+  CornerRadius.of(meters) else fail Refusal.bad_radius
+}
+
 pub fn as_margin(meters: F64) -> Margin { Margin.of(meters) else fail Refusal.bad_margin }
 
 pub fn drag(edit plan: Plan, handle: Handle, offset: Point) {

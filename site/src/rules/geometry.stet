@@ -83,7 +83,10 @@ pub fn Bounds.has(self, place: Point) -> Bool {
 pub fn Bounds.middle(self) -> Point { @low.mix(@high, 0.5) }
 
 pub fn Bounds.overlaps(self, other: Bounds) -> Bool {
-  @low.x < other.high.x and other.low.x < @high.x and @low.y < other.high.y and other.low.y < @high.y
+  @low.x < other.high.x
+    and other.low.x < @high.x
+    and @low.y < other.high.y
+    and other.low.y < @high.y
 }
 
 // The turn from one vector to another, from -180 to 180.

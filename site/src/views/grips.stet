@@ -46,8 +46,8 @@ view EndName(text: Str, index: Size, heading: Direction) {
   <text x={offset.x} y={offset.y}>{text}</text>
 }
 
-// The nearest spot that's clear, on the route's upper side, ahead or on its lower side. One that's on
-// a booth comes last, since it would read as the booth's name.
+// The nearest spot that's clear, on the route's upper side, ahead or on its lower side. One that's
+// on a booth comes last, since it would read as the booth's name.
 fn room_for(text: Str, place: Point, heading: Direction) -> Bounds {
   side = if heading.right().y > 0.0 { -heading.right() } else { heading.right() }
   widest = work.report.runs.map(it => it.vehicle.tractor.width).max() else 0.0
@@ -64,7 +64,9 @@ fn room_for(text: Str, place: Point, heading: Direction) -> Bounds {
 
 fn is_on_booth(box: Bounds) -> Bool {
   for index, obstacle in work.plan.obstacles {
-    if obstacle.shape is :booth(_) and work.report.outlines[index].bounds.overlaps(box) { return true }
+    if obstacle.shape is :booth(_) and work.report.outlines[index].bounds.overlaps(box) {
+      return true
+    }
   }
 
   false

@@ -43,12 +43,18 @@ pub view VehicleForm(original: Vehicle, on.save: Vehicle, on.close) {
     aria-label="Vehicle dimensions"
     on.close={on.close()}
   >
+    // allow(unchecked-edit): on.save only replaces a vehicle that is still just like `original`.
     <form on.submit={save(form)}>
       <label class="field">"Vehicle name" <input value={edit @name}/></label>
       <Diagram shown={@entered}/>
       <strong>"Truck"</strong>
       <div class="fields" role="group" aria-label="Truck" id="tractor">
-        <UnitFields name="tractor" unit={edit @tractor} wheelbase="Wheelbase" ahead="Front overhang"/>
+        <UnitFields
+          name="tractor"
+          unit={edit @tractor}
+          wheelbase="Wheelbase"
+          ahead="Front overhang"
+        />
         <Field label="Steering limit" unit="°">
           <input required inputmode="decimal" name="steering_limit" value={edit @steering_limit}/>
         </Field>
@@ -71,19 +77,41 @@ view UnitFields(name: Literal, edit unit: Unit, wheelbase: Str, ahead: Str) {
     <input required inputmode="decimal" name="{name}.wheelbase" value={edit @unit.wheelbase}/>
   </Field>
   <Field label={ahead}>
-    <input required inputmode="decimal" name="{name}.front_overhang" value={edit @unit.front_overhang}/>
+    <input
+      required
+      inputmode="decimal"
+      name="{name}.front_overhang"
+      value={edit @unit.front_overhang}
+    />
   </Field>
   <Field label="Rear overhang">
-    <input required inputmode="decimal" name="{name}.rear_overhang" value={edit @unit.rear_overhang}/>
+    <input
+      required
+      inputmode="decimal"
+      name="{name}.rear_overhang"
+      value={edit @unit.rear_overhang}
+    />
   </Field>
-  <Field label="Width"><input required inputmode="decimal" name="{name}.width" value={edit @unit.width}/></Field>
+  <Field label="Width">
+    <input required inputmode="decimal" name="{name}.width" value={edit @unit.width}/>
+  </Field>
 }
 
 view TrailerFields(edit trailer: Trailer) {
   <div class="fields" role="group" aria-label="Trailer's dimensions" id="trailer">
-    <UnitFields name="trailer.unit" unit={edit @trailer.unit} wheelbase="Hitch to axle" ahead="Ahead of hitch"/>
+    <UnitFields
+      name="trailer.unit"
+      unit={edit @trailer.unit}
+      wheelbase="Hitch to axle"
+      ahead="Ahead of hitch"
+    />
     <Field label="Hitch limit" unit="°">
-      <input required inputmode="decimal" name="trailer.hitch_limit" value={edit @trailer.hitch_limit}/>
+      <input
+        required
+        inputmode="decimal"
+        name="trailer.hitch_limit"
+        value={edit @trailer.hitch_limit}
+      />
     </Field>
     <Field label="Hitch ahead of rear axle">
       <input
