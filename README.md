@@ -38,8 +38,8 @@ The brief leaves these open, and the owner has settled them.
 These are proved in site/src/rules, with rounding taken into account, for every call that returns.
 
 - **A route passes just when** at least one vehicle is selected, and at each checked step, every selected vehicle's truck and trailer have a gap to every obstacle and are within their limits (report.stet). Measuring the hitch's angle is only tested.
-- **A pass is tight just when** a gap at a checked step is under the wanted clearance or under 5 cm, measured to the millimeter. So it's never green with less (outcome.stet).
-- **A pass stops short just when** a selected vehicle would touch an obstacle at a step of driving straight on, so it's never green then (outcome.stet). The touch that's given is the first, and ties go by vehicle and then by obstacle (ahead.stet). The steps are 10 cm long, apart from the last, which ends at the vehicle's length (drive.stet). That length, and that the heading is the curve's last, are only tested.
+- **A pass is tight just when** a gap at a checked step is under the wanted clearance or under 5 cm, measured to the millimeter. So it's never green with less (outcome.stet). Turning the wanted clearance into millimeters is only tested.
+- **A pass stops short just when** a selected vehicle would touch an obstacle at a step of driving straight on, so it's never green then (outcome.stet). The touch that's given is the first, and ties go by vehicle and then by obstacle (ahead.stet). The steps are 10 cm long, apart from the last, which ends at the vehicle's length (drive.stet). That length, and that the steps lie along the curve's last heading, are only tested.
 - **The checked steps are at most 10 cm apart,** give or take 0.1 mm, from the route's first point to its last (curve.stet). The curve's shape in between is only tested.
 - **A gap is the true distance, to within a millimeter,** from any part of a body, overhangs included, to any part of an obstacle's outline, up to 5 m. So any touch is a collision, and so is a body whose middle is inside a booth or an island. Nothing else is, unless it's under a millimeter away (clearance.stet). Three things are only tested: the outline that's made from a booth or a curb, that it stays near the site, as the proof needs, and what counts as inside it.
 - **Collisions are listed in travel order, once for each vehicle and obstacle,** at the first contact. Ties go by vehicle and then by obstacle. None is left out or made up (run.stet). The distance along the route that's given for each is only tested.

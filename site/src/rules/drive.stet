@@ -71,6 +71,8 @@ pub fn drive_on(vehicle: Vehicle, start: Pose, heading: Direction) -> List<Pose>
 
   claim identical(result.first(), some(start))
   claim millimeters_on(vehicle, result.size - 1) == vehicle.length_in_millimeters()
+  claim every step in 0..result.size - 1 { millimeters_on(vehicle, step) == 100 * step }
+  claim vehicle.length_in_millimeters() <= 100 * (result.size - 1)
   claim if is_its_own {
     every step in 1..result.size {
       stands_at(result[step], vehicle, place_on(vehicle, start, heading, step))
