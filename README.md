@@ -14,9 +14,27 @@ It opens on a gate at Tema, where a 40 ft container clips the inspection booth. 
 - **Steer** by dragging the white line or its points. That's where the middle of the front axle goes. **Find a way through** moves the points for you, though it may miss a route that exists. It stops if you change the plan, or type in a route point's field.
 - **Mark** curbs, islands and booths with the tools above the map. Select one to type its measurements. A number that's out of range is refused, and told its range. Taking up another tool finishes a half-drawn line, and Escape drops it. A name that's outside its obstacle is tied to it by a line.
 - **Without a pointer,** use the Site tab to select anything, or to add a curb or a booth in the middle of the map. A selected point or corner has a button to add another.
-- **Enter dimensions** under Vehicles, and select those that the route has to suit. The form stays open whatever another tab does. If that has changed, ticked, unticked or removed the vehicle, Save adds yours as a new one, and says so.
+- **Enter dimensions** under Vehicles, and select those that the open route has to suit. The form stays open whatever another tab does. If that has changed or removed the vehicle, Save adds yours as a new one, and says so. A tick isn't a change to a vehicle, and Save keeps it.
 - **Read** the collisions, the steering and hitch limits, the tightest clearance, the cut-in and the swept area under Results. Choose a line to put the truck there, or press Drive.
 - **Keep** your work. It's saved in the browser, with Undo, and can be downloaded, opened and printed. A printout has a scale bar, the wanted clearance, and each selected vehicle's dimensions and limits. The last 20 plans that you've opened something over are under Examples, newest first.
+
+## Several routes
+
+A plan has one to eight named routes, which share its obstacles, its vehicles and its wanted clearance. Two rules always hold:
+
+- The gate is green only if every route, open or not, is green on the site as it now stands.
+- Each route has just the results that it would have alone in a plan, and changing one never changes another.
+
+The rest are these.
+
+- **Under Routes,** add a straight route in the middle of the map, or copy, copy reversed, rename or remove the open one. A reversed copy has the points backward, with any set heading turned 180°. A new route goes last, opens, and takes the first free name of "Route 1", "Route 2" and so on. A ninth route, a blank or taken name, and removing the only route are refused, with the reason.
+- **Each route has its own ticked vehicles,** starting from the open route's. A new vehicle is ticked only for the open route. Editing or removing one affects them all.
+- **One route is open,** and the verdict, the results, the sweep, Drive, editing and the search apply to it alone. The others are thin, named lines, which are red if they fail. Opening another stops a search. An entry or a half-drawn route stays with the route where it began.
+- **The gate's verdict** gives the worst result, and how many routes have it. From the worst, a route fails, has no vehicle, stops short, is tight, or passes. Choose a route in the list under it to open that one. Trucks on different routes never hit each other.
+- **A selected obstacle** shows each route's least gap to it. While an obstacle is dragged, the other routes and the gate say that they're waiting.
+- **Undoing or redoing** a change to one route opens it, if it's there. Opening a route isn't a change, and doesn't reach other tabs. After another tab's change, the route of the same name stays open. If the open route goes, or a plan is loaded, the first opens.
+- **A file** with any bad route is refused whole. A plan that was saved before there were several routes opens as "Route 1", with its ticks.
+- **The printout** of several routes gives the gate's verdict and list, then each route's own map, verdict and results, and then each ticked vehicle's dimensions, once.
 
 ## Settled questions
 
