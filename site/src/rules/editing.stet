@@ -4,7 +4,7 @@ import ./handles { Handle, Part }
 import ./obstacle { Booth, CornerRadius, Obstacle, Side }
 import ./plan { Margin, Plan }
 import ./refusal { Refusal }
-import ./route { Waypoint }
+import ./route { Route, Waypoint }
 
 // Places are kept to the centimeter, so that they read well in a field.
 pub fn on_site(place: Point) -> Place {
@@ -66,16 +66,18 @@ fn side_of(meters: F64) -> Side { as_side(meters.abs().round_to(2)) }
 
 pub fn nudge(edit plan: Plan, part: Part, offset: Point) {
   match part {
-    :waypoint(i) => {
-      place = on_site(plan.route.waypoints[i].place + offset)
-      plan.route.change(points => points[i].place = place)
-    }
+    :waypoint(i) => nudge_waypoint(edit plan.route, i, offset)
     :obstacle(i, corner) => if corner is some(at) and edit plan.obstacles[i].shape is :curb(curb) {
       curb.corners[at] = on_site(curb.corners[at] + offset)
     } else {
       shift(edit plan.obstacles[i], offset)
     }
   }
+}
+
+pub fn nudge_waypoint(edit route: Route, index: Size, offset: Point) {
+  place = on_site(route.waypoints[index].place + offset)
+  route.change(points => points[index].place = place)
 }
 
 // A curb that would be left with one corner goes altogether.

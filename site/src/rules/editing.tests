@@ -8,7 +8,7 @@ const yard = Plan {
 
 fn dragged(grip: Grip, east: F64, south: F64) -> Plan {
   var plan = copy yard
-  handles = handles_of(yard, grip.part(), 0.1)
+  handles = handles_of(yard.trip(), grip.part(), 0.1)
   drag(
     edit plan,
     handles.first_where(it => it.grip == grip) else panic("no such handle"),

@@ -2,7 +2,7 @@
 import ./curve { Curve, headings_of }
 import ./geometry { Direction, Point, distance }
 import ./obstacle { Obstacle }
-import ./plan { Plan }
+import ./trip { Trip }
 
 // Something that can be selected. One of a curb's corners can be selected along with it.
 pub type Part = waypoint(Size) | obstacle(index: Size, corner: Size?)
@@ -42,17 +42,17 @@ pub fn Grip.clicked_part(self) -> Part? {
 const arm_pixels = 46.0
 
 // Every waypoint has a handle, and what's selected has more. `pixel` is the meters in one pixel.
-pub fn handles_of(plan: Plan, selection: Part?, pixel: F64) -> List<Handle> {
-  waypoints = plan.route.waypoints
+pub fn handles_of(trip: Trip, selection: Part?, pixel: F64) -> List<Handle> {
+  waypoints = trip.route.waypoints
   var handles =
     List.filled_by(waypoints.size, i => Handle { grip: :waypoint(i), place: waypoints[i].place })
   arm = arm_pixels * pixel
   if selection is some(:waypoint(index)) and waypoints.get(index) is some(waypoint) {
-    place = waypoint.place + headings_of(plan.route)[index].ahead() * arm
+    place = waypoint.place + headings_of(trip.route)[index].ahead() * arm
     handles.push(Handle { grip: :heading(index), place })
   }
 
-  if selection is some(:obstacle(index, _)) and plan.obstacles.get(index) is some(obstacle) {
+  if selection is some(:obstacle(index, _)) and trip.obstacles.get(index) is some(obstacle) {
     handles.append(obstacle_handles(obstacle, index, arm))
   }
 
@@ -82,27 +82,27 @@ fn obstacle_handles(obstacle: Obstacle, index: Size, arm: F64) -> List<Handle> {
 }
 
 // The handle that would add a point halfway to the next one, or from the last to the one before.
-pub fn handle_beside(plan: Plan, part: Part) -> Handle? {
+pub fn handle_beside(trip: Trip, part: Part) -> Handle? {
   match part {
     :waypoint(index) => {
-      leg = min(index, plan.route.waypoints.size - 2)
-      along = Curve(plan.route).stations.filter(it => it.leg == leg)
+      leg = min(index, trip.route.waypoints.size - 2)
+      along = Curve(trip.route).stations.filter(it => it.leg == leg)
       Handle { grip: :leg(leg), place: along[along.size / 2].place }
     }
     :obstacle(index, corner) => {
-      handles = obstacle_handles(plan.obstacles[index], index, 0.0)
+      handles = obstacle_handles(trip.obstacles[index], index, 0.0)
       handles.last_where(it => it.grip is :side(_, after) and after <= (corner else 0))
     }
   }
 }
 
 // A handle comes first, then the route, and then the smallest obstacle that's there.
-pub fn handle_at(plan: Plan, handles: [Handle], place: Point, reach: F64) -> Handle? {
-  on_route = Curve(plan.route).stations.map(it => Handle { grip: :leg(it.leg), place: it.place })
+pub fn handle_at(trip: Trip, handles: [Handle], place: Point, reach: F64) -> Handle? {
+  on_route = Curve(trip.route).stations.map(it => Handle { grip: :leg(it.leg), place: it.place })
   if nearest(handles, place, reach) is some(handle) { return handle }
   if nearest(on_route, place, reach) is some(handle) { return handle }
 
-  outlines = plan.obstacles.map(it => it.outline())
+  outlines = trip.obstacles.map(it => it.outline())
   under = List.filled_by(outlines.size, i => i).filter(i => outlines[i].is_near(place, reach))
   smallest = try under.min_by(i => distance(outlines[i].bounds.low, outlines[i].bounds.high))
   Handle { grip: :obstacle(smallest), place }

@@ -2,16 +2,16 @@
 import ./ahead { Touch, first_touch_ahead, happens, is_clear_ahead, poses_ahead }
 import ./curve { Curve }
 import ./drive { drive, drive_on }
-import ./plan { Plan }
 import ./report { Report }
 import ./run { gap_at }
+import ./trip { Trip }
 
 // A corner can swing almost this many millimeters further between two checked steps.
 const least_room = 50
 
 pub type Outcome = unchecked | failed | stops_short(touch: Touch, is_tight: Bool) | tight | passed
 
-pub fn outcome_of(plan: Plan, report: Report) -> Outcome {
+pub fn outcome_of(trip: Trip, report: Report) -> Outcome {
   claim (result is :unchecked | :failed) == not report.passes()
 
   // It's never green with under 5 cm to spare at a checked step, whatever clearance is wanted.
@@ -20,7 +20,7 @@ pub fn outcome_of(plan: Plan, report: Report) -> Outcome {
   // A pass is tight just when it has less than that, or less than is wanted.
   claim if report.passes() {
     (result is :tight | :stops_short(_, true))
-      == not keeps_clear_by(report, max(50, plan.margin_in_millimeters()))
+      == not keeps_clear_by(report, max(50, trip.margin_in_millimeters()))
   }
 
   // A pass stops short just when a vehicle would touch something on driving on.
@@ -32,7 +32,7 @@ pub fn outcome_of(plan: Plan, report: Report) -> Outcome {
 
   if report.runs.is_empty() { return :unchecked }
   if not report.passes() { return :failed }
-  wanted = max(plan.margin_in_millimeters(), least_room)
+  wanted = max(trip.margin_in_millimeters(), least_room)
   is_tight = report.tightest() is some(it) and it.gap < wanted
   if first_touch_ahead(report) is some(touch) { return :stops_short(touch, is_tight) }
   if is_tight { :tight } else { :passed }
@@ -47,24 +47,23 @@ spec fn keeps_clear_by(report: Report, millimeters: Int) -> Bool {
 }
 
 // A green verdict leaves out no selected vehicle and no obstacle, on the route or past its end.
-pub proof fn green_is_clear(plan: Plan, run: Size, obstacle: Size) {
-  spec selected = plan.vehicles.filter(it => it.is_selected)
-  spec curve = Curve(plan.route)
+pub proof fn green_is_clear(trip: Trip, run: Size, obstacle: Size) {
+  spec curve = Curve(trip.route)
 
-  require outcome_of(plan, Report(plan)) is :passed
-  require run < selected.size, obstacle < plan.obstacles.size
+  require outcome_of(trip, Report(trip)) is :passed
+  require run < trip.vehicles.size, obstacle < trip.obstacles.size
 
-  spec outline = plan.obstacles[obstacle].outline()
-  spec poses = drive(selected[run], curve)
-  spec onward = drive_on(selected[run], poses[poses.size - 1], curve.end_heading)
+  spec outline = trip.obstacles[obstacle].outline()
+  spec poses = drive(trip.vehicles[run], curve)
+  spec onward = drive_on(trip.vehicles[run], poses[poses.size - 1], curve.end_heading)
 
   claim every pose in poses { gap_at(pose, outline) >= 50 }
   claim every pose in onward { gap_at(pose, outline) > 0 }
 
-  prove identical(Report(plan).outlines[obstacle], outline)
+  prove identical(Report(trip).outlines[obstacle], outline)
   prove every step, pose in poses {
-    Report(plan).runs[run].gaps[obstacle][step] == gap_at(pose, outline)
+    Report(trip).runs[run].gaps[obstacle][step] == gap_at(pose, outline)
   }
 
-  prove identical(poses_ahead(Report(plan), run), onward)
+  prove identical(poses_ahead(Report(trip), run), onward)
 }

@@ -57,7 +57,7 @@ test "a pass with room is green just when a slow model drives on past a post unt
   (end, bearing) = (point(30.0, 24.0 * rng.float() - 12.0), 50.0 + 80.0 * rng.float())
   var route = route_through([(0.0, 0.0), (end.x, end.y)])
   route.change(points => points[1].bearing = bearing)
-  site = Plan { ..empty_site, route, vehicles: [vehicle], margin: 0.0 }
+  site = Trip { ..empty_site.trip(), route, vehicles: [vehicle], margin: 0.0 }
   heading = Direction.from_bearing(bearing)
   start = Report(site).runs[0].poses.last() else panic("a run has a step")
   model = chased(vehicle, start, heading)
@@ -65,16 +65,16 @@ test "a pass with room is green just when a slow model drives on past a post unt
   for _ in 0..12 {
     ahead = (1.6 * rng.float() - 0.4) * vehicle.length()
     post = end + heading.ahead() * ahead + heading.right() * (12.0 * rng.float() - 6.0)
-    plan = Plan { ..site, obstacles: [curb("Post", [(post.x, post.y), (post.x, post.y)])] }
-    report = Report(plan)
+    trip = Trip { ..site, obstacles: [curb("Post", [(post.x, post.y), (post.x, post.y)])] }
+    report = Report(trip)
     if not report.passes() or (report.tightest()?.gap else 0) < 50 { continue }
 
-    if outcome_of(plan, report) is :stops_short(touch, _) {
+    if outcome_of(trip, report) is :stops_short(touch, _) {
       step = touch.millimeters.ceil_div(100) - 1
       expect depth_in(model[step], post) > -doubt
       expect model[..step].all(pose => depth_in(pose, post) < doubt)
     } else {
-      expect outcome_of(plan, report) is :passed
+      expect outcome_of(trip, report) is :passed
       expect model.all(pose => depth_in(pose, post) < doubt)
     }
   }
@@ -82,8 +82,8 @@ test "a pass with room is green just when a slow model drives on past a post unt
 
 fn touch_of(vehicles: List<Vehicle>, walls: [F64]) -> (Size, Size, Int)? {
   obstacles = walls.map(east => curb("Wall", [(east, -9.0), (east, 9.0)]))
-  plan = Plan { ..empty_site, vehicles, obstacles }
-  :stops_short(touch, _) = outcome_of(plan, Report(plan)) else return none
+  trip = Trip { ..empty_site.trip(), vehicles, obstacles }
+  :stops_short(touch, _) = outcome_of(trip, Report(trip)) else return none
   (touch.run, touch.obstacle, touch.millimeters)
 }
 

@@ -1,12 +1,12 @@
-// Checks a plan, and says whether its route passes.
+// Checks a trip, and says whether its route passes.
 import ./clearance { gap_between }
 import ./curve { Curve }
 import ./drive { drive, only_rolls }
 import ./geometry { are_near_site }
 import ./limits { Excess, excesses_in, keeps_limit }
 import ./obstacle { Obstacle, Outline }
-import ./plan { Plan }
 import ./run { Encounter, Run, collisions_in, is_real, is_run_of, tightest_in }
+import ./trip { Trip }
 import ./vehicle { Vehicle }
 
 // Only this file can make a report, so no other code can say that a route passes.
@@ -18,15 +18,15 @@ pub type Report {
   pub readonly excesses: List<Excess>,
 }
 
-pub fn Report.new(plan: Plan) -> Report {
-  claim identical(result.curve, Curve(plan.route))
-  claim result.curve.goes_end_to_end(plan.route)
-  claim if result.passes() { deserves_to_pass(plan, result.curve) }
-  claim if deserves_to_pass(plan, result.curve) { result.passes() }
+pub fn Report.new(trip: Trip) -> Report {
+  claim identical(result.curve, Curve(trip.route))
+  claim result.curve.goes_end_to_end(trip.route)
+  claim if result.passes() { deserves_to_pass(trip, result.curve) }
+  claim if deserves_to_pass(trip, result.curve) { result.passes() }
 
   // What's listed comes from one run of each selected vehicle, past every obstacle.
-  claim identical(result.runs.map(it => it.vehicle), plan.vehicles.filter(it => it.is_selected))
-  claim identical(result.outlines, plan.obstacles.map(it => it.outline()))
+  claim identical(result.runs.map(it => it.vehicle), trip.vehicles)
+  claim identical(result.outlines, trip.obstacles.map(it => it.outline()))
   claim every run in result.runs { is_run_of(run, run.vehicle, result.curve, result.outlines) }
   claim identical(result.collisions, collisions_in(result.runs))
   claim identical(result.excesses, excesses_in(result.runs))
@@ -40,18 +40,18 @@ pub fn Report.new(plan: Plan) -> Report {
     if are_near_site(outline.points) { outline.is_well_boxed() }
   }
 
-  curve = Curve(plan.route)
-  outlines = plan.obstacles.map(obstacle => obstacle.outline())
-  selected = plan.vehicles.filter(vehicle => vehicle.is_selected)
-  runs = selected.map(vehicle => Run(vehicle, curve, outlines))
+  curve = Curve(trip.route)
+  outlines = trip.obstacles.map(obstacle => obstacle.outline())
+  runs = trip.vehicles.map(vehicle => Run(vehicle, curve, outlines))
   prove every i, run in runs {
-    run.touches_nothing() == clears(selected[i], curve, plan.obstacles)
+    run.touches_nothing() == clears(trip.vehicles[i], curve, trip.obstacles)
   } by {
-    gaps_cover_both_bodies(run, selected[i], curve, plan.obstacles, outlines)
+    gaps_cover_both_bodies(run, trip.vehicles[i], curve, trip.obstacles, outlines)
   }
 
   prove every i, run in runs {
-    (keeps_limit(run, :steering) and keeps_limit(run, :hitch)) == can_follow(selected[i], curve)
+    (keeps_limit(run, :steering) and keeps_limit(run, :hitch))
+      == can_follow(trip.vehicles[i], curve)
   }
 
   Report { collisions: collisions_in(runs), excesses: excesses_in(runs), curve, outlines, runs }
@@ -62,11 +62,9 @@ pub fn Report.passes(self) -> Bool {
   not @runs.is_empty() and @collisions.is_empty() and @excesses.is_empty()
 }
 
-spec fn deserves_to_pass(plan: Plan, curve: Curve) -> Bool {
-  (any vehicle in plan.vehicles { vehicle.is_selected }) and every vehicle in plan.vehicles {
-    if vehicle.is_selected {
-      clears(vehicle, curve, plan.obstacles) and can_follow(vehicle, curve)
-    }
+spec fn deserves_to_pass(trip: Trip, curve: Curve) -> Bool {
+  not trip.vehicles.is_empty() and every vehicle in trip.vehicles {
+    clears(vehicle, curve, trip.obstacles) and can_follow(vehicle, curve)
   }
 }
 

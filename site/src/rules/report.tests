@@ -2,51 +2,51 @@ import ./examples { booth, curb }
 import ./fleet
 import ./helpers { Coordinate, Stop, circle, wild_route }
 
-fn hits(plan: Plan) -> List<Text> {
-  report = Report(plan)
+fn hits(trip: Trip) -> List<Text> {
+  report = Report(trip)
   report.collisions.map(
-    it => "{report.runs[it.run].vehicle.name}: {plan.obstacles[it.obstacle].name}"
+    it => "{report.runs[it.run].vehicle.name}: {trip.obstacles[it.obstacle].name}"
   )
 }
 
 test "at Tema, the long trailer clips the booth, and the route passes without it" {
-  var plan = copy examples.tema_gate
-  expect hits(plan) == ["40 ft container: Inspection booth"]
-  expect not Report(plan).passes()
-  plan.vehicles[0].is_selected = false
-  expect Report(plan).passes()
-  plan.vehicles[1].is_selected = false
-  expect not Report(plan).passes()
+  var trip = examples.tema_gate.trip()
+  expect hits(trip) == ["40 ft container: Inspection booth"]
+  expect not Report(trip).passes()
+  _ = trip.vehicles.remove(0)
+  expect Report(trip).passes()
+  trip.vehicles.clear()
+  expect not Report(trip).passes()
 }
 
 test "the turnaround fails on its limits alone, and the chicane passes" {
-  report = Report(examples.turnaround)
+  report = Report(examples.turnaround.trip())
   expect report.collisions.is_empty() and not report.passes()
   expect report.excesses.map(it => it.joint) == [:steering, :hitch]
-  expect Report(examples.chicane).passes()
+  expect Report(examples.chicane.trip()).passes()
 }
 
 test "the tightest gap belongs to the widest vehicle" {
-  plan = Plan {
-    ..examples.empty_site,
+  trip = Trip {
+    ..examples.empty_site.trip(),
     vehicles: [fleet.forty_foot, fleet.low_loader],
     obstacles: [curb("Far", [(0.0, 4.0), (50.0, 4.0)]), booth("Near", 30.0, -3.0, 4.0, 2.0)],
   }
 
-  expect Report(plan).tightest() is some(Encounter { run: 1, obstacle: 1, gap: 500, .. })
+  expect Report(trip).tightest() is some(Encounter { run: 1, obstacle: 1, gap: 500, .. })
 }
 
 // On a 12 m circle, the outer front wheel reaches 13.12 m, and the corner ahead of it 13.78 m.
 test "an overhanging corner hits what the wheels would clear" {
   (reach, is_hit) = each((13.76, true), (13.79, false))
-  plan = Plan {
-    name: "",
+  trip = Trip {
+    ..examples.empty_site.trip(),
     route: circle(12.0),
     vehicles: [fleet.rigid_truck],
     obstacles: [curb("Wall", [(-reach, -1.0), (-reach, 1.0)])],
   }
 
-  expect Report(plan).passes() == not is_hit
+  expect Report(trip).passes() == not is_hit
 }
 
 // This asks about the harm itself, and shares no geometry with the check.
@@ -57,13 +57,13 @@ test "no part of a vehicle's edge is ever in a booth before the report says so" 
 ) {
   set_time_limit(120s)
   (x, y) = (F64(east), F64(south))
-  plan = Plan {
-    ..examples.empty_site,
+  trip = Trip {
+    ..examples.empty_site.trip(),
     route: wild_route(stops),
     obstacles: [booth("", x, y, 8.0, 4.0)],
   }
 
-  report = Report(plan)
+  report = Report(trip)
   poses = report.runs[0].poses
   for body in poses[..(report.collisions.first()?.step else poses.size)].flat_map(
     it => it.bodies()
@@ -79,5 +79,5 @@ test "no part of a vehicle's edge is ever in a booth before the report says so" 
 // The nose's tip is 3.35 × (√2 - 1) m from its corner, which is 2.4 mm inside the truck's side.
 test "a truck that scrapes an island's rounded nose fails" {
   nose = curb("Nose", [(25.0, -0.14), (45.0, 19.86), (5.0, 19.86)], radius: 3.35, is_island: true)
-  expect hits(Plan { ..examples.empty_site, obstacles: [nose] }) == ["40 ft container: Nose"]
+  expect hits(Trip { ..examples.empty_site.trip(), obstacles: [nose] }) == ["40 ft container: Nose"]
 }

@@ -1,13 +1,13 @@
 // Looks for a better route near the one that's drawn, by moving one waypoint at a time. It judges
 // by a quick, coarse score, so what it finds has to pass the real check before it's offered.
 import ./curve { Curve }
-import ./editing { nudge, on_site }
+import ./editing { nudge_waypoint, on_site }
 import ./geometry { point }
 import ./limits { Joint, angle_of, limit_of }
-import ./plan { Plan }
 import ./report { Report }
 import ./route { Route, Waypoint }
 import ./run { Run }
+import ./trip { Trip }
 
 // A waypoint is moved by a stride, in meters, which halves whenever a round gains nothing.
 // The first try is gentle, to keep the route much as it was drawn, and the second is bold.
@@ -18,8 +18,8 @@ const most_rounds = 40
 const longest_leg = 12.0
 
 pub type Search {
-  pub readonly original: Plan,
-  pub readonly best: Plan,
+  pub readonly original: Trip,
+  pub readonly best: Trip,
   penalty: F64,
   stride: F64 = gentle_stride,
   waypoint: Size = 1,
@@ -28,8 +28,8 @@ pub type Search {
   has_split: Bool = false,
 }
 
-pub fn Search.new(plan: Plan) -> Search {
-  Search { original: plan, best: plan, penalty: penalty_of(plan) }
+pub fn Search.new(trip: Trip) -> Search {
+  Search { original: trip, best: trip, penalty: penalty_of(trip) }
 }
 
 pub fn Search.is_done(self) -> Bool { @penalty == 0.0 or (@is_stuck() and @has_split) }
@@ -40,7 +40,7 @@ fn Search.is_stuck(self) -> Bool { @stride < last_stride or @rounds >= most_roun
 pub fn Search.advance(edit self) {
   if @is_stuck() {
     // Waypoints are only added once the planner's own have turned out not to be enough.
-    best = Plan { ..@best, route: with_long_legs_split(@best.route) }
+    best = Trip { ..@best, route: with_long_legs_split(@best.route) }
     self = Search {
       original: @original,
       penalty: penalty_of(best),
@@ -60,7 +60,7 @@ pub fn Search.advance(edit self) {
 fn Search.try_moves(edit self) {
   for direction in [point(1.0, 0.0), point(-1.0, 0.0), point(0.0, 1.0), point(0.0, -1.0)] {
     var trial = copy @best
-    nudge(edit trial, :waypoint(@waypoint), direction * @stride) catch _ { continue }
+    nudge_waypoint(edit trial.route, @waypoint, direction * @stride) catch _ { continue }
     penalty = penalty_of(trial)
     if penalty < 0.995 * @penalty { (@best, @penalty, @has_gained) = (trial, penalty, true) }
   }
@@ -82,11 +82,11 @@ fn with_long_legs_split(route: Route) -> Route {
 }
 
 // It's 0 once there's a little to spare everywhere, which makes up for the coarse steps.
-fn penalty_of(plan: Plan) -> F64 {
-  curve = Curve(plan.route, step: 0.4)
-  outlines = plan.obstacles.map(it => it.outline())
-  wanted = F64(plan.margin_in_millimeters() + 100)
-  plan.vehicles.filter(it => it.is_selected).sum(vehicle => {
+fn penalty_of(trip: Trip) -> F64 {
+  curve = Curve(trip.route, step: 0.4)
+  outlines = trip.obstacles.map(it => it.outline())
+  wanted = F64(trip.margin_in_millimeters() + 100)
+  trip.vehicles.sum(vehicle => {
     run = Run(vehicle, curve, outlines)
     crowding = run.gaps.sum(gaps => gaps.sum(gap => max(1.0 - F64(gap) / wanted, 0.0).powi(2)))
     crowding + Joint.all.sum(joint => strain(run, joint))
@@ -100,10 +100,10 @@ fn strain(run: Run, joint: Joint) -> F64 {
 
 // The route to offer, if the search has found one.
 pub fn Search.proposal(self) -> Route? {
-  claim if result is some(route) { Report(Plan { ..@original, route }).passes() }
+  claim if result is some(route) { Report(Trip { ..@original, route }).passes() }
 
   route = @best.route
-  (before, after) = (Report(@original), Report(Plan { ..@original, route }))
+  (before, after) = (Report(@original), Report(Trip { ..@original, route }))
   is_roomier = (after.tightest()?.gap else 0) > (before.tightest()?.gap else 0)
   if after.passes() and (is_roomier or not before.passes()) { route } else { none }
 }

@@ -29,7 +29,7 @@ pub var pointer = point(0.0, 0.0)
 // Why what's being dragged has stopped following the pointer.
 pub var obstruction: Refusal? = none
 
-pub live handles = handles_of(work.plan, @selection, camera.pixel)
+pub live handles = handles_of(work.trip, @selection, camera.pixel)
 
 pub live selected_obstacle: Size? = if @selection is some(:obstacle(index, _)) {
   index
@@ -101,7 +101,7 @@ pub fn nudge(offset: Point) {
 pub fn add_point() {
   abandon()
   part = @selection else return
-  handle = handle_beside(work.plan, part) else return
+  handle = handle_beside(work.trip, part) else return
   if change(plan => editing.drag(edit plan, handle, point(0.0, 0.0))) {
     @selection = handle.grip.part()
   }
@@ -145,7 +145,7 @@ pub fn press(event: PointerEvent) {
 
   place = camera.ground_at(event.x, event.y)
   match drawing.tool {
-    :select => if handle_at(work.plan, @handles, place, reach(event)) is some(handle) {
+    :select => if handle_at(work.trip, @handles, place, reach(event)) is some(handle) {
       @gesture = :holding(handle, place)
     }
     :booth => @gesture = :boxing(place)

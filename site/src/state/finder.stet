@@ -14,14 +14,15 @@ pub live trial: Route? = if find_route.running { @latest } else { none }
 pub action find_route() {
   skip if running
 
-  var search = Search(work.plan)
+  plan = copy work.plan
+  var search = Search(work.trip)
   while not search.is_done() {
     search.advance()
     @latest = search.best.route
     _ = await Window.next_frame()
 
     // Its answer would overwrite whatever has been changed since it began.
-    if work.plan != search.original { return }
+    if work.plan != plan { return }
   }
 
   route = search.proposal() else return toasts.show(

@@ -19,7 +19,8 @@ var draft: Plan? = none
 pub var swaps = 0
 
 pub live plan = @draft else @store.value
-pub live report = Report(@plan)
+pub live trip = @plan.trip()
+pub live report = Report(@trip)
 pub live tightest = @report.tightest()
 pub live is_unreadable = @store.is_unreadable
 pub live can_undo = @history.can_undo()

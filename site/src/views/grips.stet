@@ -34,13 +34,13 @@ view Waypoint(index: Size) {
   <circle class="waypoint" r="6.5"/>
   if index == 0 {
     <EndName text="Start" index={index} heading={work.report.curve.start_heading}/>
-  } else if index == work.plan.route.waypoints.size - 1 {
+  } else if index == work.trip.route.waypoints.size - 1 {
     <EndName text="End" index={index} heading={work.report.curve.end_heading}/>
   }
 }
 
 view EndName(text: Str, index: Size, heading: Direction) {
-  place = work.plan.route.waypoints[index].place
+  place = work.trip.route.waypoints[index].place
   offset = (room_for(text, place, heading).middle() - place) / camera.pixel
 
   <text x={offset.x} y={offset.y}>{text}</text>
@@ -81,7 +81,7 @@ fn is_clear(box: Bounds) -> Bool {
 }
 
 fn pivot_of(grip: Grip) -> Point? {
-  if grip is :heading(index) { return work.plan.route.waypoints[index].place }
+  if grip is :heading(index) { return work.trip.route.waypoints[index].place }
   if grip is :turn(index) and work.plan.obstacles[index].shape is :booth(booth) {
     return booth.center
   }

@@ -12,7 +12,7 @@ import ./field { Field }
 
 pub view Inspector() {
   match editor.selection {
-    some(:waypoint(index)) => if work.plan.route.waypoints.get(index) is some(waypoint) {
+    some(:waypoint(index)) => if work.trip.route.waypoints.get(index) is some(waypoint) {
       <WaypointFields key={index} index={index} waypoint={waypoint}/>
     }
     some(:obstacle(index, corner)) => if work.plan.obstacles.get(index) is some(obstacle) {

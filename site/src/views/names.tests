@@ -90,7 +90,7 @@ test "Start and End are off the line and every vehicle, whichever way the route 
   places = [point(0.0, 0.0), point(20.0, each(-6.0, 6.0)), point(26.0, 0.0)]
   route = route_through(places.map(it => it.rotate(heading.ahead())).map(it => (it.x, it.y)))
   plan = Plan { ..empty_site, route, vehicles: [fleet.rigid_truck, fleet.low_loader] }
-  bodies = Report(plan).runs.flat_map(run => run.poses.flat_map(pose => pose.bodies()))
+  bodies = Report(plan.trip()).runs.flat_map(run => run.poses.flat_map(pose => pose.bodies()))
   tab = open_plan(plan)
   for _ in 0..2 {
     for box in ground_under(tab, ".grip text") {

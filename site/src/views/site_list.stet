@@ -66,7 +66,7 @@ fn describe(shape: Shape) -> Text {
 view Waypoints() {
   <section id="waypoints">
     <h3>"Route points"</h3>
-    for index, waypoint in work.plan.route.waypoints key index {
+    for index, waypoint in work.trip.route.waypoints key index {
       <button
         class="plain entry"
         aria-pressed={editor.selection == :waypoint(index)}

@@ -95,7 +95,7 @@ test "whatever a drag of a handle does can be done without a pointer" {
     :side(1, 2),
   )
 
-  handle = handles_of(yard, grip.part(), 0.1).first_where(it => it.grip == grip)
+  handle = handles_of(yard.trip(), grip.part(), 0.1).first_where(it => it.grip == grip)
     else Handle { grip, place: point(10.0, 0.0) }
   var wanted = copy yard
   editing.drag(edit wanted, handle, point(1.0, 1.0))

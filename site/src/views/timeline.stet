@@ -90,7 +90,7 @@ view Chart() {
 }
 
 view Plot() {
-  <path class="margin" d="M0 100V{chart_y(work.plan.margin_in_millimeters())}H100V100"/>
+  <path class="margin" d="M0 100V{chart_y(work.trip.margin_in_millimeters())}H100V100"/>
   <path class="rule" d="M0 0H100M0 {chart_y(1000)}H100M0 100H100"/>
   for index, run in work.report.runs key index {
     points = List.filled_by(run.poses.size, it => point(chart_x(it), chart_y(run.least_gap_at(it))))

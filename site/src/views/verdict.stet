@@ -18,7 +18,7 @@ table look_of(outcome: Outcome) -> (Literal, Literal) {
   :passed            => ("Route passes", "good")
 }
 
-live outcome = outcome_of(work.plan, work.report)
+live outcome = outcome_of(work.trip, work.report)
 
 pub view Verdict() {
   (title, tone) = look_of(@outcome)
