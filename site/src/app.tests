@@ -1,8 +1,7 @@
 import test_tabs { css, open_tab }
-import ./rules/examples { booth, empty_site }
+import ./rules/examples { booth }
 import ./rules/fleet
-import ./rules/helpers { route_through }
-import ./rules/plan { Plan }
+import ./rules/helpers { plan_with, route_through }
 import ./views/steps { drag, open_plan }
 
 with test_tabs
@@ -37,6 +36,6 @@ test "the longest route is checked for four vehicles and fifty booths" {
   set_time_limit(120s)
   route = route_through([(0.0, 0.0), (500.0, 0.0)])
   obstacles = List.filled_by(50, i => booth("Booth {i}", F64(i) * 10.0, 2.4, 4.0, 2.0))
-  tab = open_plan(Plan { ..empty_site, route, vehicles: fleet.all, obstacles })
+  tab = open_plan(plan_with(route: route, vehicles: fleet.all, obstacles: obstacles))
   expect tab.texts(css("#collisions strong")) == obstacles.map(it => it.name)
 }

@@ -1,4 +1,5 @@
-// The changes that can be made to a plan on the map. Each may fail with a Refusal.
+// The changes that can be made to a plan on the map. Each may fail with a Refusal. `route` is the
+// position of the route that's open.
 import ./geometry { Bearing, Direction, Place, Point, point }
 import ./handles { Handle, Part }
 import ./obstacle { Booth, CornerRadius, Obstacle, Side }
@@ -22,12 +23,13 @@ pub fn as_radius(meters: F64) -> CornerRadius {
 
 pub fn as_margin(meters: F64) -> Margin { Margin.of(meters) else fail Refusal.bad_margin }
 
-pub fn drag(edit plan: Plan, handle: Handle, offset: Point) {
+pub fn drag(edit plan: Plan, route: Size, handle: Handle, offset: Point) {
   place = on_site(handle.place + offset)
   match handle.grip {
-    :waypoint(i) => plan.route.change(points => points[i].place = place)
-    :heading(i) => plan.route.change(points => points[i].bearing = aim(points[i].place, place))
-    :leg(i) => plan.route.change(points => points.insert(i + 1, Waypoint { place }))
+    :waypoint(i) => plan.routes[route].route.change(points => points[i].place = place)
+    :heading(i) =>
+      plan.routes[route].route.change(points => points[i].bearing = aim(points[i].place, place))
+    :leg(i) => plan.routes[route].route.change(points => points.insert(i + 1, Waypoint { place }))
     :obstacle(i) => shift(edit plan.obstacles[i], offset)
     :corner(i, corner) => match edit plan.obstacles[i].shape {
       :booth(booth) =>
@@ -64,9 +66,9 @@ pub fn booth_between(from: Point, to: Point, bearing: Bearing) -> Booth {
 
 fn side_of(meters: F64) -> Side { as_side(meters.abs().round_to(2)) }
 
-pub fn nudge(edit plan: Plan, part: Part, offset: Point) {
+pub fn nudge(edit plan: Plan, route: Size, part: Part, offset: Point) {
   match part {
-    :waypoint(i) => nudge_waypoint(edit plan.route, i, offset)
+    :waypoint(i) => nudge_waypoint(edit plan.routes[route].route, i, offset)
     :obstacle(i, corner) => if corner is some(at) and edit plan.obstacles[i].shape is :curb(curb) {
       curb.corners[at] = on_site(curb.corners[at] + offset)
     } else {
@@ -81,9 +83,9 @@ pub fn nudge_waypoint(edit route: Route, index: Size, offset: Point) {
 }
 
 // A curb that would be left with one corner goes altogether.
-pub fn remove(edit plan: Plan, part: Part) {
+pub fn remove(edit plan: Plan, route: Size, part: Part) {
   match part {
-    :waypoint(i) => plan.route.change(points => _ = points.remove(i))
+    :waypoint(i) => plan.routes[route].route.change(points => _ = points.remove(i))
     :obstacle(i, corner) => {
       if corner is some(at)
           and edit plan.obstacles[i].shape is :curb(curb)

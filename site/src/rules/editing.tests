@@ -8,9 +8,10 @@ const yard = Plan {
 
 fn dragged(grip: Grip, east: F64, south: F64) -> Plan {
   var plan = copy yard
-  handles = handles_of(yard.trip(), grip.part(), 0.1)
+  handles = handles_of(yard.trip(0), grip.part(), 0.1)
   drag(
     edit plan,
+    0,
     handles.first_where(it => it.grip == grip) else panic("no such handle"),
     point(east, south),
   )
@@ -27,14 +28,14 @@ test "a booth is moved, turned, and resized about its opposite corner" {
 
 test "a curb gains and loses corners, and goes with its last two" {
   var plan = dragged(:side(1, 0), 0.0, -2.0)
-  nudge(edit plan, :obstacle(1, 1), point(0.1, 0.0))
+  nudge(edit plan, 0, :obstacle(1, 1), point(0.1, 0.0))
   expect plan.obstacles[1] == curb("Curb", [(0.0, -5.0), (10.1, -7.0), (20.0, -5.0)])
-  remove(edit plan, :obstacle(1, 1))
+  remove(edit plan, 0, :obstacle(1, 1))
   expect plan == yard
-  remove(edit plan, :obstacle(1, 1))
+  remove(edit plan, 0, :obstacle(1, 1))
   expect plan.obstacles.map(it => it.name) == ["Booth"]
 }
 
 test "pulling a waypoint's arrow sets its heading" {
-  expect dragged(:heading(1), -4.6, 3.0).route.waypoints[1].bearing == 180.0
+  expect dragged(:heading(1), -4.6, 3.0).trip(0).route.waypoints[1].bearing == 180.0
 }

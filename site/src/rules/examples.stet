@@ -2,23 +2,18 @@
 import ./fleet
 import ./geometry { Bearing, point }
 import ./obstacle { Booth, CornerRadius, Curb, Obstacle, Side }
-import ./plan { Plan }
+import ./plan { NamedRoute, Plan }
 import ./route { Route, Waypoint }
-import ./vehicle { Vehicle }
 
 pub const all: List<Plan> = [tema_gate, turnaround, chicane, empty_site]
 
-const usual_vehicles: List<Vehicle> = [
-  fleet.forty_foot,
-  fleet.twenty_foot,
-  Vehicle { ..fleet.rigid_truck, is_selected: false },
-  Vehicle { ..fleet.low_loader, is_selected: false },
-]
+// These are the two containers, out of the whole fleet.
+const usual_ticks: List<Bool> = [true, true, false, false]
 
 pub const tema_gate = Plan {
   name: "Tema port gate",
-  vehicles: usual_vehicles,
-  route: route_of([
+  vehicles: fleet.all,
+  routes: only_route(usual_ticks, [
     facing(-2.0, 21.0, 90.0),
     facing(13.0, 21.0, 90.0),
     via(27.5, 7.0),
@@ -39,13 +34,16 @@ pub const tema_gate = Plan {
 pub const turnaround = Plan {
   name: "Turnaround for rejected trucks",
   vehicles: [fleet.forty_foot, fleet.rigid_truck],
-  route: route_of([
-    facing(-22.0, 7.5, 90.0),
-    facing(8.0, 7.5, 90.0),
-    via(15.0, 0.5),
-    facing(8.0, -6.5, 270.0),
-    facing(-30.0, -6.5, 270.0),
-  ]),
+  routes: only_route(
+    [true, true],
+    [
+      facing(-22.0, 7.5, 90.0),
+      facing(8.0, 7.5, 90.0),
+      via(15.0, 0.5),
+      facing(8.0, -6.5, 270.0),
+      facing(-30.0, -6.5, 270.0),
+    ],
+  ),
   obstacles: [
     curb("Outer curb", [(-40.0, 15.0), (23.0, 15.0), (23.0, -15.0), (-40.0, -15.0)], radius: 13.0),
     island("Median", [(-40.0, 2.5), (-1.0, 2.5), (-1.0, -1.5), (-40.0, -1.5)], 2.0),
@@ -55,8 +53,8 @@ pub const turnaround = Plan {
 
 pub const chicane = Plan {
   name: "Security chicane",
-  vehicles: usual_vehicles,
-  route: route_of([
+  vehicles: fleet.all,
+  routes: only_route(usual_ticks, [
     facing(-26.0, 3.0, 90.0),
     facing(-16.0, 3.0, 90.0),
     via(5.0, -3.0),
@@ -75,8 +73,12 @@ pub const chicane = Plan {
 pub const empty_site = Plan {
   name: "Empty site",
   vehicles: [fleet.forty_foot],
-  route: route_of([facing(0.0, 0.0, 90.0), via(50.0, 0.0)]),
+  routes: only_route([true], [facing(0.0, 0.0, 90.0), via(50.0, 0.0)]),
   obstacles: [],
+}
+
+fn only_route(take ticks: List<Bool>, take waypoints: List<Waypoint>) -> List<NamedRoute> {
+  [NamedRoute { name: "Route 1", route: route_of(waypoints), ticks }]
 }
 
 fn route_of(take waypoints: List<Waypoint>) -> Route {

@@ -50,11 +50,11 @@ pub const low_loader = Vehicle {
 
 pub const all: List<Vehicle> = [forty_foot, twenty_foot, rigid_truck, low_loader]
 
-// The newcomer gets a name of its own, and the color that's least used.
-pub fn add(edit vehicles: List<Vehicle>, model: Vehicle) {
+// It gets a name of its own, and the color that's least used.
+pub fn newcomer(vehicles: [Vehicle], model: Vehicle) -> Vehicle {
   name = unused_name(model.name, vehicles.map(it => it.name))
   paint = Paint.all.min_by(choice => vehicles.count(it => it.paint == choice)) else model.paint
-  vehicles.push(Vehicle { ..model, name, paint })
+  Vehicle { ..model, name, paint }
 }
 
 // Where a vehicle is now, if it's unchanged. Of two that are alike, it's the one that hasn't moved.

@@ -2,8 +2,8 @@ import ./examples
 import ./geometry { point }
 
 fn grip_at(x: F64, y: F64, selection: Part? = none) -> Grip? {
-  handles = handles_of(examples.turnaround.trip(), selection, 0.1)
-  handle_at(examples.turnaround.trip(), handles, point(x, y), 1.0)?.grip
+  handles = handles_of(examples.turnaround.trip(0), selection, 0.1)
+  handle_at(examples.turnaround.trip(0), handles, point(x, y), 1.0)?.grip
 }
 
 test "the pointer picks a waypoint before the route, and a booth before the island under it" {
@@ -23,7 +23,7 @@ test "only what's selected has corners and a heading to pull" {
 }
 
 test "a point is added halfway to the next, or before the last, or round an island's last side" {
-  trip = examples.turnaround.trip()
+  trip = examples.turnaround.trip(0)
   expect handle_beside(trip, :waypoint(0)) == Handle { grip: :leg(0), place: point(-7.0, 7.5) }
   expect handle_beside(trip, :waypoint(4))?.grip == :leg(3)
   expect handle_beside(trip, :obstacle(0, 1))

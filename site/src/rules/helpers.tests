@@ -1,10 +1,41 @@
 import ./drive { Body }
+import ./examples { booth, empty_site }
+import ./fleet
 import ./geometry { Direction, Point, point }
+import ./obstacle { Obstacle }
+import ./plan { NamedRoute, Plan }
 import ./route { Route, Waypoint }
 import ./vehicle { Trailer, Unit, Vehicle }
 
 pub fn route_through(places: [(F64, F64)]) -> Route {
   Route(places.map(((x, y)) => Waypoint { place: point(x, y) }))
+}
+
+// Empty site, with whichever of these are given. Without `ticks`, every vehicle is ticked.
+pub fn plan_with(
+  route: Route = empty_site.routes[0].route,
+  vehicles: List<Vehicle> = [fleet.forty_foot],
+  ticks: List<Bool>? = none,
+  obstacles: List<Obstacle> = [],
+) -> Plan {
+  only = NamedRoute { name: "Route 1", route, ticks: ticks else vehicles.map(_ => true) }
+  Plan { ..empty_site, routes: [only], vehicles, obstacles }
+}
+
+// In and Out are 7 m apart, and the kiosk's middle is `south` of In.
+pub fn two_lanes(south: F64 = 3.5) -> Plan {
+  out = Route([
+    Waypoint { place: point(50.0, 7.0) },
+    Waypoint { place: point(0.0, 7.0), bearing: 270.0 },
+  ])
+  Plan {
+    ..empty_site,
+    routes: [
+      NamedRoute { ..empty_site.routes[0], name: "In" },
+      NamedRoute { name: "Out", route: out, ticks: [true] },
+    ],
+    obstacles: [booth("Kiosk", 25.0, south, 4.0, 2.0)],
+  }
 }
 
 // Generated things are put in a small yard, so that they often meet.

@@ -57,7 +57,7 @@ test "a pass with room is green just when a slow model drives on past a post unt
   (end, bearing) = (point(30.0, 24.0 * rng.float() - 12.0), 50.0 + 80.0 * rng.float())
   var route = route_through([(0.0, 0.0), (end.x, end.y)])
   route.change(points => points[1].bearing = bearing)
-  site = Trip { ..empty_site.trip(), route, vehicles: [vehicle], margin: 0.0 }
+  site = Trip { ..empty_site.trip(0), route, vehicles: [vehicle], margin: 0.0 }
   heading = Direction.from_bearing(bearing)
   start = Report(site).runs[0].poses.last() else panic("a run has a step")
   model = chased(vehicle, start, heading)
@@ -82,7 +82,7 @@ test "a pass with room is green just when a slow model drives on past a post unt
 
 fn touch_of(vehicles: List<Vehicle>, walls: [F64]) -> (Size, Size, Int)? {
   obstacles = walls.map(east => curb("Wall", [(east, -9.0), (east, 9.0)]))
-  trip = Trip { ..empty_site.trip(), vehicles, obstacles }
+  trip = Trip { ..empty_site.trip(0), vehicles, obstacles }
   :stops_short(touch, _) = outcome_of(trip, Report(trip)) else return none
   (touch.run, touch.obstacle, touch.millimeters)
 }

@@ -1,24 +1,75 @@
 // All that a planner enters. It's what the page saves, and what Undo takes back.
 import json { Json }
+import ./geometry { Bounds }
 import ./obstacle { Obstacle }
+import ./older { OlderPlan }
 import ./route { Route }
 import ./trip { Trip }
 import ./vehicle { Vehicle }
 
+pub const most_routes = 8
+
 // The clearance that the planner would like. A route with less still passes, but is called tight.
 pub type Margin = F64 where 0.0 <= it <= 3.0, "must be from 0 to 3 m"
 
+// `ticks` says, for each of the plan's vehicles, whether this route has to suit it.
+pub data NamedRoute { name: Text, route: Route, ticks: List<Bool> }
+
 pub data Plan {
   name: Text,
-  route: Route,
+  routes: List<NamedRoute>,
   vehicles: List<Vehicle>,
   obstacles: List<Obstacle>,
   margin: Margin = 0.3,
 }
+  where 1 <= routes.size <= most_routes
+    and (every named in routes {
+      named.ticks.size == vehicles.size and not named.name.is_blank()
+    })
+    and every later in 0..routes.size {
+      every earlier in 0..later { routes[earlier].name != routes[later].name }
+    }
 
-pub Plan is Json
+pub Plan is Json {
+  is_saved = true
+  version = 2
 
-pub fn Plan.trip(self) -> Trip {
-  vehicles = @vehicles.filter(it => it.is_selected)
-  Trip { route: @route, vehicles, obstacles: @obstacles, margin: @margin }
+  fn upgrade(take old: OlderPlan) -> Plan {
+    ticks = old.vehicles.map(it => it.is_selected)
+    Plan {
+      name: old.name,
+      routes: [NamedRoute { name: "Route 1", route: old.route, ticks }],
+      vehicles: old.vehicles.map(it => it.vehicle()),
+      obstacles: old.obstacles,
+      margin: old.margin,
+    }
+  }
+}
+
+// One of the routes, as if it were alone in the plan.
+pub fn Plan.trip(self, route: Size) -> Trip {
+  named = @routes[route]
+  var vehicles = List<Vehicle>()
+  for index, vehicle in @vehicles {
+    if named.ticks[index] { vehicles.push(vehicle) }
+  }
+
+  Trip { route: named.route, vehicles, obstacles: @obstacles, margin: @margin }
+}
+
+pub fn Plan.trips(self) -> List<Trip> { List.filled_by(@routes.size, route => @trip(route)) }
+
+pub fn Plan.bounds(self) -> Bounds {
+  Bounds.around(@trips().map(it => it.bounds()).flat_map(it => [it.low, it.high]))
+}
+
+// It's ticked for this route alone.
+pub fn Plan.add_vehicle(edit self, take vehicle: Vehicle, route: Size) {
+  @vehicles.push(vehicle)
+  for index, edit named in @routes { named.ticks.push(index == route) }
+}
+
+pub fn Plan.remove_vehicle(edit self, index: Size) {
+  _ = @vehicles.remove(index)
+  for edit named in @routes { _ = named.ticks.remove(index) }
 }

@@ -8,7 +8,7 @@ const most_plans = 20
 
 // The newest is first.
 pub data Shelf { plans: List<Plan> = [] }
-pub Shelf is Json
+pub Shelf is Json { is_saved = true }
 
 // An example that hasn't been changed can always be opened again.
 pub fn is_worth_keeping(plan: Plan) -> Bool { not examples.all.has(plan) }

@@ -27,7 +27,6 @@ pub data Vehicle {
   steering_limit: SteeringLimit,
   trailer: Trailer? = none,
   paint: Paint = :blue,
-  is_selected: Bool = true,
 }
 
 // From the frontmost point to the rearmost, when it stands straight.

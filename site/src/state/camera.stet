@@ -11,7 +11,7 @@ const padding = point(48.0, 110.0)
 var size = point(900.0, 560.0)
 
 // The map fits this until it's moved. It doesn't follow the plan, or it would shift under a drag.
-var subject = work.trip.bounds()
+var subject = work.plan.bounds()
 var moved: Placement? = none
 
 live placement = @moved else fitted(@subject, @size)
@@ -51,7 +51,7 @@ pub fn zoom(factor: F64) {
   follow(Motion { x: @size.x / 2.0, y: @size.y / 2.0, scale: factor })
 }
 
-pub fn show_all() { (@subject, @moved) = (work.trip.bounds(), none) }
+pub fn show_all() { (@subject, @moved) = (work.plan.bounds(), none) }
 
 // Centers the map on a place, unless that's already in sight.
 pub fn bring_into_view(place: Point) {

@@ -4,6 +4,7 @@ import ../rules/editing { on_site }
 import ../rules/geometry { Place, Point }
 import ../rules/plan { Plan }
 import ../rules/sketch
+import ./work
 
 pub table Tool | label: Str | hint: Str {
   select       | "Select"   | "Drag the white line or its points to steer. Drag the ground to pan."
@@ -36,7 +37,7 @@ pub fn take_back_point() { @line.pop() }
 
 pub fn add_line_to(edit plan: Plan, is_closed: Bool) {
   if @tool == :route {
-    plan.route = sketch.route_along(@line)
+    plan.routes[work.open_route].route = sketch.route_along(@line)
   } else {
     sketch.add_curb(edit plan, @line, is_closed)
   }

@@ -89,27 +89,27 @@ pub fn change(make_change: fn(edit Plan) fails Refusal) -> ignorable Bool {
 }
 
 pub fn replace_route(route: Route) {
-  change(plan => plan.route = route)
+  change(plan => plan.routes[work.open_route].route = route)
   if @selection is some(:waypoint(_)) { @selection = none }
 }
 
 pub fn nudge(offset: Point) {
   part = @selection else return
-  change(plan => editing.nudge(edit plan, part, offset))
+  change(plan => editing.nudge(edit plan, work.open_route, part, offset))
 }
 
 pub fn add_point() {
   abandon()
   part = @selection else return
   handle = handle_beside(work.trip, part) else return
-  if change(plan => editing.drag(edit plan, handle, point(0.0, 0.0))) {
+  if change(plan => editing.drag(edit plan, work.open_route, handle, point(0.0, 0.0))) {
     @selection = handle.grip.part()
   }
 }
 
 pub fn remove_selection() {
   part = @selection else return
-  if change(plan => editing.remove(edit plan, part)) { @selection = none }
+  if change(plan => editing.remove(edit plan, work.open_route, part)) { @selection = none }
 }
 
 pub fn escape() {
@@ -160,7 +160,7 @@ pub fn move(event: PointerEvent) {
   match copy @gesture {
     :panning => camera.follow(motion)
     :holding(handle, from) => {
-      try_out(plan => editing.drag(edit plan, handle, place - from))
+      try_out(plan => editing.drag(edit plan, work.open_route, handle, place - from))
       if @obstruction is none { @selection = handle.grip.part() }
     }
     :boxing(from) => try_out(plan => sketch.add_booth(edit plan, from, place))

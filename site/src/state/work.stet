@@ -19,7 +19,10 @@ var draft: Plan? = none
 pub var swaps = 0
 
 pub live plan = @draft else @store.value
-pub live trip = @plan.trip()
+
+// The position of the route that's open.
+pub live open_route: Size = 0
+pub live trip = @plan.trip(@open_route)
 pub live report = Report(@trip)
 pub live tightest = @report.tightest()
 pub live is_unreadable = @store.is_unreadable

@@ -41,14 +41,14 @@ view WaypointFields(index: Size, waypoint: Waypoint) {
   fn move_to(wanted: Point) {
     editor.change(plan => {
       place = on_site(wanted)
-      plan.route.change(points => points[index].place = place)
+      plan.routes[work.open_route].route.change(points => points[index].place = place)
     })
   }
 
   fn turn_to(wanted: F64?) {
     editor.change(plan => {
       bearing = wanted.map(it => as_bearing(it))
-      plan.route.change(points => points[index].bearing = bearing)
+      plan.routes[work.open_route].route.change(points => points[index].bearing = bearing)
     })
   }
 

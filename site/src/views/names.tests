@@ -2,7 +2,7 @@ import test_tabs { BoundingBox, BrowserTab, css, open_tab }
 import ../rules/examples { booth, curb, empty_site }
 import ../rules/fleet
 import ../rules/geometry { Bounds, Direction, Point, distance, point }
-import ../rules/helpers { circle, meters_from, route_through }
+import ../rules/helpers { circle, meters_from, plan_with, route_through }
 import ../rules/plan { Plan }
 import ../rules/report { Report }
 import ./steps { map, numbers_in, open_plan, points_of }
@@ -19,10 +19,7 @@ test "on a phone and on paper, Tema's booth is tied to its name, and the island 
 }
 
 test "Start and End are off the line and the truck when the route runs north or south" {
-  tab = open_plan(Plan {
-    ..empty_site,
-    route: route_through([(0.0, 0.0), (0.0, each(-50.0, 50.0))]),
-  })
+  tab = open_plan(plan_with(route: route_through([(0.0, 0.0), (0.0, each(-50.0, 50.0))])))
 
   swept = tab.bounding_box(css(".swept-ground"))
   labels = tab.bounding_boxes(css(".grip text"))
@@ -89,8 +86,8 @@ test "Start and End are off the line and every vehicle, whichever way the route 
   heading = Direction.from_bearing(turn)
   places = [point(0.0, 0.0), point(20.0, each(-6.0, 6.0)), point(26.0, 0.0)]
   route = route_through(places.map(it => it.rotate(heading.ahead())).map(it => (it.x, it.y)))
-  plan = Plan { ..empty_site, route, vehicles: [fleet.rigid_truck, fleet.low_loader] }
-  bodies = Report(plan.trip()).runs.flat_map(run => run.poses.flat_map(pose => pose.bodies()))
+  plan = plan_with(route: route, vehicles: [fleet.rigid_truck, fleet.low_loader])
+  bodies = Report(plan.trip(0)).runs.flat_map(run => run.poses.flat_map(pose => pose.bodies()))
   tab = open_plan(plan)
   for _ in 0..2 {
     for box in ground_under(tab, ".grip text") {
@@ -108,7 +105,7 @@ test "Start and End are off the line and every vehicle, whichever way the route 
 
 test "End isn't written on a booth that's beside it" {
   var plan = copy examples.tema_gate
-  plan.route.change(points => points.truncate(3))
+  plan.routes[0].route.change(points => points.truncate(3))
   tab = open_plan(plan)
   end = tab.bounding_box(css(".grip text", text: "End"))
   expect not tab.bounding_boxes(css(".booth")).any(it => it.overlaps(end))

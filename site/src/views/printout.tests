@@ -1,7 +1,6 @@
 import test_tabs { BrowserTab, css, open_tab }
-import ../rules/examples { empty_site }
 import ../rules/fleet
-import ../rules/plan { Plan }
+import ../rules/helpers { plan_with }
 import ../rules/vehicle { Trailer, Unit, Vehicle }
 import ./steps { open_plan }
 
@@ -68,7 +67,7 @@ const odd_rig = Vehicle {
 
 test "every number in a vehicle's form is printed under the same name" {
   vehicle = each(odd_rig, Vehicle { ..odd_rig, trailer: none })
-  tab = open_plan(Plan { ..empty_site, vehicles: [vehicle] })
+  tab = open_plan(plan_with(vehicles: [vehicle]))
   tab.click("Vehicles")
   tab.click("Edit Odd rig")
   var entered = List<Text>()
@@ -89,7 +88,7 @@ test "every number in a vehicle's form is printed under the same name" {
 test "a long list of vehicles is printed whole" {
   set_time_limit(120s)
   vehicles = List.filled_by(30, i => Vehicle { ..fleet.rigid_truck, name: "Truck {i}" })
-  tab = open_plan(Plan { ..empty_site, vehicles })
+  tab = open_plan(plan_with(vehicles: vehicles))
   tab.set_printing(true)
   expect tab.texts(css(".printout h4")).size == 30
   rows = tab.bounding_boxes(css("tbody tr", showing: "m²"))

@@ -1,23 +1,17 @@
 import test_tabs { BrowserTab, css }
-import ../rules/examples { booth, curb, empty_site }
+import ../rules/examples { booth, curb }
 import ../rules/fleet
 import ../rules/geometry { point }
-import ../rules/helpers { circle }
+import ../rules/helpers { circle, plan_with }
 import ../rules/plan { Plan }
-import ../rules/vehicle { Vehicle }
 import ./steps { numbers_in, open_plan, points_of }
 
 with test_tabs
 
 // A straight run along y = 0. The container is 2.5 m wide and the low loader's trailer 3 m.
-const lane = Plan {
-  ..empty_site,
-  vehicles: [
-    Vehicle { ..fleet.rigid_truck, is_selected: false },
-    fleet.forty_foot,
-    fleet.low_loader,
-  ],
-}
+const lane = plan_with(vehicles: [fleet.rigid_truck, fleet.forty_foot, fleet.low_loader], ticks: [
+  false, true, true,
+])
 
 fn verdict_of(tab: BrowserTab) -> List<Text> { tab.texts(css(".verdict h2, .verdict p")) }
 
@@ -64,7 +58,7 @@ test "a clearance under the one that's wanted passes, but is called tight" {
 test "a turn that's too sharp is listed, and marked on the map to its end" {
   // On an 8 m circle, a 5.6 m wheelbase steers asin(0.7), and its rear axle runs at 5.71 m.
   // Integrating da/ds = 1/8 - sin(a)/5.6 reaches 36° at 11.34 m, which the next step sees.
-  tab = open_plan(Plan { ..empty_site, route: circle(8.0, laps: 2), vehicles: [fleet.rigid_truck] })
+  tab = open_plan(plan_with(route: circle(8.0, laps: 2), vehicles: [fleet.rigid_truck]))
   expect verdict_of(tab)
     == ["Route fails", "Rigid truck goes past its steering limit, 11.4 m along."]
   expect tab.texts(css("#limits li"))
@@ -78,6 +72,6 @@ test "a turn that's too sharp is listed, and marked on the map to its end" {
 }
 
 test "with no vehicle, the page doesn't say that the route passes" {
-  tab = open_plan(Plan { ..lane, vehicles: [] })
+  tab = open_plan(plan_with(vehicles: []))
   expect verdict_of(tab)[0] == "Nothing to check" and tab.count(css(".truck, .sweep")) == 0
 }

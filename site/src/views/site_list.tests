@@ -55,7 +55,7 @@ fn do_by_keys(tab: BrowserTab, grip: Grip, wanted: Plan) {
     :waypoint(i) | :heading(i) | :leg(i) => {
       tab.press_in(css(".entry", showing: "Point {i + 1}"), "enter")
       if grip is :leg(_) { tab.press_in("Add a point", "enter") }
-      waypoint = wanted.route.waypoints[if grip is :leg(_) { i + 1 } else { i }]
+      waypoint = wanted.trip(0).route.waypoints[if grip is :leg(_) { i + 1 } else { i }]
       enter_place(tab, waypoint.place)
       if waypoint.bearing is some(bearing) { enter(tab, "Heading (°)", bearing) }
     }
@@ -95,10 +95,10 @@ test "whatever a drag of a handle does can be done without a pointer" {
     :side(1, 2),
   )
 
-  handle = handles_of(yard.trip(), grip.part(), 0.1).first_where(it => it.grip == grip)
+  handle = handles_of(yard.trip(0), grip.part(), 0.1).first_where(it => it.grip == grip)
     else Handle { grip, place: point(10.0, 0.0) }
   var wanted = copy yard
-  editing.drag(edit wanted, handle, point(1.0, 1.0))
+  editing.drag(edit wanted, 0, handle, point(1.0, 1.0))
   tab = open_plan(yard)
   tab.press_in("Site", "enter")
   do_by_keys(tab, grip, wanted)

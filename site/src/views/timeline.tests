@@ -1,7 +1,5 @@
 import test_tabs { css, open_tab, wait }
-import ../rules/examples
-import ../rules/helpers { circle }
-import ../rules/plan { Plan }
+import ../rules/helpers { circle, plan_with }
 import ./steps { numbers_in, open_plan }
 
 with test_tabs
@@ -41,7 +39,7 @@ test "Drive goes from the start, pauses, stops at the end and can go again" {
 // On a 15 m circle, the steering is asin(3.8 / 15), or 14.67°. The hitch is then
 // atan(8.6 / 11.70) - atan(0.5 / 14.51), or 34.35°.
 test "in a steady turn, the readings and the drawing have the textbook's angles" {
-  tab = open_plan(Plan { ..examples.empty_site, route: circle(15.0, laps: 2) })
+  tab = open_plan(plan_with(route: circle(15.0, laps: 2)))
   tab.type(slider, "188.5")
   expect tab.texts(css(".readings dd")) == ["188.5 m", "5 m or more", "14.7°", "34.4°"]
   expect numbers_in(tab, ".cursor", "d")[0].is_near(100.0, 1e-9)

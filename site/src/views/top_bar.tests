@@ -1,5 +1,6 @@
 import json
 import test_tabs { BrowserTab, css, open_blank_tab, open_tab, role, wait }
+import ../rules/older { older_tema }
 import ../rules/plan
 import ./steps { points_of }
 
@@ -97,4 +98,23 @@ test "a plan can be brought back whole, whatever replaced it and however Undo wa
 
   choose_from_examples(other, "Bring back “{mine.name}”")
   expect saved_plan(other) == mine
+}
+
+test "an older plan opens as Route 1, with its ticks, from a file, the browser or Examples" {
+  set_time_limit(120s)
+  (tab, source) = (open_blank_tab(), each("file", "browser", "shelf"))
+  if source == "browser" { tab.store(:local, "plan", older_tema) }
+  if source == "shelf" { tab.store(:local, "shelf", "\{\"plans\":[{older_tema}]}") }
+  tab.visit("/")
+  if source == "file" { choose_file(tab, older_tema) }
+  if source == "shelf" { choose_from_examples(tab, "Bring back “Tema port gate”") }
+  expect tab.texts(css(".verdict h2, .verdict p")) == [
+    "Route passes, but it's tight",
+    "20 ft container comes closest, 0.03 m from Inspection booth.",
+  ]
+
+  tab.click("Download")
+  downloaded = json.try_decode<plan.Plan>(tab.downloads()[0].text()) else panic("it can't be read")
+  expect downloaded.routes.map(it => (it.name, it.ticks))
+    == [("Route 1", [false, true, false, false])]
 }

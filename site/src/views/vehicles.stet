@@ -3,6 +3,7 @@ import icons { Icon }
 import widgets/menus
 import widgets/toasts
 import ../rules/fleet
+import ../rules/plan { Plan }
 import ../rules/vehicle { Vehicle }
 import ../state/editor
 import ../state/playback
@@ -28,9 +29,7 @@ pub view Vehicles() {
   <menus.Menu>
     view label() { <Icon name={icons.plus}/>"Add a vehicle" }
     for model in fleet.all key model.name {
-      <menus.MenuItem on.click={change_fleet(vehicles => fleet.add(edit vehicles, model))}>
-        {model.name}
-      </menus.MenuItem>
+      <menus.MenuItem on.click={add(model)}>{model.name}</menus.MenuItem>
     }
   </menus.Menu>
   <p class="footnote">
@@ -51,10 +50,10 @@ pub view VehicleEditor() {
 
 fn save(opened: Opened, entered: Vehicle) {
   if fleet.position_of(work.plan.vehicles, opened.vehicle, opened.index) is some(index) {
-    return change_fleet(vehicles => vehicles[index] = entered)
+    return change_fleet(plan => plan.vehicles[index] = entered)
   }
 
-  change_fleet(vehicles => fleet.add(edit vehicles, entered))
+  add(entered)
   added = work.plan.vehicles.last() else panic("a vehicle has just been added")
   toasts.show(
     "“{opened.vehicle.name}” was changed or removed while you were editing it, so yours has been added as a new vehicle, “{added.name}”.",
@@ -62,9 +61,13 @@ fn save(opened: Opened, entered: Vehicle) {
   )
 }
 
+fn add(model: Vehicle) {
+  change_fleet(plan => plan.add_vehicle(fleet.newcomer(plan.vehicles, model), work.open_route))
+}
+
 // The truck on the map may be another vehicle afterward, so it goes back to the worst moment.
-fn change_fleet(make_change: fn(edit List<Vehicle>)) {
-  editor.change(plan => make_change(edit plan.vehicles))
+fn change_fleet(make_change: fn(edit Plan)) {
+  editor.change(plan => make_change(edit plan))
   playback.show_worst()
 }
 
@@ -73,8 +76,8 @@ view Row(index: Size, vehicle: Vehicle, on.open) {
     <input
       type="checkbox"
       id="vehicle-{index}"
-      checked={vehicle.is_selected}
-      on.change={change_fleet(vehicles => vehicles[index].is_selected = checked)}
+      checked={work.plan.routes[work.open_route].ticks[index]}
+      on.change={change_fleet(plan => plan.routes[work.open_route].ticks[index] = checked)}
     />
     <div>
       <label for="vehicle-{index}">
@@ -88,7 +91,7 @@ view Row(index: Size, vehicle: Vehicle, on.open) {
     <button
       class="ghost small icon"
       aria-label="Remove {vehicle.name}"
-      on.click={change_fleet(vehicles => _ = vehicles.remove(index))}
+      on.click={change_fleet(plan => plan.remove_vehicle(index))}
     >
       <Icon name={icons.trash_2}/>
     </button>

@@ -2,7 +2,9 @@ import json
 import test_tabs { BrowserTab, css, open_tab, role }
 import ../rules/examples { booth, empty_site }
 import ../rules/fleet
+import ../rules/helpers { plan_with }
 import ../rules/plan { Plan }
+import ../rules/trip { Trip }
 import ../rules/vehicle { Vehicle }
 import ./steps { open_plan, saved_plan }
 
@@ -97,23 +99,31 @@ test "a form with a bad or missing number isn't saved, and Cancel drops it" {
 test "whatever another tab makes of the plan, Save keeps both its vehicles and what was typed" {
   set_time_limit(120s)
   (opened, rigid) = (fleet.forty_foot, fleet.rigid_truck)
-  (typed, unselected) =
-    (Vehicle { ..opened, name: "Mine" }, Vehicle { ..opened, is_selected: false })
+  typed = Vehicle { ..opened, name: "Mine" }
   (theirs, saved): (List<Vehicle>, List<Vehicle>) = each(
     ([opened], [typed]),
     ([rigid, opened], [rigid, typed]),
     ([], [typed]),
     ([rigid], [rigid, typed]),
-    ([unselected], [unselected, Vehicle { ..typed, paint: :teal }]),
     ([typed], [typed, Vehicle { ..typed, name: "Mine 2", paint: :teal }]),
   )
+
+  // Their ticks are kept, and a vehicle that's added is ticked.
+  is_ticked = each(true, false)
+  ticks = List.filled_by(saved.size, i => is_ticked or i == theirs.size)
+  Trip { route, obstacles, .. } = examples.turnaround.trip(0)
+  site = Plan {
+    ..plan_with(route: route, vehicles: theirs, ticks: ticks[..theirs.size]),
+    obstacles,
+  }
 
   tab = open_vehicles()
   tab.click("Edit 40 ft container")
   tab.type("Vehicle name", "Mine")
-  tab.store(:local, "plan", json.encode(Plan { ..examples.turnaround, vehicles: theirs }))
+  tab.store(:local, "plan", json.encode(site))
   tab.click("Save")
-  expect saved_plan(tab) == Plan { ..examples.turnaround, vehicles: saved }
+  expect saved_plan(tab)
+    == Plan { ..plan_with(route: route, vehicles: saved, ticks: ticks), obstacles }
   expect tab.count(css(".toast")) == saved.size - theirs.size
 }
 

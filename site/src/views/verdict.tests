@@ -1,6 +1,7 @@
 import test_tabs { BrowserTab, becomes_true, css, open_tab, role, wait }
 import ../rules/examples { booth, empty_site, tema_gate }
 import ../rules/fleet
+import ../rules/helpers { plan_with }
 import ../rules/plan { Plan }
 import ../rules/vehicle { Vehicle }
 import ./steps { click_at, open_plan, points_of }
@@ -55,7 +56,7 @@ const stops_short = "Route passes, but it stops short"
 
 test "Tema stops short if it's cut off at its third point, and its figures end there" {
   var plan = copy tema_gate
-  plan.route.change(points => points.truncate(3))
+  plan.routes[0].route.change(points => points.truncate(3))
   tab = open_plan(plan)
   expect verdict_of(tab) == [
     stops_short,
@@ -81,15 +82,17 @@ test "a route that fails has no word of driving on" {
 
 test "each vehicle drives on for its own length, and a tie goes to the one that's listed first" {
   (long, rigid) = (fleet.forty_foot, fleet.rigid_truck)
-  (east, vehicles, warning): (F64, List<Vehicle>, Text?) = each(
-    (69.45, [long], "40 ft container would hit Booth, 16.1 m"),
-    (69.7, [long], none),
-    (69.45, [Vehicle { ..long, is_selected: false }, rigid], none),
-    (58.45, [rigid, long], "Rigid truck would hit Booth, 5.1 m"),
+  (east, vehicles, ticks, warning): (F64, List<Vehicle>, List<Bool>, Text?) = each(
+    (69.45, [long], [true], "40 ft container would hit Booth, 16.1 m"),
+    (69.7, [long], [true], none),
+    (69.45, [long, rigid], [false, true], none),
+    (58.45, [rigid, long], [true, true], "Rigid truck would hit Booth, 5.1 m"),
   )
 
   usual = "Every selected vehicle clears everything by 5 m or more."
-  expect verdict_of(open_plan(Plan { ..with_booths([(east, 0.0)]), vehicles })) == match warning {
+  plan =
+    plan_with(vehicles: vehicles, ticks: ticks, obstacles: [booth("Booth", east, 0.0, 4.0, 2.0)])
+  expect verdict_of(open_plan(plan)) == match warning {
     some(touch) => [stops_short, "{usual} Driving straight on, {touch} past the end."]
     none => ["Route passes", usual]
   }
