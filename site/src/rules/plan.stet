@@ -48,6 +48,16 @@ pub Plan is Json {
 
 // One of the routes, as if it were alone in the plan.
 pub fn Plan.trip(self, route: Size) -> Trip {
+  require route < @routes.size
+  claim identical(result.route, @routes[route].route)
+  claim identical(result.obstacles, @obstacles) and identical(result.margin, @margin)
+
+  // It has just the vehicles that are ticked for that route, in their order.
+  claim identical(
+    result.vehicles,
+    range_list(0, @vehicles.size).filter(it => @routes[route].ticks[it]).map(it => @vehicles[it]),
+  )
+
   named = @routes[route]
   var vehicles = List<Vehicle>()
   for index, vehicle in @vehicles {
@@ -65,6 +75,11 @@ pub fn Plan.bounds(self) -> Bounds {
 
 // It's ticked for this route alone.
 pub fn Plan.add_vehicle(edit self, take vehicle: Vehicle, route: Size) {
+  claim identical(@vehicles, old @vehicles + [vehicle])
+  claim @routes.size == old @routes.size and every index, named in old @routes {
+    identical(@routes[index], NamedRoute { ..named, ticks: named.ticks + [index == route] })
+  }
+
   @vehicles.push(vehicle)
   for index, edit named in @routes { named.ticks.push(index == route) }
 }

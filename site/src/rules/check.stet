@@ -1,0 +1,36 @@
+// A trip with its results. It takes long to make, so it's kept until the trip changes.
+import ./outcome { Outcome, outcome_of }
+import ./report { Report }
+import ./run { Encounter }
+import ./trip { Trip }
+
+// Only this file can make one, so no trip is ever paired with another's results.
+pub type Check {
+  pub readonly trip: Trip,
+  pub readonly report: Report,
+  pub readonly outcome: Outcome,
+  pub readonly tightest: Encounter?,
+}
+  claim identical(@report, Report(@trip))
+  claim @outcome == outcome_of(@trip, @report) and @tightest == @report.tightest()
+
+pub fn Check.new(trip: Trip) -> Check {
+  claim identical(result.trip, trip)
+
+  report = Report(trip)
+  Check { trip, outcome: outcome_of(trip, report), tightest: report.tightest(), report }
+}
+
+pub fn known_check(trip: Trip, known: [Check]) -> Check? {
+  claim if result is some(check) { check.trip == trip }
+  claim (result is none) == every check in known { check.trip != trip }
+
+  known.first_where(it => it.trip == trip)
+}
+
+// The trip is only checked if it isn't among those that are known.
+pub fn check_of(trip: Trip, known: [Check]) -> Check {
+  claim result.trip == trip
+
+  known_check(trip, known) else Check(trip)
+}
