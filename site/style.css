@@ -26,6 +26,7 @@
   display: flex;
   flex-direction: column;
   border-left: 1px solid var(--border);
+  overflow-y: auto;
   overflow-wrap: anywhere;
 }
 
@@ -35,6 +36,7 @@
   grid-template-columns: minmax(0, 1fr);
   align-content: start;
   gap: 1.1rem;
+  min-height: 8rem;
   margin: 0;
   padding: 1rem;
   overflow-y: auto;
@@ -65,6 +67,11 @@
   background: var(--paint);
 }
 
+.neutral { --tone: var(--muted-foreground) }
+.bad { --tone: light-dark(#c2261f, #ff8078) }
+.tight { --tone: light-dark(#915c00, #ffc933) }
+.good { --tone: light-dark(#14753c, #5cd48c) }
+
 .paint-blue { --paint: #4a9df8 }
 .paint-teal { --paint: #1fbfa8 }
 .paint-violet { --paint: #a583fa }
@@ -84,7 +91,7 @@
   :root { --asphalt: white; --verge: #e1ece3; --roof: #d3d8de; --chalk: #15181d }
   .app { print-color-adjust: exact }
   .panel [role="tablist"], .toasts { display: none }
-  .panel-body { overflow: visible }
+  .panel, .panel-body { overflow: visible }
   .panel-body section { break-inside: avoid }
 
   /* A heading's arrow for sorting would push it out of line with its figures. */

@@ -69,6 +69,10 @@ pub fn Plan.trip(self, route: Size) -> Trip {
 
 pub fn Plan.trips(self) -> List<Trip> { List.filled_by(@routes.size, route => @trip(route)) }
 
+pub fn Plan.position_of(self, route_name: Str) -> Size? {
+  @routes.find_where(it => it.name == route_name)
+}
+
 pub fn Plan.bounds(self) -> Bounds {
   Bounds.around(@trips().map(it => it.bounds()).flat_map(it => [it.low, it.high]))
 }

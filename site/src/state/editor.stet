@@ -48,6 +48,13 @@ task let_go_of_old_plan {
   @selection = none
 }
 
+task let_go_of_old_route {
+  restart on work.openings
+
+  abandon()
+  if @selection is some(:waypoint(_)) { @selection = none }
+}
+
 // This drops any half-drawn line.
 fn start_over(tool: drawing.Tool, part: Part? = none) {
   abandon()

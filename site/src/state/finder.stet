@@ -11,6 +11,12 @@ var latest: Route? = none
 // The best route so far, while the search is running.
 pub live trial: Route? = if find_route.running { @latest } else { none }
 
+task stop_for_another_route {
+  restart on work.openings
+
+  find_route.stop()
+}
+
 pub action find_route() {
   skip if running
 

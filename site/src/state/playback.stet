@@ -33,6 +33,12 @@ pub fn show_worst() {
   (@chosen_run, @chosen_distance, @is_playing) = (none, none, false)
 }
 
+task start_over_on_another_route {
+  restart on work.openings
+
+  show_worst()
+}
+
 pub fn show(shown_run: Size, shown_step: Size) {
   (@chosen_run, @chosen_distance, @is_playing) = (shown_run, work.traveled_at(shown_step), false)
 }

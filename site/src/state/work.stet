@@ -1,10 +1,11 @@
-// The plan that's open, with its report and its history. It's saved in the browser.
+// The plan that's open, with its checks and its history. It's saved in the browser.
 import storage
 import extra/undo
+import ../rules/check { Check, check_of, known_check }
 import ../rules/examples
+import ../rules/gate { gate_verdict }
 import ../rules/plan { Plan }
 import ../rules/refusal { Refusal }
-import ../rules/report { Report }
 import ../rules/swept { swept_polygons, thinned }
 import ../rules/vehicle { Vehicle }
 
@@ -18,13 +19,29 @@ var draft: Plan? = none
 // may mean something else.
 pub var swaps = 0
 
-pub live plan = @draft else @store.value
+// Which route is open is this tab's own affair, so it isn't saved.
+var open_name = copy @store.value.routes[0].name
 
-// The position of the route that's open.
-pub live open_route: Size = 0
+// Counts the times that another route has opened.
+pub var openings = 0
+
+// These only save time. A check is found by its trip, so a stale one is never used.
+var known_checks = @store.value.trips().map(trip => Check(trip))
+
+pub live plan = @draft else @store.value
+pub live has_several_routes = @plan.routes.size > 1
+pub live open_route: Size = @plan.position_of(@open_name) else 0
 pub live trip = @plan.trip(@open_route)
-pub live report = Report(@trip)
-pub live tightest = @report.tightest()
+
+// A drag checks only the open route. Any other that it affects has no check until it's over.
+pub live saved_checks = @store.value.trips().map(trip => check_of(trip, @known_checks))
+pub live check = check_of(@trip, @saved_checks)
+live checks_at_hand = [@check] + @saved_checks
+pub live checks = @plan.trips().map(trip => known_check(trip, @checks_at_hand))
+pub live gate = gate_verdict(@plan, @checks_at_hand)
+
+pub live report = @check.report
+pub live tightest = @check.tightest
 pub live is_unreadable = @store.is_unreadable
 pub live can_undo = @history.can_undo()
 pub live can_redo = @history.can_redo()
@@ -33,6 +50,17 @@ pub live can_redo = @history.can_redo()
 pub live swept_ground = @report.runs.map(run => {
   if @draft is none { swept_polygons(run.poses) } else { swept_polygons(thinned(run.poses, 0.4)) }
 })
+
+task remember_checks {
+  restart on @store.value
+
+  @known_checks = @saved_checks
+}
+
+pub fn turn_to(route: Size) {
+  name = @store.value.routes[route].name
+  if name != @open_name { (@open_name, @openings) = (name, @openings + 1) }
+}
 
 pub fn vehicle_of(run: Size) -> Vehicle { @report.runs[run].vehicle }
 
@@ -49,8 +77,10 @@ pub fn discard() { @draft = none }
 
 // Saves the draft as one step. Returns whether it changed anything.
 pub fn keep() -> ignorable Bool {
+  last_check = copy @check
   next = @draft.take() else return false
   if next == @store.value { return false }
+  @known_checks.push(last_check)
   @history.record(@store.value)
   @store.set(next)
   true
@@ -59,6 +89,7 @@ pub fn keep() -> ignorable Bool {
 pub fn open(next: Plan) {
   @history.record(@store.value)
   swap_in(next)
+  turn_to(0)
 }
 
 pub fn go_back() {
@@ -82,4 +113,7 @@ fn forget_history() {
   @draft = none
   @history.clear()
   @swaps += 1
+
+  // If the open route has gone, the first stays open even if it comes back.
+  turn_to(@open_route)
 }

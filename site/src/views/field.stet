@@ -10,3 +10,9 @@ pub view Field(label: Str, unit: Str = "m", children: view()) {
 pub fn leave_field() {
   if browser.document.query_selector("input:focus") is some(field) { field.blur() }
 }
+
+// Puts an entry that's under way into the plan. Its handler runs after this one yields.
+pub fn take_entry() {
+  leave_field()
+  await sleep(0s)
+}

@@ -1,7 +1,7 @@
 import test_tabs { BrowserTab, becomes_true, css, wait }
 import ../rules/examples { booth, curb, empty_site }
 import ../rules/plan { Plan }
-import ./steps { click_at, map, open_plan, points_of }
+import ./steps { click_at, enter, map, open_plan, points_of }
 
 with test_tabs
 
@@ -14,11 +14,6 @@ fn open_selecting(name: Str) -> BrowserTab {
   tab.click("Site")
   tab.click(css(".entry", showing: name))
   tab
-}
-
-fn enter(tab: BrowserTab, field: Str, text: Str) {
-  tab.type(field, text)
-  tab.press("enter")
 }
 
 test "a booth's measurements change the clearance" {

@@ -1,5 +1,7 @@
 // The panel beside the map. The verdict stays in sight whichever tab is open.
 import widgets/tabs
+import ../state/work
+import ./gate { Gate }
 import ./inspector { Inspector }
 import ./printout { Printout }
 import ./results { Results }
@@ -24,6 +26,7 @@ pub view Panel() {
   }
 
   <aside class="panel">
+    if work.has_several_routes { <Gate/> }
     <Verdict/>
     <tabs.Tabs
       id="sections"

@@ -45,3 +45,20 @@ pub fn points_of(tab: BrowserTab, selector: Str) -> List<Point> {
   numbers = numbers_in(tab, selector, "d")
   List.filled_by(numbers.size / 2, i => point(numbers[2 * i], numbers[2 * i + 1]))
 }
+
+pub fn enter(tab: BrowserTab, field: Str, text: Str) {
+  tab.type(field, text)
+  tab.press("enter")
+}
+
+pub fn select_entry(tab: BrowserTab, name: Str) {
+  tab.click("Site")
+  tab.click(css(".entry", showing: name))
+}
+
+pub fn choose_route(tab: BrowserTab, name: Str) { tab.click(css(".row-link", text: name)) }
+
+pub fn open_route(tab: BrowserTab) -> Text { tab.texts(css(".row-link[aria-current=true]")).join("") }
+
+// The gate's verdict, and then each line of its list.
+pub fn gate_of(tab: BrowserTab) -> List<Text> { tab.texts(css(".gate h2, .gate tbody tr")) }

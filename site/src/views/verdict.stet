@@ -2,11 +2,11 @@
 import icons { Icon }
 import ../rules/ahead { Touch }
 import ../rules/clearance { wide_gap }
-import ../rules/outcome { Outcome, outcome_of }
+import ../rules/outcome { Outcome }
 import ../rules/run { Encounter }
 import ../state/finder
 import ../state/work
-import ./field { leave_field }
+import ./field { take_entry }
 import ./words
 
 // A heading, and the class that colors it.
@@ -18,12 +18,13 @@ table look_of(outcome: Outcome) -> (Literal, Literal) {
   :passed            => ("Route passes", "good")
 }
 
-live outcome = outcome_of(work.trip, work.report)
+live outcome = work.check.outcome
 
 pub view Verdict() {
   (title, tone) = look_of(@outcome)
 
   <section class="verdict {tone}" role="status">
+    if work.has_several_routes { <small>{work.plan.routes[work.open_route].name}</small> }
     <h2>
       match @outcome {
         :unchecked => <Icon name={icons.info}/>
@@ -54,10 +55,8 @@ pub view Verdict() {
   </section>
 }
 
-// An entry that's under way has to be in the plan first. Its handler runs after this one yields.
 fn start_search() {
-  leave_field()
-  await sleep(0s)
+  await take_entry()
   finder.find_route()
 }
 

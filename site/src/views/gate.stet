@@ -1,0 +1,99 @@
+// The verdict on all the routes together, and the list of them.
+import fields
+import extra/data_table { column }
+import ../rules/check { Check }
+import ../rules/clearance { wide_gap }
+import ../rules/gate { GateVerdict, Grade, grade_of }
+import ../state/work
+import ./field { take_entry }
+import ./words
+
+// A route's result in the list, and the class that colors it or the gate.
+table look_of(grade: Grade?) -> (Literal, Literal) {
+  none               => ("Waiting…", "neutral")
+  some(:failed)      => ("Fails", "bad")
+  some(:unchecked)   => ("No vehicle", "neutral")
+  some(:stops_short) => ("Stops short", "tight")
+  some(:tight)       => ("Tight", "tight")
+  some(:passed)      => ("Passes", "good")
+}
+
+fn sentence(verdict: GateVerdict, routes: Size) -> Text {
+  (count, is_one) = (verdict.count, verdict.count == 1)
+  match verdict.worst {
+    :failed => "{count} of {routes} routes {if is_one { "fails" } else { "fail" }}"
+    :unchecked => "{count} of {routes} routes {if is_one { "has" } else { "have" }} no vehicle"
+    :stops_short => "Every route passes, but {count} {if is_one { "stops" } else { "stop" }} short"
+    :tight => "Every route passes, but {count} {if is_one { "is" } else { "are" }} tight"
+    :passed => "Every route passes"
+  }
+}
+
+expect Grade.all.map(worst => sentence(GateVerdict { worst, count: 2 }, 3)) == [
+  "2 of 3 routes fail",
+  "2 of 3 routes have no vehicle",
+  "Every route passes, but 2 stop short",
+  "Every route passes, but 2 are tight",
+  "Every route passes",
+]
+
+pub view Gate() {
+  (_, tone) = look_of(work.gate?.worst)
+
+  <section class="gate {tone}" aria-label="Gate">
+    <h2 aria-live="polite">
+      {work.gate.map(it => sentence(it, work.plan.routes.size)) else "Waiting for the drag to end…"}
+    </h2>
+    <RouteList/>
+  </section>
+}
+
+data Line { route: Size, name: Text, grade: Grade?, tightest: Text }
+Line is fields.Fields
+
+fn line_for(route: Size, check: Check?) -> Line {
+  tightest = if check is some(it) and it.outcome != :unchecked {
+    words.gap(it.tightest?.gap else wide_gap)
+  } else {
+    "–"
+  }
+
+  Line {
+    route,
+    name: work.plan.routes[route].name,
+    grade: check.map(it => grade_of(it.outcome)),
+    tightest,
+  }
+}
+
+view RouteList() {
+  live lines = List.filled_by(work.checks.size, route => line_for(route, work.checks[route]))
+  live columns = [
+    column("name", "Route", sortable: false, cell_class: "wrap"),
+    column("grade", "Result", sortable: false, width: 100),
+    column("tightest", "Tightest", sortable: false, width: 110, numeric: true),
+  ]
+  live table = data_table.table(@lines, line => "{line.route}", @columns)
+
+  <data_table.Table table={@table} label="Routes" cards={false} class="route-list">
+    view cell(line, field) {
+      (result, tone) = look_of(line.grade)
+      match field {
+        "name" => <button
+          class="plain row-link"
+          aria-current={line.route == work.open_route}
+          on.click={await choose(line.name)}
+        >
+          {line.name}
+        </button>
+        "grade" => <span class="result {tone}">{result}</span>
+        else => "{line.tightest}"
+      }
+    }
+  </data_table.Table>
+}
+
+fn choose(name: Text) {
+  await take_entry()
+  work.turn_to(work.plan.position_of(name) else return)
+}

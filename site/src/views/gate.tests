@@ -1,0 +1,115 @@
+import json
+import test_tabs { BrowserTab, css, open_tab, role, wait }
+import ../rules/helpers { two_lanes }
+import ../rules/plan { NamedRoute, Plan }
+import ./steps {
+  choose_route, enter, gate_of, open_plan, open_route, points_of, saved_plan, select_entry,
+  start_drag,
+}
+
+with test_tabs
+
+// The gate's verdict, after the class that colors it.
+fn verdict_of(tab: BrowserTab) -> Text {
+  tone = ["bad", "neutral", "tight", "good"].first_where(it => tab.count(css(".gate.{it}")) == 1)
+  "{tone else "none"}: {gate_of(tab)[0]}"
+}
+
+fn tick_container(tab: BrowserTab) {
+  tab.click("Vehicles")
+  tab.click(role(:checkbox, "40 ft container"))
+}
+
+test "the gate gives the worst result, as two lanes get worse and worse" {
+  set_time_limit(120s)
+  tab = open_plan(two_lanes())
+  expect verdict_of(tab) == "good: Every route passes"
+  expect gate_of(tab)[1..] == ["In Passes 1.25 m", "Out Passes 1.25 m"]
+
+  select_entry(tab, "Kiosk")
+  enter(tab, "South (m)", "4.6")
+  expect verdict_of(tab) == "tight: Every route passes, but 1 is tight"
+  expect gate_of(tab)[1..] == ["In Passes 2.35 m", "Out Tight 0.15 m"]
+
+  tab.click("Add a booth")
+  for (field, text) in [("Width (m)", "2"), ("East (m)", "69.45"), ("South (m)", "0")] {
+    enter(tab, field, text)
+  }
+
+  expect verdict_of(tab) == "tight: Every route passes, but 1 stops short"
+
+  choose_route(tab, "Out")
+  tick_container(tab)
+  expect verdict_of(tab) == "neutral: 1 of 2 routes has no vehicle"
+  expect gate_of(tab)[1..] == ["In Stops short 2.35 m", "Out No vehicle –"]
+
+  select_entry(tab, "Kiosk")
+  enter(tab, "South (m)", "2")
+  expect verdict_of(tab) == "bad: 1 of 2 routes fails"
+
+  tick_container(tab)
+  enter(tab, "Width (m)", "10")
+  expect verdict_of(tab) == "bad: 2 of 2 routes fail"
+  expect gate_of(tab)[1..] == ["In Fails Contact", "Out Fails Contact"]
+}
+
+test "choosing a route opens it, which is no change and doesn't reach another tab" {
+  (tab, other) = (open_plan(two_lanes(south: 2.0)), open_tab("/"))
+  expect tab.texts(css(".verdict :is(small, h2)")) == ["In", "Route fails"]
+  tab.type("Distance along the route", "3")
+  select_entry(tab, "Point 2")
+  tab.press_in(css(".row-link", text: "Out"), "enter")
+  expect tab.texts(css(".verdict :is(small, h2)")) == ["Out", "Route passes"]
+  expect points_of(tab, ".route").all(it => it.y == 7.0) and tab.count(css(".hit, .inspector")) == 0
+  expect tab.texts(css(".readings dd"))[1] == "2.75 m"
+  expect tab.is_disabled("Undo") and saved_plan(tab) == two_lanes(south: 2.0)
+  expect open_route(tab) == "Out" and open_route(other) == "In"
+}
+
+test "while an obstacle is dragged, the gate and the other routes wait" {
+  tab = open_plan(two_lanes())
+  start_drag(tab, (25.0, 3.5), (25.0, 6.0))
+  expect verdict_of(tab) == "neutral: Waiting for the drag to end…"
+  expect gate_of(tab)[1].starts_with("In Passes 3.7") and gate_of(tab)[2] == "Out Waiting… –"
+  is_kept = each(true, false)
+  if is_kept { tab.pointer_up() } else { tab.press("escape") }
+  expect gate_of(tab)[0] == if is_kept { "1 of 2 routes fails" } else { "Every route passes" }
+}
+
+test "while a route is dragged, the gate follows it and the other keeps its result" {
+  tab = open_plan(two_lanes())
+  start_drag(tab, (25.0, 0.0), (25.0, 3.0))
+  expect gate_of(tab) == ["1 of 2 routes fails", "In Fails Contact", "Out Passes 1.25 m"]
+  tab.pointer_up()
+  expect saved_plan(tab).map(it => it.routes[1]) == two_lanes().routes[1]
+}
+
+test "opening another route stops a search, even if the first is opened again" {
+  set_time_limit(120s)
+  tab = open_plan(two_lanes(south: 2.0))
+  tab.set_frame_rate(1)
+  tab.click("Find a way through")
+  expect tab.count(css(".trial")) == 1
+  for name in ["Out", "In"][..each(1, 2)] { choose_route(tab, name) }
+  expect tab.count(css(".trial")) == 0
+  wait(200s)
+  expect saved_plan(tab) == two_lanes(south: 2.0)
+}
+
+test "after another tab's change, the route of that name stays open, or else the first opens" {
+  tab = open_plan(two_lanes())
+  choose_route(tab, "Out")
+  [way_in, way_out] = two_lanes().routes else panic("there are two")
+  spare = NamedRoute { ..way_in, name: "Spare" }
+  changes: List<(List<NamedRoute>, Text)> = [
+    ([spare, way_in, way_out], "Out"),
+    ([way_out, way_in], "Out"),
+    ([spare, way_in], "Spare"),
+    ([way_out, spare], "Spare"),
+  ]
+
+  for (routes, opened) in changes {
+    tab.store(:local, "plan", json.encode(Plan { ..two_lanes(south: 2.0), routes }))
+    expect open_route(tab) == opened and verdict_of(tab).starts_with("bad")
+  }
+}
