@@ -6,6 +6,7 @@ import ./obstacle { Booth, CornerRadius, Obstacle, Side }
 import ./plan { Margin, Plan }
 import ./refusal { Refusal }
 import ./route { Route, Waypoint }
+import ./routes { changes_only }
 
 // Places are kept to the centimeter, so that they read well in a field.
 pub fn on_site(place: Point) -> Place {
@@ -24,6 +25,10 @@ pub fn as_radius(meters: F64) -> CornerRadius {
 pub fn as_margin(meters: F64) -> Margin { Margin.of(meters) else fail Refusal.bad_margin }
 
 pub fn drag(edit plan: Plan, route: Size, handle: Handle, offset: Point) {
+  claim if handle.grip is :waypoint(_) | :heading(_) | :leg(_) {
+    changes_only(route, plan, old plan)
+  }
+
   place = on_site(handle.place + offset)
   match handle.grip {
     :waypoint(i) => plan.routes[route].route.change(points => points[i].place = place)
@@ -67,6 +72,8 @@ pub fn booth_between(from: Point, to: Point, bearing: Bearing) -> Booth {
 fn side_of(meters: F64) -> Side { as_side(meters.abs().round_to(2)) }
 
 pub fn nudge(edit plan: Plan, route: Size, part: Part, offset: Point) {
+  claim if part is :waypoint(_) { changes_only(route, plan, old plan) }
+
   match part {
     :waypoint(i) => nudge_waypoint(edit plan.routes[route].route, i, offset)
     :obstacle(i, corner) => if corner is some(at) and edit plan.obstacles[i].shape is :curb(curb) {
@@ -84,6 +91,8 @@ pub fn nudge_waypoint(edit route: Route, index: Size, offset: Point) {
 
 // A curb that would be left with one corner goes altogether.
 pub fn remove(edit plan: Plan, route: Size, part: Part) {
+  claim if part is :waypoint(_) { changes_only(route, plan, old plan) }
+
   match part {
     :waypoint(i) => plan.routes[route].route.change(points => _ = points.remove(i))
     :obstacle(i, corner) => {

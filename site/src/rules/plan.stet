@@ -48,23 +48,36 @@ pub Plan is Json {
 
 // One of the routes, as if it were alone in the plan.
 pub fn Plan.trip(self, route: Size) -> Trip {
-  require route < @routes.size
-  claim identical(result.route, @routes[route].route)
-  claim identical(result.obstacles, @obstacles) and identical(result.margin, @margin)
-
-  // It has just the vehicles that are ticked for that route, in their order.
-  claim identical(
-    result.vehicles,
-    range_list(0, @vehicles.size).filter(it => @routes[route].ticks[it]).map(it => @vehicles[it]),
-  )
-
   named = @routes[route]
-  var vehicles = List<Vehicle>()
-  for index, vehicle in @vehicles {
-    if named.ticks[index] { vehicles.push(vehicle) }
+  vehicles = ticked(@vehicles, named.ticks)
+  Trip { route: named.route, vehicles, obstacles: @obstacles, margin: @margin }
+}
+
+fn ticked(vehicles: [Vehicle], ticks: [Bool]) -> List<Vehicle> {
+  require ticks.size == vehicles.size
+  claim identical(result, range_list(0, ticks.size).filter(i => ticks[i]).map(i => vehicles[i]))
+
+  var found = List<Vehicle>()
+  for index, vehicle in vehicles {
+    if ticks[index] { found.push(vehicle) }
   }
 
-  Trip { route: named.route, vehicles, obstacles: @obstacles, margin: @margin }
+  found
+}
+
+// A route is checked on the whole site, and with just the vehicles that are ticked for it.
+pub proof fn leaves_nothing_out(plan: Plan, route: Size) {
+  spec named = plan.routes[route]
+  spec trip = plan.trip(route)
+
+  require route < plan.routes.size
+
+  claim identical(trip.route, named.route)
+  claim identical(trip.obstacles, plan.obstacles) and identical(trip.margin, plan.margin)
+  claim identical(
+    trip.vehicles,
+    range_list(0, plan.vehicles.size).filter(i => named.ticks[i]).map(i => plan.vehicles[i]),
+  )
 }
 
 pub fn Plan.trips(self) -> List<Trip> { List.filled_by(@routes.size, route => @trip(route)) }

@@ -8,4 +8,8 @@ pub table Refusal | reason: Str {
   bad_bearing     | "A bearing or a heading has to be from 0° to 360°."
   bad_radius      | "A corner radius has to be from 0 to 50 m."
   bad_margin      | "The wanted clearance has to be from 0 to 3 m."
+  ninth_route     | "A plan can have up to 8 routes."
+  only_route      | "A plan needs a route, so its only one can't be removed."
+  blank_name      | "A route needs a name."
+  taken_name      | "Another route already has that name."
 }

@@ -24,7 +24,8 @@ pub fn Route.new(take waypoints: List<Waypoint>) -> Route {
     length += spacing
   }
 
-  if length > longest_route { fail Refusal.too_long }
+  // Rounding in the sum mustn't refuse a route of just that length, whichever way it runs.
+  if length > longest_route + 1e-9 { fail Refusal.too_long }
   Route { waypoints }
 }
 
@@ -34,6 +35,14 @@ pub fn Route.change(edit self, make_change: fn(edit List<Waypoint>)) {
   make_change(edit waypoints)
   self = Route(waypoints)
 }
+
+// The points go backward, and any heading that's set is turned round.
+pub fn Route.reversed(self) -> Route {
+  Route(@waypoints.reversed().map(it => Waypoint { ..it, bearing: it.bearing.map(opposite) }))
+}
+
+// The rounding only takes out the sum's own error, which a field would show.
+fn opposite(bearing: Bearing) -> Bearing { (bearing + 180.0).floor_mod(360.0).round_to(10) }
 
 // A route is saved as its waypoints, and has to pass the same checks when it's loaded.
 pub Route is StandIn {
