@@ -50,6 +50,14 @@ pub fn remove_route(edit plan: Plan, route: Size) {
   _ = plan.routes.remove(route)
 }
 
+// Where a route is in `after`, if it's all that's new there.
+pub fn changed_route(before: Plan, after: Plan) -> Size? {
+  shared = (before.vehicles, before.obstacles, before.margin)
+  if shared != (after.vehicles, after.obstacles, after.margin) { return none }
+  [only] = after.routes.filter(it => not before.routes.has(it)) else return none
+  after.position_of(only.name)
+}
+
 // Names that differ only in their capitals would be taken for each other.
 fn are_alike(a: Str, b: Str) -> Bool { a == b or unicode.name_key(a) == unicode.name_key(b) }
 

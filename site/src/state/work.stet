@@ -6,6 +6,7 @@ import ../rules/examples
 import ../rules/gate { gate_verdict }
 import ../rules/plan { Plan }
 import ../rules/refusal { Refusal }
+import ../rules/routes { changed_route }
 import ../rules/swept { swept_polygons, thinned }
 import ../rules/vehicle { Vehicle }
 
@@ -62,6 +63,19 @@ pub fn turn_to(route: Size) {
   if name != @open_name { (@open_name, @openings) = (name, @openings + 1) }
 }
 
+// Opens the one route that a step has changed, or else keeps the open one, if it's still there.
+fn follow_step(before: Plan) {
+  after = copy @store.value
+  route = changed_route(before, after) else after.position_of(@open_name) else 0
+
+  // A route that has been renamed is still the same one.
+  if after.routes.size == before.routes.size and before.position_of(@open_name) == route {
+    @open_name = after.routes[route].name
+  }
+
+  turn_to(route)
+}
+
 pub fn vehicle_of(run: Size) -> Vehicle { @report.runs[run].vehicle }
 
 pub fn traveled_at(step: Size) -> F64 { @report.curve.stations[step].traveled }
@@ -79,10 +93,12 @@ pub fn discard() { @draft = none }
 pub fn keep() -> ignorable Bool {
   last_check = copy @check
   next = @draft.take() else return false
-  if next == @store.value { return false }
+  before = copy @store.value
+  if next == before { return false }
   @known_checks.push(last_check)
-  @history.record(@store.value)
+  @history.record(before)
   @store.set(next)
+  follow_step(before)
   true
 }
 
@@ -103,9 +119,11 @@ pub fn go_forward() {
 }
 
 fn swap_in(next: Plan) {
+  before = copy @store.value
   @draft = none
   @store.set(next)
   @swaps += 1
+  follow_step(before)
 }
 
 // Undo would otherwise erase what another tab has done.

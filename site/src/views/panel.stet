@@ -5,6 +5,7 @@ import ./gate { Gate }
 import ./inspector { Inspector }
 import ./printout { Printout }
 import ./results { Results }
+import ./route_actions { RouteActions }
 import ./site_list { SiteList }
 import ./vehicles { VehicleEditor, Vehicles }
 import ./verdict { Verdict }
@@ -13,6 +14,7 @@ table Section | label: Str {
   results     | "Results"
   vehicles    | "Vehicles"
   site        | "Site"
+  routes      | "Routes"
 }
 
 pub view Panel() {
@@ -42,6 +44,7 @@ pub view Panel() {
         :results => <Results/>
         :vehicles => <Vehicles/>
         :site => <SiteList/>
+        :routes => <RouteActions/>
       }
     </tabs.Panel>
     <Printout/>

@@ -1,6 +1,6 @@
 // Steps and questions that the page tests share. Places on the map are in meters.
 import json
-import test_tabs { BrowserTab, css, open_blank_tab }
+import test_tabs { BrowserTab, css, open_blank_tab, wait }
 import ../rules/geometry { Point, point }
 import ../rules/plan { Plan }
 
@@ -62,3 +62,9 @@ pub fn open_route(tab: BrowserTab) -> Text { tab.texts(css(".row-link[aria-curre
 
 // The gate's verdict, and then each line of its list.
 pub fn gate_of(tab: BrowserTab) -> List<Text> { tab.texts(css(".gate h2, .gate tbody tr")) }
+
+pub fn choose_file(tab: BrowserTab, text: Str) {
+  tab.add_file("plan.json", "application/json", text.bytes)
+  tab.type(css("input[type=file]"), "plan.json")
+  wait(100ms)
+}

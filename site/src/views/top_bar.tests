@@ -1,16 +1,10 @@
 import json
-import test_tabs { BrowserTab, css, open_blank_tab, open_tab, role, wait }
+import test_tabs { BrowserTab, css, open_blank_tab, open_tab, role }
 import ../rules/older { older_tema }
 import ../rules/plan
-import ./steps { points_of }
+import ./steps { choose_file, points_of }
 
 with test_tabs
-
-fn choose_file(tab: BrowserTab, text: Str) {
-  tab.add_file("plan.json", "application/json", text.bytes)
-  tab.type(css("input[type=file]"), "plan.json")
-  wait(100ms)
-}
 
 test "an example opens as a step that can be undone" {
   tab = open_tab("/")

@@ -18,7 +18,9 @@ var editing: Opened? = none
 
 pub view Vehicles() {
   <section>
-    <h3>"The route is checked for each one that's selected"</h3>
+    <h3>
+      "{if work.has_several_routes { "The open route" } else { "The route" }} is checked for each one that's selected"
+    </h3>
     <ul class="list" tabindex="-1">
       for index, vehicle in work.plan.vehicles key index {
         <Row index={index} vehicle={vehicle} on.open={@editing = Opened { index, vehicle }}/>

@@ -2,11 +2,11 @@ import json
 import test_tabs { BrowserTab, css, open_tab, role }
 import ../rules/examples { booth, empty_site }
 import ../rules/fleet
-import ../rules/helpers { plan_with }
+import ../rules/helpers { plan_with, two_lanes }
 import ../rules/plan { Plan }
 import ../rules/trip { Trip }
 import ../rules/vehicle { Vehicle }
-import ./steps { open_plan, saved_plan }
+import ./steps { choose_route, gate_of, open_plan, open_route, saved_plan }
 
 with test_tabs
 
@@ -196,4 +196,46 @@ test "if another tab changes the vehicle that was opened, Save adds a new one an
   ]
   other.click("Edit 40 ft container")
   expect other.value(css("#trailer > :nth-child(4) input")) == "2.7"
+}
+
+test "a new vehicle is ticked for the open route alone, and removing one affects them all" {
+  tab = open_plan(two_lanes(south: 4.6))
+  choose_route(tab, "Out")
+  for control in ["Vehicles", "Add a vehicle", role(:menuitem, "Low loader")] { tab.click(control) }
+  collision: List<Text> = ["First collision: Low loader hits Kiosk, 25.9 m along."]
+  expect tab.texts(css(".verdict p")) == collision
+  expect gate_of(tab)[1..] == ["In Passes 2.35 m", "Out Fails Contact"]
+  before = saved_plan(tab)
+
+  tab.click("Remove 40 ft container")
+  expect tab.texts(css(".verdict p")) == collision
+  expect gate_of(tab)[1..] == ["In No vehicle –", "Out Fails Contact"]
+  tab.click("Undo")
+  expect saved_plan(tab) == before and tab.is_checked(role(:checkbox, "40 ft container"))
+  choose_route(tab, "In")
+  expect tab.is_checked(role(:checkbox, "40 ft container"))
+  expect not tab.is_checked(role(:checkbox, "Low loader"))
+}
+
+test "Save keeps another tab's untick, and the open route stays when that tab removes another" {
+  set_time_limit(120s)
+  (tab, other) = (open_plan(two_lanes()), open_tab("/"))
+  for each_tab in [tab, other] {
+    choose_route(each_tab, "Out")
+    each_tab.click("Vehicles")
+  }
+
+  tab.click("Edit 40 ft container")
+  tab.type(css("#trailer > :nth-child(4) input"), "3")
+  other.click(role(:checkbox, "40 ft container"))
+  expect open_route(tab) == "Out"
+  choose_route(other, "In")
+  for control in ["Routes", "Remove route"] { other.click(control) }
+  tab.click("Save")
+  expect tab.count(css(".vehicle")) == 1 and outcome(tab) == "Nothing to check"
+  tab.click(role(:checkbox, "40 ft container"))
+  expect tab.texts(css(".verdict :is(h2, p)"))
+    == ["Route passes", "40 ft container comes closest, 1.00 m from Kiosk."]
+  tab.click("Routes")
+  expect tab.value("Route name") == "Out"
 }

@@ -1,0 +1,156 @@
+import json
+import test_tabs { BrowserTab, css, open_tab, role }
+import ../rules/examples { empty_site }
+import ../rules/geometry { point }
+import ../rules/helpers { two_lanes }
+import ../rules/plan { Plan }
+import ./steps {
+  choose_file, choose_route, enter, gate_of, open_plan, open_route, saved_plan, select_entry,
+}
+
+with test_tabs
+
+fn plan_in(tab: BrowserTab) -> Plan { saved_plan(tab) else panic("no plan has been saved") }
+
+fn open_routes(plan: Plan) -> BrowserTab {
+  tab = open_plan(plan)
+  tab.press_in("Routes", "enter")
+  tab
+}
+
+test "Tema's reversed copy opens and passes, though the gate fails" {
+  tab = open_tab("/")
+  expect gate_of(tab).is_empty()
+  tab.click("Routes")
+  tab.click("Copy reversed")
+  points = plan_in(tab).routes[1].route.waypoints
+  expect [points[0], points[5]].map(it => (it.place.x, it.place.y, it.bearing))
+    == [(60.0, -16.0, 270.0), (-2.0, 21.0, 270.0)]
+  expect tab.texts(css(".verdict.good :is(small, h2, p)"))
+    == ["Route 2", "Route passes", "40 ft container comes closest, 0.61 m from Inspection booth."]
+  expect gate_of(tab) == ["1 of 2 routes fails", "Route 1 Fails Contact", "Route 2 Passes 0.61 m"]
+  choose_route(tab, "Route 1")
+  expect tab.has_text(css(".verdict"), "41.3 m along")
+}
+
+test "two lanes can be made without a pointer, and a route added and removed" {
+  set_time_limit(120s)
+  tab = open_routes(Plan { ..empty_site, obstacles: two_lanes().obstacles })
+  enter(tab, "Route name", "In")
+  expect tab.is_focused("Route name")
+  tab.press_in("Copy reversed", "enter")
+  enter(tab, "Route name", "Out")
+  tab.press_in("Site", "enter")
+  for name in ["Point 1", "Point 2"] {
+    tab.press_in(css(".entry", showing: name), "enter")
+    enter(tab, "South (m)", "7")
+  }
+
+  expect plan_in(tab) == two_lanes()
+
+  // The map still shows from the tail of In's truck to its end, and down to the kiosk's far side.
+  for control in ["Routes", "Add a straight route"] { tab.press_in(control, "enter") }
+  expect open_route(tab) == "Route 1"
+  expect plan_in(tab).routes[2].route.waypoints.map(it => it.place)
+    == [point(-3.1, 2.25), point(36.9, 2.25)]
+  tab.press_in("Remove route", "enter")
+  expect plan_in(tab) == two_lanes() and open_route(tab) == "In"
+}
+
+test "refusals say why and change nothing, and a download has all eight routes" {
+  set_time_limit(120s)
+  tab = open_routes(two_lanes())
+  choose_route(tab, "Out")
+  for (name, reason) in [
+    ("In", "Another route already has that name."),
+    ("  ", "A route needs a name."),
+  ] {
+    enter(tab, "Route name", name)
+    expect tab.is_visible(reason) and tab.value("Route name") == "Out" and tab.is_disabled("Undo")
+  }
+
+  for _ in 0..3 { tab.click("Copy") }
+  for control in ["Vehicles", role(:checkbox, "40 ft container"), "Routes"] { tab.click(control) }
+  for _ in 0..3 { tab.click("Copy") }
+  eight = plan_in(tab)
+  expect eight.routes.map(it => it.name).join(",")
+    == "In,Out,Route 1,Route 2,Route 3,Route 4,Route 5,Route 6"
+  expect eight.routes.map(it => it.ticks[0]) == [true, true, true, true, false, false, false, false]
+  tab.click(each("Copy", "Copy reversed", "Add a straight route"))
+  expect tab.is_visible("A plan can have up to 8 routes.") and plan_in(tab) == eight
+
+  tab.click("Download")
+  for browser in [tab, open_tab("/", browser: "other")] {
+    choose_file(browser, tab.downloads()[0].text())
+    expect plan_in(browser) == eight and open_route(browser) == "In"
+  }
+}
+
+test "the only route can't be removed" {
+  tab = open_routes(empty_site)
+  tab.click("Remove route")
+  expect tab.is_visible("A plan needs a route, so its only one can't be removed.")
+  expect tab.is_disabled("Undo")
+}
+
+test "Undo opens the route whose point was moved" {
+  tab = open_plan(two_lanes(south: 2.0))
+  choose_route(tab, "Out")
+  select_entry(tab, "Point 2")
+  enter(tab, "South (m)", "9")
+  choose_route(tab, "In")
+  tab.click("Undo")
+  expect open_route(tab) == "Out" and plan_in(tab) == two_lanes(south: 2.0)
+}
+
+test "each change is one step, and undoing or redoing one route's opens it if it's there" {
+  set_time_limit(180s)
+  (controls, undone, redone): (List<Text>, Text, Text) = each(
+    (["Copy"], "Route 1", "Route 2"),
+    (["Remove route"], "Out", "Route 1"),
+    (["Route name"], "Out", "Exit"),
+    (["Vehicles", role(:checkbox, "40 ft container")], "Out", "Out"),
+    (["Vehicles", "Remove 40 ft container"], "Route 1", "Route 1"),
+    (["Site", "Add a booth"], "Route 1", "Route 1"),
+  )
+
+  tab = open_routes(two_lanes())
+  tab.click("Copy")
+  choose_route(tab, "Out")
+  before = plan_in(tab)
+  for control in controls {
+    if control == "Route name" { enter(tab, control, "Exit") } else { tab.click(control) }
+  }
+
+  after = plan_in(tab)
+  for (button, plan, opened) in [("Undo", before, undone), ("Redo", after, redone)] {
+    choose_route(tab, "Route 1")
+    tab.click(button)
+    expect before != after and plan_in(tab) == plan and open_route(tab) == opened
+  }
+}
+
+test "an entry goes to the route that it was typed for, even if a tap leaves it the focus" {
+  set_time_limit(120s)
+  tab = open_plan(two_lanes())
+  select_entry(tab, "Point 2")
+  tab.click("Routes")
+  field = each("Route name", "East (m)")
+  tab.type(field, "60")
+  tab.fire_event(each(css(".row-link", text: "Out"), "Copy"), "click")
+  tab.press("enter")
+  routes = plan_in(tab).routes
+  expect (routes[0].name, routes[0].route.waypoints[1].place.x)
+    == if field == "Route name" { ("60", 50.0) } else { ("In", 60.0) }
+  expect routes[1] == two_lanes().routes[1] and open_route(tab) != routes[0].name
+}
+
+test "a name that's being typed stays with its route, whichever one another tab removes" {
+  tab = open_routes(two_lanes())
+  choose_route(tab, "Out")
+  tab.type("Route name", "Exit")
+  (left, name) = each((0, "In"), (1, "Exit"))
+  tab.store(:local, "plan", json.encode(Plan { ..two_lanes(), routes: [two_lanes().routes[left]] }))
+  tab.press("enter")
+  expect plan_in(tab).routes.map(it => it.name) == [name]
+}
