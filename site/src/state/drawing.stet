@@ -3,6 +3,7 @@ import router
 import ../rules/editing { on_site }
 import ../rules/geometry { Place, Point }
 import ../rules/plan { Plan }
+import ../rules/routes { add_route }
 import ../rules/sketch
 import ./work
 
@@ -16,6 +17,10 @@ pub table Tool | label: Str | hint: Str {
 pub var tool = Tool.select
 pub var line: List<Place> = []
 
+// The name of the route that was open when the line began. Another may have opened since.
+pub var owner = ""
+
+pub live is_drawing_route = @tool == :route and not @line.is_empty()
 pub live can_finish = @line.size >= 2
 
 task guard_line {
@@ -30,15 +35,17 @@ pub fn take_up(next: Tool) { (@tool, @line) = (next, []) }
 pub fn extend(place: Point) {
   longer = @line + [on_site(place)]
   if @tool == :route and longer.size >= 2 { _ = sketch.route_along(longer) }
+  if @line.is_empty() { @owner = work.open_name }
   @line = longer
 }
 
 pub fn take_back_point() { @line.pop() }
 
 pub fn add_line_to(edit plan: Plan, is_closed: Bool) {
-  if @tool == :route {
-    plan.routes[work.open_route].route = sketch.route_along(@line)
-  } else {
-    sketch.add_curb(edit plan, @line, is_closed)
+  if @tool != :route { return sketch.add_curb(edit plan, @line, is_closed) }
+  route = sketch.route_along(@line)
+  match plan.position_of(@owner) {
+    some(index) => plan.routes[index].route = route
+    none => add_route(edit plan, route, work.open_route)
   }
 }

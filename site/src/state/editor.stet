@@ -79,8 +79,31 @@ fn select_newest_obstacle() {
 
 pub fn finish_line(is_closed: Bool = false) {
   if not drawing.can_finish { return }
+  has_lost_route = work.plan.position_of(drawing.owner) is none
   if not change(plan => drawing.add_line_to(edit plan, is_closed)) { return }
-  if drawing.tool == :curb { select_newest_obstacle() } else { start_over(:select) }
+  if drawing.tool == :curb { return select_newest_obstacle() }
+  start_over(:select)
+  if has_lost_route {
+    toasts.show("“{drawing.owner}” went while you were drawing it, so your line is a new route.")
+  }
+}
+
+// A half-drawn route is finished first, on the route where it began.
+fn leave_route() {
+  if drawing.is_drawing_route { choose_tool(:select) }
+}
+
+pub fn open_route(name: Str) {
+  if name == work.open_name { return }
+  leave_route()
+  work.turn_to(work.plan.position_of(name) else return)
+}
+
+// Adds, renames or removes a route. `make_change` is given the position of the open one.
+pub fn change_routes(make_change: fn(edit Plan, Size) fails Refusal) {
+  open = work.open_route
+  leave_route()
+  change(plan => make_change(edit plan, open))
 }
 
 // Makes a change as one step that can be undone, or says why it can't be made.

@@ -21,7 +21,7 @@ var draft: Plan? = none
 pub var swaps = 0
 
 // Which route is open is this tab's own affair, so it isn't saved.
-var open_name = copy @store.value.routes[0].name
+pub var open_name = copy @store.value.routes[0].name
 
 // Counts the times that another route has opened.
 pub var openings = 0

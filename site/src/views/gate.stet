@@ -4,6 +4,7 @@ import extra/data_table { column }
 import ../rules/check { Check }
 import ../rules/clearance { wide_gap }
 import ../rules/gate { GateVerdict, Grade, grade_of }
+import ../state/editor
 import ../state/work
 import ./field { take_entry }
 import ./words
@@ -95,5 +96,5 @@ view RouteList() {
 
 fn choose(name: Text) {
   await take_entry()
-  work.turn_to(work.plan.position_of(name) else return)
+  editor.open_route(name)
 }

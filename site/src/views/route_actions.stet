@@ -20,8 +20,8 @@ pub view RouteActions() {
     // The key keeps what's typed for one route from going to the next that opens.
     <input
       key={work.openings}
-      value={work.plan.routes[work.open_route].name}
-      on.change={editor.change(plan => rename_route(edit plan, work.open_route, value))}
+      value={work.open_name}
+      on.change={editor.change_routes((plan, open) => rename_route(edit plan, open, value))}
     />
   </label>
   <div class="row">
@@ -43,8 +43,7 @@ pub view RouteActions() {
 
 fn run(chosen: Action) {
   await take_entry()
-  open = work.open_route
-  editor.change(plan => {
+  editor.change_routes((plan, open) => {
     route = copy plan.routes[open].route
     match chosen {
       :duplicate => add_route(edit plan, route, open)

@@ -2,7 +2,11 @@ import json
 import test_tabs { BrowserTab, css }
 import ../rules/examples { empty_site }
 import ../rules/geometry { Bounds, distance, point }
-import ./steps { click_at, drag, open_plan, points_of, start_drag }
+import ../rules/helpers { two_lanes }
+import ../rules/plan { Plan }
+import ./steps {
+  choose_route, click_at, drag, enter, open_plan, open_route, points_of, saved_plan, start_drag,
+}
 
 with test_tabs
 
@@ -113,4 +117,67 @@ test "the browser asks before a half-drawn line is left" {
   if is_finished { tab.click("Finish") }
   tab.reload()
   expect tab.browser_messages().has("Leave site?") == not is_finished
+}
+
+// Begins a route of three points, with Out open.
+fn draw_for_out(tab: BrowserTab) {
+  choose_route(tab, "Out")
+  tab.click("Route")
+  for (x, y) in corners { click_at(tab, x, y) }
+}
+
+// Each route's name, and how many points it has.
+fn routes_in(tab: BrowserTab) -> Text {
+  plan = saved_plan(tab) else panic("no plan has been saved")
+  plan.routes.map(it => "{it.name}: {it.route.waypoints.size}").join(", ")
+}
+
+test "a half-drawn route is finished where it began, on opening, copying or renaming a route" {
+  set_time_limit(120s)
+  tab = open_plan(two_lanes())
+  tab.click("Routes")
+  draw_for_out(tab)
+  (way, routes, opened) = each(
+    (0, "In: 2, Out: 3", "In"),
+    (1, "In: 2, Out: 3, Route 1: 3", "Route 1"),
+    (2, "In: 2, Exit: 3", "Exit"),
+  )
+
+  match way {
+    0 => choose_route(tab, "In")
+    1 => tab.click("Copy")
+    else => enter(tab, "Route name", "Exit")
+  }
+
+  expect routes_in(tab) == routes and open_route(tab) == opened
+  expect tab.count(css(".sketch-point")) == 0
+}
+
+test "a half-drawn route doesn't go to a route that Redo opens" {
+  tab = open_plan(two_lanes())
+  drag(tab, (50.0, 0.0), (45.0, 0.0))
+  tab.click("Undo")
+  draw_for_out(tab)
+  tab.click("Redo")
+  expect open_route(tab) == "In"
+  tab.click("Finish")
+  expect routes_in(tab) == "In: 2, Out: 3" and open_route(tab) == "Out"
+}
+
+test "a half-drawn route is a new one if another tab removes its own" {
+  tab = open_plan(two_lanes())
+  draw_for_out(tab)
+  (left, routes) = each((0, "In: 2, Route 1: 3"), (1, "Out: 3"))
+  tab.store(:local, "plan", json.encode(Plan { ..two_lanes(), routes: [two_lanes().routes[left]] }))
+  tab.click("Finish")
+  expect routes_in(tab) == routes
+    and tab.count(css(".toast", showing: "is a new route")) == 1 - left
+}
+
+test "a half-drawn curb carries on when another route opens" {
+  tab = open_plan(two_lanes())
+  tab.click("Curb")
+  for (x, y) in corners { click_at(tab, x, y) }
+  choose_route(tab, "Out")
+  expect tab.count(css(".sketch-point")) == 3 and tab.is_enabled("Finish")
 }

@@ -24,7 +24,7 @@ pub view Verdict() {
   (title, tone) = look_of(@outcome)
 
   <section class="verdict {tone}" role="status">
-    if work.has_several_routes { <small>{work.plan.routes[work.open_route].name}</small> }
+    if work.has_several_routes { <small>{work.open_name}</small> }
     <h2>
       match @outcome {
         :unchecked => <Icon name={icons.info}/>
