@@ -1,5 +1,5 @@
 // Checks a trip, and says whether its route passes.
-import ./clearance { gap_between }
+import ./clearance { Gap, gap_between }
 import ./curve { Curve }
 import ./drive { drive, only_rolls }
 import ./geometry { are_near_site }
@@ -109,4 +109,14 @@ pub fn Report.tightest(self) -> Encounter? {
   }
 
   best
+}
+
+// The smallest gap of any vehicle to one obstacle. There's none without a vehicle.
+pub fn Report.least_gap_to(self, obstacle: Size) -> Gap? {
+  claim if result is some(least) { any run in @runs { run.gaps[obstacle].has(least) } }
+  claim every run in @runs {
+    every gap in run.gaps[obstacle] { result is some(least) and least <= gap }
+  }
+
+  @runs.filter_map(run => run.gaps[obstacle].min()).min()
 }

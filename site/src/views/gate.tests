@@ -3,7 +3,7 @@ import test_tabs { BrowserTab, css, open_tab, role, wait }
 import ../rules/helpers { two_lanes }
 import ../rules/plan { NamedRoute, Plan }
 import ./steps {
-  choose_route, enter, gate_of, open_plan, open_route, points_of, saved_plan, select_entry,
+  choose_route, enter, gaps_of, gate_of, open_plan, open_route, points_of, saved_plan, select_entry,
   start_drag,
 }
 
@@ -27,7 +27,9 @@ test "the gate gives the worst result, as two lanes get worse and worse" {
   expect gate_of(tab)[1..] == ["In Passes 1.25 m", "Out Passes 1.25 m"]
 
   select_entry(tab, "Kiosk")
+  expect gaps_of(tab) == ["In 1.25 m", "Out 1.25 m"]
   enter(tab, "South (m)", "4.6")
+  expect gaps_of(tab) == ["In 2.35 m", "Out 0.15 m"]
   expect verdict_of(tab) == "tight: Every route passes, but 1 is tight"
   expect gate_of(tab)[1..] == ["In Passes 2.35 m", "Out Tight 0.15 m"]
 
@@ -37,6 +39,7 @@ test "the gate gives the worst result, as two lanes get worse and worse" {
   }
 
   expect verdict_of(tab) == "tight: Every route passes, but 1 stops short"
+  expect gaps_of(tab) == ["In 5 m or more", "Out 5 m or more"]
 
   choose_route(tab, "Out")
   tick_container(tab)
@@ -44,6 +47,7 @@ test "the gate gives the worst result, as two lanes get worse and worse" {
   expect gate_of(tab)[1..] == ["In Stops short 2.35 m", "Out No vehicle –"]
 
   select_entry(tab, "Kiosk")
+  expect gaps_of(tab) == ["In 2.35 m", "Out No vehicle"]
   enter(tab, "South (m)", "2")
   expect verdict_of(tab) == "bad: 1 of 2 routes fails"
 
@@ -51,6 +55,26 @@ test "the gate gives the worst result, as two lanes get worse and worse" {
   enter(tab, "Width (m)", "10")
   expect verdict_of(tab) == "bad: 2 of 2 routes fail"
   expect gate_of(tab)[1..] == ["In Fails Contact", "Out Fails Contact"]
+}
+
+test "Tema's booth has to be placed for both ways through the gate" {
+  set_time_limit(120s)
+  tab = open_tab("/")
+  for control in ["Routes", "Copy reversed"] { tab.click(control) }
+  choose_route(tab, "Route 1")
+  select_entry(tab, "Inspection booth")
+  enter(tab, "East (m)", "31.2")
+  expect tab.texts(css(".verdict.good h2")) == ["Route passes"]
+  expect verdict_of(tab) == "bad: 1 of 2 routes fails"
+  expect gaps_of(tab) == ["Route 1 0.53 m", "Route 2 Contact"]
+  choose_route(tab, "Route 2")
+  expect tab.texts(css(".verdict p"))
+    == ["First collision: 40 ft container hits Inspection booth, 47.2 m along."]
+
+  enter(tab, "East (m)", "23.8")
+  enter(tab, "South (m)", "-2")
+  expect gaps_of(tab) == ["Route 1 0.58 m", "Route 2 1.39 m"]
+  expect verdict_of(tab) == "good: Every route passes"
 }
 
 test "choosing a route opens it, which is no change and doesn't reach another tab" {
@@ -71,6 +95,7 @@ test "while an obstacle is dragged, the gate and the other routes wait" {
   start_drag(tab, (25.0, 3.5), (25.0, 6.0))
   expect verdict_of(tab) == "neutral: Waiting for the drag to end…"
   expect gate_of(tab)[1].starts_with("In Passes 3.7") and gate_of(tab)[2] == "Out Waiting… –"
+  expect gaps_of(tab)[0].starts_with("In 3.7") and gaps_of(tab)[1] == "Out Waiting…"
   is_kept = each(true, false)
   if is_kept { tab.pointer_up() } else { tab.press("escape") }
   expect gate_of(tab)[0] == if is_kept { "1 of 2 routes fails" } else { "Every route passes" }

@@ -9,6 +9,7 @@ import ../state/editor
 import ../state/finder
 import ../state/work
 import ./field { Field }
+import ./words
 
 pub view Inspector() {
   match editor.selection {
@@ -88,7 +89,25 @@ view ObstacleFields(index: Size, obstacle: Obstacle, corner: Size?) {
       :booth(booth) => <BoothFields index={index} booth={booth}/>
       :curb(curb) => <CurbFields index={index} curb={curb} corner={corner}/>
     }
+    <RouteGaps obstacle={index}/>
   </Card>
+}
+
+view RouteGaps(obstacle: Size) {
+  <div class="route-gaps">
+    <h3>"Least gap, by route"</h3>
+    <dl>
+      for route, check in work.checks key route {
+        gap = check?.report.least_gap_to(obstacle)
+        <div>
+          <dt>{work.plan.routes[route].name}</dt>
+          <dd class.danger={gap == 0}>
+            if check is none { "Waiting…" } else { "{gap.map(it => words.gap(it)) else "No vehicle"}" }
+          </dd>
+        </div>
+      }
+    </dl>
+  </div>
 }
 
 fn change_booth(index: Size, make_change: fn(edit Booth) fails Refusal) {

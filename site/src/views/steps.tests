@@ -60,6 +60,9 @@ pub fn choose_route(tab: BrowserTab, name: Str) { tab.click(css(".row-link", tex
 
 pub fn open_route(tab: BrowserTab) -> Text { tab.texts(css(".row-link[aria-current=true]")).join("") }
 
+// Each route's least gap to the selected obstacle.
+pub fn gaps_of(tab: BrowserTab) -> List<Text> { tab.texts(css(".route-gaps dl > div")) }
+
 // The gate's verdict, and then each line of its list.
 pub fn gate_of(tab: BrowserTab) -> List<Text> { tab.texts(css(".gate h2, .gate tbody tr")) }
 
