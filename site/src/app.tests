@@ -8,7 +8,7 @@ with test_tabs
 
 test "swinging wider through the gate takes the trailer clear of the booth" {
   tab = open_tab("/")
-  expect tab.texts(css("#collisions strong")) == ["Inspection booth"]
+  expect tab.texts(css(".collisions strong")) == ["Inspection booth"]
   drag(tab, (27.5, 7.0), (30.0, 7.5))
   expect tab.is_visible("Route passes") and tab.is_visible("Nothing is hit.")
 }
@@ -24,7 +24,7 @@ test "a printout has the results, whichever tab was open" {
   tab = open_tab("/")
   tab.click("Site")
   tab.set_printing(true)
-  expect tab.is_visible(css("#collisions li")) and not tab.is_visible(css(".tools"))
+  expect tab.is_visible(css(".collisions li")) and not tab.is_visible(css(".tools"))
 }
 
 test "clicking and typing at random breaks nothing" {
@@ -37,5 +37,5 @@ test "the longest route is checked for four vehicles and fifty booths" {
   route = route_through([(0.0, 0.0), (500.0, 0.0)])
   obstacles = List.filled_by(50, i => booth("Booth {i}", F64(i) * 10.0, 2.4, 4.0, 2.0))
   tab = open_plan(plan_with(route: route, vehicles: fleet.all, obstacles: obstacles))
-  expect tab.texts(css("#collisions strong")) == obstacles.map(it => it.name)
+  expect tab.texts(css(".collisions strong")) == obstacles.map(it => it.name)
 }

@@ -3,6 +3,7 @@ import ./outcome { Outcome, outcome_of }
 import ./report { Report }
 import ./run { Encounter }
 import ./trip { Trip }
+import ./vehicle { Vehicle }
 
 // Only this file can make one, so no trip is ever paired with another's results.
 pub type Check {
@@ -19,6 +20,20 @@ pub fn Check.new(trip: Trip) -> Check {
 
   report = Report(trip)
   Check { trip, outcome: outcome_of(trip, report), tightest: report.tightest(), report }
+}
+
+pub fn Check.vehicle_of(self, run: Size) -> Vehicle { @report.runs[run].vehicle }
+pub fn Check.traveled_at(self, step: Size) -> F64 { @report.curve.stations[step].traveled }
+pub fn Check.obstacle_name(self, obstacle: Size) -> Text { @trip.obstacles[obstacle].name }
+
+// The run and the step of the first collision, or else the first limit that's passed, or else the
+// tightest gap.
+pub fn Check.worst_moment(self) -> (Size, Size) {
+  if @report.collisions.is_empty() and @report.excesses.first() is some(excess) {
+    (excess.run, excess.worst)
+  } else {
+    @tightest.map(it => (it.run, it.step)) else (0, 0)
+  }
 }
 
 pub fn known_check(trip: Trip, known: [Check]) -> Check? {

@@ -113,7 +113,10 @@ pub fn Report.tightest(self) -> Encounter? {
 
 // The smallest gap of any vehicle to one obstacle. There's none without a vehicle.
 pub fn Report.least_gap_to(self, obstacle: Size) -> Gap? {
-  claim if result is some(least) { any run in @runs { run.gaps[obstacle].has(least) } }
+  claim if result is some(least) {
+    any run in @runs { run.gaps[obstacle].has(least) }
+  }
+
   claim every run in @runs {
     every gap in run.gaps[obstacle] { result is some(least) and least <= gap }
   }

@@ -8,6 +8,9 @@ const least_scale = 0.2
 const most_scale = 300.0
 const padding = point(48.0, 110.0)
 
+// The ground that a map shows, and how many meters one of its pixels covers.
+pub data Frame { visible: Bounds, pixel: F64 }
+
 var size = point(900.0, 560.0)
 
 // The map fits this until it's moved. It doesn't follow the plan, or it would shift under a drag.
@@ -16,11 +19,17 @@ var moved: Placement? = none
 
 live placement = @moved else fitted(@subject, @size)
 
-// How many meters one pixel covers.
-pub live pixel = 1.0 / @placement.scale
-pub live visible = Bounds { low: ground_at(0.0, 0.0), high: ground_at(@size.x, @size.y) }
+pub live frame = frame_of(@placement, @size)
+pub live pixel = @frame.pixel
 pub live middle = ground_at(@size.x / 2.0, @size.y / 2.0)
 pub live can_zoom_in = @placement.scale < most_scale
+
+fn frame_of(placed: Placement, pixels: Point) -> Frame {
+  (left, top) = placed.point_under(0.0, 0.0)
+  (right, bottom) = placed.point_under(pixels.x, pixels.y)
+  visible = Bounds { low: point(left, top), high: point(right, bottom) }
+  Frame { visible, pixel: 1.0 / placed.scale }
+}
 
 fn fitted(bounds: Bounds, frame: Point) -> Placement {
   room = frame - padding.min(frame * 0.2)
@@ -55,7 +64,7 @@ pub fn show_all() { (@subject, @moved) = (work.plan.bounds(), none) }
 
 // Centers the map on a place, unless that's already in sight.
 pub fn bring_into_view(place: Point) {
-  if @visible.has(place) { return }
+  if @frame.visible.has(place) { return }
   origin = @size / 2.0 - place * @placement.scale
   @moved = Placement { x: origin.x, y: origin.y, scale: @placement.scale }
 }

@@ -4,20 +4,13 @@ import ./work
 // A crawl through a gate would be dull to watch, so this is about twice as fast.
 const meters_a_second = 8.0
 
-// Until these are chosen, the map shows the worst moment: the first collision, or else the first
-// limit that's passed, or else the tightest gap.
+// Until these are chosen, the map shows the worst moment.
 var chosen_run: Size? = none
 var chosen_distance: F64? = none
 
 pub var is_playing = false
 
-live worst: (Size, Size) = {
-  if work.report.collisions.is_empty() and work.report.excesses.first() is some(excess) {
-    (excess.run, excess.worst)
-  } else {
-    work.tightest.map(it => (it.run, it.step)) else (0, 0)
-  }
-}
+live worst = work.check.worst_moment()
 
 pub live run: Size = if @chosen_run is some(index) and index < work.report.runs.size {
   index
@@ -26,7 +19,7 @@ pub live run: Size = if @chosen_run is some(index) and index < work.report.runs.
 }
 
 pub live step: Size = @chosen_distance.map(it => work.report.curve.step_at(it)) else @worst.1
-pub live traveled = work.traveled_at(@step)
+pub live traveled = work.check.traveled_at(@step)
 pub live slider = @chosen_distance else @traveled
 
 pub fn show_worst() {
@@ -40,7 +33,8 @@ task start_over_on_another_route {
 }
 
 pub fn show(shown_run: Size, shown_step: Size) {
-  (@chosen_run, @chosen_distance, @is_playing) = (shown_run, work.traveled_at(shown_step), false)
+  (@chosen_run, @chosen_distance, @is_playing) =
+    (shown_run, work.check.traveled_at(shown_step), false)
 }
 
 pub fn slide_to(meters: F64) {

@@ -8,7 +8,6 @@ import ../rules/plan { Plan }
 import ../rules/refusal { Refusal }
 import ../rules/routes { changed_route }
 import ../rules/swept { swept_polygons, thinned }
-import ../rules/vehicle { Vehicle }
 
 live store = storage.slot("plan", examples.tema_gate, on.outside_change: forget_history())
 var history = undo.History<Plan>.new(max_steps: 200)
@@ -42,7 +41,6 @@ pub live checks = @plan.trips().map(trip => known_check(trip, @checks_at_hand))
 pub live gate = gate_verdict(@plan, @checks_at_hand)
 
 pub live report = @check.report
-pub live tightest = @check.tightest
 pub live is_unreadable = @store.is_unreadable
 pub live can_undo = @history.can_undo()
 pub live can_redo = @history.can_redo()
@@ -75,10 +73,6 @@ fn follow_step(before: Plan) {
 
   turn_to(route)
 }
-
-pub fn vehicle_of(run: Size) -> Vehicle { @report.runs[run].vehicle }
-
-pub fn traveled_at(step: Size) -> F64 { @report.curve.stations[step].traveled }
 
 // Shows a change to the saved plan, in place of any earlier draft. If it fails, that one stays.
 pub fn preview(make_change: fn(edit Plan) fails Refusal) {

@@ -2,16 +2,16 @@
 import fields
 import extra/data_table { column }
 import ../rules/clearance { Gap, wide_gap }
+import ../rules/geometry { Point }
 import ../rules/run { Run, tightest_in }
 import ../rules/swept { area_of, greatest_cut_in, thinned }
 import ../rules/vehicle { Paint }
-import ../state/work
 import ./words
 
 data Figures { run: Int, name: Text, paint: Paint, gap: Gap, cut_in: F64, area: F64 }
 Figures is fields.Fields
 
-fn figures_of(runs: [Run], index: Size) -> Figures {
+fn figures_of(runs: [Run], index: Size, swept: [List<Point>]) -> Figures {
   (vehicle, poses) = (runs[index].vehicle, runs[index].poses)
   Figures {
     run: index,
@@ -19,12 +19,12 @@ fn figures_of(runs: [Run], index: Size) -> Figures {
     paint: vehicle.paint,
     gap: tightest_in(runs, index)?.gap else wide_gap,
     cut_in: greatest_cut_in(thinned(poses, 0.3), 1.5 * vehicle.length()),
-    area: area_of(work.swept_ground[index]),
+    area: area_of(swept),
   }
 }
 
-pub view Comparison() {
-  live rows = List.filled_by(work.report.runs.size, index => figures_of(work.report.runs, index))
+pub view Comparison(runs: [Run], swept_ground: [List<List<Point>>]) {
+  live rows = List.filled_by(runs.size, index => figures_of(runs, index, swept_ground[index]))
   live columns = [
     column("name", "Vehicle", width: 122, cell_class: "wrap"),
     column("gap", "Tightest", width: 90),

@@ -102,7 +102,11 @@ view RouteGaps(obstacle: Size) {
         <div>
           <dt>{work.plan.routes[route].name}</dt>
           <dd class.danger={gap == 0}>
-            if check is none { "Waiting…" } else { "{gap.map(it => words.gap(it)) else "No vehicle"}" }
+            if check is none {
+              "Waiting…"
+            } else {
+              "{gap.map(it => words.gap(it)) else "No vehicle"}"
+            }
           </dd>
         </div>
       }

@@ -21,8 +21,6 @@ import ./tools { Sketch }
 import ./truck { Truck }
 
 pub view SiteMap() {
-  live extent = camera.visible.high - camera.visible.low
-
   <div class="map-frame" on.mount={watch_size(element)}>
     // A field is left before the press, since taking its entry ends any gesture.
     <svg
@@ -31,7 +29,7 @@ pub view SiteMap() {
       aria-label="Site map"
       class.drawing={drawing.tool != :select}
       tabindex="0"
-      viewBox="{camera.visible.low.x} {camera.visible.low.y} {@extent.x} {@extent.y}"
+      viewBox={paths.view_box(camera.frame.visible)}
       on.pointerenter={if event.touch or event.pen { leave_field() }}
       on.pointerdown={editor.press(event)}
       on.pointermove={editor.move(event)}
@@ -40,20 +38,20 @@ pub view SiteMap() {
       on.keydown={commands.press_on_map(event)}
       on.wheel.prevent={camera.follow(gestures.wheel(event, always_zooms: true))}
     >
-      <ground.Grid/>
-      <ground.Obstacles are_booths={false}/>
-      <ground.Obstacles are_booths={true}/>
+      <ground.Grid frame={camera.frame}/>
+      <ground.Obstacles check={work.check} are_booths={false} selected={editor.selected_obstacle}/>
+      <ground.Obstacles check={work.check} are_booths={true} selected={editor.selected_obstacle}/>
       for index, run in work.report.runs key index {
         <Sweep run={run} polygons={work.swept_ground[index]}/>
       }
       <ShownTruck/>
-      <marks.Excesses/>
+      <marks.Excesses check={work.check}/>
       <RouteLine/>
       <TrialLine/>
-      <Names/>
-      <marks.Contacts/>
+      <Names check={work.check} pixel={camera.pixel}/>
+      <marks.Contacts check={work.check} pixel={camera.pixel}/>
       if drawing.tool == :select { <Grips/> } else { <Sketch/> }
-      <ground.ScaleBar/>
+      <ground.ScaleBar frame={camera.frame}/>
     </svg>
     <buttons.Buttons
       can_zoom_in={camera.can_zoom_in}

@@ -50,6 +50,6 @@ test "choosing a collision that's off the map brings it into view" {
   tab = open_tab("/")
   steps.drag(tab, (-15.0, -20.0), (68.0, -20.0))
   expect not tab.bounding_box(css(".truck")).overlaps(tab.bounding_box(map))
-  tab.click(css("#collisions button"))
+  tab.click(css(".collisions button"))
   expect tab.bounding_box(css(".truck")).overlaps(tab.bounding_box(map))
 }

@@ -1,23 +1,23 @@
 // Marks on the map what the check found.
+import ../rules/check { Check }
 import ../rules/clearance { Span, gap_between, shortest_span, wide_gap }
 import ../rules/run { Encounter }
-import ../state/camera
-import ../state/work
 import ./paths
 import ./words
 
-pub view Excesses() {
-  for index, excess in work.report.excesses key index {
+pub view Excesses(check: Check) {
+  for index, excess in check.report.excesses key index {
     // The angle at a step is that of the move which led there.
-    stations = work.report.curve.stations[max(excess.stretch.first - 1, 0)..excess.stretch.last + 1]
+    stations =
+      check.report.curve.stations[max(excess.stretch.first - 1, 0)..excess.stretch.last + 1]
     <path class="past-limit" d={paths.line(stations.map(it => it.place))}/>
   }
 }
 
-pub view Contacts() {
+pub view Contacts(check: Check, pixel: F64) {
   // The first collision is drawn last, so that it's on top.
-  for index, hit in reverse work.report.collisions key index {
-    <g class="contact" transform={paths.pinned(span_of(hit).on_obstacle, camera.pixel)}>
+  for index, hit in reverse check.report.collisions key index {
+    <g class="contact" transform={paths.pinned(span_of(check, hit).on_obstacle, pixel)}>
       <circle class="ring" r="11"/>
       <path d="M0 0L-26 10"/>
       <circle r="3"/>
@@ -26,22 +26,19 @@ pub view Contacts() {
     </g>
   }
 
-  if work.tightest is some(nearest) and 0 < nearest.gap < wide_gap {
-    span = span_of(nearest)
+  if check.tightest is some(nearest) and 0 < nearest.gap < wide_gap {
+    span = span_of(check, nearest)
     away = (span.on_obstacle - span.on_body).normalize_or_zero()
     <path class="gap-line" d={paths.line([span.on_body, span.on_obstacle])}/>
-    <g
-      class="gap-tag"
-      transform={paths.pinned(span.on_body - away * (34.0 * camera.pixel), camera.pixel)}
-    >
+    <g class="gap-tag" transform={paths.pinned(span.on_body - away * (34.0 * pixel), pixel)}>
       <rect x="-25" y="-10" width="50" height="20" rx="10"/>
       <text>{words.gap(nearest.gap)}</text>
     </g>
   }
 }
 
-fn span_of(encounter: Encounter) -> Span {
-  outline = work.report.outlines[encounter.obstacle]
-  pose = work.report.runs[encounter.run].poses[encounter.step]
+fn span_of(check: Check, encounter: Encounter) -> Span {
+  outline = check.report.outlines[encounter.obstacle]
+  pose = check.report.runs[encounter.run].poses[encounter.step]
   shortest_span(pose.bodies().min_by(it => gap_between(it, outline)) else pose.tractor, outline)
 }

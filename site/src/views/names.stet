@@ -1,50 +1,48 @@
 // Writes the obstacles' names on the map.
+import ../rules/check { Check }
 import ../rules/geometry { Bounds, Direction, Point, distance, east, point }
 import ../rules/obstacle { Outline }
-import ../state/camera
-import ../state/work
+import ../rules/report { Report }
 import ./lettering { beside, centered, size_of }
 import ./paths
 
 // A name that's outside its obstacle has a `tie`, which is the place there that it points to.
 data Label { text: Text, box: Bounds, tie: Point? = none }
 
-pub view Names() {
+pub view Names(check: Check, pixel: F64) {
   <g class="names">
-    for index, label in readable_labels() key index { <Name label={label}/> }
+    for index, label in readable_labels(check, pixel) key index {
+      <Name label={label} pixel={pixel}/>
+    }
   </g>
 }
 
-view Name(label: Label) {
+view Name(label: Label, pixel: F64) {
   (box, middle) = (label.box, label.box.middle())
 
   // The box's width is a guess, so the text is set against the side that a tie leaves from.
   (x, anchor): (F64, Literal) = match label.tie {
-    some(tie) if tie.x > box.high.x => (box.high.x - 3.0 * camera.pixel, "end")
-    some(tie) if tie.x < box.low.x => (box.low.x + 3.0 * camera.pixel, "start")
+    some(tie) if tie.x > box.high.x => (box.high.x - 3.0 * pixel, "end")
+    some(tie) if tie.x < box.low.x => (box.low.x + 3.0 * pixel, "start")
     else => (middle.x, "middle")
   }
 
   <g>
     if label.tie is some(tie) {
       <path class="tie" d={paths.line([tie.max(box.low).min(box.high), tie])}/>
-      <circle r="3" transform={paths.pinned(tie, camera.pixel)}/>
+      <circle r="3" transform={paths.pinned(tie, pixel)}/>
     }
-    <text
-      class="name"
-      text-anchor={anchor}
-      transform={paths.pinned(point(x, middle.y), camera.pixel)}
-    >
+    <text class="name" text-anchor={anchor} transform={paths.pinned(point(x, middle.y), pixel)}>
       {label.text}
     </text>
   </g>
 }
 
 // A name that would run into an earlier one is left out until the map is zoomed in.
-fn readable_labels() -> List<Label> {
+fn readable_labels(check: Check, pixel: F64) -> List<Label> {
   var labels = List<Label>()
-  for index, obstacle in work.plan.obstacles {
-    choices = labels_for(obstacle.name, work.report.outlines[index], camera.pixel)
+  for index, obstacle in check.trip.obstacles {
+    choices = labels_for(obstacle.name, check.report.outlines[index], check.report, pixel)
     label = choices.first_where(it => not labels.any(other => other.box.overlaps(it.box)))
     labels.push(label else continue)
   }
@@ -54,13 +52,13 @@ fn readable_labels() -> List<Label> {
 
 // A name goes inside if there's room, in the middle or a little above or below it. Otherwise it
 // goes to the left, or beside the first side if the middle isn't the obstacle's own.
-fn labels_for(text: Str, outline: Outline, pixel: F64) -> List<Label> {
+fn labels_for(text: Str, outline: Outline, report: Report, pixel: F64) -> List<Label> {
   (size, middle, gap) = (size_of(text, pixel), outline.bounds.middle(), 14.0 * pixel)
   rows = [0.0, -1.5, 1.5].map(lines => centered(middle + point(0.0, lines * size.y), size))
-  inside = rows.filter(box => is_own_ground(box, outline))
+  inside = rows.filter(box => is_own_ground(box, outline, report))
   if not inside.is_empty() { return inside.map(box => Label { text, box }) }
 
-  if is_own_ground(Bounds { low: middle, high: middle }, outline) {
+  if is_own_ground(Bounds { low: middle, high: middle }, outline, report) {
     left = point(outline.bounds.low.x, middle.y)
     return [Label { text, box: beside(left, point(-1.0, 0.0), gap, size), tie: middle }]
   }
@@ -68,24 +66,24 @@ fn labels_for(text: Str, outline: Outline, pixel: F64) -> List<Label> {
   (start, end) = (outline.points[0], outline.points[1])
   tie = start.mix(end, 0.5)
   across = (Direction.along(end - start) else east).right()
-  [Label { text, box: beside(tie, away_from_route(tie, across), gap, size), tie }]
+  [Label { text, box: beside(tie, away_from_route(tie, across, report), gap, size), tie }]
 }
 
 // The box lies along the inside of the outline, and on nothing smaller that stands there.
-fn is_own_ground(box: Bounds, outline: Outline) -> Bool {
+fn is_own_ground(box: Bounds, outline: Outline, report: Report) -> Bool {
   is_inside = [0.0, 0.25, 0.5, 0.75, 1.0].all(share => {
     outline.encloses(point(box.low.mix(box.high, share).x, box.middle().y))
   })
 
-  is_inside and not work.report.outlines.any(other => {
+  is_inside and not report.outlines.any(other => {
     other.is_solid and other.bounds.overlaps(box) and span_of(other) < span_of(outline)
   })
 }
 
 fn span_of(outline: Outline) -> F64 { distance(outline.bounds.low, outline.bounds.high) }
 
-fn away_from_route(place: Point, across: Point) -> Point {
-  nearest = work.report.curve.stations.min_by(it => distance(it.place, place))
+fn away_from_route(place: Point, across: Point, report: Report) -> Point {
+  nearest = report.curve.stations.min_by(it => distance(it.place, place))
   if nearest is some(station) and across.dot(place - station.place) < 0.0 {
     -across
   } else {

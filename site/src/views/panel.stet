@@ -29,7 +29,7 @@ pub view Panel() {
 
   <aside class="panel">
     if work.has_several_routes { <Gate/> }
-    <Verdict/>
+    <Verdict check={work.check} name={if work.has_several_routes { work.open_name } else { none }}/>
     <tabs.Tabs
       id="sections"
       aria-label="Sections"
@@ -41,7 +41,7 @@ pub view Panel() {
     </tabs.Tabs>
     <tabs.Panel id="sections" class="panel-body">
       match @section {
-        :results => <Results/>
+        :results => <Results check={work.check} swept_ground={work.swept_ground}/>
         :vehicles => <Vehicles/>
         :site => <SiteList/>
         :routes => <RouteActions/>

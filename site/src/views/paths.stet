@@ -1,5 +1,5 @@
 // Writes points as SVG's attributes take them.
-import ../rules/geometry { Point }
+import ../rules/geometry { Bounds, Point }
 
 // A millimeter is finer than the map can show, and keeps a long path's text short.
 fn coordinates(place: Point) -> Text {
@@ -19,3 +19,8 @@ pub fn placed(place: Point, bearing: F64) -> Text {
 
 // Places a drawing that's made in pixels, so that it keeps its size as the map zooms.
 pub fn pinned(place: Point, pixel: F64) -> Text { "translate({coordinates(place)}) scale({pixel})" }
+
+pub fn view_box(bounds: Bounds) -> Text {
+  Bounds { low, high } = bounds
+  "{low.x} {low.y} {high.x - low.x} {high.y - low.y}"
+}

@@ -1,34 +1,38 @@
 // Lists what the check found. Choosing a line takes the truck there.
+import ../rules/check { Check }
 import ../rules/clearance { wide_gap }
+import ../rules/geometry { Point }
 import ../state/camera
 import ../state/playback
-import ../state/work
 import ./comparison { Comparison }
-import ./verdict { along, obstacle_name }
+import ./verdict { along }
 import ./words
 
-pub view Results() {
-  if work.report.runs.is_empty() {
+pub view Results(check: Check, swept_ground: [List<List<Point>>]) {
+  if check.report.runs.is_empty() {
     <p class="muted">"Results appear here once a vehicle is selected."</p>
   } else {
-    <Collisions/>
-    <Limits/>
-    <Tightest/>
-    <section><h3>"By vehicle"</h3><Comparison/></section>
+    <Collisions check={check}/>
+    <Limits check={check}/>
+    <Tightest check={check}/>
+    <section>
+      <h3>"By vehicle"</h3><Comparison runs={check.report.runs} swept_ground={swept_ground}/>
+    </section>
   }
 }
 
-view Collisions() {
-  <section id="collisions">
+view Collisions(check: Check) {
+  <section class="collisions">
     <h3>"Collisions, in travel order"</h3>
-    if work.report.collisions.is_empty() { <p>"Nothing is hit."</p> }
+    if check.report.collisions.is_empty() { <p>"Nothing is hit."</p> }
     <ol>
-      for index, hit in work.report.collisions key index {
+      for index, hit in check.report.collisions key index {
         <Finding
+          check={check}
           mark="{index + 1}"
           kind="collision"
-          title={obstacle_name(hit)}
-          detail={along(hit.step)}
+          title={check.obstacle_name(hit.obstacle)}
+          detail={along(check, hit.step)}
           run={hit.run}
           step={hit.step}
         />
@@ -37,17 +41,18 @@ view Collisions() {
   </section>
 }
 
-view Limits() {
-  <section id="limits">
+view Limits(check: Check) {
+  <section class="limits">
     <h3>"Steering and hitch"</h3>
-    if work.report.excesses.is_empty() { <p>"Within their limits all the way."</p> }
+    if check.report.excesses.is_empty() { <p>"Within their limits all the way."</p> }
     <ol>
-      for index, excess in work.report.excesses key index {
+      for index, excess in check.report.excesses key index {
         <Finding
+          check={check}
           mark="!"
           kind="excess"
           title="{excess.joint.label} needs {words.degrees(excess.angle)}, limit {excess.limit}°"
-          detail="{work.traveled_at(excess.stretch.first).to_fixed(1)} to {along(excess.stretch.last)}"
+          detail="{check.traveled_at(excess.stretch.first).to_fixed(1)} to {along(check, excess.stretch.last)}"
           run={excess.run}
           step={excess.worst}
         />
@@ -56,19 +61,20 @@ view Limits() {
   </section>
 }
 
-view Tightest() {
-  <section id="tightest">
+view Tightest(check: Check) {
+  <section class="tightest">
     <h3>"Tightest clearance"</h3>
-    match work.tightest {
+    match check.tightest {
       none => <p>"Mark a curb or a booth to measure one."</p>
       some(nearest) if nearest.gap == 0 => <p>"None, since there's a collision."</p>
       some(nearest) if nearest.gap == wide_gap => <p>"Nothing comes within 5 m."</p>
       some(nearest) => <ol>
         <Finding
+          check={check}
           mark="↔"
           kind="gap"
-          title="{words.gap(nearest.gap)} from {obstacle_name(nearest)}"
-          detail={along(nearest.step)}
+          title="{words.gap(nearest.gap)} from {check.obstacle_name(nearest.obstacle)}"
+          detail={along(check, nearest.step)}
           run={nearest.run}
           step={nearest.step}
         />
@@ -77,20 +83,28 @@ view Tightest() {
   </section>
 }
 
-view Finding(mark: Str, kind: Literal, title: Str, detail: Str, run: Size, step: Size) {
+view Finding(
+  check: Check,
+  mark: Str,
+  kind: Literal,
+  title: Str,
+  detail: Str,
+  run: Size,
+  step: Size,
+) {
   <li>
     <button
       class="plain finding"
       class.shown={playback.run == run and playback.step == step}
-      on.click={go_to(run, step)}
+      on.click={go_to(check, run, step)}
     >
       <span class="mark {kind}">{mark}</span>
-      <div><strong>{title}</strong><small>"{work.vehicle_of(run).name}, {detail}"</small></div>
+      <div><strong>{title}</strong><small>"{check.vehicle_of(run).name}, {detail}"</small></div>
     </button>
   </li>
 }
 
-fn go_to(run: Size, step: Size) {
+fn go_to(check: Check, run: Size, step: Size) {
   playback.show(run, step)
-  camera.bring_into_view(work.report.curve.stations[step].place)
+  camera.bring_into_view(check.report.curve.stations[step].place)
 }

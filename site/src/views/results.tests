@@ -20,7 +20,7 @@ test "collisions are listed in travel order, once each, and lead to their places
   obstacles = [curb("Barrier", [(39.96, -5.0), (39.96, 5.0)]), booth("Booth", 21.98, 2.4, 4.0, 2.0)]
   tab = open_plan(Plan { ..lane, obstacles })
   expect verdict_of(tab) == ["Route fails", "First collision: Low loader hits Booth, 22.9 m along."]
-  expect tab.texts(css("#collisions li")) == [
+  expect tab.texts(css(".collisions li")) == [
     "1 Booth Low loader, 22.9 m along",
     "2 Barrier 40 ft container, 38.6 m along",
     "3 Barrier Low loader, 38.6 m along",
@@ -35,7 +35,7 @@ test "collisions are listed in travel order, once each, and lead to their places
 test "a route that passes reports its tightest clearance, and each vehicle's figures" {
   tab = open_plan(Plan { ..lane, obstacles: [booth("Booth", 21.98, 3.0, 4.0, 2.0)] })
   expect verdict_of(tab) == ["Route passes", "Low loader comes closest, 0.50 m from Booth."]
-  expect tab.texts(css("#tightest li")) == ["↔ 0.50 m from Booth Low loader, 22.9 m along"]
+  expect tab.texts(css(".tightest li")) == ["↔ 0.50 m from Booth Low loader, 22.9 m along"]
   expect points_of(tab, ".gap-line").map(it => it.y) == [1.5, 2.0]
 
   // These are 2.5 × 66.2, which is 165.5 and may round either way, and 3 × 64.5 + 2.5 × 4.3.
@@ -61,13 +61,13 @@ test "a turn that's too sharp is listed, and marked on the map to its end" {
   tab = open_plan(plan_with(route: circle(8.0, laps: 2), vehicles: [fleet.rigid_truck]))
   expect verdict_of(tab)
     == ["Route fails", "Rigid truck goes past its steering limit, 11.4 m along."]
-  expect tab.texts(css("#limits li"))
+  expect tab.texts(css(".limits li"))
     == ["! Steering needs 44.5°, limit 36° Rigid truck, 11.4 to 100.5 m along"]
   expect tab.has_text(css("tbody"), "2.29 m")
   expect points_of(tab, ".past-limit").last() == point(0.0, -8.0)
 
   tab.type("Distance along the route", "0")
-  tab.click(css("#limits button"))
+  tab.click(css(".limits button"))
   expect tab.texts(css(".readings .danger")) == ["44.5°"]
 }
 

@@ -58,7 +58,9 @@ pub fn select_entry(tab: BrowserTab, name: Str) {
 
 pub fn choose_route(tab: BrowserTab, name: Str) { tab.click(css(".row-link", text: name)) }
 
-pub fn open_route(tab: BrowserTab) -> Text { tab.texts(css(".row-link[aria-current=true]")).join("") }
+pub fn open_route(tab: BrowserTab) -> Text {
+  tab.texts(css(".row-link[aria-current=true]")).join("")
+}
 
 // Each route's least gap to the selected obstacle.
 pub fn gaps_of(tab: BrowserTab) -> List<Text> { tab.texts(css(".route-gaps dl > div")) }

@@ -53,7 +53,9 @@ view Readings(run: Run) {
 }
 
 // The chart is 100 units each way, and is stretched to fit.
-fn chart_x(step: Size) -> F64 { 100.0 * work.traveled_at(step) / work.report.curve.length() }
+fn chart_x(step: Size) -> F64 {
+  100.0 * work.check.traveled_at(step) / work.report.curve.length()
+}
 
 // A square root gives most of the height to the small gaps, which are the ones that matter.
 fn chart_y(millimeters: Int) -> F64 { 100.0 - 100.0 * (F64(millimeters) / F64(wide_gap)).sqrt() }

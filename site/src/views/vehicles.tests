@@ -146,7 +146,7 @@ test "nor does printing, or another tab's change to the site, and a reload asks 
   match each(0..3) {
     0 => {
       tab.set_printing(true)
-      expect tab.is_visible(css("#collisions")) and not tab.is_visible(css(".vehicle-form"))
+      expect tab.is_visible(css(".collisions")) and not tab.is_visible(css(".vehicle-form"))
       tab.set_printing(false)
     }
     1 => tab.store(:local, "plan", json.encode(empty_site))

@@ -1,11 +1,10 @@
 // Says whether the route passes, and the main reason why.
 import icons { Icon }
 import ../rules/ahead { Touch }
+import ../rules/check { Check }
 import ../rules/clearance { wide_gap }
 import ../rules/outcome { Outcome }
-import ../rules/run { Encounter }
 import ../state/finder
-import ../state/work
 import ./field { take_entry }
 import ./words
 
@@ -18,15 +17,14 @@ table look_of(outcome: Outcome) -> (Literal, Literal) {
   :passed            => ("Route passes", "good")
 }
 
-live outcome = work.check.outcome
-
-pub view Verdict() {
-  (title, tone) = look_of(@outcome)
+// A route's name is only given if there are others.
+pub view Verdict(check: Check, name: Str?) {
+  (title, tone) = look_of(check.outcome)
 
   <section class="verdict {tone}" role="status">
-    if work.has_several_routes { <small>{work.open_name}</small> }
+    if name is some(it) { <small>{it}</small> }
     <h2>
-      match @outcome {
+      match check.outcome {
         :unchecked => <Icon name={icons.info}/>
         :failed => <Icon name={icons.octagon_x}/>
         :stops_short(_, _) | :tight => <Icon name={icons.triangle_alert}/>
@@ -35,21 +33,21 @@ pub view Verdict() {
       {title}
     </h2>
     <p>
-      {reason()}
-      if @outcome is :stops_short(touch, _) { " {warning(touch)}" }
+      {reason(check)}
+      if check.outcome is :stops_short(touch, _) { " {warning(check, touch)}" }
     </p>
     if finder.trial is not none {
       <button on.click={finder.find_route.stop()}>
         <span class="spinner"></span>"Stop searching"
       </button>
-    } else if @outcome is :failed | :tight | :stops_short(_, true) {
+    } else if check.outcome is :failed | :tight | :stops_short(_, true) {
       <button
         class="primary"
         data-tip="Moves the points between the start and the end"
         on.click={await start_search()}
       >
         <Icon name={icons.route}/>
-        if @outcome == :failed { "Find a way through" } else { "Find more room" }
+        if check.outcome == :failed { "Find a way through" } else { "Find more room" }
       </button>
     }
   </section>
@@ -60,32 +58,30 @@ fn start_search() {
   finder.find_route()
 }
 
-fn reason() -> Text {
-  if work.report.runs.is_empty() { return "Select at least one vehicle under Vehicles." }
-  if work.report.collisions.first() is some(hit) {
-    return "First collision: {work.vehicle_of(hit.run).name} hits {obstacle_name(hit)}, {along(hit.step)}."
+fn reason(check: Check) -> Text {
+  if check.report.runs.is_empty() { return "Select at least one vehicle under Vehicles." }
+  if check.report.collisions.first() is some(hit) {
+    return "First collision: {check.vehicle_of(hit.run).name} hits {check.obstacle_name(hit.obstacle)}, {along(check, hit.step)}."
   }
 
-  if work.report.excesses.first() is some(excess) {
-    name = work.vehicle_of(excess.run).name
-    return "{name} goes past its {excess.joint.name} limit, {along(excess.stretch.first)}."
+  if check.report.excesses.first() is some(excess) {
+    name = check.vehicle_of(excess.run).name
+    return "{name} goes past its {excess.joint.name} limit, {along(check, excess.stretch.first)}."
   }
 
   nearest =
-    work.tightest else return "No limit is exceeded. There are no curbs or booths to hit yet."
+    check.tightest else return "No limit is exceeded. There are no curbs or booths to hit yet."
   if nearest.gap == wide_gap {
     return "Every selected vehicle clears everything by 5 m or more."
   }
 
-  "{work.vehicle_of(nearest.run).name} comes closest, {words.gap(nearest.gap)} from {obstacle_name(nearest)}."
+  "{check.vehicle_of(nearest.run).name} comes closest, {words.gap(nearest.gap)} from {check.obstacle_name(nearest.obstacle)}."
 }
 
-fn warning(touch: Touch) -> Text {
-  (vehicle, obstacle) = (work.vehicle_of(touch.run), work.plan.obstacles[touch.obstacle])
+fn warning(check: Check, touch: Touch) -> Text {
+  (vehicle, obstacle) = (check.vehicle_of(touch.run), check.trip.obstacles[touch.obstacle])
   past = words.meters(F64(touch.millimeters) / 1000.0)
   "Driving straight on, {vehicle.name} would hit {obstacle.name}, {past} past the end."
 }
 
-pub fn obstacle_name(encounter: Encounter) -> Text { work.plan.obstacles[encounter.obstacle].name }
-
-pub fn along(step: Size) -> Text { "{words.meters(work.traveled_at(step))} along" }
+pub fn along(check: Check, step: Size) -> Text { "{words.meters(check.traveled_at(step))} along" }
