@@ -90,6 +90,7 @@
 @media print {
   :root { --asphalt: white; --verge: #e1ece3; --roof: #d3d8de; --chalk: #15181d }
   .app { print-color-adjust: exact }
+  .app:has(.sheets) > :is(.workspace, .panel) { display: none }
   .panel [role="tablist"], .toasts { display: none }
   .panel, .panel-body { overflow: visible }
   .panel-body section { break-inside: avoid }

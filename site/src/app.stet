@@ -4,6 +4,7 @@ import widgets/tooltips
 import ./state/commands
 import ./views/map { SiteMap }
 import ./views/panel { Panel }
+import ./views/sheets { Sheets }
 import ./views/timeline { Timeline }
 import ./views/tools { Toolbar }
 import ./views/top_bar { TopBar }
@@ -17,6 +18,7 @@ view Page() {
       <Timeline/>
     </main>
     <Panel/>
+    <Sheets/>
     <toasts.ToastList/>
     <tooltips.Tooltips/>
   </div>

@@ -82,6 +82,11 @@ pub proof fn leaves_nothing_out(plan: Plan, route: Size) {
 
 pub fn Plan.trips(self) -> List<Trip> { List.filled_by(@routes.size, route => @trip(route)) }
 
+// Those that are ticked for any route.
+pub fn Plan.ticked_vehicles(self) -> List<Vehicle> {
+  ticked(@vehicles, List.filled_by(@vehicles.size, i => @routes.any(it => it.ticks[i])))
+}
+
 pub fn Plan.position_of(self, route_name: Str) -> Size? {
   @routes.find_where(it => it.name == route_name)
 }

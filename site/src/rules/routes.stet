@@ -52,8 +52,8 @@ pub fn remove_route(edit plan: Plan, route: Size) {
 
 // Where a route is in `after`, if it's all that's new there.
 pub fn changed_route(before: Plan, after: Plan) -> Size? {
-  shared = (before.vehicles, before.obstacles, before.margin)
-  if shared != (after.vehicles, after.obstacles, after.margin) { return none }
+  is_on_same_site = before.obstacles == after.obstacles and before.margin == after.margin
+  if not is_on_same_site or before.vehicles != after.vehicles { return none }
   [only] = after.routes.filter(it => not before.routes.has(it)) else return none
   after.position_of(only.name)
 }

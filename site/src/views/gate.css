@@ -14,7 +14,15 @@ h2 {
 .route-list { margin: 0; padding: 0; overflow-y: auto }
 .route-list :global(:is(th, td)) { height: auto; padding: 0.2rem 1rem; font-size: 0.85rem }
 .route-list :global(:is(th, td):nth-child(2)) { padding-inline: 0 }
-.route-list :global(tr:has([aria-current="true"])) { --row-background: var(--muted) }
 .row-link { text-align: start }
-.row-link[aria-current="true"] { font-weight: 700 }
 .result { color: var(--tone); font-weight: 600 }
+
+/* A printout is the same whichever route is open. */
+@media screen {
+  .route-list :global(tr:has([aria-current="true"])) { --row-background: var(--muted) }
+  .row-link[aria-current="true"] { font-weight: 700 }
+}
+
+@media print {
+  .route-list :global(:is(tr, td)) { background: none }
+}

@@ -31,6 +31,17 @@ pub view Grips() {
   }
 }
 
+// A printed map has only these two points, which show the way that its route runs.
+pub view Ends(check: Check, pixel: F64) {
+  waypoints = check.trip.route.waypoints
+
+  for index in [0, waypoints.size - 1] {
+    <g class="grip" transform={paths.pinned(waypoints[index].place, pixel)}>
+      <Waypoint check={check} index={index} pixel={pixel}/>
+    </g>
+  }
+}
+
 view Waypoint(check: Check, index: Size, pixel: F64) {
   <circle class="waypoint" r="6.5"/>
   if index == 0 {

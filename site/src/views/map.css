@@ -19,6 +19,8 @@
 #map:focus:not(:focus-visible) { outline: none }
 .drawing, #map.drawing :global(*) { cursor: crosshair }
 
+.printed-map { display: block; width: 100%; background: var(--asphalt); stroke-linejoin: round }
+
 .route {
   cursor: copy;
   fill: none;

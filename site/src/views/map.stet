@@ -2,7 +2,9 @@
 import browser
 import extra/gestures
 import extra/zoomable/buttons
+import ../rules/check { Check }
 import ../rules/curve { Curve }
+import ../rules/geometry { Point, point }
 import ../state/camera
 import ../state/commands
 import ../state/drawing
@@ -11,7 +13,7 @@ import ../state/finder
 import ../state/playback
 import ../state/work
 import ./field { leave_field }
-import ./grips { Grips }
+import ./grips { Ends, Grips }
 import ./ground
 import ./marks
 import ./names { Names }
@@ -46,7 +48,7 @@ pub view SiteMap() {
       }
       <ShownTruck/>
       <marks.Excesses check={work.check}/>
-      <RouteLine/>
+      <RouteLine curve={work.report.curve}/>
       <TrialLine/>
       <Names check={work.check} pixel={camera.pixel}/>
       <marks.Contacts check={work.check} pixel={camera.pixel}/>
@@ -59,6 +61,31 @@ pub view SiteMap() {
       on.zoom={if value == 0.0 { camera.show_all() } else { camera.zoom(value) }}
     />
   </div>
+}
+
+// In pixels, this is about the width of a sheet of paper.
+const printed_size = point(720.0, 380.0)
+
+// One route's map, which owes nothing to what's open, selected or in view on the screen.
+pub view PrintedMap(check: Check, swept_ground: [List<List<Point>>], number: Int) {
+  frame = camera.frame_around(check.trip.bounds(), printed_size)
+  (worst_run, worst_step) = check.worst_moment()
+
+  <svg class="printed-map" role="img" aria-label="Map" viewBox={paths.view_box(frame.visible)}>
+    <ground.Grid frame={frame} number={number}/>
+    <ground.Obstacles check={check} are_booths={false}/>
+    <ground.Obstacles check={check} are_booths={true}/>
+    for index, run in check.report.runs key index { <Sweep run={run} polygons={swept_ground[index]}/> }
+    if check.report.runs.get(worst_run) is some(run) {
+      <Truck pose={run.poses[worst_step]} paint={run.vehicle.paint}/>
+    }
+    <marks.Excesses check={check}/>
+    <RouteLine curve={check.report.curve}/>
+    <Names check={check} pixel={frame.pixel}/>
+    <marks.Contacts check={check} pixel={frame.pixel}/>
+    <Ends check={check} pixel={frame.pixel}/>
+    <ground.ScaleBar frame={frame}/>
+  </svg>
 }
 
 fn watch_size(frame: HTMLElement) {
@@ -74,8 +101,8 @@ view ShownTruck() {
   <Truck pose={run.poses[playback.step]} paint={run.vehicle.paint}/>
 }
 
-view RouteLine() {
-  <path class="route" d={paths.line(work.report.curve.stations.map(it => it.place))}/>
+view RouteLine(curve: Curve) {
+  <path class="route" d={paths.line(curve.stations.map(it => it.place))}/>
 }
 
 view TrialLine() {

@@ -1,4 +1,4 @@
-// What the route was checked with. It only shows on paper, where the forms can't be opened.
+// What the routes were checked with. It only shows on paper, where the forms can't be opened.
 import ../rules/vehicle { Unit, Vehicle }
 import ../state/work
 import ./words
@@ -7,7 +7,7 @@ pub view Printout() {
   <section class="printout">
     <h3>"Checked with"</h3>
     <p>"Wanted clearance: {work.plan.margin} m"</p>
-    for index, run in work.report.runs key index { <Dimensions vehicle={run.vehicle}/> }
+    for index, vehicle in work.plan.ticked_vehicles() key index { <Dimensions vehicle={vehicle}/> }
   </section>
 }
 
