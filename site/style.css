@@ -83,7 +83,7 @@
 @media print, (max-width: 60rem) {
   .app { display: block; height: auto }
   .workspace { display: block }
-  .panel { border-left: none }
+  .panel { border-left: none; overflow: visible }
   .toasts { --toasts-inset: auto 1rem 1rem auto }
 }
 
@@ -92,7 +92,7 @@
   .app { print-color-adjust: exact }
   .app:has(.sheets) > :is(.workspace, .panel) { display: none }
   .panel [role="tablist"], .toasts { display: none }
-  .panel, .panel-body { overflow: visible }
+  .panel-body { overflow: visible }
   .panel-body section { break-inside: avoid }
 
   /* A heading's arrow for sorting would push it out of line with its figures. */

@@ -2,7 +2,7 @@ import test_tabs { css, open_tab }
 import ./rules/examples { booth }
 import ./rules/fleet
 import ./rules/helpers { plan_with, route_through }
-import ./views/steps { drag, open_plan }
+import ./views/steps { drag, open_plan, select_entry }
 
 with test_tabs
 
@@ -18,6 +18,17 @@ test "the page fits a phone and a tablet" {
   tab = open_tab("/")
   tab.resize(each(390, 800, 1000), 800)
   expect not tab.overflows_horizontally(css("html, .top-bar, .timeline"))
+}
+
+test "so do several routes, and a selected obstacle's gaps stay in sight over the tabs" {
+  set_time_limit(120s)
+  tab = open_plan(examples.three_routes)
+  tab.resize(each(390, 1000), 800)
+  select_entry(tab, "Gate booth")
+  tab.focus("Results")
+  gaps = tab.bounding_box(css(".route-gaps"))
+  expect gaps.y + gaps.height <= 800.0
+  expect not tab.overflows_horizontally(css("html, .panel, .route-list"))
 }
 
 test "a printout has the results, whichever tab was open" {

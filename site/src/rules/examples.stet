@@ -5,7 +5,7 @@ import ./obstacle { Booth, CornerRadius, Curb, Obstacle, Side }
 import ./plan { NamedRoute, Plan }
 import ./route { Route, Waypoint }
 
-pub const all: List<Plan> = [tema_gate, turnaround, chicane, empty_site]
+pub const all: List<Plan> = [tema_gate, turnaround, chicane, three_routes, empty_site]
 
 // These are the two containers, out of the whole fleet.
 const usual_ticks: List<Bool> = [true, true, false, false]
@@ -67,6 +67,40 @@ pub const chicane = Plan {
     booth("First barrier", -18.0, -3.5, 5.0, 0.8, bearing: 0.0),
     booth("Second barrier", 5.0, 3.5, 5.0, 0.8, bearing: 0.0),
     booth("Guard booth", 30.0, -3.0, 5.0, 4.0),
+  ],
+}
+
+pub const three_routes = Plan {
+  name: "Gate with three routes",
+  vehicles: fleet.all,
+  routes: [
+    NamedRoute {
+      name: "In",
+      route: route_of([facing(-30.0, 4.0, 90.0), facing(46.0, 4.0, 90.0)]),
+      ticks: [true, true, true, true],
+    },
+    NamedRoute {
+      name: "Out",
+      route: route_of([facing(46.0, -4.0, 270.0), facing(-30.0, -4.0, 270.0)]),
+      ticks: [true, true, true, false],
+    },
+    NamedRoute {
+      name: "To inspection",
+      route: route_of([
+        facing(-30.0, 4.0, 90.0),
+        facing(14.0, 4.0, 90.0),
+        facing(29.0, 19.0, 180.0),
+        facing(29.0, 38.0, 180.0),
+      ]),
+      ticks: usual_ticks,
+    },
+  ],
+  obstacles: [
+    booth("Gate booth", 0.0, 0.0, 8.0, 3.6),
+    curb("North curb", [(-50.0, -7.0), (64.0, -7.0)]),
+    curb("Yard curb", [(-50.0, 7.0), (24.5, 7.0), (24.5, 32.0)], radius: 12.0),
+    curb("Quay curb", [(33.0, 32.0), (33.0, 7.0), (64.0, 7.0)], radius: 2.0),
+    booth("Scanner", 10.0, 28.0, 14.0, 10.0),
   ],
 }
 

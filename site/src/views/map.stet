@@ -16,13 +16,16 @@ import ./field { leave_field }
 import ./grips { Ends, Grips }
 import ./ground
 import ./marks
-import ./names { Names }
+import ./names { Names, readable_labels }
+import ./other_routes
 import ./paths
 import ./sweep { Sweep }
 import ./tools { Sketch }
 import ./truck { Truck }
 
 pub view SiteMap() {
+  live labels = readable_labels(work.check, camera.pixel)
+
   <div class="map-frame" on.mount={watch_size(element)}>
     // A field is left before the press, since taking its entry ends any gesture.
     <svg
@@ -46,11 +49,13 @@ pub view SiteMap() {
       for index, run in work.report.runs key index {
         <Sweep run={run} polygons={work.swept_ground[index]}/>
       }
+      <other_routes.Lines/>
       <ShownTruck/>
       <marks.Excesses check={work.check}/>
       <RouteLine curve={work.report.curve}/>
       <TrialLine/>
-      <Names check={work.check} pixel={camera.pixel}/>
+      <Names labels={@labels} pixel={camera.pixel}/>
+      <other_routes.RouteNames taken={@labels.map(it => it.box)}/>
       <marks.Contacts check={work.check} pixel={camera.pixel}/>
       if drawing.tool == :select { <Grips/> } else { <Sketch/> }
       <ground.ScaleBar frame={camera.frame}/>
@@ -81,7 +86,7 @@ pub view PrintedMap(check: Check, swept_ground: [List<List<Point>>], number: Int
     }
     <marks.Excesses check={check}/>
     <RouteLine curve={check.report.curve}/>
-    <Names check={check} pixel={frame.pixel}/>
+    <Names labels={readable_labels(check, frame.pixel)} pixel={frame.pixel}/>
     <marks.Contacts check={check} pixel={frame.pixel}/>
     <Ends check={check} pixel={frame.pixel}/>
     <ground.ScaleBar frame={frame}/>

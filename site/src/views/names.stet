@@ -7,11 +7,11 @@ import ./lettering { beside, centered, size_of }
 import ./paths
 
 // A name that's outside its obstacle has a `tie`, which is the place there that it points to.
-data Label { text: Text, box: Bounds, tie: Point? = none }
+pub data Label { text: Text, box: Bounds, tie: Point? = none }
 
-pub view Names(check: Check, pixel: F64) {
+pub view Names(labels: [Label], pixel: F64) {
   <g class="names">
-    for index, label in readable_labels(check, pixel) key index {
+    for index, label in labels key index {
       <Name label={label} pixel={pixel}/>
     }
   </g>
@@ -39,7 +39,7 @@ view Name(label: Label, pixel: F64) {
 }
 
 // A name that would run into an earlier one is left out until the map is zoomed in.
-fn readable_labels(check: Check, pixel: F64) -> List<Label> {
+pub fn readable_labels(check: Check, pixel: F64) -> List<Label> {
   var labels = List<Label>()
   for index, obstacle in check.trip.obstacles {
     choices = labels_for(obstacle.name, check.report.outlines[index], check.report, pixel)

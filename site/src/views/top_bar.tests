@@ -2,7 +2,7 @@ import json
 import test_tabs { BrowserTab, css, open_blank_tab, open_tab, role }
 import ../rules/older { older_tema }
 import ../rules/plan
-import ./steps { choose_file, points_of }
+import ./steps { choose_file, gate_of, points_of }
 
 with test_tabs
 
@@ -111,4 +111,16 @@ test "an older plan opens as Route 1, with its ticks, from a file, the browser o
   downloaded = json.try_decode<plan.Plan>(tab.downloads()[0].text()) else panic("it can't be read")
   expect downloaded.routes.map(it => (it.name, it.ticks))
     == [("Route 1", [false, true, false, false])]
+}
+
+// The lanes' middles are 2.2 m from the booth. Only In has the low loader, which is 3 m wide.
+test "an example has three routes" {
+  tab = open_tab("/")
+  choose_from_examples(tab, "Gate with three routes")
+  expect gate_of(tab) == [
+    "Every route passes",
+    "In Passes 0.70 m",
+    "Out Passes 0.95 m",
+    "To inspection Passes 0.31 m",
+  ]
 }
