@@ -1,6 +1,7 @@
 /* It keeps its height with no vehicle, so that the map doesn't move. */
 .timeline {
   display: grid;
+  grid-template-columns: minmax(0, 1fr);
   align-content: center;
   min-height: 10rem;
   padding: 0.5rem 1rem 0.25rem;
@@ -11,10 +12,11 @@
 .play { width: 6rem }
 
 /* They always have room for four, so that the row wraps the same way for every vehicle. */
-.readings { display: flex; width: 22rem; margin: 0 0 0 auto }
-.readings div { width: 5.5rem }
+.readings { display: flex; width: 22rem; max-width: 100%; margin: 0 0 0 auto }
+.readings div { width: 5rem }
+.readings div:nth-child(2) { width: 7rem }
 .readings dt { color: var(--muted-foreground); font-size: 0.75rem; font-weight: 400 }
-.readings dd { margin: 0; font-weight: 600; font-variant-numeric: tabular-nums; white-space: nowrap }
+.readings dd { width: fit-content; margin: 0; font-weight: 600; font-variant-numeric: tabular-nums; white-space: nowrap }
 
 .chart { position: relative; height: 4.25rem; margin: 0.9rem 0 0 2rem }
 .chart svg, .chart input { position: absolute; inset: 0; width: 100%; height: 100%; margin: 0 }

@@ -47,3 +47,12 @@ test "in a steady turn, the readings and the drawing have the textbook's angles"
   expect numbers_in(tab, ".trailer", "transform")[2].is_near(-14.67 - 34.35, 0.02)
   expect numbers_in(tab, ".tractor .wheel:last-child", "transform")[2].is_near(14.67, 0.01)
 }
+
+test "a clearance of 5 m or more leaves room before the steering's figure" {
+  tab = open_plan(plan_with())
+  tab.resize(each(360, 1280), 800)
+  figures = tab.bounding_boxes(css(".readings dd"))
+  expect tab.texts(css(".readings dd"))[1] == "5 m or more"
+  expect figures[2].x - (figures[1].x + figures[1].width) >= 16.0
+  expect not tab.overflows_horizontally(css("html, .readings dd"))
+}
