@@ -11,6 +11,8 @@ const padding = point(48.0, 110.0)
 // The ground that a map shows, and how many meters one of its pixels covers.
 pub data Frame { visible: Bounds, pixel: F64 }
 
+pub fn Frame.shows(self, box: Bounds) -> Bool { @visible.has(box.low) and @visible.has(box.high) }
+
 var size = point(900.0, 560.0)
 
 // The map fits this until it's moved. It doesn't follow the plan, or it would shift under a drag.

@@ -24,7 +24,7 @@ import ./tools { Sketch }
 import ./truck { Truck }
 
 pub view SiteMap() {
-  live labels = readable_labels(work.check, camera.pixel)
+  live labels = readable_labels(work.check, camera.frame)
 
   <div class="map-frame" on.mount={watch_size(element)}>
     // A field is left before the press, since taking its entry ends any gesture.
@@ -80,13 +80,15 @@ pub view PrintedMap(check: Check, swept_ground: [List<List<Point>>], number: Int
     <ground.Grid frame={frame} number={number}/>
     <ground.Obstacles check={check} are_booths={false}/>
     <ground.Obstacles check={check} are_booths={true}/>
-    for index, run in check.report.runs key index { <Sweep run={run} polygons={swept_ground[index]}/> }
+    for index, run in check.report.runs key index {
+      <Sweep run={run} polygons={swept_ground[index]}/>
+    }
     if check.report.runs.get(worst_run) is some(run) {
       <Truck pose={run.poses[worst_step]} paint={run.vehicle.paint}/>
     }
     <marks.Excesses check={check}/>
     <RouteLine curve={check.report.curve}/>
-    <Names labels={readable_labels(check, frame.pixel)} pixel={frame.pixel}/>
+    <Names labels={readable_labels(check, frame)} pixel={frame.pixel}/>
     <marks.Contacts check={check} pixel={frame.pixel}/>
     <Ends check={check} pixel={frame.pixel}/>
     <ground.ScaleBar frame={frame}/>

@@ -3,6 +3,7 @@ import ../rules/check { Check }
 import ../rules/geometry { Bounds, Direction, Point, distance, east, point }
 import ../rules/obstacle { Outline }
 import ../rules/report { Report }
+import ../state/camera { Frame }
 import ./lettering { beside, centered, size_of }
 import ./paths
 
@@ -39,10 +40,10 @@ view Name(label: Label, pixel: F64) {
 }
 
 // A name that would run into an earlier one is left out until the map is zoomed in.
-pub fn readable_labels(check: Check, pixel: F64) -> List<Label> {
+pub fn readable_labels(check: Check, frame: Frame) -> List<Label> {
   var labels = List<Label>()
   for index, obstacle in check.trip.obstacles {
-    choices = labels_for(obstacle.name, check.report.outlines[index], check.report, pixel)
+    choices = labels_for(obstacle.name, check.report.outlines[index], check.report, frame)
     label = choices.first_where(it => not labels.any(other => other.box.overlaps(it.box)))
     labels.push(label else continue)
   }
@@ -52,21 +53,34 @@ pub fn readable_labels(check: Check, pixel: F64) -> List<Label> {
 
 // A name goes inside if there's room, in the middle or a little above or below it. Otherwise it
 // goes to the left, or beside the first side if the middle isn't the obstacle's own.
-fn labels_for(text: Str, outline: Outline, report: Report, pixel: F64) -> List<Label> {
+fn labels_for(text: Str, outline: Outline, report: Report, frame: Frame) -> List<Label> {
+  pixel = frame.pixel
   (size, middle, gap) = (size_of(text, pixel), outline.bounds.middle(), 14.0 * pixel)
   rows = [0.0, -1.5, 1.5].map(lines => centered(middle + point(0.0, lines * size.y), size))
   inside = rows.filter(box => is_own_ground(box, outline, report))
   if not inside.is_empty() { return inside.map(box => Label { text, box }) }
 
   if is_own_ground(Bounds { low: middle, high: middle }, outline, report) {
-    left = point(outline.bounds.low.x, middle.y)
-    return [Label { text, box: beside(left, point(-1.0, 0.0), gap, size), tie: middle }]
+    half = outline.bounds.high - middle
+    boxes = [point(-1.0, 0.0), point(1.0, 0.0), point(0.0, 1.0), point(0.0, -1.0)].map(away => {
+      beside(middle + away * away.abs().dot(half), away, gap, size)
+    })
+
+    return on_map(boxes, frame).map(box => Label { text, box, tie: middle })
   }
 
   (start, end) = (outline.points[0], outline.points[1])
   tie = start.mix(end, 0.5)
   across = (Direction.along(end - start) else east).right()
-  [Label { text, box: beside(tie, away_from_route(tie, across, report), gap, size), tie }]
+  away = away_from_route(tie, across, report)
+  on_map([away, -away].map(it => beside(tie, it, gap, size)), frame)
+    .map(box => Label { text, box, tie })
+}
+
+// The first box, unless that runs off the map and some of the others don't.
+fn on_map(boxes: [Bounds], frame: Frame) -> List<Bounds> {
+  whole = boxes.filter(it => frame.shows(it))
+  if whole.is_empty() or frame.shows(boxes[0]) { [boxes[0]] } else { whole }
 }
 
 // The box lies along the inside of the outline, and on nothing smaller that stands there.

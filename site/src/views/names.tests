@@ -18,6 +18,17 @@ test "on a phone and on paper, Tema's booth is tied to its name, and the island 
   expect points_of(tab, ".names > :first-child .tie").last() == point(23.8, 4.0)
 }
 
+test "on a phone, every example's names are on the map, and Turnaround has its Gate office" {
+  set_time_limit(120s)
+  plan = each(examples.tema_gate, examples.turnaround, examples.chicane, examples.three_routes)
+  tab = open_plan(plan)
+  for width in [360, 390] {
+    tab.resize(width, 800)
+    expect tab.bounding_boxes(css(".name")).all(it => it.x >= 0.0 and it.x + it.width <= F64(width))
+    expect tab.texts(css(".name")).has("Gate office") == (plan == examples.turnaround)
+  }
+}
+
 test "Start and End are off the line and the truck when the route runs north or south" {
   tab = open_plan(plan_with(route: route_through([(0.0, 0.0), (0.0, each(-50.0, 50.0))])))
 
@@ -54,7 +65,9 @@ const awkward_site = Plan {
 
 test "every name is on its own obstacle and no smaller one, or is tied to it" {
   set_time_limit(120s)
-  plan = each(examples.tema_gate, examples.turnaround, examples.chicane, awkward_site)
+  plan = each(
+    examples.tema_gate, examples.turnaround, examples.chicane, examples.three_routes, awkward_site,
+  )
   outlines = plan.obstacles.map(it => it.outline())
   tab = open_plan(plan)
   for width in [1280, 390] {

@@ -57,7 +57,7 @@ fn placed_names(taken: [Bounds]) -> List<(Size, Bounds)> {
     spots = shares.map(share => centered(in_sight[in_sight.size * share / 100], size))
     best = spots.min_by(
       box => (
-        not (visible.has(box.low) and visible.has(box.high)),
+        not camera.frame.shows(box),
         covered.count(it => it.overlaps(box)),
         lines.count(line => line.any(it => box.has(it))),
       )
