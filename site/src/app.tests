@@ -24,7 +24,7 @@ test "so do several routes, and a selected obstacle's gaps stay in sight over th
   set_time_limit(120s)
   tab = open_plan(examples.three_routes)
   tab.resize(each(390, 1000), 800)
-  select_entry(tab, "Gate booth")
+  select_entry(tab, "Gatehouse")
   tab.focus("Results")
   gaps = tab.bounding_box(css(".route-gaps"))
   expect gaps.y + gaps.height <= 800.0

@@ -76,18 +76,18 @@ pub const three_routes = Plan {
   routes: [
     NamedRoute {
       name: "In",
-      route: route_of([facing(-30.0, 4.0, 90.0), facing(46.0, 4.0, 90.0)]),
+      route: route_of([facing(-34.0, 4.0, 90.0), facing(46.0, 4.0, 90.0)]),
       ticks: [true, true, true, true],
     },
     NamedRoute {
       name: "Out",
-      route: route_of([facing(46.0, -4.0, 270.0), facing(-30.0, -4.0, 270.0)]),
+      route: route_of([facing(46.0, -4.0, 270.0), facing(-34.0, -4.0, 270.0)]),
       ticks: [true, true, true, false],
     },
     NamedRoute {
       name: "To inspection",
       route: route_of([
-        facing(-30.0, 4.0, 90.0),
+        facing(-34.0, 4.0, 90.0),
         facing(14.0, 4.0, 90.0),
         facing(29.0, 19.0, 180.0),
         facing(29.0, 38.0, 180.0),
@@ -96,9 +96,9 @@ pub const three_routes = Plan {
     },
   ],
   obstacles: [
-    booth("Gate booth", 0.0, 0.0, 8.0, 3.6),
-    curb("North curb", [(-50.0, -7.0), (64.0, -7.0)]),
-    curb("Yard curb", [(-50.0, 7.0), (24.5, 7.0), (24.5, 32.0)], radius: 12.0),
+    booth("Gatehouse", 2.0, 0.0, 8.0, 3.6),
+    curb("North curb", [(-52.0, -7.0), (16.0, -7.0), (64.0, -10.0)]),
+    curb("Yard curb", [(-52.0, 7.0), (24.5, 7.0), (24.5, 32.0)], radius: 12.0),
     curb("Quay curb", [(33.0, 32.0), (33.0, 7.0), (64.0, 7.0)], radius: 2.0),
     booth("Scanner", 10.0, 28.0, 14.0, 10.0),
   ],

@@ -55,7 +55,9 @@ pub view SiteMap() {
       <RouteLine curve={work.report.curve}/>
       <TrialLine/>
       <Names labels={@labels} pixel={camera.pixel}/>
-      <other_routes.RouteNames taken={@labels.map(it => it.box)}/>
+      if work.has_several_routes {
+        <other_routes.RouteNames taken={@labels.map(it => it.box) + marks.covered(work.check, camera.pixel)}/>
+      }
       <marks.Contacts check={work.check} pixel={camera.pixel}/>
       if drawing.tool == :select { <Grips/> } else { <Sketch/> }
       <ground.ScaleBar frame={camera.frame}/>

@@ -1,7 +1,9 @@
 // Marks on the map what the check found.
 import ../rules/check { Check }
 import ../rules/clearance { Span, gap_between, shortest_span, wide_gap }
+import ../rules/geometry { Bounds, Point, point }
 import ../rules/run { Encounter }
+import ./lettering { centered }
 import ./paths
 import ./words
 
@@ -26,15 +28,35 @@ pub view Contacts(check: Check, pixel: F64) {
     </g>
   }
 
-  if check.tightest is some(nearest) and 0 < nearest.gap < wide_gap {
+  if tagged(check) is some(nearest) {
     span = span_of(check, nearest)
-    away = (span.on_obstacle - span.on_body).normalize_or_zero()
     <path class="gap-line" d={paths.line([span.on_body, span.on_obstacle])}/>
-    <g class="gap-tag" transform={paths.pinned(span.on_body - away * (34.0 * pixel), pixel)}>
+    <g class="gap-tag" transform={paths.pinned(tag_place(span, pixel), pixel)}>
       <rect x="-25" y="-10" width="50" height="20" rx="10"/>
       <text>{words.gap(nearest.gap)}</text>
     </g>
   }
+}
+
+// The ground under the marks that have words on them.
+pub fn covered(check: Check, pixel: F64) -> List<Bounds> {
+  var boxes = check.report.collisions.map(hit => {
+    centered(span_of(check, hit).on_obstacle + point(-13.0, 5.0) * pixel, point(48.0, 32.0) * pixel)
+  })
+
+  if tagged(check) is some(nearest) {
+    boxes.push(centered(tag_place(span_of(check, nearest), pixel), point(50.0, 20.0) * pixel))
+  }
+
+  boxes
+}
+
+fn tagged(check: Check) -> Encounter? {
+  if check.tightest is some(nearest) and 0 < nearest.gap < wide_gap { nearest } else { none }
+}
+
+fn tag_place(span: Span, pixel: F64) -> Point {
+  span.on_body - (span.on_obstacle - span.on_body).normalize_or_zero() * (34.0 * pixel)
 }
 
 fn span_of(check: Check, encounter: Encounter) -> Span {

@@ -56,3 +56,15 @@ test "seven copies that lie on one line each have a name that can be read" {
   expect tab.count(css(".route-name")) == 7
   expect boxes.all(box => boxes.count(it => it.overlaps(box)) == 1)
 }
+
+test "on a phone, no word or mark covers a route's name in the example, whichever is open" {
+  set_time_limit(120s)
+  tab = open_plan(examples.three_routes)
+  tab.resize(390, 800)
+  for name in ["In", "Out", "To inspection"] {
+    choose_route(tab, name)
+    boxes = tab.bounding_boxes(css(".route-name text, .name, .gap-tag, .grip text"))
+    expect tab.count(css(".route-name")) == 2
+    expect boxes.all(box => boxes.count(it => it.overlaps(box)) == 1)
+  }
+}
