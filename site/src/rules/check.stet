@@ -1,4 +1,4 @@
-// A trip with its results. It takes long to make, so it's kept until the trip changes.
+// A trip with its results. It's large, and slow to make or to copy.
 import ./outcome { Outcome, outcome_of }
 import ./report { Report }
 import ./run { Encounter }
@@ -34,18 +34,4 @@ pub fn Check.worst_moment(self) -> (Size, Size) {
   } else {
     @tightest.map(it => (it.run, it.step)) else (0, 0)
   }
-}
-
-pub fn known_check(trip: Trip, known: [Check]) -> Check? {
-  claim if result is some(check) { check.trip == trip }
-  claim (result is none) == every check in known { check.trip != trip }
-
-  known.first_where(it => it.trip == trip)
-}
-
-// The trip is only checked if it isn't among those that are known.
-pub fn check_of(trip: Trip, known: [Check]) -> Check {
-  claim result.trip == trip
-
-  known_check(trip, known) else Check(trip)
 }

@@ -1,8 +1,8 @@
 // The verdict on all of a plan's routes together.
-import ./check { Check, known_check }
 import ./outcome { Outcome, outcome_of }
 import ./plan { Plan }
 import ./report { Report }
+import ./summary { Summary, known_summary }
 
 // An outcome without its details. The worst is first.
 pub type Grade = failed | unchecked | stops_short | tight | passed
@@ -18,8 +18,9 @@ pub table grade_of(outcome: Outcome) -> Grade {
 // `count` is how many routes have the worst grade.
 pub data GateVerdict { worst: Grade, count: Size }
 
-// There's none until every route's check is known. `known` may have stale ones, which don't count.
-pub fn gate_verdict(plan: Plan, known: [Check]) -> GateVerdict? {
+// There's none until every route's summary is known. `known` may have stale ones, which don't
+// count.
+pub fn gate_verdict(plan: Plan, known: [Summary]) -> GateVerdict? {
   spec routes = range_list(0, plan.routes.size)
 
   claim (result is none) == any route in routes { known_grade(plan, route, known) is none }
@@ -36,8 +37,8 @@ pub fn gate_verdict(plan: Plan, known: [Check]) -> GateVerdict? {
   // It's never green unless every route is, alone and on the site as it now stands.
   claim if result is some(verdict) and verdict.worst == :passed {
     every route in routes {
-      any check in known {
-        check.trip == plan.trip(route) and outcome_of(check.trip, Report(check.trip)) is :passed
+      any it in known {
+        it.trip == plan.trip(route) and outcome_of(it.trip, Report(it.trip)) is :passed
       }
     }
   }
@@ -48,6 +49,6 @@ pub fn gate_verdict(plan: Plan, known: [Check]) -> GateVerdict? {
   GateVerdict { worst, count: grades.count(it => it == worst) }
 }
 
-fn known_grade(plan: Plan, route: Size, known: [Check]) -> Grade? {
-  grade_of((try known_check(plan.trip(route), known)).outcome)
+fn known_grade(plan: Plan, route: Size, known: [Summary]) -> Grade? {
+  grade_of((try known_summary(plan.trip(route), known)).outcome)
 }

@@ -1,3 +1,4 @@
+import ./check { Check }
 import ./examples { booth }
 import ./helpers { route_through, two_lanes }
 import ./plan { NamedRoute }
@@ -21,7 +22,7 @@ fn graded(grades: [Grade]) -> Plan {
   Plan { ..examples.empty_site, routes, obstacles }
 }
 
-fn checks_in(plan: Plan) -> List<Check> { plan.trips().map(it => Check(it)) }
+fn summaries_in(plan: Plan) -> List<Summary> { plan.trips().map(it => Summary(Check(it))) }
 
 test "the gate has the worst grade, and counts the routes that have it" (
   first: Grade,
@@ -32,12 +33,12 @@ test "the gate has the worst grade, and counts the routes that have it" (
   in_order: List<Grade> = [:failed, :unchecked, :stops_short, :tight, :passed]
   worst = in_order.first_where(it => grades.has(it)) else panic("there's a grade")
   plan = graded(grades)
-  expect gate_verdict(plan, checks_in(plan).reversed())
+  expect gate_verdict(plan, summaries_in(plan).reversed())
     == GateVerdict { worst, count: grades.count(it => it == worst) }
 }
 
-test "a check from before any change that matters to a route doesn't count" {
-  known = checks_in(two_lanes())
+test "a summary from before any change that matters to a route doesn't count" {
+  known = summaries_in(two_lanes())
   expect gate_verdict(two_lanes(), known) == GateVerdict { worst: :passed, count: 2 }
   var plan = two_lanes()
   match each(0..5) {
@@ -49,11 +50,11 @@ test "a check from before any change that matters to a route doesn't count" {
   }
 
   expect gate_verdict(plan, known) is none
-  expect gate_verdict(plan, known + checks_in(plan)) is some(it) and it.worst != :passed
+  expect gate_verdict(plan, known + summaries_in(plan)) is some(it) and it.worst != :passed
 }
 
 test "trucks that meet head on, on different routes, don't hit each other" {
   var plan = two_lanes()
   plan.routes[1].route = route_through([(50.0, 0.0), (0.0, 0.0)])
-  expect gate_verdict(plan, checks_in(plan)) == GateVerdict { worst: :passed, count: 2 }
+  expect gate_verdict(plan, summaries_in(plan)) == GateVerdict { worst: :passed, count: 2 }
 }

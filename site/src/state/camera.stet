@@ -27,7 +27,9 @@ pub live middle = ground_at(@size.x / 2.0, @size.y / 2.0)
 pub live can_zoom_in = @placement.scale < most_scale
 
 // For a map of this many pixels that isn't the one on the screen.
-pub fn frame_around(bounds: Bounds, pixels: Point) -> Frame { frame_of(fitted(bounds, pixels), pixels) }
+pub fn frame_around(bounds: Bounds, pixels: Point) -> Frame {
+  frame_of(fitted(bounds, pixels), pixels)
+}
 
 fn frame_of(placed: Placement, pixels: Point) -> Frame {
   (left, top) = placed.point_under(0.0, 0.0)

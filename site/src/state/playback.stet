@@ -12,13 +12,13 @@ pub var is_playing = false
 
 live worst = work.check.worst_moment()
 
-pub live run: Size = if @chosen_run is some(index) and index < work.report.runs.size {
+pub live run: Size = if @chosen_run is some(index) and index < work.check.report.runs.size {
   index
 } else {
   @worst.0
 }
 
-pub live step: Size = @chosen_distance.map(it => work.report.curve.step_at(it)) else @worst.1
+pub live step: Size = @chosen_distance.map(it => work.check.report.curve.step_at(it)) else @worst.1
 pub live traveled = work.check.traveled_at(@step)
 pub live slider = @chosen_distance else @traveled
 
@@ -43,7 +43,7 @@ pub fn slide_to(meters: F64) {
 
 pub fn toggle() {
   if @is_playing { return show(@run, @step) }
-  has_finished = @step == work.report.curve.stations.size - 1
+  has_finished = @step == work.check.report.curve.stations.size - 1
   if @chosen_distance is none or has_finished { show(@run, 0) }
   @is_playing = true
 }
@@ -52,7 +52,7 @@ task play {
   run while @is_playing
 
   var last_frame = await Window.next_frame()
-  while @step < work.report.curve.stations.size - 1 {
+  while @step < work.check.report.curve.stations.size - 1 {
     now = await Window.next_frame()
 
     // A hidden tab gets no frames, so a long gap isn't made up.

@@ -1,12 +1,13 @@
 // The plan that's open, with its checks and its history. It's saved in the browser.
 import storage
 import extra/undo
-import ../rules/check { Check, check_of, known_check }
+import ../rules/check { Check }
 import ../rules/examples
 import ../rules/gate { gate_verdict }
 import ../rules/plan { Plan }
 import ../rules/refusal { Refusal }
 import ../rules/routes { changed_route }
+import ../rules/summary { Summary, known_summary }
 import ../rules/swept { swept_polygons, thinned }
 
 live store = storage.slot("plan", examples.tema_gate, on.outside_change: forget_history())
@@ -25,35 +26,36 @@ pub var open_name = copy @store.value.routes[0].name
 // Counts the times that another route has opened.
 pub var openings = 0
 
-// These only save time. A check is found by its trip, so a stale one is never used.
-var known_checks = @store.value.trips().map(trip => Check(trip))
+// These only save time. A summary is found by its trip, so a stale one is never used.
+var known: List<Summary> = []
 
 pub live plan = @draft else @store.value
 pub live has_several_routes = @plan.routes.size > 1
 pub live open_route: Size = @plan.position_of(@open_name) else 0
 pub live trip = @plan.trip(@open_route)
+pub live check = Check(@trip)
 
-// A drag checks only the open route. Any other that it affects has no check until it's over.
-pub live saved_checks = @store.value.trips().map(trip => check_of(trip, @known_checks))
-pub live check = check_of(@trip, @saved_checks)
-live checks_at_hand = [@check] + @saved_checks
-pub live checks = @plan.trips().map(trip => known_check(trip, @checks_at_hand))
-pub live gate = gate_verdict(@plan, @checks_at_hand)
+// A drag checks only the open route. Any other that it affects has no summary until it's over.
+pub live summaries: List<Summary?> = @plan.trips().map(trip => {
+  if trip == @trip { return Summary(@check) }
+  if known_summary(trip, @known) is some(summary) { return summary }
+  if @draft is none { Summary(Check(trip)) } else { none }
+})
 
-pub live report = @check.report
+pub live gate = gate_verdict(@plan, @summaries.filter_map(it => it))
 pub live is_unreadable = @store.is_unreadable
 pub live can_undo = @history.can_undo()
 pub live can_redo = @history.can_redo()
 
 // The polygons that each run sweeps. They're coarser during a drag, to keep up with the pointer.
-pub live swept_ground = @report.runs.map(run => {
+pub live swept_ground = @check.report.runs.map(run => {
   if @draft is none { swept_polygons(run.poses) } else { swept_polygons(thinned(run.poses, 0.4)) }
 })
 
-task remember_checks {
+task remember_summaries {
   restart on @store.value
 
-  @known_checks = @saved_checks
+  @known = @summaries.filter_map(it => it)
 }
 
 pub fn turn_to(route: Size) {
@@ -85,11 +87,9 @@ pub fn discard() { @draft = none }
 
 // Saves the draft as one step. Returns whether it changed anything.
 pub fn keep() -> ignorable Bool {
-  last_check = copy @check
   next = @draft.take() else return false
   before = copy @store.value
   if next == before { return false }
-  @known_checks.push(last_check)
   @history.record(before)
   @store.set(next)
   follow_step(before)

@@ -1,9 +1,8 @@
 // The verdict on all the routes together, and the list of them.
 import fields
 import extra/data_table { column }
-import ../rules/check { Check }
-import ../rules/clearance { wide_gap }
 import ../rules/gate { GateVerdict, Grade, grade_of }
+import ../rules/summary { Summary }
 import ../state/editor
 import ../state/work
 import ./field { take_entry }
@@ -52,23 +51,17 @@ pub view Gate() {
 data Line { route: Size, name: Text, grade: Grade?, tightest: Text }
 Line is fields.Fields
 
-fn line_for(route: Size, check: Check?) -> Line {
-  tightest = if check is some(it) and it.outcome != :unchecked {
-    words.gap(it.tightest?.gap else wide_gap)
-  } else {
-    "–"
-  }
-
+fn line_for(route: Size, summary: Summary?) -> Line {
   Line {
     route,
     name: work.plan.routes[route].name,
-    grade: check.map(it => grade_of(it.outcome)),
-    tightest,
+    grade: summary.map(it => grade_of(it.outcome)),
+    tightest: if summary?.tightest() is some(gap) { words.gap(gap) } else { "–" },
   }
 }
 
 view RouteList() {
-  live lines = List.filled_by(work.checks.size, route => line_for(route, work.checks[route]))
+  live lines = List.filled_by(work.summaries.size, route => line_for(route, work.summaries[route]))
   live columns = [
     column("name", "Route", sortable: false, cell_class: "wrap"),
     column("grade", "Result", sortable: false, width: 100),

@@ -97,12 +97,12 @@ view RouteGaps(obstacle: Size) {
   <div class="route-gaps">
     <h3>"Least gap, by route"</h3>
     <dl>
-      for route, check in work.checks key route {
-        gap = check?.report.least_gap_to(obstacle)
+      for route, summary in work.summaries key route {
+        gap = summary?.least_gaps[obstacle]
         <div>
           <dt>{work.plan.routes[route].name}</dt>
           <dd class.danger={gap == 0}>
-            if check is none {
+            if summary is none {
               "Waiting…"
             } else {
               "{gap.map(it => words.gap(it)) else "No vehicle"}"

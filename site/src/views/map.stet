@@ -46,17 +46,19 @@ pub view SiteMap() {
       <ground.Grid frame={camera.frame}/>
       <ground.Obstacles check={work.check} are_booths={false} selected={editor.selected_obstacle}/>
       <ground.Obstacles check={work.check} are_booths={true} selected={editor.selected_obstacle}/>
-      for index, run in work.report.runs key index {
+      for index, run in work.check.report.runs key index {
         <Sweep run={run} polygons={work.swept_ground[index]}/>
       }
       <other_routes.Lines/>
       <ShownTruck/>
       <marks.Excesses check={work.check}/>
-      <RouteLine curve={work.report.curve}/>
+      <RouteLine curve={work.check.report.curve}/>
       <TrialLine/>
       <Names labels={@labels} pixel={camera.pixel}/>
       if work.has_several_routes {
-        <other_routes.RouteNames taken={@labels.map(it => it.box) + marks.covered(work.check, camera.pixel)}/>
+        <other_routes.RouteNames
+          taken={@labels.map(it => it.box) + marks.covered(work.check, camera.pixel)}
+        />
       }
       <marks.Contacts check={work.check} pixel={camera.pixel}/>
       if drawing.tool == :select { <Grips/> } else { <Sketch/> }
@@ -105,7 +107,7 @@ fn watch_size(frame: HTMLElement) {
 }
 
 view ShownTruck() {
-  run = work.report.runs.get(playback.run) else return
+  run = work.check.report.runs.get(playback.run) else return
 
   <Truck pose={run.poses[playback.step]} paint={run.vehicle.paint}/>
 }

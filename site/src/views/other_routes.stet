@@ -6,23 +6,25 @@ import ../state/work
 import ./lettering { centered, size_of }
 import ./paths
 
-// A drag can't move these routes, so their saved curves stand even while their results wait.
 live others = List.filled_by(work.plan.routes.size, i => i).filter(it => it != work.open_route)
 
-fn curve_of(route: Size) -> Curve { work.saved_checks[route].report.curve }
+// Each of these has an item for each of the others. A drag doesn't change them.
+live routes = @others.map(it => work.plan.routes[it].route)
+live curves = @routes.map(it => Curve(it, step: 0.25))
+live lines = @curves.map(curve => paths.line(curve.stations.map(it => it.place)))
+live dotted = @curves.map(curve => dots_along(curve, camera.pixel))
 
-fn is_failing(route: Size) -> Bool { work.checks[route]?.outcome == :failed }
+fn is_failing(route: Size) -> Bool { work.summaries[route]?.outcome == :failed }
 
 pub view Lines() {
-  for route in @others {
-    <Line route={route} is_failing={is_failing(route)} is_waiting={work.checks[route] is none}/>
+  for index, route in @others key route {
+    <path
+      class="other-route"
+      class.failing={is_failing(route)}
+      class.waiting={work.summaries[route] is none}
+      d={@lines[index]}
+    />
   }
-}
-
-view Line(route: Size, is_failing: Bool, is_waiting: Bool) {
-  live path = paths.line(curve_of(route).stations.map(it => it.place))
-
-  <path class="other-route" class.failing={is_failing} class.waiting={is_waiting} d={@path}/>
 }
 
 // `taken` is the ground that other words cover.
@@ -43,23 +45,20 @@ pub view RouteNames(taken: [Bounds]) {
 // A name goes where it covers the fewest words and points, and then the fewest other lines.
 fn placed_names(taken: [Bounds]) -> List<(Size, Bounds)> {
   Frame { visible, pixel } = camera.frame
-  lines = List.filled_by(work.plan.routes.size, route => {
-    spaced(if route == work.open_route { work.report.curve } else { curve_of(route) }, 12.0 * pixel)
-  })
-
+  all_dots = @dotted + [dots_along(work.check.report.curve, pixel)]
   var covered =
     taken + work.trip.route.waypoints.map(it => centered(it.place, point(16.0, 16.0) * pixel))
   var placed = List<(Size, Bounds)>()
-  for route in @others {
+  for index, route in @others {
     size = size_of(work.plan.routes[route].name, pixel) + point(14.0, 4.0) * pixel
-    in_sight = lines[route].filter(it => visible.has(it))
+    in_sight = @dotted[index].filter(it => visible.has(it))
     if in_sight.is_empty() { continue }
     spots = shares.map(share => centered(in_sight[in_sight.size * share / 100], size))
     best = spots.min_by(
       box => (
         not camera.frame.shows(box),
         covered.count(it => it.overlaps(box)),
-        lines.count(line => line.any(it => box.has(it))),
+        all_dots.count(dots => dots.any(it => box.has(it))),
       )
     )
 
@@ -75,13 +74,13 @@ fn placed_names(taken: [Bounds]) -> List<(Size, Bounds)> {
 // there.
 const shares = [20, 80, 10, 90, 30, 70, 0, 99, 40, 60, 50]
 
-// Places on a curve, at least this many meters apart.
-fn spaced(curve: Curve, meters: F64) -> List<Point> {
+// Places on a curve, which are about as far apart as a name is tall.
+fn dots_along(curve: Curve, pixel: F64) -> List<Point> {
   var places = List<Point>(), due = 0.0
   for station in curve.stations {
     if station.traveled < due { continue }
     places.push(station.place)
-    due = station.traveled + meters
+    due = station.traveled + 12.0 * pixel
   }
 
   places

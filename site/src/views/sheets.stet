@@ -32,21 +32,22 @@ pub view Sheets() {
   if (@is_printing or @has_print_styles) and work.has_several_routes {
     <div class="sheets">
       <Gate/>
-      for index, check in work.saved_checks key index { <Sheet index={index} check={check}/> }
+      for index in 0..work.plan.routes.size { <Sheet index={index}/> }
       <Printout/>
     </div>
   }
 }
 
-view Sheet(index: Size, check: Check) {
-  live swept_ground = check.report.runs.map(run => swept_polygons(run.poses))
+view Sheet(index: Size) {
+  live check = Check(work.plan.trip(index))
+  live swept_ground = @check.report.runs.map(run => swept_polygons(run.poses))
 
   <article class="sheet">
     <div class="heading">
       <h2>{work.plan.routes[index].name}</h2>
-      <PrintedMap check={check} swept_ground={@swept_ground} number={index + 1}/>
-      <Verdict check={check} name={none}/>
+      <PrintedMap check={@check} swept_ground={@swept_ground} number={index + 1}/>
+      <Verdict check={@check} name={none}/>
     </div>
-    <div class="panel-body"><Results check={check} swept_ground={@swept_ground}/></div>
+    <div class="panel-body"><Results check={@check} swept_ground={@swept_ground}/></div>
   </article>
 }

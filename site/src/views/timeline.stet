@@ -11,7 +11,7 @@ import ./words
 
 pub view Timeline() {
   <section class="timeline" aria-label="Drive the route">
-    if work.report.runs.get(playback.run) is some(run) {
+    if work.check.report.runs.get(playback.run) is some(run) {
       <div class="controls">
         <button class="play" on.click={playback.toggle()}>
           if playback.is_playing {
@@ -25,7 +25,7 @@ pub view Timeline() {
           value={playback.run}
           on.change={playback.show(value, playback.step)}
         >
-          for index, each_run in work.report.runs key index {
+          for index, each_run in work.check.report.runs key index {
             <option value="{index}">{each_run.vehicle.name}</option>
           }
         </select>
@@ -54,14 +54,14 @@ view Readings(run: Run) {
 
 // The chart is 100 units each way, and is stretched to fit.
 fn chart_x(step: Size) -> F64 {
-  100.0 * work.check.traveled_at(step) / work.report.curve.length()
+  100.0 * work.check.traveled_at(step) / work.check.report.curve.length()
 }
 
 // A square root gives most of the height to the small gaps, which are the ones that matter.
 fn chart_y(millimeters: Int) -> F64 { 100.0 - 100.0 * (F64(millimeters) / F64(wide_gap)).sqrt() }
 
 view Chart() {
-  live length = work.report.curve.length()
+  live length = work.check.report.curve.length()
 
   <div class="chart">
     for gap in [0, 1000, wide_gap] {
@@ -94,7 +94,7 @@ view Chart() {
 view Plot() {
   <path class="margin" d="M0 100V{chart_y(work.trip.margin_in_millimeters())}H100V100"/>
   <path class="rule" d="M0 0H100M0 {chart_y(1000)}H100M0 100H100"/>
-  for index, run in work.report.runs key index {
+  for index, run in work.check.report.runs key index {
     points = List.filled_by(run.poses.size, it => point(chart_x(it), chart_y(run.least_gap_at(it))))
     <path class="gaps paint-{run.vehicle.paint.name}" d={paths.line(points)}/>
   }

@@ -1,0 +1,36 @@
+// What the page shows of a route that isn't open. It's small, so it's kept until its trip changes.
+import ./check { Check }
+import ./clearance { Gap, wide_gap }
+import ./outcome { Outcome, outcome_of }
+import ./report { Report }
+import ./trip { Trip }
+
+// `least_gaps` has one for each obstacle, which is none if there's no vehicle.
+pub type Summary {
+  pub readonly trip: Trip,
+  pub readonly outcome: Outcome,
+  pub readonly least_gaps: List<Gap?>,
+}
+  claim @outcome == outcome_of(@trip, Report(@trip))
+  claim @least_gaps.size == @trip.obstacles.size
+  claim every obstacle, gap in @least_gaps { gap == Report(@trip).least_gap_to(obstacle) }
+
+pub fn Summary.new(check: Check) -> Summary {
+  claim identical(result.trip, check.trip)
+
+  least_gaps = List.filled_by(check.trip.obstacles.size, it => check.report.least_gap_to(it))
+  Summary { trip: check.trip, outcome: check.outcome, least_gaps }
+}
+
+// There's none without a vehicle.
+pub fn Summary.tightest(self) -> Gap? {
+  if @trip.vehicles.is_empty() { return none }
+  @least_gaps.filter_map(it => it).min() else wide_gap
+}
+
+pub fn known_summary(trip: Trip, known: [Summary]) -> Summary? {
+  claim if result is some(summary) { summary.trip == trip }
+  claim (result is none) == every summary in known { summary.trip != trip }
+
+  known.first_where(it => it.trip == trip)
+}
