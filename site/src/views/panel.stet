@@ -1,5 +1,6 @@
 // The panel beside the map. The verdict stays in sight whichever tab is open.
 import widgets/tabs
+import ../state/printing
 import ../state/work
 import ./gate { Gate }
 import ./inspector { Inspector }
@@ -21,10 +22,9 @@ pub view Panel() {
   var section = Section.results
 
   task print_the_results {
-    loop {
-      await Window.wait_for(["beforeprint"])
-      @section = :results
-    }
+    run while printing.is_printing
+
+    @section = :results
   }
 
   <aside class="panel">

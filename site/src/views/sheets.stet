@@ -1,8 +1,7 @@
 // The printout of several routes, which takes the place of the map and the panel on paper.
-import browser
 import ../rules/check { Check }
 import ../rules/swept { swept_polygons }
-import ../state/editor
+import ../state/printing
 import ../state/work
 import ./gate { Gate }
 import ./map { PrintedMap }
@@ -12,24 +11,7 @@ import ./verdict { Verdict }
 
 // It's only drawn for a printer, or it would slow every change.
 pub view Sheets() {
-  var is_printing = false
-
-  // A browser that's only showing its print styles doesn't say that it's printing.
-  var has_print_styles = false
-
-  fn begin() {
-    if not editor.is_idle { editor.escape() }
-    @is_printing = true
-  }
-
-  task listen {
-    window.on_beforeprint(_ => begin())
-    window.on_afterprint(_ => @is_printing = false)
-    window.match_media("print").on_change(change => @has_print_styles = change.matches)
-    await until false
-  }
-
-  if (@is_printing or @has_print_styles) and work.has_several_routes {
+  if printing.is_on_paper and work.has_several_routes {
     <div class="sheets">
       <Gate/>
       for index in 0..work.plan.routes.size { <Sheet index={index}/> }

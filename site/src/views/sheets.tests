@@ -112,3 +112,10 @@ test "printing doesn't drop what's in the vehicle form" {
   for control in ["Save", "Vehicles"] { tab.click(control) }
   expect tab.texts(css(".vehicle small")) == ["17.2 m long, with a trailer"]
 }
+
+test "the Print button draws the routes' sheets without waiting for the browser to ask" {
+  tab = open_plan(two_lanes())
+  expect tab.count(css(".sheet")) == 0
+  tab.click("Print")
+  expect tab.count(css(".sheet")) == 2
+}

@@ -5,6 +5,7 @@ import widgets/menus
 import ../rules/examples
 import ../state/editor
 import ../state/files
+import ../state/printing
 import ../state/work
 import ./help { Help }
 
@@ -57,7 +58,7 @@ pub view TopBar() {
     <button class="ghost" aria-label="Download" on.click={files.download()}>
       <Icon name={icons.download}/><span class="wide-only">"Download"</span>
     </button>
-    <button class="ghost wide-only" on.click={Window.print()}>
+    <button class="ghost wide-only" on.click={await printing.print()}>
       <Icon name={icons.printer}/>"Print"
     </button>
     <button
