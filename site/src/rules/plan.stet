@@ -107,6 +107,13 @@ pub fn Plan.add_vehicle(edit self, take vehicle: Vehicle, route: Size) {
 }
 
 pub fn Plan.remove_vehicle(edit self, index: Size) {
+  require index < @vehicles.size
+  claim identical(@vehicles, old @vehicles[..index] + old @vehicles[index + 1..])
+  claim @routes.size == old @routes.size and every route, named in old @routes {
+    spec ticks = named.ticks[..index] + named.ticks[index + 1..]
+    @routes[route].ticks == ticks and identical(@routes[route].route, named.route)
+  }
+
   _ = @vehicles.remove(index)
   for edit named in @routes { _ = named.ticks.remove(index) }
 }

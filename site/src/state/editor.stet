@@ -84,7 +84,7 @@ pub fn finish_line(is_closed: Bool = false) {
   if drawing.tool == :curb { return select_newest_obstacle() }
   start_over(:select)
   if has_lost_route {
-    toasts.show("“{drawing.owner}” went while you were drawing it, so your line is a new route.")
+    toasts.show("“{drawing.owner}” is no longer in the plan, so your line is a new route.")
   }
 }
 

@@ -66,14 +66,14 @@ pub fn turn_to(route: Size) {
 // Opens the one route that a step has changed, or else keeps the open one, if it's still there.
 fn follow_step(before: Plan) {
   after = copy @store.value
-  route = changed_route(before, after) else after.position_of(@open_name) else 0
+  route = changed_route(before, after) else return turn_to(after.position_of(@open_name) else 0)
 
-  // A route that has been renamed is still the same one.
+  // If it's the open route, it may have been renamed, but no other has opened.
   if after.routes.size == before.routes.size and before.position_of(@open_name) == route {
     @open_name = after.routes[route].name
+  } else {
+    turn_to(route)
   }
-
-  turn_to(route)
 }
 
 // Shows a change to the saved plan, in place of any earlier draft. If it fails, that one stays.

@@ -1,5 +1,5 @@
 import json
-import test_tabs { BrowserTab, css, open_tab, role, wait }
+import test_tabs { BrowserTab, becomes_true, css, open_tab, role, wait }
 import ../rules/helpers { two_lanes }
 import ../rules/plan { NamedRoute, Plan }
 import ./steps {
@@ -109,6 +109,16 @@ test "while a route is dragged, the gate follows it and the other keeps its resu
   expect saved_plan(tab).map(it => it.routes[1]) == two_lanes().routes[1]
 }
 
+test "a search mends the open route, and leaves the other as it was" {
+  set_time_limit(120s)
+  tab = open_plan(two_lanes(south: 5.0))
+  choose_route(tab, "Out")
+  tab.click("Find a way through")
+  expect becomes_true(60s, () => gate_of(tab)[0] == "Every route passes")
+  expect saved_plan(tab).map(it => it.routes[0]) == two_lanes().routes[0]
+    and open_route(tab) == "Out"
+}
+
 test "opening another route stops a search, even if the first is opened again" {
   set_time_limit(120s)
   tab = open_plan(two_lanes(south: 2.0))
@@ -137,4 +147,24 @@ test "after another tab's change, the route of that name stays open, or else the
     tab.store(:local, "plan", json.encode(Plan { ..two_lanes(south: 2.0), routes }))
     expect open_route(tab) == opened and verdict_of(tab).starts_with("bad")
   }
+}
+
+test "the gate follows a closed route through every change to what the routes share" {
+  set_time_limit(120s)
+  (tab, other) = (open_plan(two_lanes(south: 4.0)), open_tab("/"))
+  green: List<Text> = ["Every route passes", "In Passes 1.75 m", "Out Passes 0.75 m"]
+  expect gate_of(tab) == green and gate_of(other) == green
+  is_vehicle = each(true, false)
+  if is_vehicle {
+    for control in ["Vehicles", "Edit 40 ft container"] { tab.click(control) }
+    enter(tab, css("#trailer > :nth-child(4) input"), "4.2")
+  } else {
+    tab.click("Site")
+    enter(tab, "Wanted clearance (m)", "1")
+  }
+
+  changed = if is_vehicle { "1 of 2 routes fails" } else { "Every route passes, but 1 is tight" }
+  expect gate_of(tab)[0] == changed and gate_of(other)[0] == changed
+  tab.click("Undo")
+  expect gate_of(tab) == green and gate_of(other) == green
 }

@@ -20,6 +20,9 @@ pub view Help(on.close) {
           "A route that passes stops short if a vehicle would hit something on driving on from its end. The page looks only straight ahead, and only for that vehicle's own length. It's just a warning, since a route may rightly end at a barrier."
         </p>
         <p>
+          "A plan can have up to eight routes, which you add under Routes. The white one is open, and the thin ones are red if they fail. The gate's verdict is the worst of them all. Trucks on different routes never hit each other."
+        </p>
+        <p>
           "This is slow, forward driving on flat ground. A group of axles counts as one at its middle, and steering is the angle at the middle of the front axle. Add mirrors to the width if they matter."
         </p>
       </div>
