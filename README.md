@@ -9,10 +9,10 @@ Drag a truck's route through a gate, and see the ground that its trailer sweeps,
 
 ## Using it
 
-It opens on a gate at Tema, where a 40 ft container clips the inspection booth. The example sites are made up, and the vehicles' dimensions are only typical.
+It opens on a gate at Tema, where a 40 ft container clips the inspection booth. Another example is a gate with three routes. The example sites are made up, and the vehicles' dimensions are only typical.
 
 - **Steer** by dragging the white line or its points. That's where the middle of the front axle goes. **Find a way through** moves the points for you, though it may miss a route that exists. It stops if you change the plan, or type in a route point's field.
-- **Mark** curbs, islands and booths with the tools above the map. Select one to type its measurements. A number that's out of range is refused, and told its range. Taking up another tool finishes a half-drawn line, and Escape drops it. A name that's outside its obstacle is tied to it by a line.
+- **Mark** curbs, islands and booths with the tools above the map. Select one to type its measurements. A number that's out of range is refused, and told its range. Taking up another tool finishes a half-drawn line, and Escape drops it. A name that's outside its obstacle is tied to it by a line, and goes to another side if it would run off the map.
 - **Without a pointer,** use the Site tab to select anything, or to add a curb or a booth in the middle of the map. A selected point or corner has a button to add another.
 - **Enter dimensions** under Vehicles, and select those that the open route has to suit. The form stays open whatever another tab does. If that has changed or removed the vehicle, Save adds yours as a new one, and says so. A tick isn't a change to a vehicle, and Save keeps it.
 - **Read** the collisions, the steering and hitch limits, the tightest clearance, the cut-in and the swept area under Results. Choose a line to put the truck there, or press Drive.
@@ -27,14 +27,14 @@ A plan has one to eight named routes, which share its obstacles, its vehicles an
 
 The rest are these.
 
-- **Under Routes,** add a straight route in the middle of the map, or copy, copy reversed, rename or remove the open one. A reversed copy has the points backward, with any set heading turned 180°. A new route goes last, opens, and takes the first free name of "Route 1", "Route 2" and so on. A ninth route, a blank or taken name, and removing the only route are refused, with the reason.
+- **Under Routes,** add a straight route in the middle of the map, or copy, copy reversed, rename or remove the open one. A reversed copy has the points backward, with any set heading turned 180°. A new route goes last, opens, and takes the first free name of "Route 1", "Route 2" and so on. A ninth route, a blank or taken name, and removing the only route are refused, with the reason. A name is taken even if its capitals differ. A straight route is 40 m long, and runs east.
 - **Each route has its own ticked vehicles,** starting from the open route's. A new vehicle is ticked only for the open route. Editing or removing one affects them all.
-- **One route is open,** and the verdict, the results, the sweep, Drive, editing and the search apply to it alone. The others are thin, named lines, which are red if they fail. Opening another stops a search. An entry or a half-drawn route stays with the route where it began.
+- **One route is open,** and the verdict, the results, the sweep, Drive, editing and the search apply to it alone. The others are thin, named lines, which are red if they fail. Opening another stops a search. An entry or a half-drawn route stays with the route where it began: opening, adding, renaming or removing a route finishes it there first, and drops a lone point. If that route has left the plan, as when another tab removes it, the line becomes a new route, and the page says so.
 - **The gate's verdict** gives the worst result, and how many routes have it. From the worst, a route fails, has no vehicle, stops short, is tight, or passes. Choose a route in the list under it to open that one. Trucks on different routes never hit each other.
 - **A selected obstacle** shows each route's least gap to it. While an obstacle is dragged, the other routes and the gate say that they're waiting.
-- **Undoing or redoing** a change to one route opens it, if it's there. Opening a route isn't a change, and doesn't reach other tabs. After another tab's change, the route of the same name stays open. If the open route goes, or a plan is loaded, the first opens.
-- **A file** with any bad route is refused whole. A plan that was saved before there were several routes opens as "Route 1", with its ticks.
-- **The printout** of several routes gives the gate's verdict and list, then each route's own map, verdict and results, and then each ticked vehicle's dimensions, once.
+- **Undoing or redoing** a change to one route opens it, if it's there. For any other step, such as adding a vehicle or loading a plan, the route of the same name stays open. Opening a route isn't a change, and doesn't reach other tabs. After another tab's change, the route of the same name stays open. If the open route goes, or a plan is loaded, the first opens.
+- **A file** with any bad route is refused whole. A plan that was saved before there were several routes opens as "Route 1", with its ticks. An older copy of the page can't read what this one saves.
+- **The printout** of several routes gives the gate's verdict and list, then each route's own map, verdict and results, and then each ticked vehicle's dimensions, once. Each map takes in the whole site, whatever is in view on the screen. A single route is printed with the screen's map.
 
 ## Settled questions
 
@@ -67,6 +67,18 @@ These are proved in site/src/rules, with rounding taken into account, for every 
 - **The tightest clearance** is one that occurs, and no checked step has a smaller one (report.stet).
 - **Every step that's past a steering or hitch limit is listed, once, and no other.** Each line is a whole stretch, with that vehicle's limit and the worst angle in the stretch, and they're in the order in which they begin (limits.stet). That a line has the right joint's name is only tested.
 
+These are proved of a plan's routes together.
+
+- **The gate is green only if every route is,** when it's checked alone on the site as it now stands (gate.stet). A result that has been kept counts only if the route's points, its ticked vehicles, the obstacles and the wanted clearance are all equal to what they were (summary.stet). There's a verdict just when every route has such a result.
+- **The gate's verdict is the worst result, with the number of routes that have it** (gate.stet). Which result is worse than which is only tested.
+- **A route is checked on the whole site, with just the vehicles that are ticked for it** (plan.stet), and the other routes make no difference (routes.stet).
+- **Changing one route leaves the others as they were,** if it's by adding, renaming or removing it (routes.stet), or by dragging, nudging or removing a point (editing.stet). For a tick, a point's fields, a drawn route and a search, that's only tested, as is that the page changes the route that's open.
+- **A new route goes last, with the ticks of the one that it starts from.** Adding is refused just when there are eight, and removing just when there's one. A refusal, or one of a name, changes nothing (routes.stet). Which names are refused, a new route's name and a reversed copy's points are only tested.
+- **A new vehicle is ticked for one route alone,** and removing a vehicle leaves every other tick with its own (plan.stet).
+- **A route's least gap to an obstacle** is one that occurs, and no checked step has a smaller one (report.stet, summary.stet). That the list's tightest clearance is the least of those is only tested.
+
+**A plan has one to eight routes, whose names differ and aren't blank.** That's checked on every change, and whenever a plan is read (plan.stet).
+
 **Find a way through only offers a route that passes.** That holds because its answer is checked on every call (search.stet).
 
 These are only tested. The first five use generated sites or routes as well as worked examples, and the generated vehicles reach the ends of every range in the form.
@@ -77,7 +89,7 @@ These are only tested. The first five use generated sites or routes as well as w
 - That the curve visits each point, sets off on its first heading and arrives on its last.
 - That the swept outline has the ground that a body covers at any step, and no ground that none passes over. That's compared along lines 44 cm apart, to 0.01 mm for the first and 2 mm for the second. The rougher outline that's shown during a drag isn't compared.
 - The cut-in and the swept area, on straight runs and circles.
-- All that the page draws and does, including interrupted drags and entries, using the keyboard alone, bad entries, damaged files, a second tab, the printout and where names go. That includes which heading and color the verdict gets for each outcome.
+- All that the page draws and does, including interrupted drags and entries, using the keyboard alone, bad entries, damaged files, older plans, a second tab, which route is open, the printout and where names go. That includes which heading and color the verdict gets for each outcome.
 
 ## What it takes for granted
 
@@ -85,17 +97,17 @@ Vehicles drive slowly forward on flat ground, and start out straight. Each body 
 
 Gaps are measured to the millimeter, up to 5 m, and are shown rounded down. A rounded corner is made of straight pieces, which cut up to 0.4 mm inside its arc, too little to hide a touch. Taking 10 cm steps has put the last axle about 0.1 mm off its true path for the built-in vehicles, and up to 15 mm for a 1 m wheelbase with its hitch 5 m behind.
 
-A route can be up to 500 m long from point to point. It's all checked again at each move of a drag, which takes about 50 ms at Tema, and 300 ms for 500 m with four vehicles and fifty booths.
+A route can be up to 500 m long from point to point. The open one is all checked again at each move of a drag, which takes about 50 ms at Tema, and up to 300 ms for 500 m with four vehicles and fifty booths. That's the same with eight routes as with one. A change to what they share checks them all, which takes about 100 ms for eight at Tema, and under a second for eight of the longest.
 
 A browser that crashes can lose its last minute of changes.
 
 ## The code
 
-In site/src, rules/ has plain functions and the claims, rules/proofs/ has the longer proofs, state/ has the vars and what changes them, and views/ has the markup, with its styles and its page tests.
+In site/src, rules/ has plain functions and the claims, rules/proofs/ has the longer proofs, state/ has the vars and what changes them, and views/ has the markup, with its styles and its page tests. A `Plan` is what's saved. A `Trip` is one of its routes as if it were alone, a `Check` has all of a trip's results, and a `Summary` has the few that are kept for every route.
 
 The page uses Stet's look, icons, data_table, gestures, undo, uploads, dialog, menus, shortcuts, tabs, toasts and tooltips. It leaves these:
 
 - **zoomable,** apart from its buttons. It's for a picture with edges, and the map shares its drags with what's on it, so it uses gestures, as that guide suggests.
-- **data_table,** for the printout's dimensions. A truck and a trailer have different figures, and paper can't be sorted, so they're labeled lists.
+- **data_table,** for the printout's dimensions. A truck and a trailer have different figures, and paper can't be sorted, so they're labeled lists. So are a selected obstacle's gaps, which go two to a line to fit under its fields.
 - **panes.** The panel's contents have one good width, and it has to go under the map on a phone and on paper.
 - **combobox's MultiSelect.** There are few vehicles, and each needs its own Edit and Remove, so they're a list with checkboxes.
