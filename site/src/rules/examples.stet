@@ -99,7 +99,7 @@ pub const three_routes = Plan {
     booth("Gatehouse", 2.0, 0.0, 8.0, 3.6),
     curb("North curb", [(-52.0, -7.0), (16.0, -7.0), (64.0, -10.0)]),
     curb("Yard curb", [(-52.0, 7.0), (24.5, 7.0), (24.5, 32.0)], radius: 12.0),
-    curb("Quay curb", [(33.0, 32.0), (33.0, 7.0), (64.0, 7.0)], radius: 2.0),
+    island("Quay", [(33.0, 7.0), (64.0, 7.0), (64.0, 32.0), (33.0, 32.0)], 2.0),
     booth("Scanner", 10.0, 28.0, 14.0, 10.0),
   ],
 }
