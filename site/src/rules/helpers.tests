@@ -1,5 +1,5 @@
 import ./drive { Body }
-import ./examples { booth, empty_site }
+import ./examples { booth, curb, empty_site }
 import ./fleet
 import ./geometry { Direction, Point, point }
 import ./obstacle { Obstacle }
@@ -36,6 +36,18 @@ pub fn two_lanes(south: F64 = 3.5) -> Plan {
     ],
     obstacles: [booth("Kiosk", 25.0, south, 4.0, 2.0)],
   }
+}
+
+// Empty site between two curbs, with a kiosk whose middle is `south` of the route.
+pub fn lane(south: F64 = 2.4, east: F64 = 25.0, width: F64 = 7.0) -> Plan {
+  plan_with(obstacles: lane_curbs(width) + [booth("Kiosk", east, south, 4.0, 2.0)])
+}
+
+pub fn lane_curbs(width: F64) -> List<Obstacle> {
+  [
+    curb("North curb", [(-20.0, -width / 2.0), (90.0, -width / 2.0)]),
+    curb("South curb", [(-20.0, width / 2.0), (90.0, width / 2.0)]),
+  ]
 }
 
 // Generated things are put in a small yard, so that they often meet.

@@ -1,6 +1,6 @@
 // Steps and questions that the page tests share. Places on the map are in meters.
 import json
-import test_tabs { BrowserTab, css, open_blank_tab, wait }
+import test_tabs { BrowserTab, becomes_true, css, open_blank_tab, wait }
 import ../rules/geometry { Point, point }
 import ../rules/plan { Plan }
 
@@ -57,6 +57,12 @@ pub fn select_entry(tab: BrowserTab, name: Str) {
 }
 
 pub fn choose_route(tab: BrowserTab, name: Str) { tab.click(css(".row-link", text: name)) }
+
+// Presses one of the search's buttons, and waits for the search to end.
+pub fn search(tab: BrowserTab, button: Str) {
+  tab.click(button)
+  expect becomes_true(60s, () => not tab.is_visible("Stop searching"))
+}
 
 pub fn open_route(tab: BrowserTab) -> Text {
   tab.texts(css(".row-link[aria-current=true]")).join("")

@@ -1,10 +1,10 @@
 import test_tabs { BrowserTab, becomes_true, css, open_tab, role, wait }
 import ../rules/examples { booth, empty_site, tema_gate }
 import ../rules/fleet
-import ../rules/helpers { plan_with }
+import ../rules/helpers { lane, lane_curbs, plan_with }
 import ../rules/plan { Plan }
 import ../rules/vehicle { Vehicle }
-import ./steps { click_at, open_plan, points_of }
+import ./steps { click_at, open_plan, points_of, saved_plan, search }
 
 with test_tabs
 
@@ -106,4 +106,37 @@ test "stopping short wins over tight, and more room is still offered" {
       + "Driving straight on, 40 ft container would hit Booth, 16.1 m past the end.",
   ]
   expect tab.texts(css(".verdict button")) == ["Find more room"]
+}
+
+const tight = "Route passes, but it's tight"
+const nothing_found = "No better route was found near this one."
+
+// The gap that the verdict gives, in meters.
+fn closest_of(tab: BrowserTab) -> F64 {
+  verdict_of(tab)[1].cut_text("comes closest, ").1?.cut(' ').0.to_float() else panic("it has none")
+}
+
+test "more room never makes a tight route stop short" {
+  set_time_limit(120s)
+  (plan, gap) =
+    each((lane(), 0.15), (plan_with(obstacles: [booth("Kiosk", 46.5, 2.45, 4.0, 2.0)]), 0.2))
+  tab = open_plan(plan)
+  expect verdict_of(tab)[0] == tight and closest_of(tab) == gap
+  search(tab, "Find more room")
+  expect verdict_of(tab)[0] is "Route passes" | "Route passes, but it's tight"
+  if saved_plan(tab) == plan {
+    expect tab.has_text(css(".toast"), nothing_found)
+  } else {
+    expect closest_of(tab) > gap
+  }
+}
+
+test "a lane that's too narrow for more room keeps its route" {
+  set_time_limit(120s)
+  plan = plan_with(obstacles: lane_curbs(2.9))
+  tab = open_plan(plan)
+  expect verdict_of(tab)[0] == tight and closest_of(tab) == 0.2
+  search(tab, "Find more room")
+  expect tab.has_text(css(".toast"), nothing_found)
+  expect saved_plan(tab) == plan and tab.is_disabled("Undo")
 }
