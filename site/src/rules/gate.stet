@@ -3,6 +3,7 @@ import ./outcome { Outcome, outcome_of }
 import ./plan { Plan }
 import ./report { Report }
 import ./summary { Summary, known_summary }
+import ./trip { Trip }
 
 // An outcome without its details. The worst is first.
 pub type Grade = failed | unchecked | stops_short | tight | passed
@@ -13,6 +14,12 @@ pub table grade_of(outcome: Outcome) -> Grade {
   :stops_short(_, _) => :stops_short
   :tight             => :tight
   :passed            => :passed
+}
+
+// Each is checked in full, and they're ranked as the gate ranks them.
+pub spec fn is_no_worse(after: Trip, before: Trip) -> Bool {
+  Int(grade_of(outcome_of(after, Report(after))))
+    >= Int(grade_of(outcome_of(before, Report(before))))
 }
 
 // `count` is how many routes have the worst grade.
@@ -51,4 +58,21 @@ pub fn gate_verdict(plan: Plan, known: [Summary]) -> GateVerdict? {
 
 fn known_grade(plan: Plan, route: Size, known: [Summary]) -> Grade? {
   grade_of((try known_summary(plan.trip(route), known)).outcome)
+}
+
+// If no route gets worse, the gate has a better grade, or the same one for no more routes.
+pub proof fn follows_its_routes(before: Plan, after: Plan, known: [Summary]) {
+  spec routes = range_list(0, before.routes.size)
+
+  require after.routes.size == before.routes.size
+  require gate_verdict(before, known) is not none, gate_verdict(after, known) is not none
+  require every route in routes {
+    known_grade(before, route, known) is some(was)
+      and known_grade(after, route, known) is some(now)
+      and Int(now) >= Int(was)
+  }
+
+  claim gate_verdict(before, known) is some(was)
+    and gate_verdict(after, known) is some(now)
+    and (Int(now.worst) > Int(was.worst) or (now.worst == was.worst and now.count <= was.count))
 }

@@ -2,6 +2,7 @@
 // by a quick, coarse score, so what it finds has to pass the real check before it's offered.
 import ./curve { Curve }
 import ./editing { nudge_waypoint, on_site }
+import ./gate { is_no_worse }
 import ./geometry { point }
 import ./limits { Joint, angle_of, limit_of }
 import ./report { Report }
@@ -101,6 +102,7 @@ fn strain(run: Run, joint: Joint) -> F64 {
 // The route to offer, if the search has found one.
 pub fn Search.proposal(self) -> Route? {
   claim if result is some(route) { Report(Trip { ..@original, route }).passes() }
+  claim if result is some(route) { is_no_worse(Trip { ..@original, route }, @original) }
 
   route = @best.route
   (before, after) = (Report(@original), Report(Trip { ..@original, route }))

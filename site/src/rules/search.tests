@@ -1,4 +1,7 @@
+import ./check { Check }
 import ./examples { booth, curb, empty_site }
+import ./fleet
+import ./helpers { lane_curbs, plan_with }
 
 fn searched(trip: Trip) -> Route? {
   var search = Search(trip)
@@ -24,4 +27,57 @@ test "nothing is offered where there's no way through, or nothing to gain" {
   }) is none
 
   expect searched(examples.chicane.trip(0)) is none
+}
+
+type Fifths = Int where 0 <= it <= 5
+
+// A short lane with a kiosk that's on or near the route, and maybe a booth past the route's end.
+data LaneDraw {
+  width: Fifths?,
+  kiosk_east: Fifths,
+  kiosk_south: Fifths,
+  booth_south: Fifths?,
+  margin: Fifths,
+  has_headings: (Bool, Bool),
+  has_trailer: Bool,
+}
+
+fn LaneDraw.trip(self) -> Trip {
+  route = Route([
+    Waypoint { place: point(0.0, 0.0), bearing: if @has_headings.0 { 90.0 } else { none } },
+    Waypoint { place: point(24.0, 0.0), bearing: if @has_headings.1 { 90.0 } else { none } },
+  ])
+
+  var obstacles = @width.map(it => lane_curbs(5.0 + F64(it))) else []
+  (east, south) = (10.0 + 3.0 * F64(@kiosk_east), 2.4 - 0.1 * F64(@kiosk_south))
+  obstacles.push(booth("Kiosk", east, south, 4.0, 2.0))
+  if @booth_south is some(it) { obstacles.push(booth("Booth", 32.0, F64(it), 2.0, 2.0)) }
+  vehicle = if @has_trailer { fleet.twenty_foot } else { fleet.rigid_truck }
+  Trip { route, vehicles: [vehicle], obstacles, margin: 0.2 * F64(@margin) }
+}
+
+// The verdict's place in the gate's order, as the README gives it, and then the room to spare.
+fn merit_of(trip: Trip) -> (Int, Int) {
+  check = Check(trip)
+  place = match check.outcome {
+    :failed => 0
+    :unchecked => 1
+    :stops_short(_, _) => 2
+    :tight => 3
+    :passed => 4
+  }
+
+  (place, check.tightest?.gap else 0)
+}
+
+test "what's offered passes, has the same ends, and has a better verdict or else more room" (
+  lane: LaneDraw,
+) {
+  set_time_limit(120s)
+  trip = lane.trip()
+  route = searched(trip) else return
+  expect Report(Trip { ..trip, route }).passes()
+  expect merit_of(Trip { ..trip, route }) > merit_of(trip)
+  expect route.waypoints.first() == trip.route.waypoints.first()
+  expect route.waypoints.last() == trip.route.waypoints.last()
 }
