@@ -1,8 +1,9 @@
 // Looks for a better route near the one that's drawn, by moving one waypoint at a time. It judges
 // by a quick, coarse score, so what it finds has to pass the real check before it's offered.
+import ./check { Check }
 import ./curve { Curve }
 import ./editing { nudge_waypoint, on_site }
-import ./gate { is_no_worse }
+import ./gate { grade_of, is_no_worse }
 import ./geometry { point }
 import ./limits { Joint, angle_of, limit_of }
 import ./report { Report }
@@ -105,7 +106,11 @@ pub fn Search.proposal(self) -> Route? {
   claim if result is some(route) { is_no_worse(Trip { ..@original, route }, @original) }
 
   route = @best.route
-  (before, after) = (Report(@original), Report(Trip { ..@original, route }))
-  is_roomier = (after.tightest()?.gap else 0) > (before.tightest()?.gap else 0)
-  if after.passes() and (is_roomier or not before.passes()) { route } else { none }
+  (before, after) = (Check(@original), Check(Trip { ..@original, route }))
+  if after.report.passes() and rank_of(after) > rank_of(before) { route } else { none }
+}
+
+// The verdict comes first, in the gate's order. Room only decides between two of the same grade.
+fn rank_of(check: Check) -> (Int, Int) {
+  (Int(grade_of(check.outcome)), check.tightest?.gap else 0)
 }
