@@ -11,7 +11,8 @@ Drag a truck's route through a gate, and see the ground that its trailer sweeps,
 
 It opens on a gate at Tema, where a 40 ft container clips the inspection booth. Another example is a gate with three routes. The example sites are made up, and the vehicles' dimensions are only typical.
 
-- **Steer** by dragging the white line or its points. That's where the middle of the front axle goes. **Find a way through** moves the points for you, though it may miss a route that exists. It stops if you change the plan, or type in a route point's field.
+- **Steer** by dragging the white line or its points. That's where the middle of the front axle goes.
+- **Search** with Find a way through, if the route fails, or Find more room, if it's tight. Each moves the points between the first and the last, and may add some, though it may miss a route that exists. It offers a route that passes, with a better verdict in the gate's order, or the same verdict and more room. Otherwise the route stays, and the page says so. So it prefers a route that doesn't stop short, even one with less room, and offers one that does only in place of one that failed or already stopped short. It stops if you change the plan, or type in a route point's field.
 - **Mark** curbs, islands and booths with the tools above the map. Select one to type its measurements. A number that's out of range is refused, and told its range. Taking up another tool finishes a half-drawn line, and Escape drops it. A name that's outside its obstacle is tied to it by a line, and goes to another side if it would run off the map.
 - **Without a pointer,** use the Site tab to select anything, or to add a curb or a booth in the middle of the map. A selected point or corner has a button to add another.
 - **Enter dimensions** under Vehicles, and select those that the open route has to suit. The form stays open whatever another tab does. If that has changed or removed the vehicle, Save adds yours as a new one, and says so. A tick isn't a change to a vehicle, and Save keeps it.
@@ -79,7 +80,7 @@ These are proved of a plan's routes together.
 
 **A plan has one to eight routes, whose names differ and aren't blank.** That's checked on every change, and whenever a plan is read (plan.stet).
 
-**Find a way through only offers a route that passes.** That holds because its answer is checked on every call (search.stet).
+**A search only offers a route that passes, and never one with a worse verdict,** in the gate's order. That holds because what it finds is checked on every call (search.stet). It's proved to leave the first and last points as they are, with their headings, and that the gate gets no worse if none of its routes does (gate.stet). That it finds a route, which of several it prefers, and that it offers none that's merely as good are only tested.
 
 These are only tested. The first five use generated sites or routes as well as worked examples, and the generated vehicles reach the ends of every range in the form.
 
@@ -97,7 +98,7 @@ Vehicles drive slowly forward on flat ground, and start out straight. Each body 
 
 Gaps are measured to the millimeter, up to 5 m, and are shown rounded down. A rounded corner is made of straight pieces, which cut up to 0.4 mm inside its arc, too little to hide a touch. Taking 10 cm steps has put the last axle about 0.1 mm off its true path for the built-in vehicles, and up to 15 mm for a 1 m wheelbase with its hitch 5 m behind.
 
-A route can be up to 500 m long from point to point. The open one is all checked again at each move of a drag, which takes about 50 ms at Tema, and up to 300 ms for 500 m with four vehicles and fifty booths. That's the same with eight routes as with one. A change to what they share checks them all, which takes about 100 ms for eight at Tema, and under a second for eight of the longest.
+A route can be up to 500 m long from point to point. The open one is all checked again at each move of a drag, which takes about 50 ms at Tema, and up to 300 ms for 500 m with four vehicles and fifty booths. That's the same with eight routes as with one. A change to what they share checks them all, which takes about 100 ms for eight at Tema, and under a second for eight of the longest. A search takes under half a second at Tema or in a short lane, and a few seconds for the longest route.
 
 A browser that crashes can lose its last minute of changes.
 

@@ -1,7 +1,8 @@
 import ./check { Check }
 import ./examples { booth, curb, empty_site }
 import ./fleet
-import ./helpers { lane_curbs, plan_with }
+import ./helpers { lane, lane_curbs }
+import ./outcome { Outcome }
 
 fn searched(trip: Trip) -> Route? {
   var search = Search(trip)
@@ -27,6 +28,33 @@ test "nothing is offered where there's no way through, or nothing to gain" {
   }) is none
 
   expect searched(examples.chicane.trip(0)) is none
+}
+
+// Fails if nothing is offered.
+fn outcome_after_search(trip: Trip) -> Outcome {
+  Check(Trip { ..trip, route: searched(trip) else panic("no route was found") }).outcome
+}
+
+test "a tight lane turns green, whatever its width and wherever its kiosk is" {
+  set_time_limit(120s)
+  trip = lane(east: each(15.0, 25.0, 33.0, 41.0), width: each(6.0, 7.0, 9.0)).trip(0)
+  expect Check(trip).outcome == :tight and outcome_after_search(trip) == :passed
+}
+
+test "a route that doesn't stop short is preferred to one that does and has more room" {
+  set_time_limit(120s)
+  trip = Trip { ..lane(south: 2.0, east: 33.0, width: 9.0).trip(0), margin: 1.0 }
+  var roomy = copy trip
+  roomy.route.change(points => points.insert(1, Waypoint { place: point(25.0, -2.0) }))
+  expect Check(roomy).outcome is :stops_short(_, false)
+  expect outcome_after_search(trip) is :tight | :passed
+}
+
+test "a route that stops short is turned away from what it would hit, where it can be" {
+  set_time_limit(120s)
+  var trip = lane().trip(0)
+  trip.obstacles.push(booth("Booth", 62.0, 2.0, 2.0, 2.0))
+  expect Check(trip).outcome is :stops_short(_, true) and outcome_after_search(trip) == :passed
 }
 
 type Fifths = Int where 0 <= it <= 5
@@ -71,10 +99,10 @@ fn merit_of(trip: Trip) -> (Int, Int) {
 }
 
 test "what's offered passes, has the same ends, and has a better verdict or else more room" (
-  lane: LaneDraw,
+  drawn: LaneDraw,
 ) {
   set_time_limit(120s)
-  trip = lane.trip()
+  trip = drawn.trip()
   route = searched(trip) else return
   expect Report(Trip { ..trip, route }).passes()
   expect merit_of(Trip { ..trip, route }) > merit_of(trip)

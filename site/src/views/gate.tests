@@ -1,10 +1,10 @@
 import json
 import test_tabs { BrowserTab, becomes_true, css, open_tab, role, wait }
-import ../rules/helpers { two_lanes }
+import ../rules/helpers { lane, two_lanes }
 import ../rules/plan { NamedRoute, Plan }
 import ./steps {
-  choose_route, enter, gaps_of, gate_of, open_plan, open_route, points_of, saved_plan, select_entry,
-  start_drag,
+  choose_route, enter, gaps_of, gate_of, open_plan, open_route, points_of, saved_plan, search,
+  select_entry, start_drag,
 }
 
 with test_tabs
@@ -117,6 +117,16 @@ test "a search mends the open route, and leaves the other as it was" {
   expect becomes_true(60s, () => gate_of(tab)[0] == "Every route passes")
   expect saved_plan(tab).map(it => it.routes[0]) == two_lanes().routes[0]
     and open_route(tab) == "Out"
+}
+
+test "more room for one of two tight routes leaves the gate with one" {
+  set_time_limit(120s)
+  tab = open_plan(lane())
+  for control in ["Routes", "Copy"] { tab.click(control) }
+  expect gate_of(tab)[0] == "Every route passes, but 2 are tight" and open_route(tab) == "Route 2"
+  search(tab, "Find more room")
+  expect gate_of(tab)[..2] == ["Every route passes, but 1 is tight", "Route 1 Tight 0.15 m"]
+  expect saved_plan(tab).map(it => it.routes[0]) == lane().routes[0]
 }
 
 test "opening another route stops a search, even if the first is opened again" {

@@ -1,8 +1,10 @@
 import test_tabs { BrowserTab, becomes_true, css, open_tab, role, wait }
 import ../rules/examples { booth, empty_site, tema_gate }
 import ../rules/fleet
+import ../rules/geometry { point }
 import ../rules/helpers { lane, lane_curbs, plan_with }
 import ../rules/plan { Plan }
+import ../rules/route { Waypoint }
 import ../rules/vehicle { Vehicle }
 import ./steps { click_at, open_plan, points_of, saved_plan, search }
 
@@ -124,11 +126,8 @@ test "more room never makes a tight route stop short" {
   expect verdict_of(tab)[0] == tight and closest_of(tab) == gap
   search(tab, "Find more room")
   expect verdict_of(tab)[0] is "Route passes" | "Route passes, but it's tight"
-  if saved_plan(tab) == plan {
-    expect tab.has_text(css(".toast"), nothing_found)
-  } else {
-    expect closest_of(tab) > gap
-  }
+  is_left = saved_plan(tab) == plan
+  expect if is_left { tab.has_text(css(".toast"), nothing_found) } else { closest_of(tab) > gap }
 }
 
 test "a lane that's too narrow for more room keeps its route" {
@@ -139,4 +138,52 @@ test "a lane that's too narrow for more room keeps its route" {
   search(tab, "Find more room")
   expect tab.has_text(css(".toast"), nothing_found)
   expect saved_plan(tab) == plan and tab.is_disabled("Undo")
+}
+
+test "both buttons find a green route down the lane, between the same ends, as one step" {
+  set_time_limit(120s)
+  (plan, before, button) = each(
+    (lane(), "40 ft container comes closest, 0.15 m from Kiosk.", "Find more room"),
+    (
+      lane(south: 2.0),
+      "First collision: 40 ft container hits Kiosk, 21.6 m along.",
+      "Find a way through",
+    ),
+  )
+
+  tab = open_plan(plan)
+  expect verdict_of(tab)[1] == before
+  search(tab, button)
+  expect tab.texts(css(".verdict.good h2")) == ["Route passes"]
+  waypoints = saved_plan(tab)?.routes[0].route.waypoints else []
+  expect waypoints.first() == Waypoint { place: point(0.0, 0.0), bearing: 90.0 }
+  expect waypoints.last() == Waypoint { place: point(50.0, 0.0), bearing: none }
+  tab.click("Undo")
+  expect saved_plan(tab) == plan and tab.is_disabled("Undo")
+}
+
+test "a route that ends at a barrier is still given room, or a way through" {
+  set_time_limit(120s)
+  (south, before, button): (F64, List<Text>, Text) = each(
+    (
+      2.4,
+      [
+        stops_short,
+        "40 ft container comes closest, 0.15 m from Kiosk. Driving straight on, 40 ft container would hit Barrier, 3.5 m past the end.",
+      ],
+      "Find more room",
+    ),
+    (
+      2.0,
+      ["Route fails", "First collision: 40 ft container hits Kiosk, 21.6 m along."],
+      "Find a way through",
+    ),
+  )
+
+  var plan = lane(south: south)
+  plan.obstacles.push(booth("Barrier", 55.0, 0.0, 7.0, 0.2, bearing: 0.0))
+  tab = open_plan(plan)
+  expect verdict_of(tab) == before
+  search(tab, button)
+  expect verdict_of(tab)[0] == stops_short and closest_of(tab) >= 0.3
 }
