@@ -2,8 +2,9 @@ import json
 import test_tabs { BrowserTab, becomes_true, css, open_tab, role, wait }
 import ../rules/helpers { lane, two_lanes }
 import ../rules/plan { NamedRoute, Plan }
+import ../rules/routes { add_route }
 import ./steps {
-  choose_route, enter, gaps_of, gate_of, open_plan, open_route, points_of, saved_plan, search,
+  choose_route, enter, gaps_of, gate_of, map, open_plan, open_route, points_of, saved_plan, search,
   select_entry, start_drag,
 }
 
@@ -177,4 +178,46 @@ test "the gate follows a closed route through every change to what the routes sh
   expect gate_of(tab)[0] == changed and gate_of(other)[0] == changed
   tab.click("Undo")
   expect gate_of(tab) == green and gate_of(other) == green
+}
+
+fn eight_lanes() -> Plan {
+  var plan = lane()
+  for _ in 0..7 { add_route(edit plan, copy plan.routes[0].route, 0) }
+  plan
+}
+
+// The open route's line is all in the list's box, and isn't under its heading.
+fn shows_open_line(tab: BrowserTab) -> Bool {
+  line = tab.bounding_box(css(".gate tr:has([aria-current=true])"))
+  list = tab.bounding_box(css(".route-list"))
+  heading = tab.bounding_box(css(".gate th:first-child"))
+  line.y >= heading.y + heading.height - 1.0 and line.y + line.height <= list.y + list.height + 1.0
+}
+
+test "the open route's line stays in sight when the list has to scroll" {
+  set_time_limit(120s)
+  tab = open_plan(eight_lanes())
+  tab.resize(1366, 768)
+  choose_route(tab, "Route 8")
+  select_entry(tab, "Kiosk")
+  expect tab.bounding_box(css(".route-list")).height < tab.bounding_box(css(".gate tbody")).height
+  expect becomes_true(1s, () => shows_open_line(tab))
+
+  // Another tab moves the open route to the top, and then back.
+  for routes in [eight_lanes().routes.reversed(), eight_lanes().routes] {
+    tab.resize(1366, 520)
+    tab.store(:local, "plan", json.encode(Plan { ..eight_lanes(), routes }))
+    expect becomes_true(1s, () => shows_open_line(tab)) and open_route(tab) == "Route 8"
+  }
+}
+
+test "on a phone, opening a route leaves the page where it is" {
+  set_time_limit(120s)
+  tab = open_plan(eight_lanes())
+  tab.resize(390, 500)
+  before = tab.bounding_box(map)
+  tab.store(:local, "plan", json.encode(Plan { ..lane(), routes: eight_lanes().routes.reversed() }))
+  wait(1s)
+  expect gate_of(tab)[8].starts_with("Route 1") and open_route(tab) == "Route 1"
+  expect tab.bounding_box(map) == before
 }
