@@ -1,4 +1,5 @@
 // The verdict on all the routes together, and the list of them.
+import browser
 import fields
 import extra/data_table { column }
 import ../rules/gate { GateVerdict, Grade, grade_of }
@@ -69,7 +70,28 @@ view RouteList() {
   ]
   live table = data_table.table(@lines, line => "{line.route}", @columns)
 
-  <data_table.Table table={@table} label="Routes" cards={false} class="route-list">
+  var list: HTMLElement? = none
+
+  // The list is shorter while something is selected, or the window is small.
+  fn watch_size(element: HTMLElement) {
+    @list = element
+    ResizeObserver(_ => show_open_line(element)).observe(element)
+  }
+
+  task follow_the_open_route {
+    restart on work.open_route, work.open_name
+
+    await next_draw()
+    if @list is some(list) { show_open_line(list) }
+  }
+
+  <data_table.Table
+    table={@table}
+    label="Routes"
+    cards={false}
+    class="route-list"
+    on.mount={watch_size(element)}
+  >
     view cell(line, field) {
       (result, tone) = look_of(line.grade)
       match field {
@@ -85,6 +107,18 @@ view RouteList() {
       }
     }
   </data_table.Table>
+}
+
+// It scrolls the list alone, since `scroll_into_view` would take a phone's page away from the map.
+fn show_open_line(list: HTMLElement) {
+  line = list.query_selector("tr:has([aria-current=true])") else return
+  heading = list.query_selector("th") else return
+  box = line.get_bounding_client_rect()
+  below = box.bottom - list.get_bounding_client_rect().bottom
+  above = heading.get_bounding_client_rect().bottom - box.top
+
+  // The heading stays put, and would cover the line. If the line can't all fit, its top shows.
+  list.scroll_top = list.scroll_top + min(max(below, 0.0), -above)
 }
 
 fn choose(name: Text) {
