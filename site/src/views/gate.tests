@@ -221,3 +221,22 @@ test "on a phone, opening a route leaves the page where it is" {
   expect gate_of(tab)[8].starts_with("Route 1") and open_route(tab) == "Route 1"
   expect tab.bounding_box(map) == before
 }
+
+test "each least gap is nearer to its own route's name than to the next one's" {
+  set_time_limit(120s)
+  var plan = eight_lanes()
+  plan.routes[0].name = "In"
+  plan.routes[2].name = "To the inspection yard and back"
+  tab = open_plan(plan)
+  select_entry(tab, "Kiosk")
+  for width in [1366, 390] {
+    tab.resize(width, 768)
+    names = tab.bounding_boxes(css(".route-gaps dt"))
+    figures = tab.bounding_boxes(css(".route-gaps dd"))
+    expect figures.size == 8
+    for left in 0..8 by 2 {
+      (own, figure, next) = (names[left], figures[left], names[left + 1])
+      expect 2.0 * (figure.x - own.x - own.width) < next.x - figure.x - figure.width
+    }
+  }
+}
