@@ -1,9 +1,9 @@
-// Draws the routes that aren't open, as thin lines with their names on them.
-import ../rules/curve { Curve }
-import ../rules/geometry { Bounds, Point, point }
+// Draws the routes that aren't open, as thin lines with their names and arrows on them.
+import ../rules/curve { Curve, Station }
+import ../rules/geometry { Bounds, Direction, Point, distance, point }
 import ../state/camera { Frame }
 import ../state/work
-import ./lettering { centered, size_of }
+import ./lettering { beside, centered, size_of }
 import ./paths
 
 live others = List.filled_by(work.plan.routes.size, i => i).filter(it => it != work.open_route)
@@ -13,6 +13,9 @@ live routes = @others.map(it => work.plan.routes[it].route)
 live curves = @routes.map(it => Curve(it, step: 0.25))
 live lines = @curves.map(curve => paths.line(curve.stations.map(it => it.place)))
 live dotted = @curves.map(curve => dots_along(curve, camera.pixel))
+
+live waypoint_boxes =
+  work.trip.route.waypoints.map(it => centered(it.place, point(16.0, 16.0) * camera.pixel))
 
 fn is_failing(route: Size) -> Bool { work.summaries[route]?.outcome == :failed }
 
@@ -29,7 +32,17 @@ pub view Lines() {
 
 // `taken` is the ground that other words cover.
 pub view RouteNames(taken: [Bounds]) {
-  for (route, box) in placed_names(taken) key route {
+  live names = placed_names(taken + @waypoint_boxes)
+
+  for (route, place, heading) in placed_arrows(@names, taken + @waypoint_boxes) key route {
+    <path
+      class="route-arrow"
+      class.failing={is_failing(route)}
+      transform="{paths.placed(place, heading.bearing())} scale({camera.pixel})"
+      d="M6 0L-5 5L-2.5 0L-5 -5Z"
+    />
+  }
+  for (route, box) in @names key route {
     size = (box.high - box.low) / camera.pixel
     <g
       class="route-name"
@@ -46,19 +59,18 @@ pub view RouteNames(taken: [Bounds]) {
 fn placed_names(taken: [Bounds]) -> List<(Size, Bounds)> {
   Frame { visible, pixel } = camera.frame
   all_dots = @dotted + [dots_along(work.check.report.curve, pixel)]
-  var covered =
-    taken + work.trip.route.waypoints.map(it => centered(it.place, point(16.0, 16.0) * pixel))
+  var covered: List<Bounds> = taken
   var placed = List<(Size, Bounds)>()
   for index, route in @others {
     size = size_of(work.plan.routes[route].name, pixel) + point(14.0, 4.0) * pixel
-    in_sight = @dotted[index].filter(it => visible.has(it))
+    in_sight = @dotted[index].filter(it => visible.has(it.place))
     if in_sight.is_empty() { continue }
-    spots = shares.map(share => centered(in_sight[in_sight.size * share / 100], size))
+    spots = shares.map(share => centered(in_sight[in_sight.size * share / 100].place, size))
     best = spots.min_by(
       box => (
         not camera.frame.shows(box),
         covered.count(it => it.overlaps(box)),
-        all_dots.count(dots => dots.any(it => box.has(it))),
+        all_dots.count(dots => dots.any(it => box.has(it.place))),
       )
     )
 
@@ -70,18 +82,43 @@ fn placed_names(taken: [Bounds]) -> List<(Size, Bounds)> {
   placed
 }
 
+// An arrow goes on the clear part of its line that's nearest to its name. If words cover all of the
+// line, it goes just ahead of the name.
+fn placed_arrows(names: [(Size, Bounds)], taken: [Bounds]) -> List<(Size, Point, Direction)> {
+  size = point(12.0, 12.0) * camera.pixel
+  var covered = taken + names.map(it => it.1)
+  var placed = List<(Size, Point, Direction)>()
+  for (route, name) in names {
+    dots = @dotted[@others.find(route) else panic("only the others have names")]
+    spots = dots
+      .filter_map(it => (it.place, try Direction.along(it.tangent)))
+      .sorted_by(it => distance(it.0, name.middle()))
+    (_, at_name) = spots.first() else panic("a curve sets off in some direction")
+    ahead = beside(name.middle(), at_name.ahead(), 0.0, name.high - name.low + size).middle()
+    (place, heading) = spots.first_where(((spot, _)) => {
+      box = centered(spot, size)
+      camera.frame.shows(box) and not covered.any(it => it.overlaps(box))
+    }) else (ahead, at_name)
+
+    covered.push(centered(place, size))
+    placed.push((route, place, heading))
+  }
+
+  placed
+}
+
 // How far along its line a name may go, in percent. The middle is last, since a gate is often
 // there.
 const shares = [20, 80, 10, 90, 30, 70, 0, 99, 40, 60, 50]
 
 // Places on a curve, which are about as far apart as a name is tall.
-fn dots_along(curve: Curve, pixel: F64) -> List<Point> {
-  var places = List<Point>(), due = 0.0
+fn dots_along(curve: Curve, pixel: F64) -> List<Station> {
+  var dots = List<Station>(), due = 0.0
   for station in curve.stations {
     if station.traveled < due { continue }
-    places.push(station.place)
+    dots.push(station)
     due = station.traveled + 12.0 * pixel
   }
 
-  places
+  dots
 }

@@ -1,6 +1,6 @@
-import test_tabs { css }
-import ../rules/geometry { point }
-import ../rules/helpers { route_through, two_lanes }
+import test_tabs { BrowserTab, css }
+import ../rules/geometry { Point, point }
+import ../rules/helpers { circle, route_through, two_lanes }
 import ../rules/routes { add_route }
 import ./steps { choose_route, drag, map, numbers_in, open_plan, points_of, saved_plan, start_drag }
 import ../rules/examples
@@ -57,14 +57,51 @@ test "seven copies that lie on one line each have a name that can be read" {
   expect boxes.all(box => boxes.count(it => it.overlaps(box)) == 1)
 }
 
-test "on a phone, no word or mark covers a route's name in the example, whichever is open" {
+test "on a phone, no word or mark covers a route's name or arrow in the example, whichever is open" {
   set_time_limit(120s)
   tab = open_plan(examples.three_routes)
   tab.resize(390, 800)
   for name in ["In", "Out", "To inspection"] {
     choose_route(tab, name)
-    boxes = tab.bounding_boxes(css(".route-name text, .name, .gap-tag, .grip text"))
+    boxes = tab.bounding_boxes(css(".route-name text, .route-arrow, .name, .gap-tag, .grip text"))
     expect tab.count(css(".route-name")) == 2
     expect boxes.all(box => boxes.count(it => it.overlaps(box)) == 1)
   }
+}
+
+// Where the nth arrow is, and the bearing that it points on. It's drawn facing east.
+fn arrow_of(tab: BrowserTab, nth: Int) -> (Point, F64) {
+  [x, y, turn, _] = numbers_in(tab, ".route-arrow:nth-child({nth} of .route-arrow)", "transform")
+    else panic("it's placed, turned and scaled")
+  (point(x, y), (turn + 90.0).floor_mod(360.0))
+}
+
+test "an arrow on each line shows which way it runs" {
+  set_time_limit(120s)
+  tab = open_plan(examples.three_routes)
+  (on_out, westward) = arrow_of(tab, 1)
+  expect on_out.y == -4.0 and -34.0 <= on_out.x <= 46.0 and westward == 270.0
+  expect tab.count(css(".route-arrow")) == 2
+
+  choose_route(tab, "Out")
+  (on_in, eastward) = arrow_of(tab, 1)
+  expect on_in.y == 4.0 and -34.0 <= on_in.x <= 46.0 and eastward == 90.0
+}
+
+test "an arrow follows a bend, and is red if its route fails" {
+  var plan = two_lanes()
+  plan.routes[1].route = circle(25.0)
+  tab = open_plan(plan)
+  (place, bearing) = arrow_of(tab, 1)
+  clockwise = place.x.atan2(-place.y).to_degrees() + 90.0
+  expect (place.length() - 25.0).abs() < 0.1 and (bearing - clockwise).to_radians().cos() > 0.999
+  expect tab.count(css(".route-arrow.failing")) == 1
+}
+
+test "a line that's shorter than its name has its arrow just ahead of that" {
+  var plan = two_lanes()
+  plan.routes[1].route = route_through([(25.0, 21.0), (25.0, 20.0)])
+  tab = open_plan(plan)
+  (arrow, name) = (tab.bounding_box(css(".route-arrow")), tab.bounding_box(css(".route-name text")))
+  expect arrow_of(tab, 1).1 == 0.0 and 0.0 < name.y - arrow.y - arrow.height < 8.0
 }
