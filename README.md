@@ -37,6 +37,24 @@ The rest are these.
 - **A file** with any bad route is refused whole. A plan that was saved before there were several routes opens as "Route 1", with its ticks. An older copy of the page can't read what this one saves.
 - **The printout** of several routes gives the gate's verdict and list, then each route's own map, verdict and results, and then each ticked vehicle's dimensions, once. Each map takes in the whole site, whatever is in view on the screen. A single route is printed with the screen's map.
 
+## Guides
+
+A guide is a curb, an island or a booth that's built to be close, such as a weighbridge's rail. Select one, and tick Guide. Three rules always hold:
+
+- A guide is still an obstacle. Touching one fails the route, and one that's ahead makes it stop short. Passing under 5 cm from one is tight, and the verdict then names the guide, its gap and the place.
+- A plan with no guides has just the results that it had before there were any.
+- Ticking Guide moves nothing, and changes no obstacle's own least gap.
+
+The rest are these.
+
+- **Guides are left out of the clearance.** The wanted clearance applies only to the other obstacles. The chart, the Clearance reading and the tightest clearance, wherever it's given, go by those too, even if a guide is hit. A selected guide still shows each route's least gap to it.
+- **If nothing else comes within 5 m,** a passing verdict and Tightest clearance say "Apart from guides, nothing comes within 5 m." The other figures read "5 m or more".
+- **A search** looks for room from the other obstacles, and only tries to keep over 5 cm from a guide. It never offers more room, with the same verdict, by going further into those 5 cm.
+- **A guide has cross marks** along its outline, and "(guide)" after its name on the map. The Site tab's list says "Guide", and the printout names the plan's guides, if it has any.
+- **The tick belongs to the obstacle,** so it's the same for every route, and stays when that's moved, reshaped or renamed. It's one step for Undo, and is saved and downloaded with the plan. A new obstacle isn't a guide, and nor is any in the examples or in an older plan.
+
+*A question for the owner: should a pass with under 5 cm from a guide be green?* The ticket says that the verdict goes by the other obstacles. But it doesn't mention the first settled question below, and a corner can clip a guide between two checked steps as it can anything else. So that rule is kept, and such a pass is tight.
+
 ## Settled questions
 
 The brief leaves these open, and the owner has settled them.
