@@ -50,6 +50,18 @@ pub fn lane_curbs(width: F64) -> List<Obstacle> {
   ]
 }
 
+// Empty site, with two rails and then a kiosk whose middle is `south` of the route. The truck is
+// 2.5 m wide, so it has 0.20 m from the north rail, unless that's moved, and 0.25 m from the other.
+pub fn weighbridge(are_guides: Bool = true, south: F64 = 2.6, north_rail: F64 = -1.45) -> Plan {
+  rails = [
+    curb("North rail", [(20.0, north_rail), (38.0, north_rail)]),
+    curb("South rail", [(20.0, 1.5), (38.0, 1.5)]),
+  ]
+
+  kiosk = booth("Kiosk", 45.0, south, 4.0, 2.0)
+  plan_with(obstacles: rails.map(it => Obstacle { ..it, is_guide: are_guides }) + [kiosk])
+}
+
 // Generated things are put in a small yard, so that they often meet.
 pub type Coordinate = Int where -20 <= it <= 20
 pub type Degrees = Int where 0 <= it <= 360

@@ -14,7 +14,9 @@ pub data Curb { corners: List<Place>, radius: CornerRadius = 0.0, is_island: Boo
   where corners.size >= 2
 
 pub type Shape = booth(Booth) | curb(Curb)
-pub data Obstacle { name: Text, shape: Shape }
+
+// A guide is built to be close, so it's left out of the clearance. It still mustn't be touched.
+pub data Obstacle { name: Text, shape: Shape, is_guide: Bool = false }
 
 // A chain of straight lines. A solid one ends where it begins.
 pub data Outline { points: List<Point>, is_solid: Bool, bounds: Bounds, sections: List<Section> }

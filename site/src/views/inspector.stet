@@ -89,6 +89,15 @@ view ObstacleFields(index: Size, obstacle: Obstacle, corner: Size?) {
       :booth(booth) => <BoothFields index={index} booth={booth}/>
       :curb(curb) => <CurbFields index={index} curb={curb} corner={corner}/>
     }
+    <label class="tick-box">
+      <input
+        type="checkbox"
+        data-tip="A guide is left out of the clearance. A touch still fails, and under 5 cm is still tight."
+        checked={obstacle.is_guide}
+        on.change={editor.change(plan => plan.obstacles[index].is_guide = checked)}
+      />
+      "Guide"
+    </label>
     <RouteGaps obstacle={index}/>
   </Card>
 }
