@@ -1,4 +1,5 @@
 // A trip with its results. It's large, and slow to make or to copy.
+import ./clearance { wide_gap }
 import ./outcome { Outcome, outcome_of }
 import ./report { Report }
 import ./run { Encounter }
@@ -26,12 +27,15 @@ pub fn Check.vehicle_of(self, run: Size) -> Vehicle { @report.runs[run].vehicle 
 pub fn Check.traveled_at(self, step: Size) -> F64 { @report.curve.stations[step].traveled }
 pub fn Check.obstacle_name(self, obstacle: Size) -> Text { @trip.obstacles[obstacle].name }
 
+// There are guides, and nothing else comes within 5 m.
+pub fn Check.is_clear_but_for_guides(self) -> Bool {
+  @report.has_guides() and (@tightest?.gap else wide_gap) == wide_gap
+}
+
 // The run and the step of the first collision, or else the first limit that's passed, or else the
 // tightest gap.
 pub fn Check.worst_moment(self) -> (Size, Size) {
-  if @report.collisions.is_empty() and @report.excesses.first() is some(excess) {
-    (excess.run, excess.worst)
-  } else {
-    @tightest.map(it => (it.run, it.step)) else (0, 0)
-  }
+  if @report.collisions.first() is some(hit) { return (hit.run, hit.step) }
+  if @report.excesses.first() is some(excess) { return (excess.run, excess.worst) }
+  @tightest.map(it => (it.run, it.step)) else (0, 0)
 }

@@ -3,7 +3,7 @@ import ./ahead { Touch, first_touch_ahead, happens, is_clear_ahead, poses_ahead 
 import ./curve { Curve }
 import ./drive { drive, drive_on }
 import ./report { Report }
-import ./run { gap_at }
+import ./run { Encounter, gap_at }
 import ./trip { Trip }
 
 // A corner can swing almost this many millimeters further between two checked steps.
@@ -14,11 +14,18 @@ pub type Outcome = unchecked | failed | stops_short(touch: Touch, is_tight: Bool
 pub fn outcome_of(trip: Trip, report: Report) -> Outcome {
   claim (result is :unchecked | :failed) == not report.passes()
 
-  // It's never green with under 5 cm to spare at a checked step, whatever clearance is wanted.
+  // It's never green with under 5 cm to spare at a checked step, even from a guide, and whatever
+  // clearance is wanted.
   claim if result is :passed { keeps_clear_by(report, 50) }
 
-  // A pass is tight just when it has less than that, or less than is wanted.
+  // A pass is tight just when it has less than that, or less than is wanted from what isn't a guide.
   claim if report.passes() {
+    (result is :tight | :stops_short(_, true))
+      == not (keeps_clear_by(report, 50) and has_clearance(report, trip.margin_in_millimeters()))
+  }
+
+  // So without guides, every obstacle counts.
+  claim if report.passes() and not report.has_guides() {
     (result is :tight | :stops_short(_, true))
       == not keeps_clear_by(report, max(50, trip.margin_in_millimeters()))
   }
@@ -33,9 +40,23 @@ pub fn outcome_of(trip: Trip, report: Report) -> Outcome {
   if report.runs.is_empty() { return :unchecked }
   if not report.passes() { return :failed }
   wanted = max(trip.margin_in_millimeters(), least_room)
-  is_tight = report.tightest() is some(it) and it.gap < wanted
+  is_tight = (report.tightest() is some(it) and it.gap < wanted) or close_guide(report) is not none
   if first_touch_ahead(report) is some(touch) { return :stops_short(touch, is_tight) }
   if is_tight { :tight } else { :passed }
+}
+
+// The nearest guide, if it's so close that a corner could clip it between two checked steps.
+pub fn close_guide(report: Report) -> Encounter? {
+  nearest = try report.nearest_guide()
+  if nearest.gap < least_room { nearest } else { none }
+}
+
+spec fn has_clearance(report: Report, millimeters: Int) -> Bool {
+  every run in report.runs {
+    every obstacle, gaps in run.gaps {
+      report.guides[obstacle] or every gap in gaps { gap >= millimeters }
+    }
+  }
 }
 
 spec fn keeps_clear_by(report: Report, millimeters: Int) -> Bool {

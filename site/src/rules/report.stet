@@ -13,6 +13,7 @@ import ./vehicle { Vehicle }
 pub type Report {
   pub readonly curve: Curve,
   pub readonly outlines: List<Outline>,
+  pub readonly guides: List<Bool>,  // Whether each obstacle is one.
   pub readonly runs: List<Run>,
   pub readonly collisions: List<Encounter>,
   pub readonly excesses: List<Excess>,
@@ -27,6 +28,7 @@ pub fn Report.new(trip: Trip) -> Report {
   // What's listed comes from one run of each selected vehicle, past every obstacle.
   claim identical(result.runs.map(it => it.vehicle), trip.vehicles)
   claim identical(result.outlines, trip.obstacles.map(it => it.outline()))
+  claim identical(result.guides, trip.obstacles.map(it => it.is_guide))
   claim every run in result.runs { is_run_of(run, run.vehicle, result.curve, result.outlines) }
   claim identical(result.collisions, collisions_in(result.runs))
   claim identical(result.excesses, excesses_in(result.runs))
@@ -42,6 +44,7 @@ pub fn Report.new(trip: Trip) -> Report {
 
   curve = Curve(trip.route)
   outlines = trip.obstacles.map(obstacle => obstacle.outline())
+  guides = trip.obstacles.map(obstacle => obstacle.is_guide)
   runs = trip.vehicles.map(vehicle => Run(vehicle, curve, outlines))
   prove every i, run in runs {
     run.touches_nothing() == clears(trip.vehicles[i], curve, trip.obstacles)
@@ -54,7 +57,7 @@ pub fn Report.new(trip: Trip) -> Report {
       == can_follow(trip.vehicles[i], curve)
   }
 
-  Report { collisions: collisions_in(runs), excesses: excesses_in(runs), curve, outlines, runs }
+  Report { collisions: collisions_in(runs), excesses: excesses_in(runs), curve, outlines, guides, runs }
 }
 
 // With no vehicle selected, nothing has been checked, so that isn't a pass.
@@ -96,14 +99,27 @@ spec fn can_follow(vehicle: Vehicle, curve: Curve) -> Bool {
   }
 }
 
-// The smallest gap of any vehicle, or the first collision.
+pub fn Report.has_guides(self) -> Bool { @guides.has(true) }
+
+// The smallest gap of any vehicle to an obstacle that isn't a guide, or the first collision with one.
 pub fn Report.tightest(self) -> Encounter? {
-  claim if result is some(found) { is_real(found, @runs) }
-  claim every run in @runs { run.has_no_gap_under(result) }
+  claim if result is some(found) { is_real(found, @runs) and not @guides[found.obstacle] }
+  claim every run in @runs { run.has_no_gap_under(result, @guides) }
+
+  @tightest_without(@guides)
+}
+
+pub fn Report.nearest_guide(self) -> Encounter? {
+  @tightest_without(@guides.map(is_guide => not is_guide))
+}
+
+fn Report.tightest_without(self, left_out: [Bool]) -> Encounter? {
+  claim if result is some(found) { is_real(found, @runs) and not left_out[found.obstacle] }
+  claim every run in @runs { run.has_no_gap_under(result, left_out) }
 
   var best: Encounter? = none
   for run in 0..@runs.size {
-    found = tightest_in(@runs, run) else continue
+    found = tightest_in(@runs, run, left_out) else continue
     if best is some(other) and (other.gap, other.step) <= (found.gap, found.step) { continue }
     best = found
   }

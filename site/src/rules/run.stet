@@ -48,8 +48,18 @@ pub spec fn Run.touches_nothing(self) -> Bool {
   }
 }
 
-pub fn Run.least_gap_at(self, step: Size) -> Gap {
-  @gaps.map(gaps => gaps[step]).min() else wide_gap
+// `left_out` says, for each obstacle, whether to pass over it.
+pub fn Run.least_gap_at(self, step: Size, left_out: [Bool]) -> Gap {
+  claim every obstacle, gaps in @gaps { left_out[obstacle] or result <= gaps[step] }
+  claim result == wide_gap
+    or any obstacle, gaps in @gaps { not left_out[obstacle] and result == gaps[step] }
+
+  var least: Gap = wide_gap
+  for obstacle, gaps in @gaps {
+    if not left_out[obstacle] { least = min(least, gaps[step]) }
+  }
+
+  least
 }
 
 pub fn gap_at(pose: Pose, outline: Outline) -> Gap {
@@ -128,14 +138,19 @@ spec fn lists_all(hits: [Encounter], run: Size, gaps_by_obstacle: [List<Gap>]) -
   }
 }
 
-// Where one of the runs is nearest to any obstacle. Of equal gaps, it's the earliest.
-pub fn tightest_in(runs: [Run], run: Size) -> Encounter? {
+// Where one of the runs is nearest to an obstacle that isn't left out. Of equal gaps, it's the
+// earliest.
+pub fn tightest_in(runs: [Run], run: Size, left_out: [Bool]) -> Encounter? {
   require run < runs.size
-  claim if result is some(found) { found.run == run and is_real(found, runs) }
-  claim runs[run].has_no_gap_under(result)
+  claim if result is some(found) {
+    found.run == run and is_real(found, runs) and not left_out[found.obstacle]
+  }
+
+  claim runs[run].has_no_gap_under(result, left_out)
 
   var best: Encounter? = none
   for obstacle, gaps in runs[run].gaps {
+    if left_out[obstacle] { continue }
     for step, gap in gaps {
       if best is some(found) and (found.gap, found.step) <= (gap, step) { continue }
       best = Encounter { step, run, obstacle, gap }
@@ -145,8 +160,8 @@ pub fn tightest_in(runs: [Run], run: Size) -> Encounter? {
   best
 }
 
-pub spec fn Run.has_no_gap_under(self, tightest: Encounter?) -> Bool {
-  every gaps in @gaps {
-    every gap in gaps { tightest is some(found) and found.gap <= gap }
+pub spec fn Run.has_no_gap_under(self, tightest: Encounter?, left_out: [Bool]) -> Bool {
+  every obstacle, gaps in @gaps {
+    left_out[obstacle] or every gap in gaps { tightest is some(found) and found.gap <= gap }
   }
 }

@@ -12,6 +12,14 @@ test "collisions are in travel order across vehicles, and a second contact isn't
 
 test "the tightest gap is the earliest of the smallest" {
   runs = [run_with([]), run_with([[9, 8, 3], [7, 3, 3]])]
-  expect tightest_in(runs, 0) is none
-  expect tightest_in(runs, 1) == Encounter { step: 1, run: 1, obstacle: 1, gap: 3 }
+  expect tightest_in(runs, 0, []) is none
+  expect tightest_in(runs, 1, [false, false]) == Encounter { step: 1, run: 1, obstacle: 1, gap: 3 }
+}
+
+test "an obstacle that's left out gives way to the next nearest, which keeps its position" {
+  runs = [run_with([[0, 1, 2], [7, 3, 5]])]
+  expect tightest_in(runs, 0, [true, false]) == Encounter { step: 1, run: 0, obstacle: 1, gap: 3 }
+  expect tightest_in(runs, 0, [true, true]) is none
+  expect runs[0].least_gap_at(2, [true, false]) == 5
+    and runs[0].least_gap_at(2, [true, true]) == 5000
 }

@@ -22,10 +22,15 @@ pub fn Summary.new(check: Check) -> Summary {
   Summary { trip: check.trip, outcome: check.outcome, least_gaps }
 }
 
-// There's none without a vehicle.
+// It leaves out guides. There's none without a vehicle.
 pub fn Summary.tightest(self) -> Gap? {
   if @trip.vehicles.is_empty() { return none }
-  @least_gaps.filter_map(it => it).min() else wide_gap
+  var least: Gap = wide_gap
+  for index, obstacle in @trip.obstacles {
+    if not obstacle.is_guide and @least_gaps[index] is some(gap) { least = min(least, gap) }
+  }
+
+  least
 }
 
 pub fn known_summary(trip: Trip, known: [Summary]) -> Summary? {

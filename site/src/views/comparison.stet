@@ -3,7 +3,8 @@ import fields
 import extra/data_table { column }
 import ../rules/clearance { Gap, wide_gap }
 import ../rules/geometry { Point }
-import ../rules/run { Run, tightest_in }
+import ../rules/report { Report }
+import ../rules/run { tightest_in }
 import ../rules/swept { area_of, greatest_cut_in, thinned }
 import ../rules/vehicle { Paint }
 import ./words
@@ -11,20 +12,20 @@ import ./words
 data Figures { run: Int, name: Text, paint: Paint, gap: Gap, cut_in: F64, area: F64 }
 Figures is fields.Fields
 
-fn figures_of(runs: [Run], index: Size, swept: [List<Point>]) -> Figures {
-  (vehicle, poses) = (runs[index].vehicle, runs[index].poses)
+fn figures_of(report: Report, index: Size, swept: [List<Point>]) -> Figures {
+  (vehicle, poses) = (report.runs[index].vehicle, report.runs[index].poses)
   Figures {
     run: index,
     name: vehicle.name,
     paint: vehicle.paint,
-    gap: tightest_in(runs, index)?.gap else wide_gap,
+    gap: tightest_in(report.runs, index, report.guides)?.gap else wide_gap,
     cut_in: greatest_cut_in(thinned(poses, 0.3), 1.5 * vehicle.length()),
     area: area_of(swept),
   }
 }
 
-pub view Comparison(runs: [Run], swept_ground: [List<List<Point>>]) {
-  live rows = List.filled_by(runs.size, index => figures_of(runs, index, swept_ground[index]))
+pub view Comparison(report: Report, swept_ground: [List<List<Point>>]) {
+  live rows = List.filled_by(report.runs.size, index => figures_of(report, index, swept_ground[index]))
   live columns = [
     column("name", "Vehicle", width: 122, cell_class: "wrap"),
     column("gap", "Tightest", width: 90),

@@ -1,6 +1,11 @@
 import test_tabs { BrowserTab, css, open_tab }
+import ../rules/examples { booth }
 import ../rules/helpers { weighbridge }
-import ./steps { choose_file, drag, enter, gaps_of, open_plan, saved_plan, select_entry }
+import ../rules/older { older_weighbridge }
+import ../rules/plan { Plan }
+import ./steps {
+  choose_file, drag, enter, gaps_of, gate_of, open_plan, points_of, saved_plan, select_entry,
+}
 
 with test_tabs
 
@@ -66,4 +71,118 @@ test "a guide stays one when it's moved, reshaped or renamed, and a new obstacle
   }
 
   expect saved_guides(tab) == ["North rail", "South rail", "Cabin"]
+}
+
+const tight = "Route passes, but it's tight"
+const slider = "Distance along the route"
+
+fn verdict_of(tab: BrowserTab) -> List<Text> { tab.texts(css(".verdict :is(h2, p)")) }
+fn closest(gap: Str, name: Str) -> Text { "40 ft container comes closest, {gap} m from {name}." }
+
+// What's under Tightest clearance, and each vehicle's under By vehicle.
+fn tightest_of(tab: BrowserTab) -> List<Text> {
+  tab.click("Results")
+  tab.texts(css(".tightest :is(li, p), .comparison td:nth-child(2)"))
+}
+
+test "as each rail is ticked, the verdict and the figures go on to the next nearest obstacle" {
+  tab = open_plan(weighbridge(are_guides: false))
+  expect verdict_of(tab) == [tight, closest("0.20", "North rail")]
+  toggle_guide(tab, "North rail")
+  expect verdict_of(tab) == [tight, closest("0.25", "South rail")]
+  toggle_guide(tab, "South rail")
+  expect verdict_of(tab) == ["Route passes", closest("0.35", "Kiosk")]
+  expect tab.is_visible(css(".verdict.good")) and tab.texts(css(".gap-tag")) == ["0.35 m"]
+  expect tightest_of(tab) == ["↔ 0.35 m from Kiosk 40 ft container, 41.6 m along", "0.35 m"]
+  tab.click("Undo")
+  expect verdict_of(tab) == [tight, closest("0.25", "South rail")]
+}
+
+// The chart's scale is of square roots, so 0.20 m is a fifth of the way up to 5 m.
+test "the Clearance reading and the chart leave guides out" {
+  (are_guides, reading, height) = each((true, "5 m or more", 0.0), (false, "0.20 m", 80.0))
+  tab = open_plan(weighbridge(are_guides: are_guides))
+  tab.type(slider, "30")
+  expect tab.texts(css(".readings dd"))[1] == reading
+  expect points_of(tab, ".gaps").min_by(it => (it.x - 60.0).abs())?.y == height
+}
+
+test "between guides, the kiosk still makes the route tight, or fail" {
+  tab = open_plan(weighbridge())
+  select_entry(tab, "Kiosk")
+  enter(tab, "South (m)", "2.52")
+  expect verdict_of(tab) == [tight, closest("0.27", "Kiosk")]
+  enter(tab, "South (m)", "2")
+  expect verdict_of(tab)
+    == ["Route fails", "First collision: 40 ft container hits Kiosk, 41.6 m along."]
+}
+
+const apart = "Apart from guides, nothing comes within 5 m."
+
+test "with the kiosk removed or far off, the page says that only guides come near" {
+  tab = open_plan(weighbridge())
+  select_entry(tab, "Kiosk")
+  if each(true, false) { tab.click("Remove") } else { enter(tab, "South (m)", "20") }
+  expect verdict_of(tab) == ["Route passes", apart] and tab.is_visible(css(".verdict.good"))
+  expect tightest_of(tab) == [apart, "5 m or more"] and tab.count(css(".gap-tag")) == 0
+}
+
+test "a guide is one for every route in the gate's list" {
+  tab = open_plan(weighbridge())
+  for control in ["Routes", "Copy reversed"] { tab.click(control) }
+  expect gate_of(tab) == ["Every route passes", "Route 1 Passes 0.35 m", "Route 2 Passes 0.35 m"]
+  toggle_guide(tab, "South rail")
+  expect gate_of(tab)
+    == ["Every route passes, but 2 are tight", "Route 1 Tight 0.25 m", "Route 2 Tight 0.25 m"]
+  for name in ["South rail", "Kiosk"] { toggle_guide(tab, name) }
+  expect gate_of(tab)[1..] == ["Route 1 Passes 5 m or more", "Route 2 Passes 5 m or more"]
+  expect gaps_of(tab) == ["Route 1 0.35 m", "Route 2 0.35 m"]
+}
+
+test "a file from before there were guides opens with none" {
+  tab = open_plan(weighbridge())
+  choose_file(tab, older_weighbridge)
+  expect verdict_of(tab) == [tight, closest("0.20", "North rail")] and saved_guides(tab).is_empty()
+}
+
+test "Tema's booth can be made a guide by the keyboard alone" {
+  tab = open_tab("/")
+  tab.press_in("Site", "enter")
+  tab.press_in(css(".entry", showing: "Inspection booth"), "enter")
+  enter(tab, "Wanted clearance (m)", "0.6")
+  enter(tab, "East (m)", "31.2")
+  expect verdict_of(tab) == [tight, closest("0.53", "Inspection booth")]
+  for _ in 0..5 { tab.press("tab") }
+  tab.press("space")
+  expect verdict_of(tab) == ["Route passes", closest("1.67", "West island")]
+  expect tab.is_focused("Guide") and tab.is_checked("Guide")
+}
+
+test "hitting a guide fails the route, and the truck is shown there" {
+  tab = open_plan(weighbridge(north_rail: -1.2))
+  expect verdict_of(tab)
+    == ["Route fails", "First collision: 40 ft container hits North rail, 18.6 m along."]
+  expect tab.texts(css(".collisions strong")) == ["North rail"]
+  expect tab.texts(css(".readings dd"))[0] == "18.6 m" and tab.count(css(".hit")) == 1
+}
+
+test "under 5 cm from a guide is tight, and the verdict says why" {
+  tab = open_plan(weighbridge(north_rail: -1.3))
+  expect verdict_of(tab) == ["Route passes", closest("0.35", "Kiosk")]
+  select_entry(tab, "North rail")
+  tab.type("Corner", "Corner 1")
+  enter(tab, "South (m)", "-1.29")
+  why = "Under 5 cm is tight even at a guide, and 40 ft container is 0.04 m from North rail, 18.6 m along."
+  expect verdict_of(tab) == [tight, "{closest("0.35", "Kiosk")} {why}"]
+  toggle_guide(tab, "Kiosk")
+  expect verdict_of(tab) == [tight, "{apart} {why}"]
+}
+
+test "a guide that's ahead makes the route stop short" {
+  tab = open_plan(Plan { ..weighbridge(), obstacles: [booth("Post", 62.0, 0.0, 2.0, 2.0)] })
+  toggle_guide(tab, "Post")
+  expect verdict_of(tab) == [
+    "Route passes, but it stops short",
+    "{apart} Driving straight on, 40 ft container would hit Post, 9.6 m past the end.",
+  ]
 }

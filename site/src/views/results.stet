@@ -16,7 +16,7 @@ pub view Results(check: Check, swept_ground: [List<List<Point>>]) {
     <Limits check={check}/>
     <Tightest check={check}/>
     <section>
-      <h3>"By vehicle"</h3><Comparison runs={check.report.runs} swept_ground={swept_ground}/>
+      <h3>"By vehicle"</h3><Comparison report={check.report} swept_ground={swept_ground}/>
     </section>
   }
 }
@@ -65,6 +65,7 @@ view Tightest(check: Check) {
   <section class="tightest">
     <h3>"Tightest clearance"</h3>
     match check.tightest {
+      _ if check.is_clear_but_for_guides() => <p>{words.only_guides_are_near}</p>
       none => <p>"Mark a curb or a booth to measure one."</p>
       some(nearest) if nearest.gap == 0 => <p>"None, since there's a collision."</p>
       some(nearest) if nearest.gap == wide_gap => <p>"Nothing comes within 5 m."</p>

@@ -39,7 +39,7 @@ pub view Timeline() {
 }
 
 view Readings(run: Run) {
-  gap = run.least_gap_at(playback.step)
+  gap = run.least_gap_at(playback.step, work.check.report.guides)
 
   <dl class="readings">
     <div><dt>"Traveled"</dt><dd>{words.meters(playback.traveled)}</dd></div>
@@ -95,7 +95,10 @@ view Plot() {
   <path class="margin" d="M0 100V{chart_y(work.trip.margin_in_millimeters())}H100V100"/>
   <path class="rule" d="M0 0H100M0 {chart_y(1000)}H100M0 100H100"/>
   for index, run in work.check.report.runs key index {
-    points = List.filled_by(run.poses.size, it => point(chart_x(it), chart_y(run.least_gap_at(it))))
+    points = List.filled_by(run.poses.size, step => {
+      point(chart_x(step), chart_y(run.least_gap_at(step, work.check.report.guides)))
+    })
+
     <path class="gaps paint-{run.vehicle.paint.name}" d={paths.line(points)}/>
   }
 }

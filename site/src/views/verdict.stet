@@ -3,7 +3,8 @@ import icons { Icon }
 import ../rules/ahead { Touch }
 import ../rules/check { Check }
 import ../rules/clearance { wide_gap }
-import ../rules/outcome { Outcome }
+import ../rules/outcome { Outcome, close_guide }
+import ../rules/run { Encounter }
 import ../state/finder
 import ./field { take_entry }
 import ./words
@@ -34,6 +35,9 @@ pub view Verdict(check: Check, name: Str?) {
     </h2>
     <p>
       {reason(check)}
+      if check.report.passes() and close_guide(check.report) is some(nearest) {
+        " {guide_warning(check, nearest)}"
+      }
       if check.outcome is :stops_short(touch, _) { " {warning(check, touch)}" }
     </p>
     if finder.trial is not none {
@@ -69,6 +73,7 @@ fn reason(check: Check) -> Text {
     return "{name} goes past its {excess.joint.name} limit, {along(check, excess.stretch.first)}."
   }
 
+  if check.is_clear_but_for_guides() { return words.only_guides_are_near }
   nearest =
     check.tightest else return "No limit is exceeded. There are no curbs or booths to hit yet."
   if nearest.gap == wide_gap {
@@ -76,6 +81,12 @@ fn reason(check: Check) -> Text {
   }
 
   "{check.vehicle_of(nearest.run).name} comes closest, {words.gap(nearest.gap)} from {check.obstacle_name(nearest.obstacle)}."
+}
+
+// No other figure shows this gap, so the verdict has to say why it's tight.
+fn guide_warning(check: Check, nearest: Encounter) -> Text {
+  (vehicle, guide) = (check.vehicle_of(nearest.run), check.obstacle_name(nearest.obstacle))
+  "Under 5 cm is tight even at a guide, and {vehicle.name} is {words.gap(nearest.gap)} from {guide}, {along(check, nearest.step)}."
 }
 
 fn warning(check: Check, touch: Touch) -> Text {

@@ -12,6 +12,8 @@ pub fn gap(millimeters: Gap) -> Text {
 expect [0, 9, 10, 299, 1059, 5000].map(it => gap(it))
   == ["Contact", "9 mm", "0.01 m", "0.29 m", "1.05 m", "5 m or more"]
 
+pub const only_guides_are_near = "Apart from guides, nothing comes within 5 m."
+
 pub fn meters(length: F64) -> Text { "{length.to_fixed(1)} m" }
 
 // An angle is rounded up, so that one that's past its limit never reads as equal to it.
