@@ -7,7 +7,7 @@ import ./run { Encounter, gap_at }
 import ./trip { Trip }
 
 // A corner can swing almost this many millimeters further between two checked steps.
-const least_room = 50
+pub const least_room = 50
 
 pub type Outcome = unchecked | failed | stops_short(touch: Touch, is_tight: Bool) | tight | passed
 

@@ -8,6 +8,7 @@ import ./editing { nudge_waypoint, on_site }
 import ./gate { grade_of, is_no_worse }
 import ./geometry { Point, point }
 import ./limits { Joint, angle_of, limit_of }
+import ./outcome { least_room }
 import ./report { Report }
 import ./route { Route, Waypoint }
 import ./run { Run, gap_at }
@@ -28,6 +29,9 @@ const coarse_step = 0.4
 // any want of room. So does a joint at its limit.
 const near_touch = 50
 const danger_weight = 100.0
+
+// The millimeters that are sought from a guide. That's just over what a green verdict needs.
+const guide_room = least_room + 10
 
 // The first two look for room along the route. If that leaves it stopping short, the third aims its
 // end. That comes separately, so that a barrier which no route can miss doesn't spoil the others.
@@ -142,7 +146,16 @@ fn Search.begin(edit self, stage: Stage, take route: Route, stride: F64) {
 
 // The verdict comes first, in the gate's order. Room only decides between two of the same grade.
 fn is_better(found: Summary, other: Summary) -> Bool {
+  if grade_of(found.outcome) == grade_of(other.outcome) and crowds_a_guide(found, other) {
+    return false
+  }
+
   found.outcome is not :failed | :unchecked and rank_of(found) > rank_of(other)
+}
+
+// Room from the other obstacles isn't worth the risk of clipping a guide between two checked steps.
+fn crowds_a_guide(found: Summary, other: Summary) -> Bool {
+  found.least_gap(to_guides: true) < min(other.least_gap(to_guides: true), least_room)
 }
 
 fn rank_of(summary: Summary) -> (Int, Int) {
@@ -179,7 +192,7 @@ fn penalty_along(trip: Trip, stage: Stage) -> F64 {
   trip.vehicles.sum(vehicle => {
     run = Run(vehicle, curve, outlines)
     strains = Joint.all.sum(joint => strain(run, joint))
-    usual = crowding(run.gaps, trip.margin_in_millimeters() + 100) + strains
+    usual = want_of_room(run, trip) + strains
     if stage != :aiming { return usual }
     usual + danger_weight * (crowding(run.gaps, near_touch) + strains)
   })
@@ -197,8 +210,22 @@ fn penalty_ahead(trip: Trip, stage: Stage) -> F64 {
   })
 }
 
+fn want_of_room(run: Run, trip: Trip) -> F64 {
+  var total = 0.0
+  for index, obstacle in trip.obstacles {
+    wanted = if obstacle.is_guide { guide_room } else { trip.margin_in_millimeters() + 100 }
+    total += shortfall(run.gaps[index], wanted)
+  }
+
+  total
+}
+
 fn crowding(gaps_by_obstacle: [List<Gap>], wanted: Int) -> F64 {
-  gaps_by_obstacle.sum(gaps => gaps.sum(gap => max(1.0 - F64(gap) / F64(wanted), 0.0).powi(2)))
+  gaps_by_obstacle.sum(gaps => shortfall(gaps, wanted))
+}
+
+fn shortfall(gaps: [Gap], wanted: Int) -> F64 {
+  gaps.sum(gap => max(1.0 - F64(gap) / F64(wanted), 0.0).powi(2))
 }
 
 fn strain(run: Run, joint: Joint) -> F64 {

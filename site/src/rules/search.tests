@@ -1,8 +1,10 @@
 import ./check { Check }
 import ./examples { booth, curb, empty_site }
 import ./fleet
-import ./helpers { lane, lane_curbs }
+import ./helpers { lane, lane_curbs, route_through, weighbridge }
+import ./obstacle { Obstacle }
 import ./outcome { Outcome }
+import ./plan { Plan }
 
 fn searched(trip: Trip) -> Route? {
   var search = Search(trip)
@@ -57,9 +59,44 @@ test "a route that stops short is turned away from what it would hit, where it c
   expect Check(trip).outcome is :stops_short(_, true) and outcome_after_search(trip) == :passed
 }
 
+fn guide_gap(trip: Trip) -> Gap { Report(trip).nearest_guide()?.gap else 5000 }
+
+// The curbs leave no way round the rails.
+fn fenced(plan: Plan) -> Trip {
+  Trip { ..plan.trip(0), obstacles: plan.obstacles + lane_curbs(8.0) }
+}
+
+test "a search gives up room at a guide to gain it at the kiosk" {
+  set_time_limit(120s)
+  trip = fenced(weighbridge(south: 2.52))
+  found = Trip { ..trip, route: searched(trip) else panic("no route was found") }
+  expect Check(trip).outcome == :tight and Check(found).outcome == :passed
+  expect 50 <= guide_gap(found) < 200
+}
+
+test "a search leaves alone a route that's only near to guides" {
+  expect searched(weighbridge(south: 3.0).trip(0)) is none
+}
+
+test "a search moves a route away from a guide that's under 5 cm off, or that it hits" {
+  set_time_limit(120s)
+  var trip = fenced(weighbridge(north_rail: -1.28))
+  expect Check(trip).outcome == :tight and outcome_after_search(trip) == :passed
+  trip = fenced(weighbridge(north_rail: -1.2))
+  expect Check(trip).outcome == :failed and outcome_after_search(trip) is :tight | :passed
+}
+
+test "more room at the kiosk isn't better if it comes under 5 cm from a guide" {
+  trip = weighbridge(south: 2.3).trip(0)
+  (north, is_preferred) = each((0.15, true), (0.16, false))
+  moved = Trip { ..trip, route: route_through([(0.0, -north), (50.0, -north)]) }
+  expect is_better(Summary(Check(moved)), Summary(Check(trip))) == is_preferred
+}
+
 type Fifths = Int where 0 <= it <= 5
 
-// A short lane with a kiosk that's on or near the route, and maybe a booth past the route's end.
+// A short lane with a kiosk that's on or near the route, and maybe a booth past the route's end,
+// or a guide across from the kiosk.
 data LaneDraw {
   width: Fifths?,
   kiosk_east: Fifths,
@@ -68,6 +105,7 @@ data LaneDraw {
   margin: Fifths,
   has_headings: (Bool, Bool),
   has_trailer: Bool,
+  rail_room: Fifths?,
 }
 
 fn LaneDraw.trip(self) -> Trip {
@@ -80,6 +118,11 @@ fn LaneDraw.trip(self) -> Trip {
   (east, south) = (10.0 + 3.0 * F64(@kiosk_east), 2.4 - 0.1 * F64(@kiosk_south))
   obstacles.push(booth("Kiosk", east, south, 4.0, 2.0))
   if @booth_south is some(it) { obstacles.push(booth("Booth", 32.0, F64(it), 2.0, 2.0)) }
+  if @rail_room is some(room) {
+    north = -1.25 - 0.04 * F64(room)
+    obstacles.push(Obstacle { ..curb("Rail", [(6.0, north), (14.0, north)]), is_guide: true })
+  }
+
   vehicle = if @has_trailer { fleet.twenty_foot } else { fleet.rigid_truck }
   Trip { route, vehicles: [vehicle], obstacles, margin: 0.2 * F64(@margin) }
 }
@@ -105,7 +148,9 @@ test "what's offered passes, has the same ends, and has a better verdict or else
   trip = drawn.trip()
   route = searched(trip) else return
   expect Report(Trip { ..trip, route }).passes()
-  expect merit_of(Trip { ..trip, route }) > merit_of(trip)
+  (now, was) = (merit_of(Trip { ..trip, route }), merit_of(trip))
+  expect now > was
+  expect now.0 > was.0 or guide_gap(Trip { ..trip, route }) >= min(guide_gap(trip), 50)
   expect route.waypoints.first() == trip.route.waypoints.first()
   expect route.waypoints.last() == trip.route.waypoints.last()
 }

@@ -24,10 +24,15 @@ pub fn Summary.new(check: Check) -> Summary {
 
 // It leaves out guides. There's none without a vehicle.
 pub fn Summary.tightest(self) -> Gap? {
-  if @trip.vehicles.is_empty() { return none }
+  if @trip.vehicles.is_empty() { none } else { @least_gap(to_guides: false) }
+}
+
+pub fn Summary.least_gap(self, to_guides: Bool = false) -> Gap {
   var least: Gap = wide_gap
   for index, obstacle in @trip.obstacles {
-    if not obstacle.is_guide and @least_gaps[index] is some(gap) { least = min(least, gap) }
+    if obstacle.is_guide == to_guides and @least_gaps[index] is some(gap) {
+      least = min(least, gap)
+    }
   }
 
   least

@@ -1,10 +1,11 @@
 import test_tabs { BrowserTab, css, open_tab }
 import ../rules/examples { booth }
-import ../rules/helpers { weighbridge }
+import ../rules/helpers { lane_curbs, weighbridge }
 import ../rules/older { older_weighbridge }
 import ../rules/plan { Plan }
 import ./steps {
-  choose_file, drag, enter, gaps_of, gate_of, open_plan, points_of, saved_plan, select_entry,
+  choose_file, drag, enter, gaps_of, gate_of, open_plan, points_of, saved_plan, search,
+  select_entry,
 }
 
 with test_tabs
@@ -185,4 +186,13 @@ test "a guide that's ahead makes the route stop short" {
     "Route passes, but it stops short",
     "{apart} Driving straight on, 40 ft container would hit Post, 9.6 m past the end.",
   ]
+}
+
+test "Find more room turns the weighbridge green, with its rails as close as they are" {
+  set_time_limit(120s)
+  var plan = weighbridge(south: 2.52)
+  plan.obstacles.append(lane_curbs(8.0))
+  tab = open_plan(plan)
+  search(tab, "Find more room")
+  expect verdict_of(tab) == ["Route passes", closest("0.30", "Kiosk")]
 }
