@@ -54,6 +54,7 @@ view Shape(obstacle: Obstacle, outline: Outline, is_selected: Bool, is_hit: Bool
   live path = paths.line(outline.points)
 
   <g class="obstacle" class.selected={is_selected} class.hit={is_hit}>
+    if obstacle.is_guide { <path class="guide-marks" d={@path}/> }
     if obstacle.shape is :booth(_) {
       <path class="booth" d={@path}/>
     } else {

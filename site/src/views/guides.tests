@@ -1,5 +1,6 @@
 import test_tabs { BrowserTab, css, open_tab }
 import ../rules/examples { booth }
+import ../rules/geometry { point }
 import ../rules/helpers { lane_curbs, weighbridge }
 import ../rules/older { older_weighbridge }
 import ../rules/plan { Plan }
@@ -195,4 +196,30 @@ test "Find more room turns the weighbridge green, with its rails as close as the
   tab = open_plan(plan)
   search(tab, "Find more room")
   expect verdict_of(tab) == ["Route passes", closest("0.30", "Kiosk")]
+}
+
+test "a guide is marked as one on the map and in the list, whatever its shape" {
+  tab = open_plan(weighbridge(are_guides: false))
+  expect tab.count(css(".guide-marks")) == 0
+  toggle_guide(tab, "North rail")
+  expect points_of(tab, ".guide-marks") == [point(20.0, -1.45), point(38.0, -1.45)]
+  toggle_guide(tab, "Kiosk")
+  expect tab.count(css(".guide-marks")) == 2
+  expect tab.texts(css(".name")) == ["North rail (guide)", "South rail", "Kiosk (guide)"]
+  expect tab.texts(css("#obstacles .entry"))
+    == ["North rail Guide Curb, 2 points", "South rail Curb, 2 points", "Kiosk Guide 4 × 2 m"]
+}
+
+test "the printout names the guides and marks them on each map, for one route or two" {
+  (tab, routes) = (open_plan(weighbridge()), each(1, 2))
+  if routes == 2 {
+    for control in ["Routes", "Copy reversed"] { tab.click(control) }
+  }
+
+  tab.set_printing(true)
+  expect tab.texts(css(".printout p"))
+    == ["Wanted clearance: 0.3 m", "Guides, left out of the clearance: North rail, South rail"]
+  expect tab.texts(css(".name", showing: "(guide)")).size == 2 * routes
+  expect tab.texts(css(".gap-tag, .comparison td:nth-child(2)"))
+    == List.filled(2 * routes, "0.35 m")
 }

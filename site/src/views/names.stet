@@ -43,7 +43,8 @@ view Name(label: Label, pixel: F64) {
 pub fn readable_labels(check: Check, frame: Frame) -> List<Label> {
   var labels = List<Label>()
   for index, obstacle in check.trip.obstacles {
-    choices = labels_for(obstacle.name, check.report.outlines[index], check.report, frame)
+    text = if obstacle.is_guide { "{obstacle.name} (guide)" } else { obstacle.name }
+    choices = labels_for(text, check.report.outlines[index], check.report, frame)
     label = choices.first_where(it => not labels.any(other => other.box.overlaps(it.box)))
     labels.push(label else continue)
   }

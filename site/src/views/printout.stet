@@ -4,9 +4,12 @@ import ../state/work
 import ./words
 
 pub view Printout() {
+  guides = work.plan.obstacles.filter(it => it.is_guide).map(it => it.name)
+
   <section class="printout">
     <h3>"Checked with"</h3>
     <p>"Wanted clearance: {work.plan.margin} m"</p>
+    if not guides.is_empty() { <p>"Guides, left out of the clearance: {guides.join(", ")}"</p> }
     for index, vehicle in work.plan.ticked_vehicles() key index { <Dimensions vehicle={vehicle}/> }
   </section>
 }

@@ -41,7 +41,11 @@ view Obstacles() {
         aria-pressed={editor.selected_obstacle == index}
         on.click={editor.select(:obstacle(index, none))}
       >
-        <div>{obstacle.name}</div><div class="muted">{describe(obstacle.shape)}</div>
+        <div>
+          {obstacle.name}
+          if obstacle.is_guide { " " <span class="badge">"Guide"</span> }
+        </div>
+        <div class="muted">{describe(obstacle.shape)}</div>
       </button>
     }
     <div class="row additions">
