@@ -49,9 +49,9 @@ The rest are these.
 
 - **Guides are left out of the clearance.** The wanted clearance applies only to the other obstacles. The chart, the Clearance reading and the tightest clearance, wherever it's given, go by those too, even if a guide is hit. A selected guide still shows each route's least gap to it.
 - **If nothing else comes within 5 m,** a passing verdict and Tightest clearance say "Apart from guides, nothing comes within 5 m." The other figures read "5 m or more".
-- **A search** looks for room from the other obstacles, and only tries to keep over 5 cm from a guide. It never offers more room, with the same verdict, by going further into those 5 cm.
+- **A search** looks for room from the other obstacles, and only tries to keep over 5 cm from a guide. It never offers more room, with the same verdict, by going further into those 5 cm. It doesn't know that a lane has to run between two guides, so where no curb stops it, it may go round them.
 - **A guide has cross marks** along its outline, and "(guide)" after its name on the map. The Site tab's list says "Guide", and the printout names the plan's guides, if it has any.
-- **The tick belongs to the obstacle,** so it's the same for every route, and stays when that's moved, reshaped or renamed. It's one step for Undo, and is saved and downloaded with the plan. A new obstacle isn't a guide, and nor is any in the examples or in an older plan.
+- **The tick belongs to the obstacle,** so it's the same for every route, and stays when that's moved, reshaped or renamed. It's one step for Undo, and is saved and downloaded with the plan. A new obstacle isn't a guide, and nor is any in the examples or in an older plan. A copy of the page from before there were guides drops the ticks.
 
 *A question for the owner: should a pass with under 5 cm from a guide be green?* The ticket says that the verdict goes by the other obstacles. But it doesn't mention the first settled question below, and a corner can clip a guide between two checked steps as it can anything else. So that rule is kept, and such a pass is tight.
 
@@ -64,7 +64,7 @@ The brief leaves these open, and the owner has settled them.
 - *Should a trailer that touches its own cab fail?* Only if it's past its hitch limit. That limit is all that keeps a trailer off its cab.
 - *May an overhang swing over a low curb?* No. Any touch of any obstacle is a collision.
 - *Does a route pass if it clears everything but exceeds a limit?* No. Nor does one with no vehicle selected.
-- *Is a near miss a failure?* No. Under the wanted clearance, which starts at 0.3 m, or under 5 cm whatever is wanted, it passes and is called tight. Under half a millimeter, it counts as a touch.
+- *Is a near miss a failure?* No. Under the wanted clearance, which starts at 0.3 m and doesn't apply to guides, or under 5 cm whatever is wanted, it passes and is called tight. Under half a millimeter, it counts as a touch.
 - *Is an island solid where it overlaps itself?* Yes, just as the map fills it.
 - *What's travel order across vehicles?* How far the front axle has gone at the first contact. Ties go by the order of the vehicles, and then of the obstacles.
 - *What's the cut-in measured to?* The last one and a half vehicle lengths of the front axle's line.
@@ -75,7 +75,7 @@ The brief leaves these open, and the owner has settled them.
 These are proved in site/src/rules, with rounding taken into account, for every call that returns.
 
 - **A route passes just when** at least one vehicle is selected, and at each checked step, every selected vehicle's truck and trailer have a gap to every obstacle and are within their limits (report.stet). Measuring the hitch's angle is only tested.
-- **A pass is tight just when** a gap at a checked step is under the wanted clearance or under 5 cm, measured to the millimeter. So it's never green with less (outcome.stet). Turning the wanted clearance into millimeters is only tested.
+- **A pass is tight just when** a gap at a checked step is under 5 cm, or is under the wanted clearance and isn't to a guide, measured to the millimeter. So it's never green with less, and without guides, every obstacle counts for both (outcome.stet). Turning the wanted clearance into millimeters is only tested.
 - **A pass stops short just when** a selected vehicle would touch an obstacle at a step of driving straight on, so it's never green then (outcome.stet). The touch that's given is the first, and ties go by vehicle and then by obstacle (ahead.stet). The steps are 10 cm long, apart from the last, which ends at the vehicle's length (drive.stet). That length, and that the steps lie along the curve's last heading, are only tested.
 - **The checked steps are at most 10 cm apart,** give or take 0.1 mm, from the route's first point to its last (curve.stet). The curve's shape in between is only tested.
 - **A gap is the true distance, to within a millimeter,** from any part of a body, overhangs included, to any part of an obstacle's outline, up to 5 m. So any touch is a collision, and so is a body whose middle is inside a booth or an island. Nothing else is, unless it's under a millimeter away (clearance.stet). Three things are only tested: the outline that's made from a booth or a curb, that it stays near the site, as the proof needs, and what counts as inside it.
@@ -83,7 +83,8 @@ These are proved in site/src/rules, with rounding taken into account, for every 
 - **The trailer never stretches or slips sideways,** and nor does the truck, for any vehicle and route that the page accepts. The trailer stays on its hitch, with its own dimensions. Its axle is within a thousandth of a millimeter of its distance from the hitch, and in a step moves no more than that across its mean heading (report.stet, drive.stet). That alone would let it flip end for end. That it never jumps further than its hitch moves is only tested.
 - **A vehicle starts out straight,** on the heading of the route's first point. That the curve sets off that way too is only tested.
 - **The steering angle** is the turn from the truck's heading to the way that its front axle goes, over a step or at its end, whichever is sharper (drive.stet). The curve's direction there is only tested, as is that this finds the most that a truck needs, to 0.2°.
-- **The tightest clearance** is one that occurs, and no checked step has a smaller one (report.stet).
+- **The tightest clearance** is one that occurs, to an obstacle that isn't a guide, and no checked step has a smaller one to any such obstacle (report.stet). That the chart, the Clearance reading and By vehicle leave out just the guides is only tested.
+- **Which obstacles are guides makes no difference** to where the vehicles go, to any obstacle's gaps, to the collisions or to whether the route passes (report.stet). That the tick changes nothing else in the plan is only tested.
 - **Every step that's past a steering or hitch limit is listed, once, and no other.** Each line is a whole stretch, with that vehicle's limit and the worst angle in the stretch, and they're in the order in which they begin (limits.stet). That a line has the right joint's name is only tested.
 
 These are proved of a plan's routes together.
@@ -94,11 +95,11 @@ These are proved of a plan's routes together.
 - **Changing one route leaves the others as they were,** if it's by adding, renaming or removing it (routes.stet), or by dragging, nudging or removing a point (editing.stet). For a tick, a point's fields, a drawn route and a search, that's only tested, as is that the page changes the route that's open.
 - **A new route goes last, with the ticks of the one that it starts from.** Adding is refused just when there are eight, and removing just when there's one. A refusal, or one of a name, changes nothing (routes.stet). Which names are refused, a new route's name and a reversed copy's points are only tested.
 - **A new vehicle is ticked for one route alone,** and removing a vehicle leaves every other tick with its own (plan.stet).
-- **A route's least gap to an obstacle** is one that occurs, and no checked step has a smaller one (report.stet, summary.stet). That the list's tightest clearance is the least of those is only tested.
+- **A route's least gap to an obstacle** is one that occurs, and no checked step has a smaller one (report.stet, summary.stet). That the list's tightest clearance is the least of those, apart from guides', is only tested.
 
 **A plan has one to eight routes, whose names differ and aren't blank.** That's checked on every change, and whenever a plan is read (plan.stet).
 
-**A search only offers a route that passes, and never one with a worse verdict,** in the gate's order. That holds because what it finds is checked on every call (search.stet). It's proved to leave the first and last points as they are, with their headings, and that the gate gets no worse if none of its routes does (gate.stet). That it finds a route, which of several it prefers, and that it offers none that's merely as good are only tested.
+**A search only offers a route that passes, and never one with a worse verdict,** in the gate's order. That holds because what it finds is checked on every call (search.stet). It's proved to leave the first and last points as they are, with their headings, and that the gate gets no worse if none of its routes does (gate.stet). That it finds a route, which of several it prefers, how near to a guide it goes, and that it offers none that's merely as good are only tested.
 
 These are only tested. The first five use generated sites or routes as well as worked examples, and the generated vehicles reach the ends of every range in the form.
 

@@ -3,7 +3,7 @@ import ./ahead { Touch, first_touch_ahead, happens, is_clear_ahead, poses_ahead 
 import ./curve { Curve }
 import ./drive { drive, drive_on }
 import ./report { Report }
-import ./run { Encounter, gap_at }
+import ./run { Encounter, gap_at, is_real }
 import ./trip { Trip }
 
 // A corner can swing almost this many millimeters further between two checked steps.
@@ -18,7 +18,8 @@ pub fn outcome_of(trip: Trip, report: Report) -> Outcome {
   // clearance is wanted.
   claim if result is :passed { keeps_clear_by(report, 50) }
 
-  // A pass is tight just when it has less than that, or less than is wanted from what isn't a guide.
+  // A pass is tight just when it has less than that, or less than is wanted from what isn't a
+  // guide.
   claim if report.passes() {
     (result is :tight | :stops_short(_, true))
       == not (keeps_clear_by(report, 50) and has_clearance(report, trip.margin_in_millimeters()))
@@ -47,8 +48,24 @@ pub fn outcome_of(trip: Trip, report: Report) -> Outcome {
 
 // The nearest guide, if it's so close that a corner could clip it between two checked steps.
 pub fn close_guide(report: Report) -> Encounter? {
+  claim if result is some(found) {
+    is_real(found, report.runs) and report.guides[found.obstacle] and found.gap < 50
+  }
+
+  claim if result is none { guides_are_clear_by(report, 50) }
+
   nearest = try report.nearest_guide()
   if nearest.gap < least_room { nearest } else { none }
+}
+
+spec fn guides_are_clear_by(report: Report, millimeters: Int) -> Bool {
+  every run in report.runs {
+    every obstacle, gaps in run.gaps {
+      if report.guides[obstacle] {
+        every gap in gaps { gap >= millimeters }
+      }
+    }
+  }
 }
 
 spec fn has_clearance(report: Report, millimeters: Int) -> Bool {

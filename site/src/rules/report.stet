@@ -18,6 +18,7 @@ pub type Report {
   pub readonly collisions: List<Encounter>,
   pub readonly excesses: List<Excess>,
 }
+  claim every run in @runs { run.gaps.size == @guides.size }
 
 pub fn Report.new(trip: Trip) -> Report {
   claim identical(result.curve, Curve(trip.route))
@@ -57,7 +58,14 @@ pub fn Report.new(trip: Trip) -> Report {
       == can_follow(trip.vehicles[i], curve)
   }
 
-  Report { collisions: collisions_in(runs), excesses: excesses_in(runs), curve, outlines, guides, runs }
+  Report {
+    collisions: collisions_in(runs),
+    excesses: excesses_in(runs),
+    curve,
+    outlines,
+    guides,
+    runs,
+  }
 }
 
 // With no vehicle selected, nothing has been checked, so that isn't a pass.
@@ -101,7 +109,8 @@ spec fn can_follow(vehicle: Vehicle, curve: Curve) -> Bool {
 
 pub fn Report.has_guides(self) -> Bool { @guides.has(true) }
 
-// The smallest gap of any vehicle to an obstacle that isn't a guide, or the first collision with one.
+// The smallest gap of any vehicle to an obstacle that isn't a guide, or the first collision with
+// one.
 pub fn Report.tightest(self) -> Encounter? {
   claim if result is some(found) { is_real(found, @runs) and not @guides[found.obstacle] }
   claim every run in @runs { run.has_no_gap_under(result, @guides) }
@@ -114,6 +123,7 @@ pub fn Report.nearest_guide(self) -> Encounter? {
 }
 
 fn Report.tightest_without(self, left_out: [Bool]) -> Encounter? {
+  proved require left_out.size == @guides.size
   claim if result is some(found) { is_real(found, @runs) and not left_out[found.obstacle] }
   claim every run in @runs { run.has_no_gap_under(result, left_out) }
 
@@ -138,4 +148,38 @@ pub fn Report.least_gap_to(self, obstacle: Size) -> Gap? {
   }
 
   @runs.filter_map(run => run.gaps[obstacle].min()).min()
+}
+
+// Whichever obstacles are guides, the vehicles go the same way, with the same gaps and collisions.
+pub proof fn guides_move_nothing(before: Trip, after: Trip, was: Report, now: Report) {
+  require identical(after, Trip { ..before, obstacles: after.obstacles })
+  require after.obstacles.size == before.obstacles.size
+  require every i, obstacle in before.obstacles {
+    identical(after.obstacles[i].shape, obstacle.shape)
+  }
+
+  require identical(was, Report(before)), identical(now, Report(after))
+
+  claim identical(now.runs, was.runs)
+  claim identical(now.collisions, was.collisions) and now.passes() == was.passes()
+  claim every obstacle in 0..before.obstacles.size {
+    now.least_gap_to(obstacle) == was.least_gap_to(obstacle)
+  }
+
+  prove identical(now.curve, was.curve)
+  prove every i, obstacle in before.obstacles {
+    identical(after.obstacles[i].outline(), obstacle.outline())
+  }
+
+  prove identical(now.outlines, was.outlines)
+  prove now.runs.size == was.runs.size
+  prove every i, run in was.runs {
+    identical(now.runs[i].vehicle, run.vehicle) and identical(now.runs[i].poses, run.poses)
+  }
+
+  prove every i, run in was.runs {
+    every j, gaps in run.gaps { identical(now.runs[i].gaps[j], gaps) }
+  }
+
+  prove every i, run in was.runs { identical(now.runs[i], run) }
 }

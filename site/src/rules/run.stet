@@ -50,12 +50,16 @@ pub spec fn Run.touches_nothing(self) -> Bool {
 
 // `left_out` says, for each obstacle, whether to pass over it.
 pub fn Run.least_gap_at(self, step: Size, left_out: [Bool]) -> Gap {
+  require left_out.size == @gaps.size, every gaps in @gaps { step < gaps.size }
   claim every obstacle, gaps in @gaps { left_out[obstacle] or result <= gaps[step] }
   claim result == wide_gap
     or any obstacle, gaps in @gaps { not left_out[obstacle] and result == gaps[step] }
 
   var least: Gap = wide_gap
   for obstacle, gaps in @gaps {
+    invariant least == wide_gap
+      or any done in 0..obstacle { not left_out[done] and least == @gaps[done][step] }
+
     if not left_out[obstacle] { least = min(least, gaps[step]) }
   }
 
@@ -141,7 +145,7 @@ spec fn lists_all(hits: [Encounter], run: Size, gaps_by_obstacle: [List<Gap>]) -
 // Where one of the runs is nearest to an obstacle that isn't left out. Of equal gaps, it's the
 // earliest.
 pub fn tightest_in(runs: [Run], run: Size, left_out: [Bool]) -> Encounter? {
-  require run < runs.size
+  require run < runs.size, left_out.size == runs[run].gaps.size
   claim if result is some(found) {
     found.run == run and is_real(found, runs) and not left_out[found.obstacle]
   }

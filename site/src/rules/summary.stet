@@ -28,6 +28,14 @@ pub fn Summary.tightest(self) -> Gap? {
 }
 
 pub fn Summary.least_gap(self, to_guides: Bool = false) -> Gap {
+  claim every index, obstacle in @trip.obstacles {
+    if obstacle.is_guide == to_guides and @least_gaps[index] is some(gap) { result <= gap }
+  }
+
+  claim result == wide_gap or any index, obstacle in @trip.obstacles {
+    obstacle.is_guide == to_guides and @least_gaps[index] == result
+  }
+
   var least: Gap = wide_gap
   for index, obstacle in @trip.obstacles {
     if obstacle.is_guide == to_guides and @least_gaps[index] is some(gap) {

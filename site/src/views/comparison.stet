@@ -25,7 +25,8 @@ fn figures_of(report: Report, index: Size, swept: [List<Point>]) -> Figures {
 }
 
 pub view Comparison(report: Report, swept_ground: [List<List<Point>>]) {
-  live rows = List.filled_by(report.runs.size, index => figures_of(report, index, swept_ground[index]))
+  live rows =
+    List.filled_by(report.runs.size, index => figures_of(report, index, swept_ground[index]))
   live columns = [
     column("name", "Vehicle", width: 122, cell_class: "wrap"),
     column("gap", "Tightest", width: 90),

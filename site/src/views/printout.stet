@@ -9,7 +9,9 @@ pub view Printout() {
   <section class="printout">
     <h3>"Checked with"</h3>
     <p>"Wanted clearance: {work.plan.margin} m"</p>
-    if not guides.is_empty() { <p>"Guides, left out of the clearance: {guides.join(", ")}"</p> }
+    if not guides.is_empty() {
+      <p>"Guides, left out of the clearance: {guides.join(", ")}"</p>
+    }
     for index, vehicle in work.plan.ticked_vehicles() key index { <Dimensions vehicle={vehicle}/> }
   </section>
 }
