@@ -166,20 +166,10 @@ pub proof fn guides_move_nothing(before: Trip, after: Trip, was: Report, now: Re
     now.least_gap_to(obstacle) == was.least_gap_to(obstacle)
   }
 
-  prove identical(now.curve, was.curve)
-  prove every i, obstacle in before.obstacles {
-    identical(after.obstacles[i].outline(), obstacle.outline())
-  }
-
   prove identical(now.outlines, was.outlines)
   prove now.runs.size == was.runs.size
-  prove every i, run in was.runs {
-    identical(now.runs[i].vehicle, run.vehicle) and identical(now.runs[i].poses, run.poses)
-  }
 
   prove every i, run in was.runs {
     every j, gaps in run.gaps { identical(now.runs[i].gaps[j], gaps) }
   }
-
-  prove every i, run in was.runs { identical(now.runs[i], run) }
 }

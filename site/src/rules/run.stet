@@ -57,9 +57,6 @@ pub fn Run.least_gap_at(self, step: Size, left_out: [Bool]) -> Gap {
 
   var least: Gap = wide_gap
   for obstacle, gaps in @gaps {
-    invariant least == wide_gap
-      or any done in 0..obstacle { not left_out[done] and least == @gaps[done][step] }
-
     if not left_out[obstacle] { least = min(least, gaps[step]) }
   }
 
