@@ -72,16 +72,16 @@ The brief leaves these open, and the owner has settled them.
 
 ## The rules, and what's proved
 
-These are proved in site/src/rules, with rounding taken into account, for every call that returns.
+These are proved in site/src/rules, with rounding taken into account, for every call that returns. They cover only the checked steps, so a corner can still clip something between two of them. That the page shows these results correctly is only tested.
 
 - **A route passes just when** at least one vehicle is selected, and at each checked step, every selected vehicle's truck and trailer have a gap to every obstacle and are within their limits (report.stet). Measuring the hitch's angle is only tested.
-- **A pass is tight just when** a gap at a checked step is under 5 cm, or is under the wanted clearance and isn't to a guide, measured to the millimeter. So it's never green with less, and without guides, every obstacle counts for both (outcome.stet). Turning the wanted clearance into millimeters is only tested.
-- **A pass stops short just when** a selected vehicle would touch an obstacle at a step of driving straight on, so it's never green then (outcome.stet). The touch that's given is the first, and ties go by vehicle and then by obstacle (ahead.stet). The steps are 10 cm long, apart from the last, which ends at the vehicle's length (drive.stet). That length, and that the steps lie along the curve's last heading, are only tested.
+- **A pass is tight just when** a vehicle comes under 5 cm from any obstacle, or under the wanted clearance from one that isn't a guide. Such a route is never green (outcome.stet). Turning the wanted clearance into millimeters is only tested.
+- **A pass stops short just when** a selected vehicle would touch an obstacle at a step of driving straight on, so it's never green then (outcome.stet). The touch that's given is the first, and ties go by vehicle and then by obstacle (ahead.stet). Where those steps lie is only tested: 10 cm apart, along the curve's last heading, for the vehicle's own length.
 - **The checked steps are at most 10 cm apart,** give or take 0.1 mm, from the route's first point to its last (curve.stet). The curve's shape in between is only tested.
 - **A gap is the true distance, to within a millimeter,** from any part of a body, overhangs included, to any part of an obstacle's outline, up to 5 m. So any touch is a collision, and so is a body whose middle is inside a booth or an island. Nothing else is, unless it's under a millimeter away (clearance.stet). Three things are only tested: the outline that's made from a booth or a curb, that it stays near the site, as the proof needs, and what counts as inside it.
 - **Collisions are listed in travel order, once for each vehicle and obstacle,** at the first contact. Ties go by vehicle and then by obstacle. None is left out or made up (run.stet). The distance along the route that's given for each is only tested.
-- **The trailer never stretches or slips sideways,** and nor does the truck, for any vehicle and route that the page accepts. The trailer stays on its hitch, with its own dimensions. Its axle is within a thousandth of a millimeter of its distance from the hitch, and in a step moves no more than that across its mean heading (report.stet, drive.stet). That alone would let it flip end for end. That it never jumps further than its hitch moves is only tested.
-- **A vehicle starts out straight,** on the heading of the route's first point. That the curve sets off that way too is only tested.
+- **The trailer never stretches or slips sideways,** and nor does the truck, for any vehicle and route that the page accepts. The trailer stays on its hitch, with its own dimensions. Its axle is within a thousandth of a millimeter of its distance from the hitch, and in a step moves no more than that across its mean heading (report.stet, drive.stet). That it never flips end for end, or jumps further than its hitch moves, is only tested.
+- **A vehicle starts out straight,** on the heading of the route's first point. That this is the compass bearing that was typed, and that the curve sets off that way too, are only tested.
 - **The steering angle** is the turn from the truck's heading to the way that its front axle goes, over a step or at its end, whichever is sharper (drive.stet). The curve's direction there is only tested, as is that this finds the most that a truck needs, to 0.2°.
 - **The tightest clearance** is one that occurs, to an obstacle that isn't a guide, and no checked step has a smaller one to any such obstacle (report.stet). That the chart, the Clearance reading and By vehicle leave out just the guides is only tested.
 - **Which obstacles are guides makes no difference** to where the vehicles go, to any obstacle's gaps, to the collisions or to whether the route passes (report.stet). That the tick changes nothing else in the plan is only tested.
@@ -89,17 +89,17 @@ These are proved in site/src/rules, with rounding taken into account, for every 
 
 These are proved of a plan's routes together.
 
-- **The gate is green only if every route is,** when it's checked alone on the site as it now stands (gate.stet). A result that has been kept counts only if the route's points, its ticked vehicles, the obstacles and the wanted clearance are all equal to what they were (summary.stet). There's a verdict just when every route has such a result.
+- **The gate is green only if every route is,** when it's checked alone on the site as it now stands (gate.stet). An earlier result is reused only if the route's points, its ticked vehicles, the obstacles and the wanted clearance haven't changed (summary.stet). The gate has a verdict just when every route's result is up to date.
 - **The gate's verdict is the worst result, with the number of routes that have it** (gate.stet). Which result is worse than which is only tested.
 - **A route is checked on the whole site, with just the vehicles that are ticked for it** (plan.stet), and the other routes make no difference (routes.stet).
 - **Changing one route leaves the others as they were,** if it's by adding, renaming or removing it (routes.stet), or by dragging, nudging or removing a point (editing.stet). For a tick, a point's fields, a drawn route and a search, that's only tested, as is that the page changes the route that's open.
-- **A new route goes last, with the ticks of the one that it starts from.** Adding is refused just when there are eight, and removing just when there's one. A refusal, or one of a name, changes nothing (routes.stet). Which names are refused, a new route's name and a reversed copy's points are only tested.
-- **A new vehicle is ticked for one route alone,** and removing a vehicle leaves every other tick with its own (plan.stet).
+- **A new route goes last, with the ticks of the one that it starts from.** A ninth route is refused, and so is removing the only one. If adding, renaming or removing a route is refused, the plan stays as it was (routes.stet). Which names are refused, a new route's name and a reversed copy's points are only tested.
+- **A new vehicle is ticked for one route alone,** and removing a vehicle changes no other vehicle's ticks (plan.stet).
 - **A route's least gap to an obstacle** is one that occurs, and no checked step has a smaller one (report.stet, summary.stet). That the list's tightest clearance is the least of those, apart from guides', is only tested.
 
 **A plan has one to eight routes, whose names differ and aren't blank.** That's checked on every change, and whenever a plan is read (plan.stet).
 
-**A search only offers a route that passes, and never one with a worse verdict,** in the gate's order. That holds because what it finds is checked on every call (search.stet). It's proved to leave the first and last points as they are, with their headings, and that the gate gets no worse if none of its routes does (gate.stet). That it finds a route, which of several it prefers, how near to a guide it goes, and that it offers none that's merely as good are only tested.
+**A search only offers a route that passes, and never one with a worse verdict,** in the gate's order. That holds because what it finds is checked on every call (search.stet). It's proved that the first and last points stay put, and keep any heading that you've set. A heading that's left on Auto can turn, so the truck may start or end facing another way. It's also proved that the gate's verdict gets no worse if no route's does (gate.stet). The rest is only tested: that it finds a route, which of several it prefers, how near to a guide it goes, and that it offers none that's merely as good.
 
 These are only tested. The first five use generated sites or routes as well as worked examples, and the generated vehicles reach the ends of every range in the form.
 
