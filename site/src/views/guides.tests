@@ -198,6 +198,28 @@ test "Find more room turns the weighbridge green, with its rails as close as the
   expect verdict_of(tab) == ["Route passes", closest("0.30", "Kiosk")]
 }
 
+test "Find more room keeps the line between the rails, though nothing else hems it in" {
+  set_time_limit(120s)
+  tab = open_plan(weighbridge(south: 2.52))
+  expect verdict_of(tab) == [tight, closest("0.27", "Kiosk")]
+  search(tab, "Find more room")
+  expect tab.is_visible(css(".verdict.good"))
+  weighed = points_of(tab, ".route").filter(it => 20.0 <= it.x <= 38.0)
+  expect weighed.size >= 180 and weighed.all(it => -1.45 < it.y < 1.5)
+}
+
+test "Find a way through doesn't go round a weighbridge that's barred" {
+  set_time_limit(120s)
+  var plan = weighbridge()
+  plan.obstacles.push(booth("Barrier", 30.0, 0.0, 1.0, 2.0))
+  tab = open_plan(plan)
+  expect verdict_of(tab)
+    == ["Route fails", "First collision: 40 ft container hits Barrier, 28.1 m along."]
+  search(tab, "Find a way through")
+  expect saved_plan(tab) == plan
+  expect tab.count(css(".toast", showing: "No better route was found")) == 1
+}
+
 test "a guide is marked as one on the map and in the list, whatever its shape" {
   tab = open_plan(weighbridge(are_guides: false))
   expect tab.count(css(".guide-marks")) == 0
