@@ -12,6 +12,7 @@ import ./outcome { least_room }
 import ./report { Report }
 import ./route { Route, Waypoint }
 import ./run { Run, gap_at }
+import ./sides { keeps_sides }
 import ./summary { Summary }
 import ./swept { thinned }
 import ./trip { Trip }
@@ -238,6 +239,7 @@ pub fn Search.proposal(self) -> Route? {
   claim if result is some(route) { Report(Trip { ..@original, route }).passes() }
   claim if result is some(route) { is_no_worse(Trip { ..@original, route }, @original) }
   claim if result is some(route) { has_same_ends(route, @original.route) }
+  claim if result is some(route) { keeps_sides(@original, route) }
 
   if @kept.trip.route != @original.route { @kept.trip.route } else { none }
 }

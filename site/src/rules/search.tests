@@ -1,6 +1,7 @@
 import ./check { Check }
 import ./examples { booth, curb, empty_site }
 import ./fleet
+import ./geometry { degrees_between }
 import ./helpers { lane, lane_curbs, route_through, weighbridge }
 import ./obstacle { Obstacle }
 import ./outcome { Outcome }
@@ -153,4 +154,48 @@ test "what's offered passes, has the same ends, and has a better verdict or else
   expect now.0 > was.0 or guide_gap(Trip { ..trip, route }) >= min(guide_gap(trip), 50)
   expect route.waypoints.first() == trip.route.waypoints.first()
   expect route.waypoints.last() == trip.route.waypoints.last()
+}
+
+// A rail or a small booth, on either side of a straight route, and near enough to be hit.
+data GuideDraw { east: Fifths, room: Fifths, is_north: Bool, is_rail: Bool }
+
+fn GuideDraw.guide(self) -> Obstacle {
+  east = 10.0 + F64(@east)
+  south = (0.9 + 0.2 * F64(@room)) * (if @is_north { -1.0 } else { 1.0 })
+  shape = if @is_rail {
+    curb("Rail", [(east, south), (east + 3.0, south)])
+  } else {
+    booth("Booth", east, south, 0.4, 0.4)
+  }
+
+  Obstacle { ..shape, is_guide: true }
+}
+
+// How far someone at `place` would turn to watch the front axle go by. Going by on the other side
+// changes that by a whole turn.
+fn degrees_watched(route: Route, place: Point) -> F64 {
+  sights = Curve(route).stations.map(it => it.place - place)
+  List.filled_by(sights.size - 1, i => degrees_between(sights[i], sights[i + 1])).sum()
+}
+
+test "what's offered goes by each guide on the side that the route did" (
+  first: GuideDraw,
+  second: GuideDraw?,
+  kiosk_south: Fifths,
+  margin: Fifths,
+) {
+  set_time_limit(120s)
+  var guides: List<Obstacle> = [first.guide()]
+  if second is some(it) { guides.push(it.guide()) }
+  trip = Trip {
+    route: route_through([(0.0, 0.0), (28.0, 0.0)]),
+    vehicles: [fleet.rigid_truck],
+    obstacles: guides + [booth("Kiosk", 15.0, 0.5 * F64(kiosk_south), 1.0, 1.0)],
+    margin: 0.2 * F64(margin),
+  }
+
+  route = searched(trip) else return
+  for place in guides.flat_map(it => it.outline().points) {
+    expect degrees_watched(route, place).is_near(degrees_watched(trip.route, place), 1.0)
+  }
 }
