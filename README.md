@@ -39,17 +39,19 @@ The rest are these.
 
 ## Guides
 
-A guide is a curb, an island or a booth that's built to be close, such as a weighbridge's rail. Select one, and tick Guide. Three rules always hold:
+A guide is a curb, an island or a booth that's built to be close, such as a weighbridge's rail. Select one, and tick Guide. Four rules always hold:
 
 - A guide is still an obstacle. Touching one fails the route, and one that's ahead makes it stop short. Passing under 5 cm from one is tight, and the verdict then names the guide, its gap and the place.
 - A plan with no guides has just the results that it had before there were any.
 - Ticking Guide moves nothing, and changes no obstacle's own least gap.
+- A search never takes a route to the other side of a guide that its line didn't cross.
 
 The rest are these.
 
 - **Guides are left out of the clearance.** The wanted clearance applies only to the other obstacles. The chart, the Clearance reading and the tightest clearance, wherever it's given, go by those too, even if a guide is hit. A selected guide still shows each route's least gap to it.
 - **If nothing else comes within 5 m,** a passing verdict and Tightest clearance say "Apart from guides, nothing comes within 5 m." The other figures read "5 m or more".
-- **A search** looks for room from the other obstacles, and only tries to keep over 5 cm from a guide. It never offers more room, with the same verdict, by going further into those 5 cm. It doesn't know that a lane has to run between two guides, so where no curb stops it, it may go round them.
+- **A search** looks for room from the other obstacles, and only tries to keep over 5 cm from a guide. It never offers more room, with the same verdict, by going further into those 5 cm. It offers a line only if no guide lies between that and the one that it started from.
+- **A guide that the starting line crosses has no side,** so a search may pass it on either, and could leave a weighbridge that way. Nor has a rail that lies right along the line. One that the line only touches, or that only the vehicle's body hits, does have a side.
 - **A guide has cross marks** along its outline, and "(guide)" after its name on the map. The Site tab's list says "Guide", and the printout names the plan's guides, if it has any.
 - **The tick belongs to the obstacle,** so it's the same for every route, and stays when that's moved, reshaped or renamed. It's one step for Undo, and is saved and downloaded with the plan. A new obstacle isn't a guide, and nor is any in the examples or in an older plan. A copy of the page from before there were guides drops the ticks.
 
@@ -99,7 +101,7 @@ These are proved of a plan's routes together.
 
 **A plan has one to eight routes, whose names differ and aren't blank.** That's checked on every change, and whenever a plan is read (plan.stet).
 
-**A search only offers a route that passes, and never one with a worse verdict,** in the gate's order. That holds because what it finds is checked on every call (search.stet). It's proved that the first and last points stay put, and keep any heading that you've set. A heading that's left on Auto can turn, so the truck may start or end facing another way. It's also proved that the gate's verdict gets no worse if no route's does (gate.stet). The rest is only tested: that it finds a route, which of several it prefers, how near to a guide it goes, and that it offers none that's merely as good.
+**A search only offers a route that passes, and never one with a worse verdict,** in the gate's order, **or one that's on the other side of a guide.** That holds because what it finds is checked on every call (search.stet). It's proved that the first and last points stay put, and keep any heading that you've set. A heading that's left on Auto can turn, so the truck may start or end facing another way. It's also proved that the gate's verdict gets no worse if no route's does (gate.stet). The rest is only tested: telling which side of a guide a line is on, and whether it crosses one, that it finds a route, which of several it prefers, how near to a guide it goes, and that it offers none that's merely as good.
 
 These are only tested. The first five use generated sites or routes as well as worked examples, and the generated vehicles reach the ends of every range in the form.
 

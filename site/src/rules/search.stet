@@ -52,6 +52,7 @@ pub type Search {
 }
   claim identical(@kept.trip, Trip { ..@original, route: @kept.trip.route })
   claim identical(@kept.trip, @original) or Report(@kept.trip).passes()
+  claim identical(@kept.trip, @original) or keeps_sides(@original, @kept.trip.route)
   claim is_no_worse(@kept.trip, @original)
   claim has_same_ends(@best.route, @original.route)
     and has_same_ends(@kept.trip.route, @original.route)
@@ -102,7 +103,9 @@ fn Search.try_moves(edit self, index: Size, directions: [Point]) {
     (ahead, to_beat) = (penalty_ahead(trial, @stage), 0.995 * @penalty)
     if ahead >= to_beat { continue }
     penalty = ahead + penalty_along(trial, @stage)
-    if penalty < to_beat { (@best, @penalty, @has_gained) = (trial, penalty, true) }
+    if penalty < to_beat and keeps_sides(@original, trial.route) {
+      (@best, @penalty, @has_gained) = (trial, penalty, true)
+    }
   }
 }
 
@@ -122,7 +125,10 @@ fn Search.end_stage(edit self) {
   stops_short = found.outcome is :stops_short(_, _)
 
   // An aim that misses has only bent the route for nothing.
-  if is_better(found, @kept) and not (@stage == :aiming and stops_short) { @kept = found }
+  is_wanted = is_better(found, @kept) and not (@stage == :aiming and stops_short)
+
+  // No move goes round a guide, but adding waypoints can shift the line too.
+  if is_wanted and keeps_sides(@original, route) { @kept = found }
 
   needs_aim = @kept.outcome is :stops_short(_, _) or (stops_short and @kept.outcome is not :passed)
   if @stage == :gentle and @penalty > 0.0 {

@@ -87,6 +87,12 @@ test "a search moves a route away from a guide that's under 5 cm off, or that it
   expect Check(trip).outcome == :failed and outcome_after_search(trip) is :tight | :passed
 }
 
+test "a search may go round a guide that the line runs through" {
+  set_time_limit(120s)
+  guide = Obstacle { ..booth("Booth", 25.0, 0.0, 4.0, 2.4), is_guide: true }
+  expect outcome_after_search(Trip { ..empty_site.trip(0), obstacles: [guide] }) == :passed
+}
+
 test "more room at the kiosk isn't better if it comes under 5 cm from a guide" {
   trip = weighbridge(south: 2.3).trip(0)
   (north, is_preferred) = each((0.15, true), (0.16, false))
