@@ -1,11 +1,12 @@
 import json
-import test_tabs { BrowserTab, css }
+import test_tabs { BrowserTab, css, open_tab }
 import ../rules/examples { empty_site }
 import ../rules/geometry { Bounds, distance, point }
 import ../rules/helpers { two_lanes }
 import ../rules/plan { Plan }
 import ./steps {
-  choose_route, click_at, drag, enter, open_plan, open_route, points_of, saved_plan, start_drag,
+  choose_route, click_at, drag, enter, gate_of, open_plan, open_route, points_of, saved_plan,
+  start_drag,
 }
 
 with test_tabs
@@ -172,6 +173,27 @@ test "a half-drawn route is a new one if another tab removes its own" {
   tab.click("Finish")
   expect routes_in(tab) == routes
     and tab.count(css(".toast", showing: "is a new route")) == 1 - left
+}
+
+test "a line that began at Tema is a new route in the chicane, whether that's opened or redone" {
+  set_time_limit(120s)
+  (tab, is_redone) = (open_tab("/"), each(false, true))
+  if is_redone {
+    for label in ["Examples", "Security chicane", "Undo"] { tab.click(label) }
+  }
+
+  tab.click("Route")
+  for east in [0.0, 30.0] { click_at(tab, east, 20.0) }
+  if is_redone {
+    tab.click("Redo")
+  } else {
+    for label in ["Examples", "Security chicane"] { tab.click(label) }
+  }
+
+  tab.click("Select")
+  expect routes_in(tab) == "Route 1: 5, Route 2: 2" and open_route(tab) == "Route 2"
+  expect gate_of(tab)[1] == "Route 1 Passes 1.25 m"
+  expect tab.count(css(".toast", showing: "is a new route")) == 1
 }
 
 test "a half-drawn curb carries on when another route opens" {
