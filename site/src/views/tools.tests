@@ -5,8 +5,8 @@ import ../rules/geometry { Bounds, distance, point }
 import ../rules/helpers { two_lanes }
 import ../rules/plan { Plan }
 import ./steps {
-  choose_route, click_at, drag, enter, gate_of, open_plan, open_route, points_of, saved_plan,
-  start_drag,
+  choose_file, select_entry, choose_route, click_at, drag, enter, gate_of, open_plan, open_route,
+  points_of, saved_plan, start_drag,
 }
 
 with test_tabs
@@ -194,6 +194,97 @@ test "a line that began at Tema is a new route in the chicane, whether that's op
   expect routes_in(tab) == "Route 1: 5, Route 2: 2" and open_route(tab) == "Route 2"
   expect gate_of(tab)[1] == "Route 1 Passes 1.25 m"
   expect tab.count(css(".toast", showing: "is a new route")) == 1
+}
+
+// What can be done in this tab, to the plan's last route or to the whole plan.
+type OwnStep = move | rename | remove | duplicate | open_example | open_file
+
+// What can happen under a line, besides Redo.
+type Upset = opens_example | opens_file | tab_moves_first | tab_moves_last | tab_replaces_last
+
+fn plan_in(tab: BrowserTab) -> Plan { saved_plan(tab) else panic("no plan has been saved") }
+
+// The line begins on the last of these, whose name an example has too, and a new route would take.
+fn lanes() -> Plan {
+  var plan = two_lanes()
+  plan.routes[1].name = "Route 1"
+  plan
+}
+
+fn take_step(tab: BrowserTab, step: OwnStep) {
+  routes = plan_in(tab).routes
+  if routes.size > 1 { choose_route(tab, routes[routes.size - 1].name) }
+  match step {
+    :move => {
+      select_entry(tab, "Point 2")
+      enter(tab, "South (m)", "9")
+    }
+    :rename => {
+      tab.click("Routes")
+      enter(tab, "Route name", "Exit")
+    }
+    :remove => for label in ["Routes", "Remove route"] { tab.click(label) }
+    :duplicate => for label in ["Routes", "Copy"] { tab.click(label) }
+    :open_example => for label in ["Examples", "Empty site"] { tab.click(label) }
+    :open_file => choose_file(tab, json.encode(lanes()))
+  }
+}
+
+fn upset(tab: BrowserTab, how: Upset) {
+  var plan = plan_in(tab)
+  last = plan.routes.size - 1
+  match how {
+    :opens_example => return take_step(tab, :open_example)
+    :opens_file => return take_step(tab, :open_file)
+    :tab_moves_first | :tab_moves_last => {
+      route = if how == :tab_moves_first { 0 } else { last }
+      plan.routes[route].route.change(points => points[0].place = point(-5.0, 1.0))
+    }
+    :tab_replaces_last => {
+      name = replace(edit plan.routes[last].name, "Gone")
+      tab.store(:local, "plan", json.encode(plan))
+      plan.routes[last].name = name
+    }
+  }
+
+  tab.store(:local, "plan", json.encode(plan))
+}
+
+test "whatever happens under a line, it replaces the route where it began, or else none" (
+  first: OwnStep?,
+  second: OwnStep?,
+  later: Upset?,
+) {
+  set_time_limit(180s)
+  tab = open_plan(lanes())
+  var is_lost = false
+  for step in [first, second].filter_map(it => it) {
+    is_on_last = plan_in(tab).routes.size == 2
+    is_lost =
+      is_lost or step is :open_example | :open_file or (is_on_last and step is :rename | :remove)
+    take_step(tab, step)
+  }
+
+  while tab.is_enabled("Undo") { tab.click("Undo") }
+  choose_route(tab, "Route 1")
+  tab.click("Route")
+  for (x, y) in [(10.0, 4.0), (20.0, 4.0), (30.0, 4.0)] { click_at(tab, x, y) }
+  while tab.is_enabled("Redo") { tab.click("Redo") }
+  if later is some(how) {
+    is_on_last = plan_in(tab).routes.size == 2
+    is_lost =
+      is_lost or how is :opens_example | :opens_file or (is_on_last and how != :tab_moves_first)
+    upset(tab, how)
+  }
+
+  before = plan_in(tab).routes
+  tab.click("Finish")
+  after = plan_in(tab).routes
+  drawn = if is_lost { before.size } else { 1 }
+  expect after.size == before.size + (if is_lost { 1 } else { 0 })
+  expect after[drawn].route.waypoints.size == 3
+  for index, route in before { expect index == drawn or after[index] == route }
+  expect tab.is_visible(css(".toast", showing: "is a new route")) == is_lost
 }
 
 test "a half-drawn curb carries on when another route opens" {
