@@ -21,16 +21,18 @@ It opens on a gate at Tema, where a 40 ft container clips the inspection booth. 
 
 ## Several routes
 
-A plan has one to eight named routes, which share its obstacles, its vehicles and its wanted clearance. Two rules always hold:
+A plan has one to eight named routes, which share its obstacles, its vehicles and its wanted clearance. Three rules always hold:
 
 - The gate is green only if every route, open or not, is green on the site as it now stands.
 - Each route has just the results that it would have alone in a plan, and changing one never changes another.
+- A half-drawn line never replaces any route but the one where it began.
 
 The rest are these.
 
 - **Under Routes,** add a straight route in the middle of the map, or copy, copy reversed, rename or remove the open one. A reversed copy has the points backward, with any set heading turned 180°. A new route goes last, opens, and takes the first free name of "Route 1", "Route 2" and so on. A ninth route, a blank or taken name, and removing the only route are refused, with the reason. A name is taken even if its capitals differ. A straight route is 40 m long, and runs east.
 - **Each route has its own ticked vehicles,** starting from the open route's. A new vehicle is ticked only for the open route. Editing or removing one affects them all.
-- **One route is open,** and the verdict, the results, the sweep, Drive, editing and the search apply to it alone. The others are thin, named lines, which are red if they fail. Each has an arrow near its name, which shows the way that it runs. Opening another stops a search. An entry or a half-drawn route stays with the route where it began: opening, adding, renaming or removing a route finishes it there first, and drops a lone point. If that route has left the plan, as when another tab removes it, the line becomes a new route, and the page says so.
+- **One route is open,** and the verdict, the results, the sweep, Drive, editing and the search apply to it alone. The others are thin, named lines, which are red if they fail. Each has an arrow near its name, which shows the way that it runs. Opening another stops a search. An entry or a half-drawn route stays with the route where it began: opening, adding, renaming or removing a route finishes it there first, and drops a lone point.
+- **A half-drawn line becomes a new route,** and the page says so, if a plan has been opened since it began, from Examples, from a file or by Redo, whatever the routes are named. So it does if its route's name has left the plan, even for a while, or another tab has changed that route's points or headings. A ninth route is still refused. A plan that another tab opens is only known by that, so a route there with the same name and points counts as the same route.
 - **The gate's verdict** gives the worst result, and how many routes have it. From the worst, a route fails, has no vehicle, stops short, is tight, or passes. Choose a route in the list under it to open that one. If the list has to scroll, it brings the open route into sight whenever that or the list's size changes. Trucks on different routes never hit each other.
 - **A selected obstacle** shows each route's least gap to it. While an obstacle is dragged, the other routes and the gate say that they're waiting.
 - **Undoing or redoing** a change to one route opens it, if it's there. For any other step, such as adding a vehicle or loading a plan, the route of the same name stays open. Opening a route isn't a change, and doesn't reach other tabs. After another tab's change, the route of the same name stays open. If the open route goes, or a plan is loaded, the first opens.

@@ -17,7 +17,8 @@ pub table Tool | label: Str | hint: Str {
 pub var tool = Tool.select
 pub var line: List<Place> = []
 
-// The name of the route that was open when the line began. Another may have opened since.
+// The name of the route that was open when the line began, for telling the planner. Another may
+// have that name by now, so the route itself is `work.tracked_route`.
 pub var owner = ""
 
 pub live is_drawing_route = @tool == :route and not @line.is_empty()
@@ -35,7 +36,11 @@ pub fn take_up(next: Tool) { (@tool, @line) = (next, []) }
 pub fn extend(place: Point) {
   longer = @line + [on_site(place)]
   if @tool == :route and longer.size >= 2 { _ = sketch.route_along(longer) }
-  if @line.is_empty() { @owner = work.open_name }
+  if @line.is_empty() {
+    @owner = work.open_name
+    work.track_open_route()
+  }
+
   @line = longer
 }
 
@@ -44,7 +49,7 @@ pub fn take_back_point() { @line.pop() }
 pub fn add_line_to(edit plan: Plan, is_closed: Bool) {
   if @tool != :route { return sketch.add_curb(edit plan, @line, is_closed) }
   route = sketch.route_along(@line)
-  match plan.position_of(@owner) {
+  match work.tracked_route {
     some(index) => plan.routes[index].route = route
     none => add_route(edit plan, route, work.open_route)
   }

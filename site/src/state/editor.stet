@@ -79,12 +79,14 @@ fn select_newest_obstacle() {
 
 pub fn finish_line(is_closed: Bool = false) {
   if not drawing.can_finish { return }
-  has_lost_route = work.plan.position_of(drawing.owner) is none
+  has_lost_route = work.tracked_route is none
+  has_namesake = work.plan.position_of(drawing.owner) is not none
   if not change(plan => drawing.add_line_to(edit plan, is_closed)) { return }
   if drawing.tool == :curb { return select_newest_obstacle() }
   start_over(:select)
   if has_lost_route {
-    toasts.show("“{drawing.owner}” is no longer in the plan, so your line is a new route.")
+    fate = if has_namesake { "has been replaced or changed" } else { "is no longer in the plan" }
+    toasts.show("“{drawing.owner}” {fate}, so your line is a new route.")
   }
 }
 

@@ -4,14 +4,22 @@ import extra/undo
 import ../rules/check { Check }
 import ../rules/examples
 import ../rules/gate { gate_verdict }
-import ../rules/plan { Plan }
+import ../rules/plan { NamedRoute, Plan }
 import ../rules/refusal { Refusal }
 import ../rules/routes { changed_route }
 import ../rules/summary { Summary, known_summary }
 import ../rules/swept { swept_polygons, thinned }
 
+// `loads` tells a step that opened a plan from one that edited it, however alike the two plans are.
+data Version { plan: Plan, loads: Int }
+
 live store = storage.slot("plan", examples.tema_gate, on.outside_change: forget_history())
-var history = undo.History<Plan>.new(max_steps: 200)
+var history = undo.History<Version>.new(max_steps: 200)
+
+// How many plans were opened on the way to this one. Undo takes that back too.
+var loads = 0
+
+live version = Version { plan: @store.value, loads: @loads }
 
 // What a drag has made of the plan so far. It's shown, but isn't saved until it's kept.
 var draft: Plan? = none
@@ -26,12 +34,17 @@ pub var open_name = copy @store.value.routes[0].name
 // Counts the times that another route has opened.
 pub var openings = 0
 
+// The route that's being followed from one change to the next, as it now stands. Once that's lost
+// it stays none, even if another takes its name.
+var tracked: NamedRoute? = none
+
 // These only save time. A summary is found by its trip, so a stale one is never used.
 var known: List<Summary> = []
 
 pub live plan = @draft else @store.value
 pub live has_several_routes = @plan.routes.size > 1
 pub live open_route: Size = @plan.position_of(@open_name) else 0
+pub live tracked_route: Size? = if @tracked is some(it) { @plan.position_of(it.name) } else { none }
 pub live trip = @plan.trip(@open_route)
 pub live check = Check(@trip)
 
@@ -63,9 +76,12 @@ pub fn turn_to(route: Size) {
   if name != @open_name { (@open_name, @openings) = (name, @openings + 1) }
 }
 
+pub fn track_open_route() { @tracked = @plan.routes[@open_route] }
+
 // Opens the one route that a step has changed, or else keeps the open one, if it's still there.
 fn follow_step(before: Plan) {
   after = copy @store.value
+  @tracked = @tracked_route.map(it => after.routes[it])
   route = changed_route(before, after) else return turn_to(after.position_of(@open_name) else 0)
 
   // If it's the open route, it may have been renamed, but no other has opened.
@@ -90,33 +106,34 @@ pub fn keep() -> ignorable Bool {
   next = @draft.take() else return false
   before = copy @store.value
   if next == before { return false }
-  @history.record(before)
+  @history.record(@version)
   @store.set(next)
   follow_step(before)
   true
 }
 
 pub fn open(next: Plan) {
-  @history.record(@store.value)
-  swap_in(next)
+  @history.record(@version)
+  swap_in(Version { plan: next, loads: @loads + 1 })
   turn_to(0)
 }
 
 pub fn go_back() {
-  var restored = copy @store.value
+  var restored = copy @version
   if @history.undo(edit restored) { swap_in(restored) }
 }
 
 pub fn go_forward() {
-  var restored = copy @store.value
+  var restored = copy @version
   if @history.redo(edit restored) { swap_in(restored) }
 }
 
-fn swap_in(next: Plan) {
+fn swap_in(next: Version) {
   before = copy @store.value
+  if next.loads != @loads { @tracked = none }
   @draft = none
-  @store.set(next)
-  @swaps += 1
+  @store.set(next.plan)
+  (@loads, @swaps) = (next.loads, @swaps + 1)
   follow_step(before)
 }
 
@@ -125,6 +142,9 @@ fn forget_history() {
   @draft = none
   @history.clear()
   @swaps += 1
+
+  // Another tab may have opened a plan, so only its points can show that it's the same route.
+  if @tracked_route.map(it => @plan.routes[it].route) != @tracked?.route { @tracked = none }
 
   // If the open route has gone, the first stays open even if it comes back.
   turn_to(@open_route)

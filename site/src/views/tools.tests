@@ -4,6 +4,7 @@ import ../rules/examples { empty_site }
 import ../rules/geometry { Bounds, distance, point }
 import ../rules/helpers { two_lanes }
 import ../rules/plan { Plan }
+import ../rules/routes { add_route }
 import ./steps {
   choose_file, select_entry, choose_route, click_at, drag, enter, gate_of, open_plan, open_route,
   points_of, saved_plan, start_drag,
@@ -179,7 +180,7 @@ test "a line that began at Tema is a new route in the chicane, whether that's op
   set_time_limit(120s)
   (tab, is_redone) = (open_tab("/"), each(false, true))
   if is_redone {
-    for label in ["Examples", "Security chicane", "Undo"] { tab.click(label) }
+    for label in ["Examples", "Security chicane", "Undo", "Dismiss"] { tab.click(label) }
   }
 
   tab.click("Route")
@@ -212,8 +213,6 @@ fn lanes() -> Plan {
 }
 
 fn take_step(tab: BrowserTab, step: OwnStep) {
-  routes = plan_in(tab).routes
-  if routes.size > 1 { choose_route(tab, routes[routes.size - 1].name) }
   match step {
     :move => {
       select_entry(tab, "Point 2")
@@ -240,6 +239,8 @@ fn upset(tab: BrowserTab, how: Upset) {
       route = if how == :tab_moves_first { 0 } else { last }
       plan.routes[route].route.change(points => points[0].place = point(-5.0, 1.0))
     }
+
+    // The name leaves the plan, and a route that has it then may be any other.
     :tab_replaces_last => {
       name = replace(edit plan.routes[last].name, "Gone")
       tab.store(:local, "plan", json.encode(plan))
@@ -250,16 +251,29 @@ fn upset(tab: BrowserTab, how: Upset) {
   tab.store(:local, "plan", json.encode(plan))
 }
 
-test "whatever happens under a line, it replaces the route where it began, or else none" (
-  first: OwnStep?,
-  second: OwnStep?,
-  later: Upset?,
-) {
+// Any two steps and an upset would do, but each run takes seconds.
+test "whatever happens under a line, it replaces the route where it began, or else none" {
   set_time_limit(180s)
+  (redone, later): (List<OwnStep>, Upset?) = each(
+    ([], :opens_example),
+    ([], :opens_file),
+    ([], :tab_moves_last),
+    ([], :tab_replaces_last),
+    ([:open_example], none),
+    ([:open_file, :move], none),
+    ([:rename, :duplicate], none),
+    ([:remove, :duplicate], none),
+    ([:duplicate, :remove], none),
+    ([:duplicate], :tab_moves_last),
+    ([:move], :tab_moves_first),
+  )
+
   tab = open_plan(lanes())
   var is_lost = false
-  for step in [first, second].filter_map(it => it) {
-    is_on_last = plan_in(tab).routes.size == 2
+  for step in redone {
+    routes = plan_in(tab).routes
+    if routes.size > 1 { choose_route(tab, routes[routes.size - 1].name) }
+    is_on_last = routes.size == 2
     is_lost =
       is_lost or step is :open_example | :open_file or (is_on_last and step is :rename | :remove)
     take_step(tab, step)
@@ -285,6 +299,24 @@ test "whatever happens under a line, it replaces the route where it began, or el
   expect after[drawn].route.waypoints.size == 3
   for index, route in before { expect index == drawn or after[index] == route }
   expect tab.is_visible(css(".toast", showing: "is a new route")) == is_lost
+}
+
+test "a line whose route has been replaced is refused if it would be a ninth" {
+  var full = lanes()
+  for _ in 0..6 { add_route(edit full, full.routes[0].route, 0) }
+  tab = draw("Route", corners)
+  choose_file(tab, json.encode(full))
+  tab.click("Finish")
+  expect tab.is_visible("A plan can have up to 8 routes.") and plan_in(tab) == full
+  expect tab.count(css(".sketch-point")) == 3
+}
+
+test "a line that begins after a plan is opened replaces that plan's route" {
+  tab = draw("Route", [(10.0, 4.0)])
+  for label in ["Examples", "Security chicane", "Undo"] { tab.click(label) }
+  for east in [0.0, 10.0, 20.0] { click_at(tab, east, 0.0) }
+  tab.click("Finish")
+  expect routes_in(tab) == "Route 1: 3" and plan_in(tab).name == "Security chicane"
 }
 
 test "a half-drawn curb carries on when another route opens" {
