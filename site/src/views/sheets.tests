@@ -1,7 +1,8 @@
 import test_tabs { BrowserTab, css, open_tab, role }
+import ../rules/examples
 import ../rules/fleet
 import ../rules/geometry { point }
-import ../rules/helpers { two_lanes }
+import ../rules/helpers { two_lanes, weighbridge }
 import ./steps { choose_route, gate_of, open_plan, points_of, select_entry, start_drag }
 
 with test_tabs
@@ -99,6 +100,30 @@ test "a vehicle is printed once if any route has it, and a route may have none" 
   tab.set_printing(true)
   expect tab.texts(css("h4")) == ["40 ft container, 16.2 m long", "Low loader, 18.8 m long"]
   expect tab.texts(css(".verdict h2")) == ["Nothing to check", "Route passes"]
+}
+
+test "the browser's print takes a wanted clearance that's being typed, as one step for Undo" {
+  set_time_limit(120s)
+  tab = open_plan(examples.three_routes)
+  tab.click("Site")
+  tab.type("Wanted clearance (m)", "1")
+  tab.set_printing(true)
+  expect gate_of(tab)[0] == "Every route passes, but 3 are tight"
+  expect tab.texts(css(".printout p")) == ["Wanted clearance: 1 m"]
+  tab.set_printing(false)
+  tab.click("Site")
+  expect tab.value("Wanted clearance (m)") == "1"
+  tab.click("Undo")
+  expect tab.value("Wanted clearance (m)") == "0.3" and tab.is_disabled("Undo")
+}
+
+test "the browser's print takes a booth's place that's being typed" {
+  tab = open_plan(weighbridge())
+  select_entry(tab, "Kiosk")
+  tab.type("South (m)", "2")
+  tab.set_printing(true)
+  expect tab.texts(css(".verdict :is(h2, p)"))
+    == ["Route fails", "First collision: 40 ft container hits Kiosk, 41.6 m along."]
 }
 
 test "printing doesn't drop what's in the vehicle form" {
