@@ -1,7 +1,7 @@
 import test_tabs { BrowserTab, css }
 import ../rules/examples { booth, curb, empty_site }
 import ../rules/plan { Plan }
-import ./steps { open_plan }
+import ./steps { open_plan, saved_plan, select_entry }
 
 with test_tabs
 
@@ -80,4 +80,44 @@ test "so is every number in the vehicle form" {
 
   tab.click("Save")
   expect tab.count(css(".vehicle-form")) == 0 and tab.is_disabled("Undo")
+}
+
+// Types in each field of one part of the page, and gives the plan that's saved after each. It finds
+// the fields for itself, so it covers one that's added later.
+fn plans_after_entries(place: Str, within: Str, finish: fn(BrowserTab)) -> List<Plan?> {
+  tab = open_plan(yard)
+  if place is "Site" | "Routes" { tab.click(place) } else { select_entry(tab, place) }
+  if place == "Wall" { tab.type("Corner", "Corner 1") }
+  var plans: List<Plan?> = [yard]
+  for i in 1..=tab.count(css("{within} > *")) {
+    field = css("{within} > :nth-child({i}) input:not([type=checkbox])")
+    if tab.count(field) == 0 { continue }
+    tab.type(field, "2.5")
+    finish(tab)
+    expect not plans.has(saved_plan(tab))
+    plans.push(saved_plan(tab))
+    tab.click(if place == "Routes" { "Routes" } else { "Site" })
+  }
+
+  tab.close()
+  plans
+}
+
+test "printing takes an entry in any of the plan's fields, just as Enter does" {
+  set_time_limit(180s)
+  (place, within) = each(
+    ("Site", ".fields.pair"),
+    ("Routes", ".panel-body"),
+    ("Kiosk", ".inspector .fields"),
+    ("Wall", ".inspector .fields"),
+    ("Point 2", ".inspector .fields"),
+  )
+
+  entered = plans_after_entries(place, within, tab => tab.press("enter"))
+  printed = plans_after_entries(
+    place,
+    within,
+    tab => for is_on in [true, false] { tab.set_printing(is_on) },
+  )
+  expect printed == entered and printed.size > 1
 }
