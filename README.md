@@ -2,10 +2,10 @@
 
 Drag a truck's route through a gate, and see the ground that its trailer sweeps, with the first curb or booth that it would hit. It's a web page with no server, written in Stet, whose pages are experimental.
 
-    stet run --watch    # serves the page, and prints its address
-    stet test           # needs Node 22.15 or later, and Chromium
+    stet run --watch       # serves the page, and prints its address
+    stet test --scripts    # needs Node 22.15 or later, and Chromium
     stet prove
-    stet release        # writes the site to site/dist
+    stet release           # writes the site to site/dist
 
 ## Using it
 
@@ -17,7 +17,7 @@ It opens on a gate at Tema, where a 40 ft container clips the inspection booth. 
 - **Without a pointer,** use the Site tab to select anything, or to add a curb or a booth in the middle of the map. A selected point or corner has a button to add another.
 - **Enter dimensions** under Vehicles, and select those that the open route has to suit. The form stays open whatever another tab does. If that has changed or removed the vehicle, Save adds yours as a new one, and says so. A tick isn't a change to a vehicle, and Save keeps it.
 - **Read** the collisions, the steering and hitch limits, the tightest clearance, the cut-in and the swept area under Results. Choose a line to put the truck there, or press Drive.
-- **Keep** your work. It's saved in the browser, with Undo, and can be downloaded, opened and printed. A printout has a scale bar, the wanted clearance, and each selected vehicle's dimensions and limits. The last 20 plans that you've opened something over are under Examples, newest first.
+- **Keep** your work. It's saved in the browser, with Undo, and can be downloaded, opened and printed. A printout has a scale bar, the wanted clearance, and each selected vehicle's dimensions and limits. Printing, by the page's button or the browser's own command, first takes an entry that's under way, though the vehicle form waits for Save. The last 20 plans that you've opened something over are under Examples, newest first.
 
 ## Several routes
 

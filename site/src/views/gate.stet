@@ -5,8 +5,8 @@ import extra/data_table { column }
 import ../rules/gate { GateVerdict, Grade, grade_of }
 import ../rules/summary { Summary }
 import ../state/editor
+import ../state/entries { take_entry }
 import ../state/work
-import ./field { take_entry }
 import ./words
 
 // A route's result in the list, and the class that colors it or the gate.

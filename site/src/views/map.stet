@@ -9,10 +9,10 @@ import ../state/camera
 import ../state/commands
 import ../state/drawing
 import ../state/editor
+import ../state/entries { leave_field }
 import ../state/finder
 import ../state/playback
 import ../state/work
-import ./field { leave_field }
 import ./grips { Ends, Grips }
 import ./ground
 import ./marks

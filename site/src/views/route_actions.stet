@@ -6,8 +6,8 @@ import ../rules/routes { add_route, remove_route, rename_route }
 import ../rules/sketch
 import ../state/camera
 import ../state/editor
+import ../state/entries { take_entry }
 import ../state/work
-import ./field { take_entry }
 
 const straight_route = point(40.0, 0.0)
 

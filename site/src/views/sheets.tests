@@ -3,7 +3,7 @@ import ../rules/examples
 import ../rules/fleet
 import ../rules/geometry { point }
 import ../rules/helpers { two_lanes, weighbridge }
-import ./steps { choose_route, gate_of, open_plan, points_of, select_entry, start_drag }
+import ./steps { choose_route, gate_of, open_plan, points_of, saved_plan, select_entry, start_drag }
 
 with test_tabs
 
@@ -134,6 +134,7 @@ test "printing doesn't drop what's in the vehicle form" {
   expect tab.texts(css(".sheet .heading > h2")) == ["In", "Out"]
     and not tab.is_visible(role(:dialog))
   tab.set_printing(false)
+  expect saved_plan(tab) == two_lanes()
   for control in ["Save", "Vehicles"] { tab.click(control) }
   expect tab.texts(css(".vehicle small")) == ["17.2 m long, with a trailer"]
 }

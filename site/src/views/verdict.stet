@@ -5,8 +5,8 @@ import ../rules/check { Check }
 import ../rules/clearance { wide_gap }
 import ../rules/outcome { Outcome, close_guide }
 import ../rules/run { Encounter }
+import ../state/entries { take_entry }
 import ../state/finder
-import ./field { take_entry }
 import ./words
 
 // A heading, and the class that colors it.
