@@ -1,11 +1,12 @@
 import json
 import test_tabs { BrowserTab, css, open_tab, role }
-import ../rules/examples { empty_site }
+import ../rules/examples { booth, empty_site }
 import ../rules/geometry { point }
-import ../rules/helpers { two_lanes }
+import ../rules/helpers { plan_with, route_through, two_lanes }
 import ../rules/plan { Plan }
 import ./steps {
-  choose_file, choose_route, enter, gate_of, open_plan, open_route, saved_plan, select_entry,
+  choose_file, choose_route, enter, gate_of, open_plan, open_route, points_of, saved_plan,
+  select_entry,
 }
 
 with test_tabs
@@ -31,6 +32,35 @@ test "Tema's reversed copy opens and passes, though the gate fails" {
   expect gate_of(tab) == ["1 of 2 routes fails", "Route 1 Fails Contact", "Route 2 Passes 0.61 m"]
   choose_route(tab, "Route 1")
   expect tab.has_text(css(".verdict"), "41.3 m along")
+}
+
+// How far north the open route's line goes.
+fn reach_of(tab: BrowserTab) -> F64 { points_of(tab, ".route").map(it => it.y).min() else 0.0 }
+
+test "a loop's reversed copy reaches as far as the loop does, and hits the same booth" {
+  route = route_through([(0.0, 0.0), (40.0, 0.0), (0.0, 5.0)])
+  tab = open_routes(plan_with(route: route, obstacles: [booth("Kiosk", 20.0, -21.0, 4.0, 2.0)]))
+  expect tab.has_text(css(".verdict"), "hits Kiosk, 28.0 m along") and reach_of(tab) == -19.49
+  tab.click("Copy reversed")
+  expect open_route(tab) == "Route 2" and reach_of(tab) == -19.49
+  expect gate_of(tab) == ["2 of 2 routes fail", "Route 1 Fails Contact", "Route 2 Fails Contact"]
+  expect plan_in(tab).routes[0].route == route
+}
+
+test "a route with a spike has a reversed copy with that spike, which fails too" {
+  route = route_through([(0.0, 0.0), (30.0, 0.0), (14.0, -62.0), (42.0, -44.0)])
+  tab = open_routes(plan_with(route: route))
+  expect tab.has_text(css(".verdict"), "goes past its steering limit, 116.4 m along")
+  tab.click("Copy reversed")
+  expect gate_of(tab)[0] == "2 of 2 routes fail"
+  expect tab.has_text(css(".verdict"), "goes past its steering limit")
+}
+
+test "Empty site's reversed copy keeps its Auto heading" {
+  tab = open_routes(empty_site)
+  tab.click("Copy reversed")
+  expect plan_in(tab).routes[1].route.waypoints.map(it => (it.place, it.bearing))
+    == [(point(50.0, 0.0), none), (point(0.0, 0.0), 270.0)]
 }
 
 test "two lanes can be made without a pointer, and a route added and removed" {
