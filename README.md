@@ -21,15 +21,16 @@ It opens on a gate at Tema, where a 40 ft container clips the inspection booth. 
 
 ## Several routes
 
-A plan has one to eight named routes, which share its obstacles, its vehicles and its wanted clearance. Three rules always hold:
+A plan has one to eight named routes, which share its obstacles, its vehicles and its wanted clearance. Four rules always hold:
 
 - The gate is green only if every route, open or not, is green on the site as it now stands.
 - Each route has just the results that it would have alone in a plan, and changing one never changes another.
 - A half-drawn line never replaces any route but the one where it began.
+- A reversed copy covers the same line as its original, to within 1 cm.
 
 The rest are these.
 
-- **Under Routes,** add a straight route in the middle of the map, or copy, copy reversed, rename or remove the open one. A reversed copy has the points backward, with any set heading turned 180°. A new route goes last, opens, and takes the first free name of "Route 1", "Route 2" and so on. A ninth route, a blank or taken name, and removing the only route are refused, with the reason. A name is taken even if its capitals differ. A straight route is 40 m long, and runs east.
+- **Under Routes,** add a straight route in the middle of the map, or copy, copy reversed, rename or remove the open one. A reversed copy has the points backward, with any set heading turned 180°. An Auto heading becomes a set one only if the line would otherwise move by over 8 mm, as it can near a sharp turn. A new route goes last, opens, and takes the first free name of "Route 1", "Route 2" and so on. A ninth route, a blank or taken name, and removing the only route are refused, with the reason. A name is taken even if its capitals differ. A straight route is 40 m long, and runs east.
 - **Each route has its own ticked vehicles,** starting from the open route's. A new vehicle is ticked only for the open route. Editing or removing one affects them all.
 - **One route is open,** and the verdict, the results, the sweep, Drive, editing and the search apply to it alone. The others are thin, named lines, which are red if they fail. Each has an arrow near its name, which shows the way that it runs. Opening another stops a search. An entry or a half-drawn route stays with the route where it began: opening, adding, renaming or removing a route finishes it there first, and drops a lone point.
 - **A half-drawn line becomes a new route,** and the page says so, if a plan has been opened since it began, from Examples, from a file or by Redo, whatever the routes are named. So it does if its route's name has left the plan, even for a while, or another tab has changed that route's points or headings. A ninth route is still refused. A plan that another tab opens is only known by that, so a route there with the same name and points counts as the same route.
@@ -97,7 +98,7 @@ These are proved of a plan's routes together.
 - **The gate's verdict is the worst result, with the number of routes that have it** (gate.stet). Which result is worse than which is only tested.
 - **A route is checked on the whole site, with just the vehicles that are ticked for it** (plan.stet), and the other routes make no difference (routes.stet).
 - **Changing one route leaves the others as they were,** if it's by adding, renaming or removing it (routes.stet), or by dragging, nudging or removing a point (editing.stet). For a tick, a point's fields, a drawn route and a search, that's only tested, as is that the page changes the route that's open.
-- **A new route goes last, with the ticks of the one that it starts from.** A ninth route is refused, and so is removing the only one. If adding, renaming or removing a route is refused, the plan stays as it was (routes.stet). Which names are refused, a new route's name and a reversed copy's points are only tested.
+- **A new route goes last, with the ticks of the one that it starts from.** A ninth route is refused, and so is removing the only one. If adding, renaming or removing a route is refused, the plan stays as it was (routes.stet). Which names are refused, a new route's name, and a reversed copy's points and line are only tested.
 - **A new vehicle is ticked for one route alone,** and removing a vehicle changes no other vehicle's ticks (plan.stet).
 - **A route's least gap to an obstacle** is one that occurs, and no checked step has a smaller one (report.stet, summary.stet). That the list's tightest clearance is the least of those, apart from guides', is only tested.
 

@@ -94,6 +94,25 @@ pub fn Curve.step_at(self, traveled: F64) -> Size {
   min(@stations.partition_point(station => station.traveled < traveled), @stations.size - 1)
 }
 
+// Whether one is the other run backward, to within this many meters all the way.
+pub fn Curve.retraces(self, other: Curve, within: F64) -> Bool {
+  @has_stations_on(other, within) and other.has_stations_on(self, within)
+}
+
+fn Curve.has_stations_on(self, other: Curve, within: F64) -> Bool {
+  @stations.all(station => {
+    share = 1.0 - station.traveled / @length()
+    distance(station.place, other.place_at(share * other.length())) <= within
+  })
+}
+
+fn Curve.place_at(self, traveled: F64) -> Point {
+  step = @step_at(traveled)
+  if step == 0 { return @stations[0].place }
+  (from, to) = (@stations[step - 1], @stations[step])
+  from.place.mix(to.place, (traveled - from.traveled) / (to.traveled - from.traveled))
+}
+
 // Each round about halves what's left to settle.
 const settling_rounds = 50
 

@@ -1,4 +1,5 @@
 // The points that a planner pulls the front axle's curve through.
+import ./curve { Curve, headings_of }
 import ./geometry { Bearing, Place, distance }
 import ./refusal { Refusal }
 
@@ -6,6 +7,9 @@ pub const least_spacing = 1.0
 
 // Each vehicle is checked along the whole route at every move of the pointer, so it has a limit.
 pub const longest_route = 500.0
+
+// A reversed copy has to be within a centimeter of its original, even as the map rounds them.
+const most_drift = 0.008
 
 // Without a bearing, the curve chooses its own heading here.
 pub data Waypoint { place: Place, bearing: Bearing? = none }
@@ -36,9 +40,30 @@ pub fn Route.change(edit self, make_change: fn(edit List<Waypoint>)) {
   self = Route(waypoints)
 }
 
-// The points go backward, and any heading that's set is turned round.
+// The same line, run backward. At a sharp turn, Auto headings can settle in more than one way, so
+// any that would settle differently is set.
 pub fn Route.reversed(self) -> Route {
-  Route(@waypoints.reversed().map(it => Waypoint { ..it, bearing: it.bearing.map(opposite) }))
+  turned = @waypoints.reversed().map(it => Waypoint { ..it, bearing: it.bearing.map(opposite) })
+  line = Curve(self)
+  var back = Route(turned)
+  if Curve(back).retraces(line, most_drift) { return back }
+
+  // Four decimals move the longest leg by under a millimeter.
+  bearings = headings_of(self).reversed().map(it => opposite(it.bearing()).round_to(4))
+  back.change(points => for i, edit it in points { it.bearing = it.bearing else bearings[i] })
+
+  // One that goes back to Auto may let another do so.
+  loop {
+    before = copy back
+    for i, waypoint in turned {
+      if back.waypoints[i] == waypoint { continue }
+      var freed = copy back
+      freed.change(points => points[i] = waypoint)
+      if Curve(freed).retraces(line, most_drift) { back = freed }
+    }
+
+    if back == before { return back }
+  }
 }
 
 // The rounding only takes out the sum's own error, which a field would show.

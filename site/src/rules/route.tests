@@ -98,3 +98,17 @@ test "any route's reversed copy has its line, and sets only the headings that it
 
   expect_retraced(route)
 }
+
+test "so has that of a loop, a spike, a line that doubles back, or a long zigzag" {
+  set_time_limit(120s)
+  places: List<(F64, F64)> = each(
+    [(0.0, 0.0), (40.0, 0.0), (0.0, 5.0)],
+    [(0.0, 0.0), (30.0, 0.0), (14.0, -62.0), (42.0, -44.0)],
+    [(0.0, 0.0), (250.0, 0.0), (0.0, 0.0)],
+    [(-10.0, 0.0), (0.0, 0.0), (1.0, 0.0), (0.0, 0.0), (-1.0, 0.0)],
+    [(0.0, 0.0), (1.0, 0.0), (-497.0, 1.0)],
+    List.filled_by(40, i => (F64(i % 2) * 12.0, F64(i))),
+  )
+
+  expect_retraced(route_through(places))
+}
