@@ -180,6 +180,50 @@ test "under 5 cm from a guide is tight, and the verdict says why" {
   expect verdict_of(tab) == [tight, "{apart} {why}"]
 }
 
+// The Clearance reading this far along, and how far down its chart the line is there.
+fn clearance_at(tab: BrowserTab, meters: F64) -> (Text, F64?) {
+  tab.type(slider, "{meters}")
+  chart = points_of(tab, ".gaps").min_by(it => (it.x - 2.0 * meters).abs())
+  (tab.texts(css(".readings dd"))[1], chart.map(it => it.y.round_to(1)))
+}
+
+test "a guide that's hit reads Contact in every figure" {
+  set_time_limit(120s)
+  tab = open_plan(weighbridge(north_rail: -1.2))
+  expect tab.texts(css(".readings dd"))[..2] == ["18.6 m", "Contact"]
+  expect tightest_of(tab) == ["None, since there's a collision.", "Contact"]
+  expect clearance_at(tab, 30.0) == ("Contact", 100.0) and tab.count(css(".gap-tag")) == 0
+  for control in ["Routes", "Copy reversed"] { tab.click(control) }
+  expect gate_of(tab) == ["2 of 2 routes fail", "Route 1 Fails Contact", "Route 2 Fails Contact"]
+}
+
+const at_a_guide = "That's 18.6 m along. Under 5 cm is tight even at a guide."
+
+test "a guide that's 3 cm off leads the verdict, and is in every figure, on paper too" {
+  set_time_limit(120s)
+  tab = open_plan(weighbridge(north_rail: -1.28))
+  expect verdict_of(tab) == [tight, "{closest("0.03", "North rail")} {at_a_guide}"]
+  expect tightest_of(tab) == ["↔ 0.03 m from North rail 40 ft container, 18.6 m along", "0.03 m"]
+  expect tab.texts(css(".gap-tag")) == ["0.03 m"]
+  expect points_of(tab, ".gap-line").last() == point(20.0, -1.28)
+  expect clearance_at(tab, 30.0) == ("0.03 m", 92.3)
+
+  // The truck's nose is still a meter short of the rail.
+  expect clearance_at(tab, 17.6) == ("5 m or more", 0.0)
+
+  for control in ["Routes", "Copy reversed"] { tab.click(control) }
+  tab.set_printing(true)
+  expect gate_of(tab)[1..] == ["Route 1 Tight 0.03 m", "Route 2 Tight 0.03 m"]
+  expect tab.texts(css(".gap-tag, .comparison td:nth-child(2)")) == List.filled(4, "0.03 m")
+  expect tab.texts(css(".printout p")).last() == "A gap of under 5 cm counts, even at a guide."
+}
+
+test "a guide that's just 5 cm off is still left out" {
+  tab = open_plan(weighbridge(north_rail: -1.3))
+  expect verdict_of(tab) == ["Route passes", closest("0.35", "Kiosk")]
+  expect clearance_at(tab, 30.0) == ("5 m or more", 0.0)
+}
+
 test "a guide that's ahead makes the route stop short" {
   tab = open_plan(Plan { ..weighbridge(), obstacles: [booth("Post", 62.0, 0.0, 2.0, 2.0)] })
   toggle_guide(tab, "Post")
