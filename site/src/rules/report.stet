@@ -114,6 +114,7 @@ pub fn Report.has_guides(self) -> Bool { @guides.has(true) }
 pub fn Report.tightest(self) -> Encounter? {
   claim if result is some(found) { is_real(found, @runs) and not @guides[found.obstacle] }
   claim every run in @runs { run.has_no_gap_under(result, @guides) }
+  claim every run in @runs { run.has_no_close_gap_under(result) }
 
   @tightest_without(@guides)
 }

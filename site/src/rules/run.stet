@@ -55,6 +55,9 @@ pub fn Run.least_gap_at(self, step: Size, left_out: [Bool]) -> Gap {
   claim result == wide_gap
     or any obstacle, gaps in @gaps { not left_out[obstacle] and result == gaps[step] }
 
+  // Whatever is left out, it never hides a touch, or a gap of under 5 cm.
+  claim every gaps in @gaps { gaps[step] >= 50 or result <= gaps[step] }
+
   var least: Gap = wide_gap
   for obstacle, gaps in @gaps {
     if not left_out[obstacle] { least = min(least, gaps[step]) }
@@ -148,6 +151,7 @@ pub fn tightest_in(runs: [Run], run: Size, left_out: [Bool]) -> Encounter? {
   }
 
   claim runs[run].has_no_gap_under(result, left_out)
+  claim runs[run].has_no_close_gap_under(result)
 
   var best: Encounter? = none
   for obstacle, gaps in runs[run].gaps {
@@ -164,5 +168,12 @@ pub fn tightest_in(runs: [Run], run: Size, left_out: [Bool]) -> Encounter? {
 pub spec fn Run.has_no_gap_under(self, tightest: Encounter?, left_out: [Bool]) -> Bool {
   every obstacle, gaps in @gaps {
     left_out[obstacle] or every gap in gaps { tightest is some(found) and found.gap <= gap }
+  }
+}
+
+// A figure never hides a touch, or a gap of under 5 cm, whatever the obstacle is.
+pub spec fn Run.has_no_close_gap_under(self, tightest: Encounter?) -> Bool {
+  every gaps in @gaps {
+    every gap in gaps { gap >= 50 or (tightest is some(found) and found.gap <= gap) }
   }
 }

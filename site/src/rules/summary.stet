@@ -24,6 +24,11 @@ pub fn Summary.new(check: Check) -> Summary {
 
 // It leaves out guides. There's none without a vehicle.
 pub fn Summary.tightest(self) -> Gap? {
+  // It never hides a touch, or a gap of under 5 cm, whatever the obstacle is.
+  claim every gap in @least_gaps {
+    if result is some(shown) and gap is some(least) and least < 50 { shown <= least }
+  }
+
   if @trip.vehicles.is_empty() { none } else { @least_gap(to_guides: false) }
 }
 
