@@ -51,20 +51,20 @@ A guide is a curb, an island or a booth that's built to be close, such as a weig
 
 The rest are these.
 
-- **Guides are left out of the clearance.** The wanted clearance applies only to the other obstacles. The chart, the Clearance reading and the tightest clearance, wherever it's given, go by those too, even if a guide is hit. A selected guide still shows each route's least gap to it.
-- **If nothing else comes within 5 m,** a passing verdict and Tightest clearance say "Apart from guides, nothing comes within 5 m." The other figures read "5 m or more".
+- **A guide is left out of the clearance at 5 cm or more.** The wanted clearance applies only to the other obstacles. A selected guide still shows each route's least gap to it.
+- **At any step where it's hit or under 5 cm off, its gap counts** as any obstacle's would: in the chart, the Clearance reading, the map's mark, Tightest clearance, By vehicle, the gate's list and the printout, which then says so. A tight verdict leads with the least gap that counts, and says that under 5 cm is tight even at a guide.
+- **If no guide counts, and nothing else comes within 5 m,** a passing verdict and Tightest clearance say "Apart from guides, nothing comes within 5 m." The other figures read "5 m or more".
 - **A search** looks for room from the other obstacles, and only tries to keep over 5 cm from a guide. It never offers more room, with the same verdict, by going further into those 5 cm. It offers a line only if no guide lies between that and the one that it started from.
 - **A guide that the starting line crosses has no side,** so a search may pass it on either, and could leave a weighbridge that way. Nor has a rail that lies right along the line. One that the line only touches, or that only the vehicle's body hits, does have a side.
 - **A guide has cross marks** along its outline, and "(guide)" after its name on the map. The Site tab's list says "Guide", and the printout names the plan's guides, if it has any.
 - **The tick belongs to the obstacle,** so it's the same for every route, and stays when that's moved, reshaped or renamed. It's one step for Undo, and is saved and downloaded with the plan. A new obstacle isn't a guide, and nor is any in the examples or in an older plan. A copy of the page from before there were guides drops the ticks.
-
-*A question for the owner: should a pass with under 5 cm from a guide be green?* The ticket says that the verdict goes by the other obstacles. But it doesn't mention the first settled question below, and a corner can clip a guide between two checked steps as it can anything else. So that rule is kept, and such a pass is tight.
 
 ## Settled questions
 
 The brief leaves these open, and the owner has settled them.
 
 - *Should a touch between two checked steps fail?* No. The verdict rests on the checked steps, as the brief says. Near full lock, a built-in vehicle's corner passes 4 cm outside where it's checked, so a route can pass with a few centimeters to spare and still clip a booth's corner. So any pass with under 5 cm is called tight.
+- *Should a pass with under 5 cm from a guide be green?* No, it stays tight. A corner can clip a guide between two checked steps, as it can anything else.
 - *Should a route fail if it ends before the trailer is through?* No, since it may rightly end at a barrier. But if it passes, each selected vehicle is driven on from its end, in 10 cm steps, and the first touch makes the verdict an amber "stops short", which wins over "tight". The page looks only straight ahead, on the curve's last heading, and only for that vehicle's own length. All else covers just the drawn route.
 - *Should a trailer that touches its own cab fail?* Only if it's past its hitch limit. That limit is all that keeps a trailer off its cab.
 - *May an overhang swing over a low curb?* No. Any touch of any obstacle is a collision.
@@ -88,7 +88,7 @@ These are proved in site/src/rules, with rounding taken into account, for every 
 - **The trailer never stretches or slips sideways,** and nor does the truck, for any vehicle and route that the page accepts. The trailer stays on its hitch, with its own dimensions. Its axle is within a thousandth of a millimeter of its distance from the hitch, and in a step moves no more than that across its mean heading (report.stet, drive.stet). That it never flips end for end, or jumps further than its hitch moves, is only tested.
 - **A vehicle starts out straight,** on the heading of the route's first point. That this is the compass bearing that was typed, and that the curve sets off that way too, are only tested.
 - **The steering angle** is the turn from the truck's heading to the way that its front axle goes, over a step or at its end, whichever is sharper (drive.stet). The curve's direction there is only tested, as is that this finds the most that a truck needs, to 0.2°.
-- **The tightest clearance** is one that occurs, to an obstacle that isn't a guide, and no checked step has a smaller one to any such obstacle (report.stet). That the chart, the Clearance reading and By vehicle leave out just the guides is only tested.
+- **The tightest clearance** is a gap that occurs and counts, and no checked step has a smaller one that counts (report.stet). A gap counts unless it's to a guide and is 5 cm or more. So it never hides a touch or a gap of under 5 cm, and nor do a vehicle's own figures, at a step or over the route (run.stet), or the one in the gate's list (summary.stet). That the page tells those figures which obstacles are guides is only tested.
 - **Which obstacles are guides makes no difference** to where the vehicles go, to any obstacle's gaps, to the collisions or to whether the route passes (report.stet). That the tick changes nothing else in the plan is only tested.
 - **Every step that's past a steering or hitch limit is listed, once, and no other.** Each line is a whole stretch, with that vehicle's limit and the worst angle in the stretch, and they're in the order in which they begin (limits.stet). That a line has the right joint's name is only tested.
 
@@ -100,7 +100,7 @@ These are proved of a plan's routes together.
 - **Changing one route leaves the others as they were,** if it's by adding, renaming or removing it (routes.stet), or by dragging, nudging or removing a point (editing.stet). For a tick, a point's fields, a drawn route and a search, that's only tested, as is that the page changes the route that's open.
 - **A new route goes last, with the ticks of the one that it starts from.** A ninth route is refused, and so is removing the only one. If adding, renaming or removing a route is refused, the plan stays as it was (routes.stet). Which names are refused, a new route's name, and a reversed copy's points and line are only tested.
 - **A new vehicle is ticked for one route alone,** and removing a vehicle changes no other vehicle's ticks (plan.stet).
-- **A route's least gap to an obstacle** is one that occurs, and no checked step has a smaller one (report.stet, summary.stet). That the list's tightest clearance is the least of those, apart from guides', is only tested.
+- **A route's least gap to an obstacle** is one that occurs, and no checked step has a smaller one (report.stet, summary.stet). That the list's tightest clearance is the least of those that count is only tested.
 
 **A plan has one to eight routes, whose names differ and aren't blank.** That's checked on every change, and whenever a plan is read (plan.stet).
 

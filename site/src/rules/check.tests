@@ -3,6 +3,7 @@ import ./fleet
 import ./helpers { route_through }
 import ./obstacle { Obstacle }
 import ./plan
+import ./summary { Summary }
 
 type Step = Int where 0 <= it <= 7
 data PostDraw { east: Step, room: Step, is_north: Bool, is_guide: Bool }
@@ -23,7 +24,7 @@ fn check_among(take obstacles: List<Obstacle>, margin: plan.Margin = 0.3) -> Che
 
 // The model is two sites that have no guides. In one they're taken away, and in the other they're
 // plain obstacles, with no clearance wanted.
-test "guides count for the clearance as if they weren't there, and for all else as usual" (
+test "guides count for the clearance only under 5 cm, and for all else as usual" (
   drawn: List<PostDraw>,
 ) {
   set_time_limit(120s)
@@ -32,8 +33,10 @@ test "guides count for the clearance as if they weren't there, and for all else 
   without = check_among(posts.filter(it => not it.is_guide))
   plain = check_among(posts.map(it => Obstacle { ..it, is_guide: false }), margin: 0.0)
 
+  model = if plain.tightest is some(it) and it.gap < 50 { plain.tightest } else { without.tightest }
   expect check.tightest.map(it => (it.gap, it.step, it.run))
-    == without.tightest.map(it => (it.gap, it.step, it.run))
+    == model.map(it => (it.gap, it.step, it.run))
+  expect Summary(check).tightest() == (model?.gap else 5000)
   expect check.report.runs == plain.report.runs
   expect check.report.collisions == plain.report.collisions
 

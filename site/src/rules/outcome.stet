@@ -3,11 +3,8 @@ import ./ahead { Touch, first_touch_ahead, happens, is_clear_ahead, poses_ahead 
 import ./curve { Curve }
 import ./drive { drive, drive_on }
 import ./report { Report }
-import ./run { Encounter, gap_at, is_real }
+import ./run { Encounter, gap_at, is_real, least_room }
 import ./trip { Trip }
-
-// A corner can swing almost this many millimeters further between two checked steps.
-pub const least_room = 50
 
 pub type Outcome = unchecked | failed | stops_short(touch: Touch, is_tight: Bool) | tight | passed
 
@@ -41,7 +38,7 @@ pub fn outcome_of(trip: Trip, report: Report) -> Outcome {
   if report.runs.is_empty() { return :unchecked }
   if not report.passes() { return :failed }
   wanted = max(trip.margin_in_millimeters(), least_room)
-  is_tight = (report.tightest() is some(it) and it.gap < wanted) or close_guide(report) is not none
+  is_tight = report.tightest() is some(it) and it.gap < wanted
   if first_touch_ahead(report) is some(touch) { return :stops_short(touch, is_tight) }
   if is_tight { :tight } else { :passed }
 }

@@ -109,30 +109,41 @@ spec fn can_follow(vehicle: Vehicle, curve: Curve) -> Bool {
 
 pub fn Report.has_guides(self) -> Bool { @guides.has(true) }
 
-// The smallest gap of any vehicle to an obstacle that isn't a guide, or the first collision with
-// one.
+// The smallest gap that counts, of any vehicle, or the first collision.
 pub fn Report.tightest(self) -> Encounter? {
-  claim if result is some(found) { is_real(found, @runs) and not @guides[found.obstacle] }
+  claim if result is some(found) {
+    is_real(found, @runs) and (not @guides[found.obstacle] or found.gap < 50)
+  }
+
   claim every run in @runs { run.has_no_gap_under(result, @guides) }
   claim every run in @runs { run.has_no_close_gap_under(result) }
 
-  @tightest_without(@guides)
+  var best: Encounter? = none
+  for run in 0..@runs.size {
+    found = tightest_in(@runs, run, @guides) else continue
+    if best is some(other) and (other.gap, other.step) <= (found.gap, found.step) { continue }
+    best = found
+  }
+
+  best
 }
 
+// The smallest gap of any vehicle to a guide, whether or not it counts.
 pub fn Report.nearest_guide(self) -> Encounter? {
-  @tightest_without(@guides.map(is_guide => not is_guide))
-}
-
-fn Report.tightest_without(self, left_out: [Bool]) -> Encounter? {
-  proved require left_out.size == @guides.size
-  claim if result is some(found) { is_real(found, @runs) and not left_out[found.obstacle] }
-  claim every run in @runs { run.has_no_gap_under(result, left_out) }
+  claim if result is some(found) { is_real(found, @runs) and @guides[found.obstacle] }
+  claim every run in @runs {
+    run.has_no_gap_under(result, @guides.map(is_guide => not is_guide))
+  }
 
   var best: Encounter? = none
   for run in 0..@runs.size {
-    found = tightest_in(@runs, run, left_out) else continue
-    if best is some(other) and (other.gap, other.step) <= (found.gap, found.step) { continue }
-    best = found
+    for obstacle, gaps in @runs[run].gaps {
+      if not @guides[obstacle] { continue }
+      for step, gap in gaps {
+        if best is some(found) and (found.gap, found.step) <= (gap, step) { continue }
+        best = Encounter { step, run, obstacle, gap }
+      }
+    }
   }
 
   best

@@ -5,6 +5,12 @@ import ./drive { Pose, drive }
 import ./obstacle { Outline }
 import ./vehicle { Vehicle }
 
+// A corner can swing almost this many millimeters further between two checked steps.
+pub const least_room = 50
+
+// Whether a gap goes into the figures. A guide's only does if a corner could clip it.
+pub fn counts(gap: Gap, is_guide: Bool) -> Bool { not is_guide or gap < least_room }
+
 // `gaps` has a list for each obstacle, which has a gap for each step.
 pub data Run { vehicle: Vehicle, poses: List<Pose>, gaps: List<List<Gap>> }
 
@@ -48,19 +54,20 @@ pub spec fn Run.touches_nothing(self) -> Bool {
   }
 }
 
-// `left_out` says, for each obstacle, whether to pass over it.
-pub fn Run.least_gap_at(self, step: Size, left_out: [Bool]) -> Gap {
-  require left_out.size == @gaps.size, every gaps in @gaps { step < gaps.size }
-  claim every obstacle, gaps in @gaps { left_out[obstacle] or result <= gaps[step] }
-  claim result == wide_gap
-    or any obstacle, gaps in @gaps { not left_out[obstacle] and result == gaps[step] }
+// The least gap that counts. `guides` says, for each obstacle, whether it's one.
+pub fn Run.least_gap_at(self, step: Size, guides: [Bool]) -> Gap {
+  require guides.size == @gaps.size, every gaps in @gaps { step < gaps.size }
+  claim every obstacle, gaps in @gaps { guides[obstacle] or result <= gaps[step] }
+  claim result == wide_gap or any obstacle, gaps in @gaps {
+    result == gaps[step] and (not guides[obstacle] or result < 50)
+  }
 
-  // Whatever is left out, it never hides a touch, or a gap of under 5 cm.
+  // It never hides a touch, or a gap of under 5 cm, whatever the obstacle is.
   claim every gaps in @gaps { gaps[step] >= 50 or result <= gaps[step] }
 
   var least: Gap = wide_gap
   for obstacle, gaps in @gaps {
-    if not left_out[obstacle] { least = min(least, gaps[step]) }
+    if counts(gaps[step], guides[obstacle]) { least = min(least, gaps[step]) }
   }
 
   least
@@ -142,21 +149,20 @@ spec fn lists_all(hits: [Encounter], run: Size, gaps_by_obstacle: [List<Gap>]) -
   }
 }
 
-// Where one of the runs is nearest to an obstacle that isn't left out. Of equal gaps, it's the
-// earliest.
-pub fn tightest_in(runs: [Run], run: Size, left_out: [Bool]) -> Encounter? {
-  require run < runs.size, left_out.size == runs[run].gaps.size
+// Where one of the runs has the least gap that counts. Of equal gaps, it's the earliest.
+pub fn tightest_in(runs: [Run], run: Size, guides: [Bool]) -> Encounter? {
+  require run < runs.size, guides.size == runs[run].gaps.size
   claim if result is some(found) {
-    found.run == run and is_real(found, runs) and not left_out[found.obstacle]
+    found.run == run and is_real(found, runs) and (not guides[found.obstacle] or found.gap < 50)
   }
 
-  claim runs[run].has_no_gap_under(result, left_out)
+  claim runs[run].has_no_gap_under(result, guides)
   claim runs[run].has_no_close_gap_under(result)
 
   var best: Encounter? = none
   for obstacle, gaps in runs[run].gaps {
-    if left_out[obstacle] { continue }
     for step, gap in gaps {
+      if not counts(gap, guides[obstacle]) { continue }
       if best is some(found) and (found.gap, found.step) <= (gap, step) { continue }
       best = Encounter { step, run, obstacle, gap }
     }

@@ -8,10 +8,9 @@ import ./editing { nudge_waypoint, on_site }
 import ./gate { grade_of, is_no_worse }
 import ./geometry { Point, point }
 import ./limits { Joint, angle_of, limit_of }
-import ./outcome { least_room }
 import ./report { Report }
 import ./route { Route, Waypoint }
-import ./run { Run, gap_at }
+import ./run { Run, gap_at, least_room }
 import ./sides { keeps_sides }
 import ./summary { Summary }
 import ./swept { thinned }
@@ -165,8 +164,9 @@ fn crowds_a_guide(found: Summary, other: Summary) -> Bool {
   found.least_gap(to_guides: true) < min(other.least_gap(to_guides: true), least_room)
 }
 
+// The room that's ranked is from the other obstacles, even if a guide is nearer.
 fn rank_of(summary: Summary) -> (Int, Int) {
-  (Int(grade_of(summary.outcome)), summary.tightest() else 0)
+  (Int(grade_of(summary.outcome)), summary.least_gap(to_guides: false))
 }
 
 fn with_long_legs_split(route: Route, first_leg: Size) -> Route {

@@ -134,7 +134,8 @@ fn LaneDraw.trip(self) -> Trip {
   Trip { route, vehicles: [vehicle], obstacles, margin: 0.2 * F64(@margin) }
 }
 
-// The verdict's place in the gate's order, as the README gives it, and then the room to spare.
+// The verdict's place in the gate's order, as the README gives it, and then the room to spare from
+// what isn't a guide.
 fn merit_of(trip: Trip) -> (Int, Int) {
   check = Check(trip)
   place = match check.outcome {
@@ -145,7 +146,8 @@ fn merit_of(trip: Trip) -> (Int, Int) {
     :passed => 4
   }
 
-  (place, check.tightest?.gap else 0)
+  others = Trip { ..trip, obstacles: trip.obstacles.filter(it => not it.is_guide) }
+  (place, Check(others).tightest?.gap else 0)
 }
 
 test "what's offered passes, has the same ends, and has a better verdict or else more room" (

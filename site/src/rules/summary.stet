@@ -3,6 +3,7 @@ import ./check { Check }
 import ./clearance { Gap, wide_gap }
 import ./outcome { Outcome, outcome_of }
 import ./report { Report }
+import ./run { counts }
 import ./trip { Trip }
 
 // `least_gaps` has one for each obstacle, which is none if there's no vehicle.
@@ -22,15 +23,19 @@ pub fn Summary.new(check: Check) -> Summary {
   Summary { trip: check.trip, outcome: check.outcome, least_gaps }
 }
 
-// It leaves out guides. There's none without a vehicle.
+// The least gap that counts. There's none without a vehicle.
 pub fn Summary.tightest(self) -> Gap? {
   // It never hides a touch, or a gap of under 5 cm, whatever the obstacle is.
   claim every gap in @least_gaps {
     if result is some(shown) and gap is some(least) and least < 50 { shown <= least }
   }
 
-  if @trip.vehicles.is_empty() { none } else { @least_gap(to_guides: false) }
+  if @trip.vehicles.is_empty() { return none }
+  others = @least_gap(to_guides: false)
+  if @has_close_guide() { min(others, @least_gap(to_guides: true)) } else { others }
 }
+
+pub fn Summary.has_close_guide(self) -> Bool { counts(@least_gap(to_guides: true), true) }
 
 pub fn Summary.least_gap(self, to_guides: Bool = false) -> Gap {
   claim every index, obstacle in @trip.obstacles {

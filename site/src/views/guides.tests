@@ -168,16 +168,24 @@ test "hitting a guide fails the route, and the truck is shown there" {
   expect tab.texts(css(".readings dd"))[0] == "18.6 m" and tab.count(css(".hit")) == 1
 }
 
+const at_a_guide = "That's 18.6 m along. Under 5 cm is tight even at a guide."
+
 test "under 5 cm from a guide is tight, and the verdict says why" {
   tab = open_plan(weighbridge(north_rail: -1.3))
   expect verdict_of(tab) == ["Route passes", closest("0.35", "Kiosk")]
   select_entry(tab, "North rail")
   tab.type("Corner", "Corner 1")
   enter(tab, "South (m)", "-1.29")
-  why = "Under 5 cm is tight even at a guide, and 40 ft container is 0.04 m from North rail, 18.6 m along."
-  expect verdict_of(tab) == [tight, "{closest("0.35", "Kiosk")} {why}"]
+  why = "{closest("0.04", "North rail")} {at_a_guide}"
+  expect verdict_of(tab) == [tight, why]
   toggle_guide(tab, "Kiosk")
-  expect verdict_of(tab) == [tight, "{apart} {why}"]
+  expect verdict_of(tab) == [tight, why]
+}
+
+test "an obstacle that's nearer still leads the verdict, which goes on to name the guide" {
+  tab = open_plan(weighbridge(south: 2.27, north_rail: -1.28))
+  why = "Under 5 cm is tight even at a guide, and 40 ft container is 0.03 m from North rail, 18.6 m along."
+  expect verdict_of(tab) == [tight, "{closest("0.02", "Kiosk")} {why}"]
 }
 
 // The Clearance reading this far along, and how far down its chart the line is there.
@@ -196,8 +204,6 @@ test "a guide that's hit reads Contact in every figure" {
   for control in ["Routes", "Copy reversed"] { tab.click(control) }
   expect gate_of(tab) == ["2 of 2 routes fail", "Route 1 Fails Contact", "Route 2 Fails Contact"]
 }
-
-const at_a_guide = "That's 18.6 m along. Under 5 cm is tight even at a guide."
 
 test "a guide that's 3 cm off leads the verdict, and is in every figure, on paper too" {
   set_time_limit(120s)

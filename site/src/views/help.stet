@@ -17,7 +17,7 @@ pub view Help(on.close) {
           "Each selected vehicle starts out straight, and is checked at least every 10 cm. The route passes if no body touches a curb or a booth, and no steering or hitch goes past its limit. An overhang that swings over a curb counts as a collision. Between checks, a corner can swing a few centimeters further, so a pass with under 5 cm is called tight."
         </p>
         <p>
-          "Tick Guide for something that's built to be close, such as a weighbridge's rail, to leave it out of the clearance. Touching a guide still fails, and under 5 cm from one is still tight."
+          "Tick Guide for something that's built to be close, such as a weighbridge's rail, to leave it out of the clearance. Touching a guide still fails. Under 5 cm from one is still tight, and counts in every figure."
         </p>
         <p>
           "A route that passes stops short if a vehicle would hit something on driving on from its end. The page looks only straight ahead, and only for that vehicle's own length. It's just a warning, since a route may rightly end at a barrier."

@@ -83,8 +83,12 @@ fn reason(check: Check) -> Text {
   "{check.vehicle_of(nearest.run).name} comes closest, {words.gap(nearest.gap)} from {check.obstacle_name(nearest.obstacle)}."
 }
 
-// No other figure shows this gap, so the verdict has to say why it's tight.
+// The verdict has already given this gap, unless another obstacle is nearer still.
 fn guide_warning(check: Check, nearest: Encounter) -> Text {
+  if nearest == check.tightest {
+    return "That's {along(check, nearest.step)}. Under 5 cm is tight even at a guide."
+  }
+
   (vehicle, guide) = (check.vehicle_of(nearest.run), check.obstacle_name(nearest.obstacle))
   "Under 5 cm is tight even at a guide, and {vehicle.name} is {words.gap(nearest.gap)} from {guide}, {along(check, nearest.step)}."
 }
