@@ -97,6 +97,7 @@ fn Search.try_moves(edit self, index: Size, directions: [Point]) {
   for direction in directions {
     var trial = copy @best
     nudge_waypoint(edit trial.route, index, direction * @stride) catch _ { continue }
+    prove has_same_ends(trial.route, @best.route)
 
     // What's ahead is the quicker to score, and at a barrier it rules out nearly every move.
     (ahead, to_beat) = (penalty_ahead(trial, @stage), 0.995 * @penalty)
