@@ -122,13 +122,30 @@ Vehicles drive slowly forward on flat ground, and start out straight. Each body 
 
 Gaps are measured to the millimeter, up to 5 m, and are shown rounded down. A rounded corner is made of straight pieces, which cut up to 0.4 mm inside its arc, too little to hide a touch. Taking 10 cm steps has put the last axle about 0.1 mm off its true path for the built-in vehicles, and up to 15 mm for a 1 m wheelbase with its hitch 5 m behind.
 
-A route can be up to 500 m long from point to point. The open one is all checked again at each move of a drag, which takes about 50 ms at Tema, and up to 300 ms for 500 m with four vehicles and fifty booths. That's the same with eight routes as with one. A change to what they share checks them all, which takes about 100 ms for eight at Tema, and under a second for eight of the longest. A search takes under half a second at Tema or in a short lane, and a few seconds for the longest route.
+A route can be up to 500 m long from point to point. The open one is all checked again at each move of a drag, which takes about 50 ms at Tema, and up to 300 ms for 500 m with four vehicles and fifty booths. That's the same with eight routes as with one. A change to what they share checks them all, which takes about 100 ms for eight at Tema. A search takes under half a second at Tema or in a short lane. Both take far longer on long routes, as "Known limits" says.
 
 A browser that crashes can lose its last minute of changes.
 
+## Known limits
+
+Two reviews found these, and the owner has chosen to leave them as they are. REVIEWS.md has their inputs.
+
+- **A long search takes minutes,** and doesn't say how far it has got. A winding lane of 475 m, with 31 points between rounded curbs, takes about 3 minutes for two vehicles, and 5 for four.
+- **Moving an obstacle among long routes holds up the page.** With eight routes of about 500 m and four vehicles, each move or press of an arrow key takes about 2 s among fifty booths, and 4 to 7 s between two long rounded islands. So moving a booth 2 m by the arrows can take two minutes.
+- **A search can turn an Auto heading at either end,** so the truck may start or end facing another way. Set the heading to keep it.
+- **Only a touch counts past a route's end.** A near miss there isn't called tight.
+- **5 cm isn't enough for every vehicle that the form takes.** One whose front overhang is longer than its wheelbase can clip something between two checked steps on a green route.
+- **The cut-in can be up to 10 cm too small.** No verdict depends on it.
+- **Add a corner can reshape a rounded curb,** since the arcs beside the new corner may shrink. Corner radius reads the same.
+- **If the browser's storage is full,** a plan that you open something over can be lost, though the page says that it's kept.
+- **A number that can't be read,** such as "2,0" in an English browser, is dropped with no message.
+- **Backspace removes what's selected even while a menu is open,** and a double click on a vehicle's Remove removes two. Undo brings them back.
+
+Apart from those, Copy reversed is instant for a usual route, but can take up to 12 s for one with nearly 500 sharp turns.
+
 ## The code
 
-In site/src, rules/ has plain functions and the claims, rules/proofs/ has the longer proofs, state/ has the vars and what changes them, and views/ has the markup, with its styles and its page tests. A `Plan` is what's saved. A `Trip` is one of its routes as if it were alone, a `Check` has all of a trip's results, and a `Summary` has the few that are kept for every route.
+In site/src, rules/ has plain functions and the claims, rules/proofs/ has the longer proofs, state/ has the vars and what changes them, and views/ has the markup, with its styles and its page tests. test/ has a script that prints from Chromium itself. A `Plan` is what's saved. A `Trip` is one of its routes as if it were alone, a `Check` has all of a trip's results, and a `Summary` has the few that are kept for every route.
 
 The page uses Stet's look, icons, data_table, gestures, undo, uploads, dialog, menus, shortcuts, tabs, toasts and tooltips. It leaves these:
 
