@@ -33,7 +33,7 @@ The rest are these.
 - **Under Routes,** add a straight route in the middle of the map, or copy, copy reversed, rename or remove the open one. A reversed copy has the points backward, with any set heading turned 180°. An Auto heading becomes a set one only if the line would otherwise move by over 8 mm, as it can near a sharp turn. A new route goes last, opens, and takes the first free name of "Route 1", "Route 2" and so on. A ninth route, a blank or taken name, and removing the only route are refused, with the reason. A name is taken even if its capitals differ. A straight route is 40 m long, and runs east.
 - **Each route has its own ticked vehicles,** starting from the open route's. A new vehicle is ticked only for the open route. Editing or removing one affects them all.
 - **One route is open,** and the verdict, the results, the sweep, Drive, editing and the search apply to it alone. The others are thin, named lines, which are red if they fail. Each has an arrow near its name, which shows the way that it runs. Opening another stops a search. An entry or a half-drawn route stays with the route where it began: opening, adding, renaming or removing a route finishes it there first, and drops a lone point.
-- **A half-drawn line becomes a new route,** and the page says so, if a plan has been opened since it began, from Examples, from a file or by Redo, whatever the routes are named. So it does if its route's name has left the plan, even for a while, or another tab has changed that route's points or headings. A ninth route is still refused. A plan that another tab opens is only known by that, so a route there with the same name and points counts as the same route.
+- **A half-drawn route becomes a new one,** and the page says so, if a plan has been opened since it began, from Examples, from a file or by Redo, whatever the routes are named. So it does if its route's name has left the plan, even for a while, or another tab has changed that route's points or headings. A ninth route is still refused. A plan that another tab opens is only known by that, so a route there with the same name and points counts as the same route.
 - **The gate's verdict** gives the worst result, and how many routes have it. From the worst, a route fails, has no vehicle, stops short, is tight, or passes. Choose a route in the list under it to open that one. If the list has to scroll, it brings the open route into sight whenever that or the list's size changes. Trucks on different routes never hit each other.
 - **A selected obstacle** shows each route's least gap to it. While an obstacle is dragged, the other routes and the gate say that they're waiting.
 - **Undoing or redoing** a change to one route opens it, if it's there. For any other step, such as adding a vehicle or loading a plan, the route of the same name stays open. Opening a route isn't a change, and doesn't reach other tabs. After another tab's change, the route of the same name stays open. If the open route goes, or a plan is loaded, the first opens.
@@ -131,7 +131,7 @@ A browser that crashes can lose its last minute of changes.
 Two reviews found these, and the owner has chosen to leave them as they are. REVIEWS.md has their inputs.
 
 - **A long search takes minutes,** and doesn't say how far it has got. A winding lane of 475 m, with 31 points between rounded curbs, takes about 3 minutes for two vehicles, and 5 for four.
-- **Moving an obstacle among long routes holds up the page.** With eight routes of about 500 m and four vehicles, each move or press of an arrow key takes about 2 s among fifty booths, and 4 to 7 s between two long rounded islands. So moving a booth 2 m by the arrows can take two minutes.
+- **Moving an obstacle among long routes holds up the page.** With eight routes of about 500 m and four vehicles, each press of an arrow key, like any change to the site, takes about 2 s among fifty booths, and 4 to 7 s between two long rounded islands. So moving a booth 2 m by the arrows can take two minutes.
 - **A search can turn an Auto heading at either end,** so the truck may start or end facing another way. Set the heading to keep it.
 - **Only a touch counts past a route's end.** A near miss there isn't called tight.
 - **5 cm isn't enough for every vehicle that the form takes.** One whose front overhang is longer than its wheelbase can clip something between two checked steps on a green route.
