@@ -1,7 +1,7 @@
 import test_tabs { BrowserTab, css }
 import ../rules/examples { booth, curb, empty_site }
 import ../rules/plan { Plan }
-import ./steps { open_plan, saved_plan, select_entry }
+import ./steps { enter, open_plan, saved_plan, select_entry }
 
 with test_tabs
 
@@ -45,14 +45,12 @@ test "every number on the site that's refused is told its range, and changes not
   set_time_limit(120s)
   place = each("Kiosk", "Wall", "Point 2")
   tab = open_plan(yard)
-  tab.click("Site")
-  tab.click(css(".entry", showing: place))
+  select_entry(tab, place)
   if place == "Wall" { tab.type("Corner", "Corner 1") }
   fields = number_fields(tab, ".fields.pair") + number_fields(tab, ".inspector .fields")
   for (field, label) in fields {
     for text in ["-2000", "2000"] {
-      tab.type(field, text)
-      tab.press("enter")
+      enter(tab, field, text)
       expect tab.has_text(css("body"), range_of(label, place) else panic("{label} has no range"))
       tab.click("Dismiss")
     }

@@ -1,17 +1,16 @@
-import json
 import test_tabs { BrowserTab, becomes_true, css, open_tab, role, wait }
 import ../rules/helpers { lane, two_lanes }
 import ../rules/plan { NamedRoute, Plan }
 import ../rules/routes { add_route }
 import ./steps {
-  choose_route, enter, gaps_of, gate_of, map, open_plan, open_route, points_of, saved_plan, search,
-  select_entry, start_drag,
+  choose_route, copy_reversed, enter, gaps_of, gate_of, map, open_plan, open_route, points_of,
+  save_from_another_tab, saved_plan, search, select_entry, slider, start_drag, trailer_width,
 }
 
 with test_tabs
 
 // The gate's verdict, after the class that colors it.
-fn verdict_of(tab: BrowserTab) -> Text {
+fn colored_gate_of(tab: BrowserTab) -> Text {
   tone = ["bad", "neutral", "tight", "good"].first_where(it => tab.count(css(".gate.{it}")) == 1)
   "{tone else "none"}: {gate_of(tab)[0]}"
 }
@@ -24,14 +23,14 @@ fn tick_container(tab: BrowserTab) {
 test "the gate gives the worst result, as two lanes get worse and worse" {
   set_time_limit(120s)
   tab = open_plan(two_lanes())
-  expect verdict_of(tab) == "good: Every route passes"
+  expect colored_gate_of(tab) == "good: Every route passes"
   expect gate_of(tab)[1..] == ["In Passes 1.25 m", "Out Passes 1.25 m"]
 
   select_entry(tab, "Kiosk")
   expect gaps_of(tab) == ["In 1.25 m", "Out 1.25 m"]
   enter(tab, "South (m)", "4.6")
   expect gaps_of(tab) == ["In 2.35 m", "Out 0.15 m"]
-  expect verdict_of(tab) == "tight: Every route passes, but 1 is tight"
+  expect colored_gate_of(tab) == "tight: Every route passes, but 1 is tight"
   expect gate_of(tab)[1..] == ["In Passes 2.35 m", "Out Tight 0.15 m"]
 
   tab.click("Add a booth")
@@ -39,34 +38,34 @@ test "the gate gives the worst result, as two lanes get worse and worse" {
     enter(tab, field, text)
   }
 
-  expect verdict_of(tab) == "tight: Every route passes, but 1 stops short"
+  expect colored_gate_of(tab) == "tight: Every route passes, but 1 stops short"
   expect gaps_of(tab) == ["In 5 m or more", "Out 5 m or more"]
 
   choose_route(tab, "Out")
   tick_container(tab)
-  expect verdict_of(tab) == "neutral: 1 of 2 routes has no vehicle"
+  expect colored_gate_of(tab) == "neutral: 1 of 2 routes has no vehicle"
   expect gate_of(tab)[1..] == ["In Stops short 2.35 m", "Out No vehicle –"]
 
   select_entry(tab, "Kiosk")
   expect gaps_of(tab) == ["In 2.35 m", "Out No vehicle"]
   enter(tab, "South (m)", "2")
-  expect verdict_of(tab) == "bad: 1 of 2 routes fails"
+  expect colored_gate_of(tab) == "bad: 1 of 2 routes fails"
 
   tick_container(tab)
   enter(tab, "Width (m)", "10")
-  expect verdict_of(tab) == "bad: 2 of 2 routes fail"
+  expect colored_gate_of(tab) == "bad: 2 of 2 routes fail"
   expect gate_of(tab)[1..] == ["In Fails Contact", "Out Fails Contact"]
 }
 
 test "Tema's booth has to be placed for both ways through the gate" {
   set_time_limit(120s)
   tab = open_tab("/")
-  for control in ["Routes", "Copy reversed"] { tab.click(control) }
+  copy_reversed(tab)
   choose_route(tab, "Route 1")
   select_entry(tab, "Inspection booth")
   enter(tab, "East (m)", "31.2")
   expect tab.texts(css(".verdict.good h2")) == ["Route passes"]
-  expect verdict_of(tab) == "bad: 1 of 2 routes fails"
+  expect colored_gate_of(tab) == "bad: 1 of 2 routes fails"
   expect gaps_of(tab) == ["Route 1 0.53 m", "Route 2 Contact"]
   choose_route(tab, "Route 2")
   expect tab.texts(css(".verdict p"))
@@ -75,13 +74,13 @@ test "Tema's booth has to be placed for both ways through the gate" {
   enter(tab, "East (m)", "23.8")
   enter(tab, "South (m)", "-2")
   expect gaps_of(tab) == ["Route 1 0.58 m", "Route 2 1.39 m"]
-  expect verdict_of(tab) == "good: Every route passes"
+  expect colored_gate_of(tab) == "good: Every route passes"
 }
 
 test "choosing a route opens it, which is no change and doesn't reach another tab" {
   (tab, other) = (open_plan(two_lanes(south: 2.0)), open_tab("/"))
   expect tab.texts(css(".verdict :is(small, h2)")) == ["In", "Route fails"]
-  tab.type("Distance along the route", "3")
+  tab.type(slider, "3")
   select_entry(tab, "Point 2")
   tab.press_in(css(".row-link", text: "Out"), "enter")
   expect tab.texts(css(".verdict :is(small, h2)")) == ["Out", "Route passes"]
@@ -94,7 +93,7 @@ test "choosing a route opens it, which is no change and doesn't reach another ta
 test "while an obstacle is dragged, the gate and the other routes wait" {
   tab = open_plan(two_lanes())
   start_drag(tab, (25.0, 3.5), (25.0, 6.0))
-  expect verdict_of(tab) == "neutral: Waiting for the drag to end…"
+  expect colored_gate_of(tab) == "neutral: Waiting for the drag to end…"
   expect gate_of(tab)[1].starts_with("In Passes 3.7") and gate_of(tab)[2] == "Out Waiting… –"
   expect gaps_of(tab)[0].starts_with("In 3.7") and gaps_of(tab)[1] == "Out Waiting…"
   is_kept = each(true, false)
@@ -155,8 +154,8 @@ test "after another tab's change, the route of that name stays open, or else the
   ]
 
   for (routes, opened) in changes {
-    tab.store(:local, "plan", json.encode(Plan { ..two_lanes(south: 2.0), routes }))
-    expect open_route(tab) == opened and verdict_of(tab).starts_with("bad")
+    save_from_another_tab(tab, Plan { ..two_lanes(south: 2.0), routes })
+    expect open_route(tab) == opened and colored_gate_of(tab).starts_with("bad")
   }
 }
 
@@ -168,7 +167,7 @@ test "the gate follows a closed route through every change to what the routes sh
   is_vehicle = each(true, false)
   if is_vehicle {
     for control in ["Vehicles", "Edit 40 ft container"] { tab.click(control) }
-    enter(tab, css("#trailer > :nth-child(4) input"), "4.2")
+    enter(tab, trailer_width, "4.2")
   } else {
     tab.click("Site")
     enter(tab, "Wanted clearance (m)", "1")
@@ -206,7 +205,7 @@ test "the open route's line stays in sight when the list has to scroll" {
   // Another tab moves the open route to the top, and then back.
   for routes in [eight_lanes().routes.reversed(), eight_lanes().routes] {
     tab.resize(1366, 520)
-    tab.store(:local, "plan", json.encode(Plan { ..eight_lanes(), routes }))
+    save_from_another_tab(tab, Plan { ..eight_lanes(), routes })
     expect becomes_true(1s, () => shows_open_line(tab)) and open_route(tab) == "Route 8"
   }
 }
@@ -216,7 +215,7 @@ test "on a phone, opening a route leaves the page where it is" {
   tab = open_plan(eight_lanes())
   tab.resize(390, 500)
   before = tab.bounding_box(map)
-  tab.store(:local, "plan", json.encode(Plan { ..lane(), routes: eight_lanes().routes.reversed() }))
+  save_from_another_tab(tab, Plan { ..lane(), routes: eight_lanes().routes.reversed() })
   wait(1s)
   expect gate_of(tab)[8].starts_with("Route 1") and open_route(tab) == "Route 1"
   expect tab.bounding_box(map) == before

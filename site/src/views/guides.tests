@@ -5,8 +5,8 @@ import ../rules/helpers { lane_curbs, weighbridge }
 import ../rules/older { older_weighbridge }
 import ../rules/plan { Plan }
 import ./steps {
-  choose_file, drag, enter, gaps_of, gate_of, open_plan, points_of, saved_plan, search,
-  select_entry,
+  choose_file, copy_reversed, drag, enter, gaps_of, gate_of, nothing_found, open_plan, plan_in,
+  points_of, saved_plan, search, select_entry, slider, stops_short, tight, verdict_of,
 }
 
 with test_tabs
@@ -17,8 +17,7 @@ fn toggle_guide(tab: BrowserTab, name: Str) {
 }
 
 fn saved_guides(tab: BrowserTab) -> List<Text> {
-  plan = saved_plan(tab) else panic("no plan has been saved")
-  plan.obstacles.filter(it => it.is_guide).map(it => it.name)
+  plan_in(tab).obstacles.filter(it => it.is_guide).map(it => it.name)
 }
 
 test "ticking Guide changes nothing else in the plan, and is one step for Undo" {
@@ -75,10 +74,6 @@ test "a guide stays one when it's moved, reshaped or renamed, and a new obstacle
   expect saved_guides(tab) == ["North rail", "South rail", "Cabin"]
 }
 
-const tight = "Route passes, but it's tight"
-const slider = "Distance along the route"
-
-fn verdict_of(tab: BrowserTab) -> List<Text> { tab.texts(css(".verdict :is(h2, p)")) }
 fn closest(gap: Str, name: Str) -> Text { "40 ft container comes closest, {gap} m from {name}." }
 
 // What's under Tightest clearance, and each vehicle's under By vehicle.
@@ -131,7 +126,7 @@ test "with the kiosk removed or far off, the page says that only guides come nea
 
 test "a guide is one for every route in the gate's list" {
   tab = open_plan(weighbridge())
-  for control in ["Routes", "Copy reversed"] { tab.click(control) }
+  copy_reversed(tab)
   expect gate_of(tab) == ["Every route passes", "Route 1 Passes 0.35 m", "Route 2 Passes 0.35 m"]
   toggle_guide(tab, "South rail")
   expect gate_of(tab)
@@ -201,7 +196,7 @@ test "a guide that's hit reads Contact in every figure" {
   expect tab.texts(css(".readings dd"))[..2] == ["18.6 m", "Contact"]
   expect tightest_of(tab) == ["None, since there's a collision.", "Contact"]
   expect clearance_at(tab, 30.0) == ("Contact", 100.0) and tab.count(css(".gap-tag")) == 0
-  for control in ["Routes", "Copy reversed"] { tab.click(control) }
+  copy_reversed(tab)
   expect gate_of(tab) == ["2 of 2 routes fail", "Route 1 Fails Contact", "Route 2 Fails Contact"]
 }
 
@@ -217,7 +212,7 @@ test "a guide that's 3 cm off leads the verdict, and is in every figure, on pape
   // The truck's nose is still a meter short of the rail.
   expect clearance_at(tab, 17.6) == ("5 m or more", 0.0)
 
-  for control in ["Routes", "Copy reversed"] { tab.click(control) }
+  copy_reversed(tab)
   tab.set_printing(true)
   expect gate_of(tab)[1..] == ["Route 1 Tight 0.03 m", "Route 2 Tight 0.03 m"]
   expect tab.texts(css(".gap-tag, .comparison td:nth-child(2)")) == List.filled(4, "0.03 m")
@@ -234,7 +229,7 @@ test "a guide that's ahead makes the route stop short" {
   tab = open_plan(Plan { ..weighbridge(), obstacles: [booth("Post", 62.0, 0.0, 2.0, 2.0)] })
   toggle_guide(tab, "Post")
   expect verdict_of(tab) == [
-    "Route passes, but it stops short",
+    stops_short,
     "{apart} Driving straight on, 40 ft container would hit Post, 9.6 m past the end.",
   ]
 }
@@ -267,7 +262,7 @@ test "Find a way through doesn't go round a weighbridge that's barred" {
     == ["Route fails", "First collision: 40 ft container hits Barrier, 28.1 m along."]
   search(tab, "Find a way through")
   expect saved_plan(tab) == plan
-  expect tab.count(css(".toast", showing: "No better route was found")) == 1
+  expect tab.count(css(".toast", showing: nothing_found)) == 1
 }
 
 test "a guide is marked as one on the map and in the list, whatever its shape" {
@@ -284,9 +279,7 @@ test "a guide is marked as one on the map and in the list, whatever its shape" {
 
 test "the printout names the guides and marks them on each map, for one route or two" {
   (tab, routes) = (open_plan(weighbridge()), each(1, 2))
-  if routes == 2 {
-    for control in ["Routes", "Copy reversed"] { tab.click(control) }
-  }
+  if routes == 2 { copy_reversed(tab) }
 
   tab.set_printing(true)
   expect tab.texts(css(".printout p"))

@@ -1,7 +1,7 @@
 import test_tabs { BrowserTab, becomes_true, css, wait }
 import ../rules/examples { booth, curb, empty_site }
 import ../rules/plan { Plan }
-import ./steps { click_at, enter, map, open_plan, points_of }
+import ./steps { click_at, enter, map, open_plan, points_of, select_entry }
 
 with test_tabs
 
@@ -11,8 +11,7 @@ fn open_selecting(name: Str) -> BrowserTab {
     curb("Wall", [(0.0, -5.0), (30.0, -5.0), (30.0, -12.0)]),
   ]
   tab = open_plan(Plan { ..empty_site, obstacles })
-  tab.click("Site")
-  tab.click(css(".entry", showing: name))
+  select_entry(tab, name)
   tab
 }
 
@@ -146,8 +145,7 @@ test "every field keeps what's being typed, however long a search goes on" {
   )
 
   tab = open_blocked_route()
-  tab.click("Site")
-  tab.click(css(".entry", showing: selected))
+  select_entry(tab, selected)
   tab.click("Find a way through")
   tab.type(field, text)
   expect becomes_true(200s, () => not tab.is_visible("Stop searching"))

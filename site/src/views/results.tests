@@ -4,7 +4,7 @@ import ../rules/fleet
 import ../rules/geometry { point }
 import ../rules/helpers { circle, plan_with }
 import ../rules/plan { Plan }
-import ./steps { numbers_in, open_plan, points_of }
+import ./steps { numbers_in, open_plan, points_of, slider, tight, verdict_of }
 
 with test_tabs
 
@@ -12,8 +12,6 @@ with test_tabs
 const lane = plan_with(vehicles: [fleet.rigid_truck, fleet.forty_foot, fleet.low_loader], ticks: [
   false, true, true,
 ])
-
-fn verdict_of(tab: BrowserTab) -> List<Text> { tab.texts(css(".verdict h2, .verdict p")) }
 
 test "collisions are listed in travel order, once each, and lead to their places" {
   // The cabs reach 1.4 m ahead of the front axle, and the low loader's trailer starts 2.9 m behind.
@@ -50,7 +48,7 @@ test "a route that passes reports its tightest clearance, and each vehicle's fig
 }
 
 test "a clearance under the one that's wanted passes, but is called tight" {
-  (margin, title) = each((0.5, "Route passes"), (0.51, "Route passes, but it's tight"))
+  (margin, title) = each((0.5, "Route passes"), (0.51, tight))
   tab = open_plan(Plan { ..lane, margin, obstacles: [booth("Booth", 22.0, 3.0, 4.0, 2.0)] })
   expect verdict_of(tab)[0] == title
 }
@@ -66,7 +64,7 @@ test "a turn that's too sharp is listed, and marked on the map to its end" {
   expect tab.has_text(css("tbody"), "2.29 m")
   expect points_of(tab, ".past-limit").last() == point(0.0, -8.0)
 
-  tab.type("Distance along the route", "0")
+  tab.type(slider, "0")
   tab.click(css(".limits button"))
   expect tab.texts(css(".readings .danger")) == ["44.5°"]
 }

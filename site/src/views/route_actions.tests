@@ -1,17 +1,14 @@
-import json
 import test_tabs { BrowserTab, css, open_tab, role }
 import ../rules/examples { booth, empty_site }
 import ../rules/geometry { point }
 import ../rules/helpers { plan_with, route_through, two_lanes }
 import ../rules/plan { Plan }
 import ./steps {
-  choose_file, choose_route, enter, gate_of, open_plan, open_route, points_of, saved_plan,
-  select_entry,
+  choose_file, choose_route, copy_reversed, enter, gate_of, open_plan, open_route, plan_in,
+  points_of, save_from_another_tab, select_entry,
 }
 
 with test_tabs
-
-fn plan_in(tab: BrowserTab) -> Plan { saved_plan(tab) else panic("no plan has been saved") }
 
 fn open_routes(plan: Plan) -> BrowserTab {
   tab = open_plan(plan)
@@ -22,8 +19,7 @@ fn open_routes(plan: Plan) -> BrowserTab {
 test "Tema's reversed copy opens and passes, though the gate fails" {
   tab = open_tab("/")
   expect gate_of(tab).is_empty()
-  tab.click("Routes")
-  tab.click("Copy reversed")
+  copy_reversed(tab)
   points = plan_in(tab).routes[1].route.waypoints
   expect [points[0], points[5]].map(it => (it.place.x, it.place.y, it.bearing))
     == [(60.0, -16.0, 270.0), (-2.0, 21.0, 270.0)]
@@ -180,7 +176,7 @@ test "a name that's being typed stays with its route, whichever one another tab 
   choose_route(tab, "Out")
   tab.type("Route name", "Exit")
   (left, name) = each((0, "In"), (1, "Exit"))
-  tab.store(:local, "plan", json.encode(Plan { ..two_lanes(), routes: [two_lanes().routes[left]] }))
+  save_from_another_tab(tab, Plan { ..two_lanes(), routes: [two_lanes().routes[left]] })
   tab.press("enter")
   expect plan_in(tab).routes.map(it => it.name) == [name]
 }

@@ -3,13 +3,16 @@ import ../rules/examples
 import ../rules/fleet
 import ../rules/geometry { point }
 import ../rules/helpers { two_lanes, weighbridge }
-import ./steps { choose_route, gate_of, open_plan, points_of, saved_plan, select_entry, start_drag }
+import ./steps {
+  choose_route, copy_reversed, gate_of, open_plan, points_of, saved_plan, select_entry, slider,
+  start_drag, verdict_of,
+}
 
 with test_tabs
 
 fn open_tema_both_ways() -> BrowserTab {
   tab = open_tab("/")
-  for control in ["Routes", "Copy reversed"] { tab.click(control) }
+  copy_reversed(tab)
   tab
 }
 
@@ -84,7 +87,7 @@ test "it's the same whichever route is open, and whatever is in view or being dr
   before = printed(tab)
   choose_route(tab, "Route 1")
   select_entry(tab, "Inspection booth")
-  tab.type("Distance along the route", "3")
+  tab.type(slider, "3")
   tab.click("Zoom in")
   expect printed(tab) == before
   start_drag(tab, (23.8, 4.0), (31.0, 4.0))
@@ -122,7 +125,7 @@ test "the browser's print takes a booth's place that's being typed" {
   select_entry(tab, "Kiosk")
   tab.type("South (m)", "2")
   tab.set_printing(true)
-  expect tab.texts(css(".verdict :is(h2, p)"))
+  expect verdict_of(tab)
     == ["Route fails", "First collision: 40 ft container hits Kiosk, 41.6 m along."]
 }
 

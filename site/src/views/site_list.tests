@@ -5,25 +5,20 @@ import ../rules/examples { booth, curb, empty_site }
 import ../rules/geometry { Point, point }
 import ../rules/handles { Grip, Handle, handles_of }
 import ../rules/plan { Plan }
-import ./steps { open_plan, saved_plan }
+import ./steps { enter, open_plan, saved_plan }
 
 with test_tabs
-
-fn enter(tab: BrowserTab, field: Str, number: F64) {
-  tab.type(field, "{number}")
-  tab.press("enter")
-}
 
 test "a booth can be marked without a pointer" {
   tab = open_plan(empty_site)
   for control in ["Site", "Add a booth"] { tab.press_in(control, "enter") }
-  enter(tab, "South (m)", 3.0)
+  enter(tab, "South (m)", "3")
   expect tab.texts(css(".verdict p")) == ["40 ft container comes closest, 0.55 m from Booth."]
 }
 
 fn enter_place(tab: BrowserTab, place: Point) {
-  enter(tab, "East (m)", place.x)
-  enter(tab, "South (m)", place.y)
+  enter(tab, "East (m)", "{place.x}")
+  enter(tab, "South (m)", "{place.y}")
 }
 
 test "an island can be marked without a pointer" {
@@ -57,16 +52,16 @@ fn do_by_keys(tab: BrowserTab, grip: Grip, wanted: Plan) {
       if grip is :leg(_) { tab.press_in("Add a point", "enter") }
       waypoint = wanted.trip(0).route.waypoints[if grip is :leg(_) { i + 1 } else { i }]
       enter_place(tab, waypoint.place)
-      if waypoint.bearing is some(bearing) { enter(tab, "Heading (°)", bearing) }
+      if waypoint.bearing is some(bearing) { enter(tab, "Heading (°)", "{bearing}") }
     }
     :obstacle(i) | :turn(i) | :corner(i, _) | :side(i, _) => {
       tab.press_in(css(".entry", showing: wanted.obstacles[i].name), "enter")
       match wanted.obstacles[i].shape {
         :booth(it) => {
           enter_place(tab, it.center)
-          enter(tab, "Length (m)", it.length)
-          enter(tab, "Width (m)", it.width)
-          enter(tab, "Bearing (°)", it.bearing)
+          enter(tab, "Length (m)", "{it.length}")
+          enter(tab, "Width (m)", "{it.width}")
+          enter(tab, "Bearing (°)", "{it.bearing}")
         }
         :curb(it) => if grip is :corner(_, at) | :side(_, at) {
           tab.type("Corner", "Corner {at + 1}")

@@ -1,10 +1,19 @@
 // Steps and questions that the page tests share. Places on the map are in meters.
 import json
-import test_tabs { BrowserTab, becomes_true, css, open_blank_tab, wait }
+import test_tabs { BrowserTab, becomes_true, css, open_blank_tab, role, wait }
 import ../rules/geometry { Point, point }
 import ../rules/plan { Plan }
 
 pub const map = "Site map"
+pub const slider = "Distance along the route"
+
+// In the vehicle form, where the truck's width has the same label.
+pub const trailer_width = css("input[name='trailer.unit.width']")
+
+// The two amber verdicts, and what a search says if it has nothing to offer.
+pub const tight = "Route passes, but it's tight"
+pub const stops_short = "Route passes, but it stops short"
+pub const nothing_found = "No better route was found near this one."
 
 pub fn open_plan(plan: Plan) -> BrowserTab {
   tab = open_blank_tab()
@@ -15,6 +24,19 @@ pub fn open_plan(plan: Plan) -> BrowserTab {
 
 pub fn saved_plan(tab: BrowserTab) -> Plan? {
   json.try_decode<Plan>(tab.stored(:local, "plan") else "")
+}
+
+// For a test that has opened or changed a plan, so that there has to be one.
+pub fn plan_in(tab: BrowserTab) -> Plan { saved_plan(tab) else panic("no plan has been saved") }
+
+// The page in `tab` hears of it just as it would if another tab had saved it.
+pub fn save_from_another_tab(tab: BrowserTab, plan: Plan) {
+  tab.store(:local, "plan", json.encode(plan))
+}
+
+pub fn choose_from_examples(tab: BrowserTab, label: Str) {
+  tab.click("Examples")
+  tab.click(role(:menuitem, label))
 }
 
 pub fn click_at(tab: BrowserTab, x: F64, y: F64) {
@@ -58,11 +80,19 @@ pub fn select_entry(tab: BrowserTab, name: Str) {
 
 pub fn choose_route(tab: BrowserTab, name: Str) { tab.click(css(".row-link", text: name)) }
 
+pub fn copy_reversed(tab: BrowserTab) {
+  tab.click("Routes")
+  tab.click("Copy reversed")
+}
+
 // Presses one of the search's buttons, and waits for the search to end.
 pub fn search(tab: BrowserTab, button: Str) {
   tab.click(button)
   expect becomes_true(60s, () => not tab.is_visible("Stop searching"))
 }
+
+// The open route's verdict: its heading, and then its reason.
+pub fn verdict_of(tab: BrowserTab) -> List<Text> { tab.texts(css(".verdict :is(h2, p)")) }
 
 pub fn open_route(tab: BrowserTab) -> Text {
   tab.texts(css(".row-link[aria-current=true]")).join("")

@@ -1,10 +1,8 @@
 import test_tabs { css, open_tab, wait }
 import ../rules/helpers { circle, plan_with }
-import ./steps { numbers_in, open_plan }
+import ./steps { numbers_in, open_plan, slider }
 
 with test_tabs
-
-const slider = "Distance along the route"
 
 test "the page opens with the truck at its first collision, and the slider moves it" {
   tab = open_tab("/")

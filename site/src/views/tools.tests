@@ -6,8 +6,8 @@ import ../rules/helpers { two_lanes }
 import ../rules/plan { Plan }
 import ../rules/routes { add_route }
 import ./steps {
-  choose_file, select_entry, choose_route, click_at, drag, enter, gate_of, open_plan, open_route,
-  points_of, saved_plan, start_drag,
+  choose_file, choose_from_examples, choose_route, click_at, drag, enter, gate_of, open_plan,
+  open_route, plan_in, points_of, save_from_another_tab, select_entry, start_drag,
 }
 
 with test_tabs
@@ -107,8 +107,8 @@ test "a half-drawn line outlasts any swap of the plan" {
   for (x, y) in corners { click_at(tab, x, y) }
   match each(0..3) {
     0 => tab.click("Redo")
-    1 => tab.store(:local, "plan", json.encode(examples.chicane))
-    else => for label in ["Examples", "Security chicane"] { tab.click(label) }
+    1 => save_from_another_tab(tab, examples.chicane)
+    else => choose_from_examples(tab, "Security chicane")
   }
 
   expect tab.count(css(".booth")) > 0 and tab.count(css(".sketch-point")) == 3
@@ -130,8 +130,7 @@ fn draw_for_out(tab: BrowserTab) {
 
 // Each route's name, and how many points it has.
 fn routes_in(tab: BrowserTab) -> Text {
-  plan = saved_plan(tab) else panic("no plan has been saved")
-  plan.routes.map(it => "{it.name}: {it.route.waypoints.size}").join(", ")
+  plan_in(tab).routes.map(it => "{it.name}: {it.route.waypoints.size}").join(", ")
 }
 
 test "a half-drawn route is finished where it began, on opening, copying or renaming a route" {
@@ -170,7 +169,7 @@ test "a half-drawn route is a new one if another tab removes its own" {
   tab = open_plan(two_lanes())
   draw_for_out(tab)
   (left, routes) = each((0, "In: 2, Route 1: 3"), (1, "Out: 3"))
-  tab.store(:local, "plan", json.encode(Plan { ..two_lanes(), routes: [two_lanes().routes[left]] }))
+  save_from_another_tab(tab, Plan { ..two_lanes(), routes: [two_lanes().routes[left]] })
   tab.click("Finish")
   expect routes_in(tab) == routes
     and tab.count(css(".toast", showing: "is a new route")) == 1 - left
@@ -180,16 +179,13 @@ test "a line that began at Tema is a new route in the chicane, whether that's op
   set_time_limit(120s)
   (tab, is_redone) = (open_tab("/"), each(false, true))
   if is_redone {
-    for label in ["Examples", "Security chicane", "Undo", "Dismiss"] { tab.click(label) }
+    choose_from_examples(tab, "Security chicane")
+    for label in ["Undo", "Dismiss"] { tab.click(label) }
   }
 
   tab.click("Route")
   for east in [0.0, 30.0] { click_at(tab, east, 20.0) }
-  if is_redone {
-    tab.click("Redo")
-  } else {
-    for label in ["Examples", "Security chicane"] { tab.click(label) }
-  }
+  if is_redone { tab.click("Redo") } else { choose_from_examples(tab, "Security chicane") }
 
   tab.click("Select")
   expect routes_in(tab) == "Route 1: 5, Route 2: 2" and open_route(tab) == "Route 2"
@@ -202,8 +198,6 @@ type OwnStep = move | rename | remove | duplicate | open_example | open_file
 
 // What can happen under a line, besides Redo.
 type Upset = opens_example | opens_file | tab_moves_first | tab_moves_last | tab_replaces_last
-
-fn plan_in(tab: BrowserTab) -> Plan { saved_plan(tab) else panic("no plan has been saved") }
 
 // The line begins on the last of these, whose name an example has too, and a new route would take.
 fn lanes() -> Plan {
@@ -224,7 +218,7 @@ fn take_step(tab: BrowserTab, step: OwnStep) {
     }
     :remove => for label in ["Routes", "Remove route"] { tab.click(label) }
     :duplicate => for label in ["Routes", "Copy"] { tab.click(label) }
-    :open_example => for label in ["Examples", "Empty site"] { tab.click(label) }
+    :open_example => choose_from_examples(tab, "Empty site")
     :open_file => choose_file(tab, json.encode(lanes()))
   }
 }
@@ -243,12 +237,12 @@ fn upset(tab: BrowserTab, how: Upset) {
     // The name leaves the plan, and a route that has it then may be any other.
     :tab_replaces_last => {
       name = replace(edit plan.routes[last].name, "Gone")
-      tab.store(:local, "plan", json.encode(plan))
+      save_from_another_tab(tab, plan)
       plan.routes[last].name = name
     }
   }
 
-  tab.store(:local, "plan", json.encode(plan))
+  save_from_another_tab(tab, plan)
 }
 
 // Any two steps and an upset would do, but each run takes seconds.
@@ -313,7 +307,8 @@ test "a line whose route has been replaced is refused if it would be a ninth" {
 
 test "a line that begins after a plan is opened replaces that plan's route" {
   tab = draw("Route", [(10.0, 4.0)])
-  for label in ["Examples", "Security chicane", "Undo"] { tab.click(label) }
+  choose_from_examples(tab, "Security chicane")
+  tab.click("Undo")
   for east in [0.0, 10.0, 20.0] { click_at(tab, east, 0.0) }
   tab.click("Finish")
   expect routes_in(tab) == "Route 1: 3" and plan_in(tab).name == "Security chicane"

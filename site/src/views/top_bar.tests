@@ -2,14 +2,15 @@ import json
 import test_tabs { BrowserTab, css, open_blank_tab, open_tab, role }
 import ../rules/older { older_tema }
 import ../rules/plan
-import ./steps { choose_file, gate_of, points_of }
+import ./steps {
+  choose_file, choose_from_examples, gate_of, open_plan, points_of, saved_plan, tight, verdict_of,
+}
 
 with test_tabs
 
 test "an example opens as a step that can be undone" {
   tab = open_tab("/")
-  tab.click("Examples")
-  tab.click("Security chicane")
+  choose_from_examples(tab, "Security chicane")
   expect tab.texts(css(".plan-name, .verdict h2")) == ["Security chicane", "Route passes"]
   tab.click("Undo")
   expect tab.texts(css(".plan-name, .verdict h2")) == ["Tema port gate", "Route fails"]
@@ -17,7 +18,7 @@ test "an example opens as a step that can be undone" {
 }
 
 test "a plan that's downloaded opens in another browser" {
-  tab = steps.open_plan(examples.turnaround)
+  tab = open_plan(examples.turnaround)
   tab.click("Download")
   other = open_tab("/", browser: "other")
   choose_file(other, tab.downloads()[0].text())
@@ -26,7 +27,7 @@ test "a plan that's downloaded opens in another browser" {
 }
 
 test "a file that's damaged, or out of range, changes nothing" {
-  tab = steps.open_plan(examples.empty_site)
+  tab = open_plan(examples.empty_site)
   good = json.encode(examples.empty_site)
   for text in [
     "", good.replace("3.8", "0"), good.replace(":50", ":0"), good.replace(":50", ":1e300"),
@@ -54,28 +55,17 @@ test "the help opens and closes" {
 }
 
 test "a plan that an example has replaced can be brought back after a reload" {
-  tab = steps.open_plan(plan.Plan { ..examples.turnaround, name: "My survey" })
-  tab.click("Examples")
-  tab.click("Security chicane")
+  tab = open_plan(plan.Plan { ..examples.turnaround, name: "My survey" })
+  choose_from_examples(tab, "Security chicane")
   tab.reload()
-  tab.click("Examples")
-  tab.click("Bring back “My survey”")
+  choose_from_examples(tab, "Bring back “My survey”")
   expect tab.texts(css(".plan-name")) == ["My survey"] and tab.count(css(".obstacle")) == 3
-}
-
-fn saved_plan(tab: BrowserTab) -> plan.Plan? {
-  json.try_decode<plan.Plan>(tab.stored(:local, "plan") else "")
-}
-
-fn choose_from_examples(tab: BrowserTab, label: Str) {
-  tab.click("Examples")
-  tab.click(role(:menuitem, label))
 }
 
 test "a plan can be brought back whole, whatever replaced it and however Undo was lost" {
   set_time_limit(120s)
   mine = plan.Plan { ..examples.turnaround, margin: 0.75 }
-  (tab, other) = (steps.open_plan(mine), open_tab("/"))
+  (tab, other) = (open_plan(mine), open_tab("/"))
   for is_file in each([true, false], [false, true]) {
     if is_file {
       choose_file(tab, json.encode(plan.Plan { ..examples.chicane, name: "Theirs" }))
@@ -102,10 +92,7 @@ test "an older plan opens as Route 1, with its ticks, from a file, the browser o
   tab.visit("/")
   if source == "file" { choose_file(tab, older_tema) }
   if source == "shelf" { choose_from_examples(tab, "Bring back “Tema port gate”") }
-  expect tab.texts(css(".verdict h2, .verdict p")) == [
-    "Route passes, but it's tight",
-    "20 ft container comes closest, 0.03 m from Inspection booth.",
-  ]
+  expect verdict_of(tab) == [tight, "20 ft container comes closest, 0.03 m from Inspection booth."]
 
   tab.click("Download")
   downloaded = json.try_decode<plan.Plan>(tab.downloads()[0].text()) else panic("it can't be read")

@@ -1,4 +1,3 @@
-import json
 import test_tabs { BrowserTab, css, open_tab, role }
 import ../rules/examples { booth, empty_site }
 import ../rules/fleet
@@ -6,7 +5,10 @@ import ../rules/helpers { plan_with, two_lanes }
 import ../rules/plan { Plan }
 import ../rules/trip { Trip }
 import ../rules/vehicle { Vehicle }
-import ./steps { choose_route, gate_of, open_plan, open_route, saved_plan }
+import ./steps {
+  choose_route, gate_of, open_plan, open_route, save_from_another_tab, saved_plan, tight,
+  trailer_width, verdict_of,
+}
 
 with test_tabs
 
@@ -17,17 +19,15 @@ fn open_vehicles() -> BrowserTab {
   tab
 }
 
-fn outcome(tab: BrowserTab) -> Text { tab.texts(css(".verdict h2")).join("") }
-
 test "only the selected vehicles count" {
   tab = open_vehicles()
   tab.click("Add a vehicle")
   tab.click(role(:menuitem, "Low loader"))
-  expect outcome(tab) == "Route fails"
+  expect verdict_of(tab)[0] == "Route fails"
   tab.click(role(:checkbox, "Low loader"))
-  expect outcome(tab) == "Route passes, but it's tight"
+  expect verdict_of(tab)[0] == tight
   tab.click("Remove 40 ft container")
-  expect outcome(tab) == "Nothing to check"
+  expect verdict_of(tab)[0] == "Nothing to check"
   expect tab.texts(css(".vehicle div")) == ["Low loader 18.8 m long, with a trailer"]
 }
 
@@ -46,7 +46,7 @@ test "each dimension goes where its label says" {
     tab.type(field, text)
   }
 
-  tab.type(css("#trailer > :nth-child(4) input"), "2.7")
+  tab.type(trailer_width, "2.7")
 
   expect tab.texts(css("figure text")) == ["0.9", "4", "1.5", "2.9", "9", "1.1"]
   expect tab.texts(css("figcaption"))
@@ -120,7 +120,7 @@ test "whatever another tab makes of the plan, Save keeps both its vehicles and w
   tab = open_vehicles()
   tab.click("Edit 40 ft container")
   tab.type("Vehicle name", "Mine")
-  tab.store(:local, "plan", json.encode(site))
+  save_from_another_tab(tab, site)
   tab.click("Save")
   expect saved_plan(tab)
     == Plan { ..plan_with(route: route, vehicles: saved, ticks: ticks), obstacles }
@@ -149,7 +149,7 @@ test "nor does printing, or another tab's change to the site, and a reload asks 
       expect tab.is_visible(css(".collisions")) and not tab.is_visible(css(".vehicle-form"))
       tab.set_printing(false)
     }
-    1 => tab.store(:local, "plan", json.encode(empty_site))
+    1 => save_from_another_tab(tab, empty_site)
     else => {
       tab.reload()
       expect tab.browser_messages() == ["Leave site?"]
@@ -186,7 +186,7 @@ test "the form stays if another tab adds a vehicle, and Save replaces the one th
 test "if another tab changes the vehicle that was opened, Save adds a new one and says so" {
   (tab, other) = open_form_and_other_tab()
   other.click("Edit 40 ft container")
-  other.type(css("#trailer > :nth-child(4) input"), "2.7")
+  other.type(trailer_width, "2.7")
   other.click("Save")
   tab.click("Save")
   expect tab.has_text(css(".toast"), "added as a new vehicle, “40 ft container 2”.")
@@ -195,7 +195,7 @@ test "if another tab changes the vehicle that was opened, Save adds a new one an
     "40 ft container 2 17.2 m long, with a trailer",
   ]
   other.click("Edit 40 ft container")
-  expect other.value(css("#trailer > :nth-child(4) input")) == "2.7"
+  expect other.value(trailer_width) == "2.7"
 }
 
 test "a new vehicle is ticked for the open route alone, and removing one affects them all" {
@@ -226,16 +226,15 @@ test "Save keeps another tab's untick, and the open route stays when that tab re
   }
 
   tab.click("Edit 40 ft container")
-  tab.type(css("#trailer > :nth-child(4) input"), "3")
+  tab.type(trailer_width, "3")
   other.click(role(:checkbox, "40 ft container"))
   expect open_route(tab) == "Out"
   choose_route(other, "In")
   for control in ["Routes", "Remove route"] { other.click(control) }
   tab.click("Save")
-  expect tab.count(css(".vehicle")) == 1 and outcome(tab) == "Nothing to check"
+  expect tab.count(css(".vehicle")) == 1 and verdict_of(tab)[0] == "Nothing to check"
   tab.click(role(:checkbox, "40 ft container"))
-  expect tab.texts(css(".verdict :is(h2, p)"))
-    == ["Route passes", "40 ft container comes closest, 1.00 m from Kiosk."]
+  expect verdict_of(tab) == ["Route passes", "40 ft container comes closest, 1.00 m from Kiosk."]
   tab.click("Routes")
   expect tab.value("Route name") == "Out"
 }

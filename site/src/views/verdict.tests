@@ -6,7 +6,9 @@ import ../rules/helpers { lane, lane_curbs, plan_with }
 import ../rules/plan { Plan }
 import ../rules/route { Waypoint }
 import ../rules/vehicle { Vehicle }
-import ./steps { click_at, open_plan, points_of, saved_plan, search }
+import ./steps {
+  click_at, nothing_found, open_plan, points_of, saved_plan, search, stops_short, tight, verdict_of,
+}
 
 with test_tabs
 
@@ -36,11 +38,9 @@ test "a search that finds nothing says so, and changes nothing" {
   set_time_limit(120s)
   tab = open_plan(Plan { ..empty_site, obstacles: [booth("Shed", 20.0, 0.0, 100.0, 100.0)] })
   tab.click("Find a way through")
-  expect becomes_true(60s, () => tab.has_text(css(".toast"), "No better route was found"))
+  expect becomes_true(60s, () => tab.has_text(css(".toast"), nothing_found))
   expect tab.is_disabled("Undo")
 }
-
-fn verdict_of(tab: BrowserTab) -> List<Text> { tab.texts(css(".verdict h2, .verdict p")) }
 
 // Empty site, with a booth of 4 by 2 m at each of these places.
 fn with_booths(places: [(F64, F64)]) -> Plan {
@@ -48,13 +48,10 @@ fn with_booths(places: [(F64, F64)]) -> Plan {
 }
 
 test "a pass with under 5 cm is tight, even if no clearance is wanted" {
-  (south, title, gap) =
-    each((2.29, "Route passes, but it's tight", "0.04"), (2.3, "Route passes", "0.05"))
+  (south, title, gap) = each((2.29, tight, "0.04"), (2.3, "Route passes", "0.05"))
   tab = open_plan(Plan { ..with_booths([(25.0, south)]), margin: 0.0 })
   expect verdict_of(tab) == [title, "40 ft container comes closest, {gap} m from Booth."]
 }
-
-const stops_short = "Route passes, but it stops short"
 
 test "Tema stops short if it's cut off at its third point, and its figures end there" {
   var plan = copy tema_gate
@@ -109,9 +106,6 @@ test "stopping short wins over tight, and more room is still offered" {
   ]
   expect tab.texts(css(".verdict button")) == ["Find more room"]
 }
-
-const tight = "Route passes, but it's tight"
-const nothing_found = "No better route was found near this one."
 
 // The gap that the verdict gives, in meters.
 fn closest_of(tab: BrowserTab) -> F64 {
