@@ -51,11 +51,16 @@ pub fn lane_curbs(width: F64) -> List<Obstacle> {
 }
 
 // Empty site, with two rails and then a kiosk whose middle is `south` of the route. The truck is
-// 2.5 m wide, so it has 0.20 m from the north rail, unless that's moved, and 0.25 m from the other.
-pub fn weighbridge(are_guides: Bool = true, south: F64 = 2.6, north_rail: F64 = -1.45) -> Plan {
+// 2.5 m wide, so it has 0.20 m from the north rail and 0.25 m from the other, unless they're moved.
+pub fn weighbridge(
+  are_guides: Bool = true,
+  south: F64 = 2.6,
+  north_rail: F64 = -1.45,
+  south_rail: F64 = 1.5,
+) -> Plan {
   rails = [
     curb("North rail", [(20.0, north_rail), (38.0, north_rail)]),
-    curb("South rail", [(20.0, 1.5), (38.0, 1.5)]),
+    curb("South rail", [(20.0, south_rail), (38.0, south_rail)]),
   ]
 
   kiosk = booth("Kiosk", 45.0, south, 4.0, 2.0)

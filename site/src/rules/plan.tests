@@ -33,6 +33,11 @@ test "a file is refused whole if any of its routes is bad" {
   expect good.contains(part) and json.try_decode<Plan>(good.replace(part, damage)) is none
 }
 
+test "a file may have two routes whose names differ only in their capitals" {
+  text = json.encode(two_lanes()).replace(`"Out"`, `"IN"`)
+  expect json.try_decode<Plan>(text)?.routes.map(it => it.name) == ["In", "IN"]
+}
+
 test "a file has from one to eight routes" {
   count = each(0, 1, 8, 9)
   points = `[{"place":{"x":0,"y":0}},{"place":{"x":9,"y":0}}]`

@@ -1,12 +1,14 @@
-import test_tabs { BrowserTab, css, open_tab }
+import test_tabs { BrowserTab, css, open_tab, role }
 import ../rules/examples { booth }
+import ../rules/fleet
 import ../rules/geometry { point }
 import ../rules/helpers { lane_curbs, weighbridge }
 import ../rules/older { older_weighbridge }
-import ../rules/plan { Plan }
+import ../rules/plan { NamedRoute, Plan }
+import ../rules/route { Route, Waypoint }
 import ./steps {
-  choose_file, copy_reversed, drag, enter, gaps_of, gate_of, nothing_found, open_plan, plan_in,
-  points_of, saved_plan, search, select_entry, slider, stops_short, tight, verdict_of,
+  choose_file, choose_route, copy_reversed, drag, enter, gaps_of, gate_of, nothing_found, open_plan,
+  plan_in, points_of, saved_plan, search, select_entry, slider, stops_short, tight, verdict_of,
 }
 
 with test_tabs
@@ -219,6 +221,48 @@ test "a guide that's 3 cm off leads the verdict, and is in every figure, on pape
   expect tab.texts(css(".printout p")).last() == "A gap of under 5 cm counts, even at a guide."
 }
 
+test "a guide counts for just the vehicle that comes under 5 cm from it" {
+  set_time_limit(120s)
+  var plan = weighbridge(north_rail: -1.53, south_rail: 1.6)
+  plan.add_vehicle(fleet.low_loader, 0)
+  tab = open_plan(plan)
+  expect verdict_of(tab) == [
+    tight,
+    "Low loader comes closest, 0.03 m from North rail. "
+      + "That's 22.9 m along. Under 5 cm is tight even at a guide.",
+  ]
+  expect tightest_of(tab)
+    == ["↔ 0.03 m from North rail Low loader, 22.9 m along", "0.35 m", "0.03 m"]
+  tab.type(slider, "30")
+  for (vehicle, reading) in [("40 ft container", "5 m or more"), ("Low loader", "0.03 m")] {
+    tab.type("Vehicle shown", vehicle)
+    expect tab.texts(css(".readings dd"))[..2] == ["30.0 m", reading]
+  }
+}
+
+// Whether the printout has its line about a guide's gap.
+fn prints_that_guides_count(tab: BrowserTab) -> Bool {
+  tab.set_printing(true)
+  lines = tab.texts(css(".sheets .printout p"))
+  tab.set_printing(false)
+  lines.has("A gap of under 5 cm counts, even at a guide.")
+}
+
+test "a guide counts for a route that isn't open, so long as that has a vehicle" {
+  set_time_limit(120s)
+  var plan = weighbridge()
+  plan.routes[0].name = "In"
+  route = Route([50.0, 0.0].map(east => Waypoint { place: point(east, -0.17), bearing: 270.0 }))
+  plan.routes.push(NamedRoute { name: "Out", route, ticks: [true] })
+  tab = open_plan(plan)
+  expect tab.texts(css(".verdict.good :is(small, h2)")) == ["In", "Route passes"]
+  expect gate_of(tab)[1..] == ["In Passes 0.35 m", "Out Tight 0.03 m"]
+  expect prints_that_guides_count(tab)
+  choose_route(tab, "Out")
+  for control in ["Vehicles", role(:checkbox, "40 ft container")] { tab.click(control) }
+  expect not prints_that_guides_count(tab)
+}
+
 test "a guide that's just 5 cm off is still left out" {
   tab = open_plan(weighbridge(north_rail: -1.3))
   expect verdict_of(tab) == ["Route passes", closest("0.35", "Kiosk")]
@@ -232,6 +276,18 @@ test "a guide that's ahead makes the route stop short" {
     stops_short,
     "{apart} Driving straight on, 40 ft container would hit Post, 9.6 m past the end.",
   ]
+}
+
+test "a route that's 3 cm from a guide and stops short is told both" {
+  var plan = weighbridge(north_rail: -1.28)
+  plan.obstacles.push(booth("Post", 62.0, 0.0, 2.0, 2.0))
+  tab = open_plan(plan)
+  expect verdict_of(tab) == [
+    stops_short,
+    "{closest("0.03", "North rail")} {at_a_guide} "
+      + "Driving straight on, 40 ft container would hit Post, 9.6 m past the end.",
+  ]
+  expect tab.texts(css(".verdict button")) == ["Find more room"]
 }
 
 test "Find more room turns the weighbridge green, with its rails as close as they are" {

@@ -5,7 +5,7 @@ import ../rules/helpers { plan_with, route_through, two_lanes }
 import ../rules/plan { Plan }
 import ./steps {
   choose_file, choose_route, copy_reversed, enter, gate_of, open_plan, open_route, plan_in,
-  points_of, save_from_another_tab, select_entry,
+  points_of, save_from_another_tab, select_entry, slider, waypoints_in,
 }
 
 with test_tabs
@@ -41,6 +41,12 @@ test "a loop's reversed copy reaches as far as the loop does, and hits the same 
   expect open_route(tab) == "Route 2" and reach_of(tab) == -19.49
   expect gate_of(tab) == ["2 of 2 routes fail", "Route 1 Fails Contact", "Route 2 Fails Contact"]
   expect plan_in(tab).routes[0].route == route
+}
+
+test "a loop's reversed copy has headings set at just the points that need them" {
+  tab = open_plan(plan_with(route: route_through([(0.0, 0.0), (40.0, 0.0), (0.0, 5.0)])))
+  copy_reversed(tab)
+  expect waypoints_in(tab, 1) == [(0.0, 5.0, none), (40.0, 0.0, 358.3485), (0.0, 0.0, 181.3113)]
 }
 
 test "a route with a spike has a reversed copy with that spike, which fails too" {
@@ -117,6 +123,28 @@ test "the only route can't be removed" {
   tab.click("Remove route")
   expect tab.is_visible("A plan needs a route, so its only one can't be removed.")
   expect tab.is_disabled("Undo")
+}
+
+// What's selected, and the Traveled reading.
+fn selection_and_distance(tab: BrowserTab) -> List<Text> {
+  tab.texts(css(".inspector strong")) + [tab.texts(css(".readings dd"))[0]]
+}
+
+test "a rename keeps the selected point and the truck's place, and opening a route doesn't" {
+  set_time_limit(120s)
+  tab = open_plan(two_lanes())
+  select_entry(tab, "Point 2")
+  tab.type(slider, "10")
+  tab.click("Routes")
+  enter(tab, "Route name", "Entry")
+  expect open_route(tab) == "Entry" and selection_and_distance(tab) == ["Route point 2", "10.0 m"]
+  choose_route(tab, "Out")
+  expect selection_and_distance(tab) == ["21.6 m"]
+
+  // An obstacle belongs to every route.
+  select_entry(tab, "Kiosk")
+  choose_route(tab, "Entry")
+  expect open_route(tab) == "Entry" and tab.value("Name") == "Kiosk"
 }
 
 test "Undo opens the route whose point was moved" {

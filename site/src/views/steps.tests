@@ -34,6 +34,11 @@ pub fn save_from_another_tab(tab: BrowserTab, plan: Plan) {
   tab.store(:local, "plan", json.encode(plan))
 }
 
+// The east, the south and the heading of each of a route's points.
+pub fn waypoints_in(tab: BrowserTab, route: Size) -> List<(F64, F64, F64?)> {
+  plan_in(tab).routes[route].route.waypoints.map(it => (it.place.x, it.place.y, it.bearing))
+}
+
 pub fn choose_from_examples(tab: BrowserTab, label: Str) {
   tab.click("Examples")
   tab.click(role(:menuitem, label))

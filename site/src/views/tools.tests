@@ -1,6 +1,6 @@
 import json
 import test_tabs { BrowserTab, css, open_tab }
-import ../rules/examples { empty_site }
+import ../rules/examples { booth, empty_site }
 import ../rules/geometry { Bounds, distance, point }
 import ../rules/helpers { two_lanes }
 import ../rules/plan { Plan }
@@ -173,6 +173,49 @@ test "a half-drawn route is a new one if another tab removes its own" {
   tab.click("Finish")
   expect routes_in(tab) == routes
     and tab.count(css(".toast", showing: "is a new route")) == 1 - left
+}
+
+// What another tab does to Out.
+type OutChange = turns | renames | unticks
+
+test "the page says why a line is a new route, and says nothing if it isn't one" {
+  set_time_limit(120s)
+  (change, routes, messages): (OutChange, Text, List<Text>) = each(
+    (
+      :turns,
+      "In: 2, Out: 2, Route 1: 3",
+      ["“Out” has been replaced or changed, so your line is a new route."],
+    ),
+    (
+      :renames,
+      "In: 2, Exit: 2, Route 1: 3",
+      ["“Out” is no longer in the plan, so your line is a new route."],
+    ),
+    (:unticks, "In: 2, Out: 3", []),
+  )
+
+  var theirs = two_lanes()
+  match change {
+    :turns => theirs.routes[1].route.change(points => points[0].bearing = 260.0)
+    :renames => theirs.routes[1].name = "Exit"
+    :unticks => {
+      theirs.routes[1].ticks = [false]
+      theirs.obstacles = [booth("Kiosk", 30.0, 3.5, 4.0, 2.0)]
+    }
+  }
+
+  tab = open_plan(two_lanes())
+  choose_route(tab, "Out")
+  tab.click("Route")
+  for east in [10.0, 20.0, 30.0] { click_at(tab, east, 9.0) }
+  save_from_another_tab(tab, theirs)
+  tab.click("Finish")
+  expect routes_in(tab) == routes
+
+  // The cross is a message's Dismiss button.
+  expect tab.texts(css(".toast")) == messages.map(it => "{it} ×")
+  expect plan_in(tab).routes[1].ticks == [change != :unticks]
+  expect plan_in(tab).obstacles == theirs.obstacles
 }
 
 test "a line that began at Tema is a new route in the chicane, whether that's opened or redone" {

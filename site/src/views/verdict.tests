@@ -8,6 +8,7 @@ import ../rules/route { Waypoint }
 import ../rules/vehicle { Vehicle }
 import ./steps {
   click_at, nothing_found, open_plan, points_of, saved_plan, search, stops_short, tight, verdict_of,
+  waypoints_in,
 }
 
 with test_tabs
@@ -19,6 +20,24 @@ test "the page finds a way past the booth at Tema, as one step" {
   expect becomes_true(20s, () => tab.texts(css(".verdict h2")) == ["Route passes"])
   tab.click("Undo")
   expect tab.is_visible("Route fails") and tab.is_disabled("Undo")
+}
+
+test "the way through at Tema moves three points, and keeps their headings" {
+  set_time_limit(120s)
+  tab = open_tab("/")
+  expect verdict_of(tab)
+    == ["Route fails", "First collision: 40 ft container hits Inspection booth, 41.3 m along."]
+  search(tab, "Find a way through")
+  expect verdict_of(tab)
+    == ["Route passes", "40 ft container comes closest, 0.55 m from Inspection booth."]
+  expect waypoints_in(tab, 0) == [
+    (-2.0, 21.0, 90.0),
+    (14.28, 22.28, 90.0),
+    (28.78, 8.28, none),
+    (31.28, -9.0, none),
+    (44.0, -16.0, 90.0),
+    (60.0, -16.0, 90.0),
+  ]
 }
 
 test "a search ends when it's stopped, or when the plan changes" {
@@ -154,6 +173,20 @@ test "both buttons find a green route down the lane, between the same ends, as o
   expect waypoints.last() == Waypoint { place: point(50.0, 0.0), bearing: none }
   tab.click("Undo")
   expect saved_plan(tab) == plan and tab.is_disabled("Undo")
+}
+
+test "more room adds points that take a route past the kiosk, and aim it past a booth" {
+  set_time_limit(120s)
+  var plan = lane()
+  plan.obstacles.push(booth("Booth", 62.0, 2.0, 2.0, 2.0))
+  tab = open_plan(plan)
+  expect verdict_of(tab)[0] == stops_short
+  expect verdict_of(tab)[1].starts_with("40 ft container comes closest, 0.15 m from Kiosk.")
+  search(tab, "Find more room")
+  expect verdict_of(tab) == ["Route passes", "40 ft container comes closest, 0.76 m from Kiosk."]
+  expect tab.is_visible(css(".verdict.good"))
+  expect waypoints_in(tab, 0)
+    == [(0.0, 0.0, 90.0), (22.44, -1.28, none), (36.29, 0.0, none), (50.0, 0.0, none)]
 }
 
 test "a route that ends at a barrier is still given room, or a way through" {
