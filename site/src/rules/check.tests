@@ -36,7 +36,7 @@ test "guides count for the clearance only under 5 cm, and for all else as usual"
   model = if plain.tightest is some(it) and it.gap < 50 { plain.tightest } else { without.tightest }
   expect check.tightest.map(it => (it.gap, it.step, it.run))
     == model.map(it => (it.gap, it.step, it.run))
-  expect Summary(check).tightest() == (model?.gap else 5000)
+  expect Summary(check).tightest == (model?.gap else 5000)
   expect check.report.runs == plain.report.runs
   expect check.report.collisions == plain.report.collisions
 

@@ -1,3 +1,4 @@
+import ./clearance { Gap }
 import ./drive { Body }
 import ./examples { booth, curb, empty_site }
 import ./fleet
@@ -5,6 +6,7 @@ import ./geometry { Direction, Point, point }
 import ./obstacle { Obstacle }
 import ./plan { NamedRoute, Plan }
 import ./route { Route, Waypoint }
+import ./run { Run }
 import ./vehicle { Trailer, Unit, Vehicle }
 
 pub fn route_through(places: [(F64, F64)]) -> Route {
@@ -65,6 +67,11 @@ pub fn weighbridge(
 
   kiosk = booth("Kiosk", 45.0, south, 4.0, 2.0)
   plan_with(obstacles: rails.map(it => Obstacle { ..it, is_guide: are_guides }) + [kiosk])
+}
+
+// It has only its gaps: a list for each obstacle, with one for each step.
+pub fn run_with(take gaps: List<List<Gap>>) -> Run {
+  Run { vehicle: fleet.forty_foot, poses: [], gaps }
 }
 
 // Generated things are put in a small yard, so that they often meet.

@@ -15,7 +15,7 @@ pub data Curb { corners: List<Place>, radius: CornerRadius = 0.0, is_island: Boo
 
 pub type Shape = booth(Booth) | curb(Curb)
 
-// A guide is built to be close, so it's left out of the clearance unless it's under 5 cm off.
+// A guide is built to be close, so not all its gaps count (tightest.stet).
 pub data Obstacle { name: Text, shape: Shape, is_guide: Bool = false }
 
 // A chain of straight lines. A solid one ends where it begins.

@@ -3,7 +3,8 @@ import ./ahead { Touch, first_touch_ahead, happens, is_clear_ahead, poses_ahead 
 import ./curve { Curve }
 import ./drive { drive, drive_on }
 import ./report { Report }
-import ./run { Encounter, gap_at, is_real, least_room }
+import ./run { gap_at }
+import ./tightest { least_room }
 import ./trip { Trip }
 
 pub type Outcome = unchecked | failed | stops_short(touch: Touch, is_tight: Bool) | tight | passed
@@ -22,12 +23,6 @@ pub fn outcome_of(trip: Trip, report: Report) -> Outcome {
       == not (keeps_clear_by(report, 50) and has_clearance(report, trip.margin_in_millimeters()))
   }
 
-  // So without guides, every obstacle counts.
-  claim if report.passes() and not report.has_guides() {
-    (result is :tight | :stops_short(_, true))
-      == not keeps_clear_by(report, max(50, trip.margin_in_millimeters()))
-  }
-
   // A pass stops short just when a vehicle would touch something on driving on.
   claim if result is :passed | :tight { is_clear_ahead(report) }
 
@@ -41,28 +36,6 @@ pub fn outcome_of(trip: Trip, report: Report) -> Outcome {
   is_tight = report.tightest() is some(it) and it.gap < wanted
   if first_touch_ahead(report) is some(touch) { return :stops_short(touch, is_tight) }
   if is_tight { :tight } else { :passed }
-}
-
-// The nearest guide, if it's so close that a corner could clip it between two checked steps.
-pub fn close_guide(report: Report) -> Encounter? {
-  claim if result is some(found) {
-    is_real(found, report.runs) and report.guides[found.obstacle] and found.gap < 50
-  }
-
-  claim if result is none { guides_are_clear_by(report, 50) }
-
-  nearest = try report.nearest_guide()
-  if nearest.gap < least_room { nearest } else { none }
-}
-
-spec fn guides_are_clear_by(report: Report, millimeters: Int) -> Bool {
-  every run in report.runs {
-    every obstacle, gaps in run.gaps {
-      if report.guides[obstacle] {
-        every gap in gaps { gap >= millimeters }
-      }
-    }
-  }
 }
 
 spec fn has_clearance(report: Report, millimeters: Int) -> Bool {

@@ -1,11 +1,12 @@
 // Checks a trip, and says whether its route passes.
-import ./clearance { Gap, gap_between }
+import ./clearance { Gap, gap_between, wide_gap }
 import ./curve { Curve }
 import ./drive { drive, only_rolls }
 import ./geometry { are_near_site }
 import ./limits { Excess, excesses_in, keeps_limit }
 import ./obstacle { Obstacle, Outline }
-import ./run { Encounter, Run, collisions_in, is_real, is_run_of, tightest_in }
+import ./run { Encounter, Run, collisions_in, is_real, is_run_of }
+import ./tightest { approaches_that_count, cover_what_counts, least_that_counts, tightest_among }
 import ./trip { Trip }
 import ./vehicle { Vehicle }
 
@@ -17,8 +18,10 @@ pub type Report {
   pub readonly runs: List<Run>,
   pub readonly collisions: List<Encounter>,
   pub readonly excesses: List<Excess>,
+  approaches: List<Encounter>,
 }
   claim every run in @runs { run.gaps.size == @guides.size }
+  claim cover_what_counts(@approaches, @runs, @guides)
 
 pub fn Report.new(trip: Trip) -> Report {
   claim identical(result.curve, Curve(trip.route))
@@ -61,6 +64,7 @@ pub fn Report.new(trip: Trip) -> Report {
   Report {
     collisions: collisions_in(runs),
     excesses: excesses_in(runs),
+    approaches: approaches_that_count(runs, guides),
     curve,
     outlines,
     guides,
@@ -115,41 +119,70 @@ pub fn Report.tightest(self) -> Encounter? {
     is_real(found, @runs) and (not @guides[found.obstacle] or found.gap < 50)
   }
 
-  claim every run in @runs { run.has_no_gap_under(result, @guides) }
-  claim every run in @runs { run.has_no_close_gap_under(result) }
+  claim every run in @runs { has_no_gap_under(run, result, @guides) }
+  claim every run in @runs { has_no_close_gap_under(run, result) }
 
-  var best: Encounter? = none
-  for run in 0..@runs.size {
-    found = tightest_in(@runs, run, @guides) else continue
-    if best is some(other) and (other.gap, other.step) <= (found.gap, found.step) { continue }
-    best = found
-  }
-
-  best
+  tightest_among(@approaches)
 }
 
-// The smallest gap of any vehicle to a guide, whether or not it counts.
-pub fn Report.nearest_guide(self) -> Encounter? {
-  claim if result is some(found) { is_real(found, @runs) and @guides[found.obstacle] }
-  claim every run in @runs {
-    run.has_no_gap_under(result, @guides.map(is_guide => not is_guide))
+// The same, for one vehicle.
+pub fn Report.tightest_for(self, run: Size) -> Encounter? {
+  require run < @runs.size
+  claim if result is some(found) {
+    found.run == run and is_real(found, @runs) and (not @guides[found.obstacle] or found.gap < 50)
   }
 
-  var best: Encounter? = none
-  for run in 0..@runs.size {
-    for obstacle, gaps in @runs[run].gaps {
-      if not @guides[obstacle] { continue }
-      for step, gap in gaps {
-        if best is some(found) and (found.gap, found.step) <= (gap, step) { continue }
-        best = Encounter { step, run, obstacle, gap }
-      }
+  claim has_no_gap_under(@runs[run], result, @guides)
+  claim has_no_close_gap_under(@runs[run], result)
+
+  tightest_among(@approaches.filter(it => it.run == run))
+}
+
+spec fn has_no_gap_under(run: Run, tightest: Encounter?, guides: [Bool]) -> Bool {
+  every obstacle, gaps in run.gaps {
+    guides[obstacle] or every gap in gaps { tightest is some(found) and found.gap <= gap }
+  }
+}
+
+// A figure never hides a touch, or a gap of under 5 cm, whatever the obstacle is.
+spec fn has_no_close_gap_under(run: Run, tightest: Encounter?) -> Bool {
+  every gaps in run.gaps {
+    every gap in gaps { gap >= 50 or (tightest is some(found) and found.gap <= gap) }
+  }
+}
+
+// The smallest gap that counts, of those to guides.
+pub fn Report.close_guide(self) -> Encounter? {
+  claim if result is some(found) {
+    is_real(found, @runs) and @guides[found.obstacle] and found.gap < 50
+  }
+
+  // No guide is nearer, and if there's none, they're all 5 cm off or more.
+  claim every run in @runs {
+    every obstacle, gaps in run.gaps {
+      not @guides[obstacle] or every gap in gaps { gap >= (result?.gap else 50) }
     }
   }
 
-  best
+  tightest_among(@approaches.filter(it => @guides[it.obstacle]))
 }
 
-// The smallest gap of any vehicle to one obstacle. There's none without a vehicle.
+// One vehicle's smallest gap that counts, at one step.
+pub fn Report.clearance_at(self, run: Size, step: Size) -> Gap {
+  require run < @runs.size, every gaps in @runs[run].gaps { step < gaps.size }
+  claim every obstacle, gaps in @runs[run].gaps { @guides[obstacle] or result <= gaps[step] }
+  claim result == wide_gap or any obstacle, gaps in @runs[run].gaps {
+    result == gaps[step] and (not @guides[obstacle] or result < 50)
+  }
+
+  // It never hides a touch, or a gap of under 5 cm, whatever the obstacle is.
+  claim every gaps in @runs[run].gaps { gaps[step] >= 50 or result <= gaps[step] }
+
+  least_that_counts(@runs[run], step, @guides)
+}
+
+// The smallest gap of any vehicle to one obstacle, whether or not it counts. There's none without a
+// vehicle.
 pub fn Report.least_gap_to(self, obstacle: Size) -> Gap? {
   claim if result is some(least) {
     any run in @runs { run.gaps[obstacle].has(least) }

@@ -1,15 +1,9 @@
 // One vehicle's trip along the route, with its gap to every obstacle at every step.
-import ./clearance { Gap, can_measure, gap_between, has_room, has_room_for_less, wide_gap }
+import ./clearance { Gap, can_measure, gap_between, has_room, has_room_for_less }
 import ./curve { Curve }
 import ./drive { Pose, drive }
 import ./obstacle { Outline }
 import ./vehicle { Vehicle }
-
-// A corner can swing almost this many millimeters further between two checked steps.
-pub const least_room = 50
-
-// Whether a gap goes into the figures. A guide's only does if a corner could clip it.
-pub fn counts(gap: Gap, is_guide: Bool) -> Bool { not is_guide or gap < least_room }
 
 // `gaps` has a list for each obstacle, which has a gap for each step.
 pub data Run { vehicle: Vehicle, poses: List<Pose>, gaps: List<List<Gap>> }
@@ -52,25 +46,6 @@ pub spec fn Run.touches_nothing(self) -> Bool {
   every gaps in @gaps {
     every gap in gaps { gap > 0 }
   }
-}
-
-// The least gap that counts. `guides` says, for each obstacle, whether it's one.
-pub fn Run.least_gap_at(self, step: Size, guides: [Bool]) -> Gap {
-  require guides.size == @gaps.size, every gaps in @gaps { step < gaps.size }
-  claim every obstacle, gaps in @gaps { guides[obstacle] or result <= gaps[step] }
-  claim result == wide_gap or any obstacle, gaps in @gaps {
-    result == gaps[step] and (not guides[obstacle] or result < 50)
-  }
-
-  // It never hides a touch, or a gap of under 5 cm, whatever the obstacle is.
-  claim every gaps in @gaps { gaps[step] >= 50 or result <= gaps[step] }
-
-  var least: Gap = wide_gap
-  for obstacle, gaps in @gaps {
-    if counts(gaps[step], guides[obstacle]) { least = min(least, gaps[step]) }
-  }
-
-  least
 }
 
 pub fn gap_at(pose: Pose, outline: Outline) -> Gap {
@@ -146,40 +121,5 @@ spec fn has_each_pair_once(hits: [Encounter]) -> Bool {
 spec fn lists_all(hits: [Encounter], run: Size, gaps_by_obstacle: [List<Gap>]) -> Bool {
   every obstacle, gaps in gaps_by_obstacle {
     if gaps.find(0) is some(step) { hits.has(Encounter { step, run, obstacle, gap: 0 }) }
-  }
-}
-
-// Where one of the runs has the least gap that counts. Of equal gaps, it's the earliest.
-pub fn tightest_in(runs: [Run], run: Size, guides: [Bool]) -> Encounter? {
-  require run < runs.size, guides.size == runs[run].gaps.size
-  claim if result is some(found) {
-    found.run == run and is_real(found, runs) and (not guides[found.obstacle] or found.gap < 50)
-  }
-
-  claim runs[run].has_no_gap_under(result, guides)
-  claim runs[run].has_no_close_gap_under(result)
-
-  var best: Encounter? = none
-  for obstacle, gaps in runs[run].gaps {
-    for step, gap in gaps {
-      if not counts(gap, guides[obstacle]) { continue }
-      if best is some(found) and (found.gap, found.step) <= (gap, step) { continue }
-      best = Encounter { step, run, obstacle, gap }
-    }
-  }
-
-  best
-}
-
-pub spec fn Run.has_no_gap_under(self, tightest: Encounter?, left_out: [Bool]) -> Bool {
-  every obstacle, gaps in @gaps {
-    left_out[obstacle] or every gap in gaps { tightest is some(found) and found.gap <= gap }
-  }
-}
-
-// A figure never hides a touch, or a gap of under 5 cm, whatever the obstacle is.
-pub spec fn Run.has_no_close_gap_under(self, tightest: Encounter?) -> Bool {
-  every gaps in @gaps {
-    every gap in gaps { gap >= 50 or (tightest is some(found) and found.gap <= gap) }
   }
 }

@@ -1,7 +1,7 @@
 // Looks for a better route near the one that's drawn, by moving one waypoint at a time. It judges
 // by a quick, coarse score, so what it finds has to pass the real check before it's offered.
 import ./check { Check }
-import ./clearance { Gap }
+import ./clearance { Gap, wide_gap }
 import ./curve { Curve, headings_of }
 import ./drive { drive, drive_on }
 import ./editing { nudge_waypoint, on_site }
@@ -10,10 +10,11 @@ import ./geometry { Point, point }
 import ./limits { Joint, angle_of, limit_of }
 import ./report { Report }
 import ./route { Route, Waypoint }
-import ./run { Run, gap_at, least_room }
+import ./run { Run, gap_at }
 import ./sides { keeps_sides }
 import ./summary { Summary }
 import ./swept { thinned }
+import ./tightest { least_room }
 import ./trip { Trip }
 
 // A waypoint is moved by a stride, in meters, which halves whenever a round gains nothing.
@@ -162,13 +163,11 @@ fn is_better(found: Summary, other: Summary) -> Bool {
 
 // Room from the other obstacles isn't worth the risk of clipping a guide between two checked steps.
 fn crowds_a_guide(found: Summary, other: Summary) -> Bool {
-  found.least_gap(to_guides: true) < min(other.least_gap(to_guides: true), least_room)
+  (found.close_guide else wide_gap) < (other.close_guide else wide_gap)
 }
 
 // The room that's ranked is from the other obstacles, even if a guide is nearer.
-fn rank_of(summary: Summary) -> (Int, Int) {
-  (Int(grade_of(summary.outcome)), summary.least_gap(to_guides: false))
-}
+fn rank_of(summary: Summary) -> (Int, Int) { (Int(grade_of(summary.outcome)), summary.room()) }
 
 fn with_long_legs_split(route: Route, first_leg: Size) -> Route {
   claim has_same_ends(result, route)

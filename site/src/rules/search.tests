@@ -60,7 +60,10 @@ test "a route that stops short is turned away from what it would hit, where it c
   expect Check(trip).outcome is :stops_short(_, true) and outcome_after_search(trip) == :passed
 }
 
-fn guide_gap(trip: Trip) -> Gap { Report(trip).nearest_guide()?.gap else 5000 }
+fn guide_gap(trip: Trip) -> Gap {
+  report = Report(Trip { ..trip, obstacles: trip.obstacles.filter(it => it.is_guide) })
+  report.runs.flat_map(run => run.gaps).filter_map(gaps => gaps.min()).min() else 5000
+}
 
 // The curbs leave no way round the rails.
 fn fenced(plan: Plan) -> Trip {

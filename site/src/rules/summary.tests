@@ -20,6 +20,6 @@ test "a route's tightest gap in the list is the one in its results" (
   )
 
   check = Check(plan.trip(0))
-  expect Summary(check).tightest()
+  expect Summary(check).tightest
     == if has_rigid or has_loader { some(check.tightest?.gap else 5000) } else { none }
 }

@@ -4,7 +4,6 @@ import extra/data_table { column }
 import ../rules/clearance { Gap, wide_gap }
 import ../rules/geometry { Point }
 import ../rules/report { Report }
-import ../rules/run { tightest_in }
 import ../rules/swept { area_of, greatest_cut_in, thinned }
 import ../rules/vehicle { Paint }
 import ./words
@@ -18,7 +17,7 @@ fn figures_of(report: Report, index: Size, swept: [List<Point>]) -> Figures {
     run: index,
     name: vehicle.name,
     paint: vehicle.paint,
-    gap: tightest_in(report.runs, index, report.guides)?.gap else wide_gap,
+    gap: report.tightest_for(index)?.gap else wide_gap,
     cut_in: greatest_cut_in(thinned(poses, 0.3), 1.5 * vehicle.length()),
     area: area_of(swept),
   }

@@ -57,7 +57,7 @@ fn line_for(route: Size, summary: Summary?) -> Line {
     route,
     name: work.plan.routes[route].name,
     grade: summary.map(it => grade_of(it.outcome)),
-    tightest: if summary?.tightest() is some(gap) { words.gap(gap) } else { "–" },
+    tightest: if summary?.tightest is some(gap) { words.gap(gap) } else { "–" },
   }
 }
 

@@ -12,7 +12,7 @@ pub view Printout() {
     if not guides.is_empty() {
       <p>"Guides, left out of the clearance: {guides.join(", ")}"</p>
     }
-    if work.summaries.any(it => it is some(summary) and summary.has_close_guide()) {
+    if work.summaries.any(it => it?.close_guide is not none) {
       <p>"A gap of under 5 cm counts, even at a guide."</p>
     }
     for index, vehicle in work.plan.ticked_vehicles() key index { <Dimensions vehicle={vehicle}/> }

@@ -39,7 +39,7 @@ pub view Timeline() {
 }
 
 view Readings(run: Run) {
-  gap = run.least_gap_at(playback.step, work.check.report.guides)
+  gap = work.check.report.clearance_at(playback.run, playback.step)
 
   <dl class="readings">
     <div><dt>"Traveled"</dt><dd>{words.meters(playback.traveled)}</dd></div>
@@ -96,7 +96,7 @@ view Plot() {
   <path class="rule" d="M0 0H100M0 {chart_y(1000)}H100M0 100H100"/>
   for index, run in work.check.report.runs key index {
     points = List.filled_by(run.poses.size, step => {
-      point(chart_x(step), chart_y(run.least_gap_at(step, work.check.report.guides)))
+      point(chart_x(step), chart_y(work.check.report.clearance_at(index, step)))
     })
 
     <path class="gaps paint-{run.vehicle.paint.name}" d={paths.line(points)}/>

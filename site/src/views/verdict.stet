@@ -3,7 +3,7 @@ import icons { Icon }
 import ../rules/ahead { Touch }
 import ../rules/check { Check }
 import ../rules/clearance { wide_gap }
-import ../rules/outcome { Outcome, close_guide }
+import ../rules/outcome { Outcome }
 import ../rules/run { Encounter }
 import ../state/entries { take_entry }
 import ../state/finder
@@ -35,7 +35,7 @@ pub view Verdict(check: Check, name: Str?) {
     </h2>
     <p>
       {reason(check)}
-      if check.report.passes() and close_guide(check.report) is some(nearest) {
+      if check.report.passes() and check.report.close_guide() is some(nearest) {
         " {guide_warning(check, nearest)}"
       }
       if check.outcome is :stops_short(touch, _) { " {warning(check, touch)}" }
