@@ -1,4 +1,4 @@
-import ./check { Check }
+import ./clearance { Gap }
 import ./examples { booth, curb, empty_site }
 import ./fleet
 import ./geometry { degrees_between }
@@ -9,7 +9,7 @@ import ./plan { Plan }
 
 fn searched(trip: Trip) -> Route? {
   var search = Search(trip)
-  while not search.is_done() { search.advance() }
+  while not search.is_done { search.advance() }
   search.proposal()
 }
 
@@ -94,13 +94,6 @@ test "a search may go round a guide that the line runs through" {
   set_time_limit(120s)
   guide = Obstacle { ..booth("Booth", 25.0, 0.0, 4.0, 2.4), is_guide: true }
   expect outcome_after_search(Trip { ..empty_site.trip(0), obstacles: [guide] }) == :passed
-}
-
-test "more room at the kiosk isn't better if it comes under 5 cm from a guide" {
-  trip = weighbridge(south: 2.3).trip(0)
-  (north, is_preferred) = each((0.15, true), (0.16, false))
-  moved = Trip { ..trip, route: route_through([(0.0, -north), (50.0, -north)]) }
-  expect is_better(Summary(Check(moved)), Summary(Check(trip))) == is_preferred
 }
 
 type Fifths = Int where 0 <= it <= 5

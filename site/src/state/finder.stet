@@ -22,7 +22,7 @@ pub action find_route() {
 
   plan = copy work.plan
   var search = Search(work.trip)
-  while not search.is_done() {
+  while not search.is_done {
     search.advance()
     @latest = search.best.route
     _ = await Window.next_frame()
