@@ -2,6 +2,7 @@
 import router
 import ../rules/editing { on_site }
 import ../rules/geometry { Place, Point }
+import ../rules/origin { Change, Origin }
 import ../rules/plan { Plan }
 import ../rules/routes { add_route }
 import ../rules/sketch
@@ -17,9 +18,8 @@ pub table Tool | label: Str | hint: Str {
 pub var tool = Tool.select
 pub var line: List<Place> = []
 
-// The name of the route that was open when the line began, for telling the planner. Another may
-// have that name by now, so the route itself is `work.tracked_route`.
-pub var owner = ""
+// Only a route's line has one, from its first point on.
+var origin: Origin? = none
 
 pub live is_drawing_route = @tool == :route and not @line.is_empty()
 pub live can_finish = @line.size >= 2
@@ -30,27 +30,40 @@ task guard_line {
   await router.ask_before_leaving("Leave without finishing this line?")
 }
 
-pub fn take_up(next: Tool) { (@tool, @line) = (next, []) }
+pub fn take_up(next: Tool) { (@tool, @line, @origin) = (next, [], none) }
 
 // A point that the route would refuse is refused now, and not when the line is finished.
 pub fn extend(place: Point) {
   longer = @line + [on_site(place)]
   if @tool == :route and longer.size >= 2 { _ = sketch.route_along(longer) }
-  if @line.is_empty() {
-    @owner = work.open_name
-    work.track_open_route()
-  }
-
+  if @tool == :route and @line.is_empty() { @origin = Origin(work.plan.routes[work.open_route]) }
   @line = longer
 }
 
 pub fn take_back_point() { @line.pop() }
 
+// `work` calls this after each change to the plan. A task could miss one of two in a row.
+pub fn follow(change: Change, plan: Plan) {
+  if edit @origin is some(it) { it.follow(change, plan) }
+}
+
 pub fn add_line_to(edit plan: Plan, is_closed: Bool) {
   if @tool != :route { return sketch.add_curb(edit plan, @line, is_closed) }
   route = sketch.route_along(@line)
-  match work.tracked_route {
-    some(index) => plan.routes[index].route = route
-    none => add_route(edit plan, route, work.open_route)
+  match @origin?.fate_in(plan) {
+    some(:kept(position)) => plan.routes[position].route = route
+    else => add_route(edit plan, route, work.open_route)
   }
+}
+
+// What to tell the planner, if finishing the line now would add a route in place of replacing one.
+pub fn why_route_is_new() -> Text? {
+  began = try @origin
+  fate = match began.fate_in(work.plan) {
+    :kept(_) => return none
+    :replaced => "has been replaced or changed"
+    :gone => "is no longer in the plan"
+  }
+
+  "“{began.name}” {fate}, so your line is a new route."
 }

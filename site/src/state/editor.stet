@@ -79,15 +79,11 @@ fn select_newest_obstacle() {
 
 pub fn finish_line(is_closed: Bool = false) {
   if not drawing.can_finish { return }
-  has_lost_route = work.tracked_route is none
-  has_namesake = work.plan.position_of(drawing.owner) is not none
+  notice = drawing.why_route_is_new()
   if not change(plan => drawing.add_line_to(edit plan, is_closed)) { return }
   if drawing.tool == :curb { return select_newest_obstacle() }
   start_over(:select)
-  if has_lost_route {
-    fate = if has_namesake { "has been replaced or changed" } else { "is no longer in the plan" }
-    toasts.show("“{drawing.owner}” {fate}, so your line is a new route.")
-  }
+  if notice is some(text) { toasts.show(text) }
 }
 
 // A half-drawn route is finished first, on the route where it began.

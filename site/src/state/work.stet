@@ -4,16 +4,17 @@ import extra/undo
 import ../rules/check { Check }
 import ../rules/examples
 import ../rules/gate { gate_verdict }
-import ../rules/plan { NamedRoute, Plan }
+import ../rules/plan { Plan }
 import ../rules/refusal { Refusal }
 import ../rules/routes { changed_route }
 import ../rules/summary { Summary, known_summary }
 import ../rules/swept { swept_polygons, thinned }
+import ./drawing
 
 // `loads` tells a step that opened a plan from one that edited it, however alike the two plans are.
 data Version { plan: Plan, loads: Int }
 
-live store = storage.slot("plan", examples.tema_gate, on.outside_change: forget_history())
+live store = storage.slot("plan", examples.tema_gate, on.outside_change: follow_another_tab())
 var history = undo.History<Version>.new(max_steps: 200)
 
 // How many plans were opened on the way to this one. Undo takes that back too.
@@ -34,17 +35,12 @@ pub var open_name = copy @store.value.routes[0].name
 // Counts the times that another route has opened.
 pub var openings = 0
 
-// The route that's being followed from one change to the next, as it now stands. Once that's lost
-// it stays none, even if another takes its name.
-var tracked: NamedRoute? = none
-
 // These only save time. A summary is found by its trip, so a stale one is never used.
 var known: List<Summary> = []
 
 pub live plan = @draft else @store.value
 pub live has_several_routes = @plan.routes.size > 1
 pub live open_route: Size = @plan.position_of(@open_name) else 0
-pub live tracked_route: Size? = if @tracked is some(it) { @plan.position_of(it.name) } else { none }
 pub live trip = @plan.trip(@open_route)
 pub live check = Check(@trip)
 
@@ -76,12 +72,9 @@ pub fn turn_to(route: Size) {
   if name != @open_name { (@open_name, @openings) = (name, @openings + 1) }
 }
 
-pub fn track_open_route() { @tracked = @plan.routes[@open_route] }
-
 // Opens the one route that a step has changed, or else keeps the open one, if it's still there.
 fn follow_step(before: Plan) {
   after = copy @store.value
-  @tracked = @tracked_route.map(it => after.routes[it])
   route = changed_route(before, after) else return turn_to(after.position_of(@open_name) else 0)
 
   // If it's the open route, it may have been renamed, but no other has opened.
@@ -108,6 +101,7 @@ pub fn keep() -> ignorable Bool {
   if next == before { return false }
   @history.record(@version)
   @store.set(next)
+  drawing.follow(:edited, next)
   follow_step(before)
   true
 }
@@ -130,21 +124,19 @@ pub fn go_forward() {
 
 fn swap_in(next: Version) {
   before = copy @store.value
-  if next.loads != @loads { @tracked = none }
   @draft = none
   @store.set(next.plan)
+  drawing.follow(if next.loads == @loads { :edited } else { :loaded }, next.plan)
   (@loads, @swaps) = (next.loads, @swaps + 1)
   follow_step(before)
 }
 
-// Undo would otherwise erase what another tab has done.
-fn forget_history() {
-  @draft = none
+fn follow_another_tab() {
+  // Undo would otherwise erase what that tab has done.
   @history.clear()
+  @draft = none
   @swaps += 1
-
-  // Another tab may have opened a plan, so only its points can show that it's the same route.
-  if @tracked_route.map(it => @plan.routes[it].route) != @tracked?.route { @tracked = none }
+  drawing.follow(:from_another_tab, @plan)
 
   // If the open route has gone, the first stays open even if it comes back.
   turn_to(@open_route)
