@@ -6,6 +6,7 @@ import ../rules/origin { Change, Origin }
 import ../rules/plan { Plan }
 import ../rules/routes { add_route }
 import ../rules/sketch
+import ./open_route
 import ./work
 
 pub table Tool | label: Str | hint: Str {
@@ -36,13 +37,13 @@ pub fn take_up(next: Tool) { (@tool, @line, @origin) = (next, [], none) }
 pub fn extend(place: Point) {
   longer = @line + [on_site(place)]
   if @tool == :route and longer.size >= 2 { _ = sketch.route_along(longer) }
-  if @tool == :route and @line.is_empty() { @origin = Origin(work.plan.routes[work.open_route]) }
+  if @tool == :route and longer.size == 1 { @origin = Origin(open_route.named) }
   @line = longer
 }
 
 pub fn take_back_point() { @line.pop() }
 
-// `work` calls this after each change to the plan. A task could miss one of two in a row.
+// `work` calls this after each change to the plan.
 pub fn follow(change: Change, plan: Plan) {
   if edit @origin is some(it) { it.follow(change, plan) }
 }
@@ -52,7 +53,7 @@ pub fn add_line_to(edit plan: Plan, is_closed: Bool) {
   route = sketch.route_along(@line)
   match @origin?.fate_in(plan) {
     some(:kept(position)) => plan.routes[position].route = route
-    else => add_route(edit plan, route, work.open_route)
+    else => add_route(edit plan, route, open_route.position)
   }
 }
 

@@ -10,6 +10,8 @@ import ../rules/route { Route }
 import ../rules/sketch
 import ./camera
 import ./drawing
+import ./history
+import ./open_route
 import ./work
 
 // A gesture that's `abandoned` does nothing more until the pointer is lifted.
@@ -29,7 +31,7 @@ pub var pointer = point(0.0, 0.0)
 // Why what's being dragged has stopped following the pointer.
 pub var obstruction: Refusal? = none
 
-pub live handles = handles_of(work.trip, @selection, camera.pixel)
+pub live handles = handles_of(open_route.trip, @selection, camera.pixel)
 
 pub live selected_obstacle: Size? = if @selection is some(:obstacle(index, _)) {
   index
@@ -38,18 +40,18 @@ pub live selected_obstacle: Size? = if @selection is some(:obstacle(index, _)) {
 }
 
 pub live is_idle = @gesture is :idle
-pub live can_undo = work.can_undo or not drawing.line.is_empty()
+pub live can_undo = history.can_undo or not drawing.line.is_empty()
 
 // A half-drawn line refers to nothing in the plan, so it stays.
 task let_go_of_old_plan {
-  restart on work.swaps
+  restart on work.times_replaced
 
   abandon()
   @selection = none
 }
 
 task let_go_of_old_route {
-  restart on work.openings
+  restart on open_route.times_switched
 
   abandon()
   if @selection is some(:waypoint(_)) { @selection = none }
@@ -91,15 +93,15 @@ fn leave_route() {
   if drawing.is_drawing_route { choose_tool(:select) }
 }
 
-pub fn open_route(name: Str) {
-  if name == work.open_name { return }
+pub fn switch_route(name: Str) {
+  if name == open_route.name { return }
   leave_route()
-  work.turn_to(work.plan.position_of(name) else return)
+  open_route.switch_to(work.plan.position_of(name) else return)
 }
 
 // Adds, renames or removes a route. `make_change` is given the position of the open one.
 pub fn change_routes(make_change: fn(edit Plan, Size) fails Refusal) {
-  open = work.open_route
+  open = open_route.position
   leave_route()
   change(plan => make_change(edit plan, open))
 }
@@ -117,27 +119,27 @@ pub fn change(make_change: fn(edit Plan) fails Refusal) -> ignorable Bool {
 }
 
 pub fn replace_route(route: Route) {
-  change(plan => plan.routes[work.open_route].route = route)
+  change(plan => plan.routes[open_route.position].route = route)
   if @selection is some(:waypoint(_)) { @selection = none }
 }
 
 pub fn nudge(offset: Point) {
   part = @selection else return
-  change(plan => editing.nudge(edit plan, work.open_route, part, offset))
+  change(plan => editing.nudge(edit plan, open_route.position, part, offset))
 }
 
 pub fn add_point() {
   abandon()
   part = @selection else return
-  handle = handle_beside(work.trip, part) else return
-  if change(plan => editing.drag(edit plan, work.open_route, handle, point(0.0, 0.0))) {
+  handle = handle_beside(open_route.trip, part) else return
+  if change(plan => editing.drag(edit plan, open_route.position, handle, point(0.0, 0.0))) {
     @selection = handle.grip.part()
   }
 }
 
 pub fn remove_selection() {
   part = @selection else return
-  if change(plan => editing.remove(edit plan, work.open_route, part)) { @selection = none }
+  if change(plan => editing.remove(edit plan, open_route.position, part)) { @selection = none }
 }
 
 pub fn escape() {
@@ -173,7 +175,7 @@ pub fn press(event: PointerEvent) {
 
   place = camera.ground_at(event.x, event.y)
   match drawing.tool {
-    :select => if handle_at(work.trip, @handles, place, reach(event)) is some(handle) {
+    :select => if handle_at(open_route.trip, @handles, place, reach(event)) is some(handle) {
       @gesture = :holding(handle, place)
     }
     :booth => @gesture = :boxing(place)
@@ -188,7 +190,7 @@ pub fn move(event: PointerEvent) {
   match copy @gesture {
     :panning => camera.follow(motion)
     :holding(handle, from) => {
-      try_out(plan => editing.drag(edit plan, work.open_route, handle, place - from))
+      try_out(plan => editing.drag(edit plan, open_route.position, handle, place - from))
       if @obstruction is none { @selection = handle.grip.part() }
     }
     :boxing(from) => try_out(plan => sketch.add_booth(edit plan, from, place))

@@ -1,4 +1,4 @@
-// Opens examples and files, and saves the plan as a file.
+// Loads examples and files, and saves the plan as a file.
 import browser
 import json
 import storage
@@ -13,12 +13,12 @@ live store = storage.slot("shelf", Shelf {})
 
 pub live replaced_plans = @store.value.plans
 
-pub fn open(take plan: Plan) {
+pub fn load(take plan: Plan) {
   replaced = copy work.plan
   is_kept = is_worth_keeping(replaced)
   if is_kept { @store.change(it => it.add(replaced)) }
 
-  work.open(plan)
+  work.load(plan)
   camera.show_all()
   playback.show_worst()
   way_back = if is_kept {
@@ -30,12 +30,12 @@ pub fn open(take plan: Plan) {
   toasts.show("Opened “{plan.name}”. {way_back}")
 }
 
-pub action open_file(file: File) {
+pub action load_file(file: File) {
   queue if running
 
   text = (await Files.read_text(file)) else ""
   match json.try_decode<Plan>(text) {
-    some(plan) => open(plan)
+    some(plan) => load(plan)
     none => toasts.show("That file isn't a plan that this page can read.", kind: :error)
   }
 }

@@ -3,6 +3,7 @@ import widgets/toasts
 import ../rules/route { Route }
 import ../rules/search { Search }
 import ./editor
+import ./open_route
 import ./playback
 import ./work
 
@@ -12,7 +13,7 @@ var latest: Route? = none
 pub live trial: Route? = if find_route.running { @latest } else { none }
 
 task stop_for_another_route {
-  restart on work.openings
+  restart on open_route.times_switched
 
   find_route.stop()
 }
@@ -21,7 +22,7 @@ pub action find_route() {
   skip if running
 
   plan = copy work.plan
-  var search = Search(work.trip)
+  var search = Search(open_route.trip)
   while not search.is_done {
     search.advance()
     @latest = search.best.route

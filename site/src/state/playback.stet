@@ -1,5 +1,5 @@
 // Which vehicle stands on the map, and how far along the route it is.
-import ./work
+import ./open_route
 
 // A crawl through a gate would be dull to watch, so this is about twice as fast.
 const meters_a_second = 8.0
@@ -10,16 +10,18 @@ var chosen_distance: F64? = none
 
 pub var is_playing = false
 
-live worst = work.check.worst_moment()
+live worst = open_route.check.worst_moment()
 
-pub live run: Size = if @chosen_run is some(index) and index < work.check.report.runs.size {
+pub live run: Size = if @chosen_run is some(index) and index < open_route.check.report.runs.size {
   index
 } else {
   @worst.0
 }
 
-pub live step: Size = @chosen_distance.map(it => work.check.report.curve.step_at(it)) else @worst.1
-pub live traveled = work.check.traveled_at(@step)
+pub live step: Size =
+  @chosen_distance.map(it => open_route.check.report.curve.step_at(it)) else @worst.1
+
+pub live traveled = open_route.check.traveled_at(@step)
 pub live slider = @chosen_distance else @traveled
 
 pub fn show_worst() {
@@ -27,14 +29,14 @@ pub fn show_worst() {
 }
 
 task start_over_on_another_route {
-  restart on work.openings
+  restart on open_route.times_switched
 
   show_worst()
 }
 
 pub fn show(shown_run: Size, shown_step: Size) {
   (@chosen_run, @chosen_distance, @is_playing) =
-    (shown_run, work.check.traveled_at(shown_step), false)
+    (shown_run, open_route.check.traveled_at(shown_step), false)
 }
 
 pub fn slide_to(meters: F64) {
@@ -43,7 +45,7 @@ pub fn slide_to(meters: F64) {
 
 pub fn toggle() {
   if @is_playing { return show(@run, @step) }
-  has_finished = @step == work.check.report.curve.stations.size - 1
+  has_finished = @step == open_route.check.report.curve.stations.size - 1
   if @chosen_distance is none or has_finished { show(@run, 0) }
   @is_playing = true
 }
@@ -52,7 +54,7 @@ task play {
   run while @is_playing
 
   var last_frame = await Window.next_frame()
-  while @step < work.check.report.curve.stations.size - 1 {
+  while @step < open_route.check.report.curve.stations.size - 1 {
     now = await Window.next_frame()
 
     // A hidden tab gets no frames, so a long gap isn't made up.

@@ -4,8 +4,10 @@ import fields
 import extra/data_table { column }
 import ../rules/gate { GateVerdict, Grade, grade_of }
 import ../rules/summary { Summary }
+import ../state/all_routes
 import ../state/editor
 import ../state/entries { take_entry }
+import ../state/open_route
 import ../state/work
 import ./words
 
@@ -39,11 +41,14 @@ expect Grade.all.map(worst => sentence(GateVerdict { worst, count: 2 }, 3)) == [
 ]
 
 pub view Gate() {
-  (_, tone) = look_of(work.gate?.worst)
+  (_, tone) = look_of(all_routes.gate?.worst)
 
   <section class="gate {tone}" aria-label="Gate">
     <h2 aria-live="polite">
-      {work.gate.map(it => sentence(it, work.plan.routes.size)) else "Waiting for the drag to end…"}
+      match all_routes.gate {
+        some(verdict) => "{sentence(verdict, work.plan.routes.size)}"
+        none => "Waiting for the drag to end…"
+      }
     </h2>
     <RouteList/>
   </section>
@@ -62,7 +67,8 @@ fn line_for(route: Size, summary: Summary?) -> Line {
 }
 
 view RouteList() {
-  live lines = List.filled_by(work.summaries.size, route => line_for(route, work.summaries[route]))
+  live lines =
+    List.filled_by(all_routes.summaries.size, route => line_for(route, all_routes.summaries[route]))
   live columns = [
     column("name", "Route", sortable: false, cell_class: "wrap"),
     column("grade", "Result", sortable: false, width: 100),
@@ -79,7 +85,7 @@ view RouteList() {
   }
 
   task follow_the_open_route {
-    restart on work.open_route, work.open_name
+    restart on open_route.position, open_route.name
 
     await next_draw()
     if @list is some(list) { show_open_line(list) }
@@ -97,7 +103,7 @@ view RouteList() {
       match field {
         "name" => <button
           class="plain row-link"
-          aria-current={line.route == work.open_route}
+          aria-current={line.route == open_route.position}
           on.click={await choose(line.name)}
         >
           {line.name}
@@ -123,5 +129,5 @@ fn show_open_line(list: HTMLElement) {
 
 fn choose(name: Text) {
   await take_entry()
-  editor.open_route(name)
+  editor.switch_route(name)
 }

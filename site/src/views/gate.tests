@@ -3,7 +3,7 @@ import ../rules/helpers { lane, two_lanes }
 import ../rules/plan { NamedRoute, Plan }
 import ../rules/routes { add_route }
 import ./steps {
-  choose_route, copy_reversed, enter, gaps_of, gate_of, map, open_plan, open_route, points_of,
+  choose_route, copy_reversed, enter, gaps_of, gate_of, map, open_plan, open_route_of, points_of,
   save_from_another_tab, saved_plan, search, select_entry, slider, start_drag, trailer_width,
 }
 
@@ -87,7 +87,7 @@ test "choosing a route opens it, which is no change and doesn't reach another ta
   expect points_of(tab, ".route").all(it => it.y == 7.0) and tab.count(css(".hit, .inspector")) == 0
   expect tab.texts(css(".readings dd"))[1] == "2.75 m"
   expect tab.is_disabled("Undo") and saved_plan(tab) == two_lanes(south: 2.0)
-  expect open_route(tab) == "Out" and open_route(other) == "In"
+  expect open_route_of(tab) == "Out" and open_route_of(other) == "In"
 }
 
 test "while an obstacle is dragged, the gate and the other routes wait" {
@@ -116,14 +116,15 @@ test "a search mends the open route, and leaves the other as it was" {
   tab.click("Find a way through")
   expect becomes_true(60s, () => gate_of(tab)[0] == "Every route passes")
   expect saved_plan(tab).map(it => it.routes[0]) == two_lanes().routes[0]
-    and open_route(tab) == "Out"
+    and open_route_of(tab) == "Out"
 }
 
 test "more room for one of two tight routes leaves the gate with one" {
   set_time_limit(120s)
   tab = open_plan(lane())
   for control in ["Routes", "Copy"] { tab.click(control) }
-  expect gate_of(tab)[0] == "Every route passes, but 2 are tight" and open_route(tab) == "Route 2"
+  expect gate_of(tab)[0] == "Every route passes, but 2 are tight"
+    and open_route_of(tab) == "Route 2"
   search(tab, "Find more room")
   expect gate_of(tab)[..2] == ["Every route passes, but 1 is tight", "Route 1 Tight 0.15 m"]
   expect saved_plan(tab).map(it => it.routes[0]) == lane().routes[0]
@@ -155,7 +156,7 @@ test "after another tab's change, the route of that name stays open, or else the
 
   for (routes, opened) in changes {
     save_from_another_tab(tab, Plan { ..two_lanes(south: 2.0), routes })
-    expect open_route(tab) == opened and colored_gate_of(tab).starts_with("bad")
+    expect open_route_of(tab) == opened and colored_gate_of(tab).starts_with("bad")
   }
 }
 
@@ -206,7 +207,7 @@ test "the open route's line stays in sight when the list has to scroll" {
   for routes in [eight_lanes().routes.reversed(), eight_lanes().routes] {
     tab.resize(1366, 520)
     save_from_another_tab(tab, Plan { ..eight_lanes(), routes })
-    expect becomes_true(1s, () => shows_open_line(tab)) and open_route(tab) == "Route 8"
+    expect becomes_true(1s, () => shows_open_line(tab)) and open_route_of(tab) == "Route 8"
   }
 }
 
@@ -217,7 +218,7 @@ test "on a phone, opening a route leaves the page where it is" {
   before = tab.bounding_box(map)
   save_from_another_tab(tab, Plan { ..lane(), routes: eight_lanes().routes.reversed() })
   wait(1s)
-  expect gate_of(tab)[8].starts_with("Route 1") and open_route(tab) == "Route 1"
+  expect gate_of(tab)[8].starts_with("Route 1") and open_route_of(tab) == "Route 1"
   expect tab.bounding_box(map) == before
 }
 

@@ -6,6 +6,7 @@ import ../rules/obstacle { Outline }
 import ../rules/run { gap_at }
 import ../state/camera
 import ../state/editor
+import ../state/open_route
 import ../state/work
 import ./lettering { beside, size_of }
 import ./paths
@@ -21,7 +22,11 @@ pub view Grips() {
       transform={paths.pinned(handle.place, camera.pixel)}
     >
       match handle.grip {
-        :waypoint(number) => <Waypoint check={work.check} index={number} pixel={camera.pixel}/>
+        :waypoint(number) => <Waypoint
+          check={open_route.check}
+          index={number}
+          pixel={camera.pixel}
+        />
         :heading(_) | :turn(_) => <path class="turner" d="M0 -7L7 0L0 7L-7 0Z"/>
         :corner(_, _) => <rect class="corner" x="-4" y="-4" width="8" height="8"/>
         :side(_, _) => <circle class="side" r="4"/>
@@ -105,7 +110,7 @@ fn is_clear(box: Bounds, check: Check) -> Bool {
 }
 
 fn pivot_of(grip: Grip) -> Point? {
-  if grip is :heading(index) { return work.trip.route.waypoints[index].place }
+  if grip is :heading(index) { return open_route.trip.route.waypoints[index].place }
   if grip is :turn(index) and work.plan.obstacles[index].shape is :booth(booth) {
     return booth.center
   }

@@ -5,15 +5,17 @@ import ../rules/geometry { Point, point }
 import ../rules/obstacle { Booth, Curb, Obstacle }
 import ../rules/refusal { Refusal }
 import ../rules/route { Waypoint }
+import ../state/all_routes
 import ../state/editor
 import ../state/finder
+import ../state/open_route
 import ../state/work
 import ./field { Field }
 import ./words
 
 pub view Inspector() {
   match editor.selection {
-    some(:waypoint(index)) => if work.trip.route.waypoints.get(index) is some(waypoint) {
+    some(:waypoint(index)) => if open_route.trip.route.waypoints.get(index) is some(waypoint) {
       <WaypointFields key={index} index={index} waypoint={waypoint}/>
     }
     some(:obstacle(index, corner)) => if work.plan.obstacles.get(index) is some(obstacle) {
@@ -42,14 +44,14 @@ view WaypointFields(index: Size, waypoint: Waypoint) {
   fn move_to(wanted: Point) {
     editor.change(plan => {
       place = on_site(wanted)
-      plan.routes[work.open_route].route.change(points => points[index].place = place)
+      plan.routes[open_route.position].route.change(points => points[index].place = place)
     })
   }
 
   fn turn_to(wanted: F64?) {
     editor.change(plan => {
       bearing = wanted.map(it => as_bearing(it))
-      plan.routes[work.open_route].route.change(points => points[index].bearing = bearing)
+      plan.routes[open_route.position].route.change(points => points[index].bearing = bearing)
     })
   }
 
@@ -106,7 +108,7 @@ view RouteGaps(obstacle: Size) {
   <div class="route-gaps">
     <h3>"Least gap, by route"</h3>
     <dl>
-      for route, summary in work.summaries key route {
+      for route, summary in all_routes.summaries key route {
         gap = summary?.least_gaps[obstacle]
         <div>
           <dt>{work.plan.routes[route].name}</dt>

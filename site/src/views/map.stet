@@ -11,6 +11,7 @@ import ../state/drawing
 import ../state/editor
 import ../state/entries { leave_field }
 import ../state/finder
+import ../state/open_route
 import ../state/playback
 import ../state/work
 import ./grips { Ends, Grips }
@@ -24,7 +25,7 @@ import ./tools { Sketch }
 import ./truck { Truck }
 
 pub view SiteMap() {
-  live labels = readable_labels(work.check, camera.frame)
+  live labels = readable_labels(open_route.check, camera.frame)
 
   <div class="map-frame" on.mount={watch_size(element)}>
     // A field is left before the press, since taking its entry ends any gesture.
@@ -44,23 +45,31 @@ pub view SiteMap() {
       on.wheel.prevent={camera.follow(gestures.wheel(event, always_zooms: true))}
     >
       <ground.Grid frame={camera.frame}/>
-      <ground.Obstacles check={work.check} are_booths={false} selected={editor.selected_obstacle}/>
-      <ground.Obstacles check={work.check} are_booths={true} selected={editor.selected_obstacle}/>
-      for index, run in work.check.report.runs key index {
-        <Sweep run={run} polygons={work.swept_ground[index]}/>
+      <ground.Obstacles
+        check={open_route.check}
+        are_booths={false}
+        selected={editor.selected_obstacle}
+      />
+      <ground.Obstacles
+        check={open_route.check}
+        are_booths={true}
+        selected={editor.selected_obstacle}
+      />
+      for index, run in open_route.check.report.runs key index {
+        <Sweep run={run} polygons={open_route.swept_ground[index]}/>
       }
       <other_routes.Lines/>
       <ShownTruck/>
-      <marks.Excesses check={work.check}/>
-      <RouteLine curve={work.check.report.curve}/>
+      <marks.Excesses check={open_route.check}/>
+      <RouteLine curve={open_route.check.report.curve}/>
       <TrialLine/>
       <Names labels={@labels} pixel={camera.pixel}/>
       if work.has_several_routes {
         <other_routes.RouteNames
-          taken={@labels.map(it => it.box) + marks.covered(work.check, camera.pixel)}
+          taken={@labels.map(it => it.box) + marks.covered(open_route.check, camera.pixel)}
         />
       }
-      <marks.Contacts check={work.check} pixel={camera.pixel}/>
+      <marks.Contacts check={open_route.check} pixel={camera.pixel}/>
       if drawing.tool == :select { <Grips/> } else { <Sketch/> }
       <ground.ScaleBar frame={camera.frame}/>
     </svg>
@@ -107,7 +116,7 @@ fn watch_size(frame: HTMLElement) {
 }
 
 view ShownTruck() {
-  run = work.check.report.runs.get(playback.run) else return
+  run = open_route.check.report.runs.get(playback.run) else return
 
   <Truck pose={run.poses[playback.step]} paint={run.vehicle.paint}/>
 }

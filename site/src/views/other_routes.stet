@@ -1,12 +1,14 @@
 // Draws the routes that aren't open, as thin lines with their names and arrows on them.
 import ../rules/curve { Curve, Station }
 import ../rules/geometry { Bounds, Direction, Point, distance, point }
+import ../state/all_routes
 import ../state/camera { Frame }
+import ../state/open_route
 import ../state/work
 import ./lettering { beside, centered, size_of }
 import ./paths
 
-live others = List.filled_by(work.plan.routes.size, i => i).filter(it => it != work.open_route)
+live others = List.filled_by(work.plan.routes.size, i => i).filter(it => it != open_route.position)
 
 // Each of these has an item for each of the others. A drag doesn't change them.
 live routes = @others.map(it => work.plan.routes[it].route)
@@ -15,16 +17,16 @@ live lines = @curves.map(curve => paths.line(curve.stations.map(it => it.place))
 live dotted = @curves.map(curve => dots_along(curve, camera.pixel))
 
 live waypoint_boxes =
-  work.trip.route.waypoints.map(it => centered(it.place, point(16.0, 16.0) * camera.pixel))
+  open_route.trip.route.waypoints.map(it => centered(it.place, point(16.0, 16.0) * camera.pixel))
 
-fn is_failing(route: Size) -> Bool { work.summaries[route]?.outcome == :failed }
+fn is_failing(route: Size) -> Bool { all_routes.summaries[route]?.outcome == :failed }
 
 pub view Lines() {
   for index, route in @others key route {
     <path
       class="other-route"
       class.failing={is_failing(route)}
-      class.waiting={work.summaries[route] is none}
+      class.waiting={all_routes.summaries[route] is none}
       d={@lines[index]}
     />
   }
@@ -58,7 +60,7 @@ pub view RouteNames(taken: [Bounds]) {
 // A name goes where it covers the fewest words and points, and then the fewest other lines.
 fn placed_names(taken: [Bounds]) -> List<(Size, Bounds)> {
   Frame { visible, pixel } = camera.frame
-  all_dots = @dotted + [dots_along(work.check.report.curve, pixel)]
+  all_dots = @dotted + [dots_along(open_route.check.report.curve, pixel)]
   var covered: List<Bounds> = taken
   var placed = List<(Size, Bounds)>()
   for index, route in @others {

@@ -1,5 +1,6 @@
 // The panel beside the map. The verdict stays in sight whichever tab is open.
 import widgets/tabs
+import ../state/open_route
 import ../state/printing
 import ../state/work
 import ./gate { Gate }
@@ -29,7 +30,10 @@ pub view Panel() {
 
   <aside class="panel">
     if work.has_several_routes { <Gate/> }
-    <Verdict check={work.check} name={if work.has_several_routes { work.open_name } else { none }}/>
+    <Verdict
+      check={open_route.check}
+      name={if work.has_several_routes { open_route.name } else { none }}
+    />
     <tabs.Tabs
       id="sections"
       aria-label="Sections"
@@ -41,7 +45,7 @@ pub view Panel() {
     </tabs.Tabs>
     <tabs.Panel id="sections" class="panel-body">
       match @section {
-        :results => <Results check={work.check} swept_ground={work.swept_ground}/>
+        :results => <Results check={open_route.check} swept_ground={open_route.swept_ground}/>
         :vehicles => <Vehicles/>
         :site => <SiteList/>
         :routes => <RouteActions/>

@@ -1,5 +1,6 @@
 // What the routes were checked with. It only shows on paper, where the forms can't be opened.
 import ../rules/vehicle { Unit, Vehicle }
+import ../state/all_routes
 import ../state/work
 import ./words
 
@@ -12,7 +13,7 @@ pub view Printout() {
     if not guides.is_empty() {
       <p>"Guides, left out of the clearance: {guides.join(", ")}"</p>
     }
-    if work.summaries.any(it => it?.close_guide is not none) {
+    if all_routes.summaries.any(it => it?.close_guide is not none) {
       <p>"A gap of under 5 cm counts, even at a guide."</p>
     }
     for index, vehicle in work.plan.ticked_vehicles() key index { <Dimensions vehicle={vehicle}/> }

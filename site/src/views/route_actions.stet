@@ -7,7 +7,7 @@ import ../rules/sketch
 import ../state/camera
 import ../state/editor
 import ../state/entries { take_entry }
-import ../state/work
+import ../state/open_route
 
 const straight_route = point(40.0, 0.0)
 
@@ -19,8 +19,8 @@ pub view RouteActions() {
 
     // The key keeps what's typed for one route from going to the next that opens.
     <input
-      key={work.openings}
-      value={work.open_name}
+      key={open_route.times_switched}
+      value={open_route.name}
       on.change={editor.change_routes((plan, open) => rename_route(edit plan, open, value))}
     />
   </label>

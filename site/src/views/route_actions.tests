@@ -4,7 +4,7 @@ import ../rules/geometry { point }
 import ../rules/helpers { plan_with, route_through, two_lanes }
 import ../rules/plan { Plan }
 import ./steps {
-  choose_file, choose_route, copy_reversed, enter, gate_of, open_plan, open_route, plan_in,
+  choose_file, choose_route, copy_reversed, enter, gate_of, open_plan, open_route_of, plan_in,
   points_of, save_from_another_tab, select_entry, slider, waypoints_in,
 }
 
@@ -38,7 +38,7 @@ test "a loop's reversed copy reaches as far as the loop does, and hits the same 
   tab = open_routes(plan_with(route: route, obstacles: [booth("Kiosk", 20.0, -21.0, 4.0, 2.0)]))
   expect tab.has_text(css(".verdict"), "hits Kiosk, 28.0 m along") and reach_of(tab) == -19.49
   tab.click("Copy reversed")
-  expect open_route(tab) == "Route 2" and reach_of(tab) == -19.49
+  expect open_route_of(tab) == "Route 2" and reach_of(tab) == -19.49
   expect gate_of(tab) == ["2 of 2 routes fail", "Route 1 Fails Contact", "Route 2 Fails Contact"]
   expect plan_in(tab).routes[0].route == route
 }
@@ -82,11 +82,11 @@ test "two lanes can be made without a pointer, and a route added and removed" {
 
   // The map still shows from the tail of In's truck to its end, and down to the kiosk's far side.
   for control in ["Routes", "Add a straight route"] { tab.press_in(control, "enter") }
-  expect open_route(tab) == "Route 1"
+  expect open_route_of(tab) == "Route 1"
   expect plan_in(tab).routes[2].route.waypoints.map(it => it.place)
     == [point(-3.1, 2.25), point(36.9, 2.25)]
   tab.press_in("Remove route", "enter")
-  expect plan_in(tab) == two_lanes() and open_route(tab) == "In"
+  expect plan_in(tab) == two_lanes() and open_route_of(tab) == "In"
 }
 
 test "refusals say why and change nothing, and a download has all eight routes" {
@@ -114,7 +114,7 @@ test "refusals say why and change nothing, and a download has all eight routes" 
   tab.click("Download")
   for browser in [tab, open_tab("/", browser: "other")] {
     choose_file(browser, tab.downloads()[0].text())
-    expect plan_in(browser) == eight and open_route(browser) == "In"
+    expect plan_in(browser) == eight and open_route_of(browser) == "In"
   }
 }
 
@@ -137,14 +137,15 @@ test "a rename keeps the selected point and the truck's place, and opening a rou
   tab.type(slider, "10")
   tab.click("Routes")
   enter(tab, "Route name", "Entry")
-  expect open_route(tab) == "Entry" and selection_and_distance(tab) == ["Route point 2", "10.0 m"]
+  expect open_route_of(tab) == "Entry"
+    and selection_and_distance(tab) == ["Route point 2", "10.0 m"]
   choose_route(tab, "Out")
   expect selection_and_distance(tab) == ["21.6 m"]
 
   // An obstacle belongs to every route.
   select_entry(tab, "Kiosk")
   choose_route(tab, "Entry")
-  expect open_route(tab) == "Entry" and tab.value("Name") == "Kiosk"
+  expect open_route_of(tab) == "Entry" and tab.value("Name") == "Kiosk"
 }
 
 test "Undo opens the route whose point was moved" {
@@ -154,7 +155,7 @@ test "Undo opens the route whose point was moved" {
   enter(tab, "South (m)", "9")
   choose_route(tab, "In")
   tab.click("Undo")
-  expect open_route(tab) == "Out" and plan_in(tab) == two_lanes(south: 2.0)
+  expect open_route_of(tab) == "Out" and plan_in(tab) == two_lanes(south: 2.0)
 }
 
 test "each change is one step, and undoing or redoing one route's opens it if it's there" {
@@ -180,7 +181,7 @@ test "each change is one step, and undoing or redoing one route's opens it if it
   for (button, plan, opened) in [("Undo", before, undone), ("Redo", after, redone)] {
     choose_route(tab, "Route 1")
     tab.click(button)
-    expect before != after and plan_in(tab) == plan and open_route(tab) == opened
+    expect before != after and plan_in(tab) == plan and open_route_of(tab) == opened
   }
 }
 
@@ -196,7 +197,7 @@ test "an entry goes to the route that it was typed for, even if a tap leaves it 
   routes = plan_in(tab).routes
   expect (routes[0].name, routes[0].route.waypoints[1].place.x)
     == if field == "Route name" { ("60", 50.0) } else { ("In", 60.0) }
-  expect routes[1] == two_lanes().routes[1] and open_route(tab) != routes[0].name
+  expect routes[1] == two_lanes().routes[1] and open_route_of(tab) != routes[0].name
 }
 
 test "a name that's being typed stays with its route, whichever one another tab removes" {

@@ -4,6 +4,7 @@ import ../rules/editing { as_margin }
 import ../rules/obstacle { Shape }
 import ../state/camera
 import ../state/editor
+import ../state/open_route
 import ../state/work
 import ./field { Field }
 
@@ -70,7 +71,7 @@ fn describe(shape: Shape) -> Text {
 view Waypoints() {
   <section id="waypoints">
     <h3>"Route points"</h3>
-    for index, waypoint in work.trip.route.waypoints key index {
+    for index, waypoint in open_route.trip.route.waypoints key index {
       <button
         class="plain entry"
         aria-pressed={editor.selection == :waypoint(index)}

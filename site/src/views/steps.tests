@@ -99,7 +99,7 @@ pub fn search(tab: BrowserTab, button: Str) {
 // The open route's verdict: its heading, and then its reason.
 pub fn verdict_of(tab: BrowserTab) -> List<Text> { tab.texts(css(".verdict :is(h2, p)")) }
 
-pub fn open_route(tab: BrowserTab) -> Text {
+pub fn open_route_of(tab: BrowserTab) -> Text {
   tab.texts(css(".row-link[aria-current=true]")).join("")
 }
 

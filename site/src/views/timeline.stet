@@ -4,14 +4,14 @@ import ../rules/clearance { Gap, wide_gap }
 import ../rules/geometry { point }
 import ../rules/limits { Joint, angle_of, limit_of }
 import ../rules/run { Run }
+import ../state/open_route
 import ../state/playback
-import ../state/work
 import ./paths
 import ./words
 
 pub view Timeline() {
   <section class="timeline" aria-label="Drive the route">
-    if work.check.report.runs.get(playback.run) is some(run) {
+    if open_route.check.report.runs.get(playback.run) is some(run) {
       <div class="controls">
         <button class="play" on.click={playback.toggle()}>
           if playback.is_playing {
@@ -25,7 +25,7 @@ pub view Timeline() {
           value={playback.run}
           on.change={playback.show(value, playback.step)}
         >
-          for index, each_run in work.check.report.runs key index {
+          for index, each_run in open_route.check.report.runs key index {
             <option value="{index}">{each_run.vehicle.name}</option>
           }
         </select>
@@ -39,7 +39,7 @@ pub view Timeline() {
 }
 
 view Readings(run: Run) {
-  gap = work.check.report.clearance_at(playback.run, playback.step)
+  gap = open_route.check.report.clearance_at(playback.run, playback.step)
 
   <dl class="readings">
     <div><dt>"Traveled"</dt><dd>{words.meters(playback.traveled)}</dd></div>
@@ -54,14 +54,14 @@ view Readings(run: Run) {
 
 // The chart is 100 units each way, and is stretched to fit.
 fn chart_x(step: Size) -> F64 {
-  100.0 * work.check.traveled_at(step) / work.check.report.curve.length()
+  100.0 * open_route.check.traveled_at(step) / open_route.check.report.curve.length()
 }
 
 // A square root gives most of the height to the small gaps, which are the ones that matter.
 fn chart_y(millimeters: Int) -> F64 { 100.0 - 100.0 * (F64(millimeters) / F64(wide_gap)).sqrt() }
 
 view Chart() {
-  live length = work.check.report.curve.length()
+  live length = open_route.check.report.curve.length()
 
   <div class="chart">
     for gap in [0, 1000, wide_gap] {
@@ -92,11 +92,11 @@ view Chart() {
 }
 
 view Plot() {
-  <path class="margin" d="M0 100V{chart_y(work.trip.margin_in_millimeters())}H100V100"/>
+  <path class="margin" d="M0 100V{chart_y(open_route.trip.margin_in_millimeters())}H100V100"/>
   <path class="rule" d="M0 0H100M0 {chart_y(1000)}H100M0 100H100"/>
-  for index, run in work.check.report.runs key index {
+  for index, run in open_route.check.report.runs key index {
     points = List.filled_by(run.poses.size, step => {
-      point(chart_x(step), chart_y(work.check.report.clearance_at(index, step)))
+      point(chart_x(step), chart_y(open_route.check.report.clearance_at(index, step)))
     })
 
     <path class="gaps paint-{run.vehicle.paint.name}" d={paths.line(points)}/>

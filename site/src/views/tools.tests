@@ -7,7 +7,7 @@ import ../rules/plan { Plan }
 import ../rules/routes { add_route }
 import ./steps {
   choose_file, choose_from_examples, choose_route, click_at, drag, enter, gate_of, open_plan,
-  open_route, plan_in, points_of, save_from_another_tab, select_entry, start_drag,
+  open_route_of, plan_in, points_of, save_from_another_tab, select_entry, start_drag,
 }
 
 with test_tabs
@@ -150,7 +150,7 @@ test "a half-drawn route is finished where it began, on opening, copying or rena
     else => enter(tab, "Route name", "Exit")
   }
 
-  expect routes_in(tab) == routes and open_route(tab) == opened
+  expect routes_in(tab) == routes and open_route_of(tab) == opened
   expect tab.count(css(".sketch-point")) == 0
 }
 
@@ -160,9 +160,9 @@ test "a half-drawn route doesn't go to a route that Redo opens" {
   tab.click("Undo")
   draw_for_out(tab)
   tab.click("Redo")
-  expect open_route(tab) == "In"
+  expect open_route_of(tab) == "In"
   tab.click("Finish")
-  expect routes_in(tab) == "In: 2, Out: 3" and open_route(tab) == "Out"
+  expect routes_in(tab) == "In: 2, Out: 3" and open_route_of(tab) == "Out"
 }
 
 test "a half-drawn route is a new one if another tab removes its own" {
@@ -231,7 +231,7 @@ test "a line that began at Tema is a new route in the chicane, whether that's op
   if is_redone { tab.click("Redo") } else { choose_from_examples(tab, "Security chicane") }
 
   tab.click("Select")
-  expect routes_in(tab) == "Route 1: 5, Route 2: 2" and open_route(tab) == "Route 2"
+  expect routes_in(tab) == "Route 1: 5, Route 2: 2" and open_route_of(tab) == "Route 2"
   expect gate_of(tab)[1] == "Route 1 Passes 1.25 m"
   expect tab.count(css(".toast", showing: "is a new route")) == 1
 }

@@ -5,6 +5,7 @@ import widgets/menus
 import ../rules/examples
 import ../state/editor
 import ../state/files
+import ../state/history
 import ../state/printing
 import ../state/work
 import ./help { Help }
@@ -29,7 +30,7 @@ pub view TopBar() {
       class="ghost icon"
       aria-label="Redo"
       data-tip="Redo"
-      disabled={not work.can_redo}
+      disabled={not history.can_redo}
       on.click={work.go_forward()}
     >
       <Icon name={icons.redo_2}/>
@@ -39,11 +40,11 @@ pub view TopBar() {
         <Icon name={icons.map}/><span class="wide-only">"Examples"</span>
       }
       for example in examples.all key example.name {
-        <menus.MenuItem on.click={files.open(example)}>{example.name}</menus.MenuItem>
+        <menus.MenuItem on.click={files.load(example)}>{example.name}</menus.MenuItem>
       }
       if not files.replaced_plans.is_empty() { <hr/> }
       for index, plan in files.replaced_plans key index {
-        <menus.MenuItem on.click={files.open(plan)}>"Bring back “{plan.name}”"</menus.MenuItem>
+        <menus.MenuItem on.click={files.load(plan)}>"Bring back “{plan.name}”"</menus.MenuItem>
       }
     </menus.Menu>
     <uploads.FileButton
@@ -51,7 +52,7 @@ pub view TopBar() {
       aria-label="Open"
       accept=".json"
       multiple={false}
-      on.files={for file in value { files.open_file(file) }}
+      on.files={for file in value { files.load_file(file) }}
     >
       <Icon name={icons.folder_open}/><span class="wide-only">"Open"</span>
     </uploads.FileButton>

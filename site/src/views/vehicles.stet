@@ -6,6 +6,7 @@ import ../rules/fleet
 import ../rules/plan { Plan }
 import ../rules/vehicle { Vehicle }
 import ../state/editor
+import ../state/open_route
 import ../state/playback
 import ../state/work
 import ./vehicle_form { VehicleForm }
@@ -64,7 +65,7 @@ fn save(opened: Opened, entered: Vehicle) {
 }
 
 fn add(model: Vehicle) {
-  change_fleet(plan => plan.add_vehicle(fleet.newcomer(plan.vehicles, model), work.open_route))
+  change_fleet(plan => plan.add_vehicle(fleet.newcomer(plan.vehicles, model), open_route.position))
 }
 
 // The truck on the map may be another vehicle afterward, so it goes back to the worst moment.
@@ -78,8 +79,8 @@ view Row(index: Size, vehicle: Vehicle, on.open) {
     <input
       type="checkbox"
       id="vehicle-{index}"
-      checked={work.plan.routes[work.open_route].ticks[index]}
-      on.change={change_fleet(plan => plan.routes[work.open_route].ticks[index] = checked)}
+      checked={open_route.named.ticks[index]}
+      on.change={change_fleet(plan => plan.routes[open_route.position].ticks[index] = checked)}
     />
     <div>
       <label for="vehicle-{index}">

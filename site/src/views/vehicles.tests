@@ -6,7 +6,7 @@ import ../rules/plan { Plan }
 import ../rules/trip { Trip }
 import ../rules/vehicle { Vehicle }
 import ./steps {
-  choose_route, gate_of, open_plan, open_route, save_from_another_tab, saved_plan, tight,
+  choose_route, gate_of, open_plan, open_route_of, save_from_another_tab, saved_plan, tight,
   trailer_width, verdict_of,
 }
 
@@ -228,7 +228,7 @@ test "Save keeps another tab's untick, and the open route stays when that tab re
   tab.click("Edit 40 ft container")
   tab.type(trailer_width, "3")
   other.click(role(:checkbox, "40 ft container"))
-  expect open_route(tab) == "Out"
+  expect open_route_of(tab) == "Out"
   choose_route(other, "In")
   for control in ["Routes", "Remove route"] { other.click(control) }
   tab.click("Save")
