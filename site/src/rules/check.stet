@@ -27,9 +27,14 @@ pub fn Check.vehicle_of(self, run: Size) -> Vehicle { @report.runs[run].vehicle 
 pub fn Check.traveled_at(self, step: Size) -> F64 { @report.curve.stations[step].traveled }
 pub fn Check.obstacle_name(self, obstacle: Size) -> Text { @trip.obstacles[obstacle].name }
 
-// There are guides, and nothing else comes within 5 m.
-pub fn Check.is_clear_but_for_guides(self) -> Bool {
-  @report.has_guides() and (@tightest?.gap else wide_gap) == wide_gap
+// What there is to say of the tightest gap that counts. With `only_guides` or `nothing_near`, none
+// is under 5 m.
+pub type Nearest = no_obstacles | only_guides | nothing_near | gap(Encounter)
+
+pub fn Check.nearest(self) -> Nearest {
+  if @tightest is some(found) and found.gap < wide_gap { return :gap(found) }
+  if @report.has_guides() { return :only_guides }
+  if @tightest is none { :no_obstacles } else { :nothing_near }
 }
 
 // The run and the step of the first collision, or else the first limit that's passed, or else the

@@ -2,51 +2,21 @@
 import browser
 import fields
 import extra/data_table { column }
-import ../rules/gate { GateVerdict, Grade, grade_of }
+import ../rules/gate { Grade, grade_of }
 import ../rules/summary { Summary }
 import ../state/all_routes
 import ../state/editor
 import ../state/entries { take_entry }
 import ../state/open_route
 import ../state/work
+import ./verdict_words { gate_heading, result_in_list, tone_of }
 import ./words
 
-// A route's result in the list, and the class that colors it or the gate.
-table look_of(grade: Grade?) -> (Literal, Literal) {
-  none               => ("Waiting…", "neutral")
-  some(:failed)      => ("Fails", "bad")
-  some(:unchecked)   => ("No vehicle", "neutral")
-  some(:stops_short) => ("Stops short", "tight")
-  some(:tight)       => ("Tight", "tight")
-  some(:passed)      => ("Passes", "good")
-}
-
-fn sentence(verdict: GateVerdict, routes: Size) -> Text {
-  (count, is_one) = (verdict.count, verdict.count == 1)
-  match verdict.worst {
-    :failed => "{count} of {routes} routes {if is_one { "fails" } else { "fail" }}"
-    :unchecked => "{count} of {routes} routes {if is_one { "has" } else { "have" }} no vehicle"
-    :stops_short => "Every route passes, but {count} {if is_one { "stops" } else { "stop" }} short"
-    :tight => "Every route passes, but {count} {if is_one { "is" } else { "are" }} tight"
-    :passed => "Every route passes"
-  }
-}
-
-expect Grade.all.map(worst => sentence(GateVerdict { worst, count: 2 }, 3)) == [
-  "2 of 3 routes fail",
-  "2 of 3 routes have no vehicle",
-  "Every route passes, but 2 stop short",
-  "Every route passes, but 2 are tight",
-  "Every route passes",
-]
-
 pub view Gate() {
-  (_, tone) = look_of(all_routes.gate?.worst)
-
-  <section class="gate {tone}" aria-label="Gate">
+  <section class="gate {tone_of(all_routes.gate?.worst)}" aria-label="Gate">
     <h2 aria-live="polite">
       match all_routes.gate {
-        some(verdict) => "{sentence(verdict, work.plan.routes.size)}"
+        some(verdict) => "{gate_heading(verdict, work.plan.routes.size)}"
         none => "Waiting for the drag to end…"
       }
     </h2>
@@ -99,7 +69,6 @@ view RouteList() {
     on.mount={watch_size(element)}
   >
     view cell(line, field) {
-      (result, tone) = look_of(line.grade)
       match field {
         "name" => <button
           class="plain row-link"
@@ -108,7 +77,7 @@ view RouteList() {
         >
           {line.name}
         </button>
-        "grade" => <span class="result {tone}">{result}</span>
+        "grade" => <span class="result {tone_of(line.grade)}">{result_in_list(line.grade)}</span>
         else => "{line.tightest}"
       }
     }

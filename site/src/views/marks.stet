@@ -1,6 +1,6 @@
 // Marks on the map what the check found.
 import ../rules/check { Check }
-import ../rules/clearance { Span, gap_between, shortest_span, wide_gap }
+import ../rules/clearance { Span, gap_between, shortest_span }
 import ../rules/geometry { Bounds, Point, point }
 import ../rules/run { Encounter }
 import ./lettering { centered }
@@ -52,7 +52,7 @@ pub fn covered(check: Check, pixel: F64) -> List<Bounds> {
 }
 
 fn tagged(check: Check) -> Encounter? {
-  if check.tightest is some(nearest) and 0 < nearest.gap < wide_gap { nearest } else { none }
+  if check.nearest() is :gap(nearest) and nearest.gap > 0 { nearest } else { none }
 }
 
 fn tag_place(span: Span, pixel: F64) -> Point {

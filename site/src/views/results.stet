@@ -1,12 +1,11 @@
 // Lists what the check found. Choosing a line takes the truck there.
 import ../rules/check { Check }
-import ../rules/clearance { wide_gap }
 import ../rules/geometry { Point }
 import ../state/camera
 import ../state/playback
 import ./comparison { Comparison }
-import ./verdict { along }
-import ./words
+import ./verdict_words { only_guides_are_near }
+import ./words { along }
 
 pub view Results(check: Check, swept_ground: [List<List<Point>>]) {
   if check.report.runs.is_empty() {
@@ -64,12 +63,12 @@ view Limits(check: Check) {
 view Tightest(check: Check) {
   <section class="tightest">
     <h3>"Tightest clearance"</h3>
-    match check.tightest {
-      _ if check.is_clear_but_for_guides() => <p>{words.only_guides_are_near}</p>
-      none => <p>"Mark a curb or a booth to measure one."</p>
-      some(nearest) if nearest.gap == 0 => <p>"None, since there's a collision."</p>
-      some(nearest) if nearest.gap == wide_gap => <p>"Nothing comes within 5 m."</p>
-      some(nearest) => <ol>
+    match check.nearest() {
+      :no_obstacles => <p>"Mark a curb or a booth to measure one."</p>
+      :only_guides => <p>{only_guides_are_near}</p>
+      :nothing_near => <p>"Nothing comes within 5 m."</p>
+      :gap(nearest) if nearest.gap == 0 => <p>"None, since there's a collision."</p>
+      :gap(nearest) => <ol>
         <Finding
           check={check}
           mark="↔"

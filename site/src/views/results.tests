@@ -3,6 +3,7 @@ import ../rules/examples { booth, curb }
 import ../rules/fleet
 import ../rules/geometry { point }
 import ../rules/helpers { circle, plan_with }
+import ../rules/obstacle { Obstacle }
 import ../rules/plan { Plan }
 import ./steps { numbers_in, open_plan, points_of, slider, tight, verdict_of }
 
@@ -45,6 +46,24 @@ test "a route that passes reports its tightest clearance, and each vehicle's fig
   // Halfway along, the chart shows a tenth of 5 m, on a scale of square roots.
   halfway = points_of(tab, ".gaps.paint-ochre").min_by(it => (it.x - 50.0).abs())
   expect halfway?.y == 68.377
+}
+
+test "with no gap to give, the verdict and the results each say why" {
+  (obstacles, reason, note): (List<Obstacle>, Text, Text) = each(
+    (
+      [],
+      "No limit is exceeded. There are no curbs or booths to hit yet.",
+      "Mark a curb or a booth to measure one.",
+    ),
+    (
+      [booth("Booth", 25.0, 20.0, 4.0, 2.0)],
+      "Every selected vehicle clears everything by 5 m or more.",
+      "Nothing comes within 5 m.",
+    ),
+  )
+
+  tab = open_plan(Plan { ..lane, obstacles })
+  expect verdict_of(tab) == ["Route passes", reason] and tab.texts(css(".tightest p")) == [note]
 }
 
 test "a clearance under the one that's wanted passes, but is called tight" {
